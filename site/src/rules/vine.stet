@@ -1,0 +1,186 @@
+// The vine and its hosts, and every drop of sap that has passed between them. Other modules can
+// only change a Vine through these methods, so its claims hold whatever they do.
+import ./host { Host, Species }
+import ./spot { Spot }
+import ./stem { Stem, longest_segment, segment_price }
+
+pub const coil_capacity = 60
+pub const grip_reach = 160
+
+// A coil is where the vine is wound round a host, and where it stores what it drinks. `stem` is the
+// one that ends there. The first coil has none, since the seedling's root has withered.
+pub data Coil { host: Size, stem: Size?, stored: Size = 0 } where stored <= coil_capacity
+
+// Hosts, coils and stems are never removed, so each is known by its place in its list.
+pub type Vine {
+  pub readonly hosts: List<Host>,
+  pub readonly coils: List<Coil>,
+  pub readonly stems: List<Stem> = [],
+}
+  // Sap taken from hosts equals sap stored plus sap spent on stem.
+  claim @hosts.sum(host => host.given())
+    == @coils.sum(coil => coil.stored) + @stems.sum(stem => stem.cost())
+  claim every coil in @coils { coil.host < @hosts.size }
+  // Every stem starts at the host that its coil is on.
+  claim every stem in @stems {
+    stem.coil < @coils.size and stem.path[0] == @hosts[@coils[stem.coil].host].at
+  }
+  // Every later coil is on a host that its stem touches, and that stem came from an older coil.
+  claim every id, coil in @coils {
+    if coil.stem is some(stem) {
+      stem < @stems.size
+        and @stems[stem].is_coiled
+        and @stems[stem].coil < id
+        and @stems[stem].end().is_within(grip_reach, @hosts[coil.host].at)
+    }
+  }
+
+// The vine begins as one empty coil on its first host. It has no sap of its own.
+pub fn Vine.new(species: Species, at: Spot) -> Vine {
+  Vine { hosts: [Host(species, at)], coils: [Coil { host: 0, stem: none }] }
+}
+
+pub fn Vine.holds(self, host: Size) -> Bool { @coils.any(coil => coil.host == host) }
+
+pub fn Vine.plant(edit self, species: Species, at: Spot) {
+  claim @hosts == old @hosts + [Host(species, at)]
+  claim @coils == old @coils and @stems == old @stems
+
+  @hosts.push(Host(species, at))
+}
+
+// A coil takes one sip from the host that it's wound round, if it has room for it.
+pub fn Vine.drink(edit self, coil: Size) {
+  require coil < @coils.size
+  spec host = old @coils[coil].host
+  spec before = (old @hosts)[host]
+  spec sip = min(coil_capacity - old @coils[coil].stored, min(before.sap, before.species.flow))
+
+  claim @hosts[host].sap == before.sap - sip
+  claim @coils[coil].stored == old @coils[coil].stored + sip
+  claim @hosts.size == old @hosts.size and @coils.size == old @coils.size and @stems == old @stems
+  claim every id, other in old @hosts { id == host or @hosts[id] == other }
+  claim every id, other in old @coils { id == coil or @coils[id] == other }
+
+  // A drained host gives nothing more.
+  claim if before.is_drained() { @hosts == old @hosts and @coils == old @coils }
+
+  taken = @hosts[@coils[coil].host].give(coil_capacity - @coils[coil].stored)
+  @coils[coil].stored += taken
+}
+
+// Starts a stem, which has no length yet and so costs nothing.
+pub fn Vine.sprout(edit self, coil: Size) -> Size {
+  require coil < @coils.size
+  claim result == old @stems.size and @stems[result].coil == coil
+  claim @hosts == old @hosts and @coils == old @coils
+
+  @stems.push(Stem(coil, @hosts[@coils[coil].host].at))
+  @stems.size - 1
+}
+
+// Whether unbroken stem leads back from this stem's end to that coil.
+pub spec fn Vine.is_connected(self, stem: Size, coil: Size) -> Bool {
+  require stem < @stems.size
+  decreases @stems[stem].coil
+
+  start = @stems[stem].coil
+  @stems[stem].is_whole()
+    and (start == coil or (@coils[start].stem is some(older) and @is_connected(older, coil)))
+}
+
+// The nearest coil behind a stem that can pay for a segment of it.
+pub fn Vine.larder(self, stem: Size) -> Size? {
+  require stem < @stems.size
+  decreases @stems[stem].coil
+  claim terminates
+  claim if result is some(coil) {
+    coil < @coils.size and @is_connected(stem, coil) and @coils[coil].stored >= segment_price
+  }
+
+  claim if result is none {
+    every id in 0..@coils.size {
+      not @is_connected(stem, id) or @coils[id].stored < segment_price
+    }
+  }
+
+  if not @stems[stem].is_whole() { return none }
+  coil = @stems[stem].coil
+  if @coils[coil].stored >= segment_price { return coil }
+  @larder(try @coils[coil].stem)
+}
+
+// Adds a segment to a stem, and returns the coil that paid for it. A stem that has run out of food
+// stops where it is.
+pub fn Vine.grow(edit self, stem: Size, to: Spot) -> Size? {
+  require stem < @stems.size and not @stems[stem].is_coiled
+  require to.is_within(longest_segment, @stems[stem].end())
+  spec has_food = any id in 0..(old @coils.size) {
+    (old self).is_connected(stem, id) and (old @coils)[id].stored >= segment_price
+  }
+
+  claim (result is not none) == has_food
+  claim if has_food {
+    @stems[stem].path == old @stems[stem].path + [to]
+  } else {
+    identical(self, old self)
+  }
+
+  claim @hosts == old @hosts and @coils.size == old @coils.size and @stems.size == old @stems.size
+  claim every id, other in old @stems { id == stem or @stems[id] == other }
+
+  // A tip draws only on what it's connected to.
+  claim every id in 0..@coils.size {
+    (old self).is_connected(stem, id) or @coils[id] == (old @coils)[id]
+  }
+
+  coil = try @larder(stem)
+  @coils[coil].stored -= segment_price
+  @stems[stem].lengthen(to)
+  coil
+}
+
+// Winds the end of a stem round a host, if it's touching one that the vine doesn't hold yet.
+pub fn Vine.grip(edit self, stem: Size, host: Size) -> Bool {
+  require stem < @stems.size and host < @hosts.size
+  claim result
+    == old (@stems[stem].is_whole()
+      and not @stems[stem].is_coiled
+      and @stems[stem].end().is_within(grip_reach, @hosts[host].at)
+      and not @holds(host))
+  claim if result {
+    @coils == old @coils + [Coil { host, stem }]
+  } else {
+    identical(self, old self)
+  }
+
+  claim @hosts == old @hosts
+
+  if not @stems[stem].is_whole() or @stems[stem].is_coiled { return false }
+  if not @stems[stem].end().is_within(grip_reach, @hosts[host].at) or @holds(host) { return false }
+  @stems[stem].is_coiled = true
+  @coils.push(Coil { host, stem })
+  true
+}
+
+// Cuts through a stem, so that no sap passes along it again.
+pub fn Vine.cut(edit self, stem: Size, at: Size) {
+  require stem < @stems.size
+  claim every coil in 0..@coils.size { not @is_connected(stem, coil) }
+  claim @hosts == old @hosts and @coils == old @coils
+
+  if @stems[stem].is_whole() { @stems[stem].cut_at = at }
+}
+
+// The three figures that the page shows.
+pub data Ledger { taken: Int, stored: Int, spent: Int }
+
+pub fn Vine.ledger(self) -> Ledger {
+  claim result.taken == result.stored + result.spent
+
+  Ledger {
+    taken: @hosts.sum(host => host.given()),
+    stored: @coils.sum(coil => coil.stored),
+    spent: @stems.sum(stem => stem.cost()),
+  }
+}
