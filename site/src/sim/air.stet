@@ -1,0 +1,47 @@
+// The scent in the air. Plants let off puffs, which the breeze carries away as they spread and
+// fade.
+import shading { Vec2 }
+import ../rules/host { Species }
+import ../rules/scent { Puff }
+import ../rules/spot { Spot }
+import ./breeze { Breeze }
+import ./clock
+
+pub const puff_ticks = 70
+const first_radius = 260
+const spread_each_tick = 5
+
+// A puff, with what's needed to move and draw it. `age` is in ticks.
+pub data Waft { host: Size, species: Species, at: Vec2, velocity: Vec2, born: Int, age: Int = 0 }
+  where 0 <= age < puff_ticks
+
+pub fn Waft.puff(self) -> Puff {
+  Puff {
+    host: @host,
+    at: Spot.nearest(@at),
+    radius: first_radius + @age * spread_each_tick,
+    strength: (@species.scent * (puff_ticks - @age)).ceil_div(puff_ticks),
+  }
+}
+
+pub type Air { pub readonly wafts: List<Waft> = [] }
+
+pub fn Air.new() -> Air { Air {} }
+
+pub fn Air.puffs(self) -> List<Puff> { @wafts.map(waft => waft.puff()) }
+
+pub fn Air.release(edit self, host: Size, species: Species, at: Vec2, tick: Int) {
+  @wafts.push(Waft { host, species, at, velocity: Vec2.zero(), born: tick })
+}
+
+// Takes all of one host's scent out of the air.
+pub fn Air.clear(edit self, host: Size) { @wafts.retain(waft => waft.host != host) }
+
+pub fn Air.drift(edit self, breeze: Breeze, tick: Int) {
+  @wafts.retain(waft => waft.age + 1 < puff_ticks)
+  for edit waft in @wafts {
+    waft.at += waft.velocity * clock.tick_seconds
+    waft.velocity = breeze.at(waft.at, clock.seconds(tick))
+    waft.age += 1
+  }
+}
