@@ -1,0 +1,143 @@
+// The living meadow. At each tick the plants give off scent, the air moves, the coils drink and
+// bud, and the tips grow.
+import math { tau }
+import random { Rng }
+import shading { Vec2, direction }
+import ../rules/scent { Puff }
+import ../rules/spot { Spot }
+import ../rules/vine { Vine, grip_reach }
+import ./air { Air, puff_ticks }
+import ./breeze { Breeze, Weather }
+import ./clock
+import ./land { Brook }
+import ./tip { Tip, beat_ticks }
+
+const ticks_between_puffs = 4
+const buds_on_a_coil = 3
+const sap_to_bud = 40
+const ticks_to_first_bud = 20
+const ticks_between_buds = 65
+
+// A tip withers once it has gone without food for this many beats in a row.
+const beats_to_wither = 12
+
+// There's one of these for each of the vine's coils.
+pub data Budding { wound_at: Int, next_at: Int, count: Size = 0 }
+
+// `fed_at` has the last tick at which sap ran along each of the vine's stems.
+pub type Meadow {
+  pub readonly brook: Brook,
+  pub readonly vine: Vine,
+  pub readonly air: Air = Air(),
+  pub readonly breeze: Breeze,
+  pub readonly tips: List<Tip> = [],
+  pub readonly buddings: List<Budding>,
+  pub readonly fed_at: List<Int> = [],
+  pub readonly tick: Int = -puff_ticks,
+  rng: Rng,
+}
+
+pub fn Meadow.new(take vine: Vine, brook: Brook, weather: Weather, rng: Rng) -> Meadow {
+  buddings = vine.coils.map(_ => Budding { wound_at: -puff_ticks, next_at: 0 })
+  var meadow = Meadow { brook, vine, breeze: Breeze(weather), buddings, rng }
+
+  // The air is already full of scent when the vine wakes, at tick 0.
+  while meadow.tick < 0 { meadow.move_air() }
+  meadow
+}
+
+pub fn Meadow.step(edit self) {
+  @move_air()
+  @feed_coils()
+  @grow_tips()
+}
+
+pub fn Meadow.fan(edit self, from: Vec2, velocity: Vec2) {
+  @breeze.fan(from, velocity, clock.seconds(@tick))
+}
+
+// A plant that the vine holds isn't a likely host any more, so it gives off no scent.
+fn Meadow.move_air(edit self) {
+  @tick += 1
+  for id, host in @vine.hosts {
+    if (@tick + id) % ticks_between_puffs != 0 or @vine.holds(id) { continue }
+    scatter = direction(land.share(edit @rng) * F32(tau)) * 0.8
+    @air.release(id, host.species, host.at.inches() + scatter, @tick)
+  }
+
+  @breeze.forget_old_gusts(clock.seconds(@tick))
+  @air.drift(@breeze, @tick)
+}
+
+// A coil has only a few buds, unless the whole vine is left without a tip.
+fn Meadow.feed_coils(edit self) {
+  for coil in reverse 0..@vine.coils.size {
+    if (@tick + coil) % beat_ticks == 0 { @vine.drink(coil) }
+    has_bud = @buddings[coil].count < buds_on_a_coil or @tips.is_empty()
+    if has_bud and @tick >= @buddings[coil].next_at and @vine.coils[coil].stored >= sap_to_bud {
+      @bud(coil)
+    }
+  }
+}
+
+fn Meadow.bud(edit self, coil: Size) {
+  @buddings[coil].count += 1
+  @buddings[coil].next_at = @tick + ticks_between_buds
+  @fed_at.push(@tick)
+  @tips.push(Tip {
+    stem: @vine.sprout(coil),
+    heading: (land.share(edit @rng) - 0.5) * 4.4,
+    hand: if @rng.chance(0.5) { 1 } else { -1 },
+    grew_at: @tick,
+  })
+}
+
+fn Meadow.grow_tips(edit self) {
+  var puffs = @air.puffs()
+  for k in 0..@tips.size {
+    if (@tick + @tips[k].stem) % beat_ticks != 0 { continue }
+    @advance(k, puffs)
+    if @grip(@tips[k].stem) { puffs = @air.puffs() }
+  }
+
+  @tips.retain(tip => tip.hungry_for < beats_to_wither and not @vine.stems[tip.stem].is_coiled)
+}
+
+// A tip sniffs, steers, and grows by a segment if the vine can pay for one.
+fn Meadow.advance(edit self, k: Size, puffs: [Puff]) {
+  var tip = copy @tips[k]
+  (end, segments) = (@vine.stems[tip.stem].end(), @vine.stems[tip.stem].path.size)
+  tip.quarry = scent.strongest(puffs, end, @vine.hosts.size)
+  match tip.quarry {
+    some(host) => tip.head_for(end.inches(), @vine.hosts[host].at.inches(), segments)
+    none => tip.search(end.inches(), segments)
+  }
+
+  if @vine.grow(tip.stem, Spot.nearest(tip.next_place(end.inches()))) is some(payer) {
+    @tips[k] = Tip { ..tip, grew_at: @tick, hungry_for: 0 }
+    @trace_sap(tip.stem, payer)
+  } else {
+    @tips[k].hungry_for += 1
+  }
+}
+
+// Notes that sap has run along each stem between the coil that paid and the tip.
+fn Meadow.trace_sap(edit self, tip_stem: Size, payer: Size) {
+  var stem = tip_stem
+  loop {
+    @fed_at[stem] = @tick
+    coil = @vine.stems[stem].coil
+    if coil == payer { return }
+    stem = @vine.coils[coil].stem else panic("sap came from a coil that isn't behind the tip")
+  }
+}
+
+// Winds the end of a stem round any free host that it has touched.
+fn Meadow.grip(edit self, stem: Size) -> Bool {
+  end = @vine.stems[stem].end()
+  host = @vine.hosts.find_where(host => end.is_within(grip_reach, host.at)) else return false
+  if not @vine.grip(stem, host) { return false }
+  @air.clear(host)
+  @buddings.push(Budding { wound_at: @tick, next_at: @tick + ticks_to_first_bud })
+  true
+}
