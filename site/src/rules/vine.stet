@@ -49,6 +49,19 @@ pub fn Vine.plant(edit self, species: Species, at: Spot) {
   @hosts.push(Host(species, at))
 }
 
+// Digs up a plant and sets it down elsewhere, with the sap that it had, unless the vine holds it.
+pub fn Vine.transplant(edit self, host: Size, to: Spot) -> Bool {
+  require host < @hosts.size
+  claim result == not old @holds(host)
+  claim if result { @hosts[host].at == to } else { identical(self, old self) }
+  claim every id, before in old @hosts { @hosts[id].sap == before.sap }
+  claim @coils == old @coils and @stems == old @stems
+
+  if @holds(host) { return false }
+  @hosts[host].at = to
+  true
+}
+
 // A coil takes one sip from the host that it's wound round, if it has room for it.
 pub fn Vine.drink(edit self, coil: Size) {
   require coil < @coils.size

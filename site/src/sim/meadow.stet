@@ -3,6 +3,7 @@
 import math { tau }
 import random { Rng }
 import shading { Vec2, direction }
+import ../rules/host { Species }
 import ../rules/scent { Puff }
 import ../rules/spot { Spot }
 import ../rules/vine { Vine, grip_reach }
@@ -13,10 +14,10 @@ import ./land { Brook }
 import ./tip { Tip, beat_ticks }
 
 const ticks_between_puffs = 4
-const buds_on_a_coil = 3
+const buds_on_a_coil = 4
 const sap_to_bud = 40
 const ticks_to_first_bud = 20
-const ticks_between_buds = 65
+const ticks_between_buds = 70
 
 // A tip withers once it has gone without food for this many beats in a row.
 const beats_to_wither = 12
@@ -50,6 +51,31 @@ pub fn Meadow.step(edit self) {
   @move_air()
   @feed_coils()
   @grow_tips()
+}
+
+// A tick in which the vine does nothing, as it does once the game is over.
+pub fn Meadow.rest(edit self) { @move_air() }
+
+// The vine has no tips left, and nothing to make another from.
+pub fn Meadow.is_starved(self) -> Bool {
+  @tips.is_empty()
+    and @vine.coils.all(coil => coil.stored + @vine.hosts[coil.host].sap < sap_to_bud)
+}
+
+pub fn Meadow.plant(edit self, species: Species, at: Vec2) {
+  @vine.plant(species, Spot.nearest(at))
+}
+
+// The scent that a plant left behind doesn't lead to it any more, so it's cleared.
+pub fn Meadow.transplant(edit self, host: Size, to: Vec2) -> Bool {
+  is_moved = @vine.transplant(host, Spot.nearest(to))
+  if is_moved { @air.clear(host) }
+  is_moved
+}
+
+pub fn Meadow.cut(edit self, stem: Size, at: Size) {
+  @vine.cut(stem, at)
+  @tips.retain(tip => tip.stem != stem)
 }
 
 pub fn Meadow.fan(edit self, from: Vec2, velocity: Vec2) {

@@ -1,5 +1,4 @@
 import shading { vec2 }
-import ../rules/host { Species }
 
 const home = vec2(40, 38)
 
@@ -44,9 +43,7 @@ test "fanning brings a tip to a plant that it wouldn't have smelled" (is_fanned:
 test "a new coil drains its plant and puts out tips of its own" {
   var meadow = plot(:nettle, [(:clover, vec2(10, 0))])
   run(edit meadow, 25)
-
-  // A clover's flow of sap is used up by two tips, so its third bud is never funded.
-  expect meadow.vine.stems.count(stem => stem.coil == 1) == 2
+  expect meadow.vine.stems.count(stem => stem.coil == 1) == 3
   expect meadow.vine.hosts[1].sap < 400
   expect meadow.air.wafts.is_empty()
 }

@@ -4,7 +4,7 @@ import ./land
 
 // A tip adds one segment, this many inches long, once in each beat.
 pub const stride: F32 = 0.8
-pub const beat_ticks = 3
+pub const beat_ticks = 4
 
 // `quarry` is the host whose scent it's following. `lost_for` and `hungry_for` count the beats
 // since it last smelled anything and since it last grew. `hand` is 1 or -1, for the way that it

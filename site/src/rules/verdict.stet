@@ -1,0 +1,23 @@
+// How a crossing ends.
+import ./vine { Vine }
+
+pub type Verdict = crossed | smothered | starved
+
+// How many of the meadow's flowers the vine has killed. The hedge isn't part of the meadow.
+pub fn killed(vine: Vine) -> Size {
+  vine.hosts.count(host => host.species != :hawthorn and host.is_drained())
+}
+
+// The meadow dies once `fatal` of its flowers have. It's none while the crossing goes on.
+pub fn judge(vine: Vine, fatal: Size, is_starved: Bool) -> Verdict? {
+  spec dead = vine.hosts.count(host => host.species != :hawthorn and host.sap == 0)
+  spec is_on_hedge = any coil in vine.coils { vine.hosts[coil.host].species == :hawthorn }
+
+  claim (result == :crossed) == (is_on_hedge and dead < fatal)
+  claim (result == :smothered) == (dead >= fatal)
+  claim (result is none) == (dead < fatal and not is_on_hedge and not is_starved)
+
+  if killed(vine) >= fatal { return :smothered }
+  if vine.coils.any(coil => vine.hosts[coil.host].species == :hawthorn) { return :crossed }
+  if is_starved { :starved } else { none }
+}

@@ -1,0 +1,117 @@
+// One crossing: a meadow, what the player has left to work with, and how it all ended.
+import math { tau }
+import random
+import shading { Vec2 }
+import ../rules/host { Species }
+import ../rules/verdict { Verdict }
+import ./breeze { Weather }
+import ./land { Brook }
+import ./meadow { Meadow }
+
+// The shears cut whatever is within this many inches.
+pub const shears_reach: F32 = 2.6
+
+pub data Supplies { seedlings: Size = 8, moves: Size = 6, snips: Size = 10 }
+
+pub type Refusal = blocked(land.Obstacle) | held | used_up | nothing_there | game_over
+
+pub data Ending { verdict: Verdict, tick: Int }
+
+// The meadow dies when `fatal` of its flowers have been drained.
+pub type Game {
+  pub readonly level: Size,
+  pub readonly meadow: Meadow,
+  pub readonly fatal: Size,
+  pub readonly supplies: Supplies = Supplies {},
+  pub readonly ending: Ending? = none,
+}
+
+// Levels count from 1. Later ones have a wider brook, fewer flowers and a more fickle breeze.
+pub fn Game.new(level: Size, seed: Int) -> Game {
+  var rng = random.stream(seed, level)
+  hardship = F32(min(level, 7)) - 1
+  brook = Brook {
+    middle: 68 + land.share(edit rng) * 36,
+    half_width: 2.6 + hardship * 0.6,
+    phase: land.share(edit rng) * F32(tau),
+  }
+
+  weather = Weather { veer: 0.7 + hardship * 0.25, phase: land.share(edit rng) * F32(tau) }
+  vine = land.sow(brook, 13 - min(level, 7) / 2, edit rng)
+  fatal = vine.hosts.count(host => host.species != :hawthorn) / 3
+  Game { level, meadow: Meadow(vine, brook, weather, rng), fatal }
+}
+
+pub fn Game.step(edit self) {
+  if @ending is not none {
+    @meadow.rest()
+    return
+  }
+
+  @meadow.step()
+  if verdict.judge(@meadow.vine, @fatal, @meadow.is_starved()) is some(reached) {
+    @ending = Ending { verdict: reached, tick: @meadow.tick }
+  }
+}
+
+pub fn Game.fan(edit self, from: Vec2, velocity: Vec2) { @meadow.fan(from, velocity) }
+
+pub fn Game.plant(edit self, species: Species, at: Vec2) {
+  @check_supply(@supplies.seedlings)
+  @check_room(at, none)
+  @meadow.plant(species, at)
+  @supplies.seedlings -= 1
+}
+
+pub fn Game.transplant(edit self, host: Size, to: Vec2) {
+  @check_supply(@supplies.moves)
+  if @meadow.vine.hosts[host].species == :hawthorn { fail Refusal.blocked(:edge) }
+  @check_room(to, host)
+  if not @meadow.transplant(host, to) { fail Refusal.held }
+  @supplies.moves -= 1
+}
+
+// Cuts every whole stem that passes near a place, where it comes closest.
+pub fn Game.snip(edit self, at: Vec2) {
+  @check_supply(@supplies.snips)
+  cuts = @cuts_near(at)
+  if cuts.is_empty() { fail Refusal.nothing_there }
+  for (stem, joint) in cuts { @meadow.cut(stem, joint) }
+  @supplies.snips -= 1
+}
+
+fn Game.cuts_near(self, at: Vec2) -> List<(Size, Size)> {
+  var cuts = List<(Size, Size)>()
+  for id, stem in @meadow.vine.stems {
+    distances = stem.path.map(spot => (spot.inches() - at).length())
+    var nearest = 0
+    for k, distance in distances {
+      if distance < distances[nearest] { nearest = k }
+    }
+
+    if stem.is_whole() and distances[nearest] < shears_reach { cuts.push((id, nearest)) }
+  }
+
+  cuts
+}
+
+fn Game.check_supply(self, left: Size) {
+  if @ending is not none { fail Refusal.game_over }
+  if left == 0 { fail Refusal.used_up }
+}
+
+fn Game.check_room(self, at: Vec2, moved: Size?) {
+  if land.obstacle(at, @meadow.brook, @meadow.vine, moved) is some(obstacle) {
+    fail Refusal.blocked(obstacle)
+  }
+}
+
+// How far the vine has got toward the hedge, from 0 to 1.
+pub fn Game.progress(self) -> F32 {
+  var farthest = land.start.x
+  for coil in @meadow.vine.coils {
+    farthest = max(farthest, @meadow.vine.hosts[coil.host].at.inches().x)
+  }
+
+  (farthest - land.start.x) / (land.length - land.start.x)
+}

@@ -1,0 +1,122 @@
+import shading { vec2 }
+
+fn run(edit game: Game, seconds: Int) {
+  for _ in 0..seconds * 10 { game.step() }
+}
+
+fn play_out(edit game: Game, gardener: fn(edit Game)) -> Verdict? {
+  while game.ending is none and game.meadow.tick < 6000 {
+    gardener(edit game)
+    game.step()
+  }
+
+  game.ending?.verdict
+}
+
+// A simple player, who keeps a breeze on the leading tip and snips the hindmost.
+fn tend(edit game: Game) {
+  ends = game.meadow.tips.map(tip => game.meadow.vine.stems[tip.stem].end())
+  leader = ends.max_by(end => end.x) else return
+  if game.meadow.tick % 20 < 8 { game.fan(leader.inches() + vec2(16, 0), vec2(-9, 0)) }
+  if game.meadow.tick % 60 == 0
+      and ends.min_by(end => end.x) is some(last)
+      and last.x < leader.x - 2500 {
+    _ = game.snip(last.inches()) catch _ { return }
+  }
+}
+
+test "left alone, the vine smothers more meadows than it crosses" {
+  set_time_limit(2m)
+  endings = List.filled_by(6, seed => {
+    var game = Game(2, seed)
+    play_out(edit game, (edit _) => {})
+  })
+
+  expect endings.all(ending => ending is not none)
+  expect endings.count(ending => ending == :smothered) > 3
+}
+
+test "with a little help, the vine crosses an early meadow and a late one" {
+  set_time_limit(2m)
+  var game = Game(each(2, 7), each(0..3))
+  expect game.progress() == 0
+  expect play_out(edit game, (edit same) => tend(edit same)) == :crossed
+  expect game.progress() == 1
+}
+
+test "a vine whose tips are all snipped starves, and then nothing more can be done" {
+  var game = Game(1, 1)
+  game.supplies.snips = 999
+  ending = play_out(edit game, (edit same) => {
+    tip = same.meadow.tips.first() else return
+    stem = same.meadow.vine.stems[tip.stem]
+    if stem.path.size > 6 { same.snip(stem.end().inches()) }
+  })
+
+  expect ending == :starved and verdict.killed(game.meadow.vine) == 1
+  expect game.plant(:thyme, vec2(2, 2)) fails Refusal.game_over
+}
+
+test "the vine stands still once the game is over" {
+  var game = Game(1, 1)
+  run(edit game, 10)
+  game.ending = Ending { verdict: :crossed, tick: 100 }
+  ledger = game.meadow.vine.ledger()
+  run(edit game, 5)
+  expect game.meadow.vine.ledger() == ledger
+}
+
+test "there are eight seedlings, and one that's refused isn't used up" {
+  var game = Game(1, 1)
+  expect game.plant(:thyme, land.start) fails Refusal.blocked(:neighbor)
+  for k in 0..8 { game.plant(:thyme, vec2(0, F32(k) * 10 + 5)) }
+  expect game.meadow.vine.hosts.last()?.at.inches() == vec2(0, 75)
+  expect game.plant(:thyme, vec2(6, 0)) fails Refusal.used_up
+}
+
+test "a free flower can be moved, but not the hedge or a plant that the vine holds" {
+  var game = Game(1, 1)
+  expect game.transplant(0, vec2(2, 2)) fails Refusal.held
+  expect game.transplant(1, vec2(2, 2)) fails Refusal.blocked(:edge)
+  game.transplant(20, vec2(2, 2))
+  expect game.meadow.vine.hosts[20].at.inches() == vec2(2, 2) and game.supplies.moves == 5
+  expect not game.meadow.air.wafts.any(waft => waft.host == 20)
+}
+
+test "a snip stops a tip, and a snip at nothing is free" {
+  var game = Game(1, 1)
+  run(edit game, 5)
+  expect game.snip(vec2(2, 2)) fails Refusal.nothing_there
+  game.snip(game.meadow.vine.stems[0].path[5].inches())
+  stem = game.meadow.vine.stems[0]
+  run(edit game, 2)
+  expect stem.cut_at == 5 and game.meadow.vine.stems[0] == stem and game.supplies.snips == 9
+}
+
+type Move = wait(u8) | fan(u8, u8, i8, i8) | plant(Species, u8, u8) | move(u8, u8, u8) | snip(u8)
+
+fn make(edit game: Game, move: Move) {
+  place = vec2(0.7, 0.35)
+  match move {
+    :wait(ticks) => for _ in 0..ticks / 4 { game.step() }
+    :fan(x, y, dx, dy) => game.fan(vec2(F32(x), F32(y)) * place, vec2(F32(dx), F32(dy)))
+    :plant(species, x, y) => game.plant(species, vec2(F32(x), F32(y)) * place)
+    :move(host, x, y) => {
+      game.transplant(Int(host) % game.meadow.vine.hosts.size, vec2(F32(x), F32(y)) * place)
+    }
+    :snip(stem) => game.snip((game.meadow.vine.stems.get(stem % 4) else return).end().inches())
+  }
+}
+
+test "whatever the player does, no plant gains sap and no stem shrinks" (moves: List<Move>) {
+  set_time_limit(2m)
+  var game = Game(6, 1)
+  for move in moves {
+    before = game.meadow.vine
+    _ = make(edit game, move) catch _ { expect game.meadow.vine == before }
+    for id, host in before.hosts { expect game.meadow.vine.hosts[id].sap <= host.sap }
+    for id, stem in before.stems {
+      expect game.meadow.vine.stems[id].path[..stem.path.size] == stem.path
+    }
+  }
+}
