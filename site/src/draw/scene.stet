@@ -1,0 +1,50 @@
+// Puts a frame together, from the back to the front.
+import browser
+import graphics { Frame, RenderPass, Texture }
+import shading { Rgb, Vec2, black, direction, exp, gray, smoothstep, transparent, vec2 }
+import ../sim/game { Game }
+import ./grass
+import ./ground
+import ./stage { Stage }
+
+const glow_samples = 24
+const golden_angle: F32 = 2.4
+
+pub fn draw(canvas: HTMLCanvasElement, game: Game, stage: Stage) {
+  var frame = Frame.new(canvas)
+  picture = frame.render_to_texture(frame.width, frame.height, transparent, (edit pass) => {
+    pass.camera = stage.camera
+    draw_meadow(edit pass, game, stage)
+  })
+
+  glow = frame.render_to_texture(400, 300, transparent, (edit pass) => {
+    pass.fill(pixel => glow_around(pixel.uv, picture, stage))
+  })
+
+  frame.render_to_screen(black, (edit pass) => pass.fill(pixel => {
+    light = (pixel.sample(picture, pixel.uv) + pixel.sample(glow, pixel.uv)).rgb()
+    vignette = 1.1 - (pixel.uv - vec2(0.5, 0.45)).length_squared() * 0.7
+    (light * vignette).map(film_curve)
+  }))
+}
+
+fn draw_meadow(edit pass: RenderPass, game: Game, stage: Stage) {
+  brook = game.meadow.brook
+  pass.fill(pixel => ground.color_at(pixel.position_2d(), stage, brook))
+  grass.draw(edit pass, stage, brook, game.meadow.breeze)
+}
+
+// A blur of whatever is bright nearby, from samples that are spread out in a spiral.
+fn glow_around(uv: Vec2, picture: Texture, stage: Stage) -> Rgb {
+  var sum = gray(0)
+  for k in 0..glow_samples {
+    offset = direction(F32(k) * golden_angle) * (F32(k) / glow_samples * 2.4)
+    color = picture.sample(uv + offset / stage.camera.size).rgb()
+    sum += color * smoothstep(0.5, 2, max(color.r, max(color.g, color.b)))
+  }
+
+  sum * 0.6 / glow_samples
+}
+
+// Lets bright colors fade gently toward white, where they would otherwise clip.
+fn film_curve(amount: F32) -> F32 { 1 - exp(-amount * 1.5) }

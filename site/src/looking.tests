@@ -1,0 +1,57 @@
+// Helpers for tests that open the page and look at what it draws.
+import shading { Vec2, vec2 }
+import test_tabs { BrowserTab, TestColor, css, open_blank_tab, wait }
+import ./draw/daylight { Daylight }
+import ./draw/stage { Stage }
+import ./sim/game { Game }
+import ./world
+
+const width = 720
+const height = 464
+pub const layout = Stage(vec2(width, height), 0, Daylight.after(0.0))
+
+// Drawing in software is slow, so it's off except in `develop`.
+pub fn open_meadow() -> BrowserTab {
+  tab = open_blank_tab()
+  tab.add_gpu()
+  tab.resize(width, height)
+  tab.set_frame_rate(5)
+  tab.set_gpu_drawing(false)
+  tab.visit("/")
+  tab
+}
+
+// Draws a frame to look at.
+pub fn develop(tab: BrowserTab) {
+  tab.set_gpu_drawing(true)
+  wait(400ms)
+  tab.set_gpu_drawing(false)
+}
+
+// The game that the page opens with, after some ticks of being left alone.
+pub fn first_game(ticks: Int = 0) -> Game {
+  var game = Game(1, world.first_seed)
+  for _ in 0..ticks { game.step() }
+  game
+}
+
+pub fn pixel_of(point: Vec2) -> (F64, F64) {
+  pixel = (point - layout.camera.top_left) / layout.pixel
+  (F64(pixel.x), F64(pixel.y))
+}
+
+pub fn color_at(tab: BrowserTab, point: Vec2) -> TestColor {
+  (x, y) = pixel_of(point)
+  tab.color_at(css("canvas"), x, y)
+}
+
+// The colors of a square of 25 pixels around a point, which are `spacing` pixels apart.
+pub fn colors_near(tab: BrowserTab, point: Vec2, spacing: F32 = 1) -> List<TestColor> {
+  List.filled_by(25, k => {
+    color_at(tab, point + vec2(F32(k % 5 - 2), F32(k / 5 - 2)) * (spacing * layout.pixel))
+  })
+}
+
+pub fn is_green(color: TestColor) -> Bool { color.g > color.r + 10 and color.g > color.b + 10 }
+
+pub fn is_blue(color: TestColor) -> Bool { color.b > color.r + 30 and color.b > color.g }
