@@ -1,8 +1,10 @@
 import shading { vec2 }
 import test_tabs { open_tab, wait }
 import ./draw/stage { to_ground }
+import ./rules/host { Species }
 import ./looking {
-  color_at, colors_near, develop, first_game, is_blue, is_green, layout, open_meadow,
+  color_at, colors_near, develop, first_game, is_blue, is_orange, is_brown, is_pink, is_violet,
+  is_white, crown_colors, host_point, is_green, layout, open_meadow,
 }
 
 with test_tabs
@@ -27,4 +29,42 @@ test "there's sky above, blades of grass below, and water where the brook is" {
   across = List.filled_by(150, x => vec2(F32(x), 76))
   middle = across.min_by(at => brook.distance(at).to_int_clamped()) else panic("it isn't empty")
   expect is_blue(color_at(tab, layout.point_of(middle) + to_ground))
+}
+
+test "each kind of flower blooms in its own color, and the hedge is in blossom" {
+  set_time_limit(3m)
+  tab = open_meadow()
+  develop(tab)
+  game = first_game()
+  kinds: List<Species> = [:clover, :thyme, :daisy, :cornflower, :nettle]
+  crowns = kinds.map(kind => {
+    host = game.meadow.vine.hosts.find_where(host => host.species == kind) else panic("it has all")
+    crown_colors(tab, host_point(game, host))
+  })
+
+  expect crowns[0].count(is_pink) > 2 and crowns[1].count(is_violet) > 2
+  expect crowns[2].count(is_white) > 2 and crowns[3].count(is_blue) > 2
+  expect crowns[4].count(color => is_green(color) and color.g > 150) > 10
+
+  hedge = List.filled_by(4, k => layout.point_of(vec2(161, F32(k) * 14)))
+  expect hedge.flat_map(point => colors_near(tab, point, spacing: 7)).count(color => color.b > 140)
+    > 2
+}
+
+test "the vine is drawn along its stems and round its hosts, and a drained plant turns brown" {
+  set_time_limit(3m)
+  tab = open_meadow()
+  wait(75s)
+  develop(tab)
+  game = first_game(ticks: 740)
+  for coil in game.meadow.vine.coils[..4] {
+    expect colors_near(tab, host_point(game, coil.host)).any(is_orange)
+    path = game.meadow.vine.stems[coil.stem else continue].path
+    expect colors_near(tab, layout.point_of(path[path.size / 2].inches())).any(is_orange)
+  }
+
+  expect not colors_near(tab, layout.point_of(vec2(130, 40)), spacing: 3).any(is_orange)
+  expect game.meadow.vine.hosts[0].is_drained()
+  dead = colors_near(tab, host_point(game, 0) + vec2(-2, 1.5), spacing: 2)
+  expect dead.count(is_brown) > 12
 }

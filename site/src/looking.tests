@@ -55,3 +55,28 @@ pub fn colors_near(tab: BrowserTab, point: Vec2, spacing: F32 = 1) -> List<TestC
 pub fn is_green(color: TestColor) -> Bool { color.g > color.r + 10 and color.g > color.b + 10 }
 
 pub fn is_blue(color: TestColor) -> Bool { color.b > color.r + 30 and color.b > color.g }
+
+pub fn is_pink(color: TestColor) -> Bool {
+  color.r > color.g + 50 and color.b > color.g + 10 and color.r > color.b + 30
+}
+
+pub fn is_violet(color: TestColor) -> Bool { color.b > color.r + 15 and color.r > color.g + 25 }
+
+pub fn is_white(color: TestColor) -> Bool { min(color.r, min(color.g, color.b)) > 180 }
+
+// Where one of a game's plants is in the picture.
+pub fn host_point(game: Game, host: Size) -> Vec2 {
+  layout.point_of(game.meadow.vine.hosts[host].at.inches())
+}
+
+// The colors of the top of a plant, where its flowers are.
+pub fn crown_colors(tab: BrowserTab, point: Vec2) -> List<TestColor> {
+  colors_near(tab, point - vec2(0, 2), spacing: 4)
+    + colors_near(tab, point - vec2(0.5, 5.5), spacing: 4)
+}
+
+pub fn is_orange(color: TestColor) -> Bool {
+  color.r > color.g + 25 and color.g > color.b + 30 and color.r > 170
+}
+
+pub fn is_brown(color: TestColor) -> Bool { 170 > color.r > color.g > color.b }

@@ -3,8 +3,11 @@ import browser
 import graphics { Frame, RenderPass, Texture }
 import shading { Rgb, Vec2, black, direction, exp, gray, smoothstep, transparent, vec2 }
 import ../sim/game { Game }
+import ./dodder
+import ./flowers
 import ./grass
 import ./ground
+import ./hedge
 import ./stage { Stage }
 
 const glow_samples = 24
@@ -32,18 +35,23 @@ fn draw_meadow(edit pass: RenderPass, game: Game, stage: Stage) {
   brook = game.meadow.brook
   pass.fill(pixel => ground.color_at(pixel.position_2d(), stage, brook))
   grass.draw(edit pass, stage, brook, game.meadow.breeze)
+  hedge.draw(edit pass, stage)
+  strands = dodder.strands(game.meadow, stage)
+  dodder.draw_shadows(edit pass, strands)
+  flowers.draw(edit pass, game.meadow, stage)
+  dodder.draw(edit pass, strands, stage)
 }
 
 // A blur of whatever is bright nearby, from samples that are spread out in a spiral.
 fn glow_around(uv: Vec2, picture: Texture, stage: Stage) -> Rgb {
   var sum = gray(0)
   for k in 0..glow_samples {
-    offset = direction(F32(k) * golden_angle) * (F32(k) / glow_samples * 2.4)
+    offset = direction(F32(k) * golden_angle) * (F32(k) / glow_samples * 1.8)
     color = picture.sample(uv + offset / stage.camera.size).rgb()
-    sum += color * smoothstep(0.5, 2, max(color.r, max(color.g, color.b)))
+    sum += color * smoothstep(0.7, 2.4, max(color.r, max(color.g, color.b)))
   }
 
-  sum * 0.6 / glow_samples
+  sum * 0.45 / glow_samples
 }
 
 // Lets bright colors fade gently toward white, where they would otherwise clip.
