@@ -68,3 +68,26 @@ test "the vine is drawn along its stems and round its hosts, and a drained plant
   dead = colors_near(tab, host_point(game, 0) + vec2(-2, 1.5), spacing: 2)
   expect dead.count(is_brown) > 12
 }
+
+test "scent trails downwind of a thyme, and a tip shines and points the way to its plant" {
+  set_time_limit(3m)
+  tab = open_meadow()
+  wait(3s)
+  develop(tab)
+  game = first_game(ticks: 32)
+  thyme = game.meadow.vine.hosts.filter(host => host.species == :thyme).min_by(host => host.at.y)
+  plume = game.meadow.air.wafts.filter(
+    waft => game.meadow.vine.hosts[waft.host] == thyme and 20 < waft.age < 40
+  )
+  misted = plume.flat_map(waft => colors_near(tab, layout.point_of(waft.at), spacing: 2))
+  expect misted.count(color => color.b > color.g) > misted.size / 4
+
+  tip = game.meadow.tips[0]
+  point = layout.point_of(game.meadow.vine.stems[tip.stem].end().inches())
+  expect colors_near(tab, point, spacing: 2).any(color => color.r > 240 and color.g > 200)
+  plant = host_point(game, tip.quarry else panic("the first patch is just upwind"))
+  expect List
+      .filled_by(25, k => color_at(tab, point.mix(plant, 0.2 + F32(k) * 0.012)))
+      .count(color => color.r > 180)
+    > 2
+}

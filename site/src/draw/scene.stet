@@ -8,7 +8,9 @@ import ./flowers
 import ./grass
 import ./ground
 import ./hedge
+import ./sparks
 import ./stage { Stage }
+import ./wafts
 
 const glow_samples = 24
 const golden_angle: F32 = 2.4
@@ -38,8 +40,12 @@ fn draw_meadow(edit pass: RenderPass, game: Game, stage: Stage) {
   hedge.draw(edit pass, stage)
   strands = dodder.strands(game.meadow, stage)
   dodder.draw_shadows(edit pass, strands)
+  clouds = wafts.clouds(game.meadow, stage)
+  wafts.draw_mist(edit pass, clouds, stage)
   flowers.draw(edit pass, game.meadow, stage)
+  wafts.draw_specks(edit pass, clouds, stage)
   dodder.draw(edit pass, strands, stage)
+  sparks.draw(edit pass, sparks.of_vine(game.meadow, stage), stage)
 }
 
 // A blur of whatever is bright nearby, from samples that are spread out in a spiral.

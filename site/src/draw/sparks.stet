@@ -1,0 +1,64 @@
+// Small lights that explain what's going on: where the tips are, which plant each is making for,
+// and which plant has just been caught.
+import gpu
+import graphics { RenderPass }
+import shading { Quad, Rgb, Vec2, abs, exp, fract, rgb, smoothstep }
+import ../sim/clock
+import ../sim/meadow { Meadow }
+import ../sim/tip { Tip }
+import ./dodder
+import ./stage { Stage }
+import ./wafts
+
+const amber = rgb(1.6, 0.9, 0.2)
+const dot_spacing: F32 = 1.5
+
+// A soft point of light, or else a thin ring.
+pub data Spark { center: Vec2, radius: F32, color: Rgb, is_ring: Bool = false }
+
+pub fn draw(edit pass: RenderPass, sparks: List<Spark>, stage: Stage) {
+  pass.draw_quads(
+    gpu.Buffer.of(sparks),
+    :add,
+    spark => Quad.square(spark.center, spark.radius + 0.5),
+    (pixel, spark) => spark.color.with_alpha(spark.brightness(pixel.position_2d(), stage)),
+  )
+}
+
+fn Spark.brightness(self, point: Vec2, stage: Stage) -> F32 {
+  distance = (point - @center).length()
+  if @is_ring { return stage.coverage(abs(distance - @radius) - 0.1) }
+  exp(-distance / @radius * 4) * smoothstep(@radius, @radius * 0.6, distance) * 2
+}
+
+pub fn of_vine(meadow: Meadow, stage: Stage) -> List<Spark> {
+  var sparks = List<Spark>()
+  for tip in meadow.tips { add_tip(edit sparks, tip, meadow, stage) }
+  for id, coil in meadow.vine.coils {
+    age = stage.time - clock.seconds(meadow.buddings[id].wound_at)
+    if age > 1 { continue }
+    host = meadow.vine.hosts[coil.host]
+    color = wafts.color_of(host.species) * (1 - age)
+    center = stage.point_of(host.at.inches())
+    sparks.push(Spark { center, radius: age.sqrt() * 6, color, is_ring: true })
+  }
+
+  sparks
+}
+
+// A tip dims as it goes hungry. If it has caught a scent, it wears that scent's color, and a line
+// of dots runs from it to the plant.
+fn add_tip(edit sparks: List<Spark>, tip: Tip, meadow: Meadow, stage: Stage) {
+  point = dodder.tip_point(meadow.vine.stems[tip.stem], tip, stage)
+  vigor = 1 / (1 + F32(tip.hungry_for) * 0.5)
+  sparks.push(Spark { center: point, radius: 1.5, color: amber * vigor })
+
+  host = meadow.vine.hosts[tip.quarry else return]
+  color = wafts.color_of(host.species) * vigor
+  sparks.push(Spark { center: point, radius: 1.1, color, is_ring: true })
+  way = stage.point_of(host.at.inches()) - point
+  for k in 1..(way.length() / dot_spacing).to_int_clamped(0, 40) {
+    center = point + way.normalize_or_zero() * ((F32(k) + fract(stage.time * 1.5)) * dot_spacing)
+    sparks.push(Spark { center, radius: 0.6, color: color * 1.4 + rgb(0.3, 0.3, 0.3) })
+  }
+}
