@@ -3,8 +3,8 @@ import test_tabs { open_tab, wait }
 import ./draw/stage { to_ground }
 import ./rules/host { Species }
 import ./looking {
-  color_at, colors_near, develop, first_game, is_blue, is_orange, is_brown, is_pink, is_violet,
-  is_white, crown_colors, host_point, is_green, layout, open_meadow,
+  color_at, colors_near, develop, first_game, is_blue, is_pale, point_at, is_orange, is_brown,
+  is_pink, is_violet, is_white, crown_colors, host_point, is_green, layout, open_meadow,
 }
 
 with test_tabs
@@ -90,4 +90,19 @@ test "scent trails downwind of a thyme, and a tip shines and points the way to i
       .filled_by(25, k => color_at(tab, point.mix(plant, 0.2 + F32(k) * 0.012)))
       .count(color => color.r > 180)
     > 2
+}
+
+test "dragging sends pale streaks of wind across the grass" {
+  set_time_limit(3m)
+  tab = open_meadow()
+  across = List.filled_by(90, k => vec2(-86 + F32(k) * 0.25, -28))
+  develop(tab)
+  expect not across.any(point => is_pale(color_at(tab, point)))
+
+  point_at(tab, vec2(-75, -40))
+  tab.pointer_down()
+  point_at(tab, vec2(-75, -34))
+  wait(2s)
+  develop(tab)
+  expect across.count(point => is_pale(color_at(tab, point))) > 2
 }

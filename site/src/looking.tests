@@ -80,3 +80,10 @@ pub fn is_orange(color: TestColor) -> Bool {
 }
 
 pub fn is_brown(color: TestColor) -> Bool { 170 > color.r > color.g > color.b }
+
+pub fn point_at(tab: BrowserTab, point: Vec2) {
+  (x, y) = pixel_of(point)
+  tab.point_at(css("canvas"), x, y)
+}
+
+pub fn is_pale(color: TestColor) -> Bool { min(color.r, min(color.g, color.b)) > 120 }

@@ -1,4 +1,4 @@
-// The game as the page sees it: it's given the time, and it draws itself.
+// The game as the page sees it: it's given the player's input and the time, and it draws itself.
 import browser
 import shading { Vec2, vec2 }
 import ./draw/daylight { Daylight }
@@ -6,13 +6,23 @@ import ./draw/scene
 import ./draw/stage { Stage }
 import ./sim/clock
 import ./sim/game { Game }
+import ./sim/hand { Hand, Tool }
 
 // Everyone starts in the same meadow.
 pub const first_seed = 1
 
+// `point` runs from (0, 0) to (1, 1) across the window.
+pub type Input = point(Vec2) | press | drag | lift(is_tap: Bool) | let_go | choose(Tool)
+
 // `unspent` is the part of a tick that has passed since the last one, and `age` is all the time
 // that has passed. Both are in seconds.
-pub type World { game: Game, pixels: Vec2 = vec2(1280, 800), unspent: F32 = 0, age: F64 = 0.0 }
+pub type World {
+  game: Game,
+  hand: Hand = Hand(),
+  pixels: Vec2 = vec2(1280, 800),
+  unspent: F32 = 0,
+  age: F64 = 0.0,
+}
 
 pub fn World.new() -> World { World { game: Game(1, first_seed) } }
 
@@ -20,11 +30,24 @@ pub fn World.resize(edit self, width: Int, height: Int) {
   @pixels = vec2(F32(max(width, 1)), F32(max(height, 1)))
 }
 
+// Fails with a Refusal if the player has asked for something that can't be done.
+pub fn World.handle(edit self, input: Input) {
+  match input {
+    :point(uv) => @hand.at = @stage().place_at(@stage().from_window(uv))
+    :press => @hand.press(@game)
+    :drag => @hand.drag()
+    :lift(is_tap) => @hand.lift(edit @game, is_tap)
+    :let_go => @hand.let_go()
+    :choose(tool) => @hand.tool = tool
+  }
+}
+
 pub fn World.pass_time(edit self, seconds: F32) {
   @age += seconds
   @unspent += seconds
   while @unspent >= clock.tick_seconds {
     @unspent -= clock.tick_seconds
+    @hand.wave(edit @game)
     @game.step()
   }
 }
@@ -33,4 +56,4 @@ fn World.stage(self) -> Stage {
   Stage(@pixels, clock.seconds(@game.meadow.tick) + @unspent, Daylight.after(@age))
 }
 
-pub fn World.draw(self, canvas: HTMLCanvasElement) { scene.draw(canvas, @game, @stage()) }
+pub fn World.draw(self, canvas: HTMLCanvasElement) { scene.draw(canvas, @game, @hand, @stage()) }

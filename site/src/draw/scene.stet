@@ -3,10 +3,13 @@ import browser
 import graphics { Frame, RenderPass, Texture }
 import shading { Rgb, Vec2, black, direction, exp, gray, smoothstep, transparent, vec2 }
 import ../sim/game { Game }
+import ../sim/hand { Hand }
+import ./cursor
 import ./dodder
 import ./flowers
 import ./grass
 import ./ground
+import ./gusts
 import ./hedge
 import ./sparks
 import ./stage { Stage }
@@ -15,11 +18,13 @@ import ./wafts
 const glow_samples = 24
 const golden_angle: F32 = 2.4
 
-pub fn draw(canvas: HTMLCanvasElement, game: Game, stage: Stage) {
+pub fn draw(canvas: HTMLCanvasElement, game: Game, hand: Hand, stage: Stage) {
   var frame = Frame.new(canvas)
   picture = frame.render_to_texture(frame.width, frame.height, transparent, (edit pass) => {
     pass.camera = stage.camera
     draw_meadow(edit pass, game, stage)
+    gusts.draw(edit pass, game.meadow.breeze, stage)
+    cursor.draw(edit pass, hand, game, stage)
   })
 
   glow = frame.render_to_texture(400, 300, transparent, (edit pass) => {

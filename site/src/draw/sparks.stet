@@ -59,6 +59,6 @@ fn add_tip(edit sparks: List<Spark>, tip: Tip, meadow: Meadow, stage: Stage) {
   way = stage.point_of(host.at.inches()) - point
   for k in 1..(way.length() / dot_spacing).to_int_clamped(0, 40) {
     center = point + way.normalize_or_zero() * ((F32(k) + fract(stage.time * 1.5)) * dot_spacing)
-    sparks.push(Spark { center, radius: 0.6, color: color * 1.4 + rgb(0.3, 0.3, 0.3) })
+    sparks.push(Spark { center, radius: 0.5, color: color * 1.1 + amber * 0.25 })
   }
 }

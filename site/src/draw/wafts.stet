@@ -76,7 +76,7 @@ fn Cloud.color_at(self, pixel: Fragment, stage: Stage) -> Rgba {
   offset = pixel.uv - 0.5
   wisps = noise(offset * vec2(2.5, 4.5) + random(@seed) * 90 + @age * 2)
   (@color * (0.8 - stage.day.night * 0.35)).with_alpha(
-    smoothstep(0.5, 0.1, offset.length()) * wisps * wisps * @density * 0.3
+    smoothstep(0.5, 0.1, offset.length()) * wisps * wisps * @density * 0.22
   )
 }
 

@@ -13,7 +13,7 @@ pub const shears_reach: F32 = 2.6
 
 pub data Supplies { seedlings: Size = 8, moves: Size = 6, snips: Size = 10 }
 
-pub type Refusal = blocked(land.Obstacle) | held | used_up | nothing_there | game_over
+pub type Refusal = blocked(land.Obstacle) | held | deep_rooted | used_up | nothing_there | game_over
 
 pub data Ending { verdict: Verdict, tick: Int }
 
@@ -63,9 +63,14 @@ pub fn Game.plant(edit self, species: Species, at: Vec2) {
   @supplies.seedlings -= 1
 }
 
-pub fn Game.transplant(edit self, host: Size, to: Vec2) {
+pub fn Game.check_movable(self, host: Size) {
   @check_supply(@supplies.moves)
-  if @meadow.vine.hosts[host].species == :hawthorn { fail Refusal.blocked(:edge) }
+  if @meadow.vine.hosts[host].species == :hawthorn { fail Refusal.deep_rooted }
+  if @meadow.vine.holds(host) { fail Refusal.held }
+}
+
+pub fn Game.transplant(edit self, host: Size, to: Vec2) {
+  @check_movable(host)
   @check_room(to, host)
   if not @meadow.transplant(host, to) { fail Refusal.held }
   @supplies.moves -= 1

@@ -77,7 +77,7 @@ test "there are eight seedlings, and one that's refused isn't used up" {
 test "a free flower can be moved, but not the hedge or a plant that the vine holds" {
   var game = Game(1, 1)
   expect game.transplant(0, vec2(2, 2)) fails Refusal.held
-  expect game.transplant(1, vec2(2, 2)) fails Refusal.blocked(:edge)
+  expect game.transplant(1, vec2(2, 2)) fails Refusal.deep_rooted
   game.transplant(20, vec2(2, 2))
   expect game.meadow.vine.hosts[20].at.inches() == vec2(2, 2) and game.supplies.moves == 5
   expect not game.meadow.air.wafts.any(waft => waft.host == 20)

@@ -1,0 +1,53 @@
+// What the player's tool would do where it is.
+import graphics { RenderPass }
+import shading { Rgb, Vec2, rgb }
+import ../rules/host { Species }
+import ../sim/game { Game, shears_reach }
+import ../sim/hand { Hand }
+import ../sim/land
+import ./flora { Plant }
+import ./flowers
+import ./part { Part }
+import ./sparks { Spark }
+import ./stage { Stage }
+
+const fine = rgb(0.7, 0.75, 0.65)
+const blocked = rgb(2, 0.03, 0.02)
+
+pub fn draw(edit pass: RenderPass, hand: Hand, game: Game, stage: Stage) {
+  at = hand.at else return
+  hosts = game.meadow.vine.hosts
+  match (hand.task, hand.tool) {
+    (:carrying(host), _) => draw_held(edit pass, hosts[host].species, host, at, game, stage)
+    (:fanning(_, _), _) => {}
+    (_, :seedling(species)) => draw_held(edit pass, species, hosts.size, at, game, stage)
+    (_, :shears) => draw_ring(edit pass, at, shears_reach, fine, stage)
+    else =>
+      draw_ring(edit pass, hosts[hand.plant(game) else return].at.inches(), 3, fine * 0.5, stage)
+  }
+}
+
+// A plant that's in the hand has a ring for the room that it needs, which is red if it can't go
+// there.
+fn draw_held(
+  edit pass: RenderPass,
+  species: Species,
+  id: Size,
+  at: Vec2,
+  game: Game,
+  stage: Stage,
+) {
+  var parts = List<Part>()
+  Plant { species, point: stage.point_of(at), seed: id }.add_parts(edit parts, stage)
+  flowers.draw_parts(edit pass, parts, stage)
+  has_room = land.obstacle(at, game.meadow.brook, game.meadow.vine, moved: id) is none
+  draw_ring(edit pass, at, land.elbow_room, if has_room { fine } else { blocked }, stage)
+}
+
+fn draw_ring(edit pass: RenderPass, at: Vec2, radius: F32, color: Rgb, stage: Stage) {
+  sparks.draw(
+    edit pass,
+    [Spark { center: stage.point_of(at), radius, color, is_ring: true }],
+    stage,
+  )
+}

@@ -1,0 +1,73 @@
+// The player's hand, which turns taps and drags into work in the meadow. A tap uses the tool that's
+// held, and a drag fans the breeze unless the trowel has picked up a plant.
+import shading { Vec2, vec2 }
+import ../rules/host { Species }
+import ./clock
+import ./game { Game }
+
+// A plant can be pointed at from this many inches away.
+const pointing_reach: F32 = 5
+
+// A fan that's held still keeps blowing the way that it last moved, with this many inches a second.
+const gentlest_gust: F32 = 1.4
+
+pub type Tool = fan | trowel | shears | seedling(Species)
+
+// `from` is where the fan was at the last tick.
+pub type Task = idle | fanning(from: Vec2, way: Vec2) | carrying(host: Size)
+
+// `at` is none while the pointer is away from the meadow.
+pub type Hand { pub tool: Tool = :fan, pub at: Vec2? = none, pub readonly task: Task = :idle }
+
+pub fn Hand.new() -> Hand { Hand {} }
+
+// The plant that's being carried, or else the one that's nearest to the pointer.
+pub fn Hand.plant(self, game: Game) -> Size? {
+  if @task is :carrying(host) { return host }
+  at = try @at
+  var nearest: Size? = none, reach = pointing_reach
+  for id, host in game.meadow.vine.hosts {
+    distance = (host.at.inches() - at).length()
+    if distance < reach { (nearest, reach) = (id, distance) }
+  }
+
+  nearest
+}
+
+pub fn Hand.press(edit self, game: Game) {
+  at = @at else return
+  if @tool == :trowel and @plant(game) is some(host) {
+    game.check_movable(host)
+    @task = :carrying(host)
+  } else if @tool == :fan {
+    @task = :fanning(at, vec2(-1, 0))
+  }
+}
+
+pub fn Hand.drag(edit self) {
+  if @task is :idle and @at is some(at) { @task = :fanning(at, Vec2.zero()) }
+}
+
+pub fn Hand.lift(edit self, edit game: Game, is_tap: Bool) {
+  task = replace(edit @task, :idle)
+  at = @at else return
+  if task is :carrying(host) and not is_tap { game.transplant(host, at) }
+  if not is_tap { return }
+  match @tool {
+    :seedling(species) => game.plant(species, at)
+    :shears => game.snip(at)
+    :fan | :trowel => {}
+  }
+}
+
+pub fn Hand.let_go(edit self) { (@at, @task) = (none, :idle) }
+
+// Sends off one tick's gust, which is stronger for a faster sweep.
+pub fn Hand.wave(edit self, edit game: Game) {
+  :fanning(from, last_way) = @task else return
+  at = @at else return
+  speed = (at - from).length() / clock.tick_seconds
+  way = if speed > 4 { (at - from).normalize_or_zero() } else { last_way }
+  game.fan(from.mix(at, 0.5), way * (gentlest_gust + speed * 0.15))
+  @task = :fanning(at, way)
+}

@@ -1,0 +1,59 @@
+import ./game { Refusal }
+import ./land
+
+const open_ground = vec2(5, 10)
+
+fn drag_between(edit hand: Hand, edit game: Game, from: Vec2, to: Vec2) {
+  hand.at = from
+  hand.press(game)
+  hand.drag()
+  hand.at = to
+  hand.wave(edit game)
+  hand.lift(edit game, false)
+}
+
+test "a drag fans the way that it goes, whichever tool is held" {
+  var game = Game(1, 1)
+  var hand = Hand { tool: each(Tool.fan, Tool.trowel, Tool.shears, Tool.seedling(:daisy)) }
+  drag_between(edit hand, edit game, open_ground, open_ground + vec2(0, 10))
+  expect game.meadow.breeze.gusts.map(gust => gust.velocity) == [vec2(0, 9)]
+  expect game.supplies == Game(1, 1).supplies
+}
+
+test "a fan that's held still goes on blowing until it's lifted" {
+  var game = Game(1, 1), hand = Hand { at: open_ground }
+  hand.press(game)
+  hand.at = open_ground + vec2(0, -5)
+  for _ in 0..3 { hand.wave(edit game) }
+  hand.lift(edit game, false)
+  hand.wave(edit game)
+  expect game.meadow.breeze.gusts.size == 3
+  expect game.meadow.breeze.gusts[2].velocity == vec2(0, -1.4)
+}
+
+test "a tap plants the seedling that's held" {
+  var game = Game(1, 1), hand = Hand { tool: :seedling(:daisy), at: open_ground }
+  hand.press(game)
+  hand.lift(edit game, true)
+  expect game.meadow.vine.hosts[hand.plant(game) else 0].species == :daisy
+}
+
+test "the trowel carries a free plant, and won't pick up one that the vine holds" {
+  var game = Game(1, 1), hand = Hand { tool: :trowel }
+  drag_between(edit hand, edit game, game.meadow.vine.hosts[20].at.inches() + 1, open_ground)
+  expect game.meadow.vine.hosts[20].at.inches() == open_ground
+    and game.meadow.breeze.gusts.is_empty()
+  expect drag_between(edit hand, edit game, land.start, vec2(5, 60)) fails Refusal.held
+}
+
+test "a plant that's dropped in a bad place stays where it was" {
+  var game = Game(1, 1), hand = Hand { tool: :trowel }
+  before = game.meadow.vine
+  expect drag_between(
+    edit hand,
+    edit game,
+    before.hosts[20].at.inches(),
+    vec2(-9, 0),
+  ) fails Refusal.blocked(:edge)
+  expect game.meadow.vine == before and hand.task == :idle
+}
