@@ -1,9 +1,9 @@
 import shading { vec2 }
-import test_tabs { open_tab, wait }
+import test_tabs { css, open_tab, wait }
 import ./draw/stage { to_ground }
 import ./rules/host { Species }
 import ./looking {
-  color_at, colors_near, develop, first_game, is_blue, is_pale, point_at, is_orange, is_brown,
+  color_at, colors_near, develop, first_game, is_blue, tap, is_pale, point_at, is_orange, is_brown,
   is_pink, is_violet, is_white, crown_colors, host_point, is_green, layout, open_meadow,
 }
 
@@ -105,4 +105,26 @@ test "dragging sends pale streaks of wind across the grass" {
   wait(2s)
   develop(tab)
   expect across.count(point => is_pale(color_at(tab, point))) > 2
+}
+
+test "while it's paused, flowers can be planted and moved, and each is counted" {
+  set_time_limit(3m)
+  tab = open_meadow()
+  wait(1s)
+  tab.click("Pause")
+  tab.click("Cornflower")
+  tap(tab, vec2(6, 10))
+  expect tab.texts(css(".left")) == ["6", "10", "7"]
+  tap(tab, vec2(8, 10))
+  expect tab.is_visible("That's too close to another plant.")
+
+  tab.press("2")
+  tab.pointer_down()
+  point_at(tab, layout.point_of(vec2(6, 58)))
+  tab.pointer_up()
+  develop(tab)
+  expect tab.texts(css(".left")) == ["5", "10", "7"]
+  expect tab.texts(css("[aria-pressed=true] span")) == ["Move", "Pause"]
+  expect crown_colors(tab, layout.point_of(vec2(6, 58))).count(is_blue) > 2
+  expect crown_colors(tab, layout.point_of(vec2(6, 10))).count(is_blue) == 0
 }

@@ -87,3 +87,10 @@ pub fn point_at(tab: BrowserTab, point: Vec2) {
 }
 
 pub fn is_pale(color: TestColor) -> Bool { min(color.r, min(color.g, color.b)) > 120 }
+
+pub fn tap(tab: BrowserTab, at: Vec2) {
+  point_at(tab, layout.point_of(at))
+  tab.pointer_down()
+  tab.pointer_up()
+  wait(400ms)
+}

@@ -11,14 +11,29 @@ import ./sim/hand { Hand, Tool }
 // Everyone starts in the same meadow.
 pub const first_seed = 1
 
-// `point` runs from (0, 0) to (1, 1) across the window.
-pub type Input = point(Vec2) | press | drag | lift(is_tap: Bool) | let_go | choose(Tool)
+pub table Pace | speed: F32 {
+  paused       | 0
+  steady       | 1
+  hurried      | 3
+}
+
+// `point` runs from (0, 0) to (1, 1) across the window, and `way` is a direction on the screen.
+pub type Input =
+  | point(Vec2)
+  | press
+  | drag
+  | lift(is_tap: Bool)
+  | let_go
+  | choose(Tool)
+  | toggle(Pace)
+  | blow(way: Vec2)
 
 // `unspent` is the part of a tick that has passed since the last one, and `age` is all the time
 // that has passed. Both are in seconds.
 pub type World {
-  game: Game,
-  hand: Hand = Hand(),
+  pub readonly game: Game,
+  pub readonly hand: Hand = Hand(),
+  pub readonly pace: Pace = :steady,
   pixels: Vec2 = vec2(1280, 800),
   unspent: F32 = 0,
   age: F64 = 0.0,
@@ -39,12 +54,14 @@ pub fn World.handle(edit self, input: Input) {
     :lift(is_tap) => @hand.lift(edit @game, is_tap)
     :let_go => @hand.let_go()
     :choose(tool) => @hand.tool = tool
+    :toggle(pace) => @pace = if @pace == pace { :steady } else { pace }
+    :blow(way) => @game.fan_lead_tip(@stage().turn_back(way))
   }
 }
 
 pub fn World.pass_time(edit self, seconds: F32) {
-  @age += seconds
-  @unspent += seconds
+  @age += seconds * @pace.speed
+  @unspent += seconds * @pace.speed
   while @unspent >= clock.tick_seconds {
     @unspent -= clock.tick_seconds
     @hand.wave(edit @game)

@@ -56,6 +56,13 @@ pub fn Game.step(edit self) {
 
 pub fn Game.fan(edit self, from: Vec2, velocity: Vec2) { @meadow.fan(from, velocity) }
 
+// Sends a gust over the tip that's nearest to the hedge.
+pub fn Game.fan_lead_tip(edit self, way: Vec2) {
+  ends = @meadow.tips.map(tip => @meadow.vine.stems[tip.stem].end())
+  lead = ends.max_by(end => end.x) else return
+  @fan(lead.inches() - way * 12, way * 9)
+}
+
 pub fn Game.plant(edit self, species: Species, at: Vec2) {
   @check_supply(@supplies.seedlings)
   @check_room(at, none)

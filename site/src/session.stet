@@ -1,0 +1,61 @@
+// The page's state. The world lives in one task, which is sent the player's inputs and publishes a
+// report for the views.
+import browser
+import gpu
+import graphics
+import widgets/toasts
+import ./report { Report }
+import ./ui/words
+import ./world { Input, World }
+
+// A hidden tab gets no frames, so the meadow never catches up by more than this many seconds.
+const longest_frame = 0.25
+
+pub var has_gpu: Bool? = none
+pub var latest: Report? = none
+var screen: HTMLCanvasElement? = none
+var inputs: List<Input> = []
+
+pub fn show_on(canvas: HTMLCanvasElement) { @screen = canvas }
+
+pub fn send(input: Input) {
+  if @has_gpu == true { @inputs.push(input) }
+}
+
+// A browser may take its GPU away, as after a long sleep, and then have none for a while.
+task find_gpu {
+  loop {
+    @has_gpu = await gpu.start()
+    if @has_gpu == true {
+      await gpu.lost()
+      @has_gpu = none
+    }
+
+    await sleep(2s)
+  }
+}
+
+// Nothing is kept on the GPU from one frame to the next, so a game just waits while there's none.
+task play {
+  run while @screen is some(canvas)
+
+  var world = World()
+  var last_frame = await Window.next_frame()
+  loop {
+    now = await Window.next_frame()
+    seconds = min((now - last_frame) / 1000.0, longest_frame)
+    last_frame = now
+    if @has_gpu != true { continue }
+
+    graphics.resize_to_display(canvas)
+    world.resize(canvas.width, canvas.height)
+    for input in replace(edit @inputs, []) {
+      world.handle(input) catch refusal { toasts.show(words.excuse(refusal), duration: 3s) }
+    }
+
+    world.pass_time(F32(seconds))
+    world.draw(canvas)
+    fresh = Report.of(world)
+    if @latest != fresh { @latest = fresh }
+  }
+}
