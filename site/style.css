@@ -23,6 +23,54 @@ canvas { position: fixed; inset: 0; width: 100%; height: 100%; touch-action: non
 .notice { position: fixed; inset: 40% auto auto 50%; translate: -50%; padding: 1rem 1.5rem; }
 .toasts { --toasts-inset: auto 1rem 6rem auto; }
 
+/* The panels along the top, which let the pointer through to the meadow */
+
+main > header {
+  position: fixed;
+  inset: 10px 12px auto;
+  display: flex;
+  align-items: start;
+  justify-content: space-between;
+  gap: 10px;
+  font-size: 0.82rem;
+  line-height: 1.35;
+  pointer-events: none;
+}
+
+main > header > .panel { margin: 0; padding: 9px 14px 10px; }
+.heading { width: 22rem; }
+.heading h1 { margin: 0 0 2px; font-size: 1.3rem; font-weight: 600; color: var(--dodder); }
+.heading small { margin-left: 0.7em; font: 0.75rem var(--font-sans); color: var(--faded); }
+.heading .advice { font-size: inherit; color: var(--paper); }
+
+.tally { display: grid; grid-template-columns: auto 1fr 4.3em; align-items: center; gap: 3px 10px; width: 22rem; }
+.tally b { font-variant-numeric: tabular-nums; color: var(--paper); }
+.figure { text-align: right; }
+.ledger { grid-column: 1 / -1; color: var(--faded); white-space: nowrap; }
+.gauge { height: 7px; border-radius: 4px; overflow: hidden; background: rgb(246 240 221 / 0.16); }
+.gauge i { display: block; height: 100%; background: var(--dodder); transition: width 0.6s; }
+.gauge.harm i { background: #f2695c; }
+
+/* How it ended */
+
+.outcome {
+  position: fixed;
+  inset: auto 12px 84px;
+  display: grid;
+  justify-items: center;
+  gap: 8px;
+  max-width: 26rem;
+  margin: 0 auto;
+  padding: 14px 20px 16px;
+  text-align: center;
+  animation: appear 0.8s 1.5s backwards;
+}
+
+.outcome h2 { margin: 0; font-size: 1.3rem; color: var(--dodder); }
+.stars svg { width: 26px; height: 26px; margin: 0 2px; color: var(--faded); }
+.stars .earned { color: var(--dodder); fill: var(--dodder); }
+@keyframes appear { from { opacity: 0; } }
+
 /* The toolbar */
 
 main > footer {
@@ -68,4 +116,19 @@ main > footer {
   .tools button, .seedlings { min-width: 46px; padding: 4px 4px 1px; font-size: 0.65rem; }
   .tools svg { width: 18px; height: 18px; }
   .seedlings .left { font-size: 1rem; line-height: 18px; }
+}
+
+@media (max-width: 700px), (max-height: 560px) {
+  main > header { inset: 6px 6px auto; font-size: 0.72rem; }
+  main > header > .panel { padding: 5px 10px 6px; }
+  .heading h1 { font-size: 1rem; }
+  .tally { row-gap: 0; }
+}
+
+@media (max-width: 700px) and (orientation: portrait) {
+  main > header { flex-direction: column; gap: 0; }
+  main > header > .panel { width: 100%; }
+  .heading { border-radius: 14px 14px 0 0; box-shadow: none; }
+  .tally { border-radius: 0 0 14px 14px; box-shadow: none; }
+  .outcome { bottom: 104px; }
 }

@@ -6,6 +6,7 @@ import widgets/tooltips
 import ./session
 import ./ui/canvas { Canvas }
 import ./ui/keys
+import ./ui/panels { Heading, Outcome, Tally }
 import ./ui/toolbar { Toolbar }
 
 view Page() {
@@ -19,6 +20,8 @@ view Page() {
     if session.has_gpu == false {
       <p class="panel notice">"This page needs WebGPU."</p>
     } else if session.latest is some(now) {
+      <header><Heading now={now}/><Tally now={now}/></header>
+      if now.verdict is some(verdict) { <Outcome now={now} verdict={verdict}/> }
       <Toolbar now={now}/>
     }
     <toasts.ToastList/>

@@ -128,3 +128,33 @@ test "while it's paused, flowers can be planted and moved, and each is counted" 
   expect crown_colors(tab, layout.point_of(vec2(6, 58))).count(is_blue) > 2
   expect crown_colors(tab, layout.point_of(vec2(6, 10))).count(is_blue) == 0
 }
+
+test "the panels follow a neglected meadow to its end, and it can be tried again" {
+  set_time_limit(3m)
+  tab = open_meadow()
+  wait(1s)
+  tab.click("Hurry")
+  wait(25s)
+  tab.click("Pause")
+  wait(1s)
+
+  // The page's figures are those of the same game, at whichever tick it has paused on.
+  shown = tab.texts(css(".tally b"))
+  var game = first_game(ticks: 740)
+  while game.meadow.vine.ledger().spent.with_commas() != shown[4] and game.meadow.tick < 780 {
+    game.step()
+  }
+
+  ledger = game.meadow.vine.ledger()
+  dead = game.meadow.vine.hosts.count(host => host.sap == 0)
+  percent = (game.progress() * 100).to_int_clamped()
+  expect shown[..2] == ["{percent}%", "{dead} of 20"] and dead > 0
+  expect shown[2..] == [ledger.taken, ledger.stored, ledger.spent].map(sap => sap.with_commas())
+
+  tab.click("Hurry")
+  wait(15s)
+  expect tab.is_visible("The meadow is smothered") and tab.is_visible("20 of 20")
+  tab.click("Try again")
+  wait(1s)
+  expect not tab.is_visible("The meadow is smothered") and tab.is_visible("0 of 20")
+}

@@ -1,10 +1,48 @@
 // All that the page's panels and buttons need to know about the world.
+import ./rules/verdict { Verdict }
+import ./rules/vine { Ledger }
 import ./sim/game { Supplies }
 import ./sim/hand { Tool }
 import ./world { Pace, World }
 
-pub data Report { tool: Tool, pace: Pace, supplies: Supplies }
+pub data Report {
+  tool: Tool,
+  pace: Pace,
+  supplies: Supplies,
+  level: Size,
+  ledger: Ledger,
+  percent_crossed: Int,
+  killed: Size,
+  fatal: Size,
+  tips: Size,
+  lost_tips: Size,
+  verdict: Verdict?,
+}
 
 pub fn Report.of(world: World) -> Report {
-  Report { tool: world.hand.tool, pace: world.pace, supplies: world.game.supplies }
+  game = world.game
+  Report {
+    tool: world.hand.tool,
+    pace: world.pace,
+    supplies: game.supplies,
+    level: game.level,
+    ledger: game.meadow.vine.ledger(),
+    percent_crossed: (game.progress() * 100).to_int_clamped(0, 100),
+    killed: verdict.killed(game.meadow.vine),
+    fatal: game.fatal,
+    tips: game.meadow.tips.size,
+    lost_tips: game.meadow.tips.count(tip => tip.quarry is none),
+    verdict: game.ending?.verdict,
+  }
+}
+
+// A crossing earns up to three stars, for the flowers that it spared.
+pub fn Report.stars(self) -> Int {
+  if @killed * 4 <= @fatal { 3 } else if @killed * 5 <= @fatal * 3 { 2 } else { 1 }
+}
+
+test "a gentler crossing earns more stars" {
+  stars =
+    [0, 5, 6, 12, 13, 19].map(killed => Report { ..Report.of(World()), killed, fatal: 20 }.stars())
+  expect stars == [3, 3, 2, 2, 1, 1]
 }

@@ -11,6 +11,9 @@ import ./sim/hand { Hand, Tool }
 // Everyone starts in the same meadow.
 pub const first_seed = 1
 
+// If nobody is playing, a new meadow follows this many ticks after the last one ends.
+const ticks_to_linger = 160
+
 pub table Pace | speed: F32 {
   paused       | 0
   steady       | 1
@@ -27,6 +30,8 @@ pub type Input =
   | choose(Tool)
   | toggle(Pace)
   | blow(way: Vec2)
+  | retry
+  | move_on
 
 // `unspent` is the part of a tick that has passed since the last one, and `age` is all the time
 // that has passed. Both are in seconds.
@@ -34,6 +39,8 @@ pub type World {
   pub readonly game: Game,
   pub readonly hand: Hand = Hand(),
   pub readonly pace: Pace = :steady,
+  seed: Int = first_seed,
+  is_played: Bool = false,
   pixels: Vec2 = vec2(1280, 800),
   unspent: F32 = 0,
   age: F64 = 0.0,
@@ -47,6 +54,7 @@ pub fn World.resize(edit self, width: Int, height: Int) {
 
 // Fails with a Refusal if the player has asked for something that can't be done.
 pub fn World.handle(edit self, input: Input) {
+  if input is not :point(_) | :let_go { @is_played = true }
   match input {
     :point(uv) => @hand.at = @stage().place_at(@stage().from_window(uv))
     :press => @hand.press(@game)
@@ -56,7 +64,20 @@ pub fn World.handle(edit self, input: Input) {
     :choose(tool) => @hand.tool = tool
     :toggle(pace) => @pace = if @pace == pace { :steady } else { pace }
     :blow(way) => @game.fan_lead_tip(@stage().turn_back(way))
+    :retry => @begin(@game.level, @seed)
+    :move_on => @move_on()
   }
+}
+
+fn World.begin(edit self, level: Size, seed: Int) {
+  (@game, @seed, @hand, @is_played) = (Game(level, seed), seed, Hand(), false)
+  if @pace == :hurried { @pace = :steady }
+}
+
+// Only a player's own crossing leads to a harder meadow.
+fn World.move_on(edit self) {
+  is_earned = @is_played and @game.ending?.verdict == :crossed
+  @begin(if is_earned { @game.level + 1 } else { @game.level }, @seed + 1)
 }
 
 pub fn World.pass_time(edit self, seconds: F32) {
@@ -67,6 +88,9 @@ pub fn World.pass_time(edit self, seconds: F32) {
     @hand.wave(edit @game)
     @game.step()
   }
+
+  ending = @game.ending else return
+  if not @is_played and @game.meadow.tick - ending.tick > ticks_to_linger { @move_on() }
 }
 
 fn World.stage(self) -> Stage {

@@ -22,3 +22,40 @@ test "an arrow key blows the way that it points on the screen" (is_tall: Bool) {
   expect world.game.meadow.breeze.gusts.map(gust => gust.velocity)
     == [if is_tall { vec2(-9, 0) } else { vec2(0, 9) }]
 }
+
+fn play_out(edit world: World) {
+  while world.game.ending is none { world.pass_time(0.25) }
+}
+
+test "with nobody playing, one meadow follows another" {
+  var world = World()
+  world.handle(:point(vec2(0.5, 0.5)))
+  play_out(edit world)
+  pass(edit world, 15)
+  expect world.game.ending is not none
+  pass(edit world, 2)
+  expect world.game.ending is none and world.game.level == 1
+  expect world.game.meadow.brook != World().game.meadow.brook
+}
+
+test "a player's meadow waits for them, and can be tried again" {
+  var world = World()
+  world.handle(:choose(:shears))
+  play_out(edit world)
+  pass(edit world, 30)
+  expect world.game.ending is not none
+  world.handle(:retry)
+  expect world.game.meadow.vine == World().game.meadow.vine and world.hand.tool == :fan
+}
+
+test "the arrow keys alone can win the first meadow, which leads to the second" {
+  var world = World()
+  while world.game.ending is none {
+    world.handle(:blow(vec2(-1, 0)))
+    world.pass_time(0.25)
+  }
+
+  expect world.game.ending?.verdict == :crossed
+  world.handle(:move_on)
+  expect world.game.level == 2
+}

@@ -18,4 +18,6 @@ pub const commands: List<Command<Input>> = [
   Command { id: :blow(vec2(0, 1)), label: "Blow down", keys: "down" },
   Command { id: :toggle(:paused), label: "Pause", keys: "p" },
   Command { id: :toggle(:hurried), label: "Hurry", keys: "h" },
+  Command { id: :retry, label: "Restart this meadow", keys: "r" },
+  Command { id: :move_on, label: "Go to a new meadow", keys: "n" },
 ]

@@ -72,6 +72,7 @@ pub view Toolbar(now: Report) {
       <Control label="Hurry" keys="H" input={:toggle(:hurried)} aria-pressed={now.pace == :hurried}>
         <Icon name={icons.fast_forward}/>
       </Control>
+      <Control label="Restart" keys="R" input={:retry}><Icon name={icons.rotate_ccw}/></Control>
     </div>
   </footer>
 }

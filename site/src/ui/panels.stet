@@ -1,0 +1,88 @@
+// The panels that say how the crossing is going, and how it ended.
+import icons { Icon }
+import ../report { Report }
+import ../rules/verdict { Verdict }
+import ../session
+
+pub view Heading(now: Report) {
+  <hgroup class="panel heading">
+    <h1>"The Rootless Vine" <small>"Meadow {now.level}"</small></h1>
+    <p class="advice">{advice(now)}</p>
+  </hgroup>
+}
+
+fn advice(now: Report) -> Str {
+  if now.verdict is not none { return "The vine has come to rest." }
+  if now.pace == :paused { return "Paused. You can still plant, move and snip." }
+  if now.killed * 3 >= now.fatal * 2 {
+    return "The meadow is dying. Snip the tangle, and hurry the lead tip on."
+  }
+
+  if now.lost_tips >= 10 {
+    return "Tips with nothing to smell wind in circles and waste sap. Snip them."
+  }
+
+  "Lead the dodder to the hedge, and spare the flowers. Drag to fan their scent toward its tips."
+}
+
+pub view Tally(now: Report) {
+  <section class="panel tally" aria-label="The crossing so far">
+    <Gauge label="To the hedge" share={now.percent_crossed} figure="{now.percent_crossed}%"/>
+    <Gauge
+      label="Flowers killed"
+      share={now.killed * 100 / max(now.fatal, 1)}
+      figure="{now.killed} of {now.fatal}"
+      is_harm={true}
+    />
+    <p class="ledger">
+      <b>{now.ledger.taken.with_commas()}</b>
+      " sap taken = "
+      <b>{now.ledger.stored.with_commas()}</b>
+      " stored + "
+      <b>{now.ledger.spent.with_commas()}</b>
+      " in stem"
+    </p>
+  </section>
+}
+
+// `share` is a percentage.
+view Gauge(label: Str, share: Int, figure: Str, is_harm: Bool = false) {
+  <span>{label}</span>
+  <span class="gauge" class.harm={is_harm} aria-hidden="true">
+    <i style.width="{min(share, 100)}%"></i>
+  </span>
+  <b class="figure">{figure}</b>
+}
+
+table headline(verdict: Verdict) -> Str {
+  :crossed   => "The vine has reached the hedge"
+  :smothered => "The meadow is smothered"
+  :starved   => "The vine has starved"
+}
+
+table moral(verdict: Verdict) -> Str {
+  :crossed   => "It flowers there, and the meadow lives."
+  :smothered => "Too many tips drew on too many flowers. Keep to one narrow path."
+  :starved   => "Its hosts ran dry. Fan a scent to a tip, or plant it a stepping stone."
+}
+
+// This isn't a dialog, so that the meadow can still be looked at and fanned.
+pub view Outcome(now: Report, verdict: Verdict) {
+  <section class="panel outcome" role="status">
+    <h2>{headline(verdict)}</h2>
+    if verdict == :crossed {
+      <p class="stars" role="img" aria-label="{now.stars()} of 3 stars">
+        for k in 0..3 {
+          <Icon name={icons.star} class={if k < now.stars() { "earned" } else { "missed" }}/>
+        }
+      </p>
+    }
+    <p>"{moral(verdict)} It killed {now.killed.with_noun("flower", "flowers")}."</p>
+    <div class="row">
+      <button on.click={session.send(:retry)}>"Try again"</button>
+      <button class="primary" on.click={session.send(:move_on)}>
+        if verdict == :crossed { "Next meadow" } else { "Another meadow" }
+      </button>
+    </div>
+  </section>
+}
