@@ -40,7 +40,7 @@ main > header {
 main > header > .panel { margin: 0; padding: 9px 14px 10px; }
 .heading { width: 22rem; }
 .heading h1 { margin: 0 0 2px; font-size: 1.3rem; font-weight: 600; color: var(--dodder); }
-.heading small { margin-left: 0.7em; font: 0.75rem var(--font-sans); color: var(--faded); }
+.heading small { letter-spacing: 0; margin-left: 0.7em; font: 0.75rem var(--font-sans); color: var(--faded); }
 .heading .advice { font-size: inherit; color: var(--paper); }
 
 .tally { display: grid; grid-template-columns: auto 1fr 4.3em; align-items: center; gap: 3px 10px; width: 22rem; }
@@ -51,25 +51,40 @@ main > header > .panel { margin: 0; padding: 9px 14px 10px; }
 .gauge i { display: block; height: 100%; background: var(--dodder); transition: width 0.6s; }
 .gauge.harm i { background: #f2695c; }
 
-/* How it ended */
+.note { flex: 0 1 27rem; }
+.note h3, .guide h3 { margin: 0 0 2px; font: 600 1.05rem var(--font-heading); }
+.note i, .guide i { font-size: 0.85em; font-weight: 400; color: var(--faded); }
+.lore { color: var(--faded); }
+
+/* How it ended, which takes the toolbar's place */
 
 .outcome {
   position: fixed;
-  inset: auto 12px 84px;
-  display: grid;
-  justify-items: center;
-  gap: 8px;
-  max-width: 26rem;
+  inset: auto 12px 12px;
+  display: flex;
+  flex-wrap: wrap;
+  align-items: center;
+  justify-content: center;
+  gap: 6px 20px;
+  width: fit-content;
   margin: 0 auto;
-  padding: 14px 20px 16px;
-  text-align: center;
-  animation: appear 0.8s 1.5s backwards;
+  padding: 10px 18px;
+  animation: appear 1s;
 }
 
-.outcome h2 { margin: 0; font-size: 1.3rem; color: var(--dodder); }
+.outcome h2 { margin: 0; }
+.outcome h2, .guide h2 { font: 600 1.3rem var(--font-heading); color: var(--dodder); }
 .stars svg { width: 26px; height: 26px; margin: 0 2px; color: var(--faded); }
 .stars .earned { color: var(--dodder); fill: var(--dodder); }
 @keyframes appear { from { opacity: 0; } }
+
+/* The field guide */
+
+.guide { width: 44rem; color: var(--paper); background: #10241a; }
+.guide ul { padding-left: 1.2em; }
+.hosts { display: grid; grid-template-columns: repeat(auto-fit, minmax(12rem, 1fr)); gap: 10px 18px; }
+.hosts p { margin: 0; color: var(--faded); }
+.hosts i { display: block; }
 
 /* The toolbar */
 
@@ -113,7 +128,8 @@ main > footer {
 @media (max-width: 900px), (max-height: 560px) {
   main > footer { bottom: 6px; gap: 4px 6px; }
   .tools { padding: 2px; }
-  .tools button, .seedlings { min-width: 46px; padding: 4px 4px 1px; font-size: 0.65rem; }
+  .tools button .left { right: 1px; font-size: 0.6rem; }
+  .tools button, .seedlings { min-width: 44px; padding: 4px 4px 1px; font-size: 0.65rem; }
   .tools svg { width: 18px; height: 18px; }
   .seedlings .left { font-size: 1rem; line-height: 18px; }
 }
@@ -130,5 +146,7 @@ main > footer {
   main > header > .panel { width: 100%; }
   .heading { border-radius: 14px 14px 0 0; box-shadow: none; }
   .tally { border-radius: 0 0 14px 14px; box-shadow: none; }
-  .outcome { bottom: 104px; }
+  .note { order: 1; flex: none; }
+  main > header > .note { margin-top: 4px; }
+  .tray { order: 1; }
 }

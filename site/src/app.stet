@@ -5,6 +5,7 @@ import widgets/toasts
 import widgets/tooltips
 import ./session
 import ./ui/canvas { Canvas }
+import ./ui/guide { FieldNote, Guide }
 import ./ui/keys
 import ./ui/panels { Heading, Outcome, Tally }
 import ./ui/toolbar { Toolbar }
@@ -20,10 +21,17 @@ view Page() {
     if session.has_gpu == false {
       <p class="panel notice">"This page needs WebGPU."</p>
     } else if session.latest is some(now) {
-      <header><Heading now={now}/><Tally now={now}/></header>
-      if now.verdict is some(verdict) { <Outcome now={now} verdict={verdict}/> }
-      <Toolbar now={now}/>
+      <header>
+        <Heading now={now}/>
+        if now.specimen is some(specimen) { <FieldNote specimen={specimen}/> }
+        <Tally now={now}/>
+      </header>
+      match now.verdict {
+        some(verdict) => <Outcome now={now} verdict={verdict}/>
+        none => <Toolbar now={now}/>
+      }
     }
+    if session.is_reading { <Guide/> }
     <toasts.ToastList/>
     <tooltips.Tooltips placement={floating.Placement { side: :top, align: :center }}/>
   </main>

@@ -158,3 +158,27 @@ test "the panels follow a neglected meadow to its end, and it can be tried again
   wait(1s)
   expect not tab.is_visible("The meadow is smothered") and tab.is_visible("0 of 20")
 }
+
+test "pointing at a plant shows a note on it, and the meadow waits while the guide is open" {
+  set_time_limit(3m)
+  tab = open_meadow()
+  wait(1s)
+  game = first_game()
+  clover =
+    game.meadow.vine.hosts.find_where(host => host.species == :clover) else panic("it has all")
+  point_at(tab, host_point(game, clover))
+  wait(400ms)
+  expect tab.texts(css(".note h3")) == ["Clover Trifolium pratense"]
+  expect tab.is_visible("Free, with 620 sap and a scent of 60.")
+  point_at(tab, host_point(game, 0))
+  wait(400ms)
+  expect tab.has_text(css(".note"), "In the vine's grip")
+
+  tab.click("Guide")
+  ledger = tab.texts(css(".ledger"))
+  wait(5s)
+  expect tab.count(css(".hosts h3")) == 6 and tab.texts(css(".ledger")) == ledger
+  tab.click("Back to the meadow")
+  wait(5s)
+  expect tab.texts(css(".ledger")) != ledger
+}

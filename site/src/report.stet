@@ -1,9 +1,13 @@
 // All that the page's panels and buttons need to know about the world.
+import ./rules/host { Species }
 import ./rules/verdict { Verdict }
 import ./rules/vine { Ledger }
 import ./sim/game { Supplies }
 import ./sim/hand { Tool }
 import ./world { Pace, World }
+
+// The plant that's being pointed at.
+pub data Specimen { species: Species, sap: Size, is_held: Bool }
 
 pub data Report {
   tool: Tool,
@@ -17,6 +21,7 @@ pub data Report {
   tips: Size,
   lost_tips: Size,
   verdict: Verdict?,
+  specimen: Specimen?,
 }
 
 pub fn Report.of(world: World) -> Report {
@@ -33,7 +38,14 @@ pub fn Report.of(world: World) -> Report {
     tips: game.meadow.tips.size,
     lost_tips: game.meadow.tips.count(tip => tip.quarry is none),
     verdict: game.ending?.verdict,
+    specimen: specimen_in(world),
   }
+}
+
+fn specimen_in(world: World) -> Specimen? {
+  id = try world.hand.plant(world.game)
+  host = world.game.meadow.vine.hosts[id]
+  Specimen { species: host.species, sap: host.sap, is_held: world.game.meadow.vine.holds(id) }
 }
 
 // A crossing earns up to three stars, for the flowers that it spared.

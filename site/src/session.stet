@@ -13,10 +13,14 @@ const longest_frame = 0.25
 
 pub var has_gpu: Bool? = none
 pub var latest: Report? = none
+pub var is_reading = false
 var screen: HTMLCanvasElement? = none
 var inputs: List<Input> = []
 
 pub fn show_on(canvas: HTMLCanvasElement) { @screen = canvas }
+
+// The meadow waits while the field guide is open.
+pub fn set_reading(is_open: Bool) { @is_reading = is_open }
 
 pub fn send(input: Input) {
   if @has_gpu == true { @inputs.push(input) }
@@ -53,7 +57,7 @@ task play {
       world.handle(input) catch refusal { toasts.show(words.excuse(refusal), duration: 3s) }
     }
 
-    world.pass_time(F32(seconds))
+    if not @is_reading { world.pass_time(F32(seconds)) }
     world.draw(canvas)
     fresh = Report.of(world)
     if @latest != fresh { @latest = fresh }

@@ -18,8 +18,8 @@ pub fn Stage.new(pixels: Vec2, time: F32, day: Daylight) -> Stage {
   is_tall = pixels.x < pixels.y * 0.9
 
   // There's room for the sky above the meadow, and for the tools below it.
-  needed = if is_tall { vec2(94, 228) } else { vec2(180, 116) }
-  center = vec2(0, if is_tall { -4 } else { -6 })
+  needed = if is_tall { vec2(94, 244) } else { vec2(180, 116) }
+  center = vec2(0, if is_tall { -8 } else { -6 })
   pixel = max(needed.x / pixels.x, needed.y / pixels.y)
   size = pixels * pixel
   Stage { camera: Camera2d { top_left: center - size / 2, size }, is_tall, pixel, time, day }

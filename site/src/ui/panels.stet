@@ -61,15 +61,18 @@ table headline(verdict: Verdict) -> Str {
 }
 
 table moral(verdict: Verdict) -> Str {
-  :crossed   => "It flowers there, and the meadow lives."
-  :smothered => "Too many tips drew on too many flowers. Keep to one narrow path."
-  :starved   => "Its hosts ran dry. Fan a scent to a tip, or plant it a stepping stone."
+  :crossed   => "The meadow lives, and the dodder comes into bloom."
+  :smothered => "Snip stray tips, and keep to one narrow path."
+  :starved   => "Fan a scent to a tip, or plant it a stepping stone."
 }
 
 // This isn't a dialog, so that the meadow can still be looked at and fanned.
 pub view Outcome(now: Report, verdict: Verdict) {
   <section class="panel outcome" role="status">
-    <h2>{headline(verdict)}</h2>
+    <div>
+      <h2>{headline(verdict)}</h2>
+      <p>"It killed {now.killed.with_noun("flower", "flowers")}. {moral(verdict)}"</p>
+    </div>
     if verdict == :crossed {
       <p class="stars" role="img" aria-label="{now.stars()} of 3 stars">
         for k in 0..3 {
@@ -77,7 +80,6 @@ pub view Outcome(now: Report, verdict: Verdict) {
         }
       </p>
     }
-    <p>"{moral(verdict)} It killed {now.killed.with_noun("flower", "flowers")}."</p>
     <div class="row">
       <button on.click={session.send(:retry)}>"Try again"</button>
       <button class="primary" on.click={session.send(:move_on)}>

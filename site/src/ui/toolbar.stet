@@ -40,7 +40,7 @@ pub view Toolbar(now: Report) {
         <b class="left">"{now.supplies.snips}"</b>
       </ToolButton>
     </div>
-    <div class="panel tools" role="group" aria-label="Seedlings">
+    <div class="panel tools tray" role="group" aria-label="Seedlings">
       <p class="seedlings"><b class="left">"{now.supplies.seedlings}"</b>"to plant"</p>
       for k, species in land.wildflowers key k {
         <ToolButton
@@ -65,7 +65,7 @@ pub view Toolbar(now: Report) {
         </ToolButton>
       }
     </div>
-    <div class="panel tools controls" role="group" aria-label="Game">
+    <div class="panel tools" role="group" aria-label="Game">
       <Control label="Pause" keys="P" input={:toggle(:paused)} aria-pressed={now.pace == :paused}>
         <Icon name={icons.pause}/>
       </Control>
@@ -73,6 +73,10 @@ pub view Toolbar(now: Report) {
         <Icon name={icons.fast_forward}/>
       </Control>
       <Control label="Restart" keys="R" input={:retry}><Icon name={icons.rotate_ccw}/></Control>
+      <button class="plain" on.click={session.set_reading(true)}>
+        <Icon name={icons.book_open}/>
+        <span>"Guide"</span>
+      </button>
     </div>
   </footer>
 }

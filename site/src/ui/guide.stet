@@ -1,0 +1,83 @@
+// The field guide: a note on the plant under the pointer, and a dialog about the whole game.
+import widgets/dialog
+import widgets/shortcuts
+import ../report { Specimen }
+import ../rules/host { Species }
+import ../session
+import ./keys
+import ./words
+
+table latin(species: Species) -> Str {
+  :clover     => "Trifolium pratense"
+  :thyme      => "Thymus serpyllum"
+  :nettle     => "Urtica dioica"
+  :daisy      => "Leucanthemum vulgare"
+  :cornflower => "Centaurea cyanus"
+  :hawthorn   => "Crataegus monogyna"
+}
+
+table lore(species: Species) -> Str {
+  :clover     => "Dodder once ruined whole fields of it, by hiding among its seed."
+  :thyme      => "Common dodder is Cuscuta epithymum, which means “upon thyme”."
+  :nettle     => "It's the favorite host of greater dodder, Cuscuta europaea."
+  :daisy      => "Each white “petal” is a whole flower."
+  :cornflower => "Its showy outer florets are sterile, and only advertise."
+  :hawthorn   => "“Haw” is an old word for a hedge."
+}
+
+pub view FieldNote(specimen: Specimen) {
+  species = specimen.species
+
+  <aside class="panel note">
+    <Name species={species}/>
+    <p>{condition(specimen)}</p>
+    <p class="lore">{lore(species)}</p>
+  </aside>
+}
+
+fn condition(specimen: Specimen) -> Text {
+  if specimen.sap == 0 { return "Drained. It has nothing more to give." }
+  if specimen.is_held {
+    return "In the vine's grip, with {specimen.sap} of its {specimen.species.sap} sap left."
+  }
+
+  "Free, with {specimen.sap} sap and a scent of {specimen.species.scent}."
+}
+
+view Name(species: Species) {
+  <h3>
+    <span class="kind-{species.name}">{words.name(species)}</span> " " <i>{latin(species)}</i>
+  </h3>
+}
+
+pub view Guide() {
+  <dialog.Dialog class="guide" aria-label="Field guide" on.close={session.set_reading(false)}>
+    <h2>"Dodder " <i>"Cuscuta"</i></h2>
+    <p>
+      "A dodder seedling sniffs out a host, winds round it, and lets its own root die. "
+      "From then on, it has only what it can take."
+    </p>
+    <ul>
+      <li>
+        "A tip heads for the strongest scent that reaches it. With none, it winds in circles."
+      </li>
+      <li>
+        "Each coil drains its plant and buds more tips. A plant that's held gives off no scent."
+      </li>
+      <li>
+        "A tip is fed by the coils behind it, along unbroken stem. When they're empty, it stops."
+      </li>
+      <li>"Get one tip to the hedge before a third of the flowers have died."</li>
+    </ul>
+    <h2>"Its hosts"</h2>
+    <div class="hosts">
+      for species in Species.all {
+        <div><Name species={species}/><p>{words.virtue(species)}</p></div>
+      }
+    </div>
+    <details><summary>"Keys"</summary><shortcuts.Sheet commands={keys.commands}/></details>
+    <footer>
+      <button class="primary" on.click={session.set_reading(false)}>"Back to the meadow"</button>
+    </footer>
+  </dialog.Dialog>
+}
