@@ -182,3 +182,23 @@ test "pointing at a plant shows a note on it, and the meadow waits while the gui
   wait(5s)
   expect tab.texts(css(".ledger")) != ledger
 }
+
+test "a vine that's fanned across the meadow earns stars, blooms, and opens the next meadow" {
+  set_time_limit(5m)
+  tab = open_meadow()
+  wait(1s)
+  tab.press("h")
+  for _ in 0..250 {
+    if tab.count(css(".outcome")) > 0 { break }
+    tab.press("left")
+    wait(200ms)
+  }
+
+  wait(3s)
+  develop(tab)
+  expect tab.is_visible("The vine has reached the hedge") and tab.count(css(".earned")) > 0
+  expect colors_near(tab, host_point(first_game(), 0)).count(is_white) > 5
+  tab.click("Next meadow")
+  wait(400ms)
+  expect tab.is_visible("Meadow 2")
+}

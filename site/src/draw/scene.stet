@@ -4,6 +4,7 @@ import graphics { Frame, RenderPass, Texture }
 import shading { Rgb, Vec2, black, direction, exp, gray, smoothstep, transparent, vec2 }
 import ../sim/game { Game }
 import ../sim/hand { Hand }
+import ./bloom
 import ./cursor
 import ./dodder
 import ./flowers
@@ -51,6 +52,7 @@ fn draw_meadow(edit pass: RenderPass, game: Game, stage: Stage) {
   wafts.draw_specks(edit pass, clouds, stage)
   dodder.draw(edit pass, strands, stage)
   sparks.draw(edit pass, sparks.of_vine(game.meadow, stage), stage)
+  bloom.draw(edit pass, game, stage)
 }
 
 // A blur of whatever is bright nearby, from samples that are spread out in a spiral.

@@ -4,6 +4,7 @@ import gpu
 import graphics { RenderPass }
 import shading { Quad, Rgb, Vec2, abs, exp, fract, rgb, smoothstep }
 import ../sim/clock
+import ../sim/land
 import ../sim/meadow { Meadow }
 import ../sim/tip { Tip }
 import ./dodder
@@ -41,6 +42,13 @@ pub fn of_vine(meadow: Meadow, stage: Stage) -> List<Spark> {
     color = wafts.color_of(host.species) * (1 - age)
     center = stage.point_of(host.at.inches())
     sparks.push(Spark { center, radius: age.sqrt() * 6, color, is_ring: true })
+  }
+
+  // At first the vine is only one small coil, so rings close in on it to catch the eye.
+  if stage.time < 4 {
+    center = stage.point_of(land.start)
+    color = amber * fract(stage.time)
+    sparks.push(Spark { center, radius: 9 - fract(stage.time) * 7, color, is_ring: true })
   }
 
   sparks

@@ -63,7 +63,7 @@ test "the vine stands still once the game is over" {
   game.ending = Ending { verdict: :crossed, tick: 100 }
   ledger = game.meadow.vine.ledger()
   run(edit game, 5)
-  expect game.meadow.vine.ledger() == ledger
+  expect game.meadow.vine.ledger() == ledger and game.meadow.tips.is_empty()
 }
 
 test "there are eight seedlings, and one that's refused isn't used up" {

@@ -54,7 +54,10 @@ pub fn Meadow.step(edit self) {
 }
 
 // A tick in which the vine does nothing, as it does once the game is over.
-pub fn Meadow.rest(edit self) { @move_air() }
+pub fn Meadow.rest(edit self) {
+  @tips.clear()
+  @move_air()
+}
 
 // The vine has no tips left, and nothing to make another from.
 pub fn Meadow.is_starved(self) -> Bool {
