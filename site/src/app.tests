@@ -1,10 +1,11 @@
 import shading { vec2 }
 import test_tabs { css, open_tab, wait }
-import ./draw/stage { to_ground }
+import ./draw/butterflies
+import ./draw/stage { Stage, to_ground }
 import ./rules/host { Species }
 import ./looking {
-  color_at, colors_near, develop, first_game, is_blue, tap, is_pale, point_at, is_orange, is_brown,
-  is_pink, is_violet, is_white, crown_colors, host_point, is_green, layout, open_meadow,
+  color_at, colors_near, develop, first_game, is_blue, is_lemon, tap, is_pale, point_at, is_orange,
+  is_brown, is_pink, is_violet, is_white, crown_colors, host_point, is_green, layout, open_meadow,
 }
 
 with test_tabs
@@ -31,9 +32,11 @@ test "there's sky above, blades of grass below, and water where the brook is" {
   expect is_blue(color_at(tab, layout.point_of(middle) + to_ground))
 }
 
-test "each kind of flower blooms in its own color, and the hedge is in blossom" {
+test "each kind of flower blooms in its own color, the hedge is in blossom, and butterflies visit" {
   set_time_limit(3m)
   tab = open_meadow()
+  wait(200ms)
+  tab.press("p")
   develop(tab)
   game = first_game()
   kinds: List<Species> = [:clover, :thyme, :daisy, :cornflower, :nettle]
@@ -49,6 +52,10 @@ test "each kind of flower blooms in its own color, and the hedge is in blossom" 
   hedge = List.filled_by(4, k => layout.point_of(vec2(161, F32(k) * 14)))
   expect hedge.flat_map(point => colors_near(tab, point, spacing: 7)).count(color => color.b > 140)
     > 2
+
+  brimstones =
+    [2, 5, 8].map(k => butterflies.flight(k, game.meadow, Stage { ..layout, time: 0.2 }).point)
+  expect brimstones.count(point => colors_near(tab, point, spacing: 2).any(is_lemon)) >= 2
 }
 
 test "the vine is drawn along its stems and round its hosts, and a drained plant turns brown" {

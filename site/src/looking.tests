@@ -94,3 +94,7 @@ pub fn tap(tab: BrowserTab, at: Vec2) {
   tab.pointer_up()
   wait(400ms)
 }
+
+pub fn is_lemon(color: TestColor) -> Bool {
+  color.r > 190 and color.g > color.r - 8 and color.b < color.g - 45
+}

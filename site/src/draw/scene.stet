@@ -5,6 +5,7 @@ import shading { Rgb, Vec2, black, direction, exp, gray, smoothstep, transparent
 import ../sim/game { Game }
 import ../sim/hand { Hand }
 import ./bloom
+import ./butterflies
 import ./cursor
 import ./dodder
 import ./flowers
@@ -53,6 +54,7 @@ fn draw_meadow(edit pass: RenderPass, game: Game, stage: Stage) {
   dodder.draw(edit pass, strands, stage)
   sparks.draw(edit pass, sparks.of_vine(game.meadow, stage), stage)
   bloom.draw(edit pass, game, stage)
+  butterflies.draw(edit pass, game.meadow, stage)
 }
 
 // A blur of whatever is bright nearby, from samples that are spread out in a spiral.
