@@ -48,7 +48,7 @@ main > header > .panel { margin: 0; padding: 9px 14px 10px; }
 .figure { text-align: right; }
 .ledger { grid-column: 1 / -1; color: var(--faded); white-space: nowrap; }
 .gauge { height: 7px; border-radius: 4px; overflow: hidden; background: rgb(246 240 221 / 0.16); }
-.gauge i { display: block; height: 100%; background: var(--dodder); transition: width 0.6s; }
+.gauge i { display: block; height: 100%; background: var(--dodder); }
 .gauge.harm i { background: #f2695c; }
 
 .note { flex: 0 1 27rem; }

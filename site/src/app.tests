@@ -3,6 +3,7 @@ import test_tabs { css, open_tab, wait }
 import ./draw/butterflies
 import ./draw/stage { Stage, to_ground }
 import ./rules/host { Species }
+import ./sim/land
 import ./looking {
   color_at, colors_near, develop, first_game, is_blue, is_lemon, tap, is_pale, point_at, is_orange,
   is_brown, is_pink, is_violet, is_white, crown_colors, host_point, is_green, layout, open_meadow,
@@ -208,4 +209,50 @@ test "a vine that's fanned across the meadow earns stars, blooms, and opens the 
   tab.click("Next meadow")
   wait(400ms)
   expect tab.is_visible("Meadow 2")
+}
+
+test "the shears show their reach, and leave a gap in the stem" {
+  set_time_limit(3m)
+  tab = open_meadow()
+  wait(6s)
+  tab.press("p")
+  tab.press("3")
+  joint = first_game(ticks: 55).meadow.vine.stems[0].path[5].inches()
+  develop(tab)
+  expect colors_near(tab, layout.point_of(joint)).any(is_orange)
+
+  tap(tab, joint)
+  develop(tab)
+  expect tab.texts(css(".left")) == ["6", "9", "8"]
+  expect not colors_near(tab, layout.point_of(joint), spacing: 0.5).any(is_orange)
+  expect colors_near(tab, layout.point_of(joint) + vec2(0, 2.6), spacing: 0.6).any(is_pale)
+}
+
+test "a game waits while the GPU is away, and then carries on" {
+  set_time_limit(3m)
+  tab = open_meadow()
+  wait(15s)
+  expect not tab.is_visible("0%")
+  tab.lose_gpu()
+  wait(3s)
+  expect tab.is_visible("This page needs WebGPU.")
+  wait(5s)
+  develop(tab)
+  expect tab.count(css(".figure")) == 2 and not tab.is_visible("0%")
+  expect colors_near(tab, host_point(first_game(), 0)).any(is_orange)
+}
+
+test "on a phone, the vine starts at the bottom, clear of the tools" {
+  set_time_limit(3m)
+  tab = open_meadow()
+  tab.resize(390, 800)
+  wait(1s)
+  develop(tab)
+  tall = Stage(vec2(390, 800), 0, layout.day)
+  start = (tall.point_of(land.start) - tall.camera.top_left) / tall.pixel
+  coil =
+    List.filled_by(9, k => tab.color_at(css("canvas"), F64(start.x), F64(start.y) + F64(k - 4)))
+  expect coil.any(is_orange) and start.y > 600
+  tools = tab.bounding_box(css("main > footer"))
+  expect tools.y > F64(start.y) + 10.0 and tools.y + tools.height <= 800.0
 }

@@ -19,7 +19,6 @@ pub data Report {
   killed: Size,
   fatal: Size,
   tips: Size,
-  lost_tips: Size,
   verdict: Verdict?,
   specimen: Specimen?,
 }
@@ -36,7 +35,6 @@ pub fn Report.of(world: World) -> Report {
     killed: verdict.killed(game.meadow.vine),
     fatal: game.fatal,
     tips: game.meadow.tips.size,
-    lost_tips: game.meadow.tips.count(tip => tip.quarry is none),
     verdict: game.ending?.verdict,
     specimen: specimen_in(world),
   }

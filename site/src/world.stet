@@ -89,7 +89,9 @@ pub fn World.pass_time(edit self, seconds: F32) {
     @game.step()
   }
 
+  // Once it's over, only the fan is of any use.
   ending = @game.ending else return
+  @hand.tool = :fan
   if not @is_played and @game.meadow.tick - ending.tick > ticks_to_linger { @move_on() }
 }
 

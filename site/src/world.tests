@@ -43,7 +43,7 @@ test "a player's meadow waits for them, and can be tried again" {
   world.handle(:choose(:shears))
   play_out(edit world)
   pass(edit world, 30)
-  expect world.game.ending is not none
+  expect world.game.ending is not none and world.hand.tool == :fan
   world.handle(:retry)
   expect world.game.meadow.vine == World().game.meadow.vine and world.hand.tool == :fan
 }

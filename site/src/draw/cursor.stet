@@ -20,7 +20,8 @@ pub fn draw(edit pass: RenderPass, hand: Hand, game: Game, stage: Stage) {
   match (hand.task, hand.tool) {
     (:carrying(host), _) => draw_held(edit pass, hosts[host].species, host, at, game, stage)
     (:fanning(_, _), _) => {}
-    (_, :seedling(species)) => draw_held(edit pass, species, hosts.size, at, game, stage)
+    (_, :seedling(species)) if game.supplies.seedlings > 0 =>
+      draw_held(edit pass, species, hosts.size, at, game, stage)
     (_, :shears) => draw_ring(edit pass, at, shears_reach, fine, stage)
     else =>
       draw_ring(edit pass, hosts[hand.plant(game) else return].at.inches(), 3, fine * 0.5, stage)

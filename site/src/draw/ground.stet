@@ -9,6 +9,8 @@ pub fn color_at(point: Vec2, stage: Stage, brook: Brook) -> Rgb {
 
   at = stage.place_at(point - to_ground)
   from_water = shore_distance(point, stage, brook) + (noise(at * 0.7) - 0.5) * 0.7
+  if from_water > 1.8 { return stage.lit(turf(point) * 0.62, point) }
+
   bank = rgb(0.045, 0.045, 0.025).mix(rgb(0.17, 0.17, 0.13), pebble(point))
   earth = bank.mix(turf(point) * 0.62, smoothstep(0.6, 1.8, from_water))
   dry = stage.lit(earth, point)

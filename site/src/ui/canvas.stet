@@ -25,15 +25,22 @@ fn point(event: PointerEvent) {
   )
 }
 
+// A second finger calls off whatever the first was doing.
 fn press(event: PointerEvent) {
   if event.button != 0 { return }
   @pointers.press(event)
+  if @pointers.count() > 1 {
+    session.send(:let_go)
+    return
+  }
+
   point(event)
   session.send(:press)
 }
 
 // The drag begins where the pointer last was, so that even a short flick has a direction.
 fn move(event: PointerEvent) {
+  if @pointers.count() > 1 { return }
   if @pointers.move(event) is not none { session.send(:drag) }
   point(event)
 }

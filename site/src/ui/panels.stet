@@ -18,8 +18,8 @@ fn advice(now: Report) -> Str {
     return "The meadow is dying. Snip the tangle, and hurry the lead tip on."
   }
 
-  if now.lost_tips >= 10 {
-    return "Tips with nothing to smell wind in circles and waste sap. Snip them."
+  if now.tips >= 18 {
+    return "It's getting tangled. Snip close to a coil to stop all of its tips at once."
   }
 
   "Lead the dodder to the hedge, and spare the flowers. Drag to fan their scent toward its tips."
