@@ -27,6 +27,15 @@ pub fn strongest(puffs: [Puff], at: Spot, host_count: Size) -> Size? {
 
   claim (result is none) == (every host in 0..host_count { scent_of(host, at, puffs) == 0 })
 
+  // A tip is never drawn to a plant that it has had no whiff of.
+  claim if result is some(chosen) {
+    any puff in puffs {
+      puff.host == chosen
+        and (at.x - puff.at.x) * (at.x - puff.at.x) + (at.y - puff.at.y) * (at.y - puff.at.y)
+          <= puff.radius * puff.radius
+    }
+  }
+
   totals = sniff(puffs, at, host_count)
   var chosen: Size? = none, most = 0
   for host, total in totals {

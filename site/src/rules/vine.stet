@@ -21,6 +21,10 @@ pub type Vine {
   claim @hosts.sum(host => host.given())
     == @coils.sum(coil => coil.stored) + @stems.sum(stem => stem.cost())
   claim every coil in @coils { coil.host < @hosts.size }
+  // No host is drunk from twice over.
+  claim every later in 0..@coils.size {
+    every earlier in 0..later { @coils[earlier].host != @coils[later].host }
+  }
   // Every stem starts at the host that its coil is on.
   claim every stem in @stems {
     stem.coil < @coils.size and stem.path[0] == @hosts[@coils[stem.coil].host].at
@@ -32,6 +36,8 @@ pub type Vine {
         and @stems[stem].is_coiled
         and @stems[stem].coil < id
         and @stems[stem].end().is_within(grip_reach, @hosts[coil.host].at)
+    } else {
+      id == 0
     }
   }
 
@@ -98,7 +104,7 @@ pub spec fn Vine.is_connected(self, stem: Size, coil: Size) -> Bool {
   decreases @stems[stem].coil
 
   start = @stems[stem].coil
-  @stems[stem].is_whole()
+  @stems[stem].cut_at is none
     and (start == coil or (@coils[start].stem is some(older) and @is_connected(older, coil)))
 }
 
@@ -147,6 +153,9 @@ pub fn Vine.grow(edit self, stem: Size, to: Spot) -> Size? {
     (old self).is_connected(stem, id) or @coils[id] == (old @coils)[id]
   }
 
+  // No stem ever grows across a cut.
+  claim if old @stems[stem].cut_at is not none { identical(self, old self) }
+
   coil = try @larder(stem)
   @coils[coil].stored -= segment_price
   @stems[stem].lengthen(to)
@@ -167,6 +176,7 @@ pub fn Vine.grip(edit self, stem: Size, host: Size) -> Bool {
     identical(self, old self)
   }
 
+  claim every id, other in old @stems { @stems[id].cut_at == other.cut_at }
   claim @hosts == old @hosts
 
   if not @stems[stem].is_whole() or @stems[stem].is_coiled { return false }
@@ -180,6 +190,7 @@ pub fn Vine.grip(edit self, stem: Size, host: Size) -> Bool {
 pub fn Vine.cut(edit self, stem: Size, at: Size) {
   require stem < @stems.size
   claim every coil in 0..@coils.size { not @is_connected(stem, coil) }
+  claim every id, other in old @stems { id == stem or @stems[id] == other }
   claim @hosts == old @hosts and @coils == old @coils
 
   if @stems[stem].is_whole() { @stems[stem].cut_at = at }
@@ -189,6 +200,9 @@ pub fn Vine.cut(edit self, stem: Size, at: Size) {
 pub data Ledger { taken: Int, stored: Int, spent: Int }
 
 pub fn Vine.ledger(self) -> Ledger {
+  claim result.taken == @hosts.sum(host => host.species.sap - host.sap)
+  claim result.stored == @coils.sum(coil => coil.stored)
+  claim result.spent == @stems.sum(stem => (stem.path.size - 1) * segment_price)
   claim result.taken == result.stored + result.spent
 
   Ledger {
