@@ -58,10 +58,7 @@ fn sniff(puffs: [Puff], at: Spot, host_count: Size) -> List<Int> {
   claim every host in 0..host_count { result[host] == scent_of(host, at, puffs) >= 0 }
 
   var totals = List.filled(host_count, 0)
-  for k, puff in puffs {
-    invariant totals.size == host_count
-    invariant every host in 0..host_count { totals[host] == scent_of(host, at, puffs[..k]) >= 0 }
-
+  for puff in puffs {
     if at.is_within(puff.radius, puff.at) { totals[puff.host] += puff.strength }
   }
 
