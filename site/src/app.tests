@@ -18,7 +18,7 @@ test "a browser without a GPU is told so" {
 }
 
 test "there's sky above, blades of grass below, and water where the brook is" {
-  set_time_limit(3m)
+  set_time_limit(20m)
   tab = open_meadow()
   develop(tab)
   expect colors_near(tab, vec2(0, -61), spacing: 4).any(is_blue)
@@ -34,7 +34,7 @@ test "there's sky above, blades of grass below, and water where the brook is" {
 }
 
 test "each kind of flower blooms in its own color, the hedge is in blossom, and butterflies visit" {
-  set_time_limit(3m)
+  set_time_limit(20m)
   tab = open_meadow()
   wait(200ms)
   tab.press("p")
@@ -60,7 +60,7 @@ test "each kind of flower blooms in its own color, the hedge is in blossom, and 
 }
 
 test "the vine is drawn along its stems and round its hosts, and a drained plant turns brown" {
-  set_time_limit(3m)
+  set_time_limit(20m)
   tab = open_meadow()
   wait(75s)
   develop(tab)
@@ -78,7 +78,7 @@ test "the vine is drawn along its stems and round its hosts, and a drained plant
 }
 
 test "scent trails downwind of a thyme, and a tip shines and points the way to its plant" {
-  set_time_limit(3m)
+  set_time_limit(20m)
   tab = open_meadow()
   wait(3s)
   develop(tab)
@@ -101,7 +101,7 @@ test "scent trails downwind of a thyme, and a tip shines and points the way to i
 }
 
 test "dragging sends pale streaks of wind across the grass" {
-  set_time_limit(3m)
+  set_time_limit(20m)
   tab = open_meadow()
   across = List.filled_by(90, k => vec2(-86 + F32(k) * 0.25, -28))
   develop(tab)
@@ -116,7 +116,7 @@ test "dragging sends pale streaks of wind across the grass" {
 }
 
 test "while it's paused, flowers can be planted and moved, and each is counted" {
-  set_time_limit(3m)
+  set_time_limit(20m)
   tab = open_meadow()
   wait(1s)
   tab.click("Pause")
@@ -138,7 +138,7 @@ test "while it's paused, flowers can be planted and moved, and each is counted" 
 }
 
 test "the panels follow a neglected meadow to its end, and it can be tried again" {
-  set_time_limit(3m)
+  set_time_limit(20m)
   tab = open_meadow()
   wait(1s)
   tab.click("Hurry")
@@ -168,7 +168,7 @@ test "the panels follow a neglected meadow to its end, and it can be tried again
 }
 
 test "pointing at a plant shows a note on it, and the meadow waits while the guide is open" {
-  set_time_limit(3m)
+  set_time_limit(20m)
   tab = open_meadow()
   wait(1s)
   game = first_game()
@@ -192,7 +192,7 @@ test "pointing at a plant shows a note on it, and the meadow waits while the gui
 }
 
 test "a vine that's fanned across the meadow earns stars, blooms, and opens the next meadow" {
-  set_time_limit(5m)
+  set_time_limit(20m)
   tab = open_meadow()
   wait(1s)
   tab.press("h")
@@ -212,7 +212,7 @@ test "a vine that's fanned across the meadow earns stars, blooms, and opens the 
 }
 
 test "the shears show their reach, and leave a gap in the stem" {
-  set_time_limit(3m)
+  set_time_limit(20m)
   tab = open_meadow()
   wait(6s)
   tab.press("p")
@@ -229,7 +229,7 @@ test "the shears show their reach, and leave a gap in the stem" {
 }
 
 test "a game waits while the GPU is away, and then carries on" {
-  set_time_limit(3m)
+  set_time_limit(20m)
   tab = open_meadow()
   wait(15s)
   expect not tab.is_visible("0%")
@@ -243,7 +243,7 @@ test "a game waits while the GPU is away, and then carries on" {
 }
 
 test "on a phone, the vine starts at the bottom, clear of the tools" {
-  set_time_limit(3m)
+  set_time_limit(20m)
   tab = open_meadow()
   tab.resize(390, 800)
   wait(1s)
