@@ -24,6 +24,10 @@ pub fn Spot.inches(self) -> Vec2 { vec2(F32(@x), F32(@y)) / per_inch }
 pub fn in_inches(distance: Distance) -> F32 { F32(distance) / per_inch }
 
 pub fn Spot.is_within(self, distance: Distance, other: Spot) -> Bool {
+  // Every claim about touching or smelling relies on this.
+  claim result
+    == ((@x - other.x) * (@x - other.x) + (@y - other.y) * (@y - other.y) <= distance * distance)
+
   (along, across) = (@x - other.x, @y - other.y)
   along * along + across * across <= distance * distance
 }

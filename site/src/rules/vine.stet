@@ -40,9 +40,32 @@ pub type Vine {
       id == 0
     }
   }
+  // Whatever is done to the vine, no plant gains sap or changes its kind, and no cut ever heals.
+  claim every method { @follows(old self) }
+
+// Whether this could be that vine at a later time.
+pub spec fn Vine.follows(self, before: Vine) -> Bool {
+  @hosts.size >= before.hosts.size
+    and @coils.size >= before.coils.size
+    and @stems.size >= before.stems.size
+    and (every id, host in before.hosts {
+      @hosts[id].species == host.species and @hosts[id].sap <= host.sap
+    })
+    and (every id, coil in before.coils {
+      @coils[id].host == coil.host and @coils[id].stem == coil.stem
+    })
+    and (every id, stem in before.stems {
+      @stems[id].coil == stem.coil
+        and @stems[id].path.size >= stem.path.size
+        and (stem.cut_at is none or @stems[id] == stem)
+    })
+}
 
 // The vine begins as one empty coil on its first host. It has no sap of its own.
 pub fn Vine.new(species: Species, at: Spot) -> Vine {
+  claim result.hosts.size == 1 and result.hosts[0].sap == species.sap
+  claim result.coils == [Coil { host: 0, stem: none, stored: 0 }] and result.stems.is_empty()
+
   Vine { hosts: [Host(species, at)], coils: [Coil { host: 0, stem: none }] }
 }
 
@@ -60,7 +83,9 @@ pub fn Vine.transplant(edit self, host: Size, to: Spot) -> Bool {
   require host < @hosts.size
   claim result == not old @holds(host)
   claim if result { @hosts[host].at == to } else { identical(self, old self) }
+  claim @hosts.size == old @hosts.size
   claim every id, before in old @hosts { @hosts[id].sap == before.sap }
+  claim every id, other in old @hosts { id == host or @hosts[id] == other }
   claim @coils == old @coils and @stems == old @stems
 
   if @holds(host) { return false }
@@ -103,6 +128,9 @@ pub spec fn Vine.is_connected(self, stem: Size, coil: Size) -> Bool {
   require stem < @stems.size
   decreases @stems[stem].coil
 
+  // Sap only runs outward, so the nearer that a connected coil is to a tip, the newer it is.
+  claim if result { coil <= @stems[stem].coil }
+
   start = @stems[stem].coil
   @stems[stem].cut_at is none
     and (start == coil or (@coils[start].stem is some(older) and @is_connected(older, coil)))
@@ -117,9 +145,9 @@ pub fn Vine.larder(self, stem: Size) -> Size? {
     coil < @coils.size and @is_connected(stem, coil) and @coils[coil].stored >= segment_price
   }
 
-  claim if result is none {
-    every id in 0..@coils.size {
-      not @is_connected(stem, id) or @coils[id].stored < segment_price
+  claim every id in 0..@coils.size {
+    if @is_connected(stem, id) and @coils[id].stored >= segment_price {
+      result is some(nearest) and id <= nearest
     }
   }
 
@@ -151,6 +179,12 @@ pub fn Vine.grow(edit self, stem: Size, to: Spot) -> Size? {
   // A tip draws only on what it's connected to.
   claim every id in 0..@coils.size {
     (old self).is_connected(stem, id) or @coils[id] == (old @coils)[id]
+  }
+
+  // The nearest coil that can pay for the segment does, and no other gives anything.
+  claim result == old @larder(stem)
+  claim every id, coil in old @coils {
+    @coils[id].stored == coil.stored - (if result == id { segment_price } else { 0 })
   }
 
   // No stem ever grows across a cut.

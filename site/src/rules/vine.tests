@@ -70,3 +70,11 @@ test "a stem grips only a free host that it touches" {
   _ = extend(edit vine, 1, 1)
   expect vine.grip(1, 2) and vine.holds(2)
 }
+
+test "sap never runs sideways to another branch" {
+  var vine = after_one_leap()
+  for _ in 0..5 { vine.drink(1) }
+  sibling = vine.sprout(0)
+  expect extend(edit vine, sibling, 10) == 5
+  expect vine.coils.map(coil => coil.stored) == [0, 35]
+}
