@@ -16,6 +16,8 @@ pub data Waft { host: Size, species: Species, at: Vec2, velocity: Vec2, born: In
   where 0 <= age < puff_ticks
 
 pub fn Waft.puff(self) -> Puff {
+  claim result.host == @host and result.at == Spot.nearest(@at)
+
   Puff {
     host: @host,
     at: Spot.nearest(@at),
@@ -28,16 +30,29 @@ pub type Air { pub readonly wafts: List<Waft> = [] }
 
 pub fn Air.new() -> Air { Air {} }
 
-pub fn Air.puffs(self) -> List<Puff> { @wafts.map(waft => waft.puff()) }
+pub fn Air.puffs(self) -> List<Puff> {
+  claim result.size == @wafts.size
+  claim every k, waft in @wafts { result[k] == waft.puff() }
+
+  @wafts.map(waft => waft.puff())
+}
 
 pub fn Air.release(edit self, host: Size, species: Species, at: Vec2, tick: Int) {
   @wafts.push(Waft { host, species, at, velocity: Vec2.zero(), born: tick })
 }
 
 // Takes all of one host's scent out of the air.
-pub fn Air.clear(edit self, host: Size) { @wafts.retain(waft => waft.host != host) }
+pub fn Air.clear(edit self, host: Size) {
+  claim identical(@wafts, (old @wafts).filter(waft => waft.host != host))
+
+  @wafts.retain(waft => waft.host != host)
+}
 
 pub fn Air.drift(edit self, breeze: Breeze, tick: Int) {
+  claim every waft in @wafts {
+    any before in old @wafts { before.host == waft.host and before.species == waft.species }
+  }
+
   @wafts.retain(waft => waft.age + 1 < puff_ticks)
   for edit waft in @wafts {
     waft.at += waft.velocity * clock.tick_seconds

@@ -37,6 +37,12 @@ pub type Meadow {
   pub readonly tick: Int = -puff_ticks,
   rng: Rng,
 }
+  // All of the scent in the air comes from plants that the vine doesn't hold.
+  claim every waft in @air.wafts {
+    waft.host < @vine.hosts.size
+      and waft.species == @vine.hosts[waft.host].species
+      and not @vine.holds(waft.host)
+  }
 
 pub fn Meadow.new(take vine: Vine, brook: Brook, weather: Weather, rng: Rng) -> Meadow {
   buddings = vine.coils.map(_ => Budding { wound_at: -puff_ticks, next_at: 0 })
@@ -71,6 +77,10 @@ pub fn Meadow.plant(edit self, species: Species, at: Vec2) {
 
 // The scent that a plant left behind doesn't lead to it any more, so it's cleared.
 pub fn Meadow.transplant(edit self, host: Size, to: Vec2) -> Bool {
+  claim if result {
+    every waft in @air.wafts { waft.host != host }
+  }
+
   is_moved = @vine.transplant(host, Spot.nearest(to))
   if is_moved { @air.clear(host) }
   is_moved
@@ -134,6 +144,18 @@ fn Meadow.grow_tips(edit self) {
 
 // A tip sniffs, steers, and grows by a segment if the vine can pay for one.
 fn Meadow.advance(edit self, k: Size, puffs: [Puff]) {
+  // What it sniffs is the air as it is now, and not as it was before another tip's grip.
+  proved require puffs == @air.puffs()
+  spec place = old @vine.stems[@tips[k].stem].end()
+  spec is_fed = old @vine.larder(@tips[k].stem) is not none
+
+  claim if is_fed {
+    @tips[k].quarry == scent.strongest(puffs, place, @vine.hosts.size)
+  }
+
+  // A tip never turns toward a plant that the vine holds.
+  claim if is_fed and @tips[k].quarry is some(host) { not @vine.holds(host) }
+
   var tip = copy @tips[k]
   (end, segments) = (@vine.stems[tip.stem].end(), @vine.stems[tip.stem].path.size)
   tip.quarry = scent.strongest(puffs, end, @vine.hosts.size)

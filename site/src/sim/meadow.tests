@@ -1,4 +1,5 @@
 import shading { vec2 }
+import ./air { Waft }
 
 const home = vec2(40, 38)
 
@@ -58,42 +59,100 @@ test "with nothing to leap to, the vine spends its host and stops where it is" {
 }
 
 // The scent that a host has at a spot, worked out from the wafts that are drawn.
-fn smell(meadow: Meadow, host: Int, at: Spot) -> Int {
-  meadow.air.wafts.filter(waft => waft.host == host).sum(waft => {
+fn smell(wafts: [Waft], host: Int, at: Spot) -> Int {
+  wafts.filter(waft => waft.host == host).sum(waft => {
     puff = waft.puff()
     distance = F64((puff.at.x - at.x).pow(2) + (puff.at.y - at.y).pow(2)).sqrt()
     if distance <= F64(puff.radius) { puff.strength } else { 0 }
   })
 }
 
-test "in a whole meadow, every tip bends toward the strongest scent at its end" {
-  seed = each(0..6)
-  var rng = random.new(seed), followed = 0
+// A vine in a meadow that's thick with flowers.
+fn thicket(seed: Int) -> Meadow {
+  var rng = random.new(seed)
   brook = Brook { middle: 120, half_width: 3, phase: 0 }
-  var meadow = Meadow(land.sow(brook, 2, edit rng), brook, Weather { veer: 0.3, phase: 0 }, rng)
-  for _ in 0..120 {
-    (tips, coil_count) = (meadow.tips, meadow.vine.coils.size)
-    meadow.step()
+  Meadow(land.sow(brook, 2, edit rng), brook, Weather { veer: 0.3, phase: 0 }, rng)
+}
 
-    // A grip takes a scent out of the air that the tips before it had smelled.
-    if meadow.vine.coils.size > coil_count { continue }
+test "in a whole meadow, every tip bends toward the strongest scent at its end" {
+  set_time_limit(2m)
+  var meadow = thicket(each(0..6)), followed = 0
+  for _ in 0..300 {
+    var before = copy meadow
+    before.move_air()
+    meadow.step()
     for tip in meadow.tips {
-      before = tips.first_where(other => other.stem == tip.stem) else continue
+      heading = before.tips.first_where(other => other.stem == tip.stem)?.heading else continue
       if tip.grew_at != meadow.tick { continue }
       path = meadow.vine.stems[tip.stem].path
       (from, to) = (path[path.size - 2], path[path.size - 1])
-      most = List.filled_by(meadow.vine.hosts.size, host => smell(meadow, host, from)).max() else 0
-      expect (tip.quarry is none) == (most == 0)
-      host = tip.quarry else continue
-      expect smell(meadow, host, from) == most
+
+      // Older tips go first, so a plant that one of them has just gripped has no scent left.
+      taken =
+        meadow.vine.coils[before.vine.coils.size..].filter(coil => (coil.stem else 0) < tip.stem)
+      wafts = before.air.wafts.filter(waft => not taken.any(coil => coil.host == waft.host))
+      smells = List.filled_by(meadow.vine.hosts.size, host => smell(wafts, host, from))
+      most = smells.max() else 0
+      strongest = if most > 0 { smells.find(most) } else { none }
+      expect tip.quarry == strongest
 
       // It ends up facing its host, give or take its weave, or else nearer to that than it was.
+      host = strongest else continue
       way = (meadow.vine.hosts[host].at.inches() - from.inches()).normalize_or_zero()
       facing = (to.inches() - from.inches()).normalize_or_zero().dot(way)
-      expect facing > 0.9 or facing > direction(before.heading).dot(way)
+      expect facing > 0.9 or facing > direction(heading).dot(way)
       followed += 1
     }
   }
 
-  expect followed > 0
+  expect followed > 0 and meadow.vine.coils.size > 1
+}
+
+test "every free plant has scent in the air, and no plant that's held has any" {
+  var meadow = plot(:nettle, [(:clover, vec2(10, 0)), (:hawthorn, vec2(0, 35))])
+  meadow.plant(:daisy, home + vec2(0, -35))
+  for _ in 0..4 { meadow.step() }
+  for _ in 0..150 {
+    for id in 0..4 {
+      expect meadow.air.wafts.any(waft => waft.host == id) == not held(meadow).has(id)
+    }
+
+    meadow.step()
+  }
+
+  expect held(meadow) == [0, 1]
+}
+
+test "each plant lets off a puff of its own scent, beside itself, on every fourth tick" {
+  var meadow = plot(:nettle, [(:clover, vec2(0, 30)), (:thyme, vec2(0, -30))])
+  run(edit meadow, 1)
+  for id in 1..3 {
+    host = meadow.vine.hosts[id]
+    wafts = meadow.air.wafts.filter(waft => waft.host == id and waft.born > 2)
+    expect wafts.size == 2 and wafts[1].born == wafts[0].born + 4
+    expect wafts.all(waft => waft.species == host.species)
+    expect (wafts[1].at - host.at.inches()).length() < 2
+  }
+}
+
+// Five tips at tick 0. Stems 0 and 4 grow on that tick, and both lead toward a thyme that has a
+// daisy behind it. Stem 0 is one segment short of it.
+fn race_for_thyme() -> Meadow {
+  var meadow = plot(:nettle, [(:thyme, vec2(6, 0)), (:daisy, vec2(12, 0))])
+  for _ in 0..6 { meadow.vine.drink(0) }
+  for _ in 0..5 { meadow.bud(0) }
+  for edit tip in meadow.tips { tip.heading = 0 }
+  for k in 1..=5 {
+    _ = meadow.vine.grow(0, Spot.nearest(home + vec2(0.8 * F32(k), 0)))
+  }
+
+  meadow
+}
+
+test "a tip doesn't follow the scent of a plant that another gripped earlier in the same tick" {
+  var meadow = race_for_thyme()
+  expect scent.strongest(meadow.air.puffs(), Spot.nearest(home), 3) == 1
+  meadow.grow_tips()
+  expect held(meadow) == [0, 1]
+  expect meadow.tips.last()?.stem == 4 and meadow.tips.last()?.quarry == 2
 }
