@@ -43,6 +43,10 @@ pub type Meadow {
       and waft.species == @vine.hosts[waft.host].species
       and not @vine.holds(waft.host)
   }
+  // No tip is ever making for a plant that the vine holds.
+  claim every tip in @tips {
+    if tip.quarry is some(host) { host < @vine.hosts.size and not @vine.holds(host) }
+  }
 
 pub fn Meadow.new(take vine: Vine, brook: Brook, weather: Weather, rng: Rng) -> Meadow {
   buddings = vine.coils.map(_ => Budding { wound_at: -puff_ticks, next_at: 0 })
@@ -81,9 +85,22 @@ pub fn Meadow.transplant(edit self, host: Size, to: Vec2) -> Bool {
     every waft in @air.wafts { waft.host != host }
   }
 
+  claim if result { @tips.all(tip => tip.quarry != host) }
+
   is_moved = @vine.transplant(host, Spot.nearest(to))
-  if is_moved { @air.clear(host) }
+  if is_moved {
+    @air.clear(host)
+    lose_track(edit @tips, host)
+  }
+
   is_moved
+}
+
+// The tips that were making for a host have nothing to follow until they next sniff.
+fn lose_track(edit tips: List<Tip>, host: Size) {
+  for edit tip in tips {
+    if tip.quarry == host { tip.quarry = none }
+  }
 }
 
 pub fn Meadow.cut(edit self, stem: Size, at: Size) {
@@ -147,14 +164,8 @@ fn Meadow.advance(edit self, k: Size, puffs: [Puff]) {
   // What it sniffs is the air as it is now, and not as it was before another tip's grip.
   proved require puffs == @air.puffs()
   spec place = old @vine.stems[@tips[k].stem].end()
-  spec is_fed = old @vine.larder(@tips[k].stem) is not none
 
-  claim if is_fed {
-    @tips[k].quarry == scent.strongest(puffs, place, @vine.hosts.size)
-  }
-
-  // A tip never turns toward a plant that the vine holds.
-  claim if is_fed and @tips[k].quarry is some(host) { not @vine.holds(host) }
+  claim @tips[k].quarry == scent.strongest(puffs, place, @vine.hosts.size)
 
   var tip = copy @tips[k]
   (end, segments) = (@vine.stems[tip.stem].end(), @vine.stems[tip.stem].path.size)
@@ -168,6 +179,7 @@ fn Meadow.advance(edit self, k: Size, puffs: [Puff]) {
     @tips[k] = Tip { ..tip, grew_at: @tick, hungry_for: 0 }
     @trace_sap(tip.stem, payer)
   } else {
+    @tips[k].quarry = tip.quarry
     @tips[k].hungry_for += 1
   }
 }
@@ -189,6 +201,7 @@ fn Meadow.grip(edit self, stem: Size) -> Bool {
   host = @vine.hosts.find_where(host => end.is_within(grip_reach, host.at)) else return false
   if not @vine.grip(stem, host) { return false }
   @air.clear(host)
+  lose_track(edit @tips, host)
   @buddings.push(Budding { wound_at: @tick, next_at: @tick + ticks_to_first_bud })
   true
 }

@@ -94,7 +94,10 @@ test "in a whole meadow, every tip bends toward the strongest scent at its end" 
       smells = List.filled_by(meadow.vine.hosts.size, host => smell(wafts, host, from))
       most = smells.max() else 0
       strongest = if most > 0 { smells.find(most) } else { none }
-      expect tip.quarry == strongest
+
+      // If a later tip has gripped that plant, this one has already lost track of it.
+      is_lost = strongest is some(plant) and held(meadow).has(plant)
+      expect tip.quarry == if is_lost { none } else { strongest }
 
       // It ends up facing its host, give or take its weave, or else nearer to that than it was.
       host = strongest else continue
@@ -155,4 +158,21 @@ test "a tip doesn't follow the scent of a plant that another gripped earlier in 
   meadow.grow_tips()
   expect held(meadow) == [0, 1]
   expect meadow.tips.last()?.stem == 4 and meadow.tips.last()?.quarry == 2
+}
+
+test "a tip stops pointing at a plant as soon as it's gripped or moved" (is_moved: Bool) {
+  var meadow = race_for_thyme()
+  meadow.advance(1, meadow.air.puffs())
+  expect meadow.tips[1].quarry == 1
+  if is_moved { expect meadow.transplant(1, home + vec2(0, 30)) } else { meadow.grow_tips() }
+  expect meadow.tips.all(tip => tip.quarry != 1)
+}
+
+test "a hungry tip doesn't go on pointing at a plant whose scent has blown away" {
+  var meadow = race_for_thyme()
+  while meadow.vine.larder(1) is not none { _ = meadow.vine.grow(1, Spot.nearest(home)) }
+  meadow.tips[1].quarry = 1
+  meadow.air = Air()
+  meadow.advance(1, [])
+  expect meadow.tips[1].hungry_for == 1 and meadow.tips[1].quarry is none
 }
