@@ -47,6 +47,23 @@ pub type Meadow {
   claim every tip in @tips {
     if tip.quarry is some(host) { host < @vine.hosts.size and not @vine.holds(host) }
   }
+  // Each tip is the end of a different stem, and that stem hasn't been cut.
+  claim every tip in @tips {
+    tip.stem < @vine.stems.size and @vine.stems[tip.stem].is_whole()
+  }
+  claim every later in 0..@tips.size {
+    every earlier in 0..later { @tips[earlier].stem < @tips[later].stem }
+  }
+  // A stem that has lost its tip never gets another.
+  claim every method {
+    every tip in @tips {
+      tip.stem >= old @vine.stems.size or (old self).has_tip(tip.stem)
+    }
+  }
+
+pub spec fn Meadow.has_tip(self, stem: Int) -> Bool {
+  any tip in @tips { tip.stem == stem }
+}
 
 pub fn Meadow.new(take vine: Vine, brook: Brook, weather: Weather, rng: Rng) -> Meadow {
   buddings = vine.coils.map(_ => Budding { wound_at: -puff_ticks, next_at: 0 })
@@ -98,12 +115,22 @@ pub fn Meadow.transplant(edit self, host: Size, to: Vec2) -> Bool {
 
 // The tips that were making for a host have nothing to follow until they next sniff.
 fn lose_track(edit tips: List<Tip>, host: Size) {
+  claim tips.size == old tips.size
+  claim every k, tip in old tips {
+    identical(tips[k], if tip.quarry == host { Tip { ..tip, quarry: none } } else { tip })
+  }
+
   for edit tip in tips {
     if tip.quarry == host { tip.quarry = none }
   }
 }
 
 pub fn Meadow.cut(edit self, stem: Size, at: Size) {
+  claim not @vine.stems[stem].is_whole() and not @has_tip(stem)
+
+  // Every other stem keeps its tip.
+  claim every id: Size { id == stem or @has_tip(id) == (old self).has_tip(id) }
+
   @vine.cut(stem, at)
   @tips.retain(tip => tip.stem != stem)
 }
@@ -148,9 +175,49 @@ fn Meadow.bud(edit self, coil: Size) {
   })
 }
 
+// How many beats in a row a tip has gone without food, given how it and the vine were a tick ago.
+spec fn Meadow.hunger(self, tip: Tip, before: Vine) -> Int {
+  require tip.stem < before.stems.size <= @vine.stems.size
+
+  if @vine.stems[tip.stem].path.size > before.stems[tip.stem].path.size { return 0 }
+  if (@tick + tip.stem) % 4 == 0 { tip.hungry_for + 1 } else { tip.hungry_for }
+}
+
 fn Meadow.grow_tips(edit self) {
+  claim @vine.stems.size == old @vine.stems.size
+
+  // A tip is lost only by gripping a plant, or on its twelfth hungry beat in a row.
+  claim every tip in old @tips {
+    @has_tip(tip.stem) == (@hunger(tip, old @vine) < 12 and not @vine.stems[tip.stem].is_coiled)
+  }
+
+  claim every tip in @tips {
+    any before in old @tips {
+      before.stem == tip.stem and tip.hungry_for == @hunger(before, old @vine)
+    }
+  }
+
+  // A stem that has no tip stays as it is.
+  claim every id, stem in old @vine.stems { (old self).has_tip(id) or @vine.stems[id] == stem }
+
   var puffs = @air.puffs()
   for k in 0..@tips.size {
+    invariant puffs == @air.puffs() and @tick == old @tick
+    invariant @tips.size == old @tips.size and @vine.stems.size == old @vine.stems.size
+    invariant every id, stem in old @vine.stems {
+      (old self).has_tip(id) or @vine.stems[id] == stem
+    }
+
+    invariant every j, tip in old @tips {
+      @tips[j].stem == tip.stem
+        and if j < k {
+          @tips[j].hungry_for == @hunger(tip, old @vine)
+        } else {
+          @tips[j].hungry_for == tip.hungry_for
+            and @vine.stems[tip.stem] == (old @vine.stems)[tip.stem]
+        }
+    }
+
     if (@tick + @tips[k].stem) % beat_ticks != 0 { continue }
     @advance(k, puffs)
     if @grip(@tips[k].stem) { puffs = @air.puffs() }
@@ -163,9 +230,17 @@ fn Meadow.grow_tips(edit self) {
 fn Meadow.advance(edit self, k: Size, puffs: [Puff]) {
   // What it sniffs is the air as it is now, and not as it was before another tip's grip.
   proved require puffs == @air.puffs()
-  spec place = old @vine.stems[@tips[k].stem].end()
+  spec id = old @tips[k].stem
+  spec before = (old @vine.stems)[id]
+  spec is_fed = (old @vine).larder(id) is not none
 
-  claim @tips[k].quarry == scent.strongest(puffs, place, @vine.hosts.size)
+  claim @tips[k].quarry == scent.strongest(puffs, before.end(), @vine.hosts.size)
+  claim @vine.stems[id].path.size == before.path.size + (if is_fed { 1 } else { 0 })
+  claim @tips[k].hungry_for == if is_fed { 0 } else { old @tips[k].hungry_for + 1 }
+  claim @tick == old @tick and identical(@air, old @air) and @tips[k].stem == id
+  claim @tips.size == old @tips.size and @vine.stems.size == old @vine.stems.size
+  claim every j, other in old @tips { j == k or identical(@tips[j], other) }
+  claim every j, other in old @vine.stems { j == id or @vine.stems[j] == other }
 
   var tip = copy @tips[k]
   (end, segments) = (@vine.stems[tip.stem].end(), @vine.stems[tip.stem].path.size)
@@ -197,6 +272,16 @@ fn Meadow.trace_sap(edit self, tip_stem: Size, payer: Size) {
 
 // Winds the end of a stem round any free host that it has touched.
 fn Meadow.grip(edit self, stem: Size) -> Bool {
+  claim result or identical(self, old self)
+  claim @tick == old @tick and @tips.size == old @tips.size
+  claim every k, tip in old @tips {
+    @tips[k].stem == tip.stem and @tips[k].hungry_for == tip.hungry_for
+  }
+
+  claim @vine.stems.size == old @vine.stems.size
+    and @vine.stems[stem].path == old @vine.stems[stem].path
+  claim every id, other in old @vine.stems { id == stem or @vine.stems[id] == other }
+
   end = @vine.stems[stem].end()
   host = @vine.hosts.find_where(host => end.is_within(grip_reach, host.at)) else return false
   if not @vine.grip(stem, host) { return false }

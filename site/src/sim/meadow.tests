@@ -176,3 +176,46 @@ test "a hungry tip doesn't go on pointing at a plant whose scent has blown away"
   meadow.advance(1, [])
   expect meadow.tips[1].hungry_for == 1 and meadow.tips[1].quarry is none
 }
+
+// One tip, on a nettle's coil that has nothing stored. Only `beats` moves it on.
+fn unfed_tip() -> Meadow {
+  var meadow = plot(:nettle, [])
+  meadow.bud(0)
+  meadow
+}
+
+// Lets the tips grow for some beats, while the coils neither drink nor bud.
+fn beats(edit meadow: Meadow, count: Int) {
+  for _ in 0..count * 4 {
+    meadow.move_air()
+    meadow.grow_tips()
+  }
+}
+
+test "a tip withers on its twelfth hungry beat, and food that comes later doesn't revive it" {
+  var meadow = unfed_tip()
+  beats(edit meadow, 11)
+  expect meadow.tips.size == 1
+  beats(edit meadow, 1)
+  expect meadow.tips.is_empty() and (clock.seconds(meadow.tick) - 4.8).abs() < 0.001
+  run(edit meadow, 10)
+  expect meadow.vine.stems[0].path.size == 1 and meadow.vine.stems[1].path.size > 1
+}
+
+test "a meal gives a hungry tip all twelve beats again" {
+  var meadow = unfed_tip()
+  beats(edit meadow, 11)
+
+  // A nettle's sip pays for two segments.
+  meadow.vine.drink(0)
+  beats(edit meadow, 2 + 11)
+  expect meadow.tips.size == 1 and meadow.vine.stems[0].path.size == 3
+  beats(edit meadow, 1)
+  expect meadow.tips.is_empty()
+}
+
+test "a cut stops that stem's tip, and no other" {
+  var meadow = race_for_thyme()
+  meadow.cut(2, 0)
+  expect meadow.tips.map(tip => tip.stem) == [0, 1, 3, 4]
+}
