@@ -71,6 +71,9 @@ pub fn Vine.new(species: Species, at: Spot) -> Vine {
 
 pub fn Vine.holds(self, host: Size) -> Bool { @coils.any(coil => coil.host == host) }
 
+// How many stems have sprung from a coil.
+pub spec fn Vine.stems_from(self, coil: Int) -> Int { @stems.count(stem => stem.coil == coil) }
+
 pub fn Vine.plant(edit self, species: Species, at: Spot) {
   claim @hosts == old @hosts + [Host(species, at)]
   claim @coils == old @coils and @stems == old @stems

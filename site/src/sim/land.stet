@@ -42,6 +42,8 @@ pub fn obstacle(at: Vec2, brook: Brook, vine: Vine, moved: Size? = none) -> Obst
 
 // A vine on its first nettle, in a meadow of flowers that mostly grow in patches of one kind.
 pub fn sow(brook: Brook, patch_count: Size, edit rng: Rng) -> Vine {
+  claim result.stems.is_empty()
+
   var vine = Vine(:nettle, Spot.nearest(start))
   for k in 0..hawthorn_count {
     vine.plant(:hawthorn, Spot.nearest(vec2(length, breadth * F32(k) / (hawthorn_count - 1))))

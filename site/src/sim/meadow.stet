@@ -54,6 +54,9 @@ pub type Meadow {
   claim every later in 0..@tips.size {
     every earlier in 0..later { @tips[earlier].stem < @tips[later].stem }
   }
+  // Every stem is counted among its coil's buds.
+  claim @buddings.size == @vine.coils.size and @fed_at.size == @vine.stems.size
+  claim every id, budding in @buddings { budding.count == @vine.stems_from(id) }
   // A stem that has lost its tip never gets another.
   claim every method {
     every tip in @tips {
@@ -66,6 +69,9 @@ pub spec fn Meadow.has_tip(self, stem: Int) -> Bool {
 }
 
 pub fn Meadow.new(take vine: Vine, brook: Brook, weather: Weather, rng: Rng) -> Meadow {
+  proved require vine.stems.is_empty()
+  claim result.vine == old vine and identical(result.brook, brook)
+
   buddings = vine.coils.map(_ => Budding { wound_at: -puff_ticks, next_at: 0 })
   var meadow = Meadow { brook, vine, breeze: Breeze(weather), buddings, rng }
 
@@ -154,6 +160,13 @@ fn Meadow.move_air(edit self) {
 
 // A coil has only a few buds, unless the whole vine is left without a tip.
 fn Meadow.feed_coils(edit self) {
+  // A coil that has a bud left, and the sap for it, uses it as soon as it's due.
+  claim every id, budding in old @buddings {
+    if budding.count < 4 and @tick >= budding.next_at and @vine.coils[id].stored >= 40 {
+      @buddings[id].count == budding.count + 1
+    }
+  }
+
   for coil in reverse 0..@vine.coils.size {
     if (@tick + coil) % beat_ticks == 0 { @vine.drink(coil) }
     has_bud = @buddings[coil].count < buds_on_a_coil or @tips.is_empty()
@@ -164,6 +177,9 @@ fn Meadow.feed_coils(edit self) {
 }
 
 fn Meadow.bud(edit self, coil: Size) {
+  // A coil has four buds, and gets more only if the whole vine has no tip left.
+  proved require coil < @vine.coils.size and (@vine.stems_from(coil) < 4 or @tips.is_empty())
+
   @buddings[coil].count += 1
   @buddings[coil].next_at = @tick + ticks_between_buds
   @fed_at.push(@tick)

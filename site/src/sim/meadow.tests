@@ -219,3 +219,19 @@ test "a cut stops that stem's tip, and no other" {
   meadow.cut(2, 0)
   expect meadow.tips.map(tip => tip.stem) == [0, 1, 3, 4]
 }
+
+test "a coil puts out four tips, seven seconds apart, and more only when the vine has none left" {
+  var meadow = plot(:hawthorn, []), budded_at = List<Int>()
+
+  // Snipping all but the first tip leaves the coil plenty of sap to bud with.
+  for _ in 0..400 {
+    meadow.step()
+    if meadow.vine.stems.size > budded_at.size { budded_at.push(meadow.tick) }
+    if meadow.tips.size > 1 { meadow.cut(meadow.tips[1].stem, 0) }
+  }
+
+  expect budded_at == [16, 86, 156, 226] and meadow.vine.coils[0].stored >= 40
+  meadow.cut(0, 0)
+  meadow.step()
+  expect meadow.tips.map(tip => tip.stem) == [4]
+}
