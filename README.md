@@ -2,7 +2,7 @@
 
 Dodder is an orange vine that gives up its root and lives off other plants. Here it has to cross a meadow to the hawthorn hedge. Every flower's scent drifts on the breeze, and the vine's tips follow it. Each plant that they wind round is drained to pay for more tips, and a tip with nothing to smell loops about until its food runs out. Left alone, the vine usually smothers the meadow in a golden tangle.
 
-Get it to the hedge before a third of the meadow's first flowers have died.
+Get it to the hedge before too many flowers have died. The limit is a third of the number that the meadow began with, rounded down, and planting doesn't raise it. Every drained flower counts, including your seedlings and the vine's first host. The hedge isn't a flower.
 
 - **Fan** by dragging, to blow a scent to a tip or away from it. Hold still to keep blowing. The arrow keys blow over the leading tip.
 - **Arrange** the meadow, by planting eight seedlings and moving six flowers. Thyme is a strong lure with little sap, and nettle is the opposite.

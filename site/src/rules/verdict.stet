@@ -5,6 +5,8 @@ pub type Verdict = crossed | smothered | starved
 
 // How many of the meadow's flowers the vine has killed. The hedge isn't part of the meadow.
 pub fn killed(vine: Vine) -> Size {
+  claim result == vine.hosts.count(host => host.species != :hawthorn and host.sap == 0)
+
   vine.hosts.count(host => host.species != :hawthorn and host.is_drained())
 }
 

@@ -17,7 +17,7 @@ pub type Refusal = blocked(land.Obstacle) | held | deep_rooted | used_up | nothi
 
 pub data Ending { verdict: Verdict, tick: Int }
 
-// The meadow dies when `fatal` of its flowers have been drained.
+// The meadow dies when `fatal` flowers have been drained, whether it began with them or not.
 pub type Game {
   pub readonly level: Size,
   pub readonly meadow: Meadow,
@@ -25,9 +25,22 @@ pub type Game {
   pub readonly supplies: Supplies = Supplies {},
   pub readonly ending: Ending? = none,
 }
+  // Nothing that the player does changes how many deaths the meadow can bear.
+  claim every method { @fatal == old @fatal and @level == old @level }
+  // Only the passing of time ends a game, and then its ending and its vine never change.
+  claim every method except [step] { @ending == old @ending }
+  claim every method {
+    if old @ending is not none { @ending == old @ending and @meadow.vine == old @meadow.vine }
+  }
 
 // Levels count from 1. Later ones have a wider brook, fewer flowers and a more fickle breeze.
 pub fn Game.new(level: Size, seed: Int) -> Game {
+  spec flowers = result.meadow.vine.hosts.count(host => host.species != :hawthorn)
+
+  // The limit is a third of the flowers, rounded down. The vine's first host is one of them.
+  claim 3 * result.fatal <= flowers < 3 * result.fatal + 3
+  claim result.level == level and result.ending is none
+
   var rng = random.stream(seed, level)
   hardship = F32(min(level, 7)) - 1
   brook = Brook {
@@ -43,6 +56,26 @@ pub fn Game.new(level: Size, seed: Int) -> Game {
 }
 
 pub fn Game.step(edit self) {
+  // Every drained flower counts, seedlings and the vine's first host included.
+  claim if old @ending is none {
+    vine = @meadow.vine
+    dead = vine.hosts.count(host => host.species != :hawthorn and host.sap == 0)
+    is_on_hedge = any coil in vine.coils { vine.hosts[coil.host].species == :hawthorn }
+    @ending?.verdict
+      == if dead >= @fatal {
+        some(:smothered)
+      } else if is_on_hedge {
+        some(:crossed)
+      } else if @meadow.is_starved() {
+        some(:starved)
+      } else {
+        none
+      }
+  }
+
+  // A vine is never said to have starved while it has a tip.
+  claim if old @ending is none and @ending?.verdict == :starved { @meadow.tips.size == 0 }
+
   if @ending is not none {
     @meadow.rest()
     return

@@ -57,6 +57,33 @@ test "a vine whose tips are all snipped starves, and then nothing more can be do
   expect game.plant(:thyme, vec2(2, 2)) fails Refusal.game_over
 }
 
+test "the first meadow has 61 flowers and can lose 20, however many seedlings are planted" {
+  var game = Game(1, 1)
+  expect game.meadow.vine.hosts.size == 61 + 11 and game.fatal == 20
+  for k in 0..8 { game.plant(:thyme, vec2(0, F32(k) * 10 + 5)) }
+  run(edit game, 1)
+  expect game.fatal == 20
+}
+
+test "drained seedlings and the vine's first host count toward the limit" {
+  var game = Game(1, 1)
+  first_count = game.meadow.vine.hosts.size
+
+  // These go in the first gaps that there are, just upwind of the vine.
+  for x in 13..40 {
+    for y in 28..52 {
+      _ = game.plant(:thyme, vec2(F32(x), F32(y))) catch _ { continue }
+    }
+  }
+
+  expect game.supplies.seedlings == 0
+  expect play_out(edit game, (edit _) => {}) == :smothered
+  hosts = game.meadow.vine.hosts
+  first_dead = hosts[..first_count].count(host => host.sap == 0)
+  seedlings_dead = hosts[first_count..].count(host => host.sap == 0)
+  expect hosts[0].sap == 0 and seedlings_dead > 0 and first_dead + seedlings_dead == 20
+}
+
 test "the vine stands still once the game is over" {
   var game = Game(1, 1)
   run(edit game, 10)

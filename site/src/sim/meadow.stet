@@ -81,6 +81,9 @@ pub fn Meadow.new(take vine: Vine, brook: Brook, weather: Weather, rng: Rng) -> 
 }
 
 pub fn Meadow.step(edit self) {
+  // Nothing is lost by ending the game when the vine has starved, since it would never grow again.
+  claim if old @is_starved() { @is_starved() and @vine.stems == old @vine.stems }
+
   @move_air()
   @feed_coils()
   @grow_tips()
@@ -88,12 +91,18 @@ pub fn Meadow.step(edit self) {
 
 // A tick in which the vine does nothing, as it does once the game is over.
 pub fn Meadow.rest(edit self) {
+  claim @vine == old @vine and @tips.is_empty()
+
   @tips.clear()
   @move_air()
 }
 
 // The vine has no tips left, and nothing to make another from.
 pub fn Meadow.is_starved(self) -> Bool {
+  claim result
+    == (@tips.size == 0
+      and every coil in @vine.coils { coil.stored + @vine.hosts[coil.host].sap < 40 })
+
   @tips.is_empty()
     and @vine.coils.all(coil => coil.stored + @vine.hosts[coil.host].sap < sap_to_bud)
 }
@@ -147,6 +156,8 @@ pub fn Meadow.fan(edit self, from: Vec2, velocity: Vec2) {
 
 // A plant that the vine holds isn't a likely host any more, so it gives off no scent.
 fn Meadow.move_air(edit self) {
+  claim @vine == old @vine and identical(@tips, old @tips)
+
   @tick += 1
   for id, host in @vine.hosts {
     if (@tick + id) % ticks_between_puffs != 0 or @vine.holds(id) { continue }
@@ -167,7 +178,11 @@ fn Meadow.feed_coils(edit self) {
     }
   }
 
+  claim if old @is_starved() { @is_starved() and @vine.stems == old @vine.stems }
+
   for coil in reverse 0..@vine.coils.size {
+    invariant if old @is_starved() { @is_starved() and @vine.stems == old @vine.stems }
+
     if (@tick + coil) % beat_ticks == 0 { @vine.drink(coil) }
     has_bud = @buddings[coil].count < buds_on_a_coil or @tips.is_empty()
     if has_bud and @tick >= @buddings[coil].next_at and @vine.coils[coil].stored >= sap_to_bud {
@@ -200,6 +215,7 @@ spec fn Meadow.hunger(self, tip: Tip, before: Vine) -> Int {
 }
 
 fn Meadow.grow_tips(edit self) {
+  claim if old @tips.is_empty() { identical(self, old self) }
   claim @vine.stems.size == old @vine.stems.size
 
   // A tip is lost only by gripping a plant, or on its twelfth hungry beat in a row.

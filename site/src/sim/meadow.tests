@@ -58,6 +58,17 @@ test "with nothing to leap to, the vine spends its host and stops where it is" {
   expect meadow.vine.stems == stems
 }
 
+test "a vine hasn't starved while a tip is growing on the last of its sap" {
+  var meadow = plot(:thyme, [])
+  while meadow.vine.ledger().spent < 240 { meadow.step() }
+  while not meadow.tips.is_empty() {
+    expect not meadow.is_starved()
+    meadow.step()
+  }
+
+  expect meadow.is_starved() and meadow.vine.ledger().spent == 260
+}
+
 // The scent that a host has at a spot, worked out from the wafts that are drawn.
 fn smell(wafts: [Waft], host: Int, at: Spot) -> Int {
   wafts.filter(waft => waft.host == host).sum(waft => {

@@ -67,7 +67,11 @@ pub view Guide() {
       <li>
         "A tip is fed by the coils behind it, along unbroken stem. When they're empty, it stops."
       </li>
-      <li>"Get one tip to the hedge before a third of the flowers have died."</li>
+      <li>
+        "Get one tip to the hedge before too many flowers have died. "
+        "The limit is a third of the number that the meadow began with, rounded down."
+      </li>
+      <li>"Every drained flower counts, including your seedlings and the vine's first host."</li>
     </ul>
     <h2>"Its hosts"</h2>
     <div class="hosts">
