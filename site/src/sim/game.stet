@@ -2,7 +2,8 @@
 import math { tau }
 import random
 import shading { Vec2 }
-import ../rules/host { Species }
+import ../rules/host { Host, Species }
+import ../rules/spot { Spot }
 import ../rules/verdict { Verdict }
 import ./breeze { Weather }
 import ./land { Brook }
@@ -27,6 +28,12 @@ pub type Game {
 }
   // Nothing that the player does changes how many deaths the meadow can bear.
   claim every method { @fatal == old @fatal and @level == old @level }
+  // Nothing that has been used up comes back.
+  claim every method {
+    @supplies.seedlings <= old @supplies.seedlings
+      and @supplies.moves <= old @supplies.moves
+      and @supplies.snips <= old @supplies.snips
+  }
   // Only the passing of time ends a game, and then its ending and its vine never change.
   claim every method except [step] { @ending == old @ending }
   claim every method {
@@ -40,6 +47,7 @@ pub fn Game.new(level: Size, seed: Int) -> Game {
   // The limit is a third of the flowers, rounded down. The vine's first host is one of them.
   claim 3 * result.fatal <= flowers < 3 * result.fatal + 3
   claim result.level == level and result.ending is none
+  claim result.supplies == Supplies { seedlings: 8, moves: 6, snips: 10 }
 
   var rng = random.stream(seed, level)
   hardship = F32(min(level, 7)) - 1
@@ -97,6 +105,18 @@ pub fn Game.fan_lead_tip(edit self, way: Vec2) {
 }
 
 pub fn Game.plant(edit self, species: Species, at: Vec2) {
+  spec before = old self
+
+  claim succeeds
+    == (before.ending is none
+      and before.supplies.seedlings > 0
+      and land.has_room(at, before.meadow.brook, before.meadow.vine, none))
+  claim if fails { identical(self, before) }
+  claim if succeeds {
+    @meadow.vine.hosts == before.meadow.vine.hosts + [Host(species, Spot.nearest(at))]
+      and @supplies == Supplies { ..before.supplies, seedlings: before.supplies.seedlings - 1 }
+  }
+
   @check_supply(@supplies.seedlings)
   @check_room(at, none)
   @meadow.plant(species, at)
@@ -110,6 +130,21 @@ pub fn Game.check_movable(self, host: Size) {
 }
 
 pub fn Game.transplant(edit self, host: Size, to: Vec2) {
+  require host < @meadow.vine.hosts.size
+  spec before = old self
+
+  claim succeeds
+    == (before.ending is none
+      and before.supplies.moves > 0
+      and before.meadow.vine.hosts[host].species != :hawthorn
+      and not before.meadow.vine.holds(host)
+      and land.has_room(to, before.meadow.brook, before.meadow.vine, host))
+  claim if fails { identical(self, before) }
+  claim if succeeds {
+    @meadow.vine.hosts[host].at == Spot.nearest(to)
+      and @supplies == Supplies { ..before.supplies, moves: before.supplies.moves - 1 }
+  }
+
   @check_movable(host)
   @check_room(to, host)
   if not @meadow.transplant(host, to) { fail Refusal.held }

@@ -110,6 +110,25 @@ test "a free flower can be moved, but not the hedge or a plant that the vine hol
   expect not game.meadow.air.wafts.any(waft => waft.host == 20)
 }
 
+test "a flower can't be moved into the brook, onto another plant or out of the meadow" {
+  var game = Game(1, 1)
+  before = game.meadow.vine
+  across = List.filled_by(150, x => vec2(F32(x), 40))
+  water = across.first_where(at => game.meadow.brook.distance(at) < 0) else panic("it has a brook")
+  expect game.transplant(20, water) fails Refusal.blocked(:brook)
+  expect game.plant(:daisy, water) fails Refusal.blocked(:brook)
+  expect game.transplant(20, land.start + vec2(0, 5.4)) fails Refusal.blocked(:neighbor)
+  expect game.transplant(20, before.hosts[21].at.inches()) fails Refusal.blocked(:neighbor)
+  expect game.transplant(20, vec2(151, 2)) fails Refusal.blocked(:edge)
+  expect game.meadow.vine == before and game.supplies.moves == 6
+}
+
+test "there are six moves, and a flower isn't in its own way" {
+  var game = Game(1, 1)
+  for k in 0..6 { game.transplant(20, vec2(2, F32(k))) }
+  expect game.transplant(20, vec2(2, 6)) fails Refusal.used_up
+}
+
 test "a snip stops a tip, and a snip at nothing is free" {
   var game = Game(1, 1)
   run(edit game, 5)
