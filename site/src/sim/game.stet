@@ -4,6 +4,7 @@ import random
 import shading { Vec2 }
 import ../rules/host { Host, Species }
 import ../rules/spot { Spot }
+import ../rules/stem { Stem }
 import ../rules/verdict { Verdict }
 import ./breeze { Weather }
 import ./land { Brook }
@@ -151,8 +152,26 @@ pub fn Game.transplant(edit self, host: Size, to: Vec2) {
   @supplies.moves -= 1
 }
 
+// Whether any joint of a stem is within the shears' reach of a place.
+pub spec fn passes_near(stem: Stem, at: Vec2) -> Bool {
+  any joint in stem.path { (joint.inches() - at).length() < shears_reach }
+}
+
 // Cuts every whole stem that passes near a place, where it comes closest.
 pub fn Game.snip(edit self, at: Vec2) {
+  spec before = old self
+
+  claim if fails { identical(self, before) }
+  claim if succeeds {
+    @supplies == Supplies { ..before.supplies, snips: before.supplies.snips - 1 }
+  }
+
+  // A stem that the shears don't touch is left as it was, and so is its tip.
+  claim every id, stem in before.meadow.vine.stems {
+    passes_near(stem, at)
+      or (@meadow.vine.stems[id] == stem and @meadow.has_tip(id) == before.meadow.has_tip(id))
+  }
+
   @check_supply(@supplies.snips)
   cuts = @cuts_near(at)
   if cuts.is_empty() { fail Refusal.nothing_there }
@@ -161,6 +180,10 @@ pub fn Game.snip(edit self, at: Vec2) {
 }
 
 fn Game.cuts_near(self, at: Vec2) -> List<(Size, Size)> {
+  claim every cut in result {
+    cut.0 < @meadow.vine.stems.size and passes_near(@meadow.vine.stems[cut.0], at)
+  }
+
   var cuts = List<(Size, Size)>()
   for id, stem in @meadow.vine.stems {
     distances = stem.path.map(spot => (spot.inches() - at).length())

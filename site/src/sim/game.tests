@@ -139,6 +139,43 @@ test "a snip stops a tip, and a snip at nothing is free" {
   expect stem.cut_at == 5 and game.meadow.vine.stems[0] == stem and game.supplies.snips == 9
 }
 
+test "a snip in a tangle cuts every stem that it reaches, where it's closest, and no other" {
+  set_time_limit(2m)
+  var tangled = Game(1, 1)
+  run(edit tangled, 40)
+  expect tangled.meadow.tips.size > 5
+  for aimed_at in tangled.meadow.vine.stems {
+    at = aimed_at.path[aimed_at.path.size / 2].inches() + vec2(0, 2.5)
+    var game = copy tangled
+    game.snip(at)
+    for id, stem in tangled.meadow.vine.stems {
+      distances = stem.path.map(joint => (joint.inches() - at).length())
+      if game.meadow.vine.stems[id].cut_at is some(cut) {
+        expect distances[cut] < 2.6 and distances.all(distance => distance >= distances[cut])
+      } else {
+        expect distances.all(distance => distance >= 2.6)
+      }
+    }
+
+    expect game.meadow.tips
+      == tangled.meadow.tips.filter(tip => game.meadow.vine.stems[tip.stem].is_whole())
+  }
+}
+
+test "there are ten snips, and a stem that's already cut doesn't use one up" {
+  var game = Game(1, 1)
+  run(edit game, 5)
+  joint = game.meadow.vine.stems[0].end().inches()
+  game.snip(joint)
+  expect game.snip(joint) fails Refusal.nothing_there
+  for _ in 0..9 {
+    while game.meadow.tips.is_empty() { game.step() }
+    game.snip(land.start)
+  }
+
+  expect game.snip(land.start) fails Refusal.used_up
+}
+
 type Move = wait(u8) | fan(u8, u8, i8, i8) | plant(Species, u8, u8) | move(u8, u8, u8) | snip(u8)
 
 fn make(edit game: Game, move: Move) {
