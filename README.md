@@ -9,7 +9,7 @@ Get it to the hedge before too many flowers have died. The limit is a third of t
 - **Snip** ten times, to stop a tip or to cut a plant off from the tangle that's feeding on it.
 - **Pause** to arrange things at leisure, point at a plant for a note on it, or open the field guide.
 
-Each meadow that you cross leads to a harder one, up to the seventh. If you only watch, one meadow follows another, through day and night. The botany in the notes is real, and the numbers are made up.
+Each meadow that you cross leads to a harder one, up to the seventh. A crossing is yours only if you fanned, planted, moved or snipped before it ended. If you only watch, one meadow follows another at the same level, through day and night. The botany in the notes is real, and the numbers are made up.
 
     stet run                            # serves it at http://127.0.0.1:8080, for a browser with WebGPU
     stet prove --thorough

@@ -20,6 +20,7 @@ pub data Report {
   fatal: Size,
   tips: Size,
   verdict: Verdict?,
+  earns_next_level: Bool,
   specimen: Specimen?,
 }
 
@@ -36,6 +37,7 @@ pub fn Report.of(world: World) -> Report {
     fatal: game.fatal,
     tips: game.meadow.tips.size,
     verdict: game.ending?.verdict,
+    earns_next_level: game.earns_next_level(),
     specimen: specimen_in(world),
   }
 }

@@ -34,17 +34,20 @@ pub type Input =
   | move_on
 
 // `unspent` is the part of a tick that has passed since the last one, and `age` is all the time
-// that has passed. Both are in seconds.
+// that has passed. Both are in seconds. It `is_attended` if anyone has pressed anything in this
+// meadow.
 pub type World {
   pub readonly game: Game,
   pub readonly hand: Hand = Hand(),
   pub readonly pace: Pace = :steady,
   seed: Int = first_seed,
-  is_played: Bool = false,
+  is_attended: Bool = false,
   pixels: Vec2 = vec2(1280, 800),
   unspent: F32 = 0,
   age: F64 = 0.0,
 }
+  // Only an input changes the level, so a page that's left running never gets harder.
+  claim every pub method except [handle] { @game.level == old @game.level }
 
 pub fn World.new() -> World { World { game: Game(1, first_seed) } }
 
@@ -54,7 +57,13 @@ pub fn World.resize(edit self, width: Int, height: Int) {
 
 // Fails with a Refusal if the player has asked for something that can't be done.
 pub fn World.handle(edit self, input: Input) {
-  if input is not :point(_) | :let_go { @is_played = true }
+  spec before = old @game
+  spec is_earned = before.is_tended and before.ending is some(ending) and ending.verdict == :crossed
+
+  // A meadow that was lost, left unfinished or only watched never leads to a harder one.
+  claim @game.level == before.level + (if input is :move_on and is_earned { 1 } else { 0 })
+
+  if input is not :point(_) | :let_go { @is_attended = true }
   match input {
     :point(uv) => @hand.at = @stage().place_at(@stage().from_window(uv))
     :press => @hand.press(@game)
@@ -70,14 +79,12 @@ pub fn World.handle(edit self, input: Input) {
 }
 
 fn World.begin(edit self, level: Size, seed: Int) {
-  (@game, @seed, @hand, @is_played) = (Game(level, seed), seed, Hand(), false)
+  (@game, @seed, @hand, @is_attended) = (Game(level, seed), seed, Hand(), false)
   if @pace == :hurried { @pace = :steady }
 }
 
-// Only a player's own crossing leads to a harder meadow.
 fn World.move_on(edit self) {
-  is_earned = @is_played and @game.ending?.verdict == :crossed
-  @begin(if is_earned { @game.level + 1 } else { @game.level }, @seed + 1)
+  @begin(if @game.earns_next_level() { @game.level + 1 } else { @game.level }, @seed + 1)
 }
 
 pub fn World.pass_time(edit self, seconds: F32) {
@@ -92,7 +99,9 @@ pub fn World.pass_time(edit self, seconds: F32) {
   // Once it's over, only the fan is of any use.
   ending = @game.ending else return
   @hand.tool = :fan
-  if not @is_played and @game.meadow.tick - ending.tick > ticks_to_linger { @move_on() }
+  if not @is_attended and @game.meadow.tick - ending.tick > ticks_to_linger {
+    @begin(@game.level, @seed + 1)
+  }
 }
 
 fn World.stage(self) -> Stage {

@@ -59,3 +59,38 @@ test "the arrow keys alone can win the first meadow, which leads to the second" 
   world.handle(:move_on)
   expect world.game.level == 2
 }
+
+// The vine gets across this meadow with no help.
+fn easy_world() -> World { World { game: Game(1, 2), seed: 2 } }
+
+test "a crossing that was only watched doesn't lead to a harder meadow" {
+  var world = easy_world()
+  play_out(edit world)
+  expect world.game.ending?.verdict == :crossed
+  if each(false, true) { world.handle(:move_on) } else { pass(edit world, 17) }
+  expect world.game.ending is none and world.game.level == 1
+}
+
+test "hurrying a crossing, or fanning once it's over, is still only watching" {
+  var world = easy_world()
+  world.handle(:toggle(:hurried))
+  play_out(edit world)
+  world.handle(:point(vec2(0.5, 0.5)))
+  world.handle(:press)
+  pass(edit world, 30)
+  expect world.game.ending?.verdict == :crossed and not world.game.meadow.breeze.gusts.is_empty()
+  world.handle(:move_on)
+  expect world.game.level == 1
+}
+
+test "a meadow that's lost, or left unfinished, leads to another of the same level" (
+  is_lost: Bool,
+) {
+  var world = World()
+  pass(edit world, 3)
+  world.handle(:blow(vec2(0, 1)))
+  if is_lost { play_out(edit world) }
+  expect world.game.ending?.verdict == if is_lost { some(:smothered) } else { none }
+  world.handle(:move_on)
+  expect world.game.level == 1 and world.game.meadow.brook != World().game.meadow.brook
+}

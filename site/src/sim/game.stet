@@ -19,13 +19,15 @@ pub type Refusal = blocked(land.Obstacle) | held | deep_rooted | used_up | nothi
 
 pub data Ending { verdict: Verdict, tick: Int }
 
-// The meadow dies when `fatal` flowers have been drained, whether it began with them or not.
+// The meadow dies when `fatal` flowers have been drained, whether it began with them or not. It
+// `is_tended` if the player has fanned, planted, moved or snipped before the end.
 pub type Game {
   pub readonly level: Size,
   pub readonly meadow: Meadow,
   pub readonly fatal: Size,
   pub readonly supplies: Supplies = Supplies {},
   pub readonly ending: Ending? = none,
+  pub readonly is_tended: Bool = false,
 }
   // Nothing that the player does changes how many deaths the meadow can bear.
   claim every method { @fatal == old @fatal and @level == old @level }
@@ -35,10 +37,12 @@ pub type Game {
       and @supplies.moves <= old @supplies.moves
       and @supplies.snips <= old @supplies.snips
   }
-  // Only the passing of time ends a game, and then its ending and its vine never change.
+  // Only the passing of time ends a game, and nothing that's done afterward counts.
   claim every method except [step] { @ending == old @ending }
   claim every method {
-    if old @ending is not none { @ending == old @ending and @meadow.vine == old @meadow.vine }
+    if old @ending is not none {
+      @ending == old @ending and @meadow.vine == old @meadow.vine and @is_tended == old @is_tended
+    }
   }
 
 // Levels count from 1. Later ones have a wider brook, fewer flowers and a more fickle breeze.
@@ -47,7 +51,7 @@ pub fn Game.new(level: Size, seed: Int) -> Game {
 
   // The limit is a third of the flowers, rounded down. The vine's first host is one of them.
   claim 3 * result.fatal <= flowers < 3 * result.fatal + 3
-  claim result.level == level and result.ending is none
+  claim result.level == level and result.ending is none and not result.is_tended
   claim result.supplies == Supplies { seedlings: 8, moves: 6, snips: 10 }
 
   var rng = random.stream(seed, level)
@@ -84,6 +88,7 @@ pub fn Game.step(edit self) {
 
   // A vine is never said to have starved while it has a tip.
   claim if old @ending is none and @ending?.verdict == :starved { @meadow.tips.size == 0 }
+  claim @is_tended == old @is_tended
 
   if @ending is not none {
     @meadow.rest()
@@ -96,7 +101,13 @@ pub fn Game.step(edit self) {
   }
 }
 
-pub fn Game.fan(edit self, from: Vec2, velocity: Vec2) { @meadow.fan(from, velocity) }
+// Only a player's own crossing leads to a harder meadow.
+pub fn Game.earns_next_level(self) -> Bool { @is_tended and @ending?.verdict == :crossed }
+
+pub fn Game.fan(edit self, from: Vec2, velocity: Vec2) {
+  @meadow.fan(from, velocity)
+  if @ending is none { @is_tended = true }
+}
 
 // Sends a gust over the tip that's nearest to the hedge.
 pub fn Game.fan_lead_tip(edit self, way: Vec2) {
@@ -122,6 +133,7 @@ pub fn Game.plant(edit self, species: Species, at: Vec2) {
   @check_room(at, none)
   @meadow.plant(species, at)
   @supplies.seedlings -= 1
+  @is_tended = true
 }
 
 pub fn Game.check_movable(self, host: Size) {
@@ -150,6 +162,7 @@ pub fn Game.transplant(edit self, host: Size, to: Vec2) {
   @check_room(to, host)
   if not @meadow.transplant(host, to) { fail Refusal.held }
   @supplies.moves -= 1
+  @is_tended = true
 }
 
 // Whether any joint of a stem is within the shears' reach of a place.
@@ -177,6 +190,7 @@ pub fn Game.snip(edit self, at: Vec2) {
   if cuts.is_empty() { fail Refusal.nothing_there }
   for (stem, joint) in cuts { @meadow.cut(stem, joint) }
   @supplies.snips -= 1
+  @is_tended = true
 }
 
 fn Game.cuts_near(self, at: Vec2) -> List<(Size, Size)> {

@@ -176,6 +176,18 @@ test "there are ten snips, and a stem that's already cut doesn't use one up" {
   expect game.snip(land.start) fails Refusal.used_up
 }
 
+test "any tool that's used tends the meadow, but waiting or being refused doesn't" {
+  var game = Game(1, 1)
+  run(edit game, 5)
+  expect game.plant(:thyme, land.start) fails Refusal.blocked(:neighbor)
+  expect not game.is_tended
+  make(
+    edit game,
+    each(Move.fan(9, 9, 1, 1), Move.plant(:thyme, 3, 3), Move.move(20, 3, 3), Move.snip(0)),
+  )
+  expect game.is_tended
+}
+
 type Move = wait(u8) | fan(u8, u8, i8, i8) | plant(Species, u8, u8) | move(u8, u8, u8) | snip(u8)
 
 fn make(edit game: Game, move: Move) {
