@@ -149,25 +149,31 @@ test "each plant lets off a puff of its own scent, beside itself, on every fourt
   }
 }
 
-// Five tips at tick 0. Stems 0 and 4 grow on that tick, and both lead toward a thyme that has a
-// daisy behind it. Stem 0 is one segment short of it.
+// Stems 0 and 4 grow at tick 0, and both lead toward a thyme that has a daisy behind it. Stem 0 is
+// one segment short of it. A coil has only four buds, so stem 4 comes from a second nettle.
 fn race_for_thyme() -> Meadow {
-  var meadow = plot(:nettle, [(:thyme, vec2(6, 0)), (:daisy, vec2(12, 0))])
+  var meadow = plot(:nettle, [(:thyme, vec2(6, 0)), (:daisy, vec2(12, 0)), (:nettle, vec2(-6, 0))])
   for _ in 0..6 { meadow.vine.drink(0) }
-  for _ in 0..5 { meadow.bud(0) }
-  for edit tip in meadow.tips { tip.heading = 0 }
+  for _ in 0..4 { meadow.bud(0) }
   for k in 1..=5 {
     _ = meadow.vine.grow(0, Spot.nearest(home + vec2(0.8 * F32(k), 0)))
   }
 
+  for k in 1..=6 {
+    _ = meadow.vine.grow(3, Spot.nearest(home - vec2(0.8 * F32(k), 0)))
+  }
+
+  _ = meadow.grip(3)
+  meadow.bud(1)
+  for edit tip in meadow.tips { tip.heading = 0 }
   meadow
 }
 
 test "a tip doesn't follow the scent of a plant that another gripped earlier in the same tick" {
   var meadow = race_for_thyme()
-  expect scent.strongest(meadow.air.puffs(), Spot.nearest(home), 3) == 1
+  expect scent.strongest(meadow.air.puffs(), meadow.vine.stems[4].end(), 4) == 1
   meadow.grow_tips()
-  expect held(meadow) == [0, 1]
+  expect held(meadow) == [0, 3, 1]
   expect meadow.tips.last()?.stem == 4 and meadow.tips.last()?.quarry == 2
 }
 
