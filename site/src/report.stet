@@ -25,6 +25,15 @@ pub data Report {
 }
 
 pub fn Report.of(world: World) -> Report {
+  spec vine = world.game.meadow.vine
+
+  // The figures that the page is given are the vine's own, and they balance.
+  claim result.ledger.taken == vine.hosts.sum(host => host.species.sap - host.sap)
+  claim result.ledger.stored == vine.coils.sum(coil => coil.stored)
+  claim result.ledger.taken == result.ledger.stored + result.ledger.spent
+  claim result.killed == vine.hosts.count(host => host.species != :hawthorn and host.sap == 0)
+  claim result.fatal == world.game.fatal and result.verdict == world.game.ending?.verdict
+
   game = world.game
   Report {
     tool: world.hand.tool,

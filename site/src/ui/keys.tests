@@ -1,0 +1,10 @@
+import ../sim/land
+
+// A hawthorn beside the vine would win the game at once.
+test "the toolbar and the keys offer the five wildflowers, and no way to plant the hedge" {
+  offered = commands.filter_map(command => {
+    if command.id is :choose(:seedling(species)) { some(species) } else { none }
+  })
+
+  expect offered == land.wildflowers and offered.size == 5 and not offered.has(:hawthorn)
+}
