@@ -33,6 +33,7 @@ pub fn Report.of(world: World) -> Report {
   claim result.ledger.taken == result.ledger.stored + result.ledger.spent
   claim result.killed == vine.hosts.count(host => host.species != :hawthorn and host.sap == 0)
   claim result.fatal == world.game.fatal and result.verdict == world.game.ending?.verdict
+  claim result.earns_next_level == (result.verdict == :crossed and world.game.is_tended)
 
   game = world.game
   Report {
@@ -52,6 +53,14 @@ pub fn Report.of(world: World) -> Report {
 }
 
 fn specimen_in(world: World) -> Specimen? {
+  claim if result is some(specimen) {
+    vine = world.game.meadow.vine
+    world.hand.plant(world.game) is some(id)
+      and specimen.species == vine.hosts[id].species
+      and specimen.sap == vine.hosts[id].sap
+      and specimen.is_held == any coil in vine.coils { coil.host == id }
+  }
+
   id = try world.hand.plant(world.game)
   host = world.game.meadow.vine.hosts[id]
   Specimen { species: host.species, sap: host.sap, is_held: world.game.meadow.vine.holds(id) }

@@ -135,6 +135,18 @@ test "drained seedlings and the vine's first host count toward the limit" {
   expect hosts[0].sap == 0 and seedlings_dead > 0 and first_dead + seedlings_dead == 20
 }
 
+test "progress is measured to the farthest coil, and never goes back" {
+  var game = Game(1, 1)
+  for _ in 0..60 {
+    before = game.progress()
+    run(edit game, 1)
+    expect game.progress() >= before
+  }
+
+  farthest = game.meadow.vine.coils.map(coil => game.meadow.vine.hosts[coil.host].at.x).max() else 0
+  expect farthest > 700 and (game.progress() - F32(farthest - 700) / 14_900).abs() < 0.001
+}
+
 test "the vine stands still once the game is over" {
   var game = Game(1, 1)
   run(edit game, 10)

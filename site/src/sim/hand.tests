@@ -57,3 +57,12 @@ test "a plant that's dropped in a bad place stays where it was" {
   ) fails Refusal.blocked(:edge)
   expect game.meadow.vine == before and hand.task == :idle
 }
+
+test "a tap with the shears cuts a stem, and a tap with the fan doesn't" (has_shears: Bool) {
+  var game = Game(1, 1), hand = Hand { tool: if has_shears { :shears } else { :fan } }
+  for _ in 0..50 { game.step() }
+  hand.at = game.meadow.vine.stems[0].end().inches()
+  hand.press(game)
+  hand.lift(edit game, true)
+  expect game.meadow.vine.stems[0].is_whole() == not has_shears
+}

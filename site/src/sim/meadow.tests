@@ -79,10 +79,10 @@ fn smell(wafts: [Waft], host: Int, at: Spot) -> Int {
 }
 
 // A vine in a meadow that's thick with flowers.
-fn thicket(seed: Int) -> Meadow {
+fn thicket(seed: Int, patch_count: Size = 2) -> Meadow {
   var rng = random.new(seed)
   brook = Brook { middle: 120, half_width: 3, phase: 0 }
-  Meadow(land.sow(brook, 2, edit rng), brook, Weather { veer: 0.3, phase: 0 }, rng)
+  Meadow(land.sow(brook, patch_count, edit rng), brook, Weather { veer: 0.3, phase: 0 }, rng)
 }
 
 test "in a whole meadow, every tip bends toward the strongest scent at its end" {
@@ -251,4 +251,38 @@ test "a coil puts out four tips, seven seconds apart, and more only when the vin
   meadow.cut(0, 0)
   meadow.step()
   expect meadow.tips.map(tip => tip.stem) == [4]
+}
+
+test "sap is shown running from the coil that paid to the tip, and along no other stem" {
+  var meadow = race_for_thyme()
+  meadow.move_air()
+  meadow.advance(4, meadow.air.puffs())
+  expect meadow.fed_at == [0, 0, 0, 1, 1]
+}
+
+test "every coil that has room takes one sip in each beat" {
+  var meadow = thicket(1, patch_count: 13)
+  run(edit meadow, 60)
+  expect meadow.vine.coils.size > 6
+  meadow.tips.clear()
+  before = meadow.vine
+  for _ in 0..4 {
+    meadow.move_air()
+    meadow.feed_coils()
+  }
+
+  for id, coil in before.coils {
+    host = before.hosts[coil.host]
+    sip = min(60 - coil.stored, min(host.sap, host.species.flow))
+    expect meadow.vine.coils[id].stored == coil.stored + sip
+  }
+}
+
+test "a gust is forgotten once it has blown itself out" {
+  var meadow = plot(:nettle, [])
+  meadow.fan(home, vec2(5, 0))
+  run(edit meadow, 3)
+  expect meadow.breeze.gusts.size == 1
+  run(edit meadow, 1)
+  expect meadow.breeze.gusts.is_empty()
 }
