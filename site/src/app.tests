@@ -186,8 +186,13 @@ test "pointing at a plant shows a note on it, and the meadow waits while the gui
   ledger = tab.texts(css(".ledger"))
   wait(5s)
   expect tab.count(css(".hosts h3")) == 6 and tab.texts(css(".ledger")) == ledger
-  expect tab.has_text(css(".guide"), "a third of the number that the meadow began with, rounded down")
-  expect tab.is_visible("Every drained flower counts, including your seedlings and the vine's first host.")
+  expect tab.has_text(
+    css(".guide"),
+    "a third of the number that the meadow began with, rounded down",
+  )
+  expect tab.is_visible(
+    "Every drained flower counts, including your seedlings and the vine's first host."
+  )
   tab.click("Back to the meadow")
   wait(5s)
   expect tab.texts(css(".ledger")) != ledger

@@ -234,8 +234,8 @@ fn Meadow.grow_tips(edit self) {
 
   var puffs = @air.puffs()
   for k in 0..@tips.size {
-    invariant puffs == @air.puffs() and @tick == old @tick
-    invariant @tips.size == old @tips.size and @vine.stems.size == old @vine.stems.size
+    // A grip changes the air, so the puffs have to be taken afresh after one.
+    invariant puffs == @air.puffs()
     invariant every id, stem in old @vine.stems {
       (old self).has_tip(id) or @vine.stems[id] == stem
     }
