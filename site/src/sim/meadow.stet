@@ -57,6 +57,10 @@ pub type Meadow {
   // Every stem is counted among its coil's buds.
   claim @buddings.size == @vine.coils.size and @fed_at.size == @vine.stems.size
   claim every id, budding in @buddings { budding.count == @vine.stems_from(id) }
+  // Only a tick, a cut or the end of the game takes a tip away.
+  claim every pub method except [step, cut, rest] {
+    every tip in old @tips { @has_tip(tip.stem) }
+  }
   // A stem that has lost its tip never gets another.
   claim every method {
     every tip in @tips {
@@ -81,6 +85,11 @@ pub fn Meadow.new(take vine: Vine, brook: Brook, weather: Weather, rng: Rng) -> 
 }
 
 pub fn Meadow.step(edit self) {
+  // A tip is lost only by gripping a plant, or on its twelfth hungry beat in a row.
+  claim every tip in old @tips {
+    @has_tip(tip.stem) == (@hunger(tip, old @vine) < 12 and not @vine.stems[tip.stem].is_coiled)
+  }
+
   // Nothing is lost by ending the game when the vine has starved, since it would never grow again.
   claim if old @is_starved() { @is_starved() and @vine.stems == old @vine.stems }
 
@@ -179,6 +188,9 @@ fn Meadow.feed_coils(edit self) {
   }
 
   claim if old @is_starved() { @is_starved() and @vine.stems == old @vine.stems }
+  claim @tips.size >= old @tips.size and @vine.stems.size >= old @vine.stems.size
+  claim every k, tip in old @tips { identical(@tips[k], tip) }
+  claim every id, stem in old @vine.stems { @vine.stems[id] == stem }
 
   for coil in reverse 0..@vine.coils.size {
     invariant if old @is_starved() { @is_starved() and @vine.stems == old @vine.stems }
@@ -218,7 +230,6 @@ fn Meadow.grow_tips(edit self) {
   claim if old @tips.is_empty() { identical(self, old self) }
   claim @vine.stems.size == old @vine.stems.size
 
-  // A tip is lost only by gripping a plant, or on its twelfth hungry beat in a row.
   claim every tip in old @tips {
     @has_tip(tip.stem) == (@hunger(tip, old @vine) < 12 and not @vine.stems[tip.stem].is_coiled)
   }
