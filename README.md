@@ -17,23 +17,30 @@ Each meadow that you cross leads to a harder one, up to the seventh. A crossing 
 
 ## The rules that it keeps
 
-These are proved, for any sequence of calls that return:
+These are proved, for any sequence of calls that return. Each says where its proof stops.
 
-- **Sap taken from hosts equals sap stored plus sap spent on stem,** and the ledger that the page is given has those three totals. The vine starts on a host with no sap of its own. Stem is paid for by the segment, and a stem has no gaps between its segments.
-- **A tip draws only on hosts that it's connected to.** Growing takes sap only from a coil that unbroken stem leads back to. A coil drinks only from its own host, and every coil but the first is at the end of a stem that touches that host. A stem that has been cut can't grow, or feed anything beyond it.
-- **A stem that runs out of food stops where it is.** When it's asked to grow, it does so exactly when one of those coils can pay, and otherwise nothing changes.
+- **Sap taken from hosts equals sap stored plus sap spent on stem,** and the ledger that the panels are given has those three totals. The vine starts on a host with no sap of its own. Stem is paid for by the segment, and a stem has no gaps between its segments.
+- **A tip draws only on hosts that it's connected to.** Growing takes sap from the nearest coil that unbroken stem leads back to and that can pay, and from no other. A coil drinks only from its own host, and every coil but the first is at the end of a stem that touches that host. A stem that has been cut never heals or grows, and can't feed anything beyond it.
+- **A stem that runs out of food stops where it is.** When it's asked to grow, it does so exactly when one of those coils can pay, and otherwise the vine doesn't change. That coils drink and tips try to grow once in each beat is only tested.
 - **A drained host gives nothing more.** No plant ever gains sap, even by being moved.
-- **The scent that's chosen for a tip is the strongest that actually reaches it.** Of the puffs of scent that it's given, only those that cover the tip count, and it chooses no host only if there's no scent at all. That the tip then bends toward that host is only tested, and so are the puffs' drifting and fading.
-- **A crossing is won** exactly when a coil is on the hedge and fewer flowers have died than the meadow can bear. That number, and noticing that the vine has starved, are only tested.
+- **The scent that's chosen for a tip is the strongest that actually reaches it.** A tip sniffs the air as it is at that moment, at the end of its own stem. Only the puffs that cover it count, and it chooses no host only if there's no scent at all. A plant that the vine holds has no scent in the air, and no tip is making for one. Moving a plant clears its scent. That the tip then bends toward its host and grips it is only tested, and so are the puffs' being let off, drifting, spreading and fading.
+- **A tip is lost** only by gripping a plant, by a cut in its own stem, by the end of the game, or on its twelfth hungry beat in a row. A meal starts that count again, and a stem never gets a second tip.
+- **A coil has four buds,** and gets more only while the vine has no tip. Each of the four opens once it's due and the coil has the sap. When they're due, and that the extra ones do come, is only tested.
+- **A game ends** on the first tick that one of these holds, taken in this order: the drained flowers have reached the limit, a coil is on the hedge, or the vine has starved. It has starved when it has no tip, and no coil could gather the sap for one, so that it would never grow again. The limit is a third of the flowers that the meadow began with, rounded down, and never changes. Once a game is over, neither its ending nor its vine changes.
+- **A flower can be planted or moved** exactly when the game is on, there's a seedling or a move left, and the place is in the meadow, three inches from the water and five and a half from other plants. The hedge and a plant that's held can't be moved. There are eight seedlings, six moves and ten snips. Each use costs one, and a refusal changes nothing. Where the water lies is only tested, and so is there being no hawthorn among the seedlings on offer.
+- **A snip leaves alone every stem and tip that it doesn't touch.** That it cuts all of those that it does touch, where they come closest, is only tested.
+- **The level changes** only when the player moves on from a meadow that they tended and crossed, and then it goes up by one. What counts as tending is only tested, and so is each level up to the seventh having a wider brook and a more fickle breeze, and later ones having fewer flowers.
 
-Everything else is only tested: the wind, steering, budding, the meadow's layout, the tools, the panels and the picture. Whole games are played out, to check that a neglected meadow is usually lost and that a tended one can be won. The page's tests look in the picture for the sky, grass, brook, hedge, each flower, a dead plant, the vine, its tips and blossom, scent, gusts and butterflies. How it looks at night was only checked by eye, and it hasn't been run on a real GPU.
+It isn't proved that nothing panics. Checks at run time include that a tip's next segment isn't too long, that a stem isn't grown once it has coiled, and that a plant, coil or stem that's named by its number exists.
+
+Everything else is only tested: the wind, steering, the meadow's layout, the hand, what the panels show and the picture. Whole games are played out, to check that a neglected meadow is usually lost and that a tended one can be won. The page's tests look in the picture for the sky, grass, brook, hedge, each flower, a dead plant, the vine, its tips and blossom, scent, gusts and butterflies. How it looks at night was only checked by eye, and it hasn't been run on a real GPU.
 
 ## Where the brief was silent
 
 - A plant that the vine holds gives off no scent, or tips would only circle their own host.
-- A tip is fed by the nearest coil behind it that has sap. Sap never runs sideways to another branch.
+- A tip is fed by the nearest coil behind it that has the sap for a segment. Sap never runs sideways to another branch.
 - A coil has four buds, and gets more only if the whole vine has no tip left.
-- A tip that goes about five seconds without food withers for good.
+- A tip that goes twelve beats without food, which is about five seconds, withers for good.
 - If the hedge is reached on the tick that the meadow dies, the game is lost.
 
 ## The code
@@ -43,9 +50,9 @@ It's all in site/src.
 | | |
 |-|-|
 | rules/ | The proved rules, in whole numbers. Start with vine.stet. |
-| sim/ | The wind, scent, tips, tools and game, which move ten times a second. They can only change the vine through rules/. |
+| sim/ | The wind, scent, tips, tools and game, which move ten times a second. They can only change the vine through rules/, and their own claims are in meadow.stet and game.stet. |
 | draw/ | The picture, which scene.stet puts together. Every shape is cut out of a quad by a shader, and nothing is kept between frames. |
 | ui/ | The panels, toolbar and field guide. |
-| world.stet, session.stet, app.stet | Input and time, the frame loop, and the page. |
+| world.stet, session.stet, app.stet | Input, time and levels, the frame loop, and the page. |
 
 The page uses Stet's look, icons, dialog, toasts, tooltips, shortcuts and gestures. It leaves out extra/zoomable, since the whole meadow is always in view and a drag is the fan. The result of a crossing is a plain panel and not a dialog, so that the meadow can still be seen and fanned.
