@@ -23,6 +23,35 @@ test "an arrow key blows the way that it points on the screen" (is_tall: Bool) {
     == [if is_tall { vec2(-9, 0) } else { vec2(0, 9) }]
 }
 
+const window_middle = vec2(0.5, 0.5)
+
+// Drags from the middle of the window by a share of its size, at sixty frames a second, and lifts.
+fn sweep(edit world: World, across: Vec2, frames: Int) {
+  world.handle(:point(window_middle))
+  world.handle(:press)
+  for frame in 1..=frames {
+    world.pass_time(1.0 / 60)
+    world.handle(:drag)
+    world.handle(:point(window_middle + across * (F32(frame) / F32(frames))))
+  }
+
+  world.handle(:lift(false))
+}
+
+test "a slow drag to the right blows to the right, even in a hurry" {
+  var world = World()
+  world.handle(:toggle(:hurried))
+  sweep(edit world, vec2(0.12, 0), 120)
+  gusts = world.game.meadow.breeze.gusts
+  expect gusts.size > 20 and gusts.all(gust => gust.velocity.x > 0)
+}
+
+test "a flick that's over within one tick still blows" {
+  var world = World()
+  sweep(edit world, vec2(0.2, 0), 4)
+  expect world.game.meadow.breeze.gusts.map(gust => gust.velocity) == [vec2(9, 0)]
+}
+
 fn play_out(edit world: World) {
   while world.game.ending is none { world.pass_time(0.25) }
 }
