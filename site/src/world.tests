@@ -1,3 +1,5 @@
+import shading { direction }
+
 fn pass(edit world: World, seconds: Int) {
   for _ in 0..seconds * 4 { world.pass_time(0.25) }
 }
@@ -50,6 +52,33 @@ test "a flick that's over within one tick still blows" {
   var world = World()
   sweep(edit world, vec2(0.2, 0), 4)
   expect world.game.meadow.breeze.gusts.map(gust => gust.velocity) == [vec2(9, 0)]
+}
+
+type Tenths = Int where 0 <= it <= 9
+
+test "any drag ends up blowing the way that it went, and none blows while it's paused" (
+  pace: Pace,
+  has_shears: Bool,
+  is_tall: Bool,
+  bearing: u8,
+  length: Tenths,
+  frames: u8,
+  into_tick: Tenths,
+) {
+  set_time_limit(2m)
+  var world = World()
+  if is_tall { world.resize(400, 800) }
+  world.pass_time(F32(into_tick) / 100)
+  world.handle(:toggle(pace))
+  if has_shears { world.handle(:choose(:shears)) }
+  across = direction(F32(bearing)) * (0.02 + F32(length) * 0.02)
+  sweep(edit world, across, Int(frames) / 2 + 1)
+
+  gusts = world.game.meadow.breeze.gusts
+  expect gusts.is_empty() == (pace == :paused) and world.game.is_tended == (pace != :paused)
+  expect gusts.all(gust => gust.velocity.length() > 1)
+  blown = world.stage().turn((gusts.last() else return).velocity).normalize_or_zero()
+  expect blown.dot((across * world.pixels).normalize_or_zero()) > 0.98
 }
 
 fn play_out(edit world: World) {
