@@ -68,7 +68,7 @@ pub fn World.handle(edit self, input: Input) {
     :point(uv) => @hand.at = @stage().place_at(@stage().from_window(uv))
     :press => @hand.press(@game)
     :drag => @hand.drag()
-    :lift(is_tap) => @hand.lift(edit @game, is_tap)
+    :lift(is_tap) => @lift(is_tap)
     :let_go => @hand.let_go()
     :choose(tool) => @hand.tool = tool
     :toggle(pace) => @pace = if @pace == pace { :steady } else { pace }
@@ -76,6 +76,12 @@ pub fn World.handle(edit self, input: Input) {
     :retry => @begin(@game.level, @seed)
     :move_on => @move_on()
   }
+}
+
+// The last stretch of a drag blows too, since a flick can be over before the next tick.
+fn World.lift(edit self, is_tap: Bool) {
+  if not is_tap and @pace != :paused { @hand.wave(edit @game) }
+  @hand.lift(edit @game, is_tap)
 }
 
 fn World.begin(edit self, level: Size, seed: Int) {

@@ -11,10 +11,16 @@ const pointing_reach: F32 = 5
 // A fan that's held still keeps blowing the way that it last moved, with this many inches a second.
 const gentlest_gust: F32 = 1.4
 
+// The fan turns to follow the pointer once that has gone this many inches, however slowly.
+const turning_distance: F32 = 0.4
+
 pub type Tool = fan | trowel | shears | seedling(Species)
 
-// `from` is where the fan was at the last tick.
-pub type Task = idle | fanning(from: Vec2, way: Vec2) | carrying(host: Size)
+// `from` is where the fan was at its last gust, and `turned_at` is where it took its `way`. A drag
+// with another tool has no way until it has gone somewhere.
+data Sweep { from: Vec2, turned_at: Vec2, way: Vec2? }
+
+pub type Task = idle | fanning(Sweep) | carrying(host: Size)
 
 // `at` is none while the pointer is away from the meadow.
 pub type Hand { pub tool: Tool = :fan, pub at: Vec2? = none, pub readonly task: Task = :idle }
@@ -40,12 +46,14 @@ pub fn Hand.press(edit self, game: Game) {
     game.check_movable(host)
     @task = :carrying(host)
   } else if @tool == :fan {
-    @task = :fanning(at, vec2(-1, 0))
+    @task = :fanning(Sweep { from: at, turned_at: at, way: vec2(-1, 0) })
   }
 }
 
 pub fn Hand.drag(edit self) {
-  if @task is :idle and @at is some(at) { @task = :fanning(at, Vec2.zero()) }
+  if @task is :idle and @at is some(at) {
+    @task = :fanning(Sweep { from: at, turned_at: at, way: none })
+  }
 }
 
 pub fn Hand.lift(edit self, edit game: Game, is_tap: Bool) {
@@ -64,10 +72,18 @@ pub fn Hand.let_go(edit self) { (@at, @task) = (none, :idle) }
 
 // Sends off one tick's gust, which is stronger for a faster sweep.
 pub fn Hand.wave(edit self, edit game: Game) {
-  :fanning(from, last_way) = @task else return
+  :fanning(last) = @task else return
   at = @at else return
-  speed = (at - from).length() / clock.tick_seconds
-  way = if speed > 4 { (at - from).normalize_or_zero() } else { last_way }
-  game.fan(from.mix(at, 0.5), way * (gentlest_gust + speed * 0.15))
-  @task = :fanning(at, way)
+  sweep = last.moved_to(at)
+  speed = (at - last.from).length() / clock.tick_seconds
+  if sweep.way is some(way) {
+    game.fan(last.from.mix(at, 0.5), way * (gentlest_gust + speed * 0.15))
+  }
+
+  @task = :fanning(sweep)
+}
+
+fn Sweep.moved_to(self, at: Vec2) -> Sweep {
+  if (at - @turned_at).length() <= turning_distance { return Sweep { ..self, from: at } }
+  Sweep { from: at, turned_at: at, way: (at - @turned_at).normalize_or_zero() }
 }
