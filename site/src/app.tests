@@ -249,6 +249,26 @@ test "a game waits while the GPU is away, and then carries on" {
   expect colors_near(tab, host_point(first_game(), 0)).any(is_orange)
 }
 
+test "a flower that's let go while the GPU is away doesn't stick to the pointer" {
+  set_time_limit(20m)
+  tab = open_meadow()
+  wait(1s)
+  tab.press("2")
+  point_at(tab, host_point(first_game(), 40))
+  tab.pointer_down()
+  point_at(tab, layout.point_of(vec2(6, 10)))
+  wait(400ms)
+  expect tab.count(css(".note")) == 1
+
+  tab.lose_gpu()
+  wait(1s)
+  tab.pointer_up()
+  wait(8s)
+  point_at(tab, layout.point_of(vec2(6, 70)))
+  wait(400ms)
+  expect tab.count(css(".note")) == 0 and tab.texts(css(".left")) == ["6", "10", "8"]
+}
+
 test "on a phone, the vine starts at the bottom, clear of the tools" {
   set_time_limit(20m)
   tab = open_meadow()
