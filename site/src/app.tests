@@ -1,5 +1,5 @@
 import shading { vec2 }
-import test_tabs { css, open_tab, wait }
+import test_tabs { BrowserTab, css, open_tab, wait }
 import ./draw/butterflies
 import ./draw/stage { Stage, to_ground }
 import ./rules/host { Species }
@@ -7,6 +7,7 @@ import ./sim/land
 import ./looking {
   color_at, colors_near, develop, first_game, is_blue, is_lemon, tap, is_pale, point_at, is_orange,
   is_brown, is_pink, is_violet, is_white, crown_colors, host_point, is_green, layout, open_meadow,
+  pixel_of,
 }
 
 with test_tabs
@@ -267,6 +268,41 @@ test "a flower that's let go while the GPU is away doesn't stick to the pointer"
   point_at(tab, layout.point_of(vec2(6, 70)))
   wait(400ms)
   expect tab.count(css(".note")) == 0 and tab.texts(css(".left")) == ["6", "10", "8"]
+}
+
+type Interruption = lost_gpu | guide | second_finger | canceled_touch
+
+// Whatever gets in the way, the finger is up by the end of this.
+fn interrupt(tab: BrowserTab, interruption: Interruption) {
+  match interruption {
+    :lost_gpu => tab.lose_gpu(missing_for: 1s)
+    :guide => tab.press_in("Guide", "enter")
+    :second_finger => tab.finger_down(css("canvas"), 300.0, 200.0, finger: 2)
+    :canceled_touch => return tab.cancel_touch()
+  }
+
+  wait(400ms)
+  tab.finger_up()
+  if interruption == :guide { tab.click("Back to the meadow") }
+  if interruption == :second_finger { tab.finger_up(finger: 2) }
+  wait(3s)
+}
+
+test "the hand is empty after a drag, whatever interrupted it" {
+  set_time_limit(20m)
+  tab = open_meadow()
+  wait(1s)
+  tab.press("2")
+  (x, y) = pixel_of(host_point(first_game(), 40))
+  tab.finger_down(css("canvas"), x, y)
+  tab.finger_move(css("canvas"), 100.0, 150.0)
+  wait(400ms)
+  expect tab.count(css(".note")) == 1
+
+  interrupt(tab, each(Interruption.all))
+  point_at(tab, layout.point_of(vec2(6, 70)))
+  wait(400ms)
+  expect tab.count(css(".note")) == 0
 }
 
 test "on a phone, the vine starts at the bottom, clear of the tools" {
