@@ -32,6 +32,9 @@ task find_gpu {
     @has_gpu = await gpu.start()
     if @has_gpu == true {
       await gpu.lost()
+
+      // No input is heard from here on, so the end of a drag would be missed.
+      send(:let_go)
       @has_gpu = none
     }
 
