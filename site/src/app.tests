@@ -305,6 +305,17 @@ test "the hand is empty after a drag, whatever interrupted it" {
   expect tab.count(css(".note")) == 0
 }
 
+test "holding the P key down pauses the game, and leaves it paused" {
+  set_time_limit(20m)
+  tab = open_meadow()
+  wait(1s)
+  tab.key_down("p")
+  tab.key_repeat("p")
+  tab.key_up("p")
+  wait(400ms)
+  expect tab.attribute("Pause", "aria-pressed") == "true"
+}
+
 test "on a phone, the vine starts at the bottom, clear of the tools" {
   set_time_limit(20m)
   tab = open_meadow()
