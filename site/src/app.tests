@@ -4,6 +4,7 @@ import ./draw/butterflies
 import ./draw/stage { Stage, to_ground }
 import ./rules/host { Species }
 import ./sim/land
+import ./ui/keys
 import ./looking {
   color_at, colors_near, develop, first_game, is_blue, is_lemon, tap, is_pale, point_at, is_orange,
   is_brown, is_pink, is_violet, is_white, crown_colors, host_point, is_green, layout, open_meadow,
@@ -314,6 +315,29 @@ test "holding the P key down pauses the game, and leaves it paused" {
   tab.key_up("p")
   wait(400ms)
   expect tab.attribute("Pause", "aria-pressed") == "true"
+}
+
+// The tool and the pace, and the limit, which tells one meadow from another.
+fn choices(tab: BrowserTab) -> List<Text> {
+  tab.texts(css("[aria-pressed=true] span")) + tab.texts(css(".figure"))[1..]
+}
+
+test "no shortcut chooses anything more for being held down" {
+  set_time_limit(20m)
+  tab = open_meadow()
+  wait(1s)
+  for command in keys.commands {
+    tab.key_down(command.keys)
+    wait(400ms)
+    chosen = choices(tab)
+    for _ in 0..2 {
+      tab.key_repeat(command.keys)
+      wait(200ms)
+      expect choices(tab) == chosen
+    }
+
+    tab.key_up(command.keys)
+  }
 }
 
 test "on a phone, the vine starts at the bottom, clear of the tools" {
