@@ -15,7 +15,7 @@ view Page() {
 
   <main
     class="dark"
-    on.keydown={if @listener.press(event, keys.commands) is some(input) { session.send(input) }}
+    on.keydown={if keys.input_for(edit @listener, event) is some(input) { session.send(input) }}
   >
     <Canvas/>
     if session.has_gpu == false {

@@ -1,6 +1,6 @@
 // The keyboard's shortcuts.
 import shading { vec2 }
-import widgets/shortcuts { Command }
+import widgets/shortcuts { Command, Listener }
 import ../world { Input }
 
 pub const commands: List<Command<Input>> = [
@@ -21,3 +21,9 @@ pub const commands: List<Command<Input>> = [
   Command { id: :retry, label: "Restart this meadow", keys: "r" },
   Command { id: :move_on, label: "Go to a new meadow", keys: "n" },
 ]
+
+// What a key asks for. Only the arrows go on working while they're held down.
+pub fn input_for(edit listener: Listener, key: KeyEvent) -> Input? {
+  input = try listener.press(key, commands)
+  if key.repeat and input is not :blow(_) { none } else { input }
+}

@@ -8,3 +8,8 @@ test "the toolbar and the keys offer the five wildflowers, and no way to plant t
 
   expect offered == land.wildflowers and offered.size == 5 and not offered.has(:hawthorn)
 }
+
+test "an arrow key that's held down keeps blowing" {
+  var listener = Listener()
+  expect input_for(edit listener, KeyEvent { key: "ArrowUp", repeat: true }) == :blow(vec2(0, -1))
+}
