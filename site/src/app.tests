@@ -354,3 +354,20 @@ test "on a phone, the vine starts at the bottom, clear of the tools" {
   tools = tab.bounding_box(css("main > footer"))
   expect tools.y > F64(start.y) + 10.0 and tools.y + tools.height <= 800.0
 }
+
+// If a seedling can't go just above the tools, then the meadow ends before they begin.
+fn expect_meadow_above_tools(tab: BrowserTab, width: Int, height: Int) {
+  tab.resize(width, height)
+  wait(4s)
+  tab.press("4")
+  tab.point_at(css("canvas"), F64(width / 2), tab.bounding_box(css("main > footer")).y - 1.5)
+  tab.pointer_down()
+  tab.pointer_up()
+  wait(400ms)
+  expect tab.is_visible("That's outside the meadow.")
+}
+
+test "on a short phone, the tools don't hide the vine's first host" {
+  set_time_limit(20m)
+  expect_meadow_above_tools(open_meadow(), 375, 600)
+}
