@@ -371,3 +371,11 @@ test "on a short phone, the tools don't hide the vine's first host" {
   set_time_limit(20m)
   expect_meadow_above_tools(open_meadow(), 375, 600)
 }
+
+test "the tools are clear of the meadow in windows of every shape" {
+  set_time_limit(20m)
+  tab = open_meadow()
+  for width in [320, 390, 568, 700, 950] {
+    for height in [320, 480, 660] { expect_meadow_above_tools(tab, width, height) }
+  }
+}
