@@ -145,6 +145,8 @@ main > footer {
   main > header { flex-direction: column; gap: 0; }
   main > header > .panel { width: 100%; }
   .heading { border-radius: 14px 14px 0 0; box-shadow: none; }
+  /* The meadow is fitted below the tally, and would jump if shorter advice moved that up. */
+  .advice { min-height: 2lh; }
   .tally { border-radius: 0 0 14px 14px; box-shadow: none; }
   .note { order: 1; flex: none; }
   main > header > .note { margin-top: 4px; }

@@ -3,7 +3,9 @@
 import browser
 import gpu
 import graphics
+import page
 import widgets/toasts
+import ./draw/stage { Margins }
 import ./report { Report }
 import ./ui/words
 import ./world { Input, World }
@@ -56,6 +58,7 @@ task play {
 
     graphics.resize_to_display(canvas)
     world.resize(canvas.width, canvas.height)
+    if measure_panels() is some(margins) { world.margins = margins }
     for input in replace(edit @inputs, []) {
       world.handle(input) catch refusal { toasts.show(words.excuse(refusal), duration: 3s) }
     }
@@ -64,5 +67,16 @@ task play {
     world.draw(canvas)
     fresh = Report.of(world)
     if @latest != fresh { @latest = fresh }
+  }
+}
+
+// The room that the tally and the toolbar take, with a few pixels to spare. It's none once the
+// toolbar has gone, so that the meadow doesn't jump when a game ends.
+fn measure_panels() -> Margins? {
+  (tally, tools) = (try page.rect("#tally"), try page.rect("#toolbar"))
+  height = F64(max(Window.size().1, 1))
+  Margins {
+    top: F32((tally.y + tally.height) / height),
+    bottom: F32((height - tools.y + 3.0) / height),
   }
 }

@@ -3,7 +3,7 @@ import browser
 import shading { Vec2, vec2 }
 import ./draw/daylight { Daylight }
 import ./draw/scene
-import ./draw/stage { Stage }
+import ./draw/stage { Margins, Stage }
 import ./sim/clock
 import ./sim/game { Game }
 import ./sim/hand { Hand, Tool }
@@ -40,6 +40,7 @@ pub type World {
   pub readonly game: Game,
   pub readonly hand: Hand = Hand(),
   pub readonly pace: Pace = :steady,
+  pub margins: Margins = Margins {},
   seed: Int = first_seed,
   is_attended: Bool = false,
   pixels: Vec2 = vec2(1280, 800),
@@ -111,7 +112,7 @@ pub fn World.pass_time(edit self, seconds: F32) {
 }
 
 fn World.stage(self) -> Stage {
-  Stage(@pixels, clock.seconds(@game.meadow.tick) + @unspent, Daylight.after(@age))
+  Stage(@pixels, clock.seconds(@game.meadow.tick) + @unspent, Daylight.after(@age), margins: @margins)
 }
 
 pub fn World.draw(self, canvas: HTMLCanvasElement) { scene.draw(canvas, @game, @hand, @stage()) }

@@ -14,15 +14,24 @@ const middle = vec2(land.length / 2 + 3, land.breadth / 2)
 // one, in inches. `time` is the meadow's, in seconds.
 pub data Stage { camera: Camera2d, is_tall: Bool, pixel: F32, time: F32, day: Daylight }
 
-pub fn Stage.new(pixels: Vec2, time: F32, day: Daylight) -> Stage {
+// The shares of the window's height that are behind the page's panels.
+pub data Margins { top: F32 = 0, bottom: F32 = 0 }
+
+pub fn Stage.new(pixels: Vec2, time: F32, day: Daylight, margins: Margins = Margins {}) -> Stage {
   is_tall = pixels.x < pixels.y * 0.9
 
   // There's room for the sky above the meadow, and for the tools below it.
   needed = if is_tall { vec2(94, 244) } else { vec2(180, 116) }
-  center = vec2(0, if is_tall { -8 } else { -6 })
-  pixel = max(needed.x / pixels.x, needed.y / pixels.y)
+  center: F32 = if is_tall { -8 } else { -6 }
+
+  // In a short window the panels need more than that, so the meadow shifts and shrinks to fit
+  // between them. However small the window is, they don't get all of it.
+  (above, below) = (min(margins.top, 0.3), min(margins.bottom, 0.5))
+  edge = if is_tall { middle.x } else { middle.y }
+  pixel = max(needed.x / pixels.x, max(needed.y, edge * 2 / (1 - above - below)) / pixels.y)
   size = pixels * pixel
-  Stage { camera: Camera2d { top_left: center - size / 2, size }, is_tall, pixel, time, day }
+  top = min(max(center - size.y / 2, edge - size.y * (1 - below)), -edge - size.y * above)
+  Stage { camera: Camera2d { top_left: vec2(-size.x / 2, top), size }, is_tall, pixel, time, day }
 }
 
 fn Stage.half_depth(self) -> F32 {

@@ -26,7 +26,7 @@ fn advice(now: Report) -> Str {
 }
 
 pub view Tally(now: Report) {
-  <section class="panel tally" aria-label="The crossing so far">
+  <section id="tally" class="panel tally" aria-label="The crossing so far">
     <Gauge label="To the hedge" share={now.percent_crossed} figure="{now.percent_crossed}%"/>
     <Gauge
       label="Flowers killed"

@@ -8,7 +8,7 @@ import ../world { Input }
 import ./words
 
 pub view Toolbar(now: Report) {
-  <footer>
+  <footer id="toolbar">
     <div class="panel tools" role="group" aria-label="Tools">
       <ToolButton
         tool={:fan}
