@@ -55,13 +55,13 @@ pub fn Report.of(world: World) -> Report {
 fn specimen_in(world: World) -> Specimen? {
   claim if result is some(specimen) {
     vine = world.game.meadow.vine
-    world.hand.plant(world.game) is some(id)
+    world.plant_under_hand() is some(id)
       and specimen.species == vine.hosts[id].species
       and specimen.sap == vine.hosts[id].sap
       and specimen.is_held == any coil in vine.coils { coil.host == id }
   }
 
-  id = try world.hand.plant(world.game)
+  id = try world.plant_under_hand()
   host = world.game.meadow.vine.hosts[id]
   Specimen { species: host.species, sap: host.sap, is_held: world.game.meadow.vine.holds(id) }
 }

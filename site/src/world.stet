@@ -1,6 +1,7 @@
 // The game as the page sees it: it's given the player's input and the time, and it draws itself.
 import browser
 import shading { Vec2, vec2 }
+import ./draw/cursor
 import ./draw/daylight { Daylight }
 import ./draw/scene
 import ./draw/stage { Margins, Stage }
@@ -67,7 +68,7 @@ pub fn World.handle(edit self, input: Input) {
   if input is not :point(_) | :let_go { @is_attended = true }
   match input {
     :point(uv) => @hand.at = @stage().place_at(@stage().from_window(uv))
-    :press => @hand.press(@game)
+    :press => @hand.press(@game, @plant_under_hand())
     :drag => @hand.drag()
     :lift(is_tap) => @lift(is_tap)
     :let_go => @hand.let_go()
@@ -110,6 +111,8 @@ pub fn World.pass_time(edit self, seconds: F32) {
     @begin(@game.level, @seed + 1)
   }
 }
+
+pub fn World.plant_under_hand(self) -> Size? { cursor.plant_under(@hand, @game, @stage()) }
 
 fn World.stage(self) -> Stage {
   Stage(@pixels, clock.seconds(@game.meadow.tick) + @unspent, Daylight.after(@age), margins: @margins)

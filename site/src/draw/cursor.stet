@@ -23,9 +23,17 @@ pub fn draw(edit pass: RenderPass, hand: Hand, game: Game, stage: Stage) {
     (_, :seedling(species)) if game.supplies.seedlings > 0 =>
       draw_held(edit pass, species, hosts.size, at, game, stage)
     (_, :shears) => draw_ring(edit pass, at, shears_reach, fine, stage)
-    else =>
-      draw_ring(edit pass, hosts[hand.plant(game) else return].at.inches(), 3, fine * 0.5, stage)
+    else => {
+      host = hosts[plant_under(hand, game, stage) else return]
+      draw_ring(edit pass, host.at.inches(), 3, fine * 0.5, stage)
+    }
   }
+}
+
+// The plant that's being carried, or else the one that's being pointed at.
+pub fn plant_under(hand: Hand, game: Game, stage: Stage) -> Size? {
+  if hand.task is :carrying(host) { return host }
+  flowers.plant_at(stage.point_of(try hand.at), game.meadow, stage)
 }
 
 // A plant that's in the hand has a ring for the room that it needs, which is red if it can't go

@@ -106,7 +106,7 @@ pub fn wilt_of(host: Host) -> F32 {
 
 pub fn Plant.add_parts(self, edit parts: List<Part>, stage: Stage) {
   habit = habit_of(@species)
-  scale = stage.scale(@point) * (1.05 + @luck(99) * 0.25)
+  scale = @scale(stage)
   for k in reverse 0..habit.shoots {
     shoot = @shoot(k, habit, scale, stage.time)
     @add_stalk(edit parts, shoot, habit)
@@ -119,6 +119,19 @@ pub fn Plant.add_parts(self, edit parts: List<Part>, stage: Stage) {
       color: habit.petals.mix(straw * 0.8, smoothstep(0.1, 0.95, @wilt)),
     })
   }
+}
+
+fn Plant.scale(self, stage: Stage) -> F32 { stage.scale(@point) * (1.05 + @luck(99) * 0.25) }
+
+// How far a point in the picture is from the nearest of its flowers, or from where it's gripped.
+pub fn Plant.distance(self, point: Vec2, stage: Stage) -> F32 {
+  habit = habit_of(@species)
+  var nearest = (point - @point).length()
+  for k in 0..habit.shoots {
+    nearest = min(nearest, (point - @shoot(k, habit, @scale(stage), 0).point(1)).length())
+  }
+
+  nearest
 }
 
 fn Plant.luck(self, k: Int) -> F32 { random(@seed * 100 + k) }

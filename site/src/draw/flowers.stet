@@ -1,11 +1,15 @@
 // Draws the meadow's wildflowers, from the farthest to the nearest.
 import gpu
 import graphics { RenderPass }
-import shading { Quad, noise, rgb, smoothstep, vec2 }
+import shading { Quad, Vec2, noise, rgb, smoothstep, vec2 }
+import ../rules/host { Host }
 import ../sim/meadow { Meadow }
 import ./flora { Plant }
 import ./part { Part }
 import ./stage { Stage, to_ground }
+
+// A plant can be pointed at from this many inches away.
+const pointing_reach: F32 = 5
 
 pub fn draw(edit pass: RenderPass, meadow: Meadow, stage: Stage) {
   plants = plants_of(meadow, stage)
@@ -42,14 +46,31 @@ fn plants_of(meadow: Meadow, stage: Stage) -> List<Plant> {
   var plants = List<Plant>()
   for id, host in meadow.vine.hosts {
     if host.species == :hawthorn { continue }
-    plants.push(Plant {
-      species: host.species,
-      point: stage.point_of(host.at.inches()),
-      seed: id,
-      wilt: flora.wilt_of(host),
-      wind: stage.turn(meadow.breeze.at(host.at.inches(), stage.time)),
-    })
+    wind = stage.turn(meadow.breeze.at(host.at.inches(), stage.time))
+    plants.push(Plant { ..in_still_air(id, host, stage), wind })
   }
 
   plants.sorted_by(plant => (plant.point.y * 100).to_int_clamped())
+}
+
+fn in_still_air(id: Size, host: Host, stage: Stage) -> Plant {
+  point = stage.point_of(host.at.inches())
+  Plant { species: host.species, point, seed: id, wilt: flora.wilt_of(host) }
+}
+
+// The plant that's drawn nearest to a point. Their swaying is left out, so that the answer doesn't
+// flicker while the pointer rests.
+pub fn plant_at(point: Vec2, meadow: Meadow, stage: Stage) -> Size? {
+  var nearest: Size? = none, reach = pointing_reach
+  for id, host in meadow.vine.hosts {
+    distance = if host.species == :hawthorn {
+      (point - stage.point_of(host.at.inches())).length()
+    } else {
+      in_still_air(id, host, stage).distance(point, stage)
+    }
+
+    if distance < reach { (nearest, reach) = (id, distance) }
+  }
+
+  nearest
 }

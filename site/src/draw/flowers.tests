@@ -1,4 +1,3 @@
-import shading { Vec2 }
 import ../report { Report }
 import ../rules/host { Species }
 import ../sim/land

@@ -5,9 +5,6 @@ import ../rules/host { Species }
 import ./clock
 import ./game { Game }
 
-// A plant can be pointed at from this many inches away.
-const pointing_reach: F32 = 5
-
 // A fan that's held still keeps blowing the way that it last moved, with this many inches a second.
 const gentlest_gust: F32 = 1.4
 
@@ -27,22 +24,10 @@ pub type Hand { pub tool: Tool = :fan, pub at: Vec2? = none, pub readonly task: 
 
 pub fn Hand.new() -> Hand { Hand {} }
 
-// The plant that's being carried, or else the one that's nearest to the pointer.
-pub fn Hand.plant(self, game: Game) -> Size? {
-  if @task is :carrying(host) { return host }
-  at = try @at
-  var nearest: Size? = none, reach = pointing_reach
-  for id, host in game.meadow.vine.hosts {
-    distance = (host.at.inches() - at).length()
-    if distance < reach { (nearest, reach) = (id, distance) }
-  }
-
-  nearest
-}
-
-pub fn Hand.press(edit self, game: Game) {
+// `plant` is the one that's under the pointer, which only the picture can say.
+pub fn Hand.press(edit self, game: Game, plant: Size?) {
   at = @at else return
-  if @tool == :trowel and @plant(game) is some(host) {
+  if @tool == :trowel and plant is some(host) {
     game.check_movable(host)
     @task = :carrying(host)
   } else if @tool == :fan {

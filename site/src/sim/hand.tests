@@ -1,11 +1,13 @@
+import ../rules/host { Host }
+import ../rules/spot { Spot }
 import ./game { Refusal }
 import ./land
 
 const open_ground = vec2(5, 10)
 
-fn drag_between(edit hand: Hand, edit game: Game, from: Vec2, to: Vec2) {
+fn drag_between(edit hand: Hand, edit game: Game, from: Vec2, to: Vec2, plant: Size? = none) {
   hand.at = from
-  hand.press(game)
+  hand.press(game, plant)
   hand.drag()
   hand.at = to
   hand.wave(edit game)
@@ -22,7 +24,7 @@ test "a drag fans the way that it goes, whichever tool is held" {
 
 test "a fan that's held still goes on blowing until it's lifted" {
   var game = Game(1, 1), hand = Hand { at: open_ground }
-  hand.press(game)
+  hand.press(game, none)
   hand.at = open_ground + vec2(0, -5)
   for _ in 0..3 { hand.wave(edit game) }
   hand.lift(edit game, false)
@@ -33,17 +35,23 @@ test "a fan that's held still goes on blowing until it's lifted" {
 
 test "a tap plants the seedling that's held" {
   var game = Game(1, 1), hand = Hand { tool: :seedling(:daisy), at: open_ground }
-  hand.press(game)
+  hand.press(game, none)
   hand.lift(edit game, true)
-  expect game.meadow.vine.hosts[hand.plant(game) else 0].species == :daisy
+  expect game.meadow.vine.hosts.last() == Host(:daisy, Spot.nearest(open_ground))
 }
 
 test "the trowel carries a free plant, and won't pick up one that the vine holds" {
   var game = Game(1, 1), hand = Hand { tool: :trowel }
-  drag_between(edit hand, edit game, game.meadow.vine.hosts[20].at.inches() + 1, open_ground)
+  drag_between(
+    edit hand,
+    edit game,
+    game.meadow.vine.hosts[20].at.inches() + 1,
+    open_ground,
+    plant: 20,
+  )
   expect game.meadow.vine.hosts[20].at.inches() == open_ground
     and game.meadow.breeze.gusts.is_empty()
-  expect drag_between(edit hand, edit game, land.start, vec2(5, 60)) fails Refusal.held
+  expect drag_between(edit hand, edit game, land.start, vec2(5, 60), plant: 0) fails Refusal.held
 }
 
 test "a plant that's dropped in a bad place stays where it was" {
@@ -54,6 +62,7 @@ test "a plant that's dropped in a bad place stays where it was" {
     edit game,
     before.hosts[20].at.inches(),
     vec2(-9, 0),
+    plant: 20,
   ) fails Refusal.blocked(:edge)
   expect game.meadow.vine == before and hand.task == :idle
 }
@@ -62,7 +71,7 @@ test "a tap with the shears cuts a stem, and a tap with the fan doesn't" (has_sh
   var game = Game(1, 1), hand = Hand { tool: if has_shears { :shears } else { :fan } }
   for _ in 0..50 { game.step() }
   hand.at = game.meadow.vine.stems[0].end().inches()
-  hand.press(game)
+  hand.press(game, none)
   hand.lift(edit game, true)
   expect game.meadow.vine.stems[0].is_whole() == not has_shears
 }
