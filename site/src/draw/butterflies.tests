@@ -1,3 +1,4 @@
+import ../sim/game { Game }
 import ../sim/meadow
 import ./daylight { Daylight }
 
@@ -9,4 +10,17 @@ test "a butterfly keeps near its flowers, and is gone once they're drained" {
   expect (living.point - stage.point_of(plot.vine.hosts[0].at.inches())).length() < 9
   for _ in 0..400 { plot.step() }
   expect flight(0, plot, stage).presence == 0
+}
+
+fn flights(game: Game, seconds: F32) -> List<Flight> {
+  stage = Stage(vec2(1280, 800), seconds, Daylight.after(0.0))
+  List.filled_by(butterfly_count, k => flight(k, game.meadow, stage))
+}
+
+test "planting in a sparse meadow doesn't send a butterfly across it" {
+  sizes = List.filled_by(40, seed => (Game(7, seed).meadow.vine.hosts.size, seed))
+  var game = Game(7, sizes.sorted()[0].1)
+  before = flights(game, 5)
+  game.plant(:thyme, vec2(1, 1))
+  expect flights(game, 5) == before
 }
