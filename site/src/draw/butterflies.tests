@@ -24,3 +24,13 @@ test "planting in a sparse meadow doesn't send a butterfly across it" {
   game.plant(:thyme, vec2(1, 1))
   expect flights(game, 5) == before
 }
+
+test "no seedling ever moves a butterfly" (seed: u8, seconds: u8) {
+  set_time_limit(2m)
+  var game = Game(each(1, 7), seed)
+  before = flights(game, F32(seconds))
+  for k in 0..8 {
+    game.plant(:daisy, vec2(0, F32(k) * 10 + 5))
+    expect flights(game, F32(seconds)) == before
+  }
+}
