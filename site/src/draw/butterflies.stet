@@ -48,10 +48,10 @@ pub fn flight(k: Int, meadow: Meadow, stage: Stage) -> Flight {
 }
 
 // Plants that were sown together are neighbors in the list, so a butterfly keeps to its own corner.
-// Its choice doesn't depend on the list's size, or it would jump whenever a seedling was planted.
+// It leaves out seedlings, or it would jump whenever one was planted.
 fn flower(k: Int, visit: Int, meadow: Meadow) -> Host {
   choice = 12 + (k * 19) % 44 + (random(k * 1000 + visit) * 9).to_int_clamped(0, 9)
-  meadow.vine.hosts[choice % meadow.vine.hosts.size]
+  meadow.vine.hosts[choice % meadow.sown]
 }
 
 fn Butterfly.of(k: Int, now: Flight, stage: Stage) -> Butterfly {

@@ -25,10 +25,12 @@ const beats_to_wither = 12
 // There's one of these for each of the vine's coils.
 pub data Budding { wound_at: Int, next_at: Int, count: Size = 0 }
 
-// `fed_at` has the last tick at which sap ran along each of the vine's stems.
+// `fed_at` has the last tick at which sap ran along each of the vine's stems. `sown` is how many
+// plants it began with.
 pub type Meadow {
   pub readonly brook: Brook,
   pub readonly vine: Vine,
+  pub readonly sown: Size,
   pub readonly air: Air = Air(),
   pub readonly breeze: Breeze,
   pub readonly tips: List<Tip> = [],
@@ -77,7 +79,7 @@ pub fn Meadow.new(take vine: Vine, brook: Brook, weather: Weather, rng: Rng) -> 
   claim result.vine == old vine and identical(result.brook, brook)
 
   buddings = vine.coils.map(_ => Budding { wound_at: -puff_ticks, next_at: 0 })
-  var meadow = Meadow { brook, vine, breeze: Breeze(weather), buddings, rng }
+  var meadow = Meadow { brook, sown: vine.hosts.size, vine, breeze: Breeze(weather), buddings, rng }
 
   // The air is already full of scent when the vine wakes, at tick 0.
   while meadow.tick < 0 { meadow.move_air() }
