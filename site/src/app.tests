@@ -382,3 +382,16 @@ test "the tools are clear of the meadow in windows of every shape" {
     for height in [320, 480, 660] { expect_meadow_above_tools(tab, width, height) }
   }
 }
+
+fn press_keys(tab: BrowserTab, letters: Str) {
+  for key in letters.split(' ') { tab.press(key) }
+  wait(400ms)
+}
+
+test "a seedling can be planted with the keyboard alone" {
+  set_time_limit(20m)
+  tab = open_meadow()
+  wait(1s)
+  press_keys(tab, "5 a a w w w w e")
+  expect tab.texts(css(".left")) == ["6", "10", "7"]
+}
