@@ -5,6 +5,7 @@ import ./draw/stage { Stage, to_ground }
 import ./rules/host { Species }
 import ./sim/land
 import ./ui/keys
+import ./ui/words
 import ./looking {
   color_at, colors_near, develop, first_game, is_blue, is_lemon, tap, is_pale, point_at, is_orange,
   is_brown, is_pink, is_violet, is_white, crown_colors, host_point, is_green, layout, open_meadow,
@@ -394,4 +395,27 @@ test "a seedling can be planted with the keyboard alone" {
   wait(1s)
   press_keys(tab, "5 a a w w w w e")
   expect tab.texts(css(".left")) == ["6", "10", "7"]
+}
+
+test "every tool that's counted can be used with the keys, and a note can be read" {
+  set_time_limit(20m)
+  tab = open_meadow()
+  wait(6s)
+
+  // The hand starts on the vine's first host, and each step is two inches.
+  press_keys(tab, "p a")
+  expect tab.texts(css(".note h3")) == ["Nettle Urtica dioica"]
+  press_keys(tab, "3 e")
+  expect tab.texts(css(".left")) == ["6", "9", "8"]
+
+  press_keys(tab, "a w")
+  for k, species in land.wildflowers {
+    press_keys(tab, "w w w {k + 4} e")
+    expect tab.texts(css(".note h3 span")) == [words.name(species)]
+  }
+
+  press_keys(tab, "2 e w w q")
+  expect tab.texts(css(".left")) == ["6", "9", "3"]
+  press_keys(tab, "a a w w w w e a a e")
+  expect tab.texts(css(".left")) == ["5", "9", "3"]
 }
