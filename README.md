@@ -8,6 +8,7 @@ Get it to the hedge before too many flowers have died. The limit is a third of t
 - **Arrange** the meadow, by planting eight seedlings and moving six flowers. Thyme is a strong lure with little sap, and nettle is the opposite.
 - **Snip** ten times, to stop a tip or to cut a plant off from the tangle that's feeding on it.
 - **Pause** to arrange things at leisure, point at a plant for a note on it, or open the field guide.
+- **Without a pointer,** W, A, S and D move the hand, and X uses the tool that's chosen. A second X sets a flower down or stops the fan, and Q takes the hand away.
 
 Each meadow that you cross leads to a harder one, up to the seventh. A crossing is yours only if you fanned, planted, moved or snipped before it ended. If you only watch, one meadow follows another at the same level, through day and night. The botany in the notes is real, and the numbers are made up.
 

@@ -393,7 +393,7 @@ test "a seedling can be planted with the keyboard alone" {
   set_time_limit(20m)
   tab = open_meadow()
   wait(1s)
-  press_keys(tab, "5 a a w w w w e")
+  press_keys(tab, "5 a a w w w w x")
   expect tab.texts(css(".left")) == ["6", "10", "7"]
 }
 
@@ -405,17 +405,17 @@ test "every tool that's counted can be used with the keys, and a note can be rea
   // The hand starts on the vine's first host, and each step is two inches.
   press_keys(tab, "p a")
   expect tab.texts(css(".note h3")) == ["Nettle Urtica dioica"]
-  press_keys(tab, "3 e")
+  press_keys(tab, "3 x")
   expect tab.texts(css(".left")) == ["6", "9", "8"]
 
   press_keys(tab, "a w")
   for k, species in land.wildflowers {
-    press_keys(tab, "w w w {k + 4} e")
+    press_keys(tab, "w w w {k + 4} x")
     expect tab.texts(css(".note h3 span")) == [words.name(species)]
   }
 
-  press_keys(tab, "2 e w w q")
+  press_keys(tab, "2 x w w q")
   expect tab.texts(css(".left")) == ["6", "9", "3"]
-  press_keys(tab, "a a w w w w e a a e")
+  press_keys(tab, "a a w w w w x a a x")
   expect tab.texts(css(".left")) == ["5", "9", "3"]
 }

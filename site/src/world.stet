@@ -28,6 +28,8 @@ pub type Input =
   | drag
   | lift(is_tap: Bool)
   | let_go
+  | nudge(way: Vec2)
+  | use_tool
   | choose(Tool)
   | toggle(Pace)
   | blow(way: Vec2)
@@ -72,6 +74,8 @@ pub fn World.handle(edit self, input: Input) {
     :drag => @hand.drag()
     :lift(is_tap) => @lift(is_tap)
     :let_go => @hand.let_go()
+    :nudge(way) => @hand.nudge(@stage().turn_back(way))
+    :use_tool => @use_tool()
     :choose(tool) => @hand.tool = tool
     :toggle(pace) => @pace = if @pace == pace { :steady } else { pace }
     :blow(way) => @game.fan_lead_tip(@stage().turn_back(way))
@@ -84,6 +88,14 @@ pub fn World.handle(edit self, input: Input) {
 fn World.lift(edit self, is_tap: Bool) {
   if not is_tap and @pace != :paused { @hand.wave(edit @game) }
   @hand.lift(edit @game, is_tap)
+}
+
+// One key does what a button would. It taps, unless that starts a drag, which it ends the next
+// time.
+fn World.use_tool(edit self) {
+  if @hand.task is not :idle { return @lift(false) }
+  @hand.press(@game, @plant_under_hand())
+  if @hand.task is :idle { @lift(true) }
 }
 
 fn World.begin(edit self, level: Size, seed: Int) {
@@ -115,7 +127,12 @@ pub fn World.pass_time(edit self, seconds: F32) {
 pub fn World.plant_under_hand(self) -> Size? { cursor.plant_under(@hand, @game, @stage()) }
 
 fn World.stage(self) -> Stage {
-  Stage(@pixels, clock.seconds(@game.meadow.tick) + @unspent, Daylight.after(@age), margins: @margins)
+  Stage(
+    @pixels,
+    clock.seconds(@game.meadow.tick) + @unspent,
+    Daylight.after(@age),
+    margins: @margins,
+  )
 }
 
 pub fn World.draw(self, canvas: HTMLCanvasElement) { scene.draw(canvas, @game, @hand, @stage()) }

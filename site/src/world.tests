@@ -81,6 +81,27 @@ test "any drag ends up blowing the way that it went, and none blows while it's p
   expect blown.dot((across * world.pixels).normalize_or_zero()) > 0.98
 }
 
+test "the keys fan wherever the hand is, the way that it's moved on the screen" (is_tall: Bool) {
+  var world = World()
+  if is_tall { world.resize(400, 800) }
+  for _ in 0..6 { world.handle(:nudge(vec2(0, -1))) }
+  world.handle(:use_tool)
+  world.handle(:nudge(vec2(1, 0)))
+  pass(edit world, 1)
+  world.handle(:use_tool)
+  gusts = world.game.meadow.breeze.gusts
+  expect gusts.last()?.from == if is_tall { vec2(17, 42) } else { vec2(9, 30) }
+  expect gusts.last()?.velocity == if is_tall { vec2(0, 1.4) } else { vec2(1.4, 0) }
+  pass(edit world, 4)
+  expect world.game.meadow.breeze.gusts.is_empty()
+}
+
+test "the keys can't lose the hand off the edge of the meadow" {
+  var world = World()
+  for _ in 0..100 { world.handle(:nudge(vec2(1, -1))) }
+  expect world.hand.at == vec2(156, 0)
+}
+
 fn play_out(edit world: World) {
   while world.game.ending is none { world.pass_time(0.25) }
 }

@@ -17,6 +17,9 @@ const blocked = rgb(2, 0.03, 0.02)
 pub fn draw(edit pass: RenderPass, hand: Hand, game: Game, stage: Stage) {
   at = hand.at else return
   hosts = game.meadow.vine.hosts
+
+  // When the keys move the hand, there's no pointer to show where it is.
+  draw_ring(edit pass, at, 0.7, fine, stage)
   match (hand.task, hand.tool) {
     (:carrying(host), _) => draw_held(edit pass, hosts[host].species, host, at, game, stage)
     (:fanning(_), _) => {}

@@ -4,12 +4,16 @@ import shading { Vec2, vec2 }
 import ../rules/host { Species }
 import ./clock
 import ./game { Game }
+import ./land
 
 // A fan that's held still keeps blowing the way that it last moved, with this many inches a second.
 const gentlest_gust: F32 = 1.4
 
 // The fan turns to follow the pointer once that has gone this many inches, however slowly.
 const turning_distance: F32 = 0.4
+
+// A key moves the hand by this many inches, so that the shears can't step over a stem.
+const key_step: F32 = 2
 
 pub type Tool = fan | trowel | shears | seedling(Species)
 
@@ -51,6 +55,12 @@ pub fn Hand.lift(edit self, edit game: Game, is_tap: Bool) {
     :shears => game.snip(at)
     :fan | :trowel => {}
   }
+}
+
+// Moves it a step without a pointer. If it was away, it starts where the vine did.
+pub fn Hand.nudge(edit self, way: Vec2) {
+  to = @at.map(at => at + way * key_step) else land.start
+  @at = vec2(to.x.clamp(0, land.length), to.y.clamp(0, land.breadth))
 }
 
 pub fn Hand.let_go(edit self) { (@at, @task) = (none, :idle) }

@@ -12,6 +12,12 @@ pub const commands: List<Command<Input>> = [
   Command { id: :choose(:seedling(:nettle)), label: "Plant a nettle", keys: "6" },
   Command { id: :choose(:seedling(:daisy)), label: "Plant a daisy", keys: "7" },
   Command { id: :choose(:seedling(:cornflower)), label: "Plant a cornflower", keys: "8" },
+  Command { id: :nudge(vec2(0, -1)), label: "Move the hand up", keys: "w" },
+  Command { id: :nudge(vec2(-1, 0)), label: "Move it left", keys: "a" },
+  Command { id: :nudge(vec2(0, 1)), label: "Move it down", keys: "s" },
+  Command { id: :nudge(vec2(1, 0)), label: "Move it right", keys: "d" },
+  Command { id: :use_tool, label: "Use the tool, or stop using it", keys: "x" },
+  Command { id: :let_go, label: "Take the hand away", keys: "q" },
   Command { id: :blow(vec2(-1, 0)), label: "Blow left, over the lead tip", keys: "left" },
   Command { id: :blow(vec2(1, 0)), label: "Blow right", keys: "right" },
   Command { id: :blow(vec2(0, -1)), label: "Blow up", keys: "up" },
@@ -22,8 +28,8 @@ pub const commands: List<Command<Input>> = [
   Command { id: :move_on, label: "Go to a new meadow", keys: "n" },
 ]
 
-// What a key asks for. Only the arrows go on working while they're held down.
+// What a key asks for. Only blowing and moving the hand go on while a key is held down.
 pub fn input_for(edit listener: Listener, key: KeyEvent) -> Input? {
   input = try listener.press(key, commands)
-  if key.repeat and input is not :blow(_) { none } else { input }
+  if key.repeat and input is not :blow(_) | :nudge(_) { none } else { input }
 }
