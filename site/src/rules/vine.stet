@@ -21,6 +21,10 @@ pub type Vine {
   claim @hosts.sum(host => host.given())
     == @coils.sum(coil => coil.stored) + @stems.sum(stem => stem.cost())
   claim every coil in @coils { coil.host < @hosts.size }
+  // A plant that the vine has no coil on has lost nothing.
+  claim every id, host in @hosts {
+    host.sap == host.species.sap or any coil in @coils { coil.host == id }
+  }
   // No host is drunk from twice over.
   claim every later in 0..@coils.size {
     every earlier in 0..later { @coils[earlier].host != @coils[later].host }
@@ -29,18 +33,20 @@ pub type Vine {
   claim every stem in @stems {
     stem.coil < @coils.size and stem.path[0] == @hosts[@coils[stem.coil].host].at
   }
-  // Every later coil is on a host that its stem touches, and that stem came from an older coil.
+  // Every later coil is on a host within 1.6 inches of its stem's end, and that stem came from an
+  // older coil.
   claim every id, coil in @coils {
     if coil.stem is some(stem) {
       stem < @stems.size
         and @stems[stem].is_coiled
         and @stems[stem].coil < id
-        and @stems[stem].end().is_within(grip_reach, @hosts[coil.host].at)
+        and @stems[stem].end().is_within(160, @hosts[coil.host].at)
     } else {
       id == 0
     }
   }
-  // Whatever is done to the vine, no plant gains sap or changes its kind, and no cut ever heals.
+  // Whatever is done to the vine, no plant gains sap or changes its kind, no stem moves, and no cut
+  // ever heals.
   claim every method { @follows(old self) }
 
 // Whether this could be that vine at a later time.
@@ -57,6 +63,7 @@ pub spec fn Vine.follows(self, before: Vine) -> Bool {
     and (every id, stem in before.stems {
       @stems[id].coil == stem.coil
         and @stems[id].path.size >= stem.path.size
+        and @stems[id].path[..stem.path.size] == stem.path
         and (stem.cut_at is none or @stems[id] == stem)
     })
 }
