@@ -165,18 +165,29 @@ pub fn Game.transplant(edit self, host: Size, to: Vec2) {
   @is_tended = true
 }
 
-// Whether any joint of a stem is within the shears' reach of a place.
+// Whether any joint of a stem is within 2.6 inches of a place.
 pub spec fn passes_near(stem: Stem, at: Vec2) -> Bool {
-  any joint in stem.path { (joint.inches() - at).length() < shears_reach }
+  any joint in stem.path { (joint.inches() - at).length() < 2.6 }
 }
 
 // Cuts every whole stem that passes near a place, where it comes closest.
 pub fn Game.snip(edit self, at: Vec2) {
   spec before = old self
 
+  claim succeeds
+    == (before.ending is none
+      and before.supplies.snips > 0
+      and any stem in before.meadow.vine.stems { stem.is_whole() and passes_near(stem, at) })
   claim if fails { identical(self, before) }
   claim if succeeds {
     @supplies == Supplies { ..before.supplies, snips: before.supplies.snips - 1 }
+  }
+
+  // No stem that the shears touch is left whole, so none has a tip or carries sap.
+  claim if succeeds {
+    every id, stem in before.meadow.vine.stems {
+      if passes_near(stem, at) { not @meadow.vine.stems[id].is_whole() }
+    }
   }
 
   // A stem that the shears don't touch is left as it was, and so is its tip.
@@ -188,28 +199,55 @@ pub fn Game.snip(edit self, at: Vec2) {
   @check_supply(@supplies.snips)
   cuts = @cuts_near(at)
   if cuts.is_empty() { fail Refusal.nothing_there }
-  for (stem, joint) in cuts { @meadow.cut(stem, joint) }
+  for k, (stem, joint) in cuts {
+    invariant every j in 0..k { not @meadow.vine.stems[cuts[j].0].is_whole() }
+    invariant every id, other in before.meadow.vine.stems {
+      other.is_whole() or not @meadow.vine.stems[id].is_whole()
+    }
+
+    @meadow.cut(stem, joint)
+  }
+
   @supplies.snips -= 1
   @is_tended = true
 }
 
 fn Game.cuts_near(self, at: Vec2) -> List<(Size, Size)> {
+  spec stems = @meadow.vine.stems
+
   claim every cut in result {
-    cut.0 < @meadow.vine.stems.size and passes_near(@meadow.vine.stems[cut.0], at)
+    cut.0 < stems.size and stems[cut.0].is_whole() and passes_near(stems[cut.0], at)
+  }
+
+  claim every id, stem in stems {
+    if stem.is_whole() and passes_near(stem, at) {
+      any cut in result { cut.0 == id }
+    }
   }
 
   var cuts = List<(Size, Size)>()
   for id, stem in @meadow.vine.stems {
-    distances = stem.path.map(spot => (spot.inches() - at).length())
-    var nearest = 0
-    for k, distance in distances {
-      if distance < distances[nearest] { nearest = k }
-    }
-
-    if stem.is_whole() and distances[nearest] < shears_reach { cuts.push((id, nearest)) }
+    if stem.is_whole() and joint_to_cut(stem, at) is some(joint) { cuts.push((id, joint)) }
   }
 
   cuts
+}
+
+// The nearest joint that the shears can reach.
+fn joint_to_cut(stem: Stem, at: Vec2) -> Size? {
+  claim (result is not none) == passes_near(stem, at)
+
+  var nearest: Size? = none, reach = shears_reach
+  for k, joint in stem.path {
+    invariant if nearest is none { reach == shears_reach }
+    invariant (nearest is not none)
+      == any j in 0..k { (stem.path[j].inches() - at).length() < shears_reach }
+
+    distance = (joint.inches() - at).length()
+    if distance < reach { (nearest, reach) = (k, distance) }
+  }
+
+  nearest
 }
 
 fn Game.check_supply(self, left: Size) {
