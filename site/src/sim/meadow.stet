@@ -92,12 +92,36 @@ pub fn Meadow.step(edit self) {
     @has_tip(tip.stem) == (@hunger(tip, old @vine) < 12 and not @vine.stems[tip.stem].is_coiled)
   }
 
+  // Each coil sips once in every four ticks, and its host loses just that.
+  claim every id, coil in old @vine.coils {
+    @vine.hosts[coil.host].sap == sap_after_tick(old @vine, id, @tick)
+  }
+
+  // A vine with no tip isn't left waiting, if a coil is ready to bud.
+  claim if (old self).has_coil_ready() and old @tips.is_empty() {
+    @vine.stems.size > old @vine.stems.size
+  }
+
   // Nothing is lost by ending the game when the vine has starved, since it would never grow again.
   claim if old @is_starved() { @is_starved() and @vine.stems == old @vine.stems }
 
   @move_air()
   @feed_coils()
   @grow_tips()
+}
+
+// What a coil's host has left after a tick, given the vine as it was before.
+spec fn sap_after_tick(vine: Vine, coil: Size, tick: Int) -> Int {
+  require coil < vine.coils.size
+
+  host = vine.hosts[vine.coils[coil].host]
+  sip = min(60 - vine.coils[coil].stored, min(host.sap, host.species.flow))
+  if (tick + coil) % 4 == 0 { host.sap - sip } else { host.sap }
+}
+
+// Whether a coil has the sap for a bud, and is due one.
+spec fn Meadow.has_coil_ready(self) -> Bool {
+  any id, budding in @buddings { @tick >= budding.next_at and @vine.coils[id].stored >= 40 }
 }
 
 // A tick in which the vine does nothing, as it does once the game is over.
@@ -189,6 +213,14 @@ fn Meadow.feed_coils(edit self) {
     }
   }
 
+  claim every id, coil in old @vine.coils {
+    @vine.hosts[coil.host].sap == sap_after_tick(old @vine, id, @tick)
+  }
+
+  claim if (old self).has_coil_ready() and old @tips.is_empty() {
+    @vine.stems.size > old @vine.stems.size
+  }
+
   claim if old @is_starved() { @is_starved() and @vine.stems == old @vine.stems }
   claim @tips.size >= old @tips.size and @vine.stems.size >= old @vine.stems.size
   claim every k, tip in old @tips { identical(@tips[k], tip) }
@@ -196,6 +228,25 @@ fn Meadow.feed_coils(edit self) {
 
   for coil in reverse 0..@vine.coils.size {
     invariant if old @is_starved() { @is_starved() and @vine.stems == old @vine.stems }
+    invariant @tick == old @tick and @vine.coils.size == old @vine.coils.size
+    invariant every id, before in old @vine.coils {
+      @vine.coils[id].host == before.host
+        and if id >= coil {
+          @vine.hosts[before.host].sap == sap_after_tick(old @vine, id, @tick)
+        } else {
+          @vine.coils[id] == before and @vine.hosts[before.host] == (old @vine.hosts)[before.host]
+        }
+    }
+
+    invariant @vine.stems.size > old @vine.stems.size
+      or (@tips.size == old @tips.size
+        and @buddings == old @buddings
+        and every id, budding in old @buddings {
+          id < coil
+            or old @tips.size > 0
+            or @tick < budding.next_at
+            or (old @vine.coils)[id].stored < 40
+        })
 
     if (@tick + coil) % beat_ticks == 0 { @vine.drink(coil) }
     has_bud = @buddings[coil].count < buds_on_a_coil or @tips.is_empty()
@@ -208,6 +259,8 @@ fn Meadow.feed_coils(edit self) {
 fn Meadow.bud(edit self, coil: Size) {
   // A coil has four buds, and gets more only if the whole vine has no tip left.
   proved require coil < @vine.coils.size and (@vine.stems_from(coil) < 4 or @tips.is_empty())
+  claim @vine.hosts == old @vine.hosts and @vine.coils == old @vine.coils and @tick == old @tick
+  claim @vine.stems.size == old @vine.stems.size + 1
 
   @buddings[coil].count += 1
   @buddings[coil].next_at = @tick + ticks_between_buds
@@ -230,7 +283,7 @@ spec fn Meadow.hunger(self, tip: Tip, before: Vine) -> Int {
 
 fn Meadow.grow_tips(edit self) {
   claim if old @tips.is_empty() { identical(self, old self) }
-  claim @vine.stems.size == old @vine.stems.size
+  claim @vine.stems.size == old @vine.stems.size and @vine.hosts == old @vine.hosts
 
   claim every tip in old @tips {
     @has_tip(tip.stem) == (@hunger(tip, old @vine) < 12 and not @vine.stems[tip.stem].is_coiled)
