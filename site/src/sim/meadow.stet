@@ -102,6 +102,11 @@ pub fn Meadow.step(edit self) {
     @vine.stems.size > old @vine.stems.size
   }
 
+  // No tip passes a free plant by: one that touches any at the end of its beat has gripped it.
+  claim every tip in @tips {
+    (@tick + tip.stem) % 4 != 0 or not touches_free_plant(@vine, tip.stem)
+  }
+
   // Nothing is lost by ending the game when the vine has starved, since it would never grow again.
   claim if old @is_starved() { @is_starved() and @vine.stems == old @vine.stems }
 
@@ -117,6 +122,14 @@ spec fn sap_after_tick(vine: Vine, coil: Size, tick: Int) -> Int {
   host = vine.hosts[vine.coils[coil].host]
   sip = min(60 - vine.coils[coil].stored, min(host.sap, host.species.flow))
   if (tick + coil) % 4 == 0 { host.sap - sip } else { host.sap }
+}
+
+spec fn touches_free_plant(vine: Vine, stem: Size) -> Bool {
+  require stem < vine.stems.size
+
+  any id, host in vine.hosts {
+    vine.stems[stem].end().is_within(160, host.at) and not vine.holds(id)
+  }
 }
 
 // Whether a coil has the sap for a bud, and is due one.
@@ -295,6 +308,10 @@ fn Meadow.grow_tips(edit self) {
     }
   }
 
+  claim every tip in @tips {
+    (@tick + tip.stem) % 4 != 0 or not touches_free_plant(@vine, tip.stem)
+  }
+
   // A stem that has no tip stays as it is.
   claim every id, stem in old @vine.stems { (old self).has_tip(id) or @vine.stems[id] == stem }
 
@@ -314,6 +331,11 @@ fn Meadow.grow_tips(edit self) {
           @tips[j].hungry_for == tip.hungry_for
             and @vine.stems[tip.stem] == (old @vine.stems)[tip.stem]
         }
+    }
+
+    invariant every j in 0..k {
+      stem = @tips[j].stem
+      (@tick + stem) % 4 != 0 or @vine.stems[stem].is_coiled or not touches_free_plant(@vine, stem)
     }
 
     if (@tick + @tips[k].stem) % beat_ticks != 0 { continue }
@@ -371,6 +393,12 @@ fn Meadow.trace_sap(edit self, tip_stem: Size, payer: Size) {
 // Winds the end of a stem round any free host that it has touched.
 fn Meadow.grip(edit self, stem: Size) -> Bool {
   claim result or identical(self, old self)
+  claim if old (@vine.stems[stem].is_whole() and touches_free_plant(@vine, stem)) {
+    @vine.stems[stem].is_coiled
+  }
+
+  claim @vine.hosts == old @vine.hosts
+  claim every id in 0..@vine.hosts.size { @vine.holds(id) or not (old @vine).holds(id) }
   claim @tick == old @tick and @tips.size == old @tips.size
   claim every k, tip in old @tips {
     @tips[k].stem == tip.stem and @tips[k].hungry_for == tip.hungry_for
@@ -381,10 +409,18 @@ fn Meadow.grip(edit self, stem: Size) -> Bool {
   claim every id, other in old @vine.stems { id == stem or @vine.stems[id] == other }
 
   end = @vine.stems[stem].end()
-  host = @vine.hosts.find_where(host => end.is_within(grip_reach, host.at)) else return false
+  host = @free_host_at(end) else return false
   if not @vine.grip(stem, host) { return false }
   @air.clear(host)
   lose_track(edit @tips, host)
   @buddings.push(Budding { wound_at: @tick, next_at: @tick + ticks_to_first_bud })
   true
+}
+
+fn Meadow.free_host_at(self, end: Spot) -> Size? {
+  for id, host in @vine.hosts {
+    if end.is_within(grip_reach, host.at) and not @vine.holds(id) { return id }
+  }
+
+  none
 }
