@@ -1,5 +1,5 @@
 import ../report { Report }
-import ../rules/host { Species }
+import ../rules/host { Wildflower }
 import ../sim/land
 import ../world { World }
 import ./daylight { Daylight }
@@ -11,7 +11,7 @@ fn point_at(edit world: World, point: Vec2, stage: Stage) {
 }
 
 // The first meadow, with a seedling that stands well away from everything else.
-fn with_seedling(species: Species, pixels: Vec2) -> (World, Stage) {
+fn with_seedling(species: Wildflower, pixels: Vec2) -> (World, Stage) {
   var world = World()
   world.resize(pixels.x.to_int_clamped(), pixels.y.to_int_clamped())
   stage = Stage(pixels, 0, Daylight.after(0.0))

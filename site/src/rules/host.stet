@@ -12,6 +12,9 @@ pub table Species | sap: Size | flow: Size | scent: Size {
   hawthorn        | 1500      | 12         | 70
 }
 
+// A hawthorn beside the vine would win the game at once, so only these can be planted.
+pub type Wildflower = Species where it != :hawthorn
+
 pub type Host { pub readonly species: Species, pub at: Spot, pub readonly sap: Size }
   claim @sap <= @species.sap
 

@@ -2,7 +2,7 @@
 import math { tau }
 import random
 import shading { Vec2 }
-import ../rules/host { Host, Species }
+import ../rules/host { Host, Wildflower }
 import ../rules/spot { Spot }
 import ../rules/stem { Stem }
 import ../rules/verdict { Verdict }
@@ -36,6 +36,13 @@ pub type Game {
     @supplies.seedlings <= old @supplies.seedlings
       and @supplies.moves <= old @supplies.moves
       and @supplies.snips <= old @supplies.snips
+  }
+  // The hedge stays where it is, and there's never any more of it.
+  claim every method {
+    every id, host in @meadow.vine.hosts {
+      before = (old @meadow.vine.hosts).get(id)
+      host.species != :hawthorn or (before?.species == :hawthorn and before?.at == host.at)
+    }
   }
   // Only the passing of time ends a game, and nothing that's done afterward counts.
   claim every method except [step] { @ending == old @ending }
@@ -116,7 +123,7 @@ pub fn Game.fan_lead_tip(edit self, way: Vec2) {
   @fan(lead.inches() - way * 12, way * 9)
 }
 
-pub fn Game.plant(edit self, species: Species, at: Vec2) {
+pub fn Game.plant(edit self, species: Wildflower, at: Vec2) {
   spec before = old self
 
   claim succeeds

@@ -251,7 +251,7 @@ test "any tool that's used tends the meadow, but waiting or being refused doesn'
   expect game.is_tended
 }
 
-type Move = wait(u8) | fan(u8, u8, i8, i8) | plant(Species, u8, u8) | move(u8, u8, u8) | snip(u8)
+type Move = wait(u8) | fan(u8, u8, i8, i8) | plant(Wildflower, u8, u8) | move(u8, u8, u8) | snip(u8)
 
 fn make(edit game: Game, move: Move) {
   place = vec2(0.7, 0.35)

@@ -2,7 +2,7 @@
 import math { tau }
 import random { Rng }
 import shading { Vec2, direction, sin, vec2 }
-import ../rules/host { Species }
+import ../rules/host { Wildflower }
 import ../rules/spot { Spot }
 import ../rules/vine { Vine }
 
@@ -13,7 +13,7 @@ pub const start = vec2(7, 40)
 pub const elbow_room: F32 = 5.5
 const hawthorn_count = 11
 
-pub const wildflowers: List<Species> = [:clover, :thyme, :nettle, :daisy, :cornflower]
+pub const wildflowers: List<Wildflower> = [:clover, :thyme, :nettle, :daisy, :cornflower]
 
 // The brook winds across the meadow. `middle` is how far along it is, on average.
 pub data Brook { middle: F32, half_width: F32, phase: F32 }

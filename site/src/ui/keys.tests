@@ -6,7 +6,8 @@ test "the toolbar and the keys offer the five wildflowers, and no way to plant t
     if command.id is :choose(:seedling(species)) { some(species) } else { none }
   })
 
-  expect offered == land.wildflowers and offered.size == 5 and not offered.has(:hawthorn)
+  expect offered == land.wildflowers and offered.size == 5
+  expect offered.all(species => species is not :hawthorn)
 }
 
 test "an arrow key that's held down keeps blowing" {
