@@ -52,6 +52,8 @@ pub type World {
 }
   // Only an input changes the level, so a page that's left running never gets harder.
   claim every pub method except [handle] { @game.level == old @game.level }
+  // A meadow can't be tended by someone who isn't there.
+  claim @is_attended or (not @game.is_tended and @hand.task is :idle)
 
 pub fn World.new() -> World { World { game: Game(1, first_seed) } }
 
@@ -66,6 +68,19 @@ pub fn World.handle(edit self, input: Input) {
 
   // A meadow that was lost, left unfinished or only watched never leads to a harder one.
   claim @game.level == before.level + (if input is :move_on and is_earned { 1 } else { 0 })
+
+  // Only asking for a meadow afresh loses the one that's being played.
+  claim if input is not :retry | :move_on {
+    @seed == old @seed
+      and @game.meadow.tick == before.meadow.tick
+      and (@game.is_tended or not before.is_tended)
+  }
+
+  // Pointing, choosing a tool, pausing and hurrying do nothing to the meadow, so they don't tend
+  // it.
+  claim if input is :point(_) | :let_go | :nudge(_) | :choose(_) | :toggle(_) {
+    identical(@game, before)
+  }
 
   if input is not :point(_) | :let_go { @is_attended = true }
   match input {
@@ -86,6 +101,8 @@ pub fn World.handle(edit self, input: Input) {
 
 // The last stretch of a drag blows too, since a flick can be over before the next tick.
 fn World.lift(edit self, is_tap: Bool) {
+  proved require @is_attended
+
   if not is_tap and @pace != :paused { @hand.wave(edit @game) }
   @hand.lift(edit @game, is_tap)
 }
@@ -93,6 +110,8 @@ fn World.lift(edit self, is_tap: Bool) {
 // One key does what a button would. It taps, unless that starts a drag, which it ends the next
 // time.
 fn World.use_tool(edit self) {
+  proved require @is_attended
+
   if @hand.task is not :idle { return @lift(false) }
   @hand.press(@game, @plant_under_hand())
   if @hand.task is :idle { @lift(true) }
@@ -108,6 +127,12 @@ fn World.move_on(edit self) {
 }
 
 pub fn World.pass_time(edit self, seconds: F32) {
+  // A meadow that the player has worked in is never swept away by the next one.
+  claim if old @game.is_tended { @game.is_tended and @seed == old @seed }
+
+  // Waiting doesn't tend a meadow, unless the fan is held.
+  claim if old @hand.task is not :fanning(_) { old @game.is_tended or not @game.is_tended }
+
   @age += seconds * @pace.speed
   @unspent += seconds * @pace.speed
   while @unspent >= clock.tick_seconds {

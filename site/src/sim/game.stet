@@ -37,6 +37,12 @@ pub type Game {
       and @supplies.moves <= old @supplies.moves
       and @supplies.snips <= old @supplies.snips
   }
+  // No tool takes sap from a plant or a coil. Only the passing of time does.
+  claim every method except [step] {
+    @meadow.tick == old @meadow.tick
+      and @meadow.vine.coils == old @meadow.vine.coils
+      and every id, host in old @meadow.vine.hosts { @meadow.vine.hosts[id].sap == host.sap }
+  }
   // The hedge stays where it is, and there's never any more of it.
   claim every method {
     every id, host in @meadow.vine.hosts {
@@ -112,6 +118,8 @@ pub fn Game.step(edit self) {
 pub fn Game.earns_next_level(self) -> Bool { @is_tended and @ending?.verdict == :crossed }
 
 pub fn Game.fan(edit self, from: Vec2, velocity: Vec2) {
+  claim @is_tended == (old @is_tended or @ending is none)
+
   @meadow.fan(from, velocity)
   if @ending is none { @is_tended = true }
 }
@@ -130,7 +138,7 @@ pub fn Game.plant(edit self, species: Wildflower, at: Vec2) {
     == (before.ending is none
       and before.supplies.seedlings > 0
       and land.has_room(at, before.meadow.brook, before.meadow.vine, none))
-  claim if fails { identical(self, before) }
+  claim if fails { identical(self, before) } else { @is_tended }
   claim if succeeds {
     @meadow.vine.hosts == before.meadow.vine.hosts + [Host(species, Spot.nearest(at))]
       and @supplies == Supplies { ..before.supplies, seedlings: before.supplies.seedlings - 1 }
@@ -159,7 +167,7 @@ pub fn Game.transplant(edit self, host: Size, to: Vec2) {
       and before.meadow.vine.hosts[host].species != :hawthorn
       and not before.meadow.vine.holds(host)
       and land.has_room(to, before.meadow.brook, before.meadow.vine, host))
-  claim if fails { identical(self, before) }
+  claim if fails { identical(self, before) } else { @is_tended }
   claim if succeeds {
     @meadow.vine.hosts[host].at == Spot.nearest(to)
       and @supplies == Supplies { ..before.supplies, moves: before.supplies.moves - 1 }
@@ -167,7 +175,7 @@ pub fn Game.transplant(edit self, host: Size, to: Vec2) {
 
   @check_movable(host)
   @check_room(to, host)
-  if not @meadow.transplant(host, to) { fail Refusal.held }
+  if not @meadow.transplant(host, to) { panic("check_movable let a held plant through") }
   @supplies.moves -= 1
   @is_tended = true
 }
@@ -185,7 +193,7 @@ pub fn Game.snip(edit self, at: Vec2) {
     == (before.ending is none
       and before.supplies.snips > 0
       and any stem in before.meadow.vine.stems { stem.is_whole() and passes_near(stem, at) })
-  claim if fails { identical(self, before) }
+  claim if fails { identical(self, before) } else { @is_tended }
   claim if succeeds {
     @supplies == Supplies { ..before.supplies, snips: before.supplies.snips - 1 }
   }

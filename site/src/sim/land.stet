@@ -79,7 +79,7 @@ fn patch_centers(brook: Brook, count: Size, edit rng: Rng) -> List<Vec2> {
   var centers: List<Vec2> = [start + vec2(21, 0)]
   for _ in 1..count {
     tries = List.filled_by(12, _ => vec2(20 + share(edit rng) * 120, 6 + share(edit rng) * 64))
-    loneliest = tries.max_by(at => room_around(at, centers, brook)) else continue
+    loneliest = tries.max_by(at => room_around(at, centers, brook)) else panic("there are twelve")
     centers.push(loneliest)
   }
 
