@@ -221,6 +221,21 @@ test "a vine that's fanned across the meadow earns stars, blooms, and opens the 
   expect tab.is_visible("Meadow 2")
 }
 
+test "a crossing that was only watched offers another meadow, and not the next" {
+  set_time_limit(20m)
+  tab = open_meadow()
+  wait(1s)
+
+  // The vine gets across the second meadow with no help.
+  tab.press("n")
+  tab.press("h")
+  wait(45s)
+  expect tab.is_visible("The vine has reached the hedge")
+  tab.click("Another meadow")
+  wait(400ms)
+  expect tab.is_visible("Meadow 1") and tab.is_visible("0%")
+}
+
 test "the shears show their reach, and leave a gap in the stem" {
   set_time_limit(20m)
   tab = open_meadow()

@@ -173,3 +173,55 @@ test "a meadow that's lost, or left unfinished, leads to another of the same lev
   world.handle(:move_on)
   expect world.game.level == 1 and world.game.meadow.brook != World().game.meadow.brook
 }
+
+type Step =
+  | point(i8, i8)
+  | press
+  | drag
+  | lift(Bool)
+  | let_go
+  | nudge(u8)
+  | use_tool
+  | choose(Tool)
+  | toggle(Pace)
+  | blow(u8)
+  | retry
+  | move_on
+  | resize(u8, u8)
+  | wait(Tenths)
+
+fn take_step(edit world: World, step: Step) {
+  input: Input = match step {
+    :point(x, y) => :point(window_middle + vec2(F32(x), F32(y)) / 200)
+    :press => :press
+    :drag => :drag
+    :lift(is_tap) => :lift(is_tap)
+    :let_go => :let_go
+    :nudge(bearing) => :nudge(direction(F32(bearing)))
+    :use_tool => :use_tool
+    :choose(tool) => :choose(tool)
+    :toggle(pace) => :toggle(pace)
+    :blow(bearing) => :blow(direction(F32(bearing)))
+    :retry => :retry
+    :move_on => :move_on
+    :resize(width, height) => return world.resize(Int(width) * 10, Int(height) * 10)
+    :wait(tenths) => return world.pass_time(F32(tenths) / 10)
+  }
+
+  world.handle(input)
+}
+
+test "input in any order never panics, and a refusal leaves the game as it was" (
+  steps: List<Step>,
+) {
+  set_time_limit(2m)
+  var world = World()
+  for step in steps {
+    before = world.game
+    _ = take_step(edit world, step) catch _ {
+      expect world.game.meadow.vine == before.meadow.vine and world.game.supplies == before.supplies
+    }
+
+    if world.plant_under_hand() is some(host) { expect host < world.game.meadow.vine.hosts.size }
+  }
+}

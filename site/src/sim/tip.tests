@@ -1,3 +1,6 @@
+import ../rules/spot { Spot }
+import ../rules/stem { longest_segment }
+
 const middle = vec2(80, 38)
 
 test "a tip gets to its host without much of a detour, whichever way it starts" (
@@ -35,4 +38,10 @@ test "a tip that leaves the meadow comes back" {
   }
 
   expect at.y > 0
+}
+
+// The vine panics if it's asked for a longer one.
+test "a stride is never too long for a segment, wherever it starts" (from: Spot, turns: i32) {
+  tip = Tip { stem: 0, heading: F32(turns) / 1000, hand: 1, grew_at: 0 }
+  expect Spot.nearest(tip.next_place(from.inches())).is_within(longest_segment, from)
 }
