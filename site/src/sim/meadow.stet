@@ -240,8 +240,6 @@ fn Meadow.feed_coils(edit self) {
   claim every id, stem in old @vine.stems { @vine.stems[id] == stem }
 
   for coil in reverse 0..@vine.coils.size {
-    invariant if old @is_starved() { @is_starved() and @vine.stems == old @vine.stems }
-    invariant @tick == old @tick and @vine.coils.size == old @vine.coils.size
     invariant every id, before in old @vine.coils {
       @vine.coils[id].host == before.host
         and if id >= coil {
@@ -319,9 +317,6 @@ fn Meadow.grow_tips(edit self) {
   for k in 0..@tips.size {
     // A grip changes the air, so the puffs have to be taken afresh after one.
     invariant puffs == @air.puffs()
-    invariant every id, stem in old @vine.stems {
-      (old self).has_tip(id) or @vine.stems[id] == stem
-    }
 
     invariant every j, tip in old @tips {
       @tips[j].stem == tip.stem
