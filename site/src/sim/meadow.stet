@@ -97,6 +97,13 @@ pub fn Meadow.step(edit self) {
     @vine.hosts[coil.host].sap == sap_after_tick(old @vine, id, @tick)
   }
 
+  // A coil that has a bud left, and had the sap for it, opens it as soon as it's due.
+  claim every id, budding in old @buddings {
+    if budding.count < 4 and @tick >= budding.next_at and (old @vine.coils)[id].stored >= 40 {
+      @buddings[id].count == budding.count + 1
+    }
+  }
+
   // A vine with no tip isn't left waiting, if a coil is ready to bud.
   claim if (old self).has_coil_ready() and old @tips.is_empty() {
     @vine.stems.size > old @vine.stems.size
@@ -205,6 +212,7 @@ pub fn Meadow.fan(edit self, from: Vec2, velocity: Vec2) {
 // A plant that the vine holds isn't a likely host any more, so it gives off no scent.
 fn Meadow.move_air(edit self) {
   claim @vine == old @vine and identical(@tips, old @tips)
+  claim @tick == old @tick + 1 and @buddings == old @buddings
 
   @tick += 1
   for id, host in @vine.hosts {
@@ -235,6 +243,7 @@ fn Meadow.feed_coils(edit self) {
   }
 
   claim if old @is_starved() { @is_starved() and @vine.stems == old @vine.stems }
+  claim every id, coil in old @vine.coils { @vine.coils[id].stored >= coil.stored }
   claim @tips.size >= old @tips.size and @vine.stems.size >= old @vine.stems.size
   claim every k, tip in old @tips { identical(@tips[k], tip) }
   claim every id, stem in old @vine.stems { @vine.stems[id] == stem }
@@ -295,6 +304,7 @@ spec fn Meadow.hunger(self, tip: Tip, before: Vine) -> Int {
 fn Meadow.grow_tips(edit self) {
   claim if old @tips.is_empty() { identical(self, old self) }
   claim @vine.stems.size == old @vine.stems.size and @vine.hosts == old @vine.hosts
+  claim every id, budding in old @buddings { @buddings[id] == budding }
 
   claim every tip in old @tips {
     @has_tip(tip.stem) == (@hunger(tip, old @vine) < 12 and not @vine.stems[tip.stem].is_coiled)
