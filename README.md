@@ -10,31 +10,43 @@ Get it to the hedge before too many flowers have died. The limit is a third of t
 - **Pause** to arrange things at leisure, point at a plant for a note on it, or open the field guide.
 - **Without a pointer,** W, A, S and D move the hand, and X uses the tool that's chosen. A second X sets a flower down or stops the fan, and Q takes the hand away.
 
-Each meadow that you cross leads to a harder one, up to the seventh. A crossing is yours only if you fanned, planted, moved or snipped before it ended. If you only watch, one meadow follows another at the same level, through day and night. The botany in the notes is real, and the numbers are made up.
+Each meadow that you cross leads to a harder one, up to the seventh. A crossing is yours only if you fanned, planted, moved or snipped before it ended. If you press nothing, one meadow follows another at the same level, through day and night. The botany in the notes is real, and the numbers are made up.
 
     stet run                            # serves it at http://127.0.0.1:8080, for a browser with WebGPU
     stet prove --thorough
     stet test --thorough --scripts      # the page's tests draw in software, and take some minutes
+
+## Questions for the owner
+
+The brief settles none of these. Each says what the game does today, and then the alternative.
+
+1. **Should progress be kept?** A reload goes back to the first meadow. Restart, R and N drop an arranged meadow without asking, and "Try again" after a win gives up the level that it earned. The level could be saved as soon as it's earned, and a restart could ask first.
+2. **How much help makes a crossing the player's own?** Any gust does, even one click in the sky. It could be a gust that reaches a tip.
+3. **Should the arrow keys blow while it's paused?** They do, and up to forty gusts are then let off together, though a drag does nothing. They could be ignored too.
+4. **Is touching the hedge enough?** A tip has to grip one of eleven hawthorns, which are 7.6 inches apart. In 2 of 560 simulated games, a tip slipped between two and the game went on. Reaching their line could count.
+5. **Should the first five meadows differ more?** A simple player wins 37 to 39 of 40 on each of them, and 30 on the sixth and seventh. Unaided, the vine crosses 13 of 40 first meadows, and at most 3 of 40 at any later level.
+6. **Should drained seedlings count against the player?** They do, and they don't raise the limit, so a stepping stone can lose the game. Only the meadow's own flowers could count.
+7. **Who wins a tie?** If the hedge is reached on the tick that the meadow dies, the game is lost. It could be won.
 
 ## The rules that it keeps
 
 These are proved, for any sequence of calls that return. Each says where its proof stops.
 
 - **Sap taken from hosts equals sap stored plus sap spent on stem,** and the ledger that the panels are given has those three totals. The vine starts on a host with no sap of its own. Stem is paid for by the segment, and a stem has no gaps between its segments.
-- **A tip draws only on hosts that it's connected to.** Growing takes sap from the nearest coil that unbroken stem leads back to and that can pay, and from no other. A coil drinks only from its own host, and every coil but the first is at the end of a stem that touches that host. A stem that has been cut never heals or grows, and can't feed anything beyond it.
-- **A stem that runs out of food stops where it is.** When it's asked to grow, it does so exactly when one of those coils can pay, and otherwise the vine doesn't change. That coils drink and tips try to grow once in each beat is only tested.
+- **A tip draws only on hosts that it's connected to.** Growing takes sap from the nearest coil that unbroken stem leads back to and that can pay, and from no other. A coil drinks only from its own host, and every coil but the first is at the end of a stem within 1.6 inches of that host. A plant with no coil on it has lost no sap, and no tool takes any. A stem never moves, and one that has been cut never heals or grows, and can't feed anything beyond it.
+- **A stem that runs out of food stops where it is.** When it's asked to grow, it does so exactly when one of those coils can pay, and otherwise the vine doesn't change. Each coil takes one sip in every four of the meadow's ticks, which is a beat. That tips try to grow just once in a beat is only tested, and so is the game's running the meadow at each tick.
 - **A drained host gives nothing more.** No plant ever gains sap, even by being moved.
-- **The scent that's chosen for a tip is the strongest that actually reaches it.** A tip sniffs the air as it is at that moment, at the end of its own stem. Only the puffs that cover it count, and it chooses no host only if there's no scent at all. A plant that the vine holds has no scent in the air, and no tip is making for one. Moving a plant clears its scent. That the tip then bends toward its host and grips it is only tested, and so are the puffs' being let off, drifting, spreading and fading.
+- **The scent that's chosen for a tip is the strongest that actually reaches it.** A tip sniffs the air as it is at that moment, at the end of its own stem. Only the puffs that cover it count, and it chooses no host only if there's no scent at all. A plant that the vine holds has no scent in the air, and no tip is making for one. Moving a plant clears its scent. A tip that's touching a free plant at the end of its beat grips one. That the tip bends toward the host that was chosen is only tested, and so are the puffs' being let off, drifting, spreading and fading.
 - **A tip is lost** only by gripping a plant, by a cut in its own stem, by the end of the game, or on its twelfth hungry beat in a row. A meal starts that count again, and a stem never gets a second tip.
-- **A coil has four buds,** and gets more only while the vine has no tip. Each of the four opens once it's due and the coil has the sap. When they're due, and that the extra ones do come, is only tested.
+- **A coil has four buds,** and gets more only while the vine has no tip. Each of the four opens once it's due and the coil has the sap. A vine with no tip does bud again, if any coil is due and has the sap. When they're due is only tested.
 - **A game ends** on the first tick that one of these holds, taken in this order: the drained flowers have reached the limit, a coil is on the hedge, or the vine has starved. It has starved when it has no tip, and no coil could gather the sap for one, so that it would never grow again. The limit is a third of the flowers that the meadow began with, rounded down, and never changes. Once a game is over, neither its ending nor its vine changes.
-- **A flower can be planted or moved** exactly when the game is on, there's a seedling or a move left, and the place is in the meadow, three inches from the water and five and a half from other plants. The hedge and a plant that's held can't be moved. There are eight seedlings, six moves and ten snips. Each use costs one, and a refusal changes nothing. Where the water lies is only tested, and so is there being no hawthorn among the seedlings on offer.
-- **A snip leaves alone every stem and tip that it doesn't touch.** That it cuts all of those that it does touch, where they come closest, is only tested.
-- **The level changes** only when the player moves on from a meadow that they tended and crossed, and then it goes up by one. What counts as tending is only tested, and so is each level up to the seventh having a wider brook and a more fickle breeze, and later ones having fewer flowers.
+- **A flower can be planted or moved** exactly when the game is on, there's a seedling or a move left, and the place is in the meadow, three inches from the water and five and a half from other plants. The hedge and a plant that's held can't be moved. There are eight seedlings, six moves and ten snips. Each use costs one, and a refusal changes nothing. No hawthorn is ever added. Where the water lies is only tested.
+- **A snip cuts every stem that has a joint within 2.6 inches,** and leaves every other stem and tip alone. It succeeds exactly when the game is on, there's a snip left, and one of those stems is still whole. That the cut is at the nearest joint is only tested.
+- **The level changes** only when the player moves on from a meadow that they tended and crossed, and then it goes up by one. Fanning, planting, moving and snipping tend it, and waiting, pointing, choosing a tool, pausing and hurrying don't. A tended meadow is replaced only when the player asks. It's only tested that each level up to the seventh has a wider brook and a more fickle breeze, and that later ones have fewer flowers.
 
 It isn't proved that nothing panics. Checks at run time include that a tip's next segment isn't too long, that a stem isn't grown once it has coiled, and that a plant, coil or stem that's named by its number exists.
 
-Everything else is only tested: the wind, steering, the meadow's layout, the hand, what the panels show and the picture. Whole games are played out, to check that a neglected meadow is usually lost and that a tended one can be won. The page's tests look in the picture for the sky, grass, brook, hedge, each flower, a dead plant, the vine, its tips and blossom, scent, gusts and butterflies. How it looks at night was only checked by eye, and it hasn't been run on a real GPU.
+Everything else is only tested: the wind, steering, the meadow's layout, the hand and its keys, which plant is under the pointer, the meadow's fitting between the panels, what the panels show and the picture. Whole games are played out, to check that a neglected meadow is usually lost and that a tended one can be won. The page's tests look in the picture for the sky, grass, brook, hedge, each flower, a dead plant, the vine, its tips and blossom, scent, gusts and butterflies. How it looks at night was only checked by eye, and it hasn't been run on a real GPU.
 
 ## Where the brief was silent
 
@@ -42,7 +54,7 @@ Everything else is only tested: the wind, steering, the meadow's layout, the han
 - A tip is fed by the nearest coil behind it that has the sap for a segment. Sap never runs sideways to another branch.
 - A coil has four buds, and gets more only if the whole vine has no tip left.
 - A tip that goes twelve beats without food, which is about five seconds, withers for good.
-- If the hedge is reached on the tick that the meadow dies, the game is lost.
+- Pressing the fan without moving it blows from the hedge, as the breeze does.
 
 ## The code
 
