@@ -16,18 +16,6 @@ Each meadow that you cross leads to a harder one, up to the seventh. A crossing 
     stet prove --thorough
     stet test --thorough --scripts      # the page's tests draw in software, and take some minutes
 
-## Questions for the owner
-
-The brief settles none of these. Each says what the game does today, and then the alternative.
-
-1. **Should progress be kept?** A reload goes back to the first meadow. Restart, R and N drop an arranged meadow without asking, and "Try again" after a win gives up the level that it earned. The level could be saved as soon as it's earned, and a restart could ask first.
-2. **How much help makes a crossing the player's own?** Any gust does, even one click in the sky. It could be a gust that reaches a tip.
-3. **Should the arrow keys blow while it's paused?** They do, and up to forty gusts are then let off together, though a drag does nothing. They could be ignored too.
-4. **Is touching the hedge enough?** A tip has to grip one of eleven hawthorns, which are 7.6 inches apart. In 2 of 560 simulated games, a tip slipped between two and the game went on. Reaching their line could count.
-5. **Should the first five meadows differ more?** A simple player wins 37 to 39 of 40 on each of them, and 30 on the sixth and seventh. Unaided, the vine crosses 13 of 40 first meadows, and at most 3 of 40 at any later level.
-6. **Should drained seedlings count against the player?** They do, and they don't raise the limit, so a stepping stone can lose the game. Only the meadow's own flowers could count.
-7. **Who wins a tie?** If the hedge is reached on the tick that the meadow dies, the game is lost. It could be won.
-
 ## The rules that it keeps
 
 These are proved, for any sequence of calls that return. Each says where its proof stops.
@@ -47,6 +35,14 @@ These are proved, for any sequence of calls that return. Each says where its pro
 It isn't proved that nothing panics. Checks at run time include that a tip's next segment isn't too long, that a stem isn't grown once it has coiled, and that a plant, coil or stem that's named by its number exists.
 
 Everything else is only tested: the wind, steering, the meadow's layout, the hand and its keys, which plant is under the pointer, the meadow's fitting between the panels, what the panels show and the picture. Whole games are played out, to check that a neglected meadow is usually lost and that a tended one can be won. The page's tests look in the picture for the sky, grass, brook, hedge, each flower, a dead plant, the vine, its tips and blossom, scent, gusts and butterflies. How it looks at night was only checked by eye, and it hasn't been run on a real GPU.
+
+## What the owner has settled
+
+- Any gust makes a crossing the player's own, even one that reaches no tip.
+- A tip has to grip a hawthorn. Passing between two isn't a crossing.
+- The levels stay as hard as they are, though the first five differ little.
+- Drained seedlings count as killed, and the tally gives the true count even past its limit.
+- Reaching the hedge on the tick that the meadow dies is a loss.
 
 ## Where the brief was silent
 
