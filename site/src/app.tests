@@ -228,6 +228,12 @@ test "a crossing that was only watched offers another meadow, and not the next" 
 
   // The vine gets across the second meadow with no help.
   tab.press("n")
+
+  // The arrows are no help while it's paused.
+  wait(3s)
+  tab.press("p")
+  for _ in 0..60 { tab.press("left") }
+  tab.press("p")
   tab.press("h")
   wait(45s)
   expect tab.is_visible("The vine has reached the hedge")

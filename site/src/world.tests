@@ -162,6 +162,20 @@ test "hurrying a crossing, or fanning once it's over, is still only watching" {
   expect world.game.level == 1
 }
 
+test "arrows that are pressed while it's paused leave a crossing just as if it were watched" {
+  var world = easy_world(), watched = easy_world()
+  pass(edit world, 3)
+  world.handle(:toggle(:paused))
+  for _ in 0..60 { world.handle(:blow(vec2(-1, 0))) }
+  world.handle(:toggle(:paused))
+  expect world.game.meadow.breeze.gusts.size == 0
+
+  play_out(edit world)
+  play_out(edit watched)
+  expect world.game.meadow.vine == watched.game.meadow.vine
+  expect world.game.ending?.verdict == :crossed and not world.game.is_tended
+}
+
 test "a meadow that's lost, or left unfinished, leads to another of the same level" (
   is_lost: Bool,
 ) {
