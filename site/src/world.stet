@@ -82,6 +82,12 @@ pub fn World.handle(edit self, input: Input) {
     identical(@game, before)
   }
 
+  // While it's paused, nothing stirs the air, and only planting, moving or snipping tends a meadow.
+  claim if old @pace == :paused and input is not :retry | :move_on {
+    identical(@game.meadow.breeze, before.meadow.breeze)
+      and (@game.supplies != before.supplies or identical(@game, before))
+  }
+
   if input is not :point(_) | :let_go { @is_attended = true }
   match input {
     :point(uv) => @hand.at = @stage().place_at(@stage().from_window(uv))
