@@ -99,7 +99,7 @@ pub fn World.handle(edit self, input: Input) {
     :use_tool => @use_tool()
     :choose(tool) => @hand.tool = tool
     :toggle(pace) => @pace = if @pace == pace { :steady } else { pace }
-    :blow(way) => @game.fan_lead_tip(@stage().turn_back(way))
+    :blow(way) => if @pace != :paused { @game.fan_lead_tip(@stage().turn_back(way)) }
     :retry => @begin(@game.level, @seed)
     :move_on => @move_on()
   }
