@@ -201,9 +201,8 @@ test "pointing at a plant shows a note on it, and the meadow waits while the gui
   expect tab.texts(css(".ledger")) != ledger
 }
 
-test "a vine that's fanned across the meadow earns stars, blooms, and opens the next meadow" {
-  set_time_limit(20m)
-  tab = open_meadow()
+// The left arrow alone wins the first meadow.
+fn win(tab: BrowserTab) {
   wait(1s)
   tab.press("h")
   for _ in 0..250 {
@@ -212,6 +211,13 @@ test "a vine that's fanned across the meadow earns stars, blooms, and opens the 
     wait(200ms)
   }
 
+  expect tab.has_text(css(".outcome"), "The vine has reached the hedge")
+}
+
+test "a vine that's fanned across the meadow earns stars, blooms, and opens the next meadow" {
+  set_time_limit(20m)
+  tab = open_meadow()
+  win(tab)
   wait(3s)
   develop(tab)
   expect tab.is_visible("The vine has reached the hedge") and tab.count(css(".earned")) > 0
@@ -219,6 +225,16 @@ test "a vine that's fanned across the meadow earns stars, blooms, and opens the 
   tab.click("Next meadow")
   wait(400ms)
   expect tab.is_visible("Meadow 2")
+}
+
+test "a reload straight after a win opens a fresh meadow of the next level" {
+  set_time_limit(20m)
+  tab = open_meadow()
+  win(tab)
+  tab.reload()
+  wait(1s)
+  expect tab.texts(css("h1 small")) == ["Meadow 2"]
+  expect tab.texts(css(".left")) == ["6", "10", "8"] and tab.is_visible("0%")
 }
 
 test "a crossing that was only watched offers another meadow, and not the next" {

@@ -127,14 +127,28 @@ test "a player's meadow waits for them, and can be tried again" {
   expect world.game.meadow.vine == World().game.meadow.vine and world.hand.tool == :fan
 }
 
-test "the arrow keys alone can win the first meadow, which leads to the second" {
-  var world = World()
+// Presses the left arrow four times a second, which wins the first meadow.
+fn win(edit world: World) {
   while world.game.ending is none {
     world.handle(:blow(vec2(-1, 0)))
     world.pass_time(0.25)
   }
 
   expect world.game.ending?.verdict == :crossed
+}
+
+test "the arrow keys alone can win the first meadow, which leads to the second" {
+  var world = World()
+  win(edit world)
+  world.handle(:move_on)
+  expect world.game.level == 2
+}
+
+test "trying a meadow again doesn't give up the level that it earned" {
+  var world = World()
+  win(edit world)
+  world.handle(:retry)
+  expect world.game.level == 1
   world.handle(:move_on)
   expect world.game.level == 2
 }
