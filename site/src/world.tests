@@ -128,12 +128,15 @@ test "a player's meadow waits for them, and can be tried again" {
 }
 
 // Presses the left arrow four times a second, which wins the first meadow.
-fn win(edit world: World) {
+fn fan_to_the_end(edit world: World) {
   while world.game.ending is none {
     world.handle(:blow(vec2(-1, 0)))
     world.pass_time(0.25)
   }
+}
 
+fn win(edit world: World) {
+  fan_to_the_end(edit world)
   expect world.game.ending?.verdict == :crossed
 }
 
@@ -200,6 +203,31 @@ test "a meadow that's lost, or left unfinished, leads to another of the same lev
   expect world.game.ending?.verdict == if is_lost { some(:smothered) } else { none }
   world.handle(:move_on)
   expect world.game.level == 1 and world.game.meadow.brook != World().game.meadow.brook
+}
+
+type Play = fanned | watched | left_running | abandoned
+
+// Each round is a game, and whether it's then tried again.
+test "a new meadow is always of the highest level earned, however the games before it went" (
+  is_easy: Bool,
+  rounds: [(Play, Bool); 3],
+) {
+  set_time_limit(10m)
+  var world = if is_easy { easy_world() } else { World() }
+  var earned = 1
+  for (play, is_retried) in rounds {
+    level = world.game.level
+    match play {
+      :fanned => fan_to_the_end(edit world)
+      :watched | :left_running => play_out(edit world)
+      :abandoned => {}
+    }
+
+    if play == :fanned and world.game.ending?.verdict == :crossed { earned = level + 1 }
+    if play == :left_running { pass(edit world, 17) }
+    world.handle(if is_retried { :retry } else { :move_on })
+    expect world.game.level == if is_retried { level } else { earned }
+  }
 }
 
 type Step =
