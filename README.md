@@ -31,7 +31,7 @@ These are proved, for any sequence of calls that return. Each says where its pro
 - **A flower can be planted or moved** exactly when the game is on, there's a seedling or a move left, and the place is in the meadow, three inches from the water and five and a half from other plants. The hedge and a plant that's held can't be moved. There are eight seedlings, six moves and ten snips. Each use costs one, and a refusal changes nothing. No hawthorn is ever added. Where the water lies is only tested.
 - **A snip cuts every stem that has a joint within 2.6 inches,** and leaves every other stem and tip alone. It succeeds exactly when the game is on, there's a snip left, and one of those stems is still whole. That the cut is at the nearest joint is only tested.
 - **While it's paused,** no input sends a gust, and the only ones that change the game or make it the player's own are planting, moving, snipping and asking for a meadow afresh. That time stands still is only tested.
-- **The level changes** only when the player moves on from a meadow that they tended and crossed, and then it goes up by one. Fanning, planting, moving and snipping tend it, and waiting, pointing, choosing a tool, pausing and hurrying don't. A tended meadow is replaced only when the player asks. It's only tested that each level up to the seventh has a wider brook and a more fickle breeze, and that later ones have fewer flowers.
+- **A level is earned** at the moment that the player crosses a meadow that they tended, and in no other way. It's just the next one, so crossing the same level again earns nothing further. Nothing takes it away. However a replay goes, N and the button after a game lead to the highest level earned, and nothing else changes the level. Fanning, planting, moving and snipping tend a meadow, and waiting, pointing, choosing a tool, pausing and hurrying don't. A tended meadow is replaced only when the player asks. It's only tested that each level up to the seventh has a wider brook and a more fickle breeze, and that later ones have fewer flowers.
 
 It isn't proved that nothing panics. Checks at run time include that a tip's next segment isn't too long, that a stem isn't grown once it has coiled, and that a plant, coil or stem that's named by its number exists.
 

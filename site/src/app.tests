@@ -227,6 +227,19 @@ test "a vine that's fanned across the meadow earns stars, blooms, and opens the 
   expect tab.is_visible("Meadow 2")
 }
 
+test "a replay that's lost still offers the next meadow" {
+  set_time_limit(20m)
+  tab = open_meadow()
+  win(tab)
+  tab.click("Try again")
+  tab.press("h")
+  wait(40s)
+  expect tab.is_visible("The meadow is smothered") and tab.is_visible("Meadow 1")
+  tab.click("Next meadow")
+  wait(400ms)
+  expect tab.is_visible("Meadow 2")
+}
+
 test "a reload straight after a win opens a fresh meadow of the next level" {
   set_time_limit(20m)
   tab = open_meadow()

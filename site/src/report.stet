@@ -20,7 +20,7 @@ pub data Report {
   fatal: Size,
   tips: Size,
   verdict: Verdict?,
-  earns_next_level: Bool,
+  is_next_earned: Bool,
   specimen: Specimen?,
 }
 
@@ -33,7 +33,7 @@ pub fn Report.of(world: World) -> Report {
   claim result.ledger.taken == result.ledger.stored + result.ledger.spent
   claim result.killed == vine.hosts.count(host => host.species != :hawthorn and host.sap == 0)
   claim result.fatal == world.game.fatal and result.verdict == world.game.ending?.verdict
-  claim result.earns_next_level == (result.verdict == :crossed and world.game.is_tended)
+  claim result.is_next_earned == (world.earned == world.game.level + 1)
 
   game = world.game
   Report {
@@ -47,7 +47,7 @@ pub fn Report.of(world: World) -> Report {
     fatal: game.fatal,
     tips: game.meadow.tips.size,
     verdict: game.ending?.verdict,
-    earns_next_level: game.earns_next_level(),
+    is_next_earned: world.earned > game.level,
     specimen: specimen_in(world),
   }
 }

@@ -36,11 +36,12 @@ pub type Input =
   | retry
   | move_on
 
-// `unspent` is the part of a tick that has passed since the last one, and `age` is all the time
-// that has passed. Both are in seconds. It `is_attended` if anyone has pressed anything in this
-// meadow.
+// `earned` is the highest level that the player has earned. `unspent` is the part of a tick that
+// has passed since the last one, and `age` is all the time that has passed. Both are in seconds. It
+// `is_attended` if anyone has pressed anything in this meadow.
 pub type World {
   pub readonly game: Game,
+  pub readonly earned: Size = 1,
   pub readonly hand: Hand = Hand(),
   pub readonly pace: Pace = :steady,
   pub margins: Margins = Margins {},
@@ -52,6 +53,14 @@ pub type World {
 }
   // Only an input changes the level, so a page that's left running never gets harder.
   claim every pub method except [handle] { @game.level == old @game.level }
+  // A crossing of the player's own earns the next level as soon as it ends, and never a later one.
+  claim @game.level <= @earned <= @game.level + 1
+  claim if @game.is_tended and @game.ending?.verdict == :crossed { @earned == @game.level + 1 }
+  // Nothing else earns a level, and nothing takes one away.
+  claim every pub method {
+    @earned == old @earned
+      or (@earned == old @earned + 1 and @game.is_tended and @game.ending?.verdict == :crossed)
+  }
   // A meadow can't be tended by someone who isn't there.
   claim @is_attended or (not @game.is_tended and @hand.task is :idle)
 
@@ -64,10 +73,9 @@ pub fn World.resize(edit self, width: Int, height: Int) {
 // Fails with a Refusal if the player has asked for something that can't be done.
 pub fn World.handle(edit self, input: Input) {
   spec before = old @game
-  spec is_earned = before.is_tended and before.ending is some(ending) and ending.verdict == :crossed
 
-  // A meadow that was lost, left unfinished or only watched never leads to a harder one.
-  claim @game.level == before.level + (if input is :move_on and is_earned { 1 } else { 0 })
+  // Moving on leads to the highest level earned, however the last game went.
+  claim @game.level == if input is :move_on { old @earned } else { before.level }
 
   // Only asking for a meadow afresh loses the one that's being played.
   claim if input is not :retry | :move_on {
@@ -101,7 +109,7 @@ pub fn World.handle(edit self, input: Input) {
     :toggle(pace) => @pace = if @pace == pace { :steady } else { pace }
     :blow(way) => if @pace != :paused { @game.fan_lead_tip(@stage().turn_back(way)) }
     :retry => @begin(@game.level, @seed)
-    :move_on => @move_on()
+    :move_on => @begin(@earned, @seed + 1)
   }
 }
 
@@ -124,12 +132,10 @@ fn World.use_tool(edit self) {
 }
 
 fn World.begin(edit self, level: Size, seed: Int) {
+  proved require level <= @earned <= level + 1
+
   (@game, @seed, @hand, @is_attended) = (Game(level, seed), seed, Hand(), false)
   if @pace == :hurried { @pace = :steady }
-}
-
-fn World.move_on(edit self) {
-  @begin(if @game.earns_next_level() { @game.level + 1 } else { @game.level }, @seed + 1)
 }
 
 pub fn World.pass_time(edit self, seconds: F32) {
@@ -146,6 +152,8 @@ pub fn World.pass_time(edit self, seconds: F32) {
     @hand.wave(edit @game)
     @game.step()
   }
+
+  if @game.earns_next_level() { @earned = @game.level + 1 }
 
   // Once it's over, only the fan is of any use.
   ending = @game.ending else return

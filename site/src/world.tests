@@ -156,6 +156,21 @@ test "trying a meadow again doesn't give up the level that it earned" {
   expect world.game.level == 2
 }
 
+test "a replay leads to the second meadow, whether it's lost or won" {
+  var world = World()
+  win(edit world)
+  world.handle(:retry)
+  if each(false, true) {
+    win(edit world)
+  } else {
+    play_out(edit world)
+    expect world.game.ending?.verdict == :smothered
+  }
+
+  world.handle(:move_on)
+  expect world.game.level == 2
+}
+
 // The vine gets across this meadow with no help.
 fn easy_world() -> World { World { game: Game(1, 2), seed: 2 } }
 

@@ -83,7 +83,7 @@ pub view Outcome(now: Report, verdict: Verdict) {
     <div class="row">
       <button on.click={session.send(:retry)}>"Try again"</button>
       <button class="primary" on.click={session.send(:move_on)}>
-        if now.earns_next_level { "Next meadow" } else { "Another meadow" }
+        if now.is_next_earned { "Next meadow" } else { "Another meadow" }
       </button>
     </div>
   </section>
