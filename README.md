@@ -39,6 +39,9 @@ Everything else is only tested: the wind, steering, the meadow's layout, the han
 
 ## What the owner has settled
 
+- The browser keeps the highest level earned, and a reload opens a fresh meadow of that level. A game in progress isn't kept.
+- Play in a second tab never lowers what's kept. A tab reads its level when it opens, and doesn't follow the others until it's reloaded.
+- If nothing is kept, or it isn't a whole number from 1 to 2,147,483,647, the game opens on the first meadow. If the browser refuses to keep anything, play goes on.
 - Any gust makes a crossing the player's own, even one that reaches no tip.
 - A tip has to grip a hawthorn. Passing between two isn't a crossing.
 - The levels stay as hard as they are, though the first five differ little.

@@ -240,14 +240,51 @@ test "a replay that's lost still offers the next meadow" {
   expect tab.is_visible("Meadow 2")
 }
 
+// Players' browsers have their levels under this key, so it mustn't change.
+const level_key = "rootless-vine.level"
+
+fn level_after_reload(tab: BrowserTab) -> Text {
+  tab.reload()
+  wait(1s)
+  tab.texts(css("h1 small"))[0]
+}
+
 test "a reload straight after a win opens a fresh meadow of the next level" {
   set_time_limit(20m)
   tab = open_meadow()
   win(tab)
-  tab.reload()
-  wait(1s)
-  expect tab.texts(css("h1 small")) == ["Meadow 2"]
+  expect level_after_reload(tab) == "Meadow 2"
   expect tab.texts(css(".left")) == ["6", "10", "8"] and tab.is_visible("0%")
+}
+
+test "the page opens on the level that's kept, or on the first meadow if that's nonsense" {
+  set_time_limit(20m)
+  tab = open_meadow()
+  tab.store(:local, level_key, "9")
+  expect level_after_reload(tab) == "Meadow 9"
+  for nonsense in ["moss", "0", "-3"] {
+    tab.store(:local, level_key, nonsense)
+    expect level_after_reload(tab) == "Meadow 1" and tab.is_visible("0 of 20")
+  }
+}
+
+test "a win in one tab doesn't lower what another has earned meanwhile" {
+  set_time_limit(20m)
+  tab = open_meadow()
+  wait(400ms)
+  tab.store(:local, level_key, "5")
+  win(tab)
+  expect level_after_reload(tab) == "Meadow 5"
+}
+
+test "play goes on in a browser that won't keep anything" {
+  set_time_limit(20m)
+  tab = open_meadow()
+  tab.set_storage_full(true)
+  win(tab)
+  tab.click("Next meadow")
+  wait(400ms)
+  expect tab.is_visible("Meadow 2") and tab.stored(:local, level_key) is none
 }
 
 test "a crossing that was only watched offers another meadow, and not the next" {
@@ -269,6 +306,7 @@ test "a crossing that was only watched offers another meadow, and not the next" 
   tab.click("Another meadow")
   wait(400ms)
   expect tab.is_visible("Meadow 1") and tab.is_visible("0%")
+  expect level_after_reload(tab) == "Meadow 1"
 }
 
 test "the shears show their reach, and leave a gap in the stem" {

@@ -6,6 +6,7 @@ import graphics
 import page
 import widgets/toasts
 import ./draw/stage { Margins }
+import ./kept
 import ./report { Report }
 import ./ui/words
 import ./world { Input, World }
@@ -48,7 +49,7 @@ task find_gpu {
 task play {
   run while @screen is some(canvas)
 
-  var world = World()
+  var world = World(earned: kept.level())
   var last_frame = await Window.next_frame()
   loop {
     now = await Window.next_frame()
@@ -63,7 +64,11 @@ task play {
       world.handle(input) catch refusal { toasts.show(words.excuse(refusal), duration: 3s) }
     }
 
+    // A level is saved just once, as the crossing ends.
+    had_won = world.game.earns_next_level()
     if not @is_reading { world.pass_time(F32(seconds)) }
+    if world.game.earns_next_level() and not had_won { kept.raise_to(world.earned) }
+
     world.draw(canvas)
     fresh = Report.of(world)
     if @latest != fresh { @latest = fresh }

@@ -64,7 +64,11 @@ pub type World {
   // A meadow can't be tended by someone who isn't there.
   claim @is_attended or (not @game.is_tended and @hand.task is :idle)
 
-pub fn World.new() -> World { World { game: Game(1, first_seed) } }
+pub fn World.new(earned: Size = 1) -> World {
+  claim result.earned == earned and result.game.level == earned
+
+  World { game: Game(earned, first_seed), earned }
+}
 
 pub fn World.resize(edit self, width: Int, height: Int) {
   @pixels = vec2(F32(max(width, 1)), F32(max(height, 1)))
