@@ -31,7 +31,8 @@ These are proved, for any sequence of calls that return. Each says where its pro
 - **A flower can be planted or moved** exactly when the game is on, there's a seedling or a move left, and the place is in the meadow, three inches from the water and five and a half from other plants. The hedge and a plant that's held can't be moved. There are eight seedlings, six moves and ten snips. Each use costs one, and a refusal changes nothing. No hawthorn is ever added. Where the water lies is only tested.
 - **A snip cuts every stem that has a joint within 2.6 inches,** and leaves every other stem and tip alone. It succeeds exactly when the game is on, there's a snip left, and one of those stems is still whole. That the cut is at the nearest joint is only tested.
 - **While it's paused,** no input sends a gust, and the only ones that change the game or make it the player's own are planting, moving, snipping and asking for a meadow afresh. That time stands still is only tested.
-- **A level is earned** at the moment that the player crosses a meadow that they tended, and in no other way. It's just the next one, so crossing the same level again earns nothing further. Nothing takes it away. However a replay goes, N and the button after a game lead to the highest level earned, and nothing else changes the level. Fanning, planting, moving and snipping tend a meadow, and waiting, pointing, choosing a tool, pausing and hurrying don't. A tended meadow is replaced only when the player asks. It's only tested that each level up to the seventh has a wider brook and a more fickle breeze, and that later ones have fewer flowers.
+- **A level is earned** at the moment that the player crosses a meadow that they tended, and in no other way. It's just the next one, so crossing the same level again earns nothing further. Only starting over takes it away, and that goes back to the first level. However a replay goes, moving on leads to the highest level earned, and nothing else changes the level. Fanning, planting, moving and snipping tend a meadow, and waiting, pointing, choosing a tool, pausing and hurrying don't. A tended meadow is replaced only when the player asks. It's only tested that each level up to the seventh has a wider brook and a more fickle breeze, and that later ones have fewer flowers.
+- **The level that the browser keeps** is written only by kept.stet, and only "Start over" has that forget it. It's only tested that this asks first, and that the level is saved as a crossing ends, is never lowered by a save, and opens after a reload.
 
 It isn't proved that nothing panics. Checks at run time include that a tip's next segment isn't too long, that a stem isn't grown once it has coiled, and that a plant, coil or stem that's named by its number exists.
 
@@ -42,6 +43,8 @@ Everything else is only tested: the wind, steering, the meadow's layout, the han
 - The browser keeps the highest level earned, and a reload opens a fresh meadow of that level. A game in progress isn't kept.
 - Play in a second tab never lowers what's kept. A tab reads its level when it opens, and doesn't follow the others until it's reloaded.
 - If nothing is kept, or it isn't a whole number from 1 to 2,147,483,647, the game opens on the first meadow. If the browser refuses to keep anything, play goes on.
+- Once the next level is earned, N and the button after a game lead to it, and the button says "Next meadow".
+- "Start over", in the field guide, asks first, and then forgets the level and opens the first meadow, unpaused. Another tab that's open keeps its own level, and saves again only if the player crosses a meadow in it. Restart, R and N don't ask.
 - Any gust makes a crossing the player's own, even one that reaches no tip.
 - A tip has to grip a hawthorn. Passing between two isn't a crossing.
 - The levels stay as hard as they are, though the first five differ little.

@@ -1,14 +1,20 @@
 // The page: the meadow fills the window, and the panels float over it.
+import widgets/dialog
 import widgets/floating
 import widgets/shortcuts
 import widgets/toasts
 import widgets/tooltips
+import ./kept
 import ./session
 import ./ui/canvas { Canvas }
 import ./ui/guide { FieldNote, Guide }
 import ./ui/keys
 import ./ui/panels { Heading, Outcome, Tally }
 import ./ui/toolbar { Toolbar }
+
+// The level that's kept is only forgotten by the action that asks first.
+claim never uses kept.forget except [session.ask_to_start_over]
+claim never uses Storage.set except [kept.raise_to, kept.forget]
 
 view Page() {
   var listener = shortcuts.Listener()
@@ -32,6 +38,7 @@ view Page() {
       }
     }
     if session.is_reading { <Guide/> }
+    <dialog.ConfirmDialog/>
     <toasts.ToastList/>
     <tooltips.Tooltips placement={floating.Placement { side: :top, align: :center }}/>
   </main>

@@ -287,6 +287,63 @@ test "play goes on in a browser that won't keep anything" {
   expect tab.is_visible("Meadow 2") and tab.stored(:local, level_key) is none
 }
 
+fn open_second_meadow() -> BrowserTab {
+  tab = open_meadow()
+  tab.store(:local, level_key, "2")
+  expect level_after_reload(tab) == "Meadow 2"
+  tab
+}
+
+test "starting over asks first, and then forgets the level" {
+  set_time_limit(20m)
+  tab = open_second_meadow()
+  wait(5s)
+  press_keys(tab, "p")
+  figures = tab.texts(css(".tally b"))
+  tab.click("Guide")
+  tab.click("Start over")
+  tab.click("Keep them")
+  tab.click("Back to the meadow")
+  wait(1s)
+  expect tab.is_visible("Meadow 2") and tab.texts(css(".tally b")) == figures
+  expect tab.stored(:local, level_key) == "2"
+
+  tab.click("Guide")
+  tab.click("Start over")
+  tab.click("Forget them")
+  wait(1s)
+  expect tab.is_visible("Meadow 1") and tab.is_visible("0 of 20") and tab.count(css(".guide")) == 0
+  expect level_after_reload(tab) == "Meadow 1"
+}
+
+test "starting over works with the storage full and the GPU away" {
+  set_time_limit(20m)
+  tab = open_second_meadow()
+  tab.click("Guide")
+  tab.set_storage_full(true)
+  tab.lose_gpu()
+  wait(1s)
+  tab.click("Start over")
+  tab.click("Forget them")
+  wait(8s)
+  expect tab.is_visible("Meadow 1") and level_after_reload(tab) == "Meadow 1"
+}
+
+test "a tab that's left open on a win doesn't undo starting over in another" {
+  set_time_limit(20m)
+  first = open_meadow()
+  win(first)
+  second = open_meadow()
+  wait(1s)
+  expect second.is_visible("Meadow 2")
+  second.click("Guide")
+  second.click("Start over")
+  second.click("Forget them")
+  wait(1s)
+  press_keys(first, "n")
+  expect first.is_visible("Meadow 2") and level_after_reload(second) == "Meadow 1"
+}
+
 test "a crossing that was only watched offers another meadow, and not the next" {
   set_time_limit(20m)
   tab = open_meadow()

@@ -10,6 +10,8 @@ pub fn raise_to(earned: Size) {
   if earned > level() { _ = Storage.set(:local, storage_key, "{earned}") }
 }
 
+pub fn forget() { _ = Storage.set(:local, storage_key, none) }
+
 // Nonsense means the first level. That includes a number far beyond what any play could reach,
 // which might leave no room to count on from.
 fn level_in(text: Str) -> Size {

@@ -4,6 +4,7 @@ import browser
 import gpu
 import graphics
 import page
+import widgets/dialog
 import widgets/toasts
 import ./draw/stage { Margins }
 import ./kept
@@ -27,6 +28,24 @@ pub fn set_reading(is_open: Bool) { @is_reading = is_open }
 
 pub fn send(input: Input) {
   if @has_gpu == true { @inputs.push(input) }
+}
+
+pub action ask_to_start_over() {
+  skip if running
+
+  is_agreed = await dialog.confirm(
+    "Start over from the first meadow?",
+    detail: "The levels that you've earned will be forgotten.",
+    accept: "Forget them",
+    decline: "Keep them",
+    is_destructive: true,
+  )
+  if not is_agreed { return }
+  kept.forget()
+
+  // Unlike other input, this has to be heard even if the GPU is away just now.
+  @inputs.push(:start_over)
+  @is_reading = false
 }
 
 // A browser may take its GPU away, as after a long sleep, and then have none for a while.
@@ -64,7 +83,8 @@ task play {
       world.handle(input) catch refusal { toasts.show(words.excuse(refusal), duration: 3s) }
     }
 
-    // A level is saved just once, as the crossing ends.
+    // A level is saved just once, as the crossing ends, so that a tab that's left open doesn't undo
+    // starting over in another.
     had_won = world.game.earns_next_level()
     if not @is_reading { world.pass_time(F32(seconds)) }
     if world.game.earns_next_level() and not had_won { kept.raise_to(world.earned) }

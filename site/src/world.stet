@@ -35,6 +35,7 @@ pub type Input =
   | blow(way: Vec2)
   | retry
   | move_on
+  | start_over
 
 // `earned` is the highest level that the player has earned. `unspent` is the part of a tick that
 // has passed since the last one, and `age` is all the time that has passed. Both are in seconds. It
@@ -56,8 +57,8 @@ pub type World {
   // A crossing of the player's own earns the next level as soon as it ends, and never a later one.
   claim @game.level <= @earned <= @game.level + 1
   claim if @game.is_tended and @game.ending?.verdict == :crossed { @earned == @game.level + 1 }
-  // Nothing else earns a level, and nothing takes one away.
-  claim every pub method {
+  // Nothing else earns a level, and only an input can take one away.
+  claim every pub method except [handle] {
     @earned == old @earned
       or (@earned == old @earned + 1 and @game.is_tended and @game.ending?.verdict == :crossed)
   }
@@ -78,11 +79,16 @@ pub fn World.resize(edit self, width: Int, height: Int) {
 pub fn World.handle(edit self, input: Input) {
   spec before = old @game
 
-  // Moving on leads to the highest level earned, however the last game went.
-  claim @game.level == if input is :move_on { old @earned } else { before.level }
+  // A level is the player's until they start over, and moving on leads to it, however the last game
+  // went.
+  claim if input is :start_over {
+    @earned == 1 and @game.level == 1 and @seed == first_seed
+  } else {
+    @earned == old @earned and @game.level == if input is :move_on { @earned } else { before.level }
+  }
 
   // Only asking for a meadow afresh loses the one that's being played.
-  claim if input is not :retry | :move_on {
+  claim if input is not :retry | :move_on | :start_over {
     @seed == old @seed
       and @game.meadow.tick == before.meadow.tick
       and (@game.is_tended or not before.is_tended)
@@ -95,7 +101,7 @@ pub fn World.handle(edit self, input: Input) {
   }
 
   // While it's paused, nothing stirs the air, and only planting, moving or snipping tends a meadow.
-  claim if old @pace == :paused and input is not :retry | :move_on {
+  claim if old @pace == :paused and input is not :retry | :move_on | :start_over {
     identical(@game.meadow.breeze, before.meadow.breeze)
       and (@game.supplies != before.supplies or identical(@game, before))
   }
@@ -114,6 +120,7 @@ pub fn World.handle(edit self, input: Input) {
     :blow(way) => if @pace != :paused { @game.fan_lead_tip(@stage().turn_back(way)) }
     :retry => @begin(@game.level, @seed)
     :move_on => @begin(@earned, @seed + 1)
+    :start_over => @start_over()
   }
 }
 
@@ -140,6 +147,11 @@ fn World.begin(edit self, level: Size, seed: Int) {
 
   (@game, @seed, @hand, @is_attended) = (Game(level, seed), seed, Hand(), false)
   if @pace == :hurried { @pace = :steady }
+}
+
+// Only the window and the time of day stay as they were.
+fn World.start_over(edit self) {
+  self = World { ..World(), margins: @margins, pixels: @pixels, age: @age }
 }
 
 pub fn World.pass_time(edit self, seconds: F32) {

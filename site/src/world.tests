@@ -171,6 +171,16 @@ test "a replay leads to the second meadow, whether it's lost or won" {
   expect world.game.level == 2
 }
 
+test "starting over opens the very first meadow, and the next has to be earned again" {
+  var world = World(earned: 5)
+  world.handle(:move_on)
+  expect world.game.level == 5
+  world.handle(:start_over)
+  expect world.game.meadow.vine == World().game.meadow.vine
+  world.handle(:move_on)
+  expect world.game.level == 1
+}
+
 // The vine gets across this meadow with no help.
 fn easy_world() -> World { World { game: Game(1, 2), seed: 2 } }
 
@@ -258,6 +268,7 @@ type Step =
   | blow(u8)
   | retry
   | move_on
+  | start_over
   | resize(u8, u8)
   | wait(Tenths)
 
@@ -275,6 +286,7 @@ fn take_step(edit world: World, step: Step) {
     :blow(bearing) => :blow(direction(F32(bearing)))
     :retry => :retry
     :move_on => :move_on
+    :start_over => :start_over
     :resize(width, height) => return world.resize(Int(width) * 10, Int(height) * 10)
     :wait(tenths) => return world.pass_time(F32(tenths) / 10)
   }

@@ -81,6 +81,7 @@ pub view Guide() {
     </div>
     <details><summary>"Keys"</summary><shortcuts.Sheet commands={keys.commands}/></details>
     <footer>
+      <button on.click={session.ask_to_start_over()}>"Start over"</button>
       <button class="primary" on.click={session.set_reading(false)}>"Back to the meadow"</button>
     </footer>
   </dialog.Dialog>
