@@ -2,6 +2,9 @@
 import shading { Vec2, vec2 }
 import test_tabs { BoundingBox, BrowserTab, css, wait }
 import ./draw/stage { Margins, Stage }
+import ./rules/host { Species }
+import ./sim/land
+import ./ui/words
 import ./looking { first_game, layout, open_meadow }
 
 with test_tabs
@@ -46,6 +49,32 @@ fn expect_whole_ledger(tab: BrowserTab) {
   expect is_inside(tally, tab.bounding_box(css("canvas")))
 }
 
+fn expect_whole_note(tab: BrowserTab) {
+  note = tab.bounding_box(css(".note"))
+  lines = tab.bounding_boxes(css(".note > *"))
+  expect lines.size == 3 and lines.all(line => is_inside(line, note))
+  expect is_inside(note, tab.bounding_box(css("canvas")))
+  expect not tab.bounding_boxes(css("h1, .advice, .tally")).any(other => other.overlaps(note))
+}
+
+// The name on the note, if pointing there brings one up.
+fn name_at(tab: BrowserTab, stage: Stage, point: Vec2) -> List<Text> {
+  pixel = pixel_at(stage, point)
+  tab.point_at(css("canvas"), pixel.x, pixel.y)
+  wait(200ms)
+  tab.texts(css(".note h3 span"))
+}
+
+// A hawthorn can be pointed at from five inches away, which shows just where the page has put it.
+// Each side of that line is tried both with a note showing and without.
+fn expect_meadow_on(tab: BrowserTab, stage: Stage) {
+  topmost = stage.point_of(vec2(land.length, 0))
+  inches: List<F32> = [4.6, 4.6, 5.4, 5.4, 4.6]
+  for above in inches {
+    expect (name_at(tab, stage, topmost - vec2(0, above)) == ["Hawthorn"]) == (above < 5)
+  }
+}
+
 test "on a phone, the first nettle's note hides no plant, and none of the ledger" {
   set_time_limit(20m)
   tab = open_meadow()
@@ -57,4 +86,51 @@ test "on a phone, the first nettle's note hides no plant, and none of the ledger
   expect tab.texts(css(".note h3")) == ["Nettle Urtica dioica"]
   expect_uncovered(tab, stage, first_game().meadow.vine.hosts.map(host => host.at.inches()))
   expect_whole_ledger(tab)
+  expect_whole_note(tab)
+
+  header = tab.bounding_box(css("main > header"))
+  tab.press("q")
+  wait(400ms)
+  expect tab.count(css(".note")) == 0 and tab.count(css(".advice")) == 1
+  expect tab.bounding_box(css("main > header")) == header
+  expect_meadow_on(tab, stage)
+}
+
+// The smallest windows, those on each side of a change in the layout, and some common ones.
+const windows: List<(Int, Int)> = [
+  (375, 600), (375, 900), (539, 600), (600, 600), (601, 600), (667, 300), (667, 375), (667, 561),
+  (700, 900), (701, 900), (741, 561), (768, 1024), (901, 561), (1199, 561), (1200, 300),
+  (1200, 561), (1920, 1080),
+]
+
+test "in any window, any note is whole, covers no part of the meadow and doesn't move it" {
+  set_time_limit(20m)
+  tab = open_meadow()
+
+  // By now the ledger has five figures, and most kinds of plant have the longer note of one that's
+  // held.
+  wait(1s)
+  tab.press("h")
+  wait(28s)
+  tab.press("p")
+  vine = first_game(ticks: 830).meadow.vine
+  specimens = Species.all.filter_map(species => {
+    vine.hosts.filter(host => host.species == species and host.sap > 50).min_by(host => host.sap)
+  })
+
+  places = List.filled_by(21 * 21, k => {
+    vec2(F32(k % 21) * land.length, F32(k / 21) * land.breadth) / 20
+  })
+
+  expect specimens.size == 6 and vine.ledger().spent > 10_000
+  for (width, height) in windows {
+    stage = fit(tab, width, height)
+    expect_meadow_on(tab, stage)
+    expect_whole_ledger(tab)
+    for host in specimens {
+      expect name_at(tab, stage, stage.point_of(host.at.inches())) == [words.name(host.species)]
+      expect_whole_note(tab)
+      expect_uncovered(tab, stage, places)
+    }
+  }
 }
