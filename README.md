@@ -45,6 +45,7 @@ Everything else is only tested: the wind, steering, the meadow's layout, the han
 - If nothing is kept, or it isn't a whole number from 1 to 2,147,483,647, the game opens on the first meadow. If the browser refuses to keep anything, play goes on.
 - Once the next level is earned, N and the button after a game lead to it, and the button says "Next meadow".
 - "Start over", in the field guide, asks first, and then forgets the level and opens the first meadow, unpaused. Another tab that's open keeps its own level, and saves again only if the player crosses a meadow in it. Restart, R and N don't ask.
+- While a game is on, no panel covers the place where a plant stands, the whole ledger and any note can be read, and the meadow doesn't move when a note comes or goes. **The smallest window** for that is 320 by 568 upright, and 568 by 320 or 667 by 300 on its side, at the browser's usual text size. Below 1200 wide or 561 high, the note takes the advice's place. A toast or a tooltip can still pass over the meadow.
 - Any gust makes a crossing the player's own, even one that reaches no tip.
 - A tip has to grip a hawthorn. Passing between two isn't a crossing.
 - The levels stay as hard as they are, though the first five differ little.

@@ -43,7 +43,7 @@ main > header > .panel { margin: 0; padding: 9px 14px 10px; }
 .heading small { letter-spacing: 0; margin-left: 0.7em; font: 0.75rem var(--font-sans); color: var(--faded); }
 .heading .advice { font-size: inherit; color: var(--paper); }
 
-.tally { display: grid; grid-template-columns: auto 1fr 4.3em; align-items: center; gap: 3px 10px; width: 22rem; }
+.tally { display: grid; grid-template-columns: auto 1fr 4.3em; align-items: center; gap: 3px 10px; width: 22rem; flex: none; }
 .tally b { font-variant-numeric: tabular-nums; color: var(--paper); }
 .figure { text-align: right; }
 .ledger { grid-column: 1 / -1; color: var(--faded); white-space: nowrap; }
@@ -51,7 +51,7 @@ main > header > .panel { margin: 0; padding: 9px 14px 10px; }
 .gauge i { display: block; height: 100%; background: var(--dodder); }
 .gauge.harm i { background: #f2695c; }
 
-.note { flex: 0 1 27rem; }
+.note { position: absolute; top: 0; left: 50%; translate: -50%; width: 27rem; padding: inherit; }
 .note h3, .guide h3 { margin: 0 0 2px; font: 600 1.05rem var(--font-heading); }
 .note i, .guide i { font-size: 0.85em; font-weight: 400; color: var(--faded); }
 .lore { color: var(--faded); }
@@ -125,6 +125,17 @@ main > footer {
 .kind-daisy { color: #fff6c4; }
 .kind-cornflower { color: #79a9ff; }
 
+/* With no room for a third panel, the note takes the advice's place. The meadow is fitted below the
+   header, so they have the same height whatever they say, or it would jump. */
+@media (width < 75rem), (max-height: 560px) {
+  .advice, .note { height: calc(var(--lines, 3) * 1lh); overflow: hidden; }
+  .advice:has(+ .note) { display: none; }
+  .note { position: static; translate: none; width: auto; padding: 0; border-radius: 0; background: none; box-shadow: none; }
+  .note > * { display: inline; }
+  .note h3 { margin-right: 0.3em; font: inherit; font-weight: 600; }
+  .note i { font-size: inherit; }
+}
+
 @media (max-width: 900px), (max-height: 560px) {
   main > footer { bottom: 6px; gap: 4px 6px; }
   .tools { padding: 2px; }
@@ -134,21 +145,23 @@ main > footer {
   .seedlings .left { font-size: 1rem; line-height: 18px; }
 }
 
-@media (max-width: 700px), (max-height: 560px) {
+@media (max-width: 740px), (max-height: 560px) {
   main > header { inset: 6px 6px auto; font-size: 0.72rem; }
   main > header > .panel { padding: 5px 10px 6px; }
   .heading h1 { font-size: 1rem; }
-  .tally { row-gap: 0; }
+  .tally { row-gap: 0; width: 19rem; }
+}
+
+@media (max-width: 666px) and (orientation: landscape) {
+  .heading { --lines: 4; }
+  .tally { max-width: 52%; }
+  .ledger { white-space: normal; }
 }
 
 @media (max-width: 700px) and (orientation: portrait) {
   main > header { flex-direction: column; gap: 0; }
   main > header > .panel { width: 100%; }
   .heading { border-radius: 14px 14px 0 0; box-shadow: none; }
-  /* The meadow is fitted below the tally, and would jump if shorter advice moved that up. */
-  .advice { min-height: 2lh; }
   .tally { border-radius: 0 0 14px 14px; box-shadow: none; }
-  .note { order: 1; flex: none; }
-  main > header > .note { margin-top: 4px; }
   .tray { order: 1; }
 }

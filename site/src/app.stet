@@ -7,7 +7,7 @@ import widgets/tooltips
 import ./kept
 import ./session
 import ./ui/canvas { Canvas }
-import ./ui/guide { FieldNote, Guide }
+import ./ui/guide { Guide }
 import ./ui/keys
 import ./ui/panels { Heading, Outcome, Tally }
 import ./ui/toolbar { Toolbar }
@@ -27,9 +27,8 @@ view Page() {
     if session.has_gpu == false {
       <p class="panel notice">"This page needs WebGPU."</p>
     } else if session.latest is some(now) {
-      <header>
+      <header id="panels">
         <Heading now={now}/>
-        if now.specimen is some(specimen) { <FieldNote specimen={specimen}/> }
         <Tally now={now}/>
       </header>
       match now.verdict {

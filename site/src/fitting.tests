@@ -16,7 +16,7 @@ fn fit(tab: BrowserTab, width: Int, height: Int) -> Stage {
   wait(400ms)
   (header, tools) = (tab.bounding_box(css("main > header")), tab.bounding_box(css("#toolbar")))
   margins = Margins {
-    top: F32(header.y + header.height) / F32(height),
+    top: F32(header.y + header.height + 3.0) / F32(height),
     bottom: 1 - F32(tools.y - 3.0) / F32(height),
   }
 
@@ -98,6 +98,7 @@ test "on a phone, the first nettle's note hides no plant, and none of the ledger
 
 // The smallest windows, those on each side of a change in the layout, and some common ones.
 const windows: List<(Int, Int)> = [
+  (320, 568), (568, 568), (569, 568), (568, 320),
   (375, 600), (375, 900), (539, 600), (600, 600), (601, 600), (667, 300), (667, 375), (667, 561),
   (700, 900), (701, 900), (741, 561), (768, 1024), (901, 561), (1199, 561), (1200, 300),
   (1200, 561), (1920, 1080),

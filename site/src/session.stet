@@ -95,13 +95,13 @@ task play {
   }
 }
 
-// The room that the tally and the toolbar take, with a few pixels to spare. It's none once the
+// The room that the header and the toolbar take, with a few pixels to spare. It's none once the
 // toolbar has gone, so that the meadow doesn't jump when a game ends.
 fn measure_panels() -> Margins? {
-  (tally, tools) = (try page.rect("#tally"), try page.rect("#toolbar"))
+  (header, tools) = (try page.rect("#panels"), try page.rect("#toolbar"))
   height = F64(max(Window.size().1, 1))
   Margins {
-    top: F32((tally.y + tally.height) / height),
+    top: F32((header.y + header.height + 3.0) / height),
     bottom: F32((height - tools.y + 3.0) / height),
   }
 }

@@ -26,7 +26,7 @@ pub fn Stage.new(pixels: Vec2, time: F32, day: Daylight, margins: Margins = Marg
 
   // In a short window the panels need more than that, so the meadow shifts and shrinks to fit
   // between them. However small the window is, they don't get all of it.
-  (above, below) = (min(margins.top, 0.3), min(margins.bottom, 0.5))
+  (above, below) = (min(margins.top, 0.4), min(margins.bottom, 0.5))
   edge = if is_tall { middle.x } else { middle.y }
   pixel = max(needed.x / pixels.x, max(needed.y, edge * 2 / (1 - above - below)) / pixels.y)
   size = pixels * pixel

@@ -15,7 +15,7 @@ test "the whole meadow is between the panels, however much room they take" (
   top: u8,
   bottom: u8,
 ) {
-  margins = Margins { top: F32(top) / 255 * 0.3, bottom: F32(bottom) / 255 * 0.5 }
+  margins = Margins { top: F32(top) / 255 * 0.4, bottom: F32(bottom) / 255 * 0.5 }
   pixels = vec2(F32(width) + 30, F32(height) + 30) * 10
   stage = Stage(pixels, 0, Daylight.after(0.0), margins: margins)
   corner = vec2(each(0, 1) * land.length, each(0, 1) * land.breadth)

@@ -30,7 +30,9 @@ pub view FieldNote(specimen: Specimen) {
 
   <aside class="panel note">
     <Name species={species}/>
+    " "
     <p>{condition(specimen)}</p>
+    " "
     <p class="lore">{lore(species)}</p>
   </aside>
 }

@@ -3,12 +3,14 @@ import icons { Icon }
 import ../report { Report }
 import ../rules/verdict { Verdict }
 import ../session
+import ./guide { FieldNote }
 
 pub view Heading(now: Report) {
-  <hgroup class="panel heading">
+  <div class="panel heading">
     <h1>"The Rootless Vine" <small>"Meadow {now.level}"</small></h1>
     <p class="advice">{advice(now)}</p>
-  </hgroup>
+    if now.specimen is some(specimen) { <FieldNote specimen={specimen}/> }
+  </div>
 }
 
 fn advice(now: Report) -> Str {
@@ -26,7 +28,7 @@ fn advice(now: Report) -> Str {
 }
 
 pub view Tally(now: Report) {
-  <section id="tally" class="panel tally" aria-label="The crossing so far">
+  <section class="panel tally" aria-label="The crossing so far">
     <Gauge label="To the hedge" share={now.percent_crossed} figure="{now.percent_crossed}%"/>
     <Gauge
       label="Flowers killed"
