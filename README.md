@@ -36,7 +36,7 @@ These are proved, for any sequence of calls that return. Each says where its pro
 
 It isn't proved that nothing panics. Checks at run time include that a tip's next segment isn't too long, that a stem isn't grown once it has coiled, and that a plant, coil or stem that's named by its number exists.
 
-Everything else is only tested: the wind, steering, the meadow's layout, the hand and its keys, which plant is under the pointer, the meadow's fitting between the panels, what the panels show and the picture. Whole games are played out, to check that a neglected meadow is usually lost and that a tended one can be won. The page's tests look in the picture for the sky, grass, brook, hedge, each flower, a dead plant, the vine, its tips and blossom, scent, gusts and butterflies. How it looks at night was only checked by eye, and it hasn't been run on a real GPU.
+Everything else is only tested: the wind, steering, the meadow's layout, the hand and its keys, which plant is under the pointer, the meadow's fitting between the panels, what the panels show and the picture. Whole games are played out, to check that a neglected meadow is usually lost and that a tended one can be won. The page's tests look in the picture for the sky, grass, brook, hedge, each flower, a dead plant, the vine, its tips and blossom, scent, gusts and butterflies. At night, they check that it's darker than by day, and that the vine, each kind of flower, the brook and the hedge stand out from the grass. It hasn't been run on a real GPU.
 
 ## What the owner has settled
 
