@@ -4,7 +4,7 @@ Dodder is an orange vine that gives up its root and lives off other plants. Here
 
 Get it to the hedge before too many flowers have died. The limit is a third of the number that the meadow began with, rounded down, and planting doesn't raise it. Every drained flower counts, including your seedlings and the vine's first host. The hedge isn't a flower.
 
-- **Fan** by dragging, to blow a scent to a tip or away from it. Hold still to keep blowing. The arrow keys blow over the leading tip.
+- **Fan** by dragging, to blow a scent to a tip or away from it. Hold still to keep blowing. The arrow keys blow over the leading tip. Neither does anything while it's paused.
 - **Arrange** the meadow, by planting eight seedlings and moving six flowers. Thyme is a strong lure with little sap, and nettle is the opposite.
 - **Snip** ten times, to stop a tip or to cut a plant off from the tangle that's feeding on it.
 - **Pause** to arrange things at leisure, point at a plant for a note on it, or open the field guide.
@@ -41,11 +41,11 @@ Everything else is only tested: the wind, steering, the meadow's layout, the han
 ## What the owner has settled
 
 - The browser keeps the highest level earned, and a reload opens a fresh meadow of that level. A game in progress isn't kept.
-- Play in a second tab never lowers what's kept. A tab reads its level when it opens, and doesn't follow the others until it's reloaded.
-- If nothing is kept, or it isn't a whole number from 1 to 2,147,483,647, the game opens on the first meadow. If the browser refuses to keep anything, play goes on.
+- Play in a second tab never lowers what's kept.
+- If nothing is kept, or it can't be read, the game opens on the first meadow. If the browser refuses to keep anything, play goes on.
 - Once the next level is earned, N and the button after a game lead to it, and the button says "Next meadow".
-- "Start over", in the field guide, asks first, and then forgets the level and opens the first meadow, unpaused. Another tab that's open keeps its own level, and saves again only if the player crosses a meadow in it. Restart, R and N don't ask.
-- While a game is on, no panel covers the place where a plant stands, the whole ledger and any note can be read, and the meadow doesn't move when a note comes or goes. **The smallest window** for that is 320 by 568 upright, and 568 by 320 or 667 by 300 on its side, at the browser's usual text size. Below 1200 wide or 561 high, the note takes the advice's place. A toast or a tooltip can still pass over the meadow.
+- "Start over", in the field guide, asks first, and then forgets the level and opens the first meadow. Restart, R and N don't ask.
+- While a game is on, no panel covers the place where a plant stands, the whole ledger and any note can be read, and the meadow doesn't move when a note comes or goes. **The smallest window** for that is 320 by 568 upright, and 568 by 320 or 667 by 300 on its side, at the browser's usual text size.
 - Any gust makes a crossing the player's own, even one that reaches no tip.
 - A tip has to grip a hawthorn. Passing between two isn't a crossing.
 - The levels stay as hard as they are, though the first five differ little.
@@ -59,6 +59,10 @@ Everything else is only tested: the wind, steering, the meadow's layout, the han
 - A coil has four buds, and gets more only if the whole vine has no tip left.
 - A tip that goes twelve beats without food, which is about five seconds, withers for good.
 - Pressing the fan without moving it blows from the hedge, as the breeze does.
+- A tab reads the kept level when it opens, and doesn't follow other tabs until it's reloaded, even if one of them starts over. It saves only when the player crosses a meadow in it.
+- What's kept can be read if it's a whole number from 1 to 2,147,483,647.
+- Starting over ends a pause.
+- In a window that's under 1200 wide or 561 high, the note takes the advice's place. Toasts and tooltips don't count as panels, and can pass over the meadow.
 
 ## The code
 
@@ -71,5 +75,6 @@ It's all in site/src.
 | draw/ | The picture, which scene.stet puts together. Every shape is cut out of a quad by a shader, and nothing is kept between frames. |
 | ui/ | The panels, toolbar and field guide. |
 | world.stet, session.stet, app.stet | Input, time and levels, the frame loop, and the page. |
+| kept.stet | The level that the browser keeps. |
 
 The page uses Stet's look, icons, dialog, toasts, tooltips, shortcuts and gestures. It leaves out extra/zoomable, since the whole meadow is always in view and a drag is the fan. The result of a crossing is a plain panel and not a dialog, so that the meadow can still be seen and fanned.
