@@ -2,13 +2,19 @@
 
 Dodder is an orange vine that gives up its root and lives off other plants. Here it has to cross a meadow to the hawthorn hedge. Every flower's scent drifts on the breeze, and the vine's tips follow it. Each plant that they wind round is drained to pay for more tips, and a tip with nothing to smell loops about until its food runs out. Left alone, the vine usually smothers the meadow in a golden tangle.
 
-Get it to the hedge before too many flowers have died. The limit is a third of the number that the meadow began with, rounded down, and planting doesn't raise it. Every drained flower counts, including your seedlings and the vine's first host. The hedge isn't a flower.
+Get it to the hedge before too many flowers have died. The limit is a third of the number that the meadow began with, rounded down, and planting doesn't raise it. Every drained flower counts, including your seedlings and the vine's first host. The hedge isn't a flower, and nor is a tussock.
 
 - **Fan** by dragging, to blow a scent to a tip or away from it. Hold still to keep blowing. The arrow keys blow over the leading tip. Neither does anything while it's paused.
 - **Arrange** the meadow, by planting eight seedlings and moving six flowers. Thyme is a strong lure with little sap, and nettle is the opposite.
 - **Snip** ten times, to stop a tip or to cut a plant off from the tangle that's feeding on it.
 - **Pause** to arrange things at leisure, point at a plant for a note on it, or open the field guide.
 - **Without a pointer,** W, A, S and D move the hand, and X uses the tool that's chosen. A second X sets a flower down or stops the fan, and Q takes the hand away.
+
+**Spare the fragrant orchids.** Meadows 2 and 3 have one, 4 and 5 have two, and later ones have three. An orchid has 300 sap, a sip of 5 and a scent of 120. It's a host like any other, and counts as a flower, but it can't be planted or moved. The game is lost on the tick that one is drained, whatever else happens on that tick. While the vine holds one, the advice warns you and the picture marks it, and a crossing in which one was gripped gets two stars at most.
+
+**Hide them with tussocks.** A tussock is the sixth kind of seedling, on key 9, and is planted and moved like the others. None grows wild. It has no sap and no scent, and tips pass through it. A puff of any scent is gone once its middle is less than eight inches from one, so a tussock within seven inches of a plant hides it, be it an orchid or a stepping stone. The wind is unchanged. Its reach shows while you place it, carry it or point at it.
+
+**Take your time.** From Meadow 2 on, the vine starts asleep, on a replay too, while the breeze blows and the tools work. "Wake the vine", or G, wakes it for good and ends any pause, but doesn't make the crossing yours. A meadow that you asked for waits as long as you like. One that opened by itself, on loading or after an unattended game, wakes after ten seconds unless you've pressed something in it.
 
 Each meadow that you cross leads to a harder one, up to the seventh. A crossing is yours only if you fanned, planted, moved or snipped before it ended. If you press nothing, one meadow follows another at the same level, through day and night. The botany in the notes is real, and the numbers are made up.
 
@@ -48,7 +54,12 @@ Everything else is only tested: the wind, steering, the meadow's layout, the han
 - While a game is on, no panel covers the place where a plant stands, the whole ledger and any note can be read, and the meadow doesn't move when a note comes or goes. **The smallest window** for that is 320 by 568 upright, and 568 by 320 or 667 by 300 on its side, at the browser's usual text size.
 - Any gust makes a crossing the player's own, even one that reaches no tip.
 - A tip has to grip a hawthorn. Passing between two isn't a crossing.
-- The levels stay as hard as they are, though the first five differ little.
+- Meadow 1 has no orchid and no waiting, and the same play gives the same vine as it did before there were any. Later levels needn't stay as hard as they were.
+- Orchids stand 45 to 130 inches along, at least 18 from either side and at least 20 apart, at the usual distances from water and plants. Each starts with room for a seedling within seven inches.
+- An orchid is easy to pick out, at night and on a phone.
+- No crossing is ever won with an orchid drained.
+- No puff's middle is ever less than eight inches from a tussock, and the vine never holds one.
+- A sleeping vine takes no sap and grows no stem, and the game can't end.
 - Drained seedlings count as killed, and the tally gives the true count even past its limit.
 - Reaching the hedge on the tick that the meadow dies is a loss.
 
@@ -62,7 +73,11 @@ Everything else is only tested: the wind, steering, the meadow's layout, the han
 - A tab reads the kept level when it opens, and doesn't follow other tabs until it's reloaded, even if one of them starts over. It saves only when the player crosses a meadow in it.
 - What's kept can be read if it's a whole number from 1 to 2,147,483,647.
 - Starting over ends a pause.
-- In a window that's under 1200 wide or 561 high, the note takes the advice's place. Toasts and tooltips don't count as panels, and can pass over the meadow.
+- G does nothing to a vine that's awake, and then leaves a pause alone.
+- A sleeping vine has no tip, so the arrow keys blow over its first host.
+- Any key keeps a sleeping vine waiting, and so does opening the guide. Moving the pointer doesn't.
+- Once a game is over, the advice still says if the vine holds an orchid, but no longer says to snip.
+- In a window that's under 1200 wide or 561 high, the note takes the advice's place, even a warning's. So that panel also has a red edge while an orchid is in danger. Toasts and tooltips don't count as panels, and can pass over the meadow.
 
 ## The code
 
