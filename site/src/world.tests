@@ -308,3 +308,28 @@ test "input in any order never panics, and a refusal leaves the game as it was" 
     if world.plant_under_hand() is some(host) { expect host < world.game.meadow.vine.hosts.size }
   }
 }
+
+// Changes if any joint of any stem does.
+fn fingerprint(game: Game) -> Int {
+  game.meadow.vine.stems.sum(stem => stem.path.sum(joint => joint.x * 7 + joint.y))
+}
+
+// These figures are from before there were orchids, tussocks or a sleeping vine.
+test "the first meadow sets off at once, and the left arrow wins it just as it always did" {
+  var world = World()
+  world.pass_time(0.5)
+  expect world.game.meadow.vine.ledger().taken == 10
+  win(edit world)
+  expect world.game.ending?.tick == 960 and fingerprint(world.game) == 263_666_585
+}
+
+test "other meadows of the first level grow the vines that they always did" {
+  vines = [2, 3, 4].map(seed => {
+    var world = World { game: Game(1, seed), seed }
+    world.game.plant(:thyme, vec2(14, 46))
+    play_out(edit world)
+    fingerprint(world.game)
+  })
+
+  expect vines == [260_937_410, 279_662_084, 226_013_292]
+}
