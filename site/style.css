@@ -85,6 +85,8 @@ main > header > .panel { margin: 0; padding: 9px 14px 10px; }
 .hosts { display: grid; grid-template-columns: repeat(auto-fit, minmax(12rem, 1fr)); gap: 10px 18px; }
 .hosts p { margin: 0; color: var(--faded); }
 .hosts i { display: block; }
+.entries { display: grid; grid-template-columns: repeat(auto-fit, minmax(13rem, 1fr)); gap: 10px 18px; }
+.entries p { margin: 0 0 0.4em; }
 
 /* The toolbar */
 
@@ -124,6 +126,7 @@ main > footer {
 .kind-nettle { color: #96dd7c; }
 .kind-daisy { color: #fff6c4; }
 .kind-cornflower { color: #79a9ff; }
+.kind-orchid { color: #ffb8f2; }
 
 /* With no room for a third panel, the note takes the advice's place. The meadow is fitted below the
    header, so they have the same height whatever they say, or it would jump. */

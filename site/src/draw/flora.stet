@@ -81,6 +81,17 @@ fn habit_of(species: Species) -> Habit {
       flower_radius: 1.5,
       petals: rgb(0.07, 0.2, 1.3),
     }
+    :orchid => Habit {
+      shoots: 1,
+      height: 9.5,
+      spread: 0,
+      leaves: 5,
+      leaf_size: vec2(5, 0.45),
+      green: rgb(0.16, 0.42, 0.12),
+      flower: :spike,
+      flower_radius: 4.2,
+      petals: rgb(1.7, 0.25, 1.35),
+    }
   }
 }
 
@@ -139,7 +150,7 @@ fn Plant.luck(self, k: Int) -> F32 { random(@seed * 100 + k) }
 // Shoot 0 stands straight up through the vine's coil, and the rest lean out on alternate sides.
 fn Plant.shoot(self, k: Int, habit: Habit, scale: F32, time: F32) -> Shoot {
   side: F32 = if (k + @seed) % 2 == 0 { 1 } else { -1 }
-  outward = F32((k + 1) / 2) / F32(habit.shoots / 2)
+  outward = F32((k + 1) / 2) / F32(max(habit.shoots / 2, 1))
   nod = sin(time * (1.3 + @luck(k)) + F32(@seed + k)) * (0.04 + @wind.length() * 0.012)
   Shoot {
     root: @point + to_ground,

@@ -6,7 +6,7 @@ import shading {
 }
 import ./stage { Stage }
 
-pub type Shape = stalk | leaf | toothed_leaf | trefoil | globe | rays | fringe | florets
+pub type Shape = stalk | leaf | toothed_leaf | trefoil | globe | rays | fringe | florets | spike
 
 // A stalk or a leaf runs from `base` along `span`, and `radius` is half its width. A flower is
 // centered on `base`, and `span` is the way that it faces.
@@ -30,7 +30,10 @@ pub fn Part.color_at(self, pixel: Fragment, stage: Stage) -> Rgba? {
   paint = @paint(vec2(offset.dot(forward), forward.cross(offset)))
   coverage = stage.coverage(paint.outside)
   if coverage == 0 { return none }
-  stage.lit(paint.color, @base).with_alpha(coverage)
+
+  // An orchid keeps most of its color at night.
+  glow: F32 = if @shape == :spike { 0.8 } else { 0 }
+  stage.lit(paint.color, @base).mix(paint.color, glow).with_alpha(coverage)
 }
 
 fn Part.paint(self, local: Vec2) -> Paint {
@@ -43,6 +46,7 @@ fn Part.paint(self, local: Vec2) -> Paint {
     :rays => @rays(local)
     :fringe => @fringe(local)
     :florets => @florets(local)
+    :spike => @spike(local)
   }
 }
 
@@ -128,4 +132,19 @@ fn Part.florets(self, local: Vec2) -> Paint {
   }
 
   paint
+}
+
+// An orchid's small flowers are packed in rows up a spike, which tapers to darker buds. Each has a
+// pale throat.
+fn Part.spike(self, local: Vec2) -> Paint {
+  unit = local / @radius
+  half_width = 0.33 * smoothstep(1.25, -0.3, unit.x) * smoothstep(-1.25, -0.75, unit.x)
+  row = unit.x * 5
+  floret = vec2(fract(row), fract(unit.y * 5 + (row - fract(row)) * 0.5)) - 0.5
+  ragged = abs(unit.y) - half_width * (1.2 - abs(floret.x) * 0.7)
+  petals = @color * (1.25 - floret.length() * 1.4) * (1 - smoothstep(0.4, 1, unit.x) * 0.45)
+  Paint {
+    outside: max(ragged, abs(unit.x) - 0.97) * @radius,
+    color: petals + rgb(0.4, 0.6, 0.4) * (smoothstep(0.25, 0.1, floret.length()) * @color.b),
+  }
 }

@@ -53,6 +53,7 @@ fn draw_meadow(edit pass: RenderPass, game: Game, stage: Stage) {
   wafts.draw_specks(edit pass, clouds, stage)
   dodder.draw(edit pass, strands, stage)
   sparks.draw(edit pass, sparks.of_vine(game.meadow, stage), stage)
+  sparks.draw(edit pass, sparks.of_orchids(game.meadow, stage), stage)
   bloom.draw(edit pass, game, stage)
   butterflies.draw(edit pass, game.meadow, stage)
 }

@@ -2,7 +2,7 @@
 // and which plant has just been caught.
 import gpu
 import graphics { RenderPass }
-import shading { Quad, Rgb, Vec2, abs, exp, fract, rgb, smoothstep }
+import shading { Quad, Rgb, Vec2, abs, exp, fract, rgb, smoothstep, vec2 }
 import ../sim/clock
 import ../sim/land
 import ../sim/meadow { Meadow }
@@ -12,6 +12,7 @@ import ./stage { Stage }
 import ./wafts
 
 const amber = rgb(1.6, 0.9, 0.2)
+const orchid_pink = rgb(1.1, 0.4, 1.05)
 const dot_spacing: F32 = 1.5
 
 // A soft point of light, or else a thin ring.
@@ -49,6 +50,20 @@ pub fn of_vine(meadow: Meadow, stage: Stage) -> List<Spark> {
     center = stage.point_of(land.start)
     color = amber * fract(stage.time)
     sparks.push(Spark { center, radius: 9 - fract(stage.time) * 7, color, is_ring: true })
+  }
+
+  sparks
+}
+
+// A glow and a ring pick each living orchid out from the other flowers. A seedling can go just
+// outside the ring.
+pub fn of_orchids(meadow: Meadow, stage: Stage) -> List<Spark> {
+  var sparks = List<Spark>()
+  for host in meadow.vine.hosts {
+    if host.species != :orchid or host.is_drained() { continue }
+    center = stage.point_of(host.at.inches())
+    sparks.push(Spark { center: center - vec2(0, 7), radius: 11, color: orchid_pink * 0.2 })
+    sparks.push(Spark { center, radius: land.elbow_room, color: orchid_pink * 0.7, is_ring: true })
   }
 
   sparks

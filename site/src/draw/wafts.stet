@@ -19,6 +19,7 @@ pub table color_of(species: Species) -> Rgb {
   :nettle     => rgb(0.4, 1, 0.3)
   :daisy      => rgb(1, 0.95, 0.4)
   :cornflower => rgb(0.1, 0.42, 1)
+  :orchid     => rgb(1, 0.55, 0.85)
   :hawthorn   => rgb(0.6, 0.9, 0.85)
 }
 

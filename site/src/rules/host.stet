@@ -9,11 +9,13 @@ pub table Species | sap: Size | flow: Size | scent: Size {
   nettle          | 1200      | 10         | 25
   daisy           | 440       | 6          | 35
   cornflower      | 440       | 7          | 45
+  orchid          | 300       | 5          | 120
   hawthorn        | 1500      | 12         | 70
 }
 
-// A hawthorn beside the vine would win the game at once, so only these can be planted.
-pub type Wildflower = Species where it != :hawthorn
+// Only these can be planted. A hawthorn beside the vine would win the game at once, and an orchid
+// needs the fungus in its own soil.
+pub type Wildflower = Species where it != :hawthorn and it != :orchid
 
 pub type Host { pub readonly species: Species, pub at: Spot, pub readonly sap: Size }
   claim @sap <= @species.sap

@@ -15,7 +15,14 @@ pub const shears_reach: F32 = 2.6
 
 pub data Supplies { seedlings: Size = 8, moves: Size = 6, snips: Size = 10 }
 
-pub type Refusal = blocked(land.Obstacle) | held | deep_rooted | used_up | nothing_there | game_over
+pub type Refusal =
+  | blocked(land.Obstacle)
+  | held
+  | deep_rooted
+  | needs_fungus
+  | used_up
+  | nothing_there
+  | game_over
 
 pub data Ending { verdict: Verdict, tick: Int }
 
@@ -50,6 +57,13 @@ pub type Game {
       host.species != :hawthorn or (before?.species == :hawthorn and before?.at == host.at)
     }
   }
+  // So does each orchid.
+  claim every method {
+    every id, host in @meadow.vine.hosts {
+      before = (old @meadow.vine.hosts).get(id)
+      host.species != :orchid or (before?.species == :orchid and before?.at == host.at)
+    }
+  }
   // Only the passing of time ends a game, and nothing that's done afterward counts.
   claim every method except [step] { @ending == old @ending }
   claim every method {
@@ -58,7 +72,8 @@ pub type Game {
     }
   }
 
-// Levels count from 1. Later ones have a wider brook, fewer flowers and a more fickle breeze.
+// Levels count from 1. Later ones have a wider brook, fewer flowers, more orchids and a more fickle
+// breeze.
 pub fn Game.new(level: Size, seed: Int) -> Game {
   spec flowers = result.meadow.vine.hosts.count(host => host.species != :hawthorn)
 
@@ -66,6 +81,8 @@ pub fn Game.new(level: Size, seed: Int) -> Game {
   claim 3 * result.fatal <= flowers < 3 * result.fatal + 3
   claim result.level == level and result.ending is none and not result.is_tended
   claim result.supplies == Supplies { seedlings: 8, moves: 6, snips: 10 }
+  claim result.meadow.vine.hosts.count(host => host.species == :orchid)
+    == if level <= 1 { 0 } else if level <= 3 { 1 } else if level <= 5 { 2 } else { 3 }
 
   var rng = random.stream(seed, level)
   hardship = F32(min(level, 7)) - 1
@@ -76,7 +93,7 @@ pub fn Game.new(level: Size, seed: Int) -> Game {
   }
 
   weather = Weather { veer: 0.7 + hardship * 0.25, phase: land.share(edit rng) * F32(tau) }
-  vine = land.sow(brook, 13 - min(level, 7) / 2, edit rng)
+  vine = land.sow(brook, 13 - min(level, 7) / 2, edit rng, orchid_count: min(level / 2, 3))
   fatal = vine.hosts.count(host => host.species != :hawthorn) / 3
   Game { level, meadow: Meadow(vine, brook, weather, rng), fatal }
 }
@@ -154,6 +171,7 @@ pub fn Game.plant(edit self, species: Wildflower, at: Vec2) {
 pub fn Game.check_movable(self, host: Size) {
   @check_supply(@supplies.moves)
   if @meadow.vine.hosts[host].species == :hawthorn { fail Refusal.deep_rooted }
+  if @meadow.vine.hosts[host].species == :orchid { fail Refusal.needs_fungus }
   if @meadow.vine.holds(host) { fail Refusal.held }
 }
 
@@ -164,7 +182,7 @@ pub fn Game.transplant(edit self, host: Size, to: Vec2) {
   claim succeeds
     == (before.ending is none
       and before.supplies.moves > 0
-      and before.meadow.vine.hosts[host].species != :hawthorn
+      and before.meadow.vine.hosts[host].species is not :hawthorn | :orchid
       and not before.meadow.vine.holds(host)
       and land.has_room(to, before.meadow.brook, before.meadow.vine, host))
   claim if fails { identical(self, before) } else { @is_tended }

@@ -278,3 +278,51 @@ test "whatever the player does, no plant gains sap and no stem shrinks" (moves: 
     }
   }
 }
+
+pub fn orchids(game: Game) -> List<Size> {
+  hosts = game.meadow.vine.hosts
+  List.filled_by(hosts.size, id => Size(id)).filter(id => hosts[id].species == :orchid)
+}
+
+// The places within seven inches of a plant that the keys can reach, and that have room for a
+// seedling.
+pub fn places_beside(game: Game, host: Size) -> List<Vec2> {
+  plant = game.meadow.vine.hosts[host].at.inches()
+  places = List.filled_by(72 * 39, k => vec2(F32(k % 72 * 2 + 7), F32(k / 72 * 2)))
+  places.filter(at => {
+    (at - plant).length() <= 7 and land.obstacle(at, game.meadow.brook, game.meadow.vine) is none
+  })
+}
+
+test "each level has its orchids, in the vine's way, and each has room for a seedling beside it" (
+  seed: u32,
+) {
+  set_time_limit(5m)
+  (level, count) = each((1, 0), (2, 1), (3, 1), (4, 2), (5, 2), (6, 3), (7, 3), (9, 3))
+  game = Game(level, seed)
+  hosts = game.meadow.vine.hosts
+  expect orchids(game).size == count and game.fatal == (hosts.size - 11) / 3
+  for id in orchids(game) {
+    at = hosts[id].at.inches()
+    expect hosts[id].sap == 300 and 45 <= at.x <= 130 and 18 <= at.y <= 76 - 18
+    expect game.meadow.brook.distance(at) >= 3 and not places_beside(game, id).is_empty()
+    for other_id, other in hosts {
+      distance = (other.at.inches() - at).length()
+      expect other_id == id or distance >= if other.species == :orchid { 20 } else { 5.5 }
+    }
+  }
+}
+
+test "an orchid can't be moved" {
+  var game = Game(2, 1)
+  expect game.transplant(orchids(game)[0], vec2(2, 2)) fails Refusal.needs_fungus
+  expect game.meadow.vine == Game(2, 1).meadow.vine and game.supplies.moves == 6
+}
+
+test "a flower isn't sown so near to an orchid that rounding its place would crowd it" {
+  game = Game(5, 142_467_606)
+  hosts = game.meadow.vine.hosts
+  for id in orchids(game) {
+    expect hosts.count(other => (other.at.inches() - hosts[id].at.inches()).length() < 5.5) == 1
+  }
+}

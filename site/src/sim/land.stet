@@ -13,6 +13,11 @@ pub const start = vec2(7, 40)
 pub const elbow_room: F32 = 5.5
 const hawthorn_count = 11
 
+// No wild flower starts this near to the place that's kept beside an orchid, so a seedling needn't
+// be aimed exactly.
+const clearing_radius: F32 = 8
+const orchid_spacing: F32 = 20
+
 pub const wildflowers: List<Wildflower> = [:clover, :thyme, :nettle, :daisy, :cornflower]
 
 // The brook winds across the meadow. `middle` is how far along it is, on average.
@@ -52,7 +57,7 @@ pub fn obstacle(at: Vec2, brook: Brook, vine: Vine, moved: Size? = none) -> Obst
 }
 
 // A vine on its first nettle, in a meadow of flowers that mostly grow in patches of one kind.
-pub fn sow(brook: Brook, patch_count: Size, edit rng: Rng) -> Vine {
+pub fn sow(brook: Brook, patch_count: Size, edit rng: Rng, orchid_count: Size = 0) -> Vine {
   claim result.stems.is_empty()
 
   var vine = Vine(:nettle, Spot.nearest(start))
@@ -60,17 +65,52 @@ pub fn sow(brook: Brook, patch_count: Size, edit rng: Rng) -> Vine {
     vine.plant(:hawthorn, Spot.nearest(vec2(length, breadth * F32(k) / (hawthorn_count - 1))))
   }
 
+  sites = orchid_sites(brook, orchid_count, edit rng)
+  for site in sites { vine.plant(:orchid, Spot.nearest(site.orchid)) }
+
   first_kind = rng.below(wildflowers.size)
   for k, center in patch_centers(brook, patch_count, edit rng) {
     kind = wildflowers[(first_kind + k) % wildflowers.size]
     for _ in 0..14 {
       at = center + direction(share(edit rng) * F32(tau)) * (share(edit rng).sqrt() * 9.5)
       species = if rng.chance(0.2) { wildflowers[rng.below(wildflowers.size)] } else { kind }
+      if sites.any(site => site.is_crowded_by(Spot.nearest(at))) { continue }
       if obstacle(at, brook, vine) is none { vine.plant(species, Spot.nearest(at)) }
     }
   }
 
   vine
+}
+
+// Where an orchid stands, and a place six inches from it that's kept free for a seedling.
+data Site { orchid: Vec2, clearing: Vec2 }
+
+fn Site.is_crowded_by(self, flower: Spot) -> Bool {
+  (@clearing - flower.inches()).length() < clearing_radius
+    or (@orchid - flower.inches()).length() < elbow_room
+}
+
+// Orchids stand in the vine's way, 45 to 130 inches along and 18 from either side. They're a
+// multiple of two inches from its start, so the keys can bring the hand right to each clearing.
+fn orchid_sites(brook: Brook, count: Size, edit rng: Rng) -> List<Site> {
+  var sites = List<Site>()
+  for _ in 0..count {
+    aside = [vec2(6, 0), vec2(0, 6), vec2(-6, 0), vec2(0, -6)][rng.below(4)]
+    var choices = List<Site>()
+    for x in 45..=130 by 2 {
+      for y in 18..=58 by 2 {
+        orchid = vec2(F32(x), F32(y))
+        is_dry = brook.distance(orchid) >= 3 and brook.distance(orchid + aside) >= 4
+        if is_dry and sites.all(other => (other.orchid - orchid).length() >= orchid_spacing) {
+          choices.push(Site { orchid, clearing: orchid + aside })
+        }
+      }
+    }
+
+    sites.push(rng.choice(choices) else panic("the brook and two orchids can't fill the meadow"))
+  }
+
+  sites
 }
 
 // The first patch is just upwind of the vine, so that it always has somewhere to leap. Each later

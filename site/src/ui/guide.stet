@@ -13,6 +13,7 @@ table latin(species: Species) -> Str {
   :nettle     => "Urtica dioica"
   :daisy      => "Leucanthemum vulgare"
   :cornflower => "Centaurea cyanus"
+  :orchid     => "Gymnadenia conopsea"
   :hawthorn   => "Crataegus monogyna"
 }
 
@@ -22,6 +23,7 @@ table lore(species: Species) -> Str {
   :nettle     => "It's the favorite host of greater dodder, Cuscuta europaea."
   :daisy      => "Each white “petal” is a whole flower."
   :cornflower => "Its showy outer florets are sterile, and only advertise."
+  :orchid     => "Its scent is strongest at dusk, for the moths."
   :hawthorn   => "“Haw” is an old word for a hedge."
 }
 
@@ -52,6 +54,10 @@ view Name(species: Species) {
   </h3>
 }
 
+view Entry(species: Species, children: view()) {
+  <div><Name species={species}/><p>{words.virtue(species)}</p>children()</div>
+}
+
 pub view Guide() {
   <dialog.Dialog class="guide" aria-label="Field guide" on.close={session.set_reading(false)}>
     <h2>"Dodder " <i>"Cuscuta"</i></h2>
@@ -78,8 +84,23 @@ pub view Guide() {
     <h2>"Its hosts"</h2>
     <div class="hosts">
       for species in Species.all {
+        if species == :orchid { continue }
         <div><Name species={species}/><p>{words.virtue(species)}</p></div>
       }
+    </div>
+    <h2>"What to protect, and how"</h2>
+    <div class="entries">
+      <Entry species={:orchid}>
+        <p class="lore">
+          "An orchid of chalk grassland, whose pink spike smells sweetest at dusk. "
+          "Only a long-tongued moth or butterfly can reach the nectar in its slender spurs. "
+          "Its seed is as fine as dust, and can't grow without a fungus to feed it."
+        </p>
+        <p>
+          "Meadows 2 and 3 have one, 4 and 5 have two, and later ones have three. "
+          "It counts as a flower, and can't be planted or moved."
+        </p>
+      </Entry>
     </div>
     <details><summary>"Keys"</summary><shortcuts.Sheet commands={keys.commands}/></details>
     <footer>

@@ -8,6 +8,7 @@ pub table name(species: Species) -> Str {
   :nettle     => "Nettle"
   :daisy      => "Daisy"
   :cornflower => "Cornflower"
+  :orchid     => "Fragrant orchid"
   :hawthorn   => "Hawthorn"
 }
 
@@ -18,6 +19,7 @@ pub table virtue(species: Species) -> Str {
   :nettle     => "The most sap, but hardly any scent. It funds a long leap."
   :daisy      => "A faint scent, and a modest meal."
   :cornflower => "A fair scent, and a modest meal that's quickly drunk."
+  :orchid     => "A strong scent, and little sap. If one is drained, the game is lost."
   :hawthorn   => "The far hedge. One coil on it ends the crossing."
 }
 
@@ -28,6 +30,7 @@ pub fn excuse(refusal: Refusal) -> Str {
     :blocked(:neighbor) => "That's too close to another plant."
     :held => "The vine has hold of that one."
     :deep_rooted => "The hedge is too deeply rooted to move."
+    :needs_fungus => "An orchid can't be moved. It needs the fungus in its soil."
     :used_up => "You have none of those left."
     :nothing_there => "There's no stem to snip there."
     :game_over => "This crossing is over."
