@@ -126,6 +126,7 @@ main > footer {
 .kind-nettle { color: #96dd7c; }
 .kind-daisy { color: #fff6c4; }
 .kind-cornflower { color: #79a9ff; }
+.kind-tussock { color: #cfe3c8; }
 .kind-orchid { color: #ffb8f2; }
 
 /* With no room for a third panel, the note takes the advice's place. The meadow is fitted below the

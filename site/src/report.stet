@@ -31,7 +31,8 @@ pub fn Report.of(world: World) -> Report {
   claim result.ledger.taken == vine.hosts.sum(host => host.species.sap - host.sap)
   claim result.ledger.stored == vine.coils.sum(coil => coil.stored)
   claim result.ledger.taken == result.ledger.stored + result.ledger.spent
-  claim result.killed == vine.hosts.count(host => host.species != :hawthorn and host.sap == 0)
+  claim result.killed
+    == vine.hosts.count(host => host.species is not :hawthorn | :tussock and host.sap == 0)
   claim result.fatal == world.game.fatal and result.verdict == world.game.ending?.verdict
   claim result.is_next_earned == (world.earned == world.game.level + 1)
 

@@ -1,4 +1,4 @@
-// What each wildflower looks like, and how it wilts as it's drained.
+// What each plant looks like, and how it wilts as it's drained.
 import shading { Rgb, Vec2, direction, random, rgb, sin, smoothstep, vec2 }
 import ../rules/host { Host, Species }
 import ./part { Part, Shape }
@@ -92,6 +92,17 @@ fn habit_of(species: Species) -> Habit {
       flower_radius: 4.2,
       petals: rgb(1.7, 0.25, 1.35),
     }
+    :tussock => Habit {
+      shoots: 14,
+      height: 7.5,
+      spread: 0.85,
+      leaves: 3,
+      leaf_size: vec2(3.8, 0.15),
+      green: rgb(0.3, 0.46, 0.3),
+      flower: :plume,
+      flower_radius: 1.7,
+      petals: rgb(0.95, 0.85, 0.6),
+    }
   }
 }
 
@@ -112,6 +123,7 @@ pub data Plant { species: Species, point: Vec2, seed: Int, wilt: F32 = 0, wind: 
 
 // A plant fades as it's drained, but the last of its color goes only when it dies.
 pub fn wilt_of(host: Host) -> F32 {
+  if host.species == :tussock { return 0 }
   if host.is_drained() { 1 } else { (F32(host.given()) / F32(host.species.sap)).powi(2) * 0.8 }
 }
 

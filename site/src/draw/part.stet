@@ -6,7 +6,17 @@ import shading {
 }
 import ./stage { Stage }
 
-pub type Shape = stalk | leaf | toothed_leaf | trefoil | globe | rays | fringe | florets | spike
+pub type Shape =
+  | stalk
+  | leaf
+  | toothed_leaf
+  | trefoil
+  | globe
+  | rays
+  | fringe
+  | florets
+  | spike
+  | plume
 
 // A stalk or a leaf runs from `base` along `span`, and `radius` is half its width. A flower is
 // centered on `base`, and `span` is the way that it faces.
@@ -47,6 +57,7 @@ fn Part.paint(self, local: Vec2) -> Paint {
     :fringe => @fringe(local)
     :florets => @florets(local)
     :spike => @spike(local)
+    :plume => @plume(local)
   }
 }
 
@@ -146,5 +157,16 @@ fn Part.spike(self, local: Vec2) -> Paint {
   Paint {
     outside: max(ragged, abs(unit.x) - 0.97) * @radius,
     color: petals + rgb(0.4, 0.6, 0.4) * (smoothstep(0.25, 0.1, floret.length()) * @color.b),
+  }
+}
+
+// A grass's plume is a loose cone of hair-thin branches, which slant up from its stalk.
+fn Part.plume(self, local: Vec2) -> Paint {
+  unit = local / @radius
+  from_branch = abs(fract((unit.x - abs(unit.y) * 1.2) * 2.6) - 0.5) * 0.25
+  cone = max(abs(unit.y) - (1 - unit.x) * 0.3, unit.length() - 0.95)
+  Paint {
+    outside: max(cone, min(from_branch, abs(unit.y)) - 0.045) * @radius,
+    color: @color * (0.8 + unit.x * 0.3),
   }
 }

@@ -20,6 +20,7 @@ pub table color_of(species: Species) -> Rgb {
   :daisy      => rgb(1, 0.95, 0.4)
   :cornflower => rgb(0.1, 0.42, 1)
   :orchid     => rgb(1, 0.55, 0.85)
+  :tussock    => rgb(0, 0, 0)
   :hawthorn   => rgb(0.6, 0.9, 0.85)
 }
 

@@ -1,4 +1,4 @@
-// The plants that the vine can live on.
+// The meadow's plants. The vine can live on all of them but the tussock, which is a grass.
 import ./spot { Spot }
 
 // `sap` is all that a plant will ever have, `flow` is the most that it gives up in one sip, and
@@ -10,12 +10,16 @@ pub table Species | sap: Size | flow: Size | scent: Size {
   daisy           | 440       | 6          | 35
   cornflower      | 440       | 7          | 45
   orchid          | 300       | 5          | 120
+  tussock         | 0         | 0          | 0
   hawthorn        | 1500      | 12         | 70
 }
 
 // Only these can be planted. A hawthorn beside the vine would win the game at once, and an orchid
 // needs the fungus in its own soil.
-pub type Wildflower = Species where it != :hawthorn and it != :orchid
+pub type Seedling = Species where it != :hawthorn and it != :orchid
+
+// These grow in patches, in every meadow.
+pub type Wildflower = Species where it != :hawthorn and it != :orchid and it != :tussock
 
 pub type Host { pub readonly species: Species, pub at: Spot, pub readonly sap: Size }
   claim @sap <= @species.sap

@@ -32,6 +32,12 @@ pub fn Spot.is_within(self, distance: Distance, other: Spot) -> Bool {
   along * along + across * across <= distance * distance
 }
 
+// Unlike `is_within`, this leaves out the circle itself.
+pub fn Spot.is_nearer_than(self, distance: Distance, other: Spot) -> Bool {
+  (along, across) = (@x - other.x, @y - other.y)
+  along * along + across * across < distance * distance
+}
+
 test "distance is measured in a straight line" {
   corner = Spot { x: 10, y: -20 }
   expect corner.is_within(500, Spot { x: 310, y: 380 })

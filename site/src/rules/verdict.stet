@@ -3,16 +3,17 @@ import ./vine { Vine }
 
 pub type Verdict = crossed | smothered | starved
 
-// How many of the meadow's flowers the vine has killed. The hedge isn't part of the meadow.
+// How many of the meadow's flowers the vine has killed. The hedge and the tussocks aren't flowers.
 pub fn killed(vine: Vine) -> Size {
-  claim result == vine.hosts.count(host => host.species != :hawthorn and host.sap == 0)
+  claim result
+    == vine.hosts.count(host => host.species is not :hawthorn | :tussock and host.sap == 0)
 
-  vine.hosts.count(host => host.species != :hawthorn and host.is_drained())
+  vine.hosts.count(host => host.species is not :hawthorn | :tussock and host.is_drained())
 }
 
 // The meadow dies once `fatal` of its flowers have. It's none while the crossing goes on.
 pub fn judge(vine: Vine, fatal: Size, is_starved: Bool) -> Verdict? {
-  spec dead = vine.hosts.count(host => host.species != :hawthorn and host.sap == 0)
+  spec dead = vine.hosts.count(host => host.species is not :hawthorn | :tussock and host.sap == 0)
   spec is_on_hedge = any coil in vine.coils { vine.hosts[coil.host].species == :hawthorn }
 
   claim (result == :crossed) == (is_on_hedge and dead < fatal)

@@ -21,6 +21,8 @@ pub type Vine {
   claim @hosts.sum(host => host.given())
     == @coils.sum(coil => coil.stored) + @stems.sum(stem => stem.cost())
   claim every coil in @coils { coil.host < @hosts.size }
+  // The vine never holds a tussock.
+  claim every coil in @coils { @hosts[coil.host].species != :tussock }
   // A plant that the vine has no coil on has lost nothing.
   claim every id, host in @hosts {
     host.sap == host.species.sap or any coil in @coils { coil.host == id }
@@ -70,6 +72,7 @@ pub spec fn Vine.follows(self, before: Vine) -> Bool {
 
 // The vine begins as one empty coil on its first host. It has no sap of its own.
 pub fn Vine.new(species: Species, at: Spot) -> Vine {
+  require species != :tussock
   claim result.hosts.size == 1 and result.hosts[0].sap == species.sap
   claim result.coils == [Coil { host: 0, stem: none, stored: 0 }] and result.stems.is_empty()
 
@@ -206,14 +209,16 @@ pub fn Vine.grow(edit self, stem: Size, to: Spot) -> Size? {
   coil
 }
 
-// Winds the end of a stem round a host, if it's touching one that the vine doesn't hold yet.
+// Winds the end of a stem round a host, if it's touching one that the vine doesn't hold yet and
+// can live on.
 pub fn Vine.grip(edit self, stem: Size, host: Size) -> Bool {
   require stem < @stems.size and host < @hosts.size
   claim result
     == old (@stems[stem].is_whole()
       and not @stems[stem].is_coiled
       and @stems[stem].end().is_within(grip_reach, @hosts[host].at)
-      and not @holds(host))
+      and not @holds(host)
+      and @hosts[host].species != :tussock)
   claim if result {
     @coils == old @coils + [Coil { host, stem }]
   } else {
@@ -225,6 +230,7 @@ pub fn Vine.grip(edit self, stem: Size, host: Size) -> Bool {
 
   if not @stems[stem].is_whole() or @stems[stem].is_coiled { return false }
   if not @stems[stem].end().is_within(grip_reach, @hosts[host].at) or @holds(host) { return false }
+  if @hosts[host].species == :tussock { return false }
   @stems[stem].is_coiled = true
   @coils.push(Coil { host, stem })
   true

@@ -78,3 +78,9 @@ test "sap never runs sideways to another branch" {
   expect extend(edit vine, sibling, 10) == 5
   expect vine.coils.map(coil => coil.stored) == [0, 35]
 }
+
+test "a stem can't grip a tussock" {
+  var vine = Vine(:nettle, along(0))
+  vine.plant(:tussock, along(100))
+  expect not vine.grip(vine.sprout(0), 1) and not vine.holds(1)
+}

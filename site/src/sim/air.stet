@@ -11,6 +11,9 @@ pub const puff_ticks = 70
 const first_radius = 260
 const spread_each_tick = 5
 
+// A tussock catches any puff whose middle is nearer to it than this.
+pub const tussock_reach = 800
+
 // A puff, with what's needed to move and draw it. `age` is in ticks.
 pub data Waft { host: Size, species: Species, at: Vec2, velocity: Vec2, born: Int, age: Int = 0 }
   where 0 <= age < puff_ticks
@@ -46,6 +49,20 @@ pub fn Air.clear(edit self, host: Size) {
   claim identical(@wafts, (old @wafts).filter(waft => waft.host != host))
 
   @wafts.retain(waft => waft.host != host)
+}
+
+// Takes every puff that's within a tussock's reach out of the air, whatever its scent.
+pub fn Air.comb(edit self, tussock: Spot) {
+  claim identical(@wafts, (old @wafts).filter(waft => not is_caught(waft, tussock)))
+
+  @wafts.retain(waft => not Spot.nearest(waft.at).is_nearer_than(tussock_reach, tussock))
+}
+
+// Whether a puff's middle is less than eight inches from a place.
+pub spec fn is_caught(waft: Waft, tussock: Spot) -> Bool {
+  middle = Spot.nearest(waft.at)
+  (middle.x - tussock.x) * (middle.x - tussock.x) + (middle.y - tussock.y) * (middle.y - tussock.y)
+    < 800 * 800
 }
 
 pub fn Air.drift(edit self, breeze: Breeze, tick: Int) {

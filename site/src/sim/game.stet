@@ -2,7 +2,7 @@
 import math { tau }
 import random
 import shading { Vec2 }
-import ../rules/host { Host, Wildflower }
+import ../rules/host { Host, Seedling }
 import ../rules/spot { Spot }
 import ../rules/stem { Stem }
 import ../rules/verdict { Verdict }
@@ -79,6 +79,7 @@ pub fn Game.new(level: Size, seed: Int) -> Game {
 
   // The limit is a third of the flowers, rounded down. The vine's first host is one of them.
   claim 3 * result.fatal <= flowers < 3 * result.fatal + 3
+  claim result.meadow.vine.hosts.all(host => host.species != :tussock)
   claim result.level == level and result.ending is none and not result.is_tended
   claim result.supplies == Supplies { seedlings: 8, moves: 6, snips: 10 }
   claim result.meadow.vine.hosts.count(host => host.species == :orchid)
@@ -102,7 +103,7 @@ pub fn Game.step(edit self) {
   // Every drained flower counts, seedlings and the vine's first host included.
   claim if old @ending is none {
     vine = @meadow.vine
-    dead = vine.hosts.count(host => host.species != :hawthorn and host.sap == 0)
+    dead = vine.hosts.count(host => host.species is not :hawthorn | :tussock and host.sap == 0)
     is_on_hedge = any coil in vine.coils { vine.hosts[coil.host].species == :hawthorn }
     @ending?.verdict
       == if dead >= @fatal {
@@ -148,7 +149,7 @@ pub fn Game.fan_lead_tip(edit self, way: Vec2) {
   @fan(lead.inches() - way * 12, way * 9)
 }
 
-pub fn Game.plant(edit self, species: Wildflower, at: Vec2) {
+pub fn Game.plant(edit self, species: Seedling, at: Vec2) {
   spec before = old self
 
   claim succeeds

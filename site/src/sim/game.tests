@@ -251,7 +251,7 @@ test "any tool that's used tends the meadow, but waiting or being refused doesn'
   expect game.is_tended
 }
 
-type Move = wait(u8) | fan(u8, u8, i8, i8) | plant(Wildflower, u8, u8) | move(u8, u8, u8) | snip(u8)
+type Move = wait(u8) | fan(u8, u8, i8, i8) | plant(Seedling, u8, u8) | move(u8, u8, u8) | snip(u8)
 
 fn make(edit game: Game, move: Move) {
   place = vec2(0.7, 0.35)
@@ -325,4 +325,15 @@ test "a flower isn't sown so near to an orchid that rounding its place would cro
   for id in orchids(game) {
     expect hosts.count(other => (other.at.inches() - hosts[id].at.inches()).length() < 5.5) == 1
   }
+}
+
+test "a tussock costs a seedling or a move, keeps the usual distances, and is never a flower" {
+  var game = Game(1, 1)
+  expect game.plant(:tussock, land.start + vec2(0, 5.4)) fails Refusal.blocked(:neighbor)
+  game.plant(:tussock, vec2(2, 2))
+  expect game.plant(:daisy, vec2(2, 7.4)) fails Refusal.blocked(:neighbor)
+  game.transplant(game.meadow.sown, vec2(2, 70))
+  run(edit game, 1)
+  expect game.supplies == Supplies { seedlings: 7, moves: 5 } and game.is_tended
+  expect verdict.killed(game.meadow.vine) == 0 and game.fatal == 20
 }

@@ -1,7 +1,7 @@
 // The player's hand, which turns taps and drags into work in the meadow. A tap uses the tool that's
 // held, and a drag fans the breeze unless the trowel has picked up a plant.
 import shading { Vec2, vec2 }
-import ../rules/host { Wildflower }
+import ../rules/host { Seedling }
 import ./clock
 import ./game { Game }
 import ./land
@@ -15,7 +15,7 @@ const turning_distance: F32 = 0.4
 // A key moves the hand by this many inches, so that the shears can't step over a stem.
 const key_step: F32 = 2
 
-pub type Tool = fan | trowel | shears | seedling(Wildflower)
+pub type Tool = fan | trowel | shears | seedling(Seedling)
 
 // `from` is where the fan was at its last gust, and `turned_at` is where it took its `way`. A drag
 // with another tool has no way until it has gone somewhere.

@@ -3,11 +3,11 @@
 import math { tau }
 import random { Rng }
 import shading { Vec2, direction }
-import ../rules/host { Species }
+import ../rules/host { Host, Species }
 import ../rules/scent { Puff }
 import ../rules/spot { Spot }
 import ../rules/vine { Vine, grip_reach }
-import ./air { Air, puff_ticks }
+import ./air { Air, is_caught, puff_ticks }
 import ./breeze { Breeze, Weather }
 import ./clock
 import ./land { Brook }
@@ -44,6 +44,11 @@ pub type Meadow {
     waft.host < @vine.hosts.size
       and waft.species == @vine.hosts[waft.host].species
       and not @vine.holds(waft.host)
+  }
+  // A tussock has no scent, and no puff's middle is ever less than eight inches from one.
+  claim every waft in @air.wafts { waft.species != :tussock }
+  claim every host in @vine.hosts {
+    host.species != :tussock or every waft in @air.wafts { not is_caught(waft, host.at) }
   }
   // No tip is ever making for a plant that the vine holds.
   claim every tip in @tips {
@@ -109,7 +114,8 @@ pub fn Meadow.step(edit self) {
     @vine.stems.size > old @vine.stems.size
   }
 
-  // No tip passes a free plant by: one that touches any at the end of its beat has gripped it.
+  // No tip passes a free plant by, but for a tussock: one that touches any at the end of its beat
+  // has gripped it.
   claim every tip in @tips {
     (@tick + tip.stem) % 4 != 0 or not touches_free_plant(@vine, tip.stem)
   }
@@ -135,7 +141,9 @@ spec fn touches_free_plant(vine: Vine, stem: Size) -> Bool {
   require stem < vine.stems.size
 
   any id, host in vine.hosts {
-    vine.stems[stem].end().is_within(160, host.at) and not vine.holds(id)
+    vine.stems[stem].end().is_within(160, host.at)
+      and not vine.holds(id)
+      and host.species != :tussock
   }
 }
 
@@ -164,6 +172,7 @@ pub fn Meadow.is_starved(self) -> Bool {
 
 pub fn Meadow.plant(edit self, species: Species, at: Vec2) {
   @vine.plant(species, Spot.nearest(at))
+  catch_scent(edit @air, @vine.hosts)
 }
 
 // The scent that a plant left behind doesn't lead to it any more, so it's cleared.
@@ -177,10 +186,17 @@ pub fn Meadow.transplant(edit self, host: Size, to: Vec2) -> Bool {
   is_moved = @vine.transplant(host, Spot.nearest(to))
   if is_moved {
     @air.clear(host)
+    catch_scent(edit @air, @vine.hosts)
     lose_track(edit @tips, host)
   }
 
   is_moved
+}
+
+fn catch_scent(edit air: Air, hosts: [Host]) {
+  for host in hosts {
+    if host.species == :tussock { air.comb(host.at) }
+  }
 }
 
 // The tips that were making for a host have nothing to follow until they next sniff.
@@ -217,12 +233,14 @@ fn Meadow.move_air(edit self) {
   @tick += 1
   for id, host in @vine.hosts {
     if (@tick + id) % ticks_between_puffs != 0 or @vine.holds(id) { continue }
+    if host.species == :tussock { continue }
     scatter = direction(land.share(edit @rng) * F32(tau)) * 0.8
     @air.release(id, host.species, host.at.inches() + scatter, @tick)
   }
 
   @breeze.forget_old_gusts(clock.seconds(@tick))
   @air.drift(@breeze, @tick)
+  catch_scent(edit @air, @vine.hosts)
 }
 
 // A coil has only a few buds, unless the whole vine is left without a tip.
@@ -424,6 +442,7 @@ fn Meadow.grip(edit self, stem: Size) -> Bool {
 
 fn Meadow.free_host_at(self, end: Spot) -> Size? {
   for id, host in @vine.hosts {
+    if host.species == :tussock { continue }
     if end.is_within(grip_reach, host.at) and not @vine.holds(id) { return id }
   }
 

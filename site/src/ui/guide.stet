@@ -14,6 +14,7 @@ table latin(species: Species) -> Str {
   :daisy      => "Leucanthemum vulgare"
   :cornflower => "Centaurea cyanus"
   :orchid     => "Gymnadenia conopsea"
+  :tussock    => "Deschampsia cespitosa"
   :hawthorn   => "Crataegus monogyna"
 }
 
@@ -24,6 +25,7 @@ table lore(species: Species) -> Str {
   :daisy      => "Each white “petal” is a whole flower."
   :cornflower => "Its showy outer florets are sterile, and only advertise."
   :orchid     => "Its scent is strongest at dusk, for the moths."
+  :tussock    => "Tufted hair-grass. Dodder can't live on grass."
   :hawthorn   => "“Haw” is an old word for a hedge."
 }
 
@@ -40,6 +42,7 @@ pub view FieldNote(specimen: Specimen) {
 }
 
 fn condition(specimen: Specimen) -> Text {
+  if specimen.species == :tussock { return "No sap. It catches any scent within eight inches." }
   if specimen.sap == 0 { return "Drained. It has nothing more to give." }
   if specimen.is_held {
     return "In the vine's grip, with {specimen.sap} of its {specimen.species.sap} sap left."
@@ -84,7 +87,7 @@ pub view Guide() {
     <h2>"Its hosts"</h2>
     <div class="hosts">
       for species in Species.all {
-        if species == :orchid { continue }
+        if species is :orchid | :tussock { continue }
         <div><Name species={species}/><p>{words.virtue(species)}</p></div>
       }
     </div>
@@ -99,6 +102,18 @@ pub view Guide() {
         <p>
           "Meadows 2 and 3 have one, 4 and 5 have two, and later ones have three. "
           "It counts as a flower, and can't be planted or moved."
+        </p>
+      </Entry>
+      <Entry species={:tussock}>
+        <p class="lore">
+          "Tufted hair-grass builds dense tussocks in damp meadows, under silvery plumes. "
+          "Its ribbed leaves are rough with silica, and catch a finger that's drawn down them. "
+          "Dodder can't live on grass."
+        </p>
+        <p>
+          "Plant one within seven inches of an orchid to hide it. "
+          "Mind that it hides stepping stones and the hedge as well. "
+          "Tips pass through it, and it isn't a flower."
         </p>
       </Entry>
     </div>

@@ -9,6 +9,7 @@ pub table name(species: Species) -> Str {
   :daisy      => "Daisy"
   :cornflower => "Cornflower"
   :orchid     => "Fragrant orchid"
+  :tussock    => "Tussock"
   :hawthorn   => "Hawthorn"
 }
 
@@ -20,6 +21,7 @@ pub table virtue(species: Species) -> Str {
   :daisy      => "A faint scent, and a modest meal."
   :cornflower => "A fair scent, and a modest meal that's quickly drunk."
   :orchid     => "A strong scent, and little sap. If one is drained, the game is lost."
+  :tussock    => "No sap and no scent. It catches every scent within eight inches."
   :hawthorn   => "The far hedge. One coil on it ends the crossing."
 }
 
