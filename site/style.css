@@ -145,6 +145,8 @@ main > footer {
   .tools { padding: 2px; }
   .tools button .left { right: 1px; font-size: 0.6rem; }
   .tools button, .seedlings { min-width: 44px; padding: 4px 4px 1px; font-size: 0.65rem; }
+  .tray { gap: 0; }
+  .tray button, .seedlings { min-width: 40px; padding-inline: 2px; }
   .tools svg { width: 18px; height: 18px; }
   .seedlings .left { font-size: 1rem; line-height: 18px; }
 }

@@ -49,6 +49,12 @@ fn expect_whole_ledger(tab: BrowserTab) {
   expect is_inside(tally, tab.bounding_box(css("canvas")))
 }
 
+fn expect_whole_buttons(tab: BrowserTab) {
+  buttons = tab.bounding_boxes(css("#toolbar button"))
+  window = tab.bounding_box(css("canvas"))
+  expect buttons.size == 13 and buttons.all(button => is_inside(button, window))
+}
+
 fn expect_whole_note(tab: BrowserTab) {
   note = tab.bounding_box(css(".note"))
   lines = tab.bounding_boxes(css(".note > *"))
@@ -128,6 +134,7 @@ test "in any window, any note is whole, covers no part of the meadow and doesn't
     stage = fit(tab, width, height)
     expect_meadow_on(tab, stage)
     expect_whole_ledger(tab)
+    expect_whole_buttons(tab)
     for host in specimens {
       expect name_at(tab, stage, stage.point_of(host.at.inches())) == [words.name(host.species)]
       expect_whole_note(tab)

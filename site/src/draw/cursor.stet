@@ -1,7 +1,10 @@
 // What the player's tool would do where it is.
 import graphics { RenderPass }
-import shading { Rgb, Vec2, rgb }
+import math { tau }
+import shading { Rgb, Vec2, direction, rgb }
 import ../rules/host { Species }
+import ../rules/spot
+import ../sim/air
 import ../sim/game { Game, shears_reach }
 import ../sim/hand { Hand }
 import ../sim/land
@@ -13,6 +16,7 @@ import ./stage { Stage }
 
 const fine = rgb(0.7, 0.75, 0.65)
 const blocked = rgb(2, 0.03, 0.02)
+const reach_dots = 40
 
 pub fn draw(edit pass: RenderPass, hand: Hand, game: Game, stage: Stage) {
   at = hand.at else return
@@ -31,6 +35,10 @@ pub fn draw(edit pass: RenderPass, hand: Hand, game: Game, stage: Stage) {
       draw_ring(edit pass, host.at.inches(), 3, fine * 0.5, stage)
     }
   }
+
+  if hand.task is :carrying(_) { return }
+  pointed_at = hosts[plant_under(hand, game, stage) else return]
+  if pointed_at.species == :tussock { draw_reach(edit pass, pointed_at.at.inches(), stage) }
 }
 
 // The plant that's being carried, or else the one that's being pointed at.
@@ -54,6 +62,17 @@ fn draw_held(
   flowers.draw_parts(edit pass, parts, stage)
   has_room = land.obstacle(at, game.meadow.brook, game.meadow.vine, moved: id) is none
   draw_ring(edit pass, at, land.elbow_room, if has_room { fine } else { blocked }, stage)
+  if species == :tussock { draw_reach(edit pass, at, stage) }
+}
+
+// Dots mark how far a tussock reaches. Each is put in perspective, so they're right at any place.
+fn draw_reach(edit pass: RenderPass, at: Vec2, stage: Stage) {
+  dots = List.filled_by(reach_dots, k => {
+    edge = at + direction(F32(k) / reach_dots * F32(tau)) * spot.in_inches(air.tussock_reach)
+    Spark { center: stage.point_of(edge), radius: max(0.6, stage.pixel * 1.7), color: fine * 2.5 }
+  })
+
+  sparks.draw(edit pass, dots, stage)
 }
 
 fn draw_ring(edit pass: RenderPass, at: Vec2, radius: F32, color: Rgb, stage: Stage) {

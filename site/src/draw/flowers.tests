@@ -1,5 +1,5 @@
 import ../report { Report }
-import ../rules/host { Wildflower }
+import ../rules/host { Seedling }
 import ../sim/land
 import ../world { World }
 import ./daylight { Daylight }
@@ -11,7 +11,7 @@ fn point_at(edit world: World, point: Vec2, stage: Stage) {
 }
 
 // The first meadow, with a seedling that stands well away from everything else.
-fn with_seedling(species: Wildflower, pixels: Vec2) -> (World, Stage) {
+fn with_seedling(species: Seedling, pixels: Vec2) -> (World, Stage) {
   var world = World()
   world.resize(pixels.x.to_int_clamped(), pixels.y.to_int_clamped())
   stage = Stage(pixels, 0, Daylight.after(0.0))
@@ -35,7 +35,7 @@ fn parts_of(plant: Plant, stage: Stage) -> List<Part> {
 
 test "the trowel picks a plant up by any part of it that's drawn" {
   set_time_limit(2m)
-  var (world, stage) = with_seedling(each(land.wildflowers), each(wide, vec2(400, 800)))
+  var (world, stage) = with_seedling(each(land.seedlings), each(wide, vec2(400, 800)))
   seedling =
     plants_of(world.game.meadow, stage).max_by(plant => plant.seed) else panic("it's there")
   world.handle(:choose(:trowel))

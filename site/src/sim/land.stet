@@ -2,7 +2,7 @@
 import math { tau }
 import random { Rng }
 import shading { Vec2, direction, sin, vec2 }
-import ../rules/host { Wildflower }
+import ../rules/host { Seedling, Wildflower }
 import ../rules/spot { Spot }
 import ../rules/vine { Vine }
 
@@ -19,6 +19,7 @@ const clearing_radius: F32 = 8
 const orchid_spacing: F32 = 20
 
 pub const wildflowers: List<Wildflower> = [:clover, :thyme, :nettle, :daisy, :cornflower]
+pub const seedlings: List<Seedling> = [:clover, :thyme, :nettle, :daisy, :cornflower, :tussock]
 
 // The brook winds across the meadow. `middle` is how far along it is, on average.
 pub data Brook { middle: F32, half_width: F32, phase: F32 }

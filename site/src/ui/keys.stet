@@ -12,6 +12,7 @@ pub const commands: List<Command<Input>> = [
   Command { id: :choose(:seedling(:nettle)), label: "Plant a nettle", keys: "6" },
   Command { id: :choose(:seedling(:daisy)), label: "Plant a daisy", keys: "7" },
   Command { id: :choose(:seedling(:cornflower)), label: "Plant a cornflower", keys: "8" },
+  Command { id: :choose(:seedling(:tussock)), label: "Plant a tussock", keys: "9" },
   Command { id: :nudge(vec2(0, -1)), label: "Move the hand up", keys: "w" },
   Command { id: :nudge(vec2(-1, 0)), label: "Move it left", keys: "a" },
   Command { id: :nudge(vec2(0, 1)), label: "Move it down", keys: "s" },

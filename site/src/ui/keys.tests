@@ -1,13 +1,13 @@
 import ../sim/land
 
 // A hawthorn beside the vine would win the game at once.
-test "the toolbar and the keys offer the five wildflowers, and no way to plant the hedge" {
+test "the toolbar and the keys offer six seedlings, and no way to plant the hedge or an orchid" {
   offered = commands.filter_map(command => {
     if command.id is :choose(:seedling(species)) { some(species) } else { none }
   })
 
-  expect offered == land.wildflowers and offered.size == 5
-  expect offered.all(species => species is not :hawthorn)
+  expect offered == land.seedlings and offered.size == 6
+  expect offered.all(species => species is not :hawthorn | :orchid)
 }
 
 test "an arrow key that's held down keeps blowing" {

@@ -1,6 +1,7 @@
 // The tools and the game's controls, along the bottom of the window.
 import icons { Icon }
 import ../report { Report }
+import ../rules/host { Species }
 import ../session
 import ../sim/hand { Tool }
 import ../sim/land
@@ -42,7 +43,7 @@ pub view Toolbar(now: Report) {
     </div>
     <div class="panel tools tray" role="group" aria-label="Seedlings">
       <p class="seedlings"><b class="left">"{now.supplies.seedlings}"</b>"to plant"</p>
-      for k, species in land.wildflowers key k {
+      for k, species in land.seedlings key k {
         <ToolButton
           tool={:seedling(species)}
           held={now.tool}
@@ -50,18 +51,7 @@ pub view Toolbar(now: Report) {
           keys="{k + 4}"
           tip={words.virtue(species)}
         >
-          <Icon
-            name={
-              if species == :nettle {
-                icons.leaf
-              } else if species == :clover {
-                icons.clover
-              } else {
-                icons.flower
-              }
-            }
-            class="kind-{species.name}"
-          />
+          <Icon name={icon_of(species)} class="kind-{species.name}"/>
         </ToolButton>
       }
     </div>
@@ -79,6 +69,13 @@ pub view Toolbar(now: Report) {
       </button>
     </div>
   </footer>
+}
+
+table icon_of(species: Species) -> icons.Drawing {
+  :nettle  => icons.leaf
+  :clover  => icons.clover
+  :tussock => icons.wheat
+  else     => icons.flower
 }
 
 view ToolButton(tool: Tool, held: Tool, label: Str, keys: Str, tip: Str, children: view()) {

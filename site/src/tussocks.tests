@@ -1,0 +1,45 @@
+// Tests of what the page shows of a tussock.
+import shading { Vec2, vec2 }
+import test_tabs { BrowserTab, css, wait }
+import ./looking { colors_near, crown_colors, develop, is_pale, layout, open_meadow, point_at, tap }
+
+with test_tabs
+
+// How many of three points that are eight inches from a place have a dot on them.
+fn reach_marks(tab: BrowserTab, at: Vec2) -> Int {
+  develop(tab)
+  [vec2(8, 0), vec2(0, 8), vec2(-8, 0)].count(offset => {
+    colors_near(tab, layout.point_of(at + offset), spacing: 0.5).any(is_pale)
+  })
+}
+
+test "a tussock's reach shows while it's placed, pointed at or carried, and at no other time" {
+  set_time_limit(20m)
+  tab = open_meadow()
+  wait(1s)
+  tab.click("Pause")
+  (first, second) = (vec2(6, 10), vec2(6, 60))
+  tab.click("Daisy")
+  point_at(tab, layout.point_of(first))
+  expect reach_marks(tab, first) == 0
+  tab.press("9")
+  expect reach_marks(tab, first) == 3 and tab.attribute("Tussock", "aria-pressed") == "true"
+
+  tap(tab, first)
+  tab.press("2")
+  expect reach_marks(tab, first) == 3
+  expect tab.texts(css(".note h3")) == ["Tussock Deschampsia cespitosa"]
+  expect tab.is_visible("No sap. It catches any scent within eight inches.")
+
+  tab.pointer_down()
+  point_at(tab, layout.point_of(second))
+  expect reach_marks(tab, second) == 3
+  tab.pointer_up()
+  tab.press("q")
+  expect reach_marks(tab, second) == 0
+  expect tab.texts(css(".left")) == ["5", "10", "7"] and tab.is_visible("0 of 20")
+
+  // Its plumes are paler than any grass.
+  expect crown_colors(tab, layout.point_of(second)).count(is_pale) > 5
+  expect crown_colors(tab, layout.point_of(first)).count(is_pale) == 0
+}
