@@ -42,6 +42,7 @@ main > header > .panel { margin: 0; padding: 9px 14px 10px; }
 .heading h1 { margin: 0 0 2px; font-size: 1.3rem; font-weight: 600; color: var(--dodder); }
 .heading small { letter-spacing: 0; margin-left: 0.7em; font: 0.75rem var(--font-sans); color: var(--faded); }
 .heading .advice { font-size: inherit; color: var(--paper); }
+.heading.alarm { box-shadow: inset 0 0 0 2px #f2695c; }
 
 .tally { display: grid; grid-template-columns: auto 1fr 4.3em; align-items: center; gap: 3px 10px; width: 22rem; flex: none; }
 .tally b { font-variant-numeric: tabular-nums; color: var(--paper); }

@@ -19,6 +19,7 @@ pub data Report {
   killed: Size,
   fatal: Size,
   tips: Size,
+  is_orchid_held: Bool,
   verdict: Verdict?,
   is_next_earned: Bool,
   specimen: Specimen?,
@@ -35,8 +36,10 @@ pub fn Report.of(world: World) -> Report {
     == vine.hosts.count(host => host.species is not :hawthorn | :tussock and host.sap == 0)
   claim result.fatal == world.game.fatal and result.verdict == world.game.ending?.verdict
   claim result.is_next_earned == (world.earned == world.game.level + 1)
+  claim result.is_orchid_held == any coil in vine.coils { vine.hosts[coil.host].species == :orchid }
 
   game = world.game
+  hosts = game.meadow.vine.hosts
   Report {
     tool: world.hand.tool,
     pace: world.pace,
@@ -47,6 +50,7 @@ pub fn Report.of(world: World) -> Report {
     killed: verdict.killed(game.meadow.vine),
     fatal: game.fatal,
     tips: game.meadow.tips.size,
+    is_orchid_held: game.meadow.vine.coils.any(coil => hosts[coil.host].species == :orchid),
     verdict: game.ending?.verdict,
     is_next_earned: world.earned > game.level,
     specimen: specimen_in(world),
@@ -67,13 +71,22 @@ fn specimen_in(world: World) -> Specimen? {
   Specimen { species: host.species, sap: host.sap, is_held: world.game.meadow.vine.holds(id) }
 }
 
-// A crossing earns up to three stars, for the flowers that it spared.
+// A crossing earns up to three stars, for the flowers that it spared. A coil never lets go, so an
+// orchid that was ever gripped is still held.
 pub fn Report.stars(self) -> Int {
-  if @killed * 4 <= @fatal { 3 } else if @killed * 5 <= @fatal * 3 { 2 } else { 1 }
+  claim if @is_orchid_held { result <= 2 }
+
+  if @killed * 4 <= @fatal and not @is_orchid_held { return 3 }
+  if @killed * 5 <= @fatal * 3 { 2 } else { 1 }
 }
 
 test "a gentler crossing earns more stars" {
   stars =
     [0, 5, 6, 12, 13, 19].map(killed => Report { ..Report.of(World()), killed, fatal: 20 }.stars())
   expect stars == [3, 3, 2, 2, 1, 1]
+}
+
+test "gripping an orchid costs the third star, and no other" {
+  gripped = Report { ..Report.of(World()), is_orchid_held: true, fatal: 20 }
+  expect [0, 5, 6, 12, 13].map(killed => Report { ..gripped, killed }.stars()) == [2, 2, 2, 2, 1]
 }

@@ -342,3 +342,15 @@ test "trying again puts the orchids in the same places" {
   world.handle(:retry)
   expect world.game.meadow.vine.hosts == sown and sown.any(host => host.species == :orchid)
 }
+
+pub fn after_the_last_sip(is_last: Bool) -> World {
+  var world = World { game: game.at_the_last_sip(is_last), earned: 2, is_attended: true }
+  world.pass_time(0.15)
+  world
+}
+
+test "a crossing earns no level if an orchid dies as it ends, but does if that has 1 sap left" {
+  (lost, won) = (after_the_last_sip(true), after_the_last_sip(false))
+  expect lost.game.ending?.verdict == :orchid_died and lost.earned == 2
+  expect won.game.meadow.vine.hosts[3].sap == 1 and won.earned == 3
+}

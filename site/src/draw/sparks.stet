@@ -13,6 +13,7 @@ import ./wafts
 
 const amber = rgb(1.6, 0.9, 0.2)
 const orchid_pink = rgb(1.1, 0.4, 1.05)
+const alarm_red = rgb(3, 0.02, 0.02)
 const dot_spacing: F32 = 1.5
 
 // A soft point of light, or else a thin ring.
@@ -56,14 +57,28 @@ pub fn of_vine(meadow: Meadow, stage: Stage) -> List<Spark> {
 }
 
 // A glow and a ring pick each living orchid out from the other flowers. A seedling can go just
-// outside the ring.
+// outside the ring. One that the vine holds has red rings, which spread out from it.
 pub fn of_orchids(meadow: Meadow, stage: Stage) -> List<Spark> {
   var sparks = List<Spark>()
-  for host in meadow.vine.hosts {
+  for id, host in meadow.vine.hosts {
     if host.species != :orchid or host.is_drained() { continue }
     center = stage.point_of(host.at.inches())
     sparks.push(Spark { center: center - vec2(0, 7), radius: 11, color: orchid_pink * 0.2 })
-    sparks.push(Spark { center, radius: land.elbow_room, color: orchid_pink * 0.7, is_ring: true })
+    ring = Spark { center, radius: land.elbow_room, color: orchid_pink * 0.7, is_ring: true }
+    if not meadow.vine.holds(id) {
+      sparks.push(ring)
+      continue
+    }
+
+    sparks.push(Spark { ..ring, color: alarm_red })
+    for k in 0..3 {
+      spread = fract(stage.time * 0.7 + F32(k) / 3)
+      sparks.push(Spark {
+        ..ring,
+        radius: ring.radius + spread * 5,
+        color: alarm_red * (1 - spread),
+      })
+    }
   }
 
   sparks

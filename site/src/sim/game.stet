@@ -64,6 +64,10 @@ pub type Game {
       host.species != :orchid or (before?.species == :orchid and before?.at == host.at)
     }
   }
+  // No crossing is ever won with an orchid drained.
+  claim if @ending?.verdict == :crossed {
+    every host in @meadow.vine.hosts { host.species != :orchid or host.sap > 0 }
+  }
   // Only the passing of time ends a game, and nothing that's done afterward counts.
   claim every method except [step] { @ending == old @ending }
   claim every method {
@@ -106,7 +110,9 @@ pub fn Game.step(edit self) {
     dead = vine.hosts.count(host => host.species is not :hawthorn | :tussock and host.sap == 0)
     is_on_hedge = any coil in vine.coils { vine.hosts[coil.host].species == :hawthorn }
     @ending?.verdict
-      == if dead >= @fatal {
+      == if vine.hosts.any(host => host.species == :orchid and host.sap == 0) {
+        some(:orchid_died)
+      } else if dead >= @fatal {
         some(:smothered)
       } else if is_on_hedge {
         some(:crossed)

@@ -25,23 +25,45 @@ fn tend(edit game: Game) {
   }
 }
 
-test "left alone, the vine smothers more meadows than it crosses" {
+// The same player, who also snips any tip that comes within three inches of an orchid.
+fn guard(edit game: Game) {
+  tend(edit game)
+  ends = game.meadow.tips.map(tip => game.meadow.vine.stems[tip.stem].end())
+  places = orchids(game).map(id => game.meadow.vine.hosts[id].at)
+  intruder = ends.first_where(end => places.any(at => end.is_within(300, at))) else return
+  _ = game.snip(intruder.inches()) catch _ { return }
+}
+
+test "left alone, the vine smothers more meadows than it crosses, or kills an orchid first" {
   set_time_limit(2m)
+  level = each(1, 2)
   endings = List.filled_by(6, seed => {
-    var game = Game(2, seed)
+    var game = Game(level, seed)
     play_out(edit game, (edit _) => {})
   })
 
   expect endings.all(ending => ending is not none)
-  expect endings.count(ending => ending == :smothered) > 3
+  expect endings.count(ending => ending is some(:smothered | :orchid_died)) > 3
 }
 
-test "with a little help, the vine crosses an early meadow and a late one" {
+test "with a little help, the vine crosses a meadow that has no orchid" {
   set_time_limit(2m)
-  var game = Game(each(2, 7), each(0..3))
+  var game = Game(1, each(0..3))
   expect game.progress() == 0
   expect play_out(edit game, (edit same) => tend(edit same)) == :crossed
   expect game.progress() == 1
+}
+
+test "with its orchids hidden and guarded, the vine crosses at least half of the meadows" {
+  set_time_limit(5m)
+  level = each(2, 7)
+  endings = List.filled_by(12, seed => {
+    var game = Game(level, seed)
+    hide_orchids(edit game)
+    play_out(edit game, (edit same) => guard(edit same))
+  })
+
+  expect endings.count(ending => ending == :crossed) >= 6
 }
 
 // The square inches of water in a meadow.
@@ -336,4 +358,37 @@ test "a tussock costs a seedling or a move, keeps the usual distances, and is ne
   run(edit game, 1)
   expect game.supplies == Supplies { seedlings: 7, moves: 5 } and game.is_tended
   expect verdict.killed(game.meadow.vine) == 0 and game.fatal == 20
+}
+
+// A game that the player has tended, and that ends on its next tick.
+pub fn at_the_last_sip(is_last: Bool, fatal: Size = 12) -> Game {
+  Game { level: 2, meadow: meadow.at_the_last_sip(is_last), fatal, is_tended: true }
+}
+
+test "an orchid's death comes before the crossing and the meadow's own, on the same tick" {
+  var game = at_the_last_sip(true, fatal: each(4, 12))
+  expect verdict.killed(game.meadow.vine) == 3 and game.meadow.vine.hosts[3].sap == 5
+  game.step()
+  expect game.meadow.vine.holds(4) and game.meadow.vine.hosts[4].species == :hawthorn
+  expect game.ending == Ending { verdict: :orchid_died, tick: 1 }
+}
+
+fn hide_orchids(edit game: Game) {
+  for orchid in orchids(game) { game.plant(:tussock, places_beside(game, orchid)[0]) }
+}
+
+fn tended_endings(level: Size, seeds: Int, are_hidden: Bool) -> List<Verdict?> {
+  List.filled_by(seeds, seed => {
+    var game = Game(level, seed)
+    if are_hidden { hide_orchids(edit game) }
+    play_out(edit game, (edit same) => tend(edit same))
+  })
+}
+
+test "hiding the orchids wins more of thirty meadows, and loses fewer to a dead orchid" {
+  set_time_limit(5m)
+  (open, hidden) = (tended_endings(4, 30, false), tended_endings(4, 30, true))
+  expect hidden.count(ending => ending == :crossed) > open.count(ending => ending == :crossed)
+  expect hidden.count(ending => ending == :orchid_died)
+    < open.count(ending => ending == :orchid_died)
 }

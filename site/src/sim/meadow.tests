@@ -342,3 +342,43 @@ test "a tip grows on through a tussock, and takes nothing from it" {
   expect meadow.tips == open.tips and held(meadow) == [0]
   expect meadow.vine.hosts[1].given() == 0 and verdict.killed(meadow.vine) == 0
 }
+
+// Takes sap from a coil's host until only so much is left, and spends it on a stem that goes
+// nowhere.
+fn drain(edit meadow: Meadow, coil: Size, stem: Size, left: Int) {
+  while meadow.vine.hosts[meadow.vine.coils[coil].host].sap > left {
+    while meadow.vine.coils[coil].stored >= 4 {
+      _ = meadow.vine.grow(stem, meadow.vine.stems[stem].end())
+    }
+
+    meadow.vine.drink(coil)
+  }
+}
+
+// Three thymes are dead. On the next tick a tip grips a hawthorn, and an orchid gives a sip that's
+// either its last or leaves it 1 sap.
+pub fn at_the_last_sip(is_last: Bool) -> Meadow {
+  var meadow = plot(:thyme, [(:thyme, vec2(1, 0)), (:thyme, vec2(0, 1)), (:orchid, vec2(-1, 0))])
+  for stem in 0..3 {
+    meadow.bud(0)
+    _ = meadow.grip(stem)
+  }
+
+  meadow.bud(3)
+  for coil in 0..3 {
+    meadow.bud(coil)
+    drain(edit meadow, coil, 4 + coil, 0)
+  }
+
+  // A coil that's nearly full takes a sip of four.
+  for _ in 0..12 { meadow.vine.drink(3) }
+  if not is_last {
+    _ = meadow.vine.grow(3, meadow.vine.stems[3].end())
+    meadow.vine.drink(3)
+  }
+
+  drain(edit meadow, 3, 3, 6)
+  meadow.tips.retain(tip => tip.stem == 3)
+  meadow.plant(:hawthorn, home - vec2(1, 0))
+  meadow
+}

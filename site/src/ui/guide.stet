@@ -101,7 +101,8 @@ pub view Guide() {
         </p>
         <p>
           "Meadows 2 and 3 have one, 4 and 5 have two, and later ones have three. "
-          "It counts as a flower, and can't be planted or moved."
+          "It counts as a flower, and can't be planted or moved. "
+          "A crossing in which one was gripped gets two stars at most."
         </p>
       </Entry>
       <Entry species={:tussock}>

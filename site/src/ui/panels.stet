@@ -6,7 +6,7 @@ import ../session
 import ./guide { FieldNote }
 
 pub view Heading(now: Report) {
-  <div class="panel heading">
+  <div class="panel heading" class.alarm={now.is_orchid_held and now.verdict is none}>
     <h1>"The Rootless Vine" <small>"Meadow {now.level}"</small></h1>
     <p class="advice">{advice(now)}</p>
     if now.specimen is some(specimen) { <FieldNote specimen={specimen}/> }
@@ -14,8 +14,19 @@ pub view Heading(now: Report) {
 }
 
 fn advice(now: Report) -> Str {
-  if now.verdict is not none { return "The vine has come to rest." }
+  if now.verdict is not none {
+    if now.is_orchid_held {
+      return "The vine has come to rest, with an orchid in its grip."
+    }
+
+    return "The vine has come to rest."
+  }
+
   if now.pace == :paused { return "Paused. You can still plant, move and snip." }
+  if now.is_orchid_held {
+    return "The vine has hold of an orchid! Snip the stems that leave it, before it's drained."
+  }
+
   if now.killed * 3 >= now.fatal * 2 {
     return "The meadow is dying. Snip the tangle, and hurry the lead tip on."
   }
@@ -57,15 +68,17 @@ view Gauge(label: Str, share: Int, figure: Str, is_harm: Bool = false) {
 }
 
 table headline(verdict: Verdict) -> Str {
-  :crossed   => "The vine has reached the hedge"
-  :smothered => "The meadow is smothered"
-  :starved   => "The vine has starved"
+  :crossed     => "The vine has reached the hedge"
+  :orchid_died => "An orchid has died"
+  :smothered   => "The meadow is smothered"
+  :starved     => "The vine has starved"
 }
 
 table moral(verdict: Verdict) -> Str {
-  :crossed   => "The meadow lives, and the dodder comes into bloom."
-  :smothered => "Snip stray tips, and keep to one narrow path."
-  :starved   => "Fan a scent to a tip, or plant it a stepping stone."
+  :crossed     => "The meadow lives, and the dodder comes into bloom."
+  :orchid_died => "Plant a tussock beside each orchid, to hide its scent."
+  :smothered   => "Snip stray tips, and keep to one narrow path."
+  :starved     => "Fan a scent to a tip, or plant it a stepping stone."
 }
 
 // This isn't a dialog, so that the meadow can still be looked at and fanned.
