@@ -52,6 +52,11 @@ main > header > .panel { margin: 0; padding: 9px 14px 10px; }
 .gauge i { display: block; height: 100%; background: var(--dodder); }
 .gauge.harm i { background: #f2695c; }
 
+/* Both gauges are empty while the vine sleeps, so its button lies over them. It takes no room of
+   its own, or the meadow would jump when it went. */
+.tally { position: relative; }
+.tally .wake { position: absolute; grid-area: 1 / 2 / 3 / 3; inset: 0; height: auto; min-height: 0; padding: 0; font-size: 1.1em; pointer-events: auto; }
+
 .note { position: absolute; top: 0; left: 50%; translate: -50%; width: 27rem; padding: inherit; }
 .note h3, .guide h3 { margin: 0 0 2px; font: 600 1.05rem var(--font-heading); }
 .note i, .guide i { font-size: 0.85em; font-weight: 400; color: var(--faded); }

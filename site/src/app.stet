@@ -19,10 +19,12 @@ claim never uses Storage.set except [kept.raise_to, kept.forget]
 view Page() {
   var listener = shortcuts.Listener()
 
-  <main
-    class="dark"
-    on.keydown={if keys.input_for(edit @listener, event) is some(input) { session.send(input) }}
-  >
+  fn press(key: KeyEvent) {
+    session.send(:stay)
+    if keys.input_for(edit @listener, key) is some(input) { session.send(input) }
+  }
+
+  <main class="dark" on.keydown={press(event)}>
     <Canvas/>
     if session.has_gpu == false {
       <p class="panel notice">"This page needs WebGPU."</p>

@@ -9,7 +9,7 @@ import ./ui/words
 import ./looking {
   color_at, colors_near, develop, first_game, is_blue, is_lemon, tap, is_pale, point_at, is_orange,
   is_brown, is_pink, is_violet, is_white, crown_colors, host_point, is_green, layout, open_meadow,
-  pixel_of,
+  pixel_of, level_key, level_after_reload, open_second_meadow,
 }
 
 with test_tabs
@@ -225,6 +225,17 @@ test "a vine that's fanned across the meadow earns stars, blooms, and opens the 
   tab.click("Next meadow")
   wait(400ms)
   expect tab.is_visible("Meadow 2")
+
+  // That one waits, until G wakes it and ends a pause.
+  wait(60s)
+  expect tab.texts(css(".ledger b")) == ["0", "0", "0"] and tab.is_visible("Wake the vine")
+  expect tab.has_text(css(".advice"), "Protect each orchid by planting a tussock")
+  press_keys(tab, "p")
+  expect tab.attribute("Pause", "aria-pressed") == "true"
+  tab.press("g")
+  wait(1s)
+  expect tab.attribute("Pause", "aria-pressed") == "false" and not tab.is_visible("Wake the vine")
+  expect tab.texts(css(".ledger b"))[0] != "0"
 }
 
 test "a replay that's lost still offers the next meadow" {
@@ -238,15 +249,6 @@ test "a replay that's lost still offers the next meadow" {
   tab.click("Next meadow")
   wait(400ms)
   expect tab.is_visible("Meadow 2")
-}
-
-// Players' browsers have their levels under this key, so it mustn't change.
-const level_key = "rootless-vine.level"
-
-fn level_after_reload(tab: BrowserTab) -> Text {
-  tab.reload()
-  wait(1s)
-  tab.texts(css("h1 small"))[0]
 }
 
 test "a reload straight after a win opens a fresh meadow of the next level" {
@@ -287,16 +289,10 @@ test "play goes on in a browser that won't keep anything" {
   expect tab.is_visible("Meadow 2") and tab.stored(:local, level_key) is none
 }
 
-fn open_second_meadow() -> BrowserTab {
-  tab = open_meadow()
-  tab.store(:local, level_key, "2")
-  expect level_after_reload(tab) == "Meadow 2"
-  tab
-}
-
 test "starting over asks first, and then forgets the level" {
   set_time_limit(20m)
   tab = open_second_meadow()
+  tab.press("g")
   wait(5s)
   press_keys(tab, "p")
   figures = tab.texts(css(".tally b"))

@@ -98,3 +98,19 @@ pub fn tap(tab: BrowserTab, at: Vec2) {
 pub fn is_lemon(color: TestColor) -> Bool {
   color.r > 190 and color.g > color.r - 8 and color.b < color.g - 45
 }
+
+// Players' browsers have their levels under this key, so it mustn't change.
+pub const level_key = "rootless-vine.level"
+
+pub fn level_after_reload(tab: BrowserTab) -> Text {
+  tab.reload()
+  wait(1s)
+  tab.texts(css("h1 small"))[0]
+}
+
+pub fn open_second_meadow() -> BrowserTab {
+  tab = open_meadow()
+  tab.store(:local, level_key, "2")
+  expect level_after_reload(tab) == "Meadow 2"
+  tab
+}

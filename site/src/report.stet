@@ -19,6 +19,7 @@ pub data Report {
   killed: Size,
   fatal: Size,
   tips: Size,
+  is_asleep: Bool,
   is_orchid_held: Bool,
   verdict: Verdict?,
   is_next_earned: Bool,
@@ -50,6 +51,7 @@ pub fn Report.of(world: World) -> Report {
     killed: verdict.killed(game.meadow.vine),
     fatal: game.fatal,
     tips: game.meadow.tips.size,
+    is_asleep: game.is_asleep,
     is_orchid_held: game.meadow.vine.coils.any(coil => hosts[coil.host].species == :orchid),
     verdict: game.ending?.verdict,
     is_next_earned: world.earned > game.level,

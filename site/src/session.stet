@@ -24,7 +24,10 @@ var inputs: List<Input> = []
 pub fn show_on(canvas: HTMLCanvasElement) { @screen = canvas }
 
 // The meadow waits while the field guide is open.
-pub fn set_reading(is_open: Bool) { @is_reading = is_open }
+pub fn set_reading(is_open: Bool) {
+  @is_reading = is_open
+  send(:stay)
+}
 
 pub fn send(input: Input) {
   if @has_gpu == true { @inputs.push(input) }

@@ -15,6 +15,9 @@ pub const first_seed = 1
 // If nobody is playing, a new meadow follows this many ticks after the last one ends.
 const ticks_to_linger = 160
 
+// A vine that nobody is keeping waiting wakes after this many ticks.
+const ticks_to_doze = 100
+
 pub table Pace | speed: F32 {
   paused       | 0
   steady       | 1
@@ -22,6 +25,7 @@ pub table Pace | speed: F32 {
 }
 
 // `point` runs from (0, 0) to (1, 1) across the window, and `way` is a direction on the screen.
+// `stay` is a press that may do nothing but show that someone is there.
 pub type Input =
   | point(Vec2)
   | press
@@ -33,13 +37,16 @@ pub type Input =
   | choose(Tool)
   | toggle(Pace)
   | blow(way: Vec2)
+  | wake
+  | stay
   | retry
   | move_on
   | start_over
 
 // `earned` is the highest level that the player has earned. `unspent` is the part of a tick that
 // has passed since the last one, and `age` is all the time that has passed. Both are in seconds. It
-// `is_attended` if anyone has pressed anything in this meadow.
+// `is_attended` if anyone has pressed anything in this meadow. It `is_waiting` for the player to
+// wake the vine if they asked for this meadow, or have pressed anything at all in it.
 pub type World {
   pub readonly game: Game,
   pub readonly earned: Size = 1,
@@ -48,6 +55,7 @@ pub type World {
   pub margins: Margins = Margins {},
   seed: Int = first_seed,
   is_attended: Bool = false,
+  is_waiting: Bool = false,
   pixels: Vec2 = vec2(1280, 800),
   unspent: F32 = 0,
   age: F64 = 0.0,
@@ -64,9 +72,10 @@ pub type World {
   }
   // A meadow can't be tended by someone who isn't there.
   claim @is_attended or (not @game.is_tended and @hand.task is :idle)
+  claim @is_waiting or not @is_attended
 
 pub fn World.new(earned: Size = 1) -> World {
-  claim result.earned == earned and result.game.level == earned
+  claim result.earned == earned and result.game.level == earned and not result.is_waiting
 
   World { game: Game(earned, first_seed), earned }
 }
@@ -96,17 +105,37 @@ pub fn World.handle(edit self, input: Input) {
 
   // Pointing, choosing a tool, pausing and hurrying do nothing to the meadow, so they don't tend
   // it.
-  claim if input is :point(_) | :let_go | :nudge(_) | :choose(_) | :toggle(_) {
+  claim if input is :point(_) | :let_go | :nudge(_) | :choose(_) | :toggle(_) | :stay {
     identical(@game, before)
+  }
+
+  // Waking ends a pause, and does nothing else to the meadow. No other input wakes the vine, and a
+  // meadow that's asked for starts asleep from the second on.
+  claim if input is :wake {
+    not @game.is_asleep
+      and identical(@game.meadow, before.meadow)
+      and @game.is_tended == before.is_tended
+      and @game.supplies == before.supplies
+      and @pace == if before.is_asleep and old @pace == :paused { :steady } else { old @pace }
+  } else if input is :retry | :move_on | :start_over {
+    @game.is_asleep == (@game.level >= 2)
+  } else {
+    @game.is_asleep == before.is_asleep
+  }
+
+  // Any press keeps a sleeping vine waiting, and so does asking for its meadow.
+  claim if @game.is_asleep {
+    @is_waiting == (old @is_waiting or input is not :point(_) | :let_go)
   }
 
   // While it's paused, nothing stirs the air, and only planting, moving or snipping tends a meadow.
   claim if old @pace == :paused and input is not :retry | :move_on | :start_over {
     identical(@game.meadow.breeze, before.meadow.breeze)
-      and (@game.supplies != before.supplies or identical(@game, before))
+      and (@game.supplies != before.supplies or input is :wake or identical(@game, before))
   }
 
-  if input is not :point(_) | :let_go { @is_attended = true }
+  if input is not :point(_) | :let_go { @is_waiting = true }
+  if input is not :point(_) | :let_go | :stay { @is_attended = true }
   match input {
     :point(uv) => @hand.at = @stage().place_at(@stage().from_window(uv))
     :press => @hand.press(@game, @plant_under_hand())
@@ -118,6 +147,8 @@ pub fn World.handle(edit self, input: Input) {
     :choose(tool) => @hand.tool = tool
     :toggle(pace) => @pace = if @pace == pace { :steady } else { pace }
     :blow(way) => if @pace != :paused { @game.fan_lead_tip(@stage().turn_back(way)) }
+    :wake => @wake()
+    :stay => {}
     :retry => @begin(@game.level, @seed)
     :move_on => @begin(@earned, @seed + 1)
     :start_over => @start_over()
@@ -142,6 +173,11 @@ fn World.use_tool(edit self) {
   if @hand.task is :idle { @lift(true) }
 }
 
+fn World.wake(edit self) {
+  if @game.is_asleep and @pace == :paused { @pace = :steady }
+  @game.wake()
+}
+
 fn World.begin(edit self, level: Size, seed: Int) {
   proved require level <= @earned <= level + 1
 
@@ -161,11 +197,20 @@ pub fn World.pass_time(edit self, seconds: F32) {
   // Waiting doesn't tend a meadow, unless the fan is held.
   claim if old @hand.task is not :fanning(_) { old @game.is_tended or not @game.is_tended }
 
+  // A vine that's waiting for the player sleeps on, however much time passes.
+  claim if old (@is_waiting and @game.is_asleep) { @is_waiting and @game.is_asleep }
+
+  // No vine wakes by itself in its first ten seconds.
+  claim if old @game.is_asleep and @seed == old @seed and @game.meadow.tick <= 100 {
+    @game.is_asleep
+  }
+
   @age += seconds * @pace.speed
   @unspent += seconds * @pace.speed
   while @unspent >= clock.tick_seconds {
     @unspent -= clock.tick_seconds
     @hand.wave(edit @game)
+    if not @is_waiting and @game.meadow.tick >= ticks_to_doze { @game.wake() }
     @game.step()
   }
 
@@ -176,6 +221,7 @@ pub fn World.pass_time(edit self, seconds: F32) {
   @hand.tool = :fan
   if not @is_attended and @game.meadow.tick - ending.tick > ticks_to_linger {
     @begin(@game.level, @seed + 1)
+    @is_waiting = false
   }
 }
 

@@ -103,6 +103,7 @@ test "the keys can't lose the hand off the edge of the meadow" {
 }
 
 fn play_out(edit world: World) {
+  if world.is_waiting and world.game.is_asleep { world.handle(:wake) }
   while world.game.ending is none { world.pass_time(0.25) }
 }
 
@@ -129,6 +130,7 @@ test "a player's meadow waits for them, and can be tried again" {
 
 // Presses the left arrow four times a second, which wins the first meadow.
 fn fan_to_the_end(edit world: World) {
+  world.handle(:wake)
   while world.game.ending is none {
     world.handle(:blow(vec2(-1, 0)))
     world.pass_time(0.25)
@@ -266,6 +268,8 @@ type Step =
   | choose(Tool)
   | toggle(Pace)
   | blow(u8)
+  | wake
+  | stay
   | retry
   | move_on
   | start_over
@@ -284,6 +288,8 @@ fn take_step(edit world: World, step: Step) {
     :choose(tool) => :choose(tool)
     :toggle(pace) => :toggle(pace)
     :blow(bearing) => :blow(direction(F32(bearing)))
+    :wake => :wake
+    :stay => :stay
     :retry => :retry
     :move_on => :move_on
     :start_over => :start_over
@@ -296,9 +302,10 @@ fn take_step(edit world: World, step: Step) {
 
 test "input in any order never panics, and a refusal leaves the game as it was" (
   steps: List<Step>,
+  has_orchids: Bool,
 ) {
   set_time_limit(2m)
-  var world = World()
+  var world = World(earned: if has_orchids { 6 } else { 1 })
   for step in steps {
     before = world.game
     _ = take_step(edit world, step) catch _ {
@@ -338,13 +345,20 @@ test "trying again puts the orchids in the same places" {
   var world = World(earned: each(2, 4, 9))
   world.handle(:move_on)
   sown = world.game.meadow.vine.hosts
+  world.handle(:wake)
   pass(edit world, 5)
   world.handle(:retry)
   expect world.game.meadow.vine.hosts == sown and sown.any(host => host.species == :orchid)
 }
 
 pub fn after_the_last_sip(is_last: Bool) -> World {
-  var world = World { game: game.at_the_last_sip(is_last), earned: 2, is_attended: true }
+  var world = World {
+    game: game.at_the_last_sip(is_last),
+    earned: 2,
+    is_attended: true,
+    is_waiting: true,
+  }
+
   world.pass_time(0.15)
   world
 }
@@ -353,4 +367,80 @@ test "a crossing earns no level if an orchid dies as it ends, but does if that h
   (lost, won) = (after_the_last_sip(true), after_the_last_sip(false))
   expect lost.game.ending?.verdict == :orchid_died and lost.earned == 2
   expect won.game.meadow.vine.hosts[3].sap == 1 and won.earned == 3
+}
+
+fn sap_taken(world: World) -> Int { world.game.meadow.vine.ledger().taken }
+
+test "a meadow that's asked for waits while its scent drifts, and waking it ends a pause" {
+  var world = World(earned: 2)
+  if each(false, true) { pass(edit world, 15) }
+  world.handle(each(Input.move_on, Input.retry))
+  pass(edit world, 60)
+  expect sap_taken(world) == 0 and world.game.meadow.vine.stems.is_empty()
+  expect world.game.meadow.air.wafts.size > 500
+  expect world.game.meadow.air.wafts.all(waft => waft.born > 500)
+
+  world.handle(:toggle(:paused))
+  world.handle(:wake)
+  pass(edit world, 1)
+  expect world.pace == :steady and sap_taken(world) > 0 and not world.game.is_tended
+}
+
+test "waking leaves a hurry alone, and does nothing to a vine that's awake" {
+  var world = World(earned: 2)
+  world.handle(:toggle(:hurried))
+  world.handle(:wake)
+  expect world.pace == :hurried
+  world.handle(:toggle(:paused))
+  world.handle(:wake)
+  expect world.pace == :paused
+}
+
+test "a meadow that opened by itself wakes after ten seconds, even if it's pointed at" {
+  var world = World(earned: 2)
+  if each(false, true) {
+    // A key that does nothing was pressed in the meadow before, which was otherwise left alone.
+    pass(edit world, 11)
+    world.handle(:stay)
+    while world.seed == first_seed { world.pass_time(0.25) }
+  }
+
+  world.handle(:point(window_middle))
+  world.handle(:let_go)
+  pass(edit world, 9)
+  expect sap_taken(world) == 0
+  pass(edit world, 2)
+  expect sap_taken(world) > 0 and not world.game.is_tended
+}
+
+test "any press keeps a meadow that opened by itself waiting" {
+  var world = World(earned: 2)
+  pass(edit world, 2)
+  world.handle(each(Input.choose(:fan), Input.stay, Input.press, Input.toggle(:hurried)))
+  pass(edit world, 60)
+  expect world.game.is_asleep and sap_taken(world) == 0
+}
+
+// The vine gets across this meadow with no help.
+test "waking doesn't make a crossing the player's own, but work that's done beforehand does" {
+  var world = World { game: Game(2, 18), earned: 2, seed: 18 }
+  work = each("none", "plant", "fan")
+  world.handle(:choose(:seedling(:tussock)))
+  if work == "plant" {
+    for _ in 0..20 { world.handle(:nudge(vec2(-1, -1))) }
+    world.handle(:use_tool)
+  }
+
+  if work == "fan" { world.handle(:blow(vec2(0, 0.001))) }
+  play_out(edit world)
+  expect world.game.ending?.verdict == :crossed
+    and world.earned == if work == "none" { 2 } else { 3 }
+}
+
+test "the arrow keys blow over a sleeping vine" {
+  var world = World(earned: 2)
+  world.handle(:blow(vec2(-1, 0)))
+  expect world.game.meadow.breeze.gusts.map(gust => (gust.from, gust.velocity))
+    == [(vec2(19, 40), vec2(-9, 0))]
+  expect world.game.is_tended and world.game.is_asleep
 }

@@ -47,7 +47,7 @@ pub fn of_vine(meadow: Meadow, stage: Stage) -> List<Spark> {
   }
 
   // At first the vine is only one small coil, so rings close in on it to catch the eye.
-  if stage.time < 4 {
+  if stage.time < 4 or meadow.vine.stems.is_empty() {
     center = stage.point_of(land.start)
     color = amber * fract(stage.time)
     sparks.push(Spark { center, radius: 9 - fract(stage.time) * 7, color, is_ring: true })

@@ -35,7 +35,16 @@ pub type Game {
   pub readonly supplies: Supplies = Supplies {},
   pub readonly ending: Ending? = none,
   pub readonly is_tended: Bool = false,
+  pub readonly is_asleep: Bool = false,
 }
+  // A sleeping vine has taken no sap and grown no stem, and the game can't end.
+  claim if @is_asleep {
+    @meadow.vine.hosts.all(host => host.sap == host.species.sap)
+      and @meadow.vine.stems.is_empty()
+      and @ending is none
+  }
+  // It's only woken on purpose, and never goes back to sleep.
+  claim every method except [wake] { @is_asleep == old @is_asleep }
   // Nothing that the player does changes how many deaths the meadow can bear.
   claim every method { @fatal == old @fatal and @level == old @level }
   // Nothing that has been used up comes back.
@@ -85,6 +94,7 @@ pub fn Game.new(level: Size, seed: Int) -> Game {
   claim 3 * result.fatal <= flowers < 3 * result.fatal + 3
   claim result.meadow.vine.hosts.all(host => host.species != :tussock)
   claim result.level == level and result.ending is none and not result.is_tended
+  claim result.is_asleep == (level >= 2)
   claim result.supplies == Supplies { seedlings: 8, moves: 6, snips: 10 }
   claim result.meadow.vine.hosts.count(host => host.species == :orchid)
     == if level <= 1 { 0 } else if level <= 3 { 1 } else if level <= 5 { 2 } else { 3 }
@@ -100,12 +110,19 @@ pub fn Game.new(level: Size, seed: Int) -> Game {
   weather = Weather { veer: 0.7 + hardship * 0.25, phase: land.share(edit rng) * F32(tau) }
   vine = land.sow(brook, 13 - min(level, 7) / 2, edit rng, orchid_count: min(level / 2, 3))
   fatal = vine.hosts.count(host => host.species != :hawthorn) / 3
-  Game { level, meadow: Meadow(vine, brook, weather, rng), fatal }
+  Game { level, meadow: Meadow(vine, brook, weather, rng), fatal, is_asleep: level >= 2 }
+}
+
+// Waking the vine doesn't tend the meadow.
+pub fn Game.wake(edit self) {
+  claim identical(self, Game { ..old self, is_asleep: false })
+
+  @is_asleep = false
 }
 
 pub fn Game.step(edit self) {
   // Every drained flower counts, seedlings and the vine's first host included.
-  claim if old @ending is none {
+  claim if old @ending is none and not @is_asleep {
     vine = @meadow.vine
     dead = vine.hosts.count(host => host.species is not :hawthorn | :tussock and host.sap == 0)
     is_on_hedge = any coil in vine.coils { vine.hosts[coil.host].species == :hawthorn }
@@ -127,7 +144,7 @@ pub fn Game.step(edit self) {
   claim if old @ending is none and @ending?.verdict == :starved { @meadow.tips.size == 0 }
   claim @is_tended == old @is_tended
 
-  if @ending is not none {
+  if @is_asleep or @ending is not none {
     @meadow.rest()
     return
   }
@@ -148,8 +165,9 @@ pub fn Game.fan(edit self, from: Vec2, velocity: Vec2) {
   if @ending is none { @is_tended = true }
 }
 
-// Sends a gust over the tip that's nearest to the hedge.
+// Sends a gust over the tip that's nearest to the hedge, or over a vine that's still asleep.
 pub fn Game.fan_lead_tip(edit self, way: Vec2) {
+  if @is_asleep { return @fan(land.start - way * 12, way * 9) }
   ends = @meadow.tips.map(tip => @meadow.vine.stems[tip.stem].end())
   lead = ends.max_by(end => end.x) else return
   @fan(lead.inches() - way * 12, way * 9)

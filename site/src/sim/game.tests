@@ -1,10 +1,11 @@
-import shading { vec2 }
+import shading { direction, vec2 }
 
 fn run(edit game: Game, seconds: Int) {
   for _ in 0..seconds * 10 { game.step() }
 }
 
 fn play_out(edit game: Game, gardener: fn(edit Game)) -> Verdict? {
+  game.wake()
   while game.ending is none and game.meadow.tick < 6000 {
     gardener(edit game)
     game.step()
@@ -111,6 +112,7 @@ test "every meadow begins with a hedge at its far end, a limit that isn't met, a
 ) {
   set_time_limit(2m)
   var game = Game(Int(level) + 1, seed)
+  game.wake()
   hosts = game.meadow.vine.hosts
   expect hosts.all(host => (host.species == :hawthorn) == (host.at.x == 15_600))
   game.step()
@@ -291,6 +293,7 @@ fn make(edit game: Game, move: Move) {
 test "whatever the player does, no plant gains sap and no stem shrinks" (moves: List<Move>) {
   set_time_limit(2m)
   var game = Game(6, 1)
+  game.wake()
   for move in moves {
     before = game.meadow.vine
     _ = make(edit game, move) catch _ { expect game.meadow.vine == before }
@@ -391,4 +394,41 @@ test "hiding the orchids wins more of thirty meadows, and loses fewer to a dead 
   expect hidden.count(ending => ending == :crossed) > open.count(ending => ending == :crossed)
   expect hidden.count(ending => ending == :orchid_died)
     < open.count(ending => ending == :orchid_died)
+}
+
+test "whatever is done while the vine sleeps, it takes nothing, and tussocks keep their air clear" (
+  moves: List<Move>,
+) {
+  set_time_limit(2m)
+  var game = Game(6, 1)
+  hide_orchids(edit game)
+  for move in moves {
+    _ = make(edit game, move) catch _ { continue }
+    expect game.meadow.vine.ledger().taken == 0 and game.meadow.vine.stems.is_empty()
+    for tussock in game.meadow.vine.hosts.filter(host => host.species == :tussock) {
+      expect game.meadow.air.wafts.all(waft => (waft.at - tussock.at.inches()).length() > 7.99)
+    }
+  }
+
+  expect game.is_asleep and game.ending is none
+}
+
+test "a tussock hides an orchid while the vine sleeps, until it's moved away" {
+  var game = Game(2, 1)
+  (orchid, fatal) = (orchids(game)[0], game.fatal)
+  at = game.meadow.vine.hosts[orchid].at.inches()
+  beside = places_beside(game, orchid).first_where(place => (place - at).length() == 6)
+  game.plant(:tussock, beside else panic("a place is kept free"))
+  expect game.supplies.seedlings == 7 and game.fatal == fatal
+  expect verdict.killed(game.meadow.vine) == 0
+  run(edit game, 8)
+  expect not game.meadow.air.wafts.any(waft => waft.host == orchid)
+
+  far_off = List.filled_by(60, k => at + direction(F32(k)) * 30).first_where(place => {
+    land.obstacle(place, game.meadow.brook, game.meadow.vine) is none
+  })
+
+  game.transplant(game.meadow.sown, far_off else panic("the meadow isn't full"))
+  run(edit game, 1)
+  expect game.supplies.moves == 5 and game.meadow.air.wafts.any(waft => waft.host == orchid)
 }

@@ -86,7 +86,7 @@ pub fn Meadow.new(take vine: Vine, brook: Brook, weather: Weather, rng: Rng) -> 
   buddings = vine.coils.map(_ => Budding { wound_at: -puff_ticks, next_at: 0 })
   var meadow = Meadow { brook, sown: vine.hosts.size, vine, breeze: Breeze(weather), buddings, rng }
 
-  // The air is already full of scent when the vine wakes, at tick 0.
+  // The air is already full of scent when the meadow opens, at tick 0.
   while meadow.tick < 0 { meadow.move_air() }
   meadow
 }
@@ -152,7 +152,7 @@ spec fn Meadow.has_coil_ready(self) -> Bool {
   any id, budding in @buddings { @tick >= budding.next_at and @vine.coils[id].stored >= 40 }
 }
 
-// A tick in which the vine does nothing, as it does once the game is over.
+// A tick in which the vine does nothing, as it does while it sleeps and once the game is over.
 pub fn Meadow.rest(edit self) {
   claim @vine == old @vine and @tips.is_empty()
 

@@ -83,6 +83,10 @@ pub view Guide() {
         "The limit is a third of the number that the meadow began with, rounded down."
       </li>
       <li>"Every drained flower counts, including your seedlings and the vine's first host."</li>
+      <li>
+        "From Meadow 2 on, the vine sleeps while you arrange things. Press “Wake the vine”, or G. "
+        "If the meadow opened by itself and you press nothing, it wakes after ten seconds."
+      </li>
     </ul>
     <h2>"Its hosts"</h2>
     <div class="hosts">

@@ -23,6 +23,7 @@ pub const commands: List<Command<Input>> = [
   Command { id: :blow(vec2(1, 0)), label: "Blow right", keys: "right" },
   Command { id: :blow(vec2(0, -1)), label: "Blow up", keys: "up" },
   Command { id: :blow(vec2(0, 1)), label: "Blow down", keys: "down" },
+  Command { id: :wake, label: "Wake the vine", keys: "g" },
   Command { id: :toggle(:paused), label: "Pause", keys: "p" },
   Command { id: :toggle(:hurried), label: "Hurry", keys: "h" },
   Command { id: :retry, label: "Restart this meadow", keys: "r" },

@@ -27,6 +27,10 @@ fn advice(now: Report) -> Str {
     return "The vine has hold of an orchid! Snip the stems that leave it, before it's drained."
   }
 
+  if now.is_asleep {
+    return "The vine is asleep. Protect each orchid by planting a tussock just outside its ring, to hide its scent."
+  }
+
   if now.killed * 3 >= now.fatal * 2 {
     return "The meadow is dying. Snip the tangle, and hurry the lead tip on."
   }
@@ -47,6 +51,11 @@ pub view Tally(now: Report) {
       figure="{now.killed} of {now.fatal}"
       is_harm={true}
     />
+    if now.is_asleep {
+      <button class="primary wake" aria-keyshortcuts="G" on.click={session.send(:wake)}>
+        "Wake the vine"
+      </button>
+    }
     <p class="ledger">
       <b>{now.ledger.taken.with_commas()}</b>
       " sap taken = "
