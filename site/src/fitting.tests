@@ -1,16 +1,16 @@
 // Tests that the panels and the meadow keep out of each other's way.
 import shading { Vec2, vec2 }
-import test_tabs { BoundingBox, BrowserTab, css, wait }
+import test_tabs { BoundingBox, BrowserTab, becomes_true, css, wait }
 import ./draw/stage { Margins, Stage }
 import ./rules/host { Species }
 import ./sim/land
 import ./ui/words
-import ./looking { first_game, layout, open_meadow }
+import ./looking { first_game, layout, open_meadow, open_second_meadow, orchid_in, second_game }
 
 with test_tabs
 
 // Resizes the window, and gives the stage that fits between its panels while there's no note.
-fn fit(tab: BrowserTab, width: Int, height: Int) -> Stage {
+pub fn fit(tab: BrowserTab, width: Int, height: Int) -> Stage {
   tab.resize(width, height)
   tab.press("q")
   wait(400ms)
@@ -23,7 +23,7 @@ fn fit(tab: BrowserTab, width: Int, height: Int) -> Stage {
   Stage(vec2(F32(width), F32(height)), 0, layout.day, margins: margins)
 }
 
-fn pixel_at(stage: Stage, point: Vec2) -> BoundingBox {
+pub fn pixel_at(stage: Stage, point: Vec2) -> BoundingBox {
   pixel = (point - stage.camera.top_left) / stage.pixel
   BoundingBox { x: F64(pixel.x), y: F64(pixel.y), width: 1.0, height: 1.0 }
 }
@@ -110,6 +110,10 @@ const windows: List<(Int, Int)> = [
   (1200, 561), (1920, 1080),
 ]
 
+const places_all_over = List.filled_by(21 * 21, k => {
+  vec2(F32(k % 21) * land.length, F32(k / 21) * land.breadth) / 20
+})
+
 test "in any window, any note is whole, covers no part of the meadow and doesn't move it" {
   set_time_limit(20m)
   tab = open_meadow()
@@ -125,10 +129,6 @@ test "in any window, any note is whole, covers no part of the meadow and doesn't
     vine.hosts.filter(host => host.species == species and host.sap > 50).min_by(host => host.sap)
   })
 
-  places = List.filled_by(21 * 21, k => {
-    vec2(F32(k % 21) * land.length, F32(k / 21) * land.breadth) / 20
-  })
-
   expect specimens.size == 6 and vine.ledger().spent > 10_000
   for (width, height) in windows {
     stage = fit(tab, width, height)
@@ -138,7 +138,48 @@ test "in any window, any note is whole, covers no part of the meadow and doesn't
     for host in specimens {
       expect name_at(tab, stage, stage.point_of(host.at.inches())) == [words.name(host.species)]
       expect_whole_note(tab)
-      expect_uncovered(tab, stage, places)
+      expect_uncovered(tab, stage, places_all_over)
     }
+  }
+}
+
+test "in any window, an orchid's note and a tussock's are whole" {
+  set_time_limit(20m)
+  tab = open_second_meadow()
+  for key in "9 a s s s s s s s s s s x 1".split(' ') { tab.press(key) }
+
+  // An orchid has a longer note once it's held.
+  if each(false, true) {
+    tab.press("g")
+    expect becomes_true(60s, () => tab.count(css(".alarm")) == 1)
+    tab.press("p")
+  }
+
+  for (width, height) in windows {
+    stage = fit(tab, width, height)
+    expect_whole_ledger(tab)
+    for (name, at) in [("Tussock", vec2(7, 60)), ("Fragrant orchid", orchid_in(second_game()))] {
+      expect name_at(tab, stage, stage.point_of(at)) == [name]
+      expect_whole_note(tab)
+      expect_uncovered(tab, stage, places_all_over)
+    }
+  }
+}
+
+test "in any window, the button that wakes the vine hides no figure, and takes no room" {
+  set_time_limit(20m)
+  tab = open_second_meadow()
+  for (width, height) in windows {
+    tab.press("r")
+    _ = fit(tab, width, height)
+    button = tab.bounding_box("Wake the vine")
+    expect is_inside(button, tab.bounding_box(css(".tally"))) and button.height >= 30.0
+    expect not tab.bounding_boxes(css(".ledger, .figure")).any(other => other.overlaps(button))
+    expect not tab.overflows_horizontally("Wake the vine")
+
+    panels = tab.bounding_boxes(css(".panel"))
+    tab.click("Wake the vine")
+    wait(400ms)
+    expect not tab.is_visible("Wake the vine") and tab.bounding_boxes(css(".panel")) == panels
   }
 }

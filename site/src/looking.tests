@@ -114,3 +114,10 @@ pub fn open_second_meadow() -> BrowserTab {
   expect level_after_reload(tab) == "Meadow 2"
   tab
 }
+
+pub fn second_game() -> Game { Game(2, world.first_seed) }
+
+pub fn orchid_in(game: Game) -> Vec2 {
+  orchid = game.meadow.vine.hosts.first_where(host => host.species == :orchid)
+  (orchid else panic("only the first meadow has none")).at.inches()
+}
