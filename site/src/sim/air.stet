@@ -14,9 +14,9 @@ const spread_each_tick = 5
 // A tussock catches any puff whose middle is nearer to it than this.
 pub const tussock_reach = 800
 
-// A puff, with what's needed to move and draw it. `age` is in ticks.
+// A puff, with what's needed to move and draw it. `age` is in ticks. A tussock has no scent.
 pub data Waft { host: Size, species: Species, at: Vec2, velocity: Vec2, born: Int, age: Int = 0 }
-  where 0 <= age < puff_ticks
+  where 0 <= age < puff_ticks and species != :tussock
 
 pub fn Waft.puff(self) -> Puff {
   claim result.host == @host and result.at == Spot.nearest(@at)
@@ -41,6 +41,8 @@ pub fn Air.puffs(self) -> List<Puff> {
 }
 
 pub fn Air.release(edit self, host: Size, species: Species, at: Vec2, tick: Int) {
+  proved require species != :tussock
+
   @wafts.push(Waft { host, species, at, velocity: Vec2.zero(), born: tick })
 }
 

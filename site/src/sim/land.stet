@@ -60,6 +60,7 @@ pub fn obstacle(at: Vec2, brook: Brook, vine: Vine, moved: Size? = none) -> Obst
 // A vine on its first nettle, in a meadow of flowers that mostly grow in patches of one kind.
 pub fn sow(brook: Brook, patch_count: Size, edit rng: Rng, orchid_count: Size = 0) -> Vine {
   claim result.stems.is_empty()
+  claim result.hosts.count(host => host.species == :orchid) == orchid_count
 
   var vine = Vine(:nettle, Spot.nearest(start))
   for k in 0..hawthorn_count {
@@ -67,12 +68,20 @@ pub fn sow(brook: Brook, patch_count: Size, edit rng: Rng, orchid_count: Size = 
   }
 
   sites = orchid_sites(brook, orchid_count, edit rng)
-  for site in sites { vine.plant(:orchid, Spot.nearest(site.orchid)) }
+  for k, site in sites {
+    invariant vine.hosts.count(host => host.species == :orchid) == k
+
+    vine.plant(:orchid, Spot.nearest(site.orchid))
+  }
 
   first_kind = rng.below(wildflowers.size)
   for k, center in patch_centers(brook, patch_count, edit rng) {
+    invariant vine.hosts.count(host => host.species == :orchid) == orchid_count
+
     kind = wildflowers[(first_kind + k) % wildflowers.size]
     for _ in 0..14 {
+      invariant vine.hosts.count(host => host.species == :orchid) == orchid_count
+
       at = center + direction(share(edit rng) * F32(tau)) * (share(edit rng).sqrt() * 9.5)
       species = if rng.chance(0.2) { wildflowers[rng.below(wildflowers.size)] } else { kind }
       if sites.any(site => site.is_crowded_by(Spot.nearest(at))) { continue }
@@ -94,6 +103,8 @@ fn Site.is_crowded_by(self, flower: Spot) -> Bool {
 // Orchids stand in the vine's way, 45 to 130 inches along and 18 from either side. They're a
 // multiple of two inches from its start, so the keys can bring the hand right to each clearing.
 fn orchid_sites(brook: Brook, count: Size, edit rng: Rng) -> List<Site> {
+  claim result.size == count
+
   var sites = List<Site>()
   for _ in 0..count {
     aside = [vec2(6, 0), vec2(0, 6), vec2(-6, 0), vec2(0, -6)][rng.below(4)]

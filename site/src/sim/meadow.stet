@@ -45,8 +45,7 @@ pub type Meadow {
       and waft.species == @vine.hosts[waft.host].species
       and not @vine.holds(waft.host)
   }
-  // A tussock has no scent, and no puff's middle is ever less than eight inches from one.
-  claim every waft in @air.wafts { waft.species != :tussock }
+  // No puff's middle is ever less than eight inches from one.
   claim every host in @vine.hosts {
     host.species != :tussock or every waft in @air.wafts { not is_caught(waft, host.at) }
   }
@@ -193,7 +192,22 @@ pub fn Meadow.transplant(edit self, host: Size, to: Vec2) -> Bool {
   is_moved
 }
 
+// Every tussock takes the puffs in its reach out of the air.
 fn catch_scent(edit air: Air, hosts: [Host]) {
+  claim every waft in air.wafts {
+    any before in old air.wafts { before.host == waft.host and before.species == waft.species }
+  }
+
+  claim every host in hosts {
+    host.species != :tussock or every waft in air.wafts { not is_caught(waft, host.at) }
+  }
+
+  // A puff that no tussock reaches is left as it was.
+  claim every before in old air.wafts {
+    hosts.any(host => host.species == :tussock and is_caught(before, host.at))
+      or any waft in air.wafts { identical(waft, before) }
+  }
+
   for host in hosts {
     if host.species == :tussock { air.comb(host.at) }
   }
