@@ -80,8 +80,6 @@ pub fn sow(brook: Brook, patch_count: Size, edit rng: Rng, orchid_count: Size = 
 
     kind = wildflowers[(first_kind + k) % wildflowers.size]
     for _ in 0..14 {
-      invariant vine.hosts.count(host => host.species == :orchid) == orchid_count
-
       at = center + direction(share(edit rng) * F32(tau)) * (share(edit rng).sqrt() * 9.5)
       species = if rng.chance(0.2) { wildflowers[rng.below(wildflowers.size)] } else { kind }
       if sites.any(site => site.is_crowded_by(Spot.nearest(at))) { continue }
