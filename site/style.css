@@ -87,6 +87,7 @@ main > header > .panel { margin: 0; padding: 9px 14px 10px; }
 /* The field guide */
 
 .guide { width: 44rem; color: var(--paper); background: #10241a; }
+.guide h2 { outline: none; }
 .guide ul { padding-left: 1.2em; }
 .hosts { display: grid; grid-template-columns: repeat(auto-fit, minmax(12rem, 1fr)); gap: 10px 18px; }
 .hosts p { margin: 0; color: var(--faded); }

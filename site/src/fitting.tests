@@ -183,3 +183,12 @@ test "in any window, the button that wakes the vine hides no figure, and takes n
     expect not tab.is_visible("Wake the vine") and tab.bounding_boxes(css(".panel")) == panels
   }
 }
+
+test "the guide opens at its top, though it's taller than the window" {
+  set_time_limit(20m)
+  tab = open_meadow()
+  wait(1s)
+  tab.click("Guide")
+  wait(1s)
+  expect is_inside(tab.bounding_boxes(css(".guide h2"))[0], tab.bounding_box(css("canvas")))
+}

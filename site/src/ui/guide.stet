@@ -63,7 +63,8 @@ view Entry(species: Species, children: view()) {
 
 pub view Guide() {
   <dialog.Dialog class="guide" aria-label="Field guide" on.close={session.set_reading(false)}>
-    <h2>"Dodder " <i>"Cuscuta"</i></h2>
+    // Otherwise the focus goes to the first control, and the guide opens at its end.
+    <h2 tabindex="-1" autofocus={true}>"Dodder " <i>"Cuscuta"</i></h2>
     <p>
       "A dodder seedling sniffs out a host, winds round it, and lets its own root die. "
       "From then on, it has only what it can take."
