@@ -81,5 +81,6 @@ test "an orchid that's gripped is marked and warned of, and its death ends the g
   expect red_around(tab, orchid) > 10 and tab.count(css(".alarm")) == 1
   wait(40s)
   expect tab.is_visible("An orchid has died") and tab.is_visible("Another meadow")
-  expect tab.count(css(".stars")) == 0
+  expect tab.has_text(css(".outcome"), "The vine killed") and tab.count(css(".stars")) == 0
+  expect red_around(tab, orchid) > 10
 }

@@ -56,14 +56,15 @@ pub fn of_vine(meadow: Meadow, stage: Stage) -> List<Spark> {
   sparks
 }
 
-// A glow and a ring pick each living orchid out from the other flowers. A seedling can go just
+// A glow and a ring pick each orchid out from the other flowers. A seedling can go just
 // outside the ring. One that the vine holds has red rings, which spread out from it.
 pub fn of_orchids(meadow: Meadow, stage: Stage) -> List<Spark> {
   var sparks = List<Spark>()
   for id, host in meadow.vine.hosts {
-    if host.species != :orchid or host.is_drained() { continue }
+    if host.species != :orchid { continue }
     center = stage.point_of(host.at.inches())
-    sparks.push(Spark { center: center - vec2(0, 7), radius: 11, color: orchid_pink * 0.2 })
+    glow = Spark { center: center - vec2(0, 7), radius: 11, color: orchid_pink * 0.2 }
+    if not host.is_drained() { sparks.push(glow) }
     ring = Spark { center, radius: land.elbow_room, color: orchid_pink * 0.7, is_ring: true }
     if not meadow.vine.holds(id) {
       sparks.push(ring)

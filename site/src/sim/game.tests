@@ -432,3 +432,16 @@ test "a tussock hides an orchid while the vine sleeps, until it's moved away" {
   run(edit game, 1)
   expect game.supplies.moves == 5 and game.meadow.air.wafts.any(waft => waft.host == orchid)
 }
+
+test "snipping the stems that leave a gripped orchid saves it, as the advice says" {
+  set_time_limit(2m)
+  var game = Game(2, 1)
+  (orchid, is_snipped) = (orchids(game)[0], each(false, true))
+  ending = play_out(edit game, (edit same) => {
+    vine = same.meadow.vine
+    is_leaving = same.meadow.tips.any(tip => vine.coils[vine.stems[tip.stem].coil].host == orchid)
+    if is_snipped and is_leaving { same.snip(vine.hosts[orchid].at.inches()) }
+  })
+
+  expect game.meadow.vine.holds(orchid) and (ending == :orchid_died) == not is_snipped
+}

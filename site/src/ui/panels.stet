@@ -92,10 +92,12 @@ table moral(verdict: Verdict) -> Str {
 
 // This isn't a dialog, so that the meadow can still be looked at and fanned.
 pub view Outcome(now: Report, verdict: Verdict) {
+  killer = if verdict == :orchid_died { "The vine" } else { "It" }
+
   <section class="panel outcome" role="status">
     <div>
       <h2>{headline(verdict)}</h2>
-      <p>"It killed {now.killed.with_noun("flower", "flowers")}. {moral(verdict)}"</p>
+      <p>"{killer} killed {now.killed.with_noun("flower", "flowers")}. {moral(verdict)}"</p>
     </div>
     if verdict == :crossed {
       <p class="stars" role="img" aria-label="{now.stars()} of 3 stars">
