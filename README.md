@@ -6,13 +6,17 @@ Get it to the hedge before too many flowers have died. The limit is a third of t
 
 - **Fan** by dragging, to blow a scent to a tip or away from it. Hold still to keep blowing. The arrow keys blow over the leading tip. Neither does anything while it's paused.
 - **Arrange** the meadow, by planting eight seedlings and moving six flowers. Thyme is a strong lure with little sap, and nettle is the opposite.
-- **Snip** ten times, to stop a tip or to cut a plant off from the tangle that's feeding on it.
+- **Snip** ten times, to stop a tip, to cut a plant off from the tangle that's feeding on it, or to free an orchid.
 - **Pause** to arrange things at leisure, point at a plant for a note on it, or open the field guide.
 - **Without a pointer,** W, A, S and D move the hand, and X uses the tool that's chosen. A second X sets a flower down or stops the fan, and Q takes the hand away.
 
-**Spare the fragrant orchids.** Meadows 2 and 3 have one, 4 and 5 have two, and later ones have three. An orchid has 300 sap, a sip of 5 and a scent of 120. It's a host like any other, and counts as a flower, but it can't be planted or moved. The game is lost on the tick that one is drained, whatever else happens on that tick. While the vine holds one, the advice warns you and the picture marks it, and a crossing in which one was gripped gets two stars at most.
+**Spare the fragrant orchids.** Meadows 2 and 3 have one, 4 and 5 have two, and later ones have three. An orchid has 300 sap, a sip of 5 and a scent of 120. It's a host like any other, and counts as a flower, but it can't be planted or moved. The game is lost on the tick that one is drained, whatever else happens on that tick. While the vine holds one, the advice warns you and the picture marks it, and a crossing in which one was gripped gets two stars at most, even if you freed it.
+
+**Free one with a snip.** A snip less than 2.6 inches from where a held orchid stands takes the coil off, as well as cutting any stems there. It costs one snip, even with no whole stem in reach. The orchid keeps the sap that it has left, and gives off scent again. That coil never drinks or buds again, but another tip can grip the orchid, and you can free it again. No other plant can be freed.
 
 **Hide them with tussocks.** A tussock is the sixth kind of seedling, on key 9, and is planted and moved like the others. None grows wild. It has no sap and no scent, and tips pass through it. A puff of any scent is gone once its middle is less than eight inches from one, so a tussock within seven inches of a plant hides it, be it an orchid or a stepping stone. The wind is unchanged. Its reach shows while you place it, carry it or point at it.
+
+**One tap hides an orchid.** Choose the tussock, and tap or press X inside the orchid's ring, which is less than five and a half inches from it. The tussock is planted six inches from the orchid, at the nearest to the tap of the sixteen compass points that have room, and its reach shows there beforehand. If none has room, the tap is refused. Other seedlings, and a tussock that's being moved, go only where they're put.
 
 **Take your time.** From Meadow 2 on, the vine starts asleep, on a replay too, while the breeze blows and the tools work. "Wake the vine", or G, wakes it for good and ends any pause, but doesn't make the crossing yours. A meadow that you asked for waits as long as you like. One that opened by itself, on loading or after an unattended game, wakes after ten seconds unless you've pressed something in it.
 
@@ -63,6 +67,9 @@ Everything else is only tested: the wind, steering, the meadow's layout, the han
 - No crossing is ever won with an orchid drained.
 - No puff's middle is ever less than eight inches from a tussock, and the vine never holds one.
 - A sleeping vine takes no sap and grows no stem, and the game can't end.
+- A snip never takes a coil off any plant but an orchid.
+- A freed orchid loses no sap until a tip grips it again.
+- Level 7 may stay hard, and the picture may show a puff just inside a tussock's reach between ticks.
 - Drained seedlings count as killed, and the tally gives the true count even past its limit.
 - Reaching the hedge on the tick that the meadow dies is a loss.
 
@@ -78,6 +85,8 @@ Everything else is only tested: the wind, steering, the meadow's layout, the han
 - Starting over ends a pause.
 - G does nothing to a vine that's awake, and then leaves a pause alone.
 - An orchid has a glow, and a pink ring that turns red while the vine holds it.
+- The sap in a coil that came off still counts as stored, but nothing can use it, since the same snip cuts every stem that leaves that coil. So it doesn't keep the vine from starving.
+- "To the hedge" doesn't go back when an orchid is freed.
 - "Wake the vine" lies over the two gauges, which are empty until then, so that the meadow doesn't move when it goes.
 - A sleeping vine has no tip, so the arrow keys blow over its first host.
 - Any key keeps a sleeping vine waiting, and so does opening the guide. Moving the pointer doesn't.
