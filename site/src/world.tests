@@ -444,3 +444,23 @@ test "the arrow keys blow over a sleeping vine" {
     == [(vec2(19, 40), vec2(-9, 0))]
   expect world.game.is_tended and world.game.is_asleep
 }
+
+// These figures are from before a snip could free an orchid.
+test "in the first meadow, snips at the feet of held plants leave the vines that they always did" {
+  set_time_limit(2m)
+  vines = [1, 2, 3].map(seed => {
+    var world = World { game: Game(1, seed), seed, is_attended: true, is_waiting: true }
+    world.game.plant(:tussock, vec2(2, 46))
+    for _ in 0..6 {
+      pass(edit world, 9)
+      vine = world.game.meadow.vine
+      foot = vine.hosts[vine.coils[vine.coils.size - 1].host].at.inches()
+      _ = world.game.snip(foot) catch _ { continue }
+    }
+
+    play_out(edit world)
+    (world.game.supplies.snips, fingerprint(world.game))
+  })
+
+  expect vines == [(4, 306_901_564), (4, 291_746_056), (4, 272_124_716)]
+}

@@ -445,3 +445,14 @@ test "snipping the stems that leave a gripped orchid saves it, as the advice say
 
   expect game.meadow.vine.holds(orchid) and (ending == :orchid_died) == not is_snipped
 }
+
+test "a snip at the foot of the first nettle cuts its stem, but the coil stays on and buds again" {
+  var game = Game(1, 1)
+  run(edit game, 5)
+  expect game.meadow.vine.stems.size == 1
+  game.snip(land.start)
+  expect not game.meadow.vine.stems[0].is_whole() and game.meadow.vine.holds(0)
+  expect game.snip(land.start) fails Refusal.nothing_there
+  run(edit game, 4)
+  expect game.meadow.tips.map(tip => game.meadow.vine.stems[tip.stem].coil) == [0]
+}
