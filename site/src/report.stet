@@ -21,6 +21,7 @@ pub data Report {
   tips: Size,
   is_asleep: Bool,
   is_orchid_held: Bool,
+  was_orchid_gripped: Bool,
   verdict: Verdict?,
   is_next_earned: Bool,
   specimen: Specimen?,
@@ -37,10 +38,13 @@ pub fn Report.of(world: World) -> Report {
     == vine.hosts.count(host => host.species is not :hawthorn | :tussock and host.sap == 0)
   claim result.fatal == world.game.fatal and result.verdict == world.game.ending?.verdict
   claim result.is_next_earned == (world.earned == world.game.level + 1)
-  claim result.is_orchid_held == any coil in vine.coils { vine.hosts[coil.host].species == :orchid }
+  claim result.is_orchid_held
+    == any coil in vine.coils { coil.is_on and vine.hosts[coil.host].species == :orchid }
+  claim result.was_orchid_gripped
+    == any coil in vine.coils { vine.hosts[coil.host].species == :orchid }
 
   game = world.game
-  hosts = game.meadow.vine.hosts
+  (hosts, coils) = (game.meadow.vine.hosts, game.meadow.vine.coils)
   Report {
     tool: world.hand.tool,
     pace: world.pace,
@@ -52,7 +56,8 @@ pub fn Report.of(world: World) -> Report {
     fatal: game.fatal,
     tips: game.meadow.tips.size,
     is_asleep: game.is_asleep,
-    is_orchid_held: game.meadow.vine.coils.any(coil => hosts[coil.host].species == :orchid),
+    is_orchid_held: coils.any(coil => coil.is_on and hosts[coil.host].species == :orchid),
+    was_orchid_gripped: coils.any(coil => hosts[coil.host].species == :orchid),
     verdict: game.ending?.verdict,
     is_next_earned: world.earned > game.level,
     specimen: specimen_in(world),
@@ -65,7 +70,7 @@ fn specimen_in(world: World) -> Specimen? {
     world.plant_under_hand() is some(id)
       and specimen.species == vine.hosts[id].species
       and specimen.sap == vine.hosts[id].sap
-      and specimen.is_held == any coil in vine.coils { coil.host == id }
+      and specimen.is_held == any coil in vine.coils { coil.host == id and coil.is_on }
   }
 
   id = try world.plant_under_hand()
@@ -73,12 +78,12 @@ fn specimen_in(world: World) -> Specimen? {
   Specimen { species: host.species, sap: host.sap, is_held: world.game.meadow.vine.holds(id) }
 }
 
-// A crossing earns up to three stars, for the flowers that it spared. A coil never lets go, so an
-// orchid that was ever gripped is still held.
+// A crossing earns up to three stars, for the flowers that it spared. Freeing an orchid doesn't
+// win the third back.
 pub fn Report.stars(self) -> Int {
-  claim if @is_orchid_held { result <= 2 }
+  claim if @was_orchid_gripped { result <= 2 }
 
-  if @killed * 4 <= @fatal and not @is_orchid_held { return 3 }
+  if @killed * 4 <= @fatal and not @was_orchid_gripped { return 3 }
   if @killed * 5 <= @fatal * 3 { 2 } else { 1 }
 }
 
@@ -89,6 +94,6 @@ test "a gentler crossing earns more stars" {
 }
 
 test "gripping an orchid costs the third star, and no other" {
-  gripped = Report { ..Report.of(World()), is_orchid_held: true, fatal: 20 }
+  gripped = Report { ..Report.of(World()), was_orchid_gripped: true, fatal: 20 }
   expect [0, 5, 6, 12, 13].map(killed => Report { ..gripped, killed }.stars()) == [2, 2, 2, 2, 1]
 }

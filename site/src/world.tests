@@ -351,14 +351,13 @@ test "trying again puts the orchids in the same places" {
   expect world.game.meadow.vine.hosts == sown and sown.any(host => host.species == :orchid)
 }
 
-pub fn after_the_last_sip(is_last: Bool) -> World {
-  var world = World {
-    game: game.at_the_last_sip(is_last),
-    earned: 2,
-    is_attended: true,
-    is_waiting: true,
-  }
+// A world in which the player is in the middle of a game of the second level.
+pub fn playing(game: Game) -> World {
+  World { game, earned: 2, is_attended: true, is_waiting: true }
+}
 
+pub fn after_the_last_sip(is_last: Bool) -> World {
+  var world = playing(game.at_the_last_sip(is_last))
   world.pass_time(0.15)
   world
 }

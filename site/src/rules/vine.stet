@@ -8,8 +8,10 @@ pub const coil_capacity = 60
 pub const grip_reach = 160
 
 // A coil is where the vine is wound round a host, and where it stores what it drinks. `stem` is the
-// one that ends there. The first coil has none, since the seedling's root has withered.
-pub data Coil { host: Size, stem: Size?, stored: Size = 0 } where stored <= coil_capacity
+// one that ends there. The first coil has none, since the seedling's root has withered. It
+// `is_on` its host until it's snipped off.
+pub data Coil { host: Size, stem: Size?, stored: Size = 0, is_on: Bool = true }
+  where stored <= coil_capacity
 
 // Hosts, coils and stems are never removed, so each is known by its place in its list.
 pub type Vine {
@@ -23,15 +25,23 @@ pub type Vine {
   claim every coil in @coils { coil.host < @hosts.size }
   // The vine never holds a tussock.
   claim every coil in @coils { @hosts[coil.host].species != :tussock }
-  // A plant that the vine has no coil on has lost nothing.
+  // No coil ever comes off any plant but an orchid.
+  claim every coil in @coils { coil.is_on or @hosts[coil.host].species == :orchid }
+  // A coil that has come off feeds nothing, since no whole stem leaves it.
+  claim every stem in @stems {
+    stem.coil < @coils.size and (@coils[stem.coil].is_on or not stem.is_whole())
+  }
+  // A plant that the vine has never gripped has lost nothing.
   claim every id, host in @hosts {
     host.sap == host.species.sap or any coil in @coils { coil.host == id }
   }
   // No host is drunk from twice over.
   claim every later in 0..@coils.size {
-    every earlier in 0..later { @coils[earlier].host != @coils[later].host }
+    every earlier in 0..later {
+      @coils[earlier].host != @coils[later].host or not @coils[earlier].is_on
+    }
   }
-  // Every stem starts at the host that its coil is on.
+  // Every stem starts at its coil's host.
   claim every stem in @stems {
     stem.coil < @coils.size and stem.path[0] == @hosts[@coils[stem.coil].host].at
   }
@@ -47,8 +57,8 @@ pub type Vine {
       id == 0
     }
   }
-  // Whatever is done to the vine, no plant gains sap or changes its kind, no stem moves, and no cut
-  // ever heals.
+  // Whatever is done to the vine, no plant gains sap or changes its kind, no stem moves, no cut
+  // ever heals, and a coil that has come off stays just as it was.
   claim every method { @follows(old self) }
 
 // Whether this could be that vine at a later time.
@@ -60,7 +70,9 @@ pub spec fn Vine.follows(self, before: Vine) -> Bool {
       @hosts[id].species == host.species and @hosts[id].sap <= host.sap
     })
     and (every id, coil in before.coils {
-      @coils[id].host == coil.host and @coils[id].stem == coil.stem
+      @coils[id].host == coil.host
+        and @coils[id].stem == coil.stem
+        and (coil.is_on or @coils[id] == coil)
     })
     and (every id, stem in before.stems {
       @stems[id].coil == stem.coil
@@ -79,7 +91,7 @@ pub fn Vine.new(species: Species, at: Spot) -> Vine {
   Vine { hosts: [Host(species, at)], coils: [Coil { host: 0, stem: none }] }
 }
 
-pub fn Vine.holds(self, host: Size) -> Bool { @coils.any(coil => coil.host == host) }
+pub fn Vine.holds(self, host: Size) -> Bool { @coils.any(coil => coil.host == host and coil.is_on) }
 
 // How many stems have sprung from a coil.
 pub spec fn Vine.stems_from(self, coil: Int) -> Int { @stems.count(stem => stem.coil == coil) }
@@ -93,7 +105,7 @@ pub fn Vine.plant(edit self, species: Species, at: Spot) {
 
 // Digs up a plant and sets it down elsewhere, with the sap that it had, unless the vine holds it.
 pub fn Vine.transplant(edit self, host: Size, to: Spot) -> Bool {
-  require host < @hosts.size
+  require host < @hosts.size and @hosts[host].species != :orchid
   claim result == not old @holds(host)
   claim if result { @hosts[host].at == to } else { identical(self, old self) }
   claim @hosts.size == old @hosts.size
@@ -108,7 +120,7 @@ pub fn Vine.transplant(edit self, host: Size, to: Spot) -> Bool {
 
 // A coil takes one sip from the host that it's wound round, if it has room for it.
 pub fn Vine.drink(edit self, coil: Size) {
-  require coil < @coils.size
+  require coil < @coils.size and @coils[coil].is_on
   spec host = old @coils[coil].host
   spec before = (old @hosts)[host]
   spec sip = min(coil_capacity - old @coils[coil].stored, min(before.sap, before.species.flow))
@@ -128,7 +140,7 @@ pub fn Vine.drink(edit self, coil: Size) {
 
 // Starts a stem, which has no length yet and so costs nothing.
 pub fn Vine.sprout(edit self, coil: Size) -> Size {
-  require coil < @coils.size
+  require coil < @coils.size and @coils[coil].is_on
   claim result == old @stems.size and @stems[result].coil == coil
   claim @hosts == old @hosts and @coils == old @coils
 
@@ -244,6 +256,17 @@ pub fn Vine.cut(edit self, stem: Size, at: Size) {
   claim @hosts == old @hosts and @coils == old @coils
 
   if @stems[stem].is_whole() { @stems[stem].cut_at = at }
+}
+
+// Takes a coil off an orchid, once every stem that leaves it has been cut. It keeps what it stored.
+pub fn Vine.uncoil(edit self, coil: Size) {
+  require coil < @coils.size and @hosts[@coils[coil].host].species == :orchid
+  require @stems.all(stem => stem.coil != coil or not stem.is_whole())
+  claim @coils[coil] == Coil { ..(old @coils)[coil], is_on: false }
+  claim every id, other in old @coils { id == coil or @coils[id] == other }
+  claim @hosts == old @hosts and @stems == old @stems and @coils.size == old @coils.size
+
+  @coils[coil].is_on = false
 }
 
 // The three figures that the page shows.

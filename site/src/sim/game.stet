@@ -6,6 +6,7 @@ import ../rules/host { Host, Seedling }
 import ../rules/spot { Spot }
 import ../rules/stem { Stem }
 import ../rules/verdict { Verdict }
+import ../rules/vine { Coil, Vine }
 import ./breeze { Weather }
 import ./land { Brook }
 import ./meadow { Meadow }
@@ -56,9 +57,14 @@ pub type Game {
   // No tool takes sap from a plant or a coil. Only the passing of time does.
   claim every method except [step] {
     @meadow.tick == old @meadow.tick
-      and @meadow.vine.coils == old @meadow.vine.coils
+      and @meadow.vine.coils.size == old @meadow.vine.coils.size
+      and (every id, coil in old @meadow.vine.coils {
+        @meadow.vine.coils[id].stored == coil.stored
+      })
       and every id, host in old @meadow.vine.hosts { @meadow.vine.hosts[id].sap == host.sap }
   }
+  // No tool but the shears does anything to a coil.
+  claim every pub method except [step, snip] { @meadow.vine.coils == old @meadow.vine.coils }
   // The hedge stays where it is, and there's never any more of it.
   claim every method {
     every id, host in @meadow.vine.hosts {
@@ -228,14 +234,27 @@ pub spec fn passes_near(stem: Stem, at: Vec2) -> Bool {
   any joint in stem.path { (joint.inches() - at).length() < 2.6 }
 }
 
-// Cuts every whole stem that passes near a place, where it comes closest.
+// Whether a coil is on an orchid that stands less than 2.6 inches from a place.
+spec fn holds_orchid_near(coil: Coil, vine: Vine, at: Vec2) -> Bool {
+  require coil.host < vine.hosts.size
+
+  host = vine.hosts[coil.host]
+  coil.is_on and host.species == :orchid and (host.at.inches() - at).length() < 2.6
+}
+
+// Cuts every whole stem that passes near a place, where it comes closest, and takes the coil off an
+// orchid that stands there.
 pub fn Game.snip(edit self, at: Vec2) {
   spec before = old self
 
   claim succeeds
     == (before.ending is none
       and before.supplies.snips > 0
-      and any stem in before.meadow.vine.stems { stem.is_whole() and passes_near(stem, at) })
+      and ((any stem in before.meadow.vine.stems { stem.is_whole() and passes_near(stem, at) })
+        or any coil in before.meadow.vine.coils {
+          holds_orchid_near(coil, before.meadow.vine, at)
+        }))
+
   claim if fails { identical(self, before) } else { @is_tended }
   claim if succeeds {
     @supplies == Supplies { ..before.supplies, snips: before.supplies.snips - 1 }
@@ -254,9 +273,21 @@ pub fn Game.snip(edit self, at: Vec2) {
       or (@meadow.vine.stems[id] == stem and @meadow.has_tip(id) == before.meadow.has_tip(id))
   }
 
+  // The coil comes off an orchid that's in reach, and every other coil is left as it was.
+  claim if succeeds {
+    every id, coil in before.meadow.vine.coils {
+      @meadow.vine.coils[id]
+        == if holds_orchid_near(coil, before.meadow.vine, at) {
+          Coil { ..coil, is_on: false }
+        } else {
+          coil
+        }
+    }
+  }
+
   @check_supply(@supplies.snips)
-  cuts = @cuts_near(at)
-  if cuts.is_empty() { fail Refusal.nothing_there }
+  (cuts, coils) = (@cuts_near(at), @orchid_coils_near(at))
+  if cuts.is_empty() and coils.is_empty() { fail Refusal.nothing_there }
   for k, (stem, joint) in cuts {
     invariant every j in 0..k { not @meadow.vine.stems[cuts[j].0].is_whole() }
     invariant every id, other in before.meadow.vine.stems {
@@ -266,6 +297,8 @@ pub fn Game.snip(edit self, at: Vec2) {
     @meadow.cut(stem, joint)
   }
 
+  // Every stem that leaves such a coil starts where its orchid stands, so it has just been cut.
+  for coil in coils { @meadow.uncoil(coil) }
   @supplies.snips -= 1
   @is_tended = true
 }
@@ -289,6 +322,17 @@ fn Game.cuts_near(self, at: Vec2) -> List<(Size, Size)> {
   }
 
   cuts
+}
+
+fn Game.orchid_coils_near(self, at: Vec2) -> List<Size> {
+  var found = List<Size>()
+  for id, coil in @meadow.vine.coils {
+    host = @meadow.vine.hosts[coil.host]
+    is_in_reach = (host.at.inches() - at).length() < shears_reach
+    if coil.is_on and host.species == :orchid and is_in_reach { found.push(id) }
+  }
+
+  found
 }
 
 // The nearest joint that the shears can reach.
@@ -319,7 +363,7 @@ fn Game.check_room(self, at: Vec2, moved: Size?) {
   }
 }
 
-// How far the vine has got toward the hedge, from 0 to 1.
+// How far the vine has got toward the hedge, from 0 to 1. A coil that came off still counts.
 pub fn Game.progress(self) -> F32 {
   var farthest = land.start.x
   for coil in @meadow.vine.coils {

@@ -433,7 +433,7 @@ test "a tussock hides an orchid while the vine sleeps, until it's moved away" {
   expect game.supplies.moves == 5 and game.meadow.air.wafts.any(waft => waft.host == orchid)
 }
 
-test "snipping the stems that leave a gripped orchid saves it, as the advice says" {
+test "snipping a gripped orchid whenever a stem leaves it saves it" {
   set_time_limit(2m)
   var game = Game(2, 1)
   (orchid, is_snipped) = (orchids(game)[0], each(false, true))
@@ -443,7 +443,8 @@ test "snipping the stems that leave a gripped orchid saves it, as the advice say
     if is_snipped and is_leaving { same.snip(vine.hosts[orchid].at.inches()) }
   })
 
-  expect game.meadow.vine.holds(orchid) and (ending == :orchid_died) == not is_snipped
+  expect game.meadow.vine.coils.any(coil => coil.host == orchid)
+  expect (ending == :orchid_died) == not is_snipped
 }
 
 test "a snip at the foot of the first nettle cuts its stem, but the coil stays on and buds again" {
@@ -455,4 +456,18 @@ test "a snip at the foot of the first nettle cuts its stem, but the coil stays o
   expect game.snip(land.start) fails Refusal.nothing_there
   run(edit game, 4)
   expect game.meadow.tips.map(tip => game.meadow.vine.stems[tip.stem].coil) == [0]
+}
+
+// The second meadow that a reload opens, woken at once and left alone until it grips its orchid.
+pub fn at_the_first_grip(snips: Size = 10) -> Game {
+  var game = Game { ..Game(2, 1), supplies: Supplies { snips } }
+  game.wake()
+  while not game.meadow.vine.holds(orchids(game)[0]) { game.step() }
+  game
+}
+
+pub fn with_two_orchids_held() -> Game {
+  var plot = meadow.plot(:nettle, [(:orchid, vec2(8, 2)), (:orchid, vec2(14, -2))])
+  while plot.vine.coils.size < 3 { plot.step() }
+  Game { level: 2, meadow: plot, fatal: 12 }
 }

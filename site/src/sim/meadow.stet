@@ -6,7 +6,7 @@ import shading { Vec2, direction }
 import ../rules/host { Host, Species }
 import ../rules/scent { Puff }
 import ../rules/spot { Spot }
-import ../rules/vine { Vine, grip_reach }
+import ../rules/vine { Coil, Vine, grip_reach }
 import ./air { Air, is_caught, puff_ticks }
 import ./breeze { Breeze, Weather }
 import ./clock
@@ -96,14 +96,16 @@ pub fn Meadow.step(edit self) {
     @has_tip(tip.stem) == (@hunger(tip, old @vine) < 12 and not @vine.stems[tip.stem].is_coiled)
   }
 
-  // Each coil sips once in every four ticks, and its host loses just that.
+  // Each coil that's on sips once in every four ticks, and its host loses just that.
   claim every id, coil in old @vine.coils {
-    @vine.hosts[coil.host].sap == sap_after_tick(old @vine, id, @tick)
+    if coil.is_on {
+      @vine.hosts[coil.host].sap == sap_after_tick(old @vine, id, @tick)
+    }
   }
 
   // A coil that has a bud left, and had the sap for it, opens it as soon as it's due.
   claim every id, budding in old @buddings {
-    if budding.count < 4 and @tick >= budding.next_at and (old @vine.coils)[id].stored >= 40 {
+    if budding.count < 4 and @tick >= budding.next_at and can_bud((old @vine.coils)[id]) {
       @buddings[id].count == budding.count + 1
     }
   }
@@ -146,9 +148,11 @@ spec fn touches_free_plant(vine: Vine, stem: Size) -> Bool {
   }
 }
 
+spec fn can_bud(coil: Coil) -> Bool { coil.is_on and coil.stored >= 40 }
+
 // Whether a coil has the sap for a bud, and is due one.
 spec fn Meadow.has_coil_ready(self) -> Bool {
-  any id, budding in @buddings { @tick >= budding.next_at and @vine.coils[id].stored >= 40 }
+  any id, budding in @buddings { @tick >= budding.next_at and can_bud(@vine.coils[id]) }
 }
 
 // A tick in which the vine does nothing, as it does while it sleeps and once the game is over.
@@ -162,11 +166,14 @@ pub fn Meadow.rest(edit self) {
 // The vine has no tips left, and nothing to make another from.
 pub fn Meadow.is_starved(self) -> Bool {
   claim result
-    == (@tips.size == 0
-      and every coil in @vine.coils { coil.stored + @vine.hosts[coil.host].sap < 40 })
+    == (@tips.size == 0 and every coil in @vine.coils {
+      not coil.is_on or coil.stored + @vine.hosts[coil.host].sap < 40
+    })
 
   @tips.is_empty()
-    and @vine.coils.all(coil => coil.stored + @vine.hosts[coil.host].sap < sap_to_bud)
+    and @vine.coils.all(
+      coil => not coil.is_on or coil.stored + @vine.hosts[coil.host].sap < sap_to_bud
+    )
 }
 
 pub fn Meadow.plant(edit self, species: Species, at: Vec2) {
@@ -235,6 +242,8 @@ pub fn Meadow.cut(edit self, stem: Size, at: Size) {
   @tips.retain(tip => tip.stem != stem)
 }
 
+pub fn Meadow.uncoil(edit self, coil: Size) { @vine.uncoil(coil) }
+
 pub fn Meadow.fan(edit self, from: Vec2, velocity: Vec2) {
   @breeze.fan(from, velocity, clock.seconds(@tick))
 }
@@ -261,13 +270,15 @@ fn Meadow.move_air(edit self) {
 fn Meadow.feed_coils(edit self) {
   // A coil that has a bud left, and the sap for it, uses it as soon as it's due.
   claim every id, budding in old @buddings {
-    if budding.count < 4 and @tick >= budding.next_at and @vine.coils[id].stored >= 40 {
+    if budding.count < 4 and @tick >= budding.next_at and can_bud(@vine.coils[id]) {
       @buddings[id].count == budding.count + 1
     }
   }
 
   claim every id, coil in old @vine.coils {
-    @vine.hosts[coil.host].sap == sap_after_tick(old @vine, id, @tick)
+    if coil.is_on {
+      @vine.hosts[coil.host].sap == sap_after_tick(old @vine, id, @tick)
+    }
   }
 
   claim if (old self).has_coil_ready() and old @tips.is_empty() {
@@ -300,6 +311,7 @@ fn Meadow.feed_coils(edit self) {
             or (old @vine.coils)[id].stored < 40
         })
 
+    if not @vine.coils[coil].is_on { continue }
     if (@tick + coil) % beat_ticks == 0 { @vine.drink(coil) }
     has_bud = @buddings[coil].count < buds_on_a_coil or @tips.is_empty()
     if has_bud and @tick >= @buddings[coil].next_at and @vine.coils[coil].stored >= sap_to_bud {

@@ -382,3 +382,13 @@ pub fn at_the_last_sip(is_last: Bool) -> Meadow {
   meadow.plant(:hawthorn, home - vec2(1, 0))
   meadow
 }
+
+test "a vine whose only sap is in a freed orchid and its coil has starved" {
+  var meadow = plot(:orchid, [])
+  for _ in 0..12 { meadow.vine.drink(0) }
+  expect not meadow.is_starved()
+  meadow.uncoil(0)
+  run(edit meadow, 10)
+  expect meadow.is_starved() and meadow.vine.stems.is_empty()
+  expect meadow.vine.ledger().stored == 60 and meadow.vine.hosts[0].sap == 240
+}

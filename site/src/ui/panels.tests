@@ -1,3 +1,5 @@
+import shading { vec2 }
+import ../sim/game
 import ../world { World }
 
 test "an orchid that dies as the hedge is reached is counted, and has the headline" {
@@ -18,4 +20,26 @@ test "the warning about an orchid comes before all other advice but a pause" {
   expect advice(gripped).starts_with("The vine has hold of an orchid!")
   expect advice(Report { ..gripped, pace: :paused }).starts_with("Paused.")
   expect advice(Report { ..gripped, verdict: :crossed }).ends_with("with an orchid in its grip.")
+}
+
+test "freeing an orchid ends the warning, but doesn't win back the third star" {
+  var freed = game.at_the_first_grip()
+  held = Report.of(world.playing(freed))
+  expect advice(held).starts_with("The vine has hold of an orchid!")
+  freed.snip(vec2(47, 24))
+  now = Report.of(world.playing(freed))
+  expect advice(now).starts_with("Lead the dodder to the hedge")
+  expect advice(Report { ..now, verdict: :crossed }) == "The vine has come to rest."
+  expect now.killed * 4 <= now.fatal and now.stars() == 2
+  expect now.ledger == held.ledger and now.percent_crossed == held.percent_crossed
+}
+
+test "the warning lasts until every orchid is free" {
+  var crossing = game.with_two_orchids_held()
+  for orchid in game.orchids(crossing) {
+    expect advice(Report.of(world.playing(crossing))).starts_with("The vine has hold of an orchid!")
+    crossing.snip(crossing.meadow.vine.hosts[orchid].at.inches())
+  }
+
+  expect not Report.of(world.playing(crossing)).is_orchid_held and crossing.supplies.snips == 8
 }
