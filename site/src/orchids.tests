@@ -4,7 +4,10 @@ import test_tabs { BrowserTab, TestColor, becomes_true, css, wait }
 import ./draw/daylight { Daylight }
 import ./draw/stage { Stage }
 import ./fitting { fit, pixel_at }
-import ./looking { color_at, develop, layout, open_second_meadow, orchid_in, point_at, second_game }
+import ./looking {
+  color_at, colors_near, develop, is_orange, layout, open_second_meadow, orchid_in, point_at,
+  second_game, tap,
+}
 
 with test_tabs
 
@@ -27,6 +30,7 @@ test "an orchid has a note, it can't be moved, and the guide has it and the tuss
   tab.click("Guide")
   expect tab.texts(css(".entries h3"))
     == ["Fragrant orchid Gymnadenia conopsea", "Tussock Deschampsia cespitosa"]
+  expect tab.has_text(css(".entries"), "To free one, snip the coil in the middle of its ring.")
 }
 
 fn is_orchid_pink(color: TestColor) -> Bool {
@@ -63,11 +67,18 @@ test "on a phone, by day and at full night, an orchid can be told from the clove
   }
 }
 
-// How many points on the ring round a place are red.
-fn red_around(tab: BrowserTab, at: Vec2) -> Int {
+// The colors of twenty points on the ring round a place.
+fn ring_colors(tab: BrowserTab, at: Vec2) -> List<TestColor> {
   develop(tab)
-  List
-    .filled_by(20, k => color_at(tab, layout.point_of(at) + direction(F32(k)) * 5.5))
+  List.filled_by(20, k => color_at(tab, layout.point_of(at) + direction(F32(k)) * 5.5))
+}
+
+fn pink_around(tab: BrowserTab, at: Vec2) -> Int {
+  ring_colors(tab, at).count(color => color.r > color.g + 10 and color.b > color.g)
+}
+
+fn red_around(tab: BrowserTab, at: Vec2) -> Int {
+  ring_colors(tab, at)
     .count(color => color.r > 200 and color.r > color.g + 60 and color.r > color.b + 60)
 }
 
@@ -83,4 +94,59 @@ test "an orchid that's gripped is marked and warned of, and its death ends the g
   expect tab.is_visible("An orchid has died") and tab.is_visible("Another meadow")
   expect tab.has_text(css(".outcome"), "The vine killed") and tab.count(css(".stars")) == 0
   expect red_around(tab, orchid) > 10
+}
+
+const warning =
+  "The vine has hold of an orchid! Snip the coil in the middle of its ring to free it."
+
+// Wakes the vine at once, and pauses with the shears chosen once it has gripped the orchid. It has
+// slept for a second since the reload, so the meadow is restarted first.
+fn pause_at_the_grip(tab: BrowserTab) {
+  for key in ["r", "g", "3"] { tab.press(key) }
+  wait(31s)
+  expect not tab.is_visible(warning) and becomes_true(1s, () => tab.is_visible(warning))
+  tab.press("p")
+}
+
+test "a snip frees an orchid and ends the warning, until another tip grips it" {
+  set_time_limit(20m)
+  tab = open_second_meadow()
+  orchid = orchid_in(second_game())
+  pause_at_the_grip(tab)
+  tap(tab, orchid)
+  expect tab.texts(css(".left")) == ["6", "9", "8"] and tab.count(css(".alarm")) == 0
+  expect tab.is_visible("Free, with 300 sap and a scent of 120.")
+  tab.press("q")
+  expect red_around(tab, orchid) == 0 and pink_around(tab, orchid) > 10
+
+  tab.press("p")
+  wait(1s)
+  expect tab.has_text(css(".advice"), "Lead the dodder to the hedge")
+  wait(8s)
+  expect tab.is_visible(warning)
+  expect red_around(tab, orchid) > 10 and tab.count(css(".alarm")) == 1
+  wait(40s)
+  expect tab.is_visible("An orchid has died")
+}
+
+// How many pixels are the vine's orange, where a coil's upper turns would be on a plant.
+fn coil_pixels(tab: BrowserTab, at: Vec2) -> Int {
+  develop(tab)
+  colors_near(tab, layout.point_of(at) - vec2(0, 1.5)).count(is_orange)
+}
+
+test "no coil is drawn on an orchid that has been freed" {
+  set_time_limit(20m)
+  tab = open_second_meadow()
+  orchid = orchid_in(second_game())
+  pause_at_the_grip(tab)
+
+  // A coil takes two seconds to wind up the stalk.
+  tab.press("p")
+  wait(2s)
+  tab.press("p")
+  expect coil_pixels(tab, orchid) > 5
+  tap(tab, orchid)
+  tab.press("q")
+  expect coil_pixels(tab, orchid) == 0
 }

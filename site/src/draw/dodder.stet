@@ -20,7 +20,10 @@ data Strand { from: Vec2, to: Vec2, radius: F32, color: Rgb, joint: F32 = 0, flo
 pub fn strands(meadow: Meadow, stage: Stage) -> gpu.Buffer<Strand> {
   var all = List<Strand>()
   for id in 0..meadow.vine.stems.size { add_stem(edit all, meadow, id, stage) }
-  for id in 0..meadow.vine.coils.size { add_coil(edit all, meadow, id, stage) }
+  for id, coil in meadow.vine.coils {
+    if coil.is_on { add_coil(edit all, meadow, id, stage) }
+  }
+
   gpu.Buffer.of(all)
 }
 

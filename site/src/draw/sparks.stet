@@ -39,7 +39,7 @@ pub fn of_vine(meadow: Meadow, stage: Stage) -> List<Spark> {
   for tip in meadow.tips { add_tip(edit sparks, tip, meadow, stage) }
   for id, coil in meadow.vine.coils {
     age = stage.time - clock.seconds(meadow.buddings[id].wound_at)
-    if age > 1 { continue }
+    if age > 1 or not coil.is_on { continue }
     host = meadow.vine.hosts[coil.host]
     color = wafts.color_of(host.species) * (1 - age)
     center = stage.point_of(host.at.inches())

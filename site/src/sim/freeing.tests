@@ -29,7 +29,7 @@ test "a freed orchid keeps its sap until another tip grips it, and then it can d
     expect sap_left(game) == 300 and game.ending is none
   }
 
-  expect game.meadow.tick > 316 + 20 and not is_scented(game)
+  expect game.meadow.tick == 391 and not is_scented(game)
   while game.ending is none { game.step() }
   expect game.ending?.verdict == :orchid_died
 }

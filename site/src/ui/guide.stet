@@ -107,7 +107,12 @@ pub view Guide() {
         <p>
           "Meadows 2 and 3 have one, 4 and 5 have two, and later ones have three. "
           "It counts as a flower, and can't be planted or moved. "
-          "A crossing in which one was gripped gets two stars at most."
+          "A crossing in which one was gripped gets two stars at most, even if it was freed."
+        </p>
+        <p>
+          "To free one, snip the coil in the middle of its ring. That costs one snip. "
+          "It keeps the sap that it has left, but another tip can grip it. "
+          "No other plant can be freed."
         </p>
       </Entry>
       <Entry species={:tussock}>

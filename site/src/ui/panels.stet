@@ -24,7 +24,7 @@ fn advice(now: Report) -> Str {
 
   if now.pace == :paused { return "Paused. You can still plant, move and snip." }
   if now.is_orchid_held {
-    return "The vine has hold of an orchid! Snip the stems that leave it, before it's drained."
+    return "The vine has hold of an orchid! Snip the coil in the middle of its ring to free it."
   }
 
   if now.is_asleep {

@@ -35,7 +35,7 @@ pub view Toolbar(now: Report) {
         held={now.tool}
         label="Snip"
         keys="3"
-        tip="Tap a stem to cut it. No sap crosses a cut."
+        tip="Tap a stem to cut it, or the coil on an orchid to take it off. No sap crosses a cut."
       >
         <Icon name={icons.scissors}/>
         <b class="left">"{now.supplies.snips}"</b>
