@@ -463,3 +463,12 @@ test "in the first meadow, snips at the feet of held plants leave the vines that
 
   expect vines == [(4, 306_901_564), (4, 291_746_056), (4, 272_124_716)]
 }
+
+test "X inside an orchid's ring plants the tussock beside it, even while it's paused" {
+  var world = World(earned: 2)
+  world.handle(:toggle(:paused))
+  world.handle(:choose(:seedling(:tussock)))
+  world.hand.at = vec2(47, 22)
+  world.handle(:use_tool)
+  expect world.game.meadow.vine.hosts.last()?.at.inches() == vec2(47, 18) and world.game.is_tended
+}

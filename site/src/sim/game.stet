@@ -179,20 +179,27 @@ pub fn Game.fan_lead_tip(edit self, way: Vec2) {
   @fan(lead.inches() - way * 12, way * 9)
 }
 
-pub fn Game.plant(edit self, species: Seedling, at: Vec2) {
+// Where a tap would plant a seedling.
+pub fn Game.landing(self, species: Seedling, tap: Vec2) -> Vec2 {
+  land.landing(species, tap, @meadow.brook, @meadow.vine)
+}
+
+pub fn Game.plant(edit self, species: Seedling, tap: Vec2) {
   spec before = old self
+  spec place = before.landing(species, tap)
 
   claim succeeds
     == (before.ending is none
       and before.supplies.seedlings > 0
-      and land.has_room(at, before.meadow.brook, before.meadow.vine, none))
+      and land.has_room(place, before.meadow.brook, before.meadow.vine, none))
   claim if fails { identical(self, before) } else { @is_tended }
   claim if succeeds {
-    @meadow.vine.hosts == before.meadow.vine.hosts + [Host(species, Spot.nearest(at))]
+    @meadow.vine.hosts == before.meadow.vine.hosts + [Host(species, Spot.nearest(place))]
       and @supplies == Supplies { ..before.supplies, seedlings: before.supplies.seedlings - 1 }
   }
 
   @check_supply(@supplies.seedlings)
+  at = @landing(species, tap)
   @check_room(at, none)
   @meadow.plant(species, at)
   @supplies.seedlings -= 1

@@ -18,6 +18,9 @@ const hawthorn_count = 11
 const clearing_radius: F32 = 8
 const orchid_spacing: F32 = 20
 
+// The sixteen compass points, six inches out, from which a tussock hides the orchid in their middle.
+const compass_points = List.filled_by(16, k => direction(F32(k) / 16 * F32(tau)) * 6)
+
 pub const wildflowers: List<Wildflower> = [:clover, :thyme, :nettle, :daisy, :cornflower]
 pub const seedlings: List<Seedling> = [:clover, :thyme, :nettle, :daisy, :cornflower, :tussock]
 
@@ -52,6 +55,33 @@ pub fn obstacle(at: Vec2, brook: Brook, vine: Vine, moved: Size? = none) -> Obst
   if brook.distance(at) < 3 { return :brook }
   for id, host in vine.hosts {
     if moved != id and (host.at.inches() - at).length() < elbow_room { return :neighbor }
+  }
+
+  none
+}
+
+// Where a seedling goes when a place is tapped. A tussock that's aimed at an orchid goes to the
+// nearest compass point round it that has room. Otherwise it's the place itself, room or not.
+pub fn landing(species: Seedling, tap: Vec2, brook: Brook, vine: Vine) -> Vec2 {
+  if species != :tussock { return tap }
+  orchid = orchid_near(tap, vine) else return tap
+  var nearest: Vec2? = none
+  for offset in compass_points {
+    at = orchid + offset
+    if obstacle(at, brook, vine) is not none { continue }
+    if nearest is some(best) and not ((at - tap).length() < (best - tap).length()) { continue }
+    nearest = at
+  }
+
+  nearest else tap
+}
+
+// Where the orchid stands whose ring a place is inside. No two rings overlap.
+fn orchid_near(at: Vec2, vine: Vine) -> Vec2? {
+  for host in vine.hosts {
+    if host.species == :orchid and (host.at.inches() - at).length() < elbow_room {
+      return host.at.inches()
+    }
   }
 
   none
