@@ -230,6 +230,7 @@ test "a vine that's fanned across the meadow earns stars, blooms, and opens the 
   wait(60s)
   expect tab.texts(css(".ledger b")) == ["0", "0", "0"] and tab.is_visible("Wake the vine")
   expect tab.has_text(css(".advice"), "Protect each orchid by planting a tussock")
+  expect tab.has_text(css(".advice"), "tap inside the orchid's ring")
   press_keys(tab, "p")
   expect tab.attribute("Pause", "aria-pressed") == "true"
   tab.press("g")

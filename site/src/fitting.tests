@@ -192,3 +192,24 @@ test "the guide opens at its top, though it's taller than the window" {
   wait(1s)
   expect is_inside(tab.bounding_boxes(css(".guide h2"))[0], tab.bounding_box(css("canvas")))
 }
+
+test "in any window, the advice on hiding an orchid and on freeing one is whole" {
+  set_time_limit(20m)
+  tab = open_second_meadow()
+  tab.press("r")
+  is_gripped = each(false, true)
+  if is_gripped {
+    tab.press("g")
+    wait(32s)
+
+    // The meadow waits while the guide is open, and the warning stays, as it wouldn't in a pause.
+    tab.click("Guide")
+  }
+
+  for (width, height) in windows {
+    tab.resize(width, height)
+    wait(400ms)
+    expect tab.has_text(css(".advice"), if is_gripped { "to free it" } else { "tap inside" })
+    expect is_inside(tab.bounding_box(css(".advice span")), tab.bounding_box(css(".advice")))
+  }
+}

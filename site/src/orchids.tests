@@ -31,6 +31,7 @@ test "an orchid has a note, it can't be moved, and the guide has it and the tuss
   expect tab.texts(css(".entries h3"))
     == ["Fragrant orchid Gymnadenia conopsea", "Tussock Deschampsia cespitosa"]
   expect tab.has_text(css(".entries"), "To free one, snip the coil in the middle of its ring.")
+  expect tab.has_text(css(".entries"), "Choose the tussock and tap inside the orchid's ring")
 }
 
 fn is_orchid_pink(color: TestColor) -> Bool {

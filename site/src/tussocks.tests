@@ -1,7 +1,11 @@
 // Tests of what the page shows of a tussock.
 import shading { Vec2, vec2 }
 import test_tabs { BrowserTab, css, wait }
-import ./looking { colors_near, crown_colors, develop, is_pale, layout, open_meadow, point_at, tap }
+import ./fitting { fit, pixel_at }
+import ./looking {
+  colors_near, crown_colors, develop, is_pale, layout, open_meadow, open_second_meadow, point_at,
+  tap,
+}
 
 with test_tabs
 
@@ -42,4 +46,42 @@ test "a tussock's reach shows while it's placed, pointed at or carried, and at n
   // Its plumes are paler than any grass.
   expect crown_colors(tab, layout.point_of(second)).count(is_pale) > 5
   expect crown_colors(tab, layout.point_of(first)).count(is_pale) == 0
+}
+
+test "inside an orchid's ring, a tussock's reach shows where a tap then plants it" {
+  set_time_limit(20m)
+  tab = open_second_meadow()
+  (aim, landing) = (vec2(49, 24.5), vec2(52.54, 26.3))
+  tab.click("Pause")
+  tab.click("Clover")
+  tap(tab, aim)
+  expect tab.is_visible("That's too close to another plant.")
+  expect reach_marks(tab, landing) == 0
+
+  tab.click("Tussock")
+  point_at(tab, layout.point_of(aim))
+  expect reach_marks(tab, landing) == 3
+
+  // There's no reach round the pointer. On its other sides, the two plants' rings are pale too.
+  expect not colors_near(tab, layout.point_of(aim + vec2(0, 8)), spacing: 0.5).any(is_pale)
+  tap(tab, aim)
+  expect tab.texts(css(".left")) == ["6", "10", "7"]
+
+  // Its reach shows round the place where it stands, when it's pointed at.
+  tab.click("Fan")
+  point_at(tab, layout.point_of(landing))
+  expect reach_marks(tab, landing) == 3
+  expect tab.texts(css(".note h3")) == ["Tussock Deschampsia cespitosa"]
+}
+
+test "on the smallest phone, a finger on the orchid plants a tussock" {
+  set_time_limit(20m)
+  tab = open_second_meadow()
+  stage = fit(tab, 320, 568)
+  tab.tap("Tussock")
+  orchid = pixel_at(stage, stage.point_of(vec2(47, 24)))
+  tab.finger_down(css("canvas"), orchid.x, orchid.y)
+  tab.finger_up()
+  wait(400ms)
+  expect tab.texts(css(".left")) == ["6", "10", "7"]
 }

@@ -28,7 +28,7 @@ pub fn draw(edit pass: RenderPass, hand: Hand, game: Game, stage: Stage) {
     (:carrying(host), _) => draw_held(edit pass, hosts[host].species, host, at, game, stage)
     (:fanning(_), _) => {}
     (_, :seedling(species)) if game.supplies.seedlings > 0 =>
-      draw_held(edit pass, species, hosts.size, at, game, stage)
+      draw_held(edit pass, species, hosts.size, game.landing(species, at), game, stage)
     (_, :shears) => draw_ring(edit pass, at, shears_reach, fine, stage)
     else => {
       host = hosts[plant_under(hand, game, stage) else return]

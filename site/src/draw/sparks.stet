@@ -56,8 +56,8 @@ pub fn of_vine(meadow: Meadow, stage: Stage) -> List<Spark> {
   sparks
 }
 
-// A glow and a ring pick each orchid out from the other flowers. A seedling can go just
-// outside the ring. One that the vine holds has red rings, which spread out from it.
+// A glow and a ring pick each orchid out from the other flowers. A tap inside the ring plants a
+// tussock beside it. One that the vine holds has red rings, which spread out from it.
 pub fn of_orchids(meadow: Meadow, stage: Stage) -> List<Spark> {
   var sparks = List<Spark>()
   for id, host in meadow.vine.hosts {

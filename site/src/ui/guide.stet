@@ -122,7 +122,9 @@ pub view Guide() {
           "Dodder can't live on grass."
         </p>
         <p>
-          "Plant one within seven inches of an orchid to hide it. "
+          "One within seven inches of an orchid hides it. "
+          "Choose the tussock and tap inside the orchid's ring, or press X there. "
+          "It lands six inches from the orchid, as near to your tap as there's room. "
           "Mind that it hides stepping stones and the hedge as well. "
           "Tips pass through it, and it isn't a flower."
         </p>

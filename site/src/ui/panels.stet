@@ -8,7 +8,7 @@ import ./guide { FieldNote }
 pub view Heading(now: Report) {
   <div class="panel heading" class.alarm={now.is_orchid_held and now.verdict is none}>
     <h1>"The Rootless Vine" <small>"Meadow {now.level}"</small></h1>
-    <p class="advice">{advice(now)}</p>
+    <p class="advice"><span>{advice(now)}</span></p>
     if now.specimen is some(specimen) { <FieldNote specimen={specimen}/> }
   </div>
 }
@@ -28,7 +28,7 @@ fn advice(now: Report) -> Str {
   }
 
   if now.is_asleep {
-    return "The vine is asleep. Protect each orchid by planting a tussock just outside its ring, to hide its scent."
+    return "The vine is asleep. Protect each orchid by planting a tussock to hide its scent: tap inside the orchid's ring."
   }
 
   if now.killed * 3 >= now.fatal * 2 {
