@@ -60,6 +60,10 @@ pub type Vine {
   // Whatever is done to the vine, no plant gains sap or changes its kind, no stem moves, no cut
   // ever heals, and a coil that has come off stays just as it was.
   claim every method { @follows(old self) }
+  // A coil never lets go by itself.
+  claim every method except [uncoil] {
+    every id, coil in old @coils { @coils[id].is_on == coil.is_on }
+  }
 
 // Whether this could be that vine at a later time.
 pub spec fn Vine.follows(self, before: Vine) -> Bool {
@@ -120,7 +124,8 @@ pub fn Vine.transplant(edit self, host: Size, to: Spot) -> Bool {
 
 // A coil takes one sip from the host that it's wound round, if it has room for it.
 pub fn Vine.drink(edit self, coil: Size) {
-  require coil < @coils.size and @coils[coil].is_on
+  require coil < @coils.size
+  proved require @coils[coil].is_on
   spec host = old @coils[coil].host
   spec before = (old @hosts)[host]
   spec sip = min(coil_capacity - old @coils[coil].stored, min(before.sap, before.species.flow))
@@ -140,7 +145,8 @@ pub fn Vine.drink(edit self, coil: Size) {
 
 // Starts a stem, which has no length yet and so costs nothing.
 pub fn Vine.sprout(edit self, coil: Size) -> Size {
-  require coil < @coils.size and @coils[coil].is_on
+  require coil < @coils.size
+  proved require @coils[coil].is_on
   claim result == old @stems.size and @stems[result].coil == coil
   claim @hosts == old @hosts and @coils == old @coils
 
@@ -169,6 +175,8 @@ pub fn Vine.larder(self, stem: Size) -> Size? {
   claim if result is some(coil) {
     coil < @coils.size and @is_connected(stem, coil) and @coils[coil].stored >= segment_price
   }
+
+  claim if result is some(coil) { @coils[coil].is_on }
 
   claim every id in 0..@coils.size {
     if @is_connected(stem, id) and @coils[id].stored >= segment_price {
@@ -260,8 +268,8 @@ pub fn Vine.cut(edit self, stem: Size, at: Size) {
 
 // Takes a coil off an orchid, once every stem that leaves it has been cut. It keeps what it stored.
 pub fn Vine.uncoil(edit self, coil: Size) {
-  require coil < @coils.size and @hosts[@coils[coil].host].species == :orchid
-  require @stems.all(stem => stem.coil != coil or not stem.is_whole())
+  proved require coil < @coils.size and @hosts[@coils[coil].host].species == :orchid
+  proved require @stems.all(stem => stem.coil != coil or not stem.is_whole())
   claim @coils[coil] == Coil { ..(old @coils)[coil], is_on: false }
   claim every id, other in old @coils { id == coil or @coils[id] == other }
   claim @hosts == old @hosts and @stems == old @stems and @coils.size == old @coils.size

@@ -65,6 +65,17 @@ pub type Game {
   }
   // No tool but the shears does anything to a coil.
   claim every pub method except [step, snip] { @meadow.vine.coils == old @meadow.vine.coils }
+  // Only a snip takes a coil off, and none ever goes back on.
+  claim every pub method except [snip] {
+    every id, coil in old @meadow.vine.coils { @meadow.vine.coils[id].is_on == coil.is_on }
+  }
+  // A plant that's free loses no sap, so a freed orchid loses none until a tip has gripped it
+  // again.
+  claim every pub method {
+    every id, host in old @meadow.vine.hosts {
+      (old @meadow.vine).holds(id) or @meadow.vine.hosts[id].sap == host.sap
+    }
+  }
   // The hedge stays where it is, and there's never any more of it.
   claim every method {
     every id, host in @meadow.vine.hosts {
@@ -292,6 +303,14 @@ pub fn Game.snip(edit self, at: Vec2) {
     }
   }
 
+  // An orchid that's in reach is left free, and the vine still holds every other plant that it did.
+  claim if succeeds {
+    every id, host in before.meadow.vine.hosts {
+      is_freed = host.species == :orchid and (host.at.inches() - at).length() < 2.6
+      @meadow.vine.holds(id) == (before.meadow.vine.holds(id) and not is_freed)
+    }
+  }
+
   @check_supply(@supplies.snips)
   (cuts, coils) = (@cuts_near(at), @orchid_coils_near(at))
   if cuts.is_empty() and coils.is_empty() { fail Refusal.nothing_there }
@@ -305,7 +324,14 @@ pub fn Game.snip(edit self, at: Vec2) {
   }
 
   // Every stem that leaves such a coil starts where its orchid stands, so it has just been cut.
-  for coil in coils { @meadow.uncoil(coil) }
+  for k, coil in coils {
+    invariant every id, other in before.meadow.vine.coils {
+      @meadow.vine.coils[id].is_on == (other.is_on and not coils[..k].has(id))
+    }
+
+    @meadow.uncoil(coil)
+  }
+
   @supplies.snips -= 1
   @is_tended = true
 }
@@ -332,6 +358,16 @@ fn Game.cuts_near(self, at: Vec2) -> List<(Size, Size)> {
 }
 
 fn Game.orchid_coils_near(self, at: Vec2) -> List<Size> {
+  spec vine = @meadow.vine
+
+  claim every id in result {
+    id < vine.coils.size and holds_orchid_near(vine.coils[id], vine, at)
+  }
+
+  claim every id, coil in vine.coils {
+    if holds_orchid_near(coil, vine, at) { result.has(id) }
+  }
+
   var found = List<Size>()
   for id, coil in @meadow.vine.coils {
     host = @meadow.vine.hosts[coil.host]

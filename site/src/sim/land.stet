@@ -18,7 +18,8 @@ const hawthorn_count = 11
 const clearing_radius: F32 = 8
 const orchid_spacing: F32 = 20
 
-// The sixteen compass points, six inches out, from which a tussock hides the orchid in their middle.
+// The sixteen compass points, six inches out, from which a tussock hides the orchid in their
+// middle.
 const compass_points = List.filled_by(16, k => direction(F32(k) / 16 * F32(tau)) * 6)
 
 pub const wildflowers: List<Wildflower> = [:clover, :thyme, :nettle, :daisy, :cornflower]
@@ -63,10 +64,38 @@ pub fn obstacle(at: Vec2, brook: Brook, vine: Vine, moved: Size? = none) -> Obst
 // Where a seedling goes when a place is tapped. A tussock that's aimed at an orchid goes to the
 // nearest compass point round it that has room. Otherwise it's the place itself, room or not.
 pub fn landing(species: Seedling, tap: Vec2, brook: Brook, vine: Vine) -> Vec2 {
+  spec target = if species == :tussock { orchid_near(tap, vine) } else { none }
+
+  claim if target is some(orchid)
+      and any offset in compass_points { has_room(orchid + offset, brook, vine, none) } {
+    has_room(result, brook, vine, none)
+      and (any offset in compass_points { identical(result, orchid + offset) })
+      and every offset in compass_points {
+        not has_room(orchid + offset, brook, vine, none)
+          or not ((orchid + offset - tap).length() < (result - tap).length())
+      }
+  } else {
+    identical(result, tap)
+  }
+
+  // A seedling is never taken from a place that has room for it.
+  claim if has_room(tap, brook, vine, none) { identical(result, tap) }
+
   if species != :tussock { return tap }
   orchid = orchid_near(tap, vine) else return tap
   var nearest: Vec2? = none
-  for offset in compass_points {
+  for k, offset in compass_points {
+    invariant if nearest is some(best) {
+      has_room(best, brook, vine, none)
+        and any j in 0..k { identical(best, orchid + compass_points[j]) }
+    }
+
+    invariant every j in 0..k {
+      other = orchid + compass_points[j]
+      not has_room(other, brook, vine, none)
+        or (nearest is some(best) and not ((other - tap).length() < (best - tap).length()))
+    }
+
     at = orchid + offset
     if obstacle(at, brook, vine) is not none { continue }
     if nearest is some(best) and not ((at - tap).length() < (best - tap).length()) { continue }
@@ -78,6 +107,16 @@ pub fn landing(species: Seedling, tap: Vec2, brook: Brook, vine: Vine) -> Vec2 {
 
 // Where the orchid stands whose ring a place is inside. No two rings overlap.
 fn orchid_near(at: Vec2, vine: Vine) -> Vec2? {
+  claim if result is some(place) {
+    any host in vine.hosts {
+      host.species == :orchid and identical(place, host.at.inches()) and (place - at).length() < 5.5
+    }
+  } else {
+    every host in vine.hosts {
+      host.species != :orchid or not ((host.at.inches() - at).length() < 5.5)
+    }
+  }
+
   for host in vine.hosts {
     if host.species == :orchid and (host.at.inches() - at).length() < elbow_room {
       return host.at.inches()

@@ -67,6 +67,16 @@ pub type Meadow {
   claim every pub method except [step, cut, rest] {
     every tip in old @tips { @has_tip(tip.stem) }
   }
+  // A coil never lets go by itself.
+  claim every method except [uncoil] {
+    every id, coil in old @vine.coils { @vine.coils[id].is_on == coil.is_on }
+  }
+  // A coil that has come off never buds again.
+  claim every method {
+    every id, coil in old @vine.coils {
+      coil.is_on or @buddings[id].count == (old @buddings)[id].count
+    }
+  }
   // A stem that has lost its tip never gets another.
   claim every method {
     every tip in @tips {
@@ -101,6 +111,11 @@ pub fn Meadow.step(edit self) {
     if coil.is_on {
       @vine.hosts[coil.host].sap == sap_after_tick(old @vine, id, @tick)
     }
+  }
+
+  // A plant that's free, even one that was freed, loses no sap.
+  claim every id, host in old @vine.hosts {
+    (old @vine).holds(id) or @vine.hosts[id].sap == host.sap
   }
 
   // A coil that has a bud left, and had the sap for it, opens it as soon as it's due.
@@ -242,7 +257,12 @@ pub fn Meadow.cut(edit self, stem: Size, at: Size) {
   @tips.retain(tip => tip.stem != stem)
 }
 
-pub fn Meadow.uncoil(edit self, coil: Size) { @vine.uncoil(coil) }
+pub fn Meadow.uncoil(edit self, coil: Size) {
+  proved require coil < @vine.coils.size and @vine.hosts[@vine.coils[coil].host].species == :orchid
+  proved require @vine.stems.all(stem => stem.coil != coil or not stem.is_whole())
+
+  @vine.uncoil(coil)
+}
 
 pub fn Meadow.fan(edit self, from: Vec2, velocity: Vec2) {
   @breeze.fan(from, velocity, clock.seconds(@tick))
@@ -285,6 +305,10 @@ fn Meadow.feed_coils(edit self) {
     @vine.stems.size > old @vine.stems.size
   }
 
+  claim every id, host in old @vine.hosts {
+    (old @vine).holds(id) or @vine.hosts[id].sap == host.sap
+  }
+
   claim if old @is_starved() { @is_starved() and @vine.stems == old @vine.stems }
   claim every id, coil in old @vine.coils { @vine.coils[id].stored >= coil.stored }
   claim @tips.size >= old @tips.size and @vine.stems.size >= old @vine.stems.size
@@ -294,7 +318,10 @@ fn Meadow.feed_coils(edit self) {
   for coil in reverse 0..@vine.coils.size {
     invariant every id, before in old @vine.coils {
       @vine.coils[id].host == before.host
-        and if id >= coil {
+        and @vine.coils[id].is_on == before.is_on
+        and if not before.is_on {
+          @vine.coils[id] == before
+        } else if id >= coil {
           @vine.hosts[before.host].sap == sap_after_tick(old @vine, id, @tick)
         } else {
           @vine.coils[id] == before and @vine.hosts[before.host] == (old @vine.hosts)[before.host]
@@ -308,7 +335,7 @@ fn Meadow.feed_coils(edit self) {
           id < coil
             or old @tips.size > 0
             or @tick < budding.next_at
-            or (old @vine.coils)[id].stored < 40
+            or not can_bud((old @vine.coils)[id])
         })
 
     if not @vine.coils[coil].is_on { continue }
@@ -323,6 +350,7 @@ fn Meadow.feed_coils(edit self) {
 fn Meadow.bud(edit self, coil: Size) {
   // A coil has four buds, and gets more only if the whole vine has no tip left.
   proved require coil < @vine.coils.size and (@vine.stems_from(coil) < 4 or @tips.is_empty())
+  proved require @vine.coils[coil].is_on
   claim @vine.hosts == old @vine.hosts and @vine.coils == old @vine.coils and @tick == old @tick
   claim @vine.stems.size == old @vine.stems.size + 1
 
@@ -410,6 +438,7 @@ fn Meadow.advance(edit self, k: Size, puffs: [Puff]) {
   claim @tips.size == old @tips.size and @vine.stems.size == old @vine.stems.size
   claim every j, other in old @tips { j == k or identical(@tips[j], other) }
   claim every j, other in old @vine.stems { j == id or @vine.stems[j] == other }
+  claim every host in 0..@vine.hosts.size { @vine.holds(host) == (old @vine).holds(host) }
 
   var tip = copy @tips[k]
   (end, segments) = (@vine.stems[tip.stem].end(), @vine.stems[tip.stem].path.size)
