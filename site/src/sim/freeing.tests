@@ -96,3 +96,26 @@ test "a dead orchid can't be freed, since the game is over" {
   expect game.snip(foot) fails Refusal.game_over
   expect game.meadow.vine.holds(orchid) and sap_left(game) == 0
 }
+
+test "in a meadow of three orchids, a player who frees each at once loses none while snips last" {
+  set_time_limit(5m)
+  var snips_used = 0
+  for seed in 0..6 {
+    var game = Game(7, seed)
+    game.wake()
+    while game.ending is none {
+      for id in orchids(game) {
+        if game.supplies.snips == 0 or not game.meadow.vine.holds(id) { continue }
+        expect game.meadow.vine.hosts[id].sap == 300
+        game.snip(game.meadow.vine.hosts[id].at.inches())
+      }
+
+      game.step()
+    }
+
+    expect game.ending?.verdict != :orchid_died or game.supplies.snips == 0
+    snips_used += 10 - game.supplies.snips
+  }
+
+  expect snips_used > 12
+}
