@@ -31,25 +31,28 @@ Each meadow that you cross leads to a harder one, up to the seventh. A crossing 
 These are proved, for any sequence of calls that return. Each says where its proof stops.
 
 - **Sap taken from hosts equals sap stored plus sap spent on stem,** and the ledger that the panels are given has those three totals. The vine starts on a host with no sap of its own. Stem is paid for by the segment, and a stem has no gaps between its segments.
-- **A tip draws only on hosts that it's connected to.** Growing takes sap from the nearest coil that unbroken stem leads back to and that can pay, and from no other. A coil drinks only from its own host, and every coil but the first is at the end of a stem within 1.6 inches of that host. A plant with no coil on it has lost no sap, and no tool takes any. A stem never moves, and one that has been cut never heals or grows, and can't feed anything beyond it.
-- **A stem that runs out of food stops where it is.** When it's asked to grow, it does so exactly when one of those coils can pay, and otherwise the vine doesn't change. Each coil takes one sip in every four of the meadow's ticks, which is a beat. That tips try to grow just once in a beat is only tested, and so is the game's running the meadow at each tick.
+- **A tip draws only on hosts that it's connected to.** Growing takes sap from the nearest coil that unbroken stem leads back to and that can pay, and from no other. A coil drinks only from its own host, and every coil but the first is at the end of a stem within 1.6 inches of that host. A plant that has never been gripped has lost no sap, and no tool takes any. A stem never moves, and one that has been cut never heals or grows, and can't feed anything beyond it.
+- **A stem that runs out of food stops where it is.** When it's asked to grow, it does so exactly when one of those coils can pay, and otherwise the vine doesn't change. Each coil that's on its host takes one sip in every four of the meadow's ticks, which is a beat. That tips try to grow just once in a beat is only tested, and so is the game's running the meadow at each tick.
 - **A drained host gives nothing more.** No plant ever gains sap, even by being moved.
 - **The scent that's chosen for a tip is the strongest that actually reaches it.** A tip sniffs the air as it is at that moment, at the end of its own stem. Only the puffs that cover it count, and it chooses no host only if there's no scent at all. A plant that the vine holds has no scent in the air, and no tip is making for one. Moving a plant clears its scent. A tip that's touching a free plant at the end of its beat grips one, unless that's a tussock. That the tip bends toward the host that was chosen is only tested, and so are the puffs' being let off, drifting, spreading and fading.
 - **A tip is lost** only by gripping a plant, by a cut in its own stem, by the end of the game, or on its twelfth hungry beat in a row. A meal starts that count again, and a stem never gets a second tip.
-- **A coil has four buds,** and gets more only while the vine has no tip. Each of the four opens once it's due and the coil has the sap. A vine with no tip does bud again, if any coil is due and has the sap. When they're due is only tested.
-- **A game ends** on the first tick that one of these holds, once the vine is awake, taken in this order: an orchid is drained, the drained flowers have reached the limit, a coil is on the hedge, or the vine has starved. It has starved when it has no tip, and no coil could gather the sap for one, so that it would never grow again. The limit is a third of the flowers that the meadow began with, rounded down, and never changes. Once a game is over, neither its ending nor its vine changes.
-- **No crossing is ever won with an orchid drained,** and one with a coil on an orchid gets two stars at most. Each level begins with its number of orchids, and none is ever added or moved. Where they stand, the room beside them, and the warning are only tested.
+- **A coil has four buds,** and gets more only while the vine has no tip. Each of the four opens once it's due, if the coil is still on and has the sap. A vine with no tip does bud again, if any such coil is due. When they're due is only tested.
+- **A game ends** on the first tick that one of these holds, once the vine is awake, taken in this order: an orchid is drained, the drained flowers have reached the limit, a coil is on the hedge, or the vine has starved. It has starved when it has no tip, and no coil that's still on could gather the sap for one, so that it would never grow again. The limit is a third of the flowers that the meadow began with, rounded down, and never changes. Once a game is over, neither its ending nor its vine changes.
+- **No crossing is ever won with an orchid drained,** and one in which an orchid was ever gripped gets two stars at most. Each level begins with its number of orchids, and none is ever added or moved. Where they stand, the room beside them, and the warning are only tested.
 - **No puff's middle is ever less than eight inches from a tussock,** after any tick or any use of a tool, measured to a hundredth of an inch. Tussocks catch no other puff. The vine never holds one, and none has a scent, counts as killed or grows wild. That tips pass through one, that one within seven inches hides a plant, and that the wind is unchanged are only tested. The picture glides between ticks, so it can show a puff a little way inside for that tenth of a second.
 - **A sleeping vine has taken no sap and grown no stem, and its game hasn't ended.** It starts asleep exactly from the second level on, and never goes back to sleep. Only one input wakes it, and that ends a pause and doesn't tend the meadow. Time never wakes it in a meadow that was asked for or has had a press, nor in any meadow's first ten seconds. That it does wake after those ten, and which of the page's events count as a press, are only tested.
-- **A flower or a tussock can be planted or moved** exactly when the game is on, there's a seedling or a move left, and the place is in the meadow, three inches from the water and five and a half from other plants. The hedge, an orchid and a plant that's held can't be moved. There are eight seedlings, six moves and ten snips. Each use costs one, and a refusal changes nothing. No hawthorn is ever added. Where the water lies is only tested.
-- **A snip cuts every stem that has a joint within 2.6 inches,** and leaves every other stem and tip alone. It succeeds exactly when the game is on, there's a snip left, and one of those stems is still whole. That the cut is at the nearest joint is only tested.
+- **A flower or a tussock can be planted or moved** exactly when the game is on, there's a seedling or a move left, and the place is in the meadow, three inches from the water and five and a half from other plants. For a seedling, that's the place where it lands. The hedge, an orchid and a plant that's held can't be moved. There are eight seedlings, six moves and ten snips. Each use costs one, and a refusal changes nothing. No hawthorn is ever added. Where the water lies is only tested.
+- **A seedling lands where it's tapped,** unless it's a tussock that's tapped less than five and a half inches from an orchid, and one of that orchid's compass points has room. Then it lands on such a point, and no other that has room is nearer to the tap. That there are sixteen, that they're six inches out and that the reach is drawn there are only tested.
+- **A snip cuts every stem that has a joint within 2.6 inches,** and leaves every other stem and tip alone. It frees any held orchid that stands less than 2.6 inches away, and leaves every other coil as it was. It succeeds exactly when the game is on, there's a snip left, and there's a whole stem or a held orchid in reach. That the cut is at the nearest joint is only tested.
+- **No coil ever comes off any plant but an orchid,** and only a snip takes one off. That coil never goes back on, and never drinks, buds or feeds a stem again.
+- **A freed orchid loses no sap until a tip grips it again.** That its scent comes back, and what its ring, its note and the warning show, are only tested.
 - **While it's paused,** no input sends a gust, and the only ones that change the game or make it the player's own are planting, moving, snipping, waking the vine and asking for a meadow afresh. That time stands still is only tested.
 - **A level is earned** at the moment that the player crosses a meadow that they tended, and in no other way. It's just the next one, so crossing the same level again earns nothing further. Only starting over takes it away, and that goes back to the first level. However a replay goes, moving on leads to the highest level earned, and nothing else changes the level. Fanning, planting, moving and snipping tend a meadow, and waiting, pointing, choosing a tool, pausing and hurrying don't. A tended meadow is replaced only when the player asks. It's only tested that each level up to the seventh has a wider brook and a more fickle breeze, and that later ones have fewer flowers.
 - **The level that the browser keeps** is written only by kept.stet, and only "Start over" has that forget it. It's only tested that this asks first, and that the level is saved as a crossing ends, is never lowered by a save, and opens after a reload.
 
 It isn't proved that nothing panics. Checks at run time include that a tip's next segment isn't too long, that a stem isn't grown once it has coiled, and that a plant, coil or stem that's named by its number exists.
 
-Everything else is only tested: the wind, steering, the meadow's layout, the hand and its keys, which plant is under the pointer, the meadow's fitting between the panels, what the panels show and the picture. Whole games are played out, to check that a neglected meadow is usually lost, that a tended one can be won, and that hiding the orchids wins more of them. A few games of Meadow 1 are compared with the vines that they grew before there were orchids. The page's tests look in the picture for the sky, grass, brook, hedge, each flower, a dead plant, the vine, its tips and blossom, scent, gusts, butterflies, a tussock and its reach, and the mark on a gripped orchid. At night, they check that it's darker than by day, and that the vine, each kind of flower, the brook and the hedge stand out from the grass. On a phone, by day and by night, they check that an orchid has a color that no clover or thyme has. It hasn't been run on a real GPU.
+Everything else is only tested: the wind, steering, the meadow's layout, the hand and its keys, which plant is under the pointer, the meadow's fitting between the panels, what the panels show and the picture. Whole games are played out, to check that a neglected meadow is usually lost, that a tended one can be won, and that hiding the orchids wins more of them. A few games of Meadow 1 are compared with the vines that they grew before there were orchids, and a few with snips in them with those from before an orchid could be freed. The page's tests look in the picture for the sky, grass, brook, hedge, each flower, a dead plant, the vine, its tips and blossom, scent, gusts, butterflies, a tussock and its reach, the mark on a gripped orchid, and the coil's going from a freed one. At night, they check that it's darker than by day, and that the vine, each kind of flower, the brook and the hedge stand out from the grass. On a phone, by day and by night, they check that an orchid has a color that no clover or thyme has. It hasn't been run on a real GPU.
 
 ## What the owner has settled
 
