@@ -111,7 +111,7 @@ pub view Guide() {
         </p>
         <p>
           "To free one, snip the coil in the middle of its ring. That costs one snip. "
-          "It keeps the sap that it has left, but another tip can grip it. "
+          "The orchid keeps the sap that it has left, but another tip can grip it. "
           "No other plant can be freed."
         </p>
       </Entry>
