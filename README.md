@@ -28,31 +28,51 @@ Each meadow that you cross leads to a harder one, up to the seventh. A crossing 
 
 ## The rules that it keeps
 
-These are proved, for any sequence of calls that return. Each says where its proof stops.
+Each rule here is proved, but for the parts that it calls only tested. A tick is a tenth of a second, and a beat is four ticks. A coil is where the vine has wound round a plant, and it stores the sap that it drinks.
 
-- **Sap taken from hosts equals sap stored plus sap spent on stem,** and the ledger that the panels are given has those three totals. The vine starts on a host with no sap of its own. Stem is paid for by the segment, and a stem has no gaps between its segments.
-- **A tip draws only on hosts that it's connected to.** Growing takes sap from the nearest coil that unbroken stem leads back to and that can pay, and from no other. A coil drinks only from its own host, and every coil but the first is at the end of a stem within 1.6 inches of that host. A plant that has never been gripped has lost no sap, and no tool takes any. A stem never moves, and one that has been cut never heals or grows, and can't feed anything beyond it.
-- **A stem that runs out of food stops where it is.** When it's asked to grow, it does so exactly when one of those coils can pay, and otherwise the vine doesn't change. Each coil that's on its host takes one sip in every four of the meadow's ticks, which is a beat. That tips try to grow just once in a beat is only tested, and so is the game's running the meadow at each tick.
+Several rules rely on three things that are only tested:
+- A tap or a key uses the right tool, at the place that you meant.
+- Places are converted correctly between inches and the hundredths that the rules keep.
+- Time passes at the right speed, and the vine acts on every tick from its waking to the game's end.
+
+### The vine
+
+- **Sap taken from hosts equals sap stored plus sap spent on stem,** and the ledger is given those three totals. The vine has no sap when it starts. It pays for stem by the segment, and a stem has no gaps.
+- **A tip draws only on hosts that it's connected to.** Of the coils behind it along unbroken stem, the nearest that has enough sap pays, and no other. A coil drinks only from its own host, and every coil but the first is at the end of a stem within 1.6 inches of that host. A plant that has never been gripped has lost no sap, and no tool takes any. A stem never moves, and a cut one never heals, grows or feeds anything beyond it.
+- **A stem that runs out of food stops where it is.** A tip that tries to grow does so exactly when one of those coils can pay. Each coil that's on its host sips once a beat, as far as it has room. That a tip tries just once a beat is only tested.
 - **A drained host gives nothing more.** No plant ever gains sap, even by being moved.
-- **The scent that's chosen for a tip is the strongest that actually reaches it.** A tip sniffs the air as it is at that moment, at the end of its own stem. Only the puffs that cover it count, and it chooses no host only if there's no scent at all. A plant that the vine holds has no scent in the air, and no tip is making for one. Moving a plant clears its scent. A tip that's touching a free plant at the end of its beat grips one, unless that's a tussock. That the tip bends toward the host that was chosen is only tested, and so are the puffs' being let off, drifting, spreading and fading.
-- **A tip is lost** only by gripping a plant, by a cut in its own stem, by the end of the game, or on its twelfth hungry beat in a row. A meal starts that count again, and a stem never gets a second tip.
-- **A coil has four buds,** and gets more only while the vine has no tip. Each of the four opens once it's due, if the coil is still on and has the sap. A vine with no tip does bud again, if any such coil is due. When they're due is only tested.
-- **A game ends** on the first tick that one of these holds, once the vine is awake, taken in this order: an orchid is drained, the drained flowers have reached the limit, a coil is on the hedge, or the vine has starved. It has starved when it has no tip, and no coil that's still on could gather the sap for one, so that it would never grow again. The limit is a third of the flowers that the meadow began with, rounded down, and never changes. Once a game is over, neither its ending nor its vine changes.
-- **No crossing is ever won with an orchid drained,** and one in which an orchid was ever gripped gets two stars at most. Each level begins with its number of orchids, and none is ever added or moved. Where they stand, the room beside them, and the warning are only tested.
-- **No puff's middle is ever less than eight inches from a tussock,** after any tick or any use of a tool, measured to a hundredth of an inch. Tussocks catch no other puff. The vine never holds one, and none has a scent, counts as killed or grows wild. That tips pass through one, that one within seven inches hides a plant, and that the wind is unchanged are only tested. The picture glides between ticks, so it can show a puff a little way inside for that tenth of a second.
-- **A sleeping vine has taken no sap and grown no stem, and its game hasn't ended.** It starts asleep exactly from the second level on, and never goes back to sleep. Only one input wakes it, and that ends a pause and doesn't tend the meadow. Time never wakes it in a meadow that was asked for or has had a press, nor in any meadow's first ten seconds. That it does wake after those ten, and which of the page's events count as a press, are only tested.
-- **A flower or a tussock can be planted or moved** exactly when the game is on, there's a seedling or a move left, and the place is in the meadow, three inches from the water and five and a half from other plants. For a seedling, that's the place where it lands. The hedge, an orchid and a plant that's held can't be moved. There are eight seedlings, six moves and ten snips. Each use costs one, and a refusal changes nothing. No hawthorn is ever added. Where the water lies is only tested.
-- **A seedling lands where it's tapped,** unless it's a tussock that's tapped less than five and a half inches from an orchid, and one of that orchid's compass points has room. Then it lands on such a point, and no other that has room is nearer to the tap. That there are sixteen, that they're six inches out and that the reach is drawn there are only tested.
-- **A snip cuts every stem that has a joint within 2.6 inches,** and leaves every other stem and tip alone. It frees any held orchid that stands less than 2.6 inches away, and leaves every other coil as it was. It succeeds exactly when the game is on, there's a snip left, and there's a whole stem or a held orchid in reach. That the cut is at the nearest joint is only tested.
+- **A tip chooses the strongest scent that actually reaches it.** Only the puffs that cover it at that moment count, and if there are any, it chooses a host. A plant that the vine holds has no scent in the air, and no tip is making for one. Moving a plant clears its scent. A tip that ends its beat touching a free plant grips one, unless that's a tussock. It's only tested that a tip bends toward the host that it chose, and how puffs are let off, drift, spread and fade.
+- **A tip is lost** only by gripping a plant, by a cut in its own stem, by the end of the game, or on its twelfth hungry beat in a row. A stem never gets a second tip.
+- **A coil has four buds,** and gets more only while the vine has no tip. Each of the four opens once it's due, if the coil is still on and has the sap. A vine with no tip buds again once such a coil is due. When a bud is due is only tested.
+- **A sleeping vine has taken no sap and grown no stem, and its game hasn't ended.** It starts asleep in every level but the first, and never goes back to sleep. No input but "Wake the vine" wakes it, and that ends a pause and doesn't make the crossing yours. It never wakes by itself in a meadow that you asked for or pressed something in, nor in the first ten seconds after loading. It's only tested that it wakes after those ten, that the meadow after an unattended game waits as long, and what counts as a press.
+
+### Orchids and tussocks
+
+- **No crossing is ever won with an orchid drained,** and one in which an orchid was ever gripped gets two stars at most. Each level begins with its number of orchids, and none is ever added or moved. Where they stand, and the room beside them, are only tested.
 - **No coil ever comes off any plant but an orchid,** and only a snip takes one off. That coil never goes back on, and never drinks, buds or feeds a stem again.
-- **A freed orchid loses no sap until a tip grips it again.** That its scent comes back, and what its ring, its note and the warning show, are only tested.
-- **While it's paused,** no input sends a gust, and the only ones that change the game or make it the player's own are planting, moving, snipping, waking the vine and asking for a meadow afresh. That time stands still is only tested.
-- **A level is earned** at the moment that the player crosses a meadow that they tended, and in no other way. It's just the next one, so crossing the same level again earns nothing further. Only starting over takes it away, and that goes back to the first level. However a replay goes, moving on leads to the highest level earned, and nothing else changes the level. Fanning, planting, moving and snipping tend a meadow, and waiting, pointing, choosing a tool, pausing and hurrying don't. A tended meadow is replaced only when the player asks. It's only tested that each level up to the seventh has a wider brook and a more fickle breeze, and that later ones have fewer flowers.
-- **The level that the browser keeps** is written only by kept.stet, and only "Start over" has that forget it. It's only tested that this asks first, and that the level is saved as a crossing ends, is never lowered by a save, and opens after a reload.
+- **A freed orchid loses no sap until a tip grips it again.** That its scent comes back is only tested.
+- **No puff's middle is ever less than eight inches from a tussock,** after any tick or any use of a tool. The picture can show one just inside, between ticks. Tussocks catch no other puff. The vine never holds one, and none has a scent, counts as killed or grows wild. It's only tested that tips pass through one, that one within seven inches hides a plant, and that the wind is unchanged.
+
+### The tools
+
+- **There are eight seedlings, six moves and ten snips.** Each use costs one, and a refusal changes nothing.
+- **A flower or a tussock can be planted or moved** exactly when the game is on, there's a seedling or a move left, and there's room where it lands. That means in the meadow, at least three inches from the water and five and a half from other plants. The hedge, an orchid and a plant that's held can't be moved, and no hawthorn is ever added. Finding the distance to the water is only tested.
+- **A seedling lands where it's tapped,** but for a tussock that's tapped less than five and a half inches from an orchid. That goes to the compass point nearest the tap that has room, if any has. Choosing the place is proved. It's only tested that the seedling is then planted there, and that there are sixteen points, six inches out.
+- **A snip cuts every stem that has a joint less than 2.6 inches away,** and frees any held orchid that stands as near. It leaves every other stem, tip and coil alone. It succeeds exactly when the game is on, there's a snip left, and there's a whole stem or a held orchid in reach. That the cut is at the nearest joint is only tested.
+- **While it's paused,** no input sends a gust. The only ones that change the game are planting, moving, snipping, waking the vine and asking for a fresh meadow. That time stands still is only tested.
+
+### Endings and levels
+
+- **A game ends** on the first tick that one of these holds, taken in this order: an orchid is drained, the drained flowers have reached the limit, a coil is on the hedge, or the vine has starved. A starved vine would never grow again: it has no tip, and no coil that's still on could gather the sap for one. The limit is a third of the flowers that the meadow began with, rounded down, and never changes. Once a game is over, neither its ending nor its vine changes.
+- **A crossing is yours** once you've fanned, planted, moved or snipped in it. Waiting, pointing, choosing a tool, pausing and hurrying don't count. A meadow that's yours is replaced only when you ask.
+- **A level is earned** at the moment that you win a crossing that's yours, and in no other way. It's just the next one, so winning the same level again earns nothing further. Moving on leads to the highest level earned, however a replay went. Starting over gives that up, and goes back to the first. Nothing else changes the level. It's only tested that each level up to the seventh has a wider brook and a more fickle breeze, and that later ones have fewer flowers.
+- **The browser keeps your level,** which is mostly only tested: it's saved as a crossing ends, a save never lowers it, a reload opens it, and "Start over" asks first. The compiler checks that nothing writes it but a save and "Start over".
+
+### What isn't proved
 
 It isn't proved that nothing panics. Checks at run time include that a tip's next segment isn't too long, that a stem isn't grown once it has coiled, and that a plant, coil or stem that's named by its number exists.
 
-Everything else is only tested: the wind, steering, the meadow's layout, the hand and its keys, which plant is under the pointer, the meadow's fitting between the panels, what the panels show and the picture. Whole games are played out, to check that a neglected meadow is usually lost, that a tended one can be won, and that hiding the orchids wins more of them. A few games of Meadow 1 are compared with the vines that they grew before there were orchids, and a few with snips in them with those from before an orchid could be freed. The page's tests look in the picture for the sky, grass, brook, hedge, each flower, a dead plant, the vine, its tips and blossom, scent, gusts, butterflies, a tussock and its reach, the mark on a gripped orchid, and the coil's going from a freed one. At night, they check that it's darker than by day, and that the vine, each kind of flower, the brook and the hedge stand out from the grass. On a phone, by day and by night, they check that an orchid has a color that no clover or thyme has. It hasn't been run on a real GPU.
+Everything else is only tested: the wind, steering, the meadow's layout, the hand and its keys, which plant is under the pointer, the meadow's fitting between the panels, what the panels, notes and warning show, and the picture. Whole games are played out, to check that a neglected meadow is usually lost, that a tended one can be won, and that hiding the orchids wins more of them. A few games of Meadow 1 are compared with the vines that they grew before there were orchids, and a few with snips in them with those from before an orchid could be freed. The page's tests look in the picture for the sky, grass, brook, hedge, each flower, a dead plant, the vine, its tips and blossom, scent, gusts, butterflies, a tussock and its reach, the mark on a gripped orchid, and the coil's going from a freed one. At night, they check that it's darker than by day, and that the vine, each kind of flower, the brook and the hedge stand out from the grass. On a phone, by day and by night, they check that an orchid has a color that no clover or thyme has. It hasn't been run on a real GPU.
 
 ## What the owner has settled
 
