@@ -1,0 +1,50 @@
+// Tests of what follows a press that's refused.
+import shading { vec2 }
+import test_tabs { css, wait }
+import ./looking { open_meadow }
+import ./pointing { drag, open }
+
+test "a refused drag of the first nettle leaves the crossing as if it were only watched" {
+  set_time_limit(2m)
+  var world = open(1)
+  world.handle(:move_on)
+  world.handle(:choose(:trowel))
+  world.pass_time(0.5)
+  expect drag(edit world, vec2(178, 410), each(vec2(0, 30), vec2(-30, 0))) == :held
+  expect world.game.meadow.breeze.gusts.is_empty() and world.game.supplies.moves == 6
+
+  while world.game.ending is none { world.pass_time(0.25) }
+  expect world.game.ending?.verdict == :crossed and world.game.ending?.tick == 1009
+  expect world.game.meadow.vine.ledger().taken == 16_318 and world.earned == 1
+}
+
+test "dragging an orchid sends no gust, and the next drag, from bare grass, fans" {
+  var world = open(2)
+  world.handle(:choose(:trowel))
+  expect drag(edit world, vec2(437, 310), vec2(0, 30)) == :needs_fungus
+  expect world.game.meadow.breeze.gusts.is_empty() and not world.game.is_tended
+  expect drag(edit world, vec2(640, 640), vec2(0, 30)) is none
+  expect not world.game.meadow.breeze.gusts.is_empty() and world.game.is_tended
+}
+
+test "on the page, a refused drag doesn't earn the next meadow" with test_tabs {
+  set_time_limit(20m)
+  tab = open_meadow()
+  tab.resize(1280, 720)
+  wait(1s)
+  for key in ["n", "2"] { tab.press(key) }
+  tab.point_at(css("canvas"), 178.0, 410.0)
+  tab.pointer_down()
+  tab.point_at(css("canvas"), 163.0, 410.0)
+  wait(250ms)
+  tab.point_at(css("canvas"), 148.0, 410.0)
+  tab.pointer_up()
+  wait(400ms)
+  expect tab.is_visible("The vine has hold of that one.")
+  expect tab.texts(css(".left")) == ["6", "10", "8"]
+
+  tab.press("h")
+  wait(36s)
+  expect tab.is_visible("The vine has reached the hedge") and tab.is_visible("Another meadow")
+  expect tab.texts(css(".ledger b"))[0] == "16,318"
+}
