@@ -88,6 +88,9 @@ pub fn World.resize(edit self, width: Int, height: Int) {
 pub fn World.handle(edit self, input: Input) {
   spec before = old @game
 
+  // A refusal changes nothing.
+  claim if fails { identical(@game, before) }
+
   // A level is the player's until they start over, and moving on leads to it, however the last game
   // went.
   claim if input is :start_over {

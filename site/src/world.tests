@@ -1,4 +1,5 @@
 import shading { direction }
+import ./sim/game { Refusal }
 
 fn pass(edit world: World, seconds: Int) {
   for _ in 0..seconds * 4 { world.pass_time(0.25) }
@@ -313,6 +314,54 @@ test "input in any order never panics, and a refusal leaves the game as it was" 
     }
 
     if world.plant_under_hand() is some(host) { expect host < world.game.meadow.vine.hosts.size }
+  }
+}
+
+// Every reason that there is to refuse a press.
+type Reason = Refusal where it is not :blocked(_) | :nothing_there
+
+// The trowel is on a plant that it can't pick up.
+fn about_to_be_refused(reason: Reason) -> World {
+  var world = if reason == :game_over { after_the_last_sip(true) } else { World(earned: 2) }
+  if reason == :used_up {
+    for k in 0..6 { world.game.transplant(20, vec2(2, F32(k))) }
+    world = playing(world.game)
+  }
+
+  host = match reason {
+    :deep_rooted => 1
+    :needs_fungus => 12
+    :used_up => 20
+    else => 0
+  }
+
+  world.handle(:choose(:trowel))
+  world.hand.at = world.game.meadow.vine.hosts[host].at.inches()
+  world
+}
+
+// The keys, the clock and a second finger can all get in before the pointer is next pressed.
+test "after a press that's refused, a game goes just as if the pointer had only hovered" (
+  reason: Reason,
+  steps: List<Step>,
+  is_tap: Bool,
+) {
+  set_time_limit(5m)
+  var pressed = about_to_be_refused(reason), hovered = copy pressed
+  expect pressed.handle(:press) fails reason
+  hovered.handle(:stay)
+  last_steps: List<Step> = [:point(0, 0), :drag, :point(9, 9), :wait(2), :lift(is_tap)]
+  for step in steps + last_steps {
+    if step is :press { continue }
+    _ = take_step(edit pressed, step) catch _ { expect step is :use_tool }
+    if step is not :drag | :lift(_) {
+      _ = take_step(edit hovered, step) catch _ {}
+    }
+
+    (game, model) = (pressed.game, hovered.game)
+    expect game.meadow.breeze.gusts == model.meadow.breeze.gusts
+    expect game.meadow.vine == model.meadow.vine
+    expect game.supplies == model.supplies and game.is_tended == model.is_tended
   }
 }
 
