@@ -5,7 +5,7 @@ Dodder is an orange vine that gives up its root and lives off other plants. Here
 Get it to the hedge before too many flowers have died. The limit is a third of the number that the meadow began with, rounded down, and planting doesn't raise it. Every drained flower counts, including your seedlings and the vine's first host. The hedge isn't a flower, and nor is a tussock.
 
 - **Fan** by dragging, to blow a scent to a tip or away from it. Hold still to keep blowing. The arrow keys blow over the leading tip. Neither does anything while it's paused.
-- **Arrange** the meadow, by planting eight seedlings and moving six flowers. Thyme is a strong lure with little sap, and nettle is the opposite.
+- **Arrange** the meadow, by planting eight seedlings and moving six flowers. Thyme is a strong lure with little sap, and nettle is the opposite. Once a press is refused, the rest of that drag does nothing, but a drag from bare grass fans with any tool.
 - **Snip** ten times, to stop a tip, to cut a plant off from the tangle that's feeding on it, or to free an orchid.
 - **Pause** to arrange things at leisure, point at a plant for a note on it, or open the field guide.
 - **Without a pointer,** W, A, S and D move the hand, and X uses the tool that's chosen. A second X sets a flower down or stops the fan, and Q takes the hand away.
@@ -55,7 +55,8 @@ Several rules rely on three things that are only tested:
 
 ### The tools
 
-- **There are eight seedlings, six moves and ten snips.** Each use costs one, and a refusal changes nothing.
+- **There are eight seedlings, six moves and ten snips.** Each use costs one.
+- **A refusal changes nothing in the game, and nor does the rest of its drag.** It leaves the hand empty, and dragging and lifting then do nothing until the pointer's next press. The keys still work.
 - **A flower or a tussock can be planted or moved** exactly when the game is on, there's a seedling or a move left, and there's room where it lands. That means in the meadow, at least three inches from the water and five and a half from other plants. The hedge, an orchid and a plant that's held can't be moved, and no hawthorn is ever added. Finding the distance to the water is only tested.
 - **A seedling lands where it's tapped,** but for a tussock that's tapped less than five and a half inches from an orchid. That goes to the compass point nearest the tap that has room, if any has. Choosing the place is proved. It's only tested that the seedling is then planted there, and that there are sixteen points, six inches out.
 - **A snip cuts every stem that has a joint less than 2.6 inches away,** and frees any held orchid that stands as near. It leaves every other stem, tip and coil alone. It succeeds exactly when the game is on, there's a snip left, and there's a whole stem or a held orchid in reach. That the cut is at the nearest joint is only tested.
@@ -92,6 +93,7 @@ Everything else is only tested: the wind, steering, the meadow's layout, the han
 - A sleeping vine takes no sap and grows no stem, and the game can't end.
 - A snip never takes a coil off any plant but an orchid.
 - A freed orchid loses no sap until a tip grips it again.
+- A refusal changes nothing, and nor does the rest of its drag.
 - Level 7 may stay hard, and the picture may show a puff just inside a tussock's reach between ticks.
 - Drained seedlings count as killed, and the tally gives the true count even past its limit.
 - Reaching the hedge on the tick that the meadow dies is a loss.

@@ -1,9 +1,14 @@
 // Helpers for tests that play a World by the pixel, sending it what the canvas would.
 import shading { Vec2, vec2 }
+import ./draw/daylight { Daylight }
+import ./draw/stage { Stage }
 import ./sim/game { Refusal }
 import ./world { World }
 
 const window = vec2(1280, 720)
+const layout = Stage(window, 0, Daylight.after(0.0))
+
+pub fn pixel_of(at: Vec2) -> Vec2 { (layout.point_of(at) - layout.camera.top_left) / layout.pixel }
 
 // The meadow that a reload opens.
 pub fn open(level: Size) -> World {

@@ -2,7 +2,8 @@
 import shading { vec2 }
 import test_tabs { css, wait }
 import ./looking { open_meadow }
-import ./pointing { drag, open }
+import ./pointing { drag, open, pixel_of, point_at }
+import ./sim/game { Refusal }
 
 test "a refused drag of the first nettle leaves the crossing as if it were only watched" {
   set_time_limit(2m)
@@ -25,6 +26,38 @@ test "dragging an orchid sends no gust, and the next drag, from bare grass, fans
   expect world.game.meadow.breeze.gusts.is_empty() and not world.game.is_tended
   expect drag(edit world, vec2(640, 640), vec2(0, 30)) is none
   expect not world.game.meadow.breeze.gusts.is_empty() and world.game.is_tended
+}
+
+test "a refused drag doesn't steer a fan that was started with X" {
+  var world = open(2)
+  point_at(edit world, vec2(640, 640))
+  world.handle(:use_tool)
+  world.handle(:choose(:trowel))
+  expect drag(edit world, vec2(437, 310), vec2(0, 30)) == :needs_fungus
+  expect world.game.meadow.breeze.gusts.is_empty()
+}
+
+test "when X can't set down a plant that's being dragged, the rest of the drag doesn't fan" {
+  var world = open(2)
+  world.handle(:choose(:trowel))
+  point_at(edit world, pixel_of(world.game.meadow.vine.hosts[20].at.inches()))
+  world.handle(:press)
+  point_at(edit world, vec2(5, 360))
+  expect world.handle(:use_tool) fails Refusal.blocked(:edge)
+  world.handle(:drag)
+  point_at(edit world, vec2(640, 640))
+  world.handle(:lift(false))
+  expect world.game.meadow.breeze.gusts.is_empty() and world.game.supplies.moves == 6
+}
+
+test "X works straight after it's refused, and after a drag that was" {
+  var world = open(2)
+  world.handle(:choose(:trowel))
+  expect drag(edit world, vec2(437, 310), vec2(0, 1)) == :needs_fungus
+  expect world.handle(:use_tool) fails Refusal.needs_fungus
+  world.handle(:choose(:fan))
+  for _ in 0..2 { world.handle(:use_tool) }
+  expect world.game.meadow.breeze.gusts.size == 1
 }
 
 test "on the page, a refused drag doesn't earn the next meadow" with test_tabs {

@@ -46,7 +46,8 @@ pub type Input =
 // `earned` is the highest level that the player has earned. `unspent` is the part of a tick that
 // has passed since the last one, and `age` is all the time that has passed. Both are in seconds. It
 // `is_attended` if anyone has pressed anything in this meadow. It `is_waiting` for the player to
-// wake the vine if they asked for this meadow, or have pressed anything at all in it.
+// wake the vine if they asked for this meadow, or have pressed anything at all in it. The
+// pointer `is_refused` from any refusal until its next press, whatever the keys do meanwhile.
 pub type World {
   pub readonly game: Game,
   pub readonly earned: Size = 1,
@@ -56,6 +57,7 @@ pub type World {
   seed: Int = first_seed,
   is_attended: Bool = false,
   is_waiting: Bool = false,
+  is_refused: Bool = false,
   pixels: Vec2 = vec2(1280, 800),
   unspent: F32 = 0,
   age: F64 = 0.0,
@@ -73,6 +75,8 @@ pub type World {
   // A meadow can't be tended by someone who isn't there.
   claim @is_attended or (not @game.is_tended and @hand.task is :idle)
   claim @is_waiting or not @is_attended
+  // Time doesn't end a refusal.
+  claim every pub method except [handle] { @is_refused == old @is_refused }
 
 pub fn World.new(earned: Size = 1) -> World {
   claim result.earned == earned and result.game.level == earned and not result.is_waiting
@@ -88,8 +92,12 @@ pub fn World.resize(edit self, width: Int, height: Int) {
 pub fn World.handle(edit self, input: Input) {
   spec before = old @game
 
-  // A refusal changes nothing.
-  claim if fails { identical(@game, before) }
+  // A refusal changes nothing, and nor does the rest of its drag.
+  claim if fails { identical(@game, before) and @hand.task is :idle }
+  claim @is_refused == (fails or (old @is_refused and input is not :press))
+  claim if old @is_refused and input is :drag | :lift(_) {
+    succeeds and identical(@game, before) and identical(@hand, old @hand)
+  }
 
   // A level is the player's until they start over, and moving on leads to it, however the last game
   // went.
@@ -139,9 +147,20 @@ pub fn World.handle(edit self, input: Input) {
 
   if input is not :point(_) | :let_go { @is_waiting = true }
   if input is not :point(_) | :let_go | :stay { @is_attended = true }
+  if input is :press { @is_refused = false }
+  @carry_out(input) catch refusal {
+    @is_refused = true
+    fail refusal
+  }
+}
+
+fn World.carry_out(edit self, input: Input) {
+  proved require @is_attended or input is :point(_) | :let_go | :stay
+
   match input {
     :point(uv) => @hand.at = @stage().place_at(@stage().from_window(uv))
     :press => @hand.press(@game, @plant_under_hand())
+    :drag | :lift(_) if @is_refused => {}
     :drag => @hand.drag()
     :lift(is_tap) => @lift(is_tap)
     :let_go => @hand.let_go()
@@ -188,9 +207,9 @@ fn World.begin(edit self, level: Size, seed: Int) {
   if @pace == :hurried { @pace = :steady }
 }
 
-// Only the window and the time of day stay as they were.
+// Only the window, the time of day and the pointer's refusal stay as they were.
 fn World.start_over(edit self) {
-  self = World { ..World(), margins: @margins, pixels: @pixels, age: @age }
+  self = World { ..World(), margins: @margins, pixels: @pixels, age: @age, is_refused: @is_refused }
 }
 
 pub fn World.pass_time(edit self, seconds: F32) {

@@ -32,6 +32,8 @@ pub fn Hand.new() -> Hand { Hand {} }
 pub fn Hand.press(edit self, game: Game, plant: Size?) {
   at = @at else return
   if @tool == :trowel and plant is some(host) {
+    // Whatever a key had started ends here, even if the press is refused.
+    @task = :idle
     game.check_movable(host)
     @task = :carrying(host)
   } else if @tool == :fan {
