@@ -1,8 +1,12 @@
 // Tests of a tap that's on an orchid.
-import shading { Vec2, vec2 }
+import shading { Vec2, direction, vec2 }
+import ./draw/daylight { Daylight }
+import ./draw/sparks
+import ./draw/stage { Stage }
 import ./pointing { click, open, paused_at, point_at }
-import ./sim/game { Refusal }
-import ./world { World }
+import ./sim/game { Game, Refusal, orchids }
+import ./sim/hiding
+import ./world { World, playing }
 
 // The second meadow's orchid, and some pixels on it and off it.
 const orchid = 12
@@ -85,4 +89,75 @@ test "a tussock on the flower of an orchid with no room round it is refused" {
   expect click(edit world, top) fails Refusal.blocked(:neighbor)
   world.handle(:choose(:seedling(:daisy)))
   expect click(edit world, top) succeeds
+}
+
+// The orchids that the player sees under the hand, going by the rings that are drawn and the note.
+fn seen_under_hand(world: World, stage: Stage) -> List<Size> {
+  point = stage.point_of(world.hand.at else panic("it's pointing"))
+  drawn = sparks.of_orchids(world.game.meadow, stage)
+  orchids(world.game).filter(id => {
+    center = stage.point_of(world.game.meadow.vine.hosts[id].at.inches())
+    ring =
+      drawn.first_where(spark => spark.is_ring and spark.center == center) else panic("has one")
+    world.plant_under_hand() == id or (point - center).length() < ring.radius
+  })
+}
+
+fn expect_snip(take world: World, seen: [Size]) {
+  var model = copy world.game
+  held = seen.first_where(id => model.meadow.vine.holds(id))
+  at = held.map(id => model.meadow.vine.hosts[id].at.inches()) else world.hand.at else return
+  _ = model.snip(at) catch :nothing_there {}
+  world.handle(:choose(:shears))
+  _ = world.handle(:use_tool) catch :nothing_there {}
+  expect world.game.meadow.vine == model.meadow.vine and world.game.supplies == model.supplies
+  if held is some(id) { expect not world.game.meadow.vine.holds(id) }
+}
+
+fn expect_tussock(take world: World, seen: [Size]) {
+  var model = copy world.game
+  tap = world.hand.at else return
+  world.handle(:choose(:seedling(:tussock)))
+  _ = world.handle(:use_tool) catch :blocked(_) {}
+  if seen.is_empty() {
+    _ = model.plant(:tussock, tap) catch :blocked(_) {}
+    expect world.game.meadow.vine == model.meadow.vine
+    return
+  }
+
+  at = newest(world)
+  expect seen.any(id => {
+    center = model.meadow.vine.hosts[id].at.inches()
+    least = hiding.least_distance(model, center, tap) else return false
+    ((at - center).length() - 6).abs() < 0.01 and ((at - tap).length() - least).abs() < 0.01
+  })
+}
+
+// A spiral that covers an orchid and the grass round it, and then each side of its ring's edge.
+const offsets = List.filled_by(150, k => {
+  direction(F32(k) * 2.4) * if k < 90 { F32(k).sqrt() * 1.8 } else { 5.45 + F32(k % 2) * 0.1 }
+})
+
+test "wherever an orchid is seen a tap is on it, and anywhere else it's just where it's tapped" {
+  set_time_limit(5m)
+  var game = Game(7, each(1..=4))
+  game.wake()
+  while not orchids(game).any(id => game.meadow.vine.holds(id)) and game.ending is none {
+    game.step()
+  }
+
+  expect game.ending is none
+  (width, height) = each((1280, 720), (320, 568))
+  stage = Stage(vec2(F32(width), F32(height)), 0, Daylight.after(0.0))
+  var world = playing(game)
+  world.resize(width, height)
+  for id in orchids(game) {
+    for offset in offsets {
+      point = stage.point_of(game.meadow.vine.hosts[id].at.inches()) + offset
+      world.handle(:point((point - stage.camera.top_left) / stage.camera.size))
+      seen = seen_under_hand(world, stage)
+      expect_snip(world, seen)
+      expect_tussock(world, seen)
+    }
+  }
 }

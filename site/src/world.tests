@@ -400,9 +400,9 @@ test "trying again puts the orchids in the same places" {
   expect world.game.meadow.vine.hosts == sown and sown.any(host => host.species == :orchid)
 }
 
-// A world in which the player is in the middle of a game of the second level.
+// A world in which the player is in the middle of a game.
 pub fn playing(game: Game) -> World {
-  World { game, earned: 2, is_attended: true, is_waiting: true }
+  World { game, earned: game.level, is_attended: true, is_waiting: true }
 }
 
 pub fn after_the_last_sip(is_last: Bool) -> World {

@@ -64,7 +64,7 @@ test "a tap on the orchid's very foot plants a tussock, even while the vine hold
 }
 
 // The ticket's rule, worked out by angles: the places that have room, and then the nearest of them.
-fn least_distance(game: Game, center: Vec2, aim: Vec2) -> F32? {
+pub fn least_distance(game: Game, center: Vec2, aim: Vec2) -> F32? {
   var least: F32? = none
   for k in 0..16 {
     angle = F32(k) * 22.5 * 0.017453292
