@@ -12,11 +12,13 @@ Get it to the hedge before too many flowers have died. The limit is a third of t
 
 **Spare the fragrant orchids.** Meadows 2 and 3 have one, 4 and 5 have two, and later ones have three. An orchid has 300 sap, a sip of 5 and a scent of 120. It's a host like any other, and counts as a flower, but it can't be planted or moved. The game is lost on the tick that one is drained, whatever else happens on that tick. While the vine holds one, the advice warns you and the picture marks it, and a crossing in which one was gripped gets two stars at most, even if you freed it.
 
-**Free one with a snip.** A snip less than 2.6 inches from where a held orchid stands takes the coil off, as well as cutting any stems there. It costs one snip, even with no whole stem in reach. The orchid keeps the sap that it has left, and gives off scent again. That coil never drinks or buds again, but another tip can grip the orchid, and you can free it again. No other plant can be freed.
+**A tap or X is *on* an orchid** if it's inside the ring as that's drawn, or where the note names that orchid.
+
+**Free one with a snip.** A snip on a held orchid is a snip at the middle of its ring, even if a stem is nearer, and the shears' ring shows there beforehand. It takes the coil off, as well as cutting any stems there. It costs one snip, even with no whole stem in reach. The orchid keeps the sap that it has left, and gives off scent again. That coil never drinks or buds again, but another tip can grip the orchid, and you can free it again. No other plant can be freed, and a snip on a free orchid cuts only where it's tapped.
 
 **Hide them with tussocks.** A tussock is the sixth kind of seedling, on key 9, and is planted and moved like the others. None grows wild. It has no sap and no scent, and tips pass through it. A puff of any scent is gone once its middle is less than eight inches from one, so a tussock within seven inches of a plant hides it, be it an orchid or a stepping stone. The wind is unchanged. Its reach shows while you place it, carry it or point at it.
 
-**One tap hides an orchid.** Choose the tussock, and tap or press X inside the orchid's ring, which is less than five and a half inches from it. The tussock is planted six inches from the orchid, at the nearest to the tap of the sixteen compass points that have room, and its reach shows there beforehand. If none has room, the tap is refused. Other seedlings, and a tussock that's being moved, go only where they're put.
+**One tap hides an orchid.** Choose the tussock, and tap or press X on the orchid, or anywhere else that's less than five and a half inches from it. The tussock is planted six inches from the orchid, at the nearest to the tap of the sixteen compass points that have room, and its reach shows there beforehand. If none has room, the tap is refused. Other seedlings, and a tussock that's being moved, go only where they're put. A tip can still run into a hidden orchid, and grip it.
 
 **Take your time.** From Meadow 2 on, the vine starts asleep, on a replay too, while the breeze blows and the tools work. "Wake the vine", or G, wakes it for good and ends any pause, but doesn't make the crossing yours. A meadow that you asked for waits as long as you like. One that opened by itself, on loading or after an unattended game, wakes after ten seconds unless you've pressed something in it.
 
@@ -58,8 +60,9 @@ Several rules rely on three things that are only tested:
 - **There are eight seedlings, six moves and ten snips.** Each use costs one.
 - **A refusal changes nothing in the game, and nor does the rest of its drag.** It leaves the hand empty, and dragging and lifting then do nothing until the pointer's next press. The keys still work.
 - **A flower or a tussock can be planted or moved** exactly when the game is on, there's a seedling or a move left, and there's room where it lands. That means in the meadow, at least three inches from the water and five and a half from other plants. The hedge, an orchid and a plant that's held can't be moved, and no hawthorn is ever added. Finding the distance to the water is only tested.
-- **A seedling lands where it's tapped,** but for a tussock that's tapped less than five and a half inches from an orchid. That goes to the compass point nearest the tap that has room, if any has. Choosing the place is proved. It's only tested that the seedling is then planted there, and that there are sixteen points, six inches out.
+- **A seedling lands where it's tapped,** but for a tussock that's tapped on an orchid, or less than five and a half inches from one. That goes to the compass point nearest the tap that has room, and is refused if none has. Choosing the place is proved. It's only tested which orchid a tap is on, that the seedling is then planted at that place, and that there are sixteen points, six inches out.
 - **A snip cuts every stem that has a joint less than 2.6 inches away,** and frees any held orchid that stands as near. It leaves every other stem, tip and coil alone. It succeeds exactly when the game is on, there's a snip left, and there's a whole stem or a held orchid in reach. That the cut is at the nearest joint is only tested.
+- **A snip on a held orchid frees it,** if the game is on and there's a snip left. Finding which orchid a tap is on is only tested.
 - **While it's paused,** no input sends a gust. The only ones that change the game are planting, moving, snipping, waking the vine and asking for a fresh meadow. That time stands still is only tested.
 
 ### Endings and levels
@@ -73,7 +76,7 @@ Several rules rely on three things that are only tested:
 
 It isn't proved that nothing panics. Checks at run time include that a tip's next segment isn't too long, that a stem isn't grown once it has coiled, and that a plant, coil or stem that's named by its number exists.
 
-Everything else is only tested: the wind, steering, the meadow's layout, the hand and its keys, which plant is under the pointer, the meadow's fitting between the panels, what the panels, notes and warning show, and the picture. Whole games are played out, to check that a neglected meadow is usually lost, that a tended one can be won, and that hiding the orchids wins more of them. A few games of Meadow 1 are compared with the vines that they grew before there were orchids, and a few with snips in them with those from before an orchid could be freed. The page's tests look in the picture for the sky, grass, brook, hedge, each flower, a dead plant, the vine, its tips and blossom, scent, gusts, butterflies, a tussock and its reach, the mark on a gripped orchid, and the coil's going from a freed one. At night, they check that it's darker than by day, and that the vine, each kind of flower, the brook and the hedge stand out from the grass. On a phone, by day and by night, they check that an orchid has a color that no clover or thyme has. It hasn't been run on a real GPU.
+Everything else is only tested: the wind, steering, the meadow's layout, the hand and its keys, which plant is under the pointer, the meadow's fitting between the panels, what the panels, notes and warning show, and the picture. Whole games are played out, to check that a neglected meadow is usually lost, that a tended one can be won, and that hiding the orchids wins more of them. A few games of Meadow 1 are compared with the vines that they grew before there were orchids, and a few with snips in them with those from before an orchid could be freed. The page's tests look in the picture for the sky, grass, brook, hedge, each flower, a dead plant, the vine, its tips and blossom, scent, gusts, butterflies, a tussock and its reach, the shears' ring, the mark on a gripped orchid, and the coil's going from a freed one. At night, they check that it's darker than by day, and that the vine, each kind of flower, the brook and the hedge stand out from the grass. On a phone, by day and by night, they check that an orchid has a color that no clover or thyme has. It hasn't been run on a real GPU.
 
 ## What the owner has settled
 
@@ -91,7 +94,7 @@ Everything else is only tested: the wind, steering, the meadow's layout, the han
 - No crossing is ever won with an orchid drained.
 - No puff's middle is ever less than eight inches from a tussock, and the vine never holds one.
 - A sleeping vine takes no sap and grows no stem, and the game can't end.
-- A snip never takes a coil off any plant but an orchid.
+- A snip on a held orchid frees it, if the game is on and there's one left. A snip never takes a coil off any plant but an orchid.
 - A freed orchid loses no sap until a tip grips it again.
 - A refusal changes nothing, and nor does the rest of its drag.
 - Level 7 may stay hard, and the picture may show a puff just inside a tussock's reach between ticks.

@@ -3,7 +3,7 @@ import shading { Vec2, direction, vec2 }
 import ./draw/daylight { Daylight }
 import ./draw/sparks
 import ./draw/stage { Stage }
-import ./pointing { click, open, paused_at, point_at }
+import ./pointing { click, open, paused_at, pixel_of, point_at }
 import ./sim/game { Game, Refusal, orchids }
 import ./sim/hiding
 import ./world { World, playing }
@@ -78,16 +78,18 @@ test "a tussock that's tapped just inside the ring, as it's drawn, lands beside 
 
 test "a tussock on the flower of an orchid with no room round it is refused" {
   var world = open(2)
-  world.handle(:choose(:seedling(:daisy)))
+  world.handle(:choose(:seedling(:thyme)))
   for side in [vec2(4, 4), vec2(-4, 4), vec2(-4, -4), vec2(4, -4)] {
-    click(edit world, pointing.pixel_of(vec2(47, 24) + side))
+    click(edit world, pixel_of(vec2(47, 24) + side))
   }
 
   // There's room for a seedling at the very top of the flower.
-  top = flower - vec2(0, 20)
+  top = flower - vec2(0, 12)
   world.handle(:choose(:seedling(:tussock)))
+  point_at(edit world, top)
+  expect world.plant_under_hand() == orchid
   expect click(edit world, top) fails Refusal.blocked(:neighbor)
-  world.handle(:choose(:seedling(:daisy)))
+  world.handle(:choose(:seedling(:thyme)))
   expect click(edit world, top) succeeds
 }
 

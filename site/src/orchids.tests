@@ -5,8 +5,8 @@ import ./draw/daylight { Daylight }
 import ./draw/stage { Stage }
 import ./fitting { fit, pixel_at }
 import ./looking {
-  color_at, colors_near, develop, is_orange, layout, open_second_meadow, orchid_in, point_at,
-  second_game, tap,
+  color_at, colors_near, develop, is_orange, is_pale, layout, open_second_meadow, orchid_in,
+  point_at, second_game, tap,
 }
 
 with test_tabs
@@ -30,7 +30,7 @@ test "an orchid has a note, it can't be moved, and the guide has it and the tuss
   tab.click("Guide")
   expect tab.texts(css(".entries h3"))
     == ["Fragrant orchid Gymnadenia conopsea", "Tussock Deschampsia cespitosa"]
-  expect tab.has_text(css(".entries"), "To free one, snip the coil in the middle of its ring.")
+  expect tab.has_text(css(".entries"), "To free one, snip anywhere on it: inside its ring,")
   expect tab.has_text(css(".entries"), "Choose the tussock and tap inside the orchid's ring")
 }
 
@@ -128,6 +128,32 @@ test "a snip frees an orchid and ends the warning, until another tip grips it" {
   expect red_around(tab, orchid) > 10 and tab.count(css(".alarm")) == 1
   wait(40s)
   expect tab.is_visible("An orchid has died")
+}
+
+// How many of four points that are the shears' reach from a point are pale.
+fn shears_marks(tab: BrowserTab, center: Vec2) -> Int {
+  develop(tab)
+  [1, 3, 5, 7].count(eighths => {
+    colors_near(tab, center + direction(F32(eighths) * 0.785) * 2.6, spacing: 0.5).any(is_pale)
+  })
+}
+
+test "on a held orchid's flower or foot, the shears' ring is round its coil, and a click frees it" {
+  set_time_limit(20m)
+  tab = open_second_meadow()
+  center = layout.point_of(orchid_in(second_game()))
+  pause_at_the_grip(tab)
+  point_at(tab, center - vec2(9, 2))
+  expect shears_marks(tab, center) < 2
+  for offset in [vec2(0, 3.4), vec2(-3.7, -0.3), vec2(0, -8.4)] {
+    point_at(tab, center + offset)
+    expect shears_marks(tab, center) == 4
+  }
+
+  tab.pointer_down()
+  tab.pointer_up()
+  wait(400ms)
+  expect tab.texts(css(".left")) == ["6", "9", "8"] and tab.count(css(".alarm")) == 0
 }
 
 // How many pixels are the vine's orange, where a coil's upper turns would be on a plant.

@@ -8,7 +8,9 @@ import ./world { World }
 const window = vec2(1280, 720)
 const layout = Stage(window, 0, Daylight.after(0.0))
 
-pub fn pixel_of(at: Vec2) -> Vec2 { (layout.point_of(at) - layout.camera.top_left) / layout.pixel }
+pub fn pixel_of(at: Vec2) -> Vec2 {
+  (layout.point_of(at) - layout.camera.top_left) / layout.pixel
+}
 
 // The meadow that a reload opens.
 pub fn open(level: Size) -> World {

@@ -74,6 +74,14 @@ test "inside an orchid's ring, a tussock's reach shows where a tap then plants i
   expect tab.texts(css(".note h3")) == ["Tussock Deschampsia cespitosa"]
 }
 
+test "on an orchid's flower, a tussock's reach shows beside the orchid" {
+  set_time_limit(20m)
+  tab = open_second_meadow()
+  tab.press("9")
+  point_at(tab, layout.point_of(vec2(47, 24)) - vec2(0, 8.4))
+  expect reach_marks(tab, vec2(47, 18)) == 3
+}
+
 test "on the smallest phone, a finger on the orchid plants a tussock" {
   set_time_limit(20m)
   tab = open_second_meadow()

@@ -91,12 +91,21 @@ pub fn World.resize(edit self, width: Int, height: Int) {
 // Fails with a Refusal if the player has asked for something that can't be done.
 pub fn World.handle(edit self, input: Input) {
   spec before = old @game
+  spec is_tap = (input is :lift(true) and not old @is_refused)
+    or (input is :use_tool and old @hand.task is :idle)
 
   // A refusal changes nothing, and nor does the rest of its drag.
   claim if fails { identical(@game, before) and @hand.task is :idle }
   claim @is_refused == (fails or (old @is_refused and input is not :press))
   claim if old @is_refused and input is :drag | :lift(_) {
     succeeds and identical(@game, before) and identical(@hand, old @hand)
+  }
+
+  // A snip on a held orchid frees it, if the game is on and there's one left.
+  claim if is_tap and old @hand.tool == :shears and old @orchid_under_hand() is some(orchid) {
+    if before.meadow.vine.holds(orchid) and before.ending is none and before.supplies.snips > 0 {
+      succeeds and not @game.meadow.vine.holds(orchid)
+    }
   }
 
   // A level is the player's until they start over, and moving on leads to it, however the last game
@@ -182,7 +191,7 @@ fn World.lift(edit self, is_tap: Bool) {
   proved require @is_attended
 
   if not is_tap and @pace != :paused { @hand.wave(edit @game) }
-  @hand.lift(edit @game, is_tap)
+  @hand.lift(edit @game, is_tap, @orchid_under_hand())
 }
 
 // One key does what a button would. It taps, unless that starts a drag, which it ends the next
@@ -248,6 +257,8 @@ pub fn World.pass_time(edit self, seconds: F32) {
 }
 
 pub fn World.plant_under_hand(self) -> Size? { cursor.plant_under(@hand, @game, @stage()) }
+
+fn World.orchid_under_hand(self) -> Size? { cursor.orchid_under(@hand, @game, @stage()) }
 
 fn World.stage(self) -> Stage {
   Stage(

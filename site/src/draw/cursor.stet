@@ -27,9 +27,22 @@ pub fn draw(edit pass: RenderPass, hand: Hand, game: Game, stage: Stage) {
   match (hand.task, hand.tool) {
     (:carrying(host), _) => draw_held(edit pass, hosts[host].species, host, at, game, stage)
     (:fanning(_), _) => {}
-    (_, :seedling(species)) if game.supplies.seedlings > 0 =>
-      draw_held(edit pass, species, hosts.size, game.landing(species, at), game, stage)
-    (_, :shears) => draw_ring(edit pass, at, shears_reach, fine, stage)
+    (_, :seedling(species)) if game.supplies.seedlings > 0 => {
+      landing = game.landing(species, at, orchid_under(hand, game, stage))
+      draw_held(
+        edit pass,
+        species,
+        hosts.size,
+        landing else at,
+        game,
+        stage,
+        is_refused: landing is none,
+      )
+    }
+    (_, :shears) => {
+      place = game.snipping_place(at, orchid_under(hand, game, stage))
+      draw_ring(edit pass, place, shears_reach, fine, stage)
+    }
     else => {
       host = hosts[plant_under(hand, game, stage) else return]
       draw_ring(edit pass, host.at.inches(), 3, fine * 0.5, stage)
@@ -47,6 +60,26 @@ pub fn plant_under(hand: Hand, game: Game, stage: Stage) -> Size? {
   flowers.plant_at(stage.point_of(try hand.at), game.meadow, stage)
 }
 
+// The orchid that a tap would be on: the hand is inside its ring as that's drawn, or the note names
+// it. They stand too far apart for the hand to be on two.
+pub fn orchid_under(hand: Hand, game: Game, stage: Stage) -> Size? {
+  claim if result is some(id) {
+    hand.at is not none
+      and id < game.meadow.vine.hosts.size
+      and game.meadow.vine.hosts[id].species == :orchid
+  }
+
+  point = stage.point_of(try hand.at)
+  named = plant_under(hand, game, stage)
+  for id, host in game.meadow.vine.hosts {
+    if host.species != :orchid { continue }
+    ring = sparks.ring_of(host, stage)
+    if named == id or (point - ring.center).length() < ring.radius { return id }
+  }
+
+  none
+}
+
 // A plant that's in the hand has a ring for the room that it needs, which is red if it can't go
 // there.
 fn draw_held(
@@ -56,11 +89,13 @@ fn draw_held(
   at: Vec2,
   game: Game,
   stage: Stage,
+  is_refused: Bool = false,
 ) {
   var parts = List<Part>()
   Plant { species, point: stage.point_of(at), seed: id }.add_parts(edit parts, stage)
   flowers.draw_parts(edit pass, parts, stage)
-  has_room = land.obstacle(at, game.meadow.brook, game.meadow.vine, moved: id) is none
+  has_room =
+    not is_refused and land.obstacle(at, game.meadow.brook, game.meadow.vine, moved: id) is none
   draw_ring(edit pass, at, land.elbow_room, if has_room { fine } else { blocked }, stage)
   if species == :tussock { draw_reach(edit pass, at, stage) }
 }

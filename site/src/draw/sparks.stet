@@ -3,6 +3,7 @@
 import gpu
 import graphics { RenderPass }
 import shading { Quad, Rgb, Vec2, abs, exp, fract, rgb, smoothstep, vec2 }
+import ../rules/host { Host }
 import ../sim/clock
 import ../sim/land
 import ../sim/meadow { Meadow }
@@ -56,16 +57,21 @@ pub fn of_vine(meadow: Meadow, stage: Stage) -> List<Spark> {
   sparks
 }
 
-// A glow and a ring pick each orchid out from the other flowers. A tap inside the ring plants a
-// tussock beside it. One that the vine holds has red rings, which spread out from it.
+// A tap inside an orchid's ring is on that orchid.
+pub fn ring_of(orchid: Host, stage: Stage) -> Spark {
+  center = stage.point_of(orchid.at.inches())
+  Spark { center, radius: land.elbow_room, color: orchid_pink * 0.7, is_ring: true }
+}
+
+// A glow and a ring pick each orchid out from the other flowers. One that the vine holds has red
+// rings, which spread out from it.
 pub fn of_orchids(meadow: Meadow, stage: Stage) -> List<Spark> {
   var sparks = List<Spark>()
   for id, host in meadow.vine.hosts {
     if host.species != :orchid { continue }
-    center = stage.point_of(host.at.inches())
-    glow = Spark { center: center - vec2(0, 7), radius: 11, color: orchid_pink * 0.2 }
+    ring = ring_of(host, stage)
+    glow = Spark { center: ring.center - vec2(0, 7), radius: 11, color: orchid_pink * 0.2 }
     if not host.is_drained() { sparks.push(glow) }
-    ring = Spark { center, radius: land.elbow_room, color: orchid_pink * 0.7, is_ring: true }
     if not meadow.vine.holds(id) {
       sparks.push(ring)
       continue

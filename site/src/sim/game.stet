@@ -190,27 +190,47 @@ pub fn Game.fan_lead_tip(edit self, way: Vec2) {
   @fan(lead.inches() - way * 12, way * 9)
 }
 
-// Where a tap would plant a seedling.
-pub fn Game.landing(self, species: Seedling, tap: Vec2) -> Vec2 {
-  land.landing(species, tap, @meadow.brook, @meadow.vine)
+// Where a tap would plant a seedling. `orchid` is the one that the tap is on.
+pub fn Game.landing(self, species: Seedling, tap: Vec2, orchid: Size?) -> Vec2? {
+  on = orchid.map(id => @meadow.vine.hosts[id].at.inches())
+  land.landing(species, tap, on, @meadow.brook, @meadow.vine)
 }
 
-pub fn Game.plant(edit self, species: Seedling, tap: Vec2) {
+// Where a tap would snip. `orchid` is the one that the tap is on.
+pub fn Game.snipping_place(self, tap: Vec2, orchid: Size?) -> Vec2 {
+  // The shears always reach an orchid that's held.
+  claim if orchid is some(id) and @meadow.vine.holds(id) {
+    (@meadow.vine.hosts[id].at.inches() - result).length() < 2.6
+  } else {
+    identical(result, tap)
+  }
+
+  if orchid is some(id) and @meadow.vine.holds(id) {
+    @meadow.vine.hosts[id].at.inches()
+  } else {
+    tap
+  }
+}
+
+pub fn Game.plant(edit self, species: Seedling, tap: Vec2, orchid: Size? = none) {
   spec before = old self
-  spec place = before.landing(species, tap)
+  spec landed = before.landing(species, tap, orchid)
 
   claim succeeds
     == (before.ending is none
       and before.supplies.seedlings > 0
+      and landed is some(place)
       and land.has_room(place, before.meadow.brook, before.meadow.vine, none))
   claim if fails { identical(self, before) } else { @is_tended }
-  claim if succeeds {
+  claim if succeeds and landed is some(place) {
     @meadow.vine.hosts == before.meadow.vine.hosts + [Host(species, Spot.nearest(place))]
       and @supplies == Supplies { ..before.supplies, seedlings: before.supplies.seedlings - 1 }
   }
 
   @check_supply(@supplies.seedlings)
-  at = @landing(species, tap)
+  at = @landing(species, tap, orchid)
+    else fail Refusal.blocked(land.obstacle(tap, @meadow.brook, @meadow.vine) else :neighbor)
+
   @check_room(at, none)
   @meadow.plant(species, at)
   @supplies.seedlings -= 1

@@ -61,28 +61,32 @@ pub fn obstacle(at: Vec2, brook: Brook, vine: Vine, moved: Size? = none) -> Obst
   none
 }
 
-// Where a seedling goes when a place is tapped. A tussock that's aimed at an orchid goes to the
-// nearest compass point round it that has room. Otherwise it's the place itself, room or not.
-pub fn landing(species: Seedling, tap: Vec2, brook: Brook, vine: Vine) -> Vec2 {
-  spec target = if species == :tussock { orchid_near(tap, vine) } else { none }
+// Where a seedling goes when a place is tapped. `on` is where the orchid stands that the tap is on.
+// A tussock that's on an orchid, or too near to one, goes to the nearest compass point round it
+// that has room, and nowhere if none has. Otherwise it's the place itself, room or not.
+pub fn landing(species: Seedling, tap: Vec2, on: Vec2?, brook: Brook, vine: Vine) -> Vec2? {
+  spec target = if on is none { orchid_near(tap, vine) } else { on }
 
-  claim if target is some(orchid)
-      and any offset in compass_points { has_room(orchid + offset, brook, vine, none) } {
-    has_room(result, brook, vine, none)
-      and (any offset in compass_points { identical(result, orchid + offset) })
-      and every offset in compass_points {
-        not has_room(orchid + offset, brook, vine, none)
-          or not ((orchid + offset - tap).length() < (result - tap).length())
-      }
+  claim if species == :tussock and target is some(orchid) {
+    if result is some(place) {
+      has_room(place, brook, vine, none)
+        and (any offset in compass_points { identical(place, orchid + offset) })
+        and every offset in compass_points {
+          not has_room(orchid + offset, brook, vine, none)
+            or not ((orchid + offset - tap).length() < (place - tap).length())
+        }
+    } else {
+      every offset in compass_points { not has_room(orchid + offset, brook, vine, none) }
+    }
   } else {
-    identical(result, tap)
+    identical(result, some(tap))
   }
 
-  // A seedling is never taken from a place that has room for it.
-  claim if has_room(tap, brook, vine, none) { identical(result, tap) }
+  // Unless it's on an orchid, a seedling is never taken from a place that has room for it.
+  claim if on is none and has_room(tap, brook, vine, none) { identical(result, some(tap)) }
 
   if species != :tussock { return tap }
-  orchid = orchid_near(tap, vine) else return tap
+  orchid = on else orchid_near(tap, vine) else return tap
   var nearest: Vec2? = none
   for k, offset in compass_points {
     invariant if nearest is some(best) {
@@ -102,10 +106,10 @@ pub fn landing(species: Seedling, tap: Vec2, brook: Brook, vine: Vine) -> Vec2 {
     nearest = at
   }
 
-  nearest else tap
+  nearest
 }
 
-// Where the orchid stands whose ring a place is inside. No two rings overlap.
+// Where the orchid stands that's too near to a place for a seedling. No two are that near to one.
 fn orchid_near(at: Vec2, vine: Vine) -> Vec2? {
   claim if result is some(place) {
     any host in vine.hosts {

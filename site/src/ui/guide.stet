@@ -110,7 +110,8 @@ pub view Guide() {
           "A crossing in which one was gripped gets two stars at most, even if it was freed."
         </p>
         <p>
-          "To free one, snip the coil in the middle of its ring. That costs one snip. "
+          "To free one, snip anywhere on it: inside its ring, or where the note names it. "
+          "That costs one snip, and cuts at the middle of the ring, even if a stem is nearer. "
           "The orchid keeps the sap that it has left, but another tip can grip it. "
           "No other plant can be freed."
         </p>
@@ -123,8 +124,10 @@ pub view Guide() {
         </p>
         <p>
           "One within seven inches of an orchid hides it. "
-          "Choose the tussock and tap inside the orchid's ring, or press X there. "
-          "It lands six inches from the orchid, as near to your tap as there's room. "
+          "Choose the tussock and tap inside the orchid's ring, or where the note names it, "
+          "or press X there. It lands six inches from the orchid, as near to your tap as there's "
+          "room, and is refused if there's none. "
+          "A tip can still run into an orchid that's hidden. "
           "Mind that it hides stepping stones and the hedge as well. "
           "Tips pass through it, and it isn't a flower."
         </p>
