@@ -28,7 +28,7 @@ pub fn pixel_at(stage: Stage, point: Vec2) -> BoundingBox {
   BoundingBox { x: F64(pixel.x), y: F64(pixel.y), width: 1.0, height: 1.0 }
 }
 
-fn is_inside(inner: BoundingBox, outer: BoundingBox) -> Bool {
+pub fn is_inside(inner: BoundingBox, outer: BoundingBox) -> Bool {
   outer.x <= inner.x <= outer.x + outer.width - inner.width
     and outer.y <= inner.y <= outer.y + outer.height - inner.height
 }

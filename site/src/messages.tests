@@ -1,0 +1,69 @@
+// Tests of the message that says why something was refused.
+import shading { Vec2, vec2 }
+import test_tabs { BoundingBox, BrowserTab, css, wait }
+import ./draw/stage { Stage }
+import ./fitting { fit, is_inside, pixel_at }
+import ./looking { open_second_meadow }
+
+with test_tabs
+
+const orchid = vec2(47, 24)
+const bare_grass = vec2(130, 72)
+
+// This fails if anything that would take the tap is in the way.
+fn touch(tab: BrowserTab, pixel: BoundingBox) {
+  tab.finger_down(css("canvas"), pixel.x + pixel.width / 2.0, pixel.y + pixel.height / 2.0)
+  tab.finger_up()
+  wait(200ms)
+}
+
+fn touch_place(tab: BrowserTab, stage: Stage, at: Vec2) {
+  touch(tab, pixel_at(stage, stage.point_of(at)))
+}
+
+fn expect_no_button_covered(tab: BrowserTab) {
+  buttons = tab.bounding_boxes(css("button, summary"))
+  for message in tab.bounding_boxes(css(".toast")) {
+    expect not buttons.any(button => button.overlaps(message))
+  }
+}
+
+fn expect_one_whole_message(tab: BrowserTab, text: Str) {
+  expect_no_button_covered(tab)
+  expect tab.texts(css(".toast")) == [text] and not tab.overflows_horizontally(css(".toast"))
+  expect is_inside(tab.bounding_box(css(".toast")), tab.bounding_box(css("canvas")))
+}
+
+test "on the smallest phone, a message covers no button, and goes after three seconds" {
+  set_time_limit(20m)
+  tab = open_second_meadow()
+  stage = fit(tab, 320, 568)
+  tab.tap("Clover")
+  touch_place(tab, stage, orchid)
+  expect_one_whole_message(tab, "That's too close to another plant.")
+  tab.tap("Snip")
+  wait(2600ms)
+  expect tab.attribute("Snip", "aria-pressed") == "true" and tab.count(css(".toast")) == 1
+  wait(600ms)
+  expect tab.count(css(".toast")) == 0
+}
+
+test "missed snips show one message, and taps reach the orchid and the meadow under it" {
+  set_time_limit(20m)
+  tab = open_second_meadow()
+  for key in ["r", "g", "3"] { tab.press(key) }
+  wait(33s)
+  tab.press("p")
+  (width, height) = each((375, 600), (568, 320))
+  stage = fit(tab, width, height)
+  for _ in 0..3 { touch_place(tab, stage, bare_grass) }
+  expect_one_whole_message(tab, "There's no stem to snip there.")
+  touch_place(tab, stage, orchid)
+  expect tab.texts(css(".left")) == ["6", "9", "8"] and tab.count(css(".alarm")) == 0
+
+  // The message lies over bare grass, so a tap on it plants a clover.
+  message = tab.bounding_box(css(".toast"))
+  tab.press("4")
+  touch(tab, message)
+  expect tab.texts(css(".left")) == ["6", "9", "7"]
+}
