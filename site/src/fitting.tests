@@ -103,7 +103,7 @@ test "on a phone, the first nettle's note hides no plant, and none of the ledger
 }
 
 // The smallest windows, those on each side of a change in the layout, and some common ones.
-const windows: List<(Int, Int)> = [
+pub const windows: List<(Int, Int)> = [
   (320, 568), (568, 568), (569, 568), (568, 320),
   (375, 600), (375, 900), (539, 600), (600, 600), (601, 600), (667, 300), (667, 375), (667, 561),
   (700, 900), (701, 900), (741, 561), (768, 1024), (901, 561), (1199, 561), (1200, 300),

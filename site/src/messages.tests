@@ -1,8 +1,8 @@
 // Tests of the message that says why something was refused.
 import shading { Vec2, vec2 }
-import test_tabs { BoundingBox, BrowserTab, css, wait }
+import test_tabs { BoundingBox, BrowserTab, becomes_true, css, wait }
 import ./draw/stage { Stage }
-import ./fitting { fit, is_inside, pixel_at }
+import ./fitting { fit, is_inside, pixel_at, windows }
 import ./looking { open_second_meadow }
 
 with test_tabs
@@ -66,4 +66,66 @@ test "missed snips show one message, and taps reach the orchid and the meadow un
   tab.press("4")
   touch(tab, message)
   expect tab.texts(css(".left")) == ["6", "9", "7"]
+}
+
+// The longest message that there is.
+const needs_fungus = "An orchid can't be moved. It needs the fungus in its soil."
+
+fn try_moving_orchid(tab: BrowserTab, stage: Stage) {
+  tab.press("2")
+  touch_place(tab, stage, orchid)
+}
+
+const orchid_places = List.filled_by(18 * 11, k => vec2(F32(45 + k % 18 * 5), F32(18 + k / 18 * 4)))
+
+test "in any window, just the latest message shows, over no button or orchid, and takes no tap" {
+  set_time_limit(20m)
+  tab = open_second_meadow()
+  for (width, height) in windows {
+    stage = fit(tab, width, height)
+    tab.press("3")
+    touch_place(tab, stage, bare_grass)
+    try_moving_orchid(tab, stage)
+    expect_one_whole_message(tab, needs_fungus)
+    expect tab.texts(css("[aria-live=polite]")) == [needs_fungus]
+
+    message = tab.bounding_box(css(".toast", text: needs_fungus))
+    expect not orchid_places.any(at => message.overlaps(pixel_at(stage, stage.point_of(at))))
+    for share in [0.05, 0.5, 0.95] {
+      tab.point_at(
+        css("canvas"),
+        message.x + message.width * share,
+        message.y + message.height * share,
+      )
+    }
+
+    // It goes even though the pointer is resting on it, and no earlier one comes back.
+    wait(3s)
+    expect tab.count(css(".toast")) == 0
+  }
+}
+
+test "in any window, a message covers no button of the guide" {
+  set_time_limit(20m)
+  tab = open_second_meadow()
+  for (width, height) in windows {
+    try_moving_orchid(tab, fit(tab, width, height))
+    tab.click("Guide")
+    tab.focus("Start over")
+    expect_no_button_covered(tab)
+    tab.click("Back to the meadow")
+    expect_one_whole_message(tab, needs_fungus)
+  }
+}
+
+test "a message covers no button of the result, if the game ends while it shows" {
+  set_time_limit(20m)
+  tab = open_second_meadow()
+  (width, height) = each((320, 568), (568, 320), (1280, 720))
+  stage = fit(tab, width, height)
+  for key in ["r", "g"] { tab.press(key) }
+  wait(53s)
+  try_moving_orchid(tab, stage)
+  expect becomes_true(2600ms, () => tab.is_visible("An orchid has died"))
+  expect_one_whole_message(tab, needs_fungus)
 }
