@@ -12,6 +12,8 @@ Get it to the hedge before too many flowers have died. The limit is a third of t
 
 **Spare the fragrant orchids.** Meadows 2 and 3 have one, 4 and 5 have two, and later ones have three. An orchid has 300 sap, a sip of 5 and a scent of 120. It's a host like any other, and counts as a flower, but it can't be planted or moved. The game is lost on the tick that one is drained, whatever else happens on that tick. While the vine holds one, the advice warns you and the picture marks it, and a crossing in which one was gripped gets two stars at most, even if you freed it.
 
+**When something is refused,** a message says why for three seconds, and a screen reader hears it. Only the latest shows. It's never over a button, and taps pass through it to the meadow.
+
 **A tap or X is *on* an orchid** if it's inside the ring as that's drawn, or where the note names that orchid.
 
 **Free one with a snip.** A snip on a held orchid is a snip at the middle of its ring, even if a stem is nearer, and the shears' ring shows there beforehand. It takes the coil off, as well as cutting any stems there. It costs one snip, even with no whole stem in reach. The orchid keeps the sap that it has left, and gives off scent again. That coil never drinks or buds again, but another tip can grip the orchid, and you can free it again. No other plant can be freed, and a snip on a free orchid cuts only where it's tapped.
@@ -76,7 +78,7 @@ Several rules rely on three things that are only tested:
 
 It isn't proved that nothing panics. Checks at run time include that a tip's next segment isn't too long, that a stem isn't grown once it has coiled, and that a plant, coil or stem that's named by its number exists.
 
-Everything else is only tested: the wind, steering, the meadow's layout, the hand and its keys, which plant is under the pointer, the meadow's fitting between the panels, what the panels, notes and warning show, and the picture. Whole games are played out, to check that a neglected meadow is usually lost, that a tended one can be won, and that hiding the orchids wins more of them. A few games of Meadow 1 are compared with the vines that they grew before there were orchids, and a few with snips in them with those from before an orchid could be freed. The page's tests look in the picture for the sky, grass, brook, hedge, each flower, a dead plant, the vine, its tips and blossom, scent, gusts, butterflies, a tussock and its reach, the shears' ring, the mark on a gripped orchid, and the coil's going from a freed one. At night, they check that it's darker than by day, and that the vine, each kind of flower, the brook and the hedge stand out from the grass. On a phone, by day and by night, they check that an orchid has a color that no clover or thyme has. It hasn't been run on a real GPU.
+Everything else is only tested: the wind, steering, the meadow's layout, the hand and its keys, which plant is under the pointer, the meadow's fitting between the panels, what the panels, notes and warning show, where a refusal's message goes, and the picture. Whole games are played out, to check that a neglected meadow is usually lost, that a tended one can be won, and that hiding the orchids wins more of them. A few games of Meadow 1 are compared with the vines that they grew before there were orchids, and a few with snips in them with those from before an orchid could be freed. The page's tests look in the picture for the sky, grass, brook, hedge, each flower, a dead plant, the vine, its tips and blossom, scent, gusts, butterflies, a tussock and its reach, the shears' ring, the mark on a gripped orchid, and the coil's going from a freed one. At night, they check that it's darker than by day, and that the vine, each kind of flower, the brook and the hedge stand out from the grass. On a phone, by day and by night, they check that an orchid has a color that no clover or thyme has. It hasn't been run on a real GPU.
 
 ## What the owner has settled
 
@@ -119,7 +121,8 @@ Everything else is only tested: the wind, steering, the meadow's layout, the han
 - A sleeping vine has no tip, so the arrow keys blow over its first host.
 - Any key keeps a sleeping vine waiting, and so does opening the guide. Moving the pointer doesn't.
 - Once a game is over, the advice still says if the vine holds an orchid, but no longer says to snip.
-- In a window that's under 1200 wide or 561 high, the note takes the advice's place, even a warning's. So that panel also has a red edge while an orchid is in danger. Toasts and tooltips don't count as panels, and can pass over the meadow.
+- In a window that's under 1200 wide or 561 high, the note takes the advice's place, even a warning's. So that panel also has a red edge while an orchid is in danger. Messages and tooltips don't count as panels, and can pass over the meadow.
+- A message sits just above the toolbar or the result, and is hidden while the guide is open.
 
 ## The code
 

@@ -21,7 +21,22 @@ canvas { position: fixed; inset: 0; width: 100%; height: 100%; touch-action: non
 
 .panel p { margin: 0; }
 .notice { position: fixed; inset: 40% auto auto 50%; translate: -50%; padding: 1rem 1.5rem; }
-.toasts { --toasts-inset: auto 1rem 6rem auto; }
+
+/* The latest refusal's message. It sits just above the toolbar or the result, however tall those
+   are, and lets the pointer through. A browser with no anchors leaves room for the tallest. */
+
+main > footer, .outcome { anchor-name: --buttons; }
+.toasts { --toasts-inset: auto 8px 10rem auto; }
+@supports (anchor-name: --buttons) {
+  .toasts { --toasts-inset: auto 8px anchor(--buttons top, 0px) auto; }
+}
+
+.toasts, .toast { pointer-events: none; }
+.toasts { width: auto; max-width: calc(100vw - 16px); padding: 0 0 3px; }
+.toast { margin: 0; padding: 3px 10px; min-height: 0; font-size: 0.82rem; line-height: 1.35; animation: appear 0.15s; }
+
+/* The newest comes first. The list moves into an open dialog, which has buttons of its own. */
+.toast + .toast, .toast button, dialog .toast { display: none; }
 
 /* The panels along the top, which let the pointer through to the meadow */
 
@@ -162,6 +177,7 @@ main > footer {
   main > header { inset: 6px 6px auto; font-size: 0.72rem; }
   main > header > .panel { padding: 5px 10px 6px; }
   .heading h1 { font-size: 1rem; }
+  .toast { font-size: 0.72rem; }
   .tally { row-gap: 0; width: 19rem; }
 }
 

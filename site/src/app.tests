@@ -500,8 +500,7 @@ test "on a phone, the vine starts at the bottom, clear of the tools" {
 
 // If a seedling can't go just above the tools, then the meadow ends before they begin.
 fn expect_meadow_above_tools(tab: BrowserTab, width: Int, height: Int) {
-  // A toast stays for as long as it's pointed at, and the last one mustn't be taken for the next.
-  tab.point_at(css("canvas"), 2.0, 2.0)
+  // The last message mustn't be taken for the next.
   tab.resize(width, height)
   wait(4s)
   expect tab.count(css(".toast")) == 0

@@ -61,11 +61,18 @@ test "missed snips show one message, and taps reach the orchid and the meadow un
   touch_place(tab, stage, orchid)
   expect tab.texts(css(".left")) == ["6", "9", "8"] and tab.count(css(".alarm")) == 0
 
-  // The message lies over bare grass, so a tap on it plants a clover.
   message = tab.bounding_box(css(".toast"))
+  through_message = plant_clover(tab, message)
+  tab.press("r")
+  wait(4s)
+  expect tab.count(css(".toast")) == 0 and plant_clover(tab, message) == through_message
+}
+
+// Says that it was planted, or else why not.
+fn plant_clover(tab: BrowserTab, pixel: BoundingBox) -> Text {
   tab.press("4")
-  touch(tab, message)
-  expect tab.texts(css(".left")) == ["6", "9", "7"]
+  touch(tab, pixel)
+  if tab.texts(css(".left"))[2] == "7" { "Planted" } else { tab.texts(css(".toast"))[0] }
 }
 
 // The longest message that there is.
@@ -84,7 +91,7 @@ test "in any window, just the latest message shows, over no button or orchid, an
   for (width, height) in windows {
     stage = fit(tab, width, height)
     tab.press("3")
-    touch_place(tab, stage, bare_grass)
+    for _ in 0..3 { touch_place(tab, stage, bare_grass) }
     try_moving_orchid(tab, stage)
     expect_one_whole_message(tab, needs_fungus)
     expect tab.texts(css("[aria-live=polite]")) == [needs_fungus]
@@ -105,17 +112,17 @@ test "in any window, just the latest message shows, over no button or orchid, an
   }
 }
 
-test "in any window, a message covers no button of the guide" {
+test "a message is hidden while the guide is open, so it covers no button there" {
   set_time_limit(20m)
   tab = open_second_meadow()
-  for (width, height) in windows {
-    try_moving_orchid(tab, fit(tab, width, height))
-    tab.click("Guide")
-    tab.focus("Start over")
-    expect_no_button_covered(tab)
-    tab.click("Back to the meadow")
-    expect_one_whole_message(tab, needs_fungus)
+  try_moving_orchid(tab, fit(tab, 320, 568))
+  for button in ["Guide", "Start over", "Keep them"] {
+    tab.click(button)
+    expect tab.count(css(".toast")) == 1 and not tab.is_visible(css(".toast"))
   }
+
+  tab.click("Back to the meadow")
+  expect_one_whole_message(tab, needs_fungus)
 }
 
 test "a message covers no button of the result, if the game ends while it shows" {
