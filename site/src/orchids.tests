@@ -130,6 +130,18 @@ test "a snip frees an orchid and ends the warning, until another tip grips it" {
   expect tab.is_visible("An orchid has died")
 }
 
+test "pausing leaves the warning, until the orchid is freed" {
+  set_time_limit(20m)
+  tab = open_second_meadow()
+  pause_at_the_grip(tab)
+  wait(400ms)
+  expect tab.texts(css(".advice")) == ["Paused. {warning}"]
+  tap(tab, orchid_in(second_game()))
+  tab.press("q")
+  wait(400ms)
+  expect tab.texts(css(".advice")) == ["Paused. You can still plant, move and snip."]
+}
+
 // How many of four points that are the shears' reach from a point are pale.
 fn shears_marks(tab: BrowserTab, center: Vec2) -> Int {
   develop(tab)
