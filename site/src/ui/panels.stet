@@ -14,6 +14,14 @@ pub view Heading(now: Report) {
 }
 
 fn advice(now: Report) -> Str {
+  // While the game is on, nothing hides the warning about an orchid, or that it's paused.
+  claim if now.verdict is none {
+    (result.contains("The vine has hold of an orchid!") and result.contains("to free it"))
+      == now.is_orchid_held
+  }
+
+  claim if now.verdict is none { result.starts_with("Paused.") == (now.pace == :paused) }
+
   if now.verdict is not none {
     if now.is_orchid_held {
       return "The vine has come to rest, with an orchid in its grip."
