@@ -10,7 +10,7 @@ Get it to the hedge before too many flowers have died. The limit is a third of t
 - **Pause** to arrange things at leisure, point at a plant for a note on it, or open the field guide.
 - **Without a pointer,** W, A, S and D move the hand, and X uses the tool that's chosen. A second X sets a flower down or stops the fan, and Q takes the hand away.
 
-**Spare the fragrant orchids.** Meadows 2 and 3 have one, 4 and 5 have two, and later ones have three. An orchid has 300 sap, a sip of 5 and a scent of 120. It's a host like any other, and counts as a flower, but it can't be planted or moved. The game is lost on the tick that one is drained, whatever else happens on that tick. While the vine holds one, the advice warns you and the picture marks it, and a crossing in which one was gripped gets two stars at most, even if you freed it.
+**Spare the fragrant orchids.** Meadows 2 and 3 have one, 4 and 5 have two, and later ones have three. An orchid has 300 sap, a sip of 5 and a scent of 120. It's a host like any other, and counts as a flower, but it can't be planted or moved. The game is lost on the tick that one is drained, whatever else happens on that tick. While the vine holds one, the advice warns you, paused or not, and the picture marks it, and a crossing in which one was gripped gets two stars at most, even if you freed it.
 
 **When something is refused,** a message says why for three seconds, and a screen reader hears it. Only the latest shows. It's never over a button, and taps pass through it to the meadow.
 
@@ -55,6 +55,7 @@ Several rules rely on three things that are only tested:
 - **No crossing is ever won with an orchid drained,** and one in which an orchid was ever gripped gets two stars at most. Each level begins with its number of orchids, and none is ever added or moved. Where they stand, and the room beside them, are only tested.
 - **No coil ever comes off any plant but an orchid,** and only a snip takes one off. That coil never goes back on, and never drinks, buds or feeds a stem again.
 - **A freed orchid loses no sap until a tip grips it again.** That its scent comes back is only tested.
+- **While the game is on, the advice warns you exactly when an orchid is held,** and says how to free it. It says that it's paused exactly when it is. That the page is given the right pace, and shows all of the advice, is only tested.
 - **No puff's middle is ever less than eight inches from a tussock,** after any tick or any use of a tool. The picture can show one just inside, between ticks. Tussocks catch no other puff. The vine never holds one, and none has a scent, counts as killed or grows wild. It's only tested that tips pass through one, that one within seven inches hides a plant, and that the wind is unchanged.
 
 ### The tools

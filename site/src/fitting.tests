@@ -197,19 +197,20 @@ test "in any window, the advice on hiding an orchid and on freeing one is whole"
   set_time_limit(20m)
   tab = open_second_meadow()
   tab.press("r")
-  is_gripped = each(false, true)
+  (is_gripped, is_paused) = each((false, false), (true, false), (true, true))
   if is_gripped {
     tab.press("g")
-    wait(32s)
+    wait(33s)
 
-    // The meadow waits while the guide is open, and the warning stays, as it wouldn't in a pause.
-    tab.click("Guide")
+    // The meadow waits while the guide is open too.
+    tab.click(if is_paused { "Pause" } else { "Guide" })
   }
 
   for (width, height) in windows {
     tab.resize(width, height)
     wait(400ms)
     expect tab.has_text(css(".advice"), if is_gripped { "to free it" } else { "tap inside" })
+    expect tab.has_text(css(".advice"), "Paused.") == is_paused
     expect is_inside(tab.bounding_box(css(".advice span")), tab.bounding_box(css(".advice")))
   }
 }

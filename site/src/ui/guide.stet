@@ -113,7 +113,7 @@ pub view Guide() {
           "To free one, snip anywhere on it: inside its ring, or where the note names it. "
           "That costs one snip, and cuts at the middle of the ring, even if a stem is nearer. "
           "The orchid keeps the sap that it has left, but another tip can grip it. "
-          "No other plant can be freed."
+          "No other plant can be freed. While one is held, the advice warns you, even in a pause."
         </p>
       </Entry>
       <Entry species={:tussock}>

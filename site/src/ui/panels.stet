@@ -5,6 +5,11 @@ import ../rules/verdict { Verdict }
 import ../session
 import ./guide { FieldNote }
 
+const warning =
+  "The vine has hold of an orchid! Snip the coil in the middle of its ring to free it."
+
+const paused_warning = "Paused. {warning}"
+
 pub view Heading(now: Report) {
   <div class="panel heading" class.alarm={now.is_orchid_held and now.verdict is none}>
     <h1>"The Rootless Vine" <small>"Meadow {now.level}"</small></h1>
@@ -30,10 +35,11 @@ fn advice(now: Report) -> Str {
     return "The vine has come to rest."
   }
 
-  if now.pace == :paused { return "Paused. You can still plant, move and snip." }
   if now.is_orchid_held {
-    return "The vine has hold of an orchid! Snip the coil in the middle of its ring to free it."
+    return if now.pace == :paused { paused_warning } else { warning }
   }
+
+  if now.pace == :paused { return "Paused. You can still plant, move and snip." }
 
   if now.is_asleep {
     return "The vine is asleep. Protect each orchid by planting a tussock to hide its scent: tap inside the orchid's ring."

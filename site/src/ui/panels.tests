@@ -13,12 +13,12 @@ test "a crossing that leaves an orchid 1 sap gets two stars, and not three" {
   expect now.verdict == :crossed and now.killed == 3 and now.fatal == 12 and now.stars() == 2
 }
 
-test "the warning about an orchid comes before all other advice but a pause" {
+test "the warning about an orchid comes before all other advice, even in a pause" {
   dying = Report { ..Report.of(World()), killed: 19, tips: 30 }
   gripped = Report { ..dying, is_orchid_held: true }
   expect advice(dying).starts_with("The meadow is dying.")
   expect advice(gripped).starts_with("The vine has hold of an orchid!")
-  expect advice(Report { ..gripped, pace: :paused }).starts_with("Paused.")
+  expect advice(Report { ..gripped, pace: :paused }).starts_with("Paused. The vine has hold")
   expect advice(Report { ..gripped, verdict: :crossed }).ends_with("with an orchid in its grip.")
 }
 
