@@ -1,0 +1,50 @@
+// Tests of a click or a tap with the fan.
+import shading { vec2 }
+import test_tabs { css, wait }
+import ./looking { open_meadow }
+import ./pointing { click, open, point_at }
+
+const grass = vec2(640, 600)
+const from_hedge = vec2(-1.4, 0)
+
+test "a click between two ticks sends one gust from the hedge, and makes the crossing the player's" {
+  var world = open(1)
+  click(edit world, grass)
+  world.pass_time(0.5)
+  expect world.game.meadow.breeze.gusts.map(gust => gust.velocity) == [from_hedge]
+  expect world.game.is_tended
+}
+
+test "a press that's held still through two ticks sends two gusts" {
+  var world = open(1)
+  point_at(edit world, grass)
+  world.handle(:press)
+  world.pass_time(0.25)
+  world.handle(:lift(true))
+  expect world.game.meadow.breeze.gusts.map(gust => gust.velocity) == [from_hedge, from_hedge]
+}
+
+test "while it's paused no click sends a gust, and none blows afterward" {
+  var world = open(1)
+  world.handle(:toggle(:paused))
+  point_at(edit world, grass)
+  world.handle(:press)
+  if each(false, true) { world.pass_time(0.25) }
+  world.handle(:lift(true))
+  world.handle(:toggle(:paused))
+  world.pass_time(0.5)
+  expect world.game.meadow.breeze.gusts.is_empty() and not world.game.is_tended
+}
+
+// The vine gets across this meadow with no help.
+test "on the page, one quick tap with the fan earns the next meadow" with test_tabs {
+  set_time_limit(20m)
+  tab = open_meadow()
+  wait(1s)
+  tab.press("n")
+  tab.finger_down(css("canvas"), 700.0, 380.0)
+  tab.finger_up()
+  tab.press("h")
+  wait(45s)
+  expect tab.is_visible("The vine has reached the hedge") and tab.is_visible("Next meadow")
+}
