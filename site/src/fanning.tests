@@ -3,6 +3,7 @@ import shading { vec2 }
 import test_tabs { css, wait }
 import ./looking { open_meadow }
 import ./pointing { click, open, point_at }
+import ./world { Pace }
 
 const grass = vec2(640, 600)
 const from_hedge = vec2(-1.4, 0)
@@ -34,6 +35,35 @@ test "while it's paused no click sends a gust, and none blows afterward" {
   world.handle(:toggle(:paused))
   world.pass_time(0.5)
   expect world.game.meadow.breeze.gusts.is_empty() and not world.game.is_tended
+}
+
+type Frames = Int where 0 <= it <= 15
+
+// A finger that taps can slip by a few pixels.
+test "any tap with the fan blows once for each tick that it lasts, or else once from the hedge" (
+  pace: Pace,
+  is_tall: Bool,
+  is_asleep: Bool,
+  before: Frames,
+  held: Frames,
+  slip: (i8, i8),
+) {
+  set_time_limit(2m)
+  var world = open(if is_asleep { 2 } else { 1 })
+  if is_tall { world.resize(320, 568) }
+  world.pass_time(F32(before) / 60)
+  world.handle(:toggle(pace))
+  pressed_at = world.game.meadow.tick
+  point_at(edit world, grass)
+  world.handle(:press)
+  point_at(edit world, grass + vec2(F32(slip.0), F32(slip.1)) / 16)
+  for _ in 0..held { world.pass_time(1.0 / 60) }
+  world.handle(:lift(true))
+
+  (gusts, ticks) = (world.game.meadow.breeze.gusts, world.game.meadow.tick - pressed_at)
+  expect gusts.size == if pace == :paused { 0 } else { max(ticks, 1) }
+  expect world.game.is_tended == (pace != :paused)
+  if ticks == 0 { expect gusts.all(gust => gust.velocity == from_hedge) }
 }
 
 // The vine gets across this meadow with no help.
