@@ -4,7 +4,7 @@ Dodder is an orange vine that gives up its root and lives off other plants. Here
 
 Get it to the hedge before too many flowers have died. The limit is a third of the number that the meadow began with, rounded down, and planting doesn't raise it. Every drained flower counts, including your seedlings and the vine's first host. The hedge isn't a flower, and nor is a tussock.
 
-- **Fan** by dragging, to blow a scent to a tip or away from it. Hold still to keep blowing. The arrow keys blow over the leading tip. Neither does anything while it's paused.
+- **Fan** by dragging, to blow a scent to a tip or away from it. Hold still to keep blowing. A click or tap that has sent no gust by its end sends one, from the hedge. The arrow keys blow over the leading tip. Nothing blows while it's paused.
 - **Arrange** the meadow, by planting eight seedlings and moving six flowers. Thyme is a strong lure with little sap, and nettle is the opposite. Once a press is refused, the rest of that drag does nothing, but a drag from bare grass fans with any tool.
 - **Snip** ten times, to stop a tip, to cut a plant off from the tangle that's feeding on it, or to free an orchid.
 - **Pause** to arrange things at leisure, point at a plant for a note on it, or open the field guide.
@@ -79,7 +79,7 @@ Several rules rely on three things that are only tested:
 
 It isn't proved that nothing panics. Checks at run time include that a tip's next segment isn't too long, that a stem isn't grown once it has coiled, and that a plant, coil or stem that's named by its number exists.
 
-Everything else is only tested: the wind, steering, the meadow's layout, the hand and its keys, which plant is under the pointer, the meadow's fitting between the panels, what the panels, notes and warning show, where a refusal's message goes, and the picture. Whole games are played out, to check that a neglected meadow is usually lost, that a tended one can be won, and that hiding the orchids wins more of them. A few games of Meadow 1 are compared with the vines that they grew before there were orchids, and a few with snips in them with those from before an orchid could be freed. The page's tests look in the picture for the sky, grass, brook, hedge, each flower, a dead plant, the vine, its tips and blossom, scent, gusts, butterflies, a tussock and its reach, the shears' ring, the mark on a gripped orchid, and the coil's going from a freed one. At night, they check that it's darker than by day, and that the vine, each kind of flower, the brook and the hedge stand out from the grass. On a phone, by day and by night, they check that an orchid has a color that no clover or thyme has. It hasn't been run on a real GPU.
+Everything else is only tested: the wind, steering, the meadow's layout, the hand and its keys, how many gusts a press sends, which plant is under the pointer, the meadow's fitting between the panels, what the panels, notes and warning show, where a refusal's message goes, and the picture. Whole games are played out, to check that a neglected meadow is usually lost, that a tended one can be won, and that hiding the orchids wins more of them. A few games of Meadow 1 are compared with the vines that they grew before there were orchids, and a few with snips in them with those from before an orchid could be freed. The page's tests look in the picture for the sky, grass, brook, hedge, each flower, a dead plant, the vine, its tips and blossom, scent, gusts, butterflies, a tussock and its reach, the shears' ring, the mark on a gripped orchid, and the coil's going from a freed one. At night, they check that it's darker than by day, and that the vine, each kind of flower, the brook and the hedge stand out from the grass. On a phone, by day and by night, they check that an orchid has a color that no clover or thyme has. It hasn't been run on a real GPU.
 
 ## What the owner has settled
 

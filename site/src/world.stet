@@ -186,11 +186,10 @@ fn World.carry_out(edit self, input: Input) {
   }
 }
 
-// The last stretch of a drag blows too, since a flick can be over before the next tick.
 fn World.lift(edit self, is_tap: Bool) {
   proved require @is_attended
 
-  if not is_tap and @pace != :paused { @hand.wave(edit @game) }
+  if @pace != :paused { @hand.wave_last(edit @game, is_tap) }
   @hand.lift(edit @game, is_tap, @orchid_under_hand())
 }
 

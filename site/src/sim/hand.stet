@@ -9,6 +9,9 @@ import ./land
 // A fan that's held still keeps blowing the way that it last moved, with this many inches a second.
 const gentlest_gust: F32 = 1.4
 
+// That's the way that it blows until it has moved.
+const from_hedge = vec2(-1, 0)
+
 // The fan turns to follow the pointer once that has gone this many inches, however slowly.
 const turning_distance: F32 = 0.4
 
@@ -19,7 +22,7 @@ pub type Tool = fan | trowel | shears | seedling(Seedling)
 
 // `from` is where the fan was at its last gust, and `turned_at` is where it took its `way`. A drag
 // with another tool has no way until it has gone somewhere.
-data Sweep { from: Vec2, turned_at: Vec2, way: Vec2? }
+data Sweep { from: Vec2, turned_at: Vec2, way: Vec2?, has_blown: Bool = false }
 
 pub type Task = idle | fanning(Sweep) | carrying(host: Size)
 
@@ -37,7 +40,7 @@ pub fn Hand.press(edit self, game: Game, plant: Size?) {
     game.check_movable(host)
     @task = :carrying(host)
   } else if @tool == :fan {
-    @task = :fanning(Sweep { from: at, turned_at: at, way: vec2(-1, 0) })
+    @task = :fanning(Sweep { from: at, turned_at: at, way: from_hedge })
   }
 }
 
@@ -89,7 +92,16 @@ pub fn Hand.wave(edit self, edit game: Game) {
     game.fan(last.from.mix(at, 0.5), way * (gentlest_gust + speed * 0.15))
   }
 
-  @task = :fanning(sweep)
+  @task = :fanning(Sweep { ..sweep, has_blown: sweep.way is not none })
+}
+
+// A flick or a tap can be over before the next tick. So the last stretch of a drag blows too, and
+// a tap with the fan that hasn't blown yet does so now, from the hedge even if the finger slipped.
+pub fn Hand.wave_last(edit self, edit game: Game, is_tap: Bool) {
+  if not is_tap { return @wave(edit game) }
+  if @tool == :fan and @task is :fanning(sweep) and not sweep.has_blown {
+    game.fan(sweep.from, from_hedge * gentlest_gust)
+  }
 }
 
 fn Sweep.moved_to(self, at: Vec2) -> Sweep {

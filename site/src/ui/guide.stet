@@ -85,6 +85,11 @@ pub view Guide() {
       </li>
       <li>"Every drained flower counts, including your seedlings and the vine's first host."</li>
       <li>
+        "Drag to fan the breeze. A click or tap with the fan sends a gust from the hedge, however "
+        "quick it is. Nothing blows while it's paused."
+      </li>
+      <li>"If a press is refused, a message says why, and the rest of that drag does nothing."</li>
+      <li>
         "From Meadow 2 on, the vine sleeps while you arrange things. Press “Wake the vine”, or G. "
         "If the meadow opened by itself and you press nothing, it wakes after ten seconds."
       </li>
