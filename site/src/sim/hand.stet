@@ -52,17 +52,6 @@ pub fn Hand.drag(edit self) {
 
 // `orchid` is the one that the pointer is on, which only the picture can say.
 pub fn Hand.lift(edit self, edit game: Game, is_tap: Bool, orchid: Size?) {
-  // A snip on a held orchid frees it, if the game is on and there's one left.
-  claim if is_tap and old @tool == :shears and old @at is not none and orchid is some(id) {
-    before = old game
-    if before.meadow.vine.holds(id)
-        and before.meadow.vine.hosts[id].species == :orchid
-        and before.ending is none
-        and before.supplies.snips > 0 {
-      succeeds and not game.meadow.vine.holds(id)
-    }
-  }
-
   task = replace(edit @task, :idle)
   at = @at else return
   if task is :carrying(host) and not is_tap { game.transplant(host, at) }
