@@ -64,7 +64,7 @@ Several rules rely on three things that are only tested:
 - **A refusal changes nothing in the game, and nor does the rest of its drag.** It leaves the hand empty, and dragging and lifting then do nothing until the pointer's next press. The keys still work.
 - **A flower or a tussock can be planted or moved** exactly when the game is on, there's a seedling or a move left, and there's room where it lands. That means in the meadow, at least three inches from the water and five and a half from other plants. The hedge, an orchid and a plant that's held can't be moved, and no hawthorn is ever added. Finding the distance to the water is only tested.
 - **A seedling lands where it's tapped,** but for a tussock that's tapped on an orchid, or less than five and a half inches from one. That goes to the compass point nearest the tap that has room, and is refused if none has. Choosing the place is proved. It's only tested which orchid a tap is on, that the seedling is then planted at that place, and that there are sixteen points, six inches out.
-- **A snip cuts every stem that has a joint less than 2.6 inches away,** and frees any held orchid that stands as near. It leaves every other stem, tip and coil alone. It succeeds exactly when the game is on, there's a snip left, and there's a whole stem or a held orchid in reach. That the cut is at the nearest joint is only tested.
+- **A snip cuts every stem that has a joint less than 2.6 inches away,** and frees any held orchid that stands as near. On a held orchid, that's measured from the middle of its ring, which is only tested. It leaves every other stem, tip and coil alone. It succeeds exactly when the game is on, there's a snip left, and there's a whole stem or a held orchid in reach. That the cut is at the nearest joint is only tested.
 - **A snip on a held orchid frees it,** if the game is on and there's a snip left. Finding which orchid a tap is on is only tested.
 - **While it's paused,** no input sends a gust. The only ones that change the game are planting, moving, snipping, waking the vine and asking for a fresh meadow. That time stands still is only tested.
 
@@ -100,6 +100,11 @@ Everything else is only tested: the wind, steering, the meadow's layout, the han
 - A snip on a held orchid frees it, if the game is on and there's one left. A snip never takes a coil off any plant but an orchid.
 - A freed orchid loses no sap until a tip grips it again.
 - A refusal changes nothing, and nor does the rest of its drag.
+- While it's paused, nothing sends a gust.
+- In a small window, a note takes the place of the advice, even a warning.
+- A win in an old tab is kept, even after starting over in another.
+- The result's buttons work as soon as the game ends.
+- A tip can still run into a hidden orchid.
 - Level 7 may stay hard, and the picture may show a puff just inside a tussock's reach between ticks.
 - Drained seedlings count as killed, and the tally gives the true count even past its limit.
 - Reaching the hedge on the tick that the meadow dies is a loss.
@@ -111,6 +116,7 @@ Everything else is only tested: the wind, steering, the meadow's layout, the han
 - A coil has four buds, and gets more only if the whole vine has no tip left.
 - A tip that goes twelve beats without food, which is about five seconds, withers for good.
 - Pressing the fan without moving it blows from the hedge, as the breeze does.
+- A refusal also ends any fanning or carrying that X began. If X is refused during a drag, the rest of that drag does nothing either.
 - A tab reads the kept level when it opens, and doesn't follow other tabs until it's reloaded, even if one of them starts over. It saves only when the player crosses a meadow in it.
 - What's kept can be read if it's a whole number from 1 to 2,147,483,647.
 - Starting over ends a pause.
@@ -122,7 +128,7 @@ Everything else is only tested: the wind, steering, the meadow's layout, the han
 - A sleeping vine has no tip, so the arrow keys blow over its first host.
 - Any key keeps a sleeping vine waiting, and so does opening the guide. Moving the pointer doesn't.
 - Once a game is over, the advice still says if the vine holds an orchid, but no longer says to snip.
-- In a window that's under 1200 wide or 561 high, the note takes the advice's place, even a warning's. So that panel also has a red edge while an orchid is in danger. Messages and tooltips don't count as panels, and can pass over the meadow.
+- A small window is one that's under 1200 wide or 561 high. Since a note can hide the warning there, that panel also has a red edge while an orchid is in danger. Messages and tooltips don't count as panels, and can pass over the meadow.
 - A message sits just above the toolbar or the result, and is hidden while the guide is open.
 
 ## The code
@@ -138,4 +144,4 @@ It's all in site/src.
 | world.stet, session.stet, app.stet | Input, time and levels, the frame loop, and the page. |
 | kept.stet | The level that the browser keeps. |
 
-The page uses Stet's look, icons, dialog, toasts, tooltips, shortcuts and gestures. It leaves out extra/zoomable, since the whole meadow is always in view and a drag is the fan. The result of a crossing is a plain panel and not a dialog, so that the meadow can still be seen and fanned.
+The page uses Stet's look, icons, dialog, toasts, tooltips, shortcuts and gestures. Its style sheet keeps the toasts to one at a time, with no button to close it. It leaves out extra/zoomable, since the whole meadow is always in view and a drag is the fan. The result of a crossing is a plain panel and not a dialog, so that the meadow can still be seen and fanned.
