@@ -132,9 +132,9 @@ pub view Guide() {
           "Choose the tussock and tap inside the orchid's ring, or where the note names it, "
           "or press X there. It lands six inches from the orchid, as near to your tap as there's "
           "room, and is refused if there's none. "
-          "A tip can still run into an orchid that's hidden. "
           "Mind that it hides stepping stones and the hedge as well. "
-          "Tips pass through it, and it isn't a flower."
+          "Tips pass through it, and it isn't a flower. "
+          "A tip can still run into an orchid that's hidden."
         </p>
       </Entry>
     </div>
