@@ -6,6 +6,7 @@ import ./draw/stage { Stage }
 import ./pointing { click, open, paused_at, pixel_of, point_at }
 import ./sim/game { Game, Refusal, orchids }
 import ./sim/hiding
+import ./ui/words
 import ./world { World, playing }
 
 // The second meadow's orchid, and some pixels on it and off it.
@@ -91,6 +92,39 @@ test "a tussock on the flower of an orchid with no room round it is refused" {
   expect click(edit world, top) fails Refusal.blocked(:neighbor)
   world.handle(:choose(:seedling(:thyme)))
   expect click(edit world, top) succeeds
+}
+
+fn to_hundredths(at: Vec2) -> Text { "{at.x.to_fixed(2)}, {at.y.to_fixed(2)}" }
+
+test "a tussock that's too near to an orchid lands beside it, even from just outside its ring" {
+  var world = open(3)
+  (pixel, orchid_at) = (vec2(452, 510), vec2(57, 54))
+  expect orchids(world.game).map(id => world.game.meadow.vine.hosts[id].at.inches()) == [orchid_at]
+  point_at(edit world, pixel)
+  expect world.hand.at is some(at) and 5.3 < (at - orchid_at).length() < 5.4
+  expect world.plant_under_hand() is not none
+  expect seen_under_hand(world, Stage(vec2(1280, 720), 0, Daylight.after(0.0))).is_empty()
+
+  world.handle(:choose(:seedling(:clover)))
+  expect click(edit world, pixel) fails Refusal.blocked(:neighbor)
+  world.handle(:choose(:seedling(:tussock)))
+  click(edit world, pixel)
+  expect to_hundredths(newest(world)) == "51.46, 51.70" and world.game.supplies.seedlings == 7
+}
+
+test "tussocks fill the room round an orchid by the brook, and then the tap's own place says why not" {
+  var world = open(4)
+  expect orchids(world.game).any(id => world.game.meadow.vine.hosts[id].at.inches() == vec2(65, 30))
+  world.handle(:choose(:seedling(:tussock)))
+  for landing in ["67.30, 24.46", "65.00, 36.00", "60.76, 25.76", "59.46, 32.30"] {
+    click(edit world, vec2(563, 348))
+    expect to_hundredths(newest(world)) == landing
+  }
+
+  expect click(edit world, vec2(563, 348)) fails Refusal.blocked(:brook)
+  expect words.excuse(:blocked(:brook)) == "It's too wet there."
+  expect click(edit world, vec2(543, 348)) fails Refusal.blocked(:neighbor)
+  expect world.game.supplies.seedlings == 4
 }
 
 // The orchids that the player sees under the hand, going by the rings that are drawn and the note.

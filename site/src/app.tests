@@ -170,6 +170,26 @@ test "the panels follow a neglected meadow to its end, and it can be tried again
   expect not tab.is_visible("The meadow is smothered") and tab.is_visible("0 of 20")
 }
 
+test "left alone, the first meadow tangles, drains its first nettle, and is smothered" {
+  set_time_limit(20m)
+  tab = open_meadow()
+  tab.resize(1280, 720)
+  wait(45s)
+  expect tab.has_text(css(".advice"), "Lead the dodder to the hedge")
+  wait(25s)
+  expect tab.has_text(css(".advice"), "It's getting tangled.")
+  tab.point_at(css("canvas"), 178.0, 410.0)
+  wait(400ms)
+  expect tab.texts(css(".note h3 span")) == ["Nettle"]
+  expect tab.is_visible("Drained. It has nothing more to give.")
+
+  wait(25s)
+  expect tab.has_text(css(".advice"), "The meadow is dying.")
+  wait(5s)
+  expect tab.is_visible("The meadow is smothered")
+  expect tab.texts(css(".ledger")) == ["24,451 sap taken = 635 stored + 23,816 in stem"]
+}
+
 test "pointing at a plant shows a note on it, and the meadow waits while the guide is open" {
   set_time_limit(20m)
   tab = open_meadow()

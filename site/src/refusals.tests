@@ -3,6 +3,7 @@ import shading { vec2 }
 import test_tabs { css, wait }
 import ./looking { open_meadow }
 import ./pointing { drag, open, pixel_of, point_at }
+import ./report { Report }
 import ./sim/game { Refusal }
 
 test "a refused drag of the first nettle leaves the crossing as if it were only watched" {
@@ -48,6 +49,19 @@ test "when X can't set down a plant that's being dragged, the rest of the drag d
   point_at(edit world, vec2(640, 640))
   world.handle(:lift(false))
   expect world.game.meadow.breeze.gusts.is_empty() and world.game.supplies.moves == 6
+}
+
+test "a flower that X can't set down goes back, and the note then names what's pointed at" {
+  var world = open(2)
+  before = world.game.meadow.vine
+  world.handle(:choose(:trowel))
+  point_at(edit world, vec2(767, 351))
+  world.handle(:use_tool)
+  point_at(edit world, vec2(437, 310))
+  expect Report.of(world).specimen?.species == :daisy
+  expect world.handle(:use_tool) fails Refusal.blocked(:neighbor)
+  expect Report.of(world).specimen?.species == :orchid
+  expect world.game.meadow.vine == before and world.game.supplies.moves == 6
 }
 
 test "X works straight after it's refused, and after a drag that was" {

@@ -1,5 +1,5 @@
 import shading { vec2 }
-import ../sim/game
+import ../sim/game { Ending, Game }
 import ../world { World }
 
 test "an orchid that dies as the hedge is reached is counted, and has the headline" {
@@ -20,6 +20,27 @@ test "the warning about an orchid comes before all other advice, even in a pause
   expect advice(gripped).starts_with("The vine has hold of an orchid!")
   expect advice(Report { ..gripped, pace: :paused }).starts_with("Paused. The vine has hold")
   expect advice(Report { ..gripped, verdict: :crossed }).ends_with("with an orchid in its grip.")
+}
+
+test "in a neglected meadow, the advice turns to the tangle at 18 tips, and to the deaths at 14" {
+  var neglected = Game(1, world.first_seed)
+  while neglected.ending is none {
+    (now, tick) = (Report.of(world.playing(neglected)), neglected.meadow.tick)
+    if tick < 478 {
+      expect advice(now).starts_with("Lead the dodder to the hedge")
+    } else if tick < 906 {
+      expect advice(now)
+        == "It's getting tangled. Snip close to a coil to stop all of its tips at once."
+    } else {
+      expect advice(now).starts_with("The meadow is dying.")
+    }
+
+    if tick == 478 { expect now.tips == 18 }
+    if tick == 906 { expect now.killed == 14 }
+    neglected.step()
+  }
+
+  expect neglected.ending == Ending { verdict: :smothered, tick: 983 }
 }
 
 test "freeing an orchid ends the warning, but doesn't win back the third star" {
