@@ -3,14 +3,15 @@ import shading { Vec2, direction, vec2 }
 import ./draw/daylight { Daylight }
 import ./draw/sparks
 import ./draw/stage { Stage }
-import ./pointing { click, open, paused_at, pixel_of, point_at }
-import ./sim/game { Game, Refusal, orchids }
-import ./sim/hiding
+import ./pointing { click, open, pixel_of, point_at }
+import ./sim/game { Game, Refusal }
+import ./sim/hiding { least_distance }
+import ./tests/helpers/games { newest, orchid_ids, place_of }
+import ./tests/helpers/meadow_two { orchid_at, orchid_id, paused_at }
 import ./ui/words
 import ./world { World, playing }
 
-// The second meadow's orchid, and some pixels on it and off it.
-const orchid = 12
+// Some pixels on Meadow 2's orchid, and one that's off it.
 const foot = vec2(437, 331)
 const flower = vec2(437, 258)
 const on_the_stem = vec2(414, 308)
@@ -20,15 +21,11 @@ fn cut_stems(world: World) -> Int {
   world.game.meadow.vine.stems.count(stem => not stem.is_whole())
 }
 
-fn newest(world: World) -> Vec2 {
-  (world.game.meadow.vine.hosts.last() else panic("a meadow has plants")).at.inches()
-}
-
 test "a snip on a held orchid's foot, its flower or a stem in its ring frees it, by click or by X" {
   set_time_limit(2m)
   var world = paused_at(316)
   world.handle(:choose(:shears))
-  expect world.game.meadow.vine.holds(orchid)
+  expect world.game.meadow.vine.holds(orchid_id)
   pixel = each(foot, flower, on_the_stem)
   if each(false, true) {
     click(edit world, pixel)
@@ -38,14 +35,16 @@ test "a snip on a held orchid's foot, its flower or a stem in its ring frees it,
   }
 
   vine = world.game.meadow.vine
-  expect not vine.holds(orchid) and vine.hosts[orchid].sap == 300 and world.game.supplies.snips == 9
+  expect not vine.holds(orchid_id)
+    and vine.hosts[orchid_id].sap == 300
+    and world.game.supplies.snips == 9
 }
 
 test "a snip outside a held orchid's ring cuts one stem, and leaves it held" {
   var world = paused_at(316)
   world.handle(:choose(:shears))
   click(edit world, up_the_stem)
-  expect cut_stems(world) == 1 and world.game.meadow.vine.holds(orchid)
+  expect cut_stems(world) == 1 and world.game.meadow.vine.holds(orchid_id)
 }
 
 test "a snip on a free orchid cuts only where it's tapped" {
@@ -60,35 +59,35 @@ test "a tussock that's tapped on an orchid's flower lands beside it" {
   var world = open(2)
   world.handle(:choose(:seedling(:tussock)))
   click(edit world, flower)
-  expect newest(world) == vec2(47, 18) and world.game.supplies.seedlings == 7
+  expect newest(world.game).at.inches() == vec2(47, 18) and world.game.supplies.seedlings == 7
 }
 
 test "a clover that's tapped on an orchid's flower lands where it's tapped" {
   var world = open(2)
   world.handle(:choose(:seedling(:clover)))
   click(edit world, flower)
-  expect (newest(world) - vec2(47, 24)).length().to_fixed(1) == "8.5"
+  expect (newest(world.game).at.inches() - orchid_at).length().to_fixed(1) == "8.5"
 }
 
 test "a tussock that's tapped just inside the ring, as it's drawn, lands beside the orchid" {
   var world = open(6)
   world.handle(:choose(:seedling(:tussock)))
   click(edit world, vec2(527.6, 261))
-  expect (newest(world) - vec2(67, 18)).length().to_fixed(1) == "6.0"
+  expect (newest(world.game).at.inches() - vec2(67, 18)).length().to_fixed(1) == "6.0"
 }
 
 test "a tussock on the flower of an orchid with no room round it is refused" {
   var world = open(2)
   world.handle(:choose(:seedling(:thyme)))
   for side in [vec2(4, 4), vec2(-4, 4), vec2(-4, -4), vec2(4, -4)] {
-    click(edit world, pixel_of(vec2(47, 24) + side))
+    click(edit world, pixel_of(orchid_at + side))
   }
 
   // There's room for a seedling at the very top of the flower.
   top = flower - vec2(0, 12)
   world.handle(:choose(:seedling(:tussock)))
   point_at(edit world, top)
-  expect world.plant_under_hand() == orchid
+  expect world.plant_under_hand() == orchid_id
   expect click(edit world, top) fails Refusal.blocked(:neighbor)
   world.handle(:choose(:seedling(:thyme)))
   expect click(edit world, top) succeeds
@@ -98,10 +97,10 @@ fn to_hundredths(at: Vec2) -> Text { "{at.x.to_fixed(2)}, {at.y.to_fixed(2)}" }
 
 test "a tussock that's too near to an orchid lands beside it, even from just outside its ring" {
   var world = open(3)
-  (pixel, orchid_at) = (vec2(452, 510), vec2(57, 54))
-  expect orchids(world.game).map(id => world.game.meadow.vine.hosts[id].at.inches()) == [orchid_at]
+  (pixel, center) = (vec2(452, 510), vec2(57, 54))
+  expect orchid_ids(world.game).map(id => place_of(world.game, id)) == [center]
   point_at(edit world, pixel)
-  expect world.hand.at is some(at) and 5.3 < (at - orchid_at).length() < 5.4
+  expect world.hand.at is some(at) and 5.3 < (at - center).length() < 5.4
   expect world.plant_under_hand() is not none
   expect seen_under_hand(world, Stage(vec2(1280, 720), 0, Daylight.after(0.0))).is_empty()
 
@@ -109,16 +108,17 @@ test "a tussock that's too near to an orchid lands beside it, even from just out
   expect click(edit world, pixel) fails Refusal.blocked(:neighbor)
   world.handle(:choose(:seedling(:tussock)))
   click(edit world, pixel)
-  expect to_hundredths(newest(world)) == "51.46, 51.70" and world.game.supplies.seedlings == 7
+  expect to_hundredths(newest(world.game).at.inches()) == "51.46, 51.70"
+    and world.game.supplies.seedlings == 7
 }
 
 test "tussocks fill the room round an orchid by the brook, and then the tap's own place says why not" {
   var world = open(4)
-  expect orchids(world.game).any(id => world.game.meadow.vine.hosts[id].at.inches() == vec2(65, 30))
+  expect orchid_ids(world.game).any(id => place_of(world.game, id) == vec2(65, 30))
   world.handle(:choose(:seedling(:tussock)))
   for landing in ["67.30, 24.46", "65.00, 36.00", "60.76, 25.76", "59.46, 32.30"] {
     click(edit world, vec2(563, 348))
-    expect to_hundredths(newest(world)) == landing
+    expect to_hundredths(newest(world.game).at.inches()) == landing
   }
 
   expect click(edit world, vec2(563, 348)) fails Refusal.blocked(:brook)
@@ -131,8 +131,8 @@ test "tussocks fill the room round an orchid by the brook, and then the tap's ow
 fn seen_under_hand(world: World, stage: Stage) -> List<Size> {
   point = stage.point_of(world.hand.at else panic("it's pointing"))
   drawn = sparks.of_orchids(world.game.meadow, stage)
-  orchids(world.game).filter(id => {
-    center = stage.point_of(world.game.meadow.vine.hosts[id].at.inches())
+  orchid_ids(world.game).filter(id => {
+    center = stage.point_of(place_of(world.game, id))
     ring =
       drawn.first_where(spark => spark.is_ring and spark.center == center) else panic("has one")
     world.plant_under_hand() == id or (point - center).length() < ring.radius
@@ -142,7 +142,7 @@ fn seen_under_hand(world: World, stage: Stage) -> List<Size> {
 fn expect_snip(take world: World, seen: [Size]) {
   var model = copy world.game
   held = seen.first_where(id => model.meadow.vine.holds(id))
-  at = held.map(id => model.meadow.vine.hosts[id].at.inches()) else world.hand.at else return
+  at = held.map(id => place_of(model, id)) else world.hand.at else return
   _ = model.snip(at) catch :nothing_there {}
   world.handle(:choose(:shears))
   _ = world.handle(:use_tool) catch :nothing_there {}
@@ -161,10 +161,10 @@ fn expect_tussock(take world: World, seen: [Size]) {
     return
   }
 
-  at = newest(world)
+  at = newest(world.game).at.inches()
   expect seen.any(id => {
-    center = model.meadow.vine.hosts[id].at.inches()
-    least = hiding.least_distance(model, center, tap) else return false
+    center = place_of(model, id)
+    least = least_distance(model, center, tap) else return false
     ((at - center).length() - 6).abs() < 0.01 and ((at - tap).length() - least).abs() < 0.01
   })
 }
@@ -178,7 +178,7 @@ test "wherever an orchid is seen a tap is on it, and anywhere else it's just whe
   set_time_limit(5m)
   var game = Game(7, each(1..=4))
   game.wake()
-  while not orchids(game).any(id => game.meadow.vine.holds(id)) and game.ending is none {
+  while not orchid_ids(game).any(id => game.meadow.vine.holds(id)) and game.ending is none {
     game.step()
   }
 
@@ -187,9 +187,9 @@ test "wherever an orchid is seen a tap is on it, and anywhere else it's just whe
   stage = Stage(vec2(F32(width), F32(height)), 0, Daylight.after(0.0))
   var world = playing(game)
   world.resize(width, height)
-  for id in orchids(game) {
+  for id in orchid_ids(game) {
     for offset in offsets {
-      point = stage.point_of(game.meadow.vine.hosts[id].at.inches()) + offset
+      point = stage.point_of(place_of(game, id)) + offset
       world.handle(:point((point - stage.camera.top_left) / stage.camera.size))
       seen = seen_under_hand(world, stage)
       expect_snip(world, seen)

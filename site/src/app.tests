@@ -2,15 +2,15 @@ import shading { vec2 }
 import test_tabs { BrowserTab, css, open_tab, wait }
 import ./draw/butterflies
 import ./draw/stage { Stage, to_ground }
+import ./looking {
+  color_at, colors_near, crown_colors, develop, host_point, is_blue, is_brown, is_green, is_lemon,
+  is_orange, is_pale, is_pink, is_violet, is_white, layout, level_after_reload, level_key,
+  open_meadow, open_second_meadow, pixel_of, point_at, tap,
+}
 import ./rules/host { Species }
 import ./sim/land
-import ./ui/keys
+import ./tests/helpers/games { first_game }
 import ./ui/words
-import ./looking {
-  color_at, colors_near, develop, first_game, is_blue, is_lemon, tap, is_pale, point_at, is_orange,
-  is_brown, is_pink, is_violet, is_white, crown_colors, host_point, is_green, layout, open_meadow,
-  pixel_of, level_key, level_after_reload, open_second_meadow,
-}
 
 with test_tabs
 

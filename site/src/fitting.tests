@@ -2,10 +2,12 @@
 import shading { Vec2, vec2 }
 import test_tabs { BoundingBox, BrowserTab, becomes_true, css, wait }
 import ./draw/stage { Margins, Stage }
+import ./looking { layout, open_meadow, open_second_meadow }
 import ./rules/host { Species }
 import ./sim/land
+import ./tests/helpers/games { first_game }
+import ./tests/helpers/meadow_two { orchid_at }
 import ./ui/words
-import ./looking { first_game, layout, open_meadow, open_second_meadow, orchid_in, second_game }
 
 with test_tabs
 
@@ -158,7 +160,7 @@ test "in any window, an orchid's note and a tussock's are whole" {
   for (width, height) in windows {
     stage = fit(tab, width, height)
     expect_whole_ledger(tab)
-    for (name, at) in [("Tussock", vec2(7, 60)), ("Fragrant orchid", orchid_in(second_game()))] {
+    for (name, at) in [("Tussock", vec2(7, 60)), ("Fragrant orchid", orchid_at)] {
       expect name_at(tab, stage, stage.point_of(at)) == [name]
       expect_whole_note(tab)
       expect_uncovered(tab, stage, places_all_over)

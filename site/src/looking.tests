@@ -4,7 +4,7 @@ import test_tabs { BrowserTab, TestColor, css, open_blank_tab, wait }
 import ./draw/daylight { Daylight }
 import ./draw/stage { Stage }
 import ./sim/game { Game }
-import ./world
+import ./tests/helpers/games { place_of }
 
 const width = 720
 const height = 464
@@ -26,13 +26,6 @@ pub fn develop(tab: BrowserTab) {
   tab.set_gpu_drawing(true)
   wait(400ms)
   tab.set_gpu_drawing(false)
-}
-
-// The game that the page opens with, after some ticks of being left alone.
-pub fn first_game(ticks: Int = 0) -> Game {
-  var game = Game(1, world.first_seed)
-  for _ in 0..ticks { game.step() }
-  game
 }
 
 pub fn pixel_of(point: Vec2) -> (F64, F64) {
@@ -65,9 +58,7 @@ pub fn is_violet(color: TestColor) -> Bool { color.b > color.r + 15 and color.r 
 pub fn is_white(color: TestColor) -> Bool { min(color.r, min(color.g, color.b)) > 180 }
 
 // Where one of a game's plants is in the picture.
-pub fn host_point(game: Game, host: Size) -> Vec2 {
-  layout.point_of(game.meadow.vine.hosts[host].at.inches())
-}
+pub fn host_point(game: Game, host: Size) -> Vec2 { layout.point_of(place_of(game, host)) }
 
 // The colors of the top of a plant, where its flowers are.
 pub fn crown_colors(tab: BrowserTab, point: Vec2) -> List<TestColor> {
@@ -113,11 +104,4 @@ pub fn open_second_meadow() -> BrowserTab {
   tab.store(:local, level_key, "2")
   expect level_after_reload(tab) == "Meadow 2"
   tab
-}
-
-pub fn second_game() -> Game { Game(2, world.first_seed) }
-
-pub fn orchid_in(game: Game) -> Vec2 {
-  orchid = game.meadow.vine.hosts.first_where(host => host.species == :orchid)
-  (orchid else panic("only the first meadow has none")).at.inches()
 }

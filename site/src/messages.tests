@@ -4,10 +4,10 @@ import test_tabs { BoundingBox, BrowserTab, becomes_true, css, wait }
 import ./draw/stage { Stage }
 import ./fitting { fit, is_inside, pixel_at, windows }
 import ./looking { open_second_meadow }
+import ./tests/helpers/meadow_two { orchid_at }
 
 with test_tabs
 
-const orchid = vec2(47, 24)
 const bare_grass = vec2(130, 72)
 
 // This fails if anything that would take the tap is in the way.
@@ -39,7 +39,7 @@ test "on the smallest phone, a message covers no button, and goes after three se
   tab = open_second_meadow()
   stage = fit(tab, 320, 568)
   tab.tap("Clover")
-  touch_place(tab, stage, orchid)
+  touch_place(tab, stage, orchid_at)
   expect_one_whole_message(tab, "That's too close to another plant.")
   tab.tap("Snip")
   wait(2600ms)
@@ -58,7 +58,7 @@ test "missed snips show one message, and taps reach the orchid and the meadow un
   stage = fit(tab, width, height)
   for _ in 0..3 { touch_place(tab, stage, bare_grass) }
   expect_one_whole_message(tab, "There's no stem to snip there.")
-  touch_place(tab, stage, orchid)
+  touch_place(tab, stage, orchid_at)
   expect tab.texts(css(".left")) == ["6", "9", "8"] and tab.count(css(".alarm")) == 0
 
   message = tab.bounding_box(css(".toast"))
@@ -80,7 +80,7 @@ const needs_fungus = "An orchid can't be moved. It needs the fungus in its soil.
 
 fn try_moving_orchid(tab: BrowserTab, stage: Stage) {
   tab.press("2")
-  touch_place(tab, stage, orchid)
+  touch_place(tab, stage, orchid_at)
 }
 
 const orchid_places = List.filled_by(18 * 11, k => vec2(F32(45 + k % 18 * 5), F32(18 + k / 18 * 4)))

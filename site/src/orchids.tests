@@ -5,9 +5,11 @@ import ./draw/daylight { Daylight }
 import ./draw/stage { Stage }
 import ./fitting { fit, pixel_at }
 import ./looking {
-  color_at, colors_near, develop, is_orange, is_pale, layout, open_second_meadow, orchid_in,
-  point_at, second_game, tap,
+  color_at, colors_near, develop, is_orange, is_pale, layout, open_second_meadow, point_at, tap,
 }
+import ./sim/game { Game }
+import ./tests/helpers/meadow_two { orchid_at }
+import ./world { first_seed }
 
 with test_tabs
 
@@ -15,7 +17,7 @@ test "an orchid has a note, it can't be moved, and the guide has it and the tuss
   set_time_limit(20m)
   tab = open_second_meadow()
   tab.press("2")
-  point_at(tab, layout.point_of(orchid_in(second_game())) - vec2(0, 8))
+  point_at(tab, layout.point_of(orchid_at) - vec2(0, 8))
   wait(400ms)
   expect tab.texts(css(".note h3")) == ["Fragrant orchid Gymnadenia conopsea"]
   expect tab.is_visible("Free, with 300 sap and a scent of 120.")
@@ -53,7 +55,7 @@ test "on a phone, by day and at full night, an orchid can be told from the clove
   set_time_limit(20m)
   tab = open_second_meadow()
   stage = fit(tab, 375, 600)
-  game = second_game()
+  game = Game(2, first_seed)
   others = game.meadow.vine.hosts.filter(host => host.species is :clover | :thyme)
   expect Daylight.after(205.0).night == 1 and others.size > 10
   for is_night in [false, true] {
@@ -63,7 +65,7 @@ test "on a phone, by day and at full night, an orchid can be told from the clove
     }
 
     develop(tab)
-    expect pink_above(tab, stage, orchid_in(game)) > 25
+    expect pink_above(tab, stage, orchid_at) > 25
     expect others.all(host => pink_above(tab, stage, host.at.inches()) < 5)
   }
 }
@@ -86,15 +88,14 @@ fn red_around(tab: BrowserTab, at: Vec2) -> Int {
 test "an orchid that's gripped is marked and warned of, and its death ends the game" {
   set_time_limit(20m)
   tab = open_second_meadow()
-  orchid = orchid_in(second_game())
-  expect red_around(tab, orchid) == 0 and tab.count(css(".alarm")) == 0
+  expect red_around(tab, orchid_at) == 0 and tab.count(css(".alarm")) == 0
   tab.press("g")
   expect becomes_true(60s, () => tab.has_text(css(".advice"), "The vine has hold of an orchid!"))
-  expect red_around(tab, orchid) > 10 and tab.count(css(".alarm")) == 1
+  expect red_around(tab, orchid_at) > 10 and tab.count(css(".alarm")) == 1
   wait(40s)
   expect tab.is_visible("An orchid has died") and tab.is_visible("Another meadow")
   expect tab.has_text(css(".outcome"), "The vine killed") and tab.count(css(".stars")) == 0
-  expect red_around(tab, orchid) > 10
+  expect red_around(tab, orchid_at) > 10
 }
 
 const warning =
@@ -112,20 +113,19 @@ fn pause_at_the_grip(tab: BrowserTab) {
 test "a snip frees an orchid and ends the warning, until another tip grips it" {
   set_time_limit(20m)
   tab = open_second_meadow()
-  orchid = orchid_in(second_game())
   pause_at_the_grip(tab)
-  tap(tab, orchid)
+  tap(tab, orchid_at)
   expect tab.texts(css(".left")) == ["6", "9", "8"] and tab.count(css(".alarm")) == 0
   expect tab.is_visible("Free, with 300 sap and a scent of 120.")
   tab.press("q")
-  expect red_around(tab, orchid) == 0 and pink_around(tab, orchid) > 10
+  expect red_around(tab, orchid_at) == 0 and pink_around(tab, orchid_at) > 10
 
   tab.press("p")
   wait(1s)
   expect tab.has_text(css(".advice"), "Lead the dodder to the hedge")
   wait(8s)
   expect tab.is_visible(warning)
-  expect red_around(tab, orchid) > 10 and tab.count(css(".alarm")) == 1
+  expect red_around(tab, orchid_at) > 10 and tab.count(css(".alarm")) == 1
   wait(40s)
   expect tab.is_visible("An orchid has died")
 }
@@ -136,7 +136,7 @@ test "pausing leaves the warning, until the orchid is freed" {
   pause_at_the_grip(tab)
   wait(400ms)
   expect tab.texts(css(".advice")) == ["Paused. {warning}"]
-  tap(tab, orchid_in(second_game()))
+  tap(tab, orchid_at)
   tab.press("q")
   wait(400ms)
   expect tab.texts(css(".advice")) == ["Paused. You can still plant, move and snip."]
@@ -153,7 +153,7 @@ fn shears_marks(tab: BrowserTab, center: Vec2) -> Int {
 test "on a held orchid's flower or foot, the shears' ring is round its coil, and a click frees it" {
   set_time_limit(20m)
   tab = open_second_meadow()
-  center = layout.point_of(orchid_in(second_game()))
+  center = layout.point_of(orchid_at)
   pause_at_the_grip(tab)
   point_at(tab, center - vec2(9, 2))
   expect shears_marks(tab, center) < 2
@@ -177,15 +177,14 @@ fn coil_pixels(tab: BrowserTab, at: Vec2) -> Int {
 test "no coil is drawn on an orchid that has been freed" {
   set_time_limit(20m)
   tab = open_second_meadow()
-  orchid = orchid_in(second_game())
   pause_at_the_grip(tab)
 
   // A coil takes two seconds to wind up the stalk.
   tab.press("p")
   wait(2s)
   tab.press("p")
-  expect coil_pixels(tab, orchid) > 5
-  tap(tab, orchid)
+  expect coil_pixels(tab, orchid_at) > 5
+  tap(tab, orchid_at)
   tab.press("q")
-  expect coil_pixels(tab, orchid) == 0
+  expect coil_pixels(tab, orchid_at) == 0
 }

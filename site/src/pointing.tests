@@ -41,12 +41,3 @@ pub fn click(edit world: World, pixel: Vec2) {
   world.handle(:press)
   world.handle(:lift(true))
 }
-
-// The second meadow, with its vine woken at once. It grips the orchid on tick 316.
-pub fn paused_at(tick: Int) -> World {
-  var world = open(2)
-  world.handle(:wake)
-  while world.game.meadow.tick < tick { world.pass_time(0.05) }
-  world.handle(:toggle(:paused))
-  world
-}

@@ -5,6 +5,7 @@ import ./looking { open_meadow }
 import ./pointing { drag, open, pixel_of, point_at }
 import ./report { Report }
 import ./sim/game { Refusal }
+import ./tests/helpers/games { place_of }
 
 test "a refused drag of the first nettle leaves the crossing as if it were only watched" {
   set_time_limit(2m)
@@ -41,7 +42,7 @@ test "a refused drag doesn't steer a fan that was started with X" {
 test "when X can't set down a plant that's being dragged, the rest of the drag doesn't fan" {
   var world = open(2)
   world.handle(:choose(:trowel))
-  point_at(edit world, pixel_of(world.game.meadow.vine.hosts[20].at.inches()))
+  point_at(edit world, pixel_of(place_of(world.game, 20)))
   world.handle(:press)
   point_at(edit world, vec2(5, 360))
   expect world.handle(:use_tool) fails Refusal.blocked(:edge)

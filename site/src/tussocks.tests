@@ -6,6 +6,7 @@ import ./looking {
   colors_near, crown_colors, develop, is_pale, layout, open_meadow, open_second_meadow, point_at,
   tap,
 }
+import ./tests/helpers/meadow_two { orchid_at }
 
 with test_tabs
 
@@ -78,7 +79,7 @@ test "on an orchid's flower, a tussock's reach shows beside the orchid" {
   set_time_limit(20m)
   tab = open_second_meadow()
   tab.press("9")
-  point_at(tab, layout.point_of(vec2(47, 24)) - vec2(0, 8.4))
+  point_at(tab, layout.point_of(orchid_at) - vec2(0, 8.4))
   expect reach_marks(tab, vec2(47, 18)) == 3
 }
 
@@ -87,7 +88,7 @@ test "on the smallest phone, a finger on the orchid plants a tussock" {
   tab = open_second_meadow()
   stage = fit(tab, 320, 568)
   tab.tap("Tussock")
-  orchid = pixel_at(stage, stage.point_of(vec2(47, 24)))
+  orchid = pixel_at(stage, stage.point_of(orchid_at))
   tab.finger_down(css("canvas"), orchid.x, orchid.y)
   tab.finger_up()
   wait(400ms)

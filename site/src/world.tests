@@ -1,5 +1,7 @@
 import shading { direction }
 import ./sim/game { Refusal }
+import ./tests/helpers/games { at_the_last_sip }
+import ./tests/helpers/meadow_two { orchid_at, orchid_id }
 
 fn pass(edit world: World, seconds: Int) {
   for _ in 0..seconds * 4 { world.pass_time(0.25) }
@@ -103,7 +105,7 @@ test "the keys can't lose the hand off the edge of the meadow" {
   expect world.hand.at == vec2(156, 0)
 }
 
-fn play_out(edit world: World) {
+fn watch_to_the_end(edit world: World) {
   if world.is_waiting and world.game.is_asleep { world.handle(:wake) }
   while world.game.ending is none { world.pass_time(0.25) }
 }
@@ -111,7 +113,7 @@ fn play_out(edit world: World) {
 test "with nobody playing, one meadow follows another" {
   var world = World()
   world.handle(:point(vec2(0.5, 0.5)))
-  play_out(edit world)
+  watch_to_the_end(edit world)
   pass(edit world, 15)
   expect world.game.ending is not none
   pass(edit world, 2)
@@ -122,7 +124,7 @@ test "with nobody playing, one meadow follows another" {
 test "a player's meadow waits for them, and can be tried again" {
   var world = World()
   world.handle(:choose(:shears))
-  play_out(edit world)
+  watch_to_the_end(edit world)
   pass(edit world, 30)
   expect world.game.ending is not none and world.hand.tool == :fan
   world.handle(:retry)
@@ -166,7 +168,7 @@ test "a replay leads to the second meadow, whether it's lost or won" {
   if each(false, true) {
     win(edit world)
   } else {
-    play_out(edit world)
+    watch_to_the_end(edit world)
     expect world.game.ending?.verdict == :smothered
   }
 
@@ -189,7 +191,7 @@ fn easy_world() -> World { World { game: Game(1, 2), seed: 2 } }
 
 test "a crossing that was only watched doesn't lead to a harder meadow" {
   var world = easy_world()
-  play_out(edit world)
+  watch_to_the_end(edit world)
   expect world.game.ending?.verdict == :crossed
   if each(false, true) { world.handle(:move_on) } else { pass(edit world, 17) }
   expect world.game.ending is none and world.game.level == 1
@@ -198,7 +200,7 @@ test "a crossing that was only watched doesn't lead to a harder meadow" {
 test "hurrying a crossing, or fanning once it's over, is still only watching" {
   var world = easy_world()
   world.handle(:toggle(:hurried))
-  play_out(edit world)
+  watch_to_the_end(edit world)
   world.handle(:point(vec2(0.5, 0.5)))
   world.handle(:press)
   pass(edit world, 30)
@@ -215,8 +217,8 @@ test "arrows that are pressed while it's paused leave a crossing just as if it w
   world.handle(:toggle(:paused))
   expect world.game.meadow.breeze.gusts.size == 0
 
-  play_out(edit world)
-  play_out(edit watched)
+  watch_to_the_end(edit world)
+  watch_to_the_end(edit watched)
   expect world.game.meadow.vine == watched.game.meadow.vine
   expect world.game.ending?.verdict == :crossed and not world.game.is_tended
 }
@@ -227,7 +229,7 @@ test "a meadow that's lost, or left unfinished, leads to another of the same lev
   var world = World()
   pass(edit world, 3)
   world.handle(:blow(vec2(0, 1)))
-  if is_lost { play_out(edit world) }
+  if is_lost { watch_to_the_end(edit world) }
   expect world.game.ending?.verdict == if is_lost { some(:smothered) } else { none }
   world.handle(:move_on)
   expect world.game.level == 1 and world.game.meadow.brook != World().game.meadow.brook
@@ -247,7 +249,7 @@ test "a new meadow is always of the highest level earned, however the games befo
     level = world.game.level
     match play {
       :fanned => fan_to_the_end(edit world)
-      :watched | :left_running => play_out(edit world)
+      :watched | :left_running => watch_to_the_end(edit world)
       :abandoned => {}
     }
 
@@ -330,7 +332,7 @@ fn about_to_be_refused(reason: Reason) -> World {
 
   host = match reason {
     :deep_rooted => 1
-    :needs_fungus => 12
+    :needs_fungus => orchid_id
     :used_up => 20
     else => 0
   }
@@ -383,7 +385,7 @@ test "other meadows of the first level grow the vines that they always did" {
   vines = [2, 3, 4].map(seed => {
     var world = World { game: Game(1, seed), seed }
     world.game.plant(:thyme, vec2(14, 46))
-    play_out(edit world)
+    watch_to_the_end(edit world)
     fingerprint(world.game)
   })
 
@@ -406,7 +408,7 @@ pub fn playing(game: Game) -> World {
 }
 
 pub fn after_the_last_sip(is_last: Bool) -> World {
-  var world = playing(game.at_the_last_sip(is_last))
+  var world = playing(at_the_last_sip(is_last))
   world.pass_time(0.15)
   world
 }
@@ -480,7 +482,7 @@ test "waking doesn't make a crossing the player's own, but work that's done befo
   }
 
   if work == "fan" { world.handle(:blow(vec2(0, 0.001))) }
-  play_out(edit world)
+  watch_to_the_end(edit world)
   expect world.game.ending?.verdict == :crossed
     and world.earned == if work == "none" { 2 } else { 3 }
 }
@@ -506,7 +508,7 @@ test "in the first meadow, snips at the feet of held plants leave the vines that
       _ = world.game.snip(foot) catch _ { continue }
     }
 
-    play_out(edit world)
+    watch_to_the_end(edit world)
     (world.game.supplies.snips, fingerprint(world.game))
   })
 
@@ -517,7 +519,7 @@ test "X inside an orchid's ring plants the tussock beside it, even while it's pa
   var world = World(earned: 2)
   world.handle(:toggle(:paused))
   world.handle(:choose(:seedling(:tussock)))
-  world.hand.at = vec2(47, 22)
+  world.hand.at = orchid_at - vec2(0, 2)
   world.handle(:use_tool)
   expect world.game.meadow.vine.hosts.last()?.at.inches() == vec2(47, 18) and world.game.is_tended
 }

@@ -1,21 +1,21 @@
 // Tests of snipping the coil off an orchid.
 import shading { direction, vec2 }
 import ../rules/spot { Spot }
-import ./game { Game, Refusal, at_the_first_grip, orchids }
+import ../tests/helpers/games { orchid_ids, place_of }
+import ../tests/helpers/meadow_two { at_the_first_grip, orchid_at, orchid_id }
+import ./game { Game, Refusal, with_snips }
 
-const foot = vec2(47, 24)
-const orchid = 12
+fn sap_left(game: Game) -> Int { game.meadow.vine.hosts[orchid_id].sap }
 
-fn sap_left(game: Game) -> Int { game.meadow.vine.hosts[orchid].sap }
-
-fn is_scented(game: Game) -> Bool { game.meadow.air.wafts.any(waft => waft.host == orchid) }
+fn is_scented(game: Game) -> Bool { game.meadow.air.wafts.any(waft => waft.host == orchid_id) }
 
 test "a snip at a held orchid's foot frees it, and its scent is back within a second" {
   var game = at_the_first_grip()
-  expect orchids(game) == [orchid] and game.meadow.vine.hosts[orchid].at == Spot.nearest(foot)
+  expect orchid_ids(game) == [orchid_id]
+    and game.meadow.vine.hosts[orchid_id].at == Spot.nearest(orchid_at)
   expect game.meadow.tick == 316 and not is_scented(game)
-  game.snip(foot)
-  expect not game.meadow.vine.holds(orchid) and sap_left(game) == 300
+  game.snip(orchid_at)
+  expect not game.meadow.vine.holds(orchid_id) and sap_left(game) == 300
   expect game.supplies.snips == 9 and game.is_tended
   for _ in 0..10 { game.step() }
   expect is_scented(game)
@@ -23,8 +23,8 @@ test "a snip at a held orchid's foot frees it, and its scent is back within a se
 
 test "a freed orchid keeps its sap until another tip grips it, and then it can die" {
   var game = at_the_first_grip()
-  game.snip(foot)
-  while not game.meadow.vine.holds(orchid) {
+  game.snip(orchid_at)
+  while not game.meadow.vine.holds(orchid_id) {
     game.step()
     expect sap_left(game) == 300 and game.ending is none
   }
@@ -36,41 +36,42 @@ test "a freed orchid keeps its sap until another tip grips it, and then it can d
 
 test "an orchid that's gripped again can be freed again" {
   var game = at_the_first_grip()
-  game.snip(foot)
+  game.snip(orchid_at)
   while sap_left(game) > 250 { game.step() }
-  game.snip(foot)
-  expect not game.meadow.vine.holds(orchid) and game.supplies.snips == 8
-  expect game.meadow.vine.coils.count(coil => coil.host == orchid) == 2
+  game.snip(orchid_at)
+  expect not game.meadow.vine.holds(orchid_id) and game.supplies.snips == 8
+  expect game.meadow.vine.coils.count(coil => coil.host == orchid_id) == 2
 }
 
 test "a snip frees an orchid with no whole stem in reach, and one more there is refused" {
   var game = at_the_first_grip()
   stem = game.meadow.vine.coils.last()?.stem else panic("a stem led to the orchid")
-  joint = game.meadow.vine.stems[stem].path.last_where(at => (at.inches() - foot).length() >= 4)
+  joint =
+    game.meadow.vine.stems[stem].path.last_where(at => (at.inches() - orchid_at).length() >= 4)
   game.snip((joint else panic("it came from farther off")).inches())
-  expect game.meadow.vine.holds(orchid) and not game.meadow.vine.stems[stem].is_whole()
+  expect game.meadow.vine.holds(orchid_id) and not game.meadow.vine.stems[stem].is_whole()
 
   stems = game.meadow.vine.stems
-  game.snip(foot)
-  expect not game.meadow.vine.holds(orchid) and game.meadow.vine.stems == stems
+  game.snip(orchid_at)
+  expect not game.meadow.vine.holds(orchid_id) and game.meadow.vine.stems == stems
   expect game.supplies.snips == 8
-  expect game.snip(foot) fails Refusal.nothing_there
+  expect game.snip(orchid_at) fails Refusal.nothing_there
   expect game.supplies.snips == 8
 }
 
 test "with no snips left, an orchid stays held" {
-  var game = at_the_first_grip(snips: 0)
-  expect game.snip(foot) fails Refusal.used_up
-  expect game.meadow.vine.holds(orchid)
+  var game = with_snips(at_the_first_grip(), 0)
+  expect game.snip(orchid_at) fails Refusal.used_up
+  expect game.meadow.vine.holds(orchid_id)
 }
 
 test "an orchid is freed from 2.59 inches away on any side, and not from 2.61" {
   gripped = at_the_first_grip()
   for bearing in 0..12 {
     var near = copy gripped, far = copy gripped
-    near.snip(foot + direction(F32(bearing)) * 2.59)
-    _ = far.snip(foot + direction(F32(bearing)) * 2.61) catch :nothing_there {}
-    expect not near.meadow.vine.holds(orchid) and far.meadow.vine.holds(orchid)
+    near.snip(orchid_at + direction(F32(bearing)) * 2.59)
+    _ = far.snip(orchid_at + direction(F32(bearing)) * 2.61) catch :nothing_there {}
+    expect not near.meadow.vine.holds(orchid_id) and far.meadow.vine.holds(orchid_id)
   }
 }
 
@@ -79,7 +80,7 @@ test "a coil that came off with the sap for a bud never drinks, buds or feeds a 
   coil = game.meadow.vine.coils.size - 1
   while game.meadow.vine.stems.all(stem => stem.coil != coil) { game.step() }
   while game.meadow.vine.coils[coil].stored < 40 { game.step() }
-  game.snip(foot + vec2(2.5, 0))
+  game.snip(orchid_at + vec2(2.5, 0))
   freed = game.meadow.vine
   while game.ending is none {
     game.step()
@@ -93,8 +94,8 @@ test "a coil that came off with the sap for a bud never drinks, buds or feeds a 
 test "a dead orchid can't be freed, since the game is over" {
   var game = at_the_first_grip()
   while game.ending is none { game.step() }
-  expect game.snip(foot) fails Refusal.game_over
-  expect game.meadow.vine.holds(orchid) and sap_left(game) == 0
+  expect game.snip(orchid_at) fails Refusal.game_over
+  expect game.meadow.vine.holds(orchid_id) and sap_left(game) == 0
 }
 
 test "in a meadow of three orchids, a player who frees each at once loses none while snips last" {
@@ -104,10 +105,10 @@ test "in a meadow of three orchids, a player who frees each at once loses none w
     var game = Game(7, seed)
     game.wake()
     while game.ending is none {
-      for id in orchids(game) {
+      for id in orchid_ids(game) {
         if game.supplies.snips == 0 or not game.meadow.vine.holds(id) { continue }
         expect game.meadow.vine.hosts[id].sap == 300
-        game.snip(game.meadow.vine.hosts[id].at.inches())
+        game.snip(place_of(game, id))
       }
 
       game.step()

@@ -1,17 +1,16 @@
 import shading { direction, vec2 }
+import ../tests/helpers/games {
+  Move, at_the_last_sip, hide_orchids, make, orchid_ids, place_of, places_beside, play_out, run,
+}
+import ../tests/helpers/meadow_two { orchid_at, orchid_id }
 
-fn run(edit game: Game, seconds: Int) {
-  for _ in 0..seconds * 10 { game.step() }
+// A game of the second level, in a meadow that a test has laid out.
+pub fn game_in(meadow: Meadow, fatal: Size, is_tended: Bool = false) -> Game {
+  Game { level: 2, meadow, fatal, is_tended }
 }
 
-fn play_out(edit game: Game, gardener: fn(edit Game)) -> Verdict? {
-  game.wake()
-  while game.ending is none and game.meadow.tick < 6000 {
-    gardener(edit game)
-    game.step()
-  }
-
-  game.ending?.verdict
+pub fn with_snips(game: Game, snips: Size) -> Game {
+  Game { ..game, supplies: Supplies { ..game.supplies, snips } }
 }
 
 // A simple player, who keeps a breeze on the leading tip and snips the hindmost.
@@ -30,7 +29,7 @@ fn tend(edit game: Game) {
 fn guard(edit game: Game) {
   tend(edit game)
   ends = game.meadow.tips.map(tip => game.meadow.vine.stems[tip.stem].end())
-  places = orchids(game).map(id => game.meadow.vine.hosts[id].at)
+  places = orchid_ids(game).map(id => game.meadow.vine.hosts[id].at)
   intruder = ends.first_where(end => places.any(at => end.is_within(300, at))) else return
   _ = game.snip(intruder.inches()) catch _ { return }
 }
@@ -120,8 +119,7 @@ test "every meadow begins with a hedge at its far end, a limit that isn't met, a
 }
 
 test "a vine whose tips are all snipped starves, and then nothing more can be done" {
-  var game = Game(1, 1)
-  game.supplies.snips = 999
+  var game = with_snips(Game(1, 1), 999)
   ending = play_out(edit game, (edit same) => {
     tip = same.meadow.tips.first() else return
     stem = same.meadow.vine.stems[tip.stem]
@@ -193,7 +191,7 @@ test "a free flower can be moved, but not the hedge or a plant that the vine hol
   expect game.transplant(0, vec2(2, 2)) fails Refusal.held
   expect game.transplant(1, vec2(2, 2)) fails Refusal.deep_rooted
   game.transplant(20, vec2(2, 2))
-  expect game.meadow.vine.hosts[20].at.inches() == vec2(2, 2) and game.supplies.moves == 5
+  expect place_of(game, 20) == vec2(2, 2) and game.supplies.moves == 5
   expect not game.meadow.air.wafts.any(waft => waft.host == 20)
 }
 
@@ -275,21 +273,6 @@ test "any tool that's used tends the meadow, but waiting or being refused doesn'
   expect game.is_tended
 }
 
-type Move = wait(u8) | fan(u8, u8, i8, i8) | plant(Seedling, u8, u8) | move(u8, u8, u8) | snip(u8)
-
-fn make(edit game: Game, move: Move) {
-  place = vec2(0.7, 0.35)
-  match move {
-    :wait(ticks) => for _ in 0..ticks / 4 { game.step() }
-    :fan(x, y, dx, dy) => game.fan(vec2(F32(x), F32(y)) * place, vec2(F32(dx), F32(dy)))
-    :plant(species, x, y) => game.plant(species, vec2(F32(x), F32(y)) * place)
-    :move(host, x, y) => {
-      game.transplant(Int(host) % game.meadow.vine.hosts.size, vec2(F32(x), F32(y)) * place)
-    }
-    :snip(stem) => game.snip((game.meadow.vine.stems.get(stem % 4) else return).end().inches())
-  }
-}
-
 test "whatever the player does, no plant gains sap and no stem shrinks" (moves: List<Move>) {
   set_time_limit(2m)
   var game = Game(6, 1)
@@ -304,21 +287,6 @@ test "whatever the player does, no plant gains sap and no stem shrinks" (moves: 
   }
 }
 
-pub fn orchids(game: Game) -> List<Size> {
-  hosts = game.meadow.vine.hosts
-  List.filled_by(hosts.size, id => Size(id)).filter(id => hosts[id].species == :orchid)
-}
-
-// The places within seven inches of a plant that the keys can reach, and that have room for a
-// seedling.
-pub fn places_beside(game: Game, host: Size) -> List<Vec2> {
-  plant = game.meadow.vine.hosts[host].at.inches()
-  places = List.filled_by(72 * 39, k => vec2(F32(k % 72 * 2 + 7), F32(k / 72 * 2)))
-  places.filter(at => {
-    (at - plant).length() <= 7 and land.obstacle(at, game.meadow.brook, game.meadow.vine) is none
-  })
-}
-
 test "each level has its orchids, in the vine's way, and each has room for a seedling beside it" (
   seed: u32,
 ) {
@@ -326,8 +294,8 @@ test "each level has its orchids, in the vine's way, and each has room for a see
   (level, count) = each((1, 0), (2, 1), (3, 1), (4, 2), (5, 2), (6, 3), (7, 3), (9, 3))
   game = Game(level, seed)
   hosts = game.meadow.vine.hosts
-  expect orchids(game).size == count and game.fatal == (hosts.size - 11) / 3
-  for id in orchids(game) {
+  expect orchid_ids(game).size == count and game.fatal == (hosts.size - 11) / 3
+  for id in orchid_ids(game) {
     at = hosts[id].at.inches()
     expect hosts[id].sap == 300 and 45 <= at.x <= 130 and 18 <= at.y <= 76 - 18
     expect game.meadow.brook.distance(at) >= 3 and not places_beside(game, id).is_empty()
@@ -340,14 +308,14 @@ test "each level has its orchids, in the vine's way, and each has room for a see
 
 test "an orchid can't be moved" {
   var game = Game(2, 1)
-  expect game.transplant(orchids(game)[0], vec2(2, 2)) fails Refusal.needs_fungus
+  expect game.transplant(orchid_id, vec2(2, 2)) fails Refusal.needs_fungus
   expect game.meadow.vine == Game(2, 1).meadow.vine and game.supplies.moves == 6
 }
 
 test "a flower isn't sown so near to an orchid that rounding its place would crowd it" {
   game = Game(5, 142_467_606)
   hosts = game.meadow.vine.hosts
-  for id in orchids(game) {
+  for id in orchid_ids(game) {
     expect hosts.count(other => (other.at.inches() - hosts[id].at.inches()).length() < 5.5) == 1
   }
 }
@@ -363,21 +331,12 @@ test "a tussock costs a seedling or a move, keeps the usual distances, and is ne
   expect verdict.killed(game.meadow.vine) == 0 and game.fatal == 20
 }
 
-// A game that the player has tended, and that ends on its next tick.
-pub fn at_the_last_sip(is_last: Bool, fatal: Size = 12) -> Game {
-  Game { level: 2, meadow: meadow.at_the_last_sip(is_last), fatal, is_tended: true }
-}
-
 test "an orchid's death comes before the crossing and the meadow's own, on the same tick" {
   var game = at_the_last_sip(true, fatal: each(4, 12))
   expect verdict.killed(game.meadow.vine) == 3 and game.meadow.vine.hosts[3].sap == 5
   game.step()
   expect game.meadow.vine.holds(4) and game.meadow.vine.hosts[4].species == :hawthorn
   expect game.ending == Ending { verdict: :orchid_died, tick: 1 }
-}
-
-fn hide_orchids(edit game: Game) {
-  for orchid in orchids(game) { game.plant(:tussock, places_beside(game, orchid)[0]) }
 }
 
 fn tended_endings(level: Size, seeds: Int, are_hidden: Bool) -> List<Verdict?> {
@@ -415,35 +374,35 @@ test "whatever is done while the vine sleeps, it takes nothing, and tussocks kee
 
 test "a tussock hides an orchid while the vine sleeps, until it's moved away" {
   var game = Game(2, 1)
-  (orchid, fatal) = (orchids(game)[0], game.fatal)
-  at = game.meadow.vine.hosts[orchid].at.inches()
-  beside = places_beside(game, orchid).first_where(place => (place - at).length() == 6)
+  fatal = game.fatal
+  beside = places_beside(game, orchid_id).first_where(place => (place - orchid_at).length() == 6)
   game.plant(:tussock, beside else panic("a place is kept free"))
   expect game.supplies.seedlings == 7 and game.fatal == fatal
   expect verdict.killed(game.meadow.vine) == 0
   run(edit game, 8)
-  expect not game.meadow.air.wafts.any(waft => waft.host == orchid)
+  expect not game.meadow.air.wafts.any(waft => waft.host == orchid_id)
 
-  far_off = List.filled_by(60, k => at + direction(F32(k)) * 30).first_where(place => {
+  far_off = List.filled_by(60, k => orchid_at + direction(F32(k)) * 30).first_where(place => {
     land.obstacle(place, game.meadow.brook, game.meadow.vine) is none
   })
 
   game.transplant(game.meadow.sown, far_off else panic("the meadow isn't full"))
   run(edit game, 1)
-  expect game.supplies.moves == 5 and game.meadow.air.wafts.any(waft => waft.host == orchid)
+  expect game.supplies.moves == 5 and game.meadow.air.wafts.any(waft => waft.host == orchid_id)
 }
 
 test "snipping a gripped orchid whenever a stem leaves it saves it" {
   set_time_limit(2m)
   var game = Game(2, 1)
-  (orchid, is_snipped) = (orchids(game)[0], each(false, true))
+  is_snipped = each(false, true)
   ending = play_out(edit game, (edit same) => {
     vine = same.meadow.vine
-    is_leaving = same.meadow.tips.any(tip => vine.coils[vine.stems[tip.stem].coil].host == orchid)
-    if is_snipped and is_leaving { same.snip(vine.hosts[orchid].at.inches()) }
+    is_leaving =
+      same.meadow.tips.any(tip => vine.coils[vine.stems[tip.stem].coil].host == orchid_id)
+    if is_snipped and is_leaving { same.snip(orchid_at) }
   })
 
-  expect game.meadow.vine.coils.any(coil => coil.host == orchid)
+  expect game.meadow.vine.coils.any(coil => coil.host == orchid_id)
   expect (ending == :orchid_died) == not is_snipped
 }
 
@@ -456,18 +415,4 @@ test "a snip at the foot of the first nettle cuts its stem, but the coil stays o
   expect game.snip(land.start) fails Refusal.nothing_there
   run(edit game, 4)
   expect game.meadow.tips.map(tip => game.meadow.vine.stems[tip.stem].coil) == [0]
-}
-
-// The second meadow that a reload opens, woken at once and left alone until it grips its orchid.
-pub fn at_the_first_grip(snips: Size = 10) -> Game {
-  var game = Game { ..Game(2, 1), supplies: Supplies { snips } }
-  game.wake()
-  while not game.meadow.vine.holds(orchids(game)[0]) { game.step() }
-  game
-}
-
-pub fn with_two_orchids_held() -> Game {
-  var plot = meadow.plot(:nettle, [(:orchid, vec2(8, 2)), (:orchid, vec2(14, -2))])
-  while plot.vine.coils.size < 3 { plot.step() }
-  Game { level: 2, meadow: plot, fatal: 12 }
 }

@@ -1,7 +1,7 @@
 import ../rules/host { Host }
 import ../rules/spot { Spot }
+import ../tests/helpers/games { place_of }
 import ./game { Refusal }
-import ./land
 
 const open_ground = vec2(5, 10)
 
@@ -42,15 +42,8 @@ test "a tap plants the seedling that's held" {
 
 test "the trowel carries a free plant, and won't pick up one that the vine holds" {
   var game = Game(1, 1), hand = Hand { tool: :trowel }
-  drag_between(
-    edit hand,
-    edit game,
-    game.meadow.vine.hosts[20].at.inches() + 1,
-    open_ground,
-    plant: 20,
-  )
-  expect game.meadow.vine.hosts[20].at.inches() == open_ground
-    and game.meadow.breeze.gusts.is_empty()
+  drag_between(edit hand, edit game, place_of(game, 20) + 1, open_ground, plant: 20)
+  expect place_of(game, 20) == open_ground and game.meadow.breeze.gusts.is_empty()
   expect drag_between(edit hand, edit game, land.start, vec2(5, 60), plant: 0) fails Refusal.held
 }
 

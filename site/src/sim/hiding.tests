@@ -2,20 +2,16 @@
 import shading { Vec2, direction, vec2 }
 import ../rules/host { Host }
 import ../rules/spot { Spot }
-import ./game { Game, Refusal, at_the_first_grip, orchids }
+import ../tests/helpers/games { newest, orchid_ids, place_of }
+import ../tests/helpers/meadow_two { at_the_first_grip, orchid_at }
+import ./game { Game, Refusal }
 import ./land
 
-// The orchid of `Game(2, 1)` stands here.
-const orchid = vec2(47, 24)
-const tap = vec2(49, 24.5)
-
-fn newest(game: Game) -> Host {
-  game.meadow.vine.hosts.last() else panic("a meadow has plants")
-}
+const near_orchid = orchid_at + vec2(2, 0.5)
 
 test "a tussock that's tapped inside an orchid's ring lands six inches from it, and hides it" {
   var game = Game(2, 1)
-  game.plant(:tussock, tap)
+  game.plant(:tussock, near_orchid)
   expect newest(game) == Host(:tussock, Spot { x: 5254, y: 2630 }) and game.supplies.seedlings == 7
   for _ in 0..80 { game.step() }
   expect game.is_asleep and not game.meadow.air.wafts.any(waft => waft.species == :orchid)
@@ -24,43 +20,43 @@ test "a tussock that's tapped inside an orchid's ring lands six inches from it, 
 test "any other seedling is refused there, and so is a tussock that's being moved" {
   var game = Game(2, 1)
   for species in land.wildflowers {
-    expect game.plant(species, tap) fails Refusal.blocked(:neighbor)
+    expect game.plant(species, near_orchid) fails Refusal.blocked(:neighbor)
   }
 
   game.plant(:tussock, vec2(2, 2))
-  expect game.transplant(game.meadow.sown, tap) fails Refusal.blocked(:neighbor)
+  expect game.transplant(game.meadow.sown, near_orchid) fails Refusal.blocked(:neighbor)
   expect game.supplies.seedlings == 7 and game.supplies.moves == 6
 }
 
 test "a tussock passes over the compass points that a daisy crowds" {
   var game = Game(2, 1)
   game.plant(:daisy, vec2(53, 24))
-  game.plant(:tussock, tap)
+  game.plant(:tussock, near_orchid)
   expect newest(game).at == Spot { x: 4930, y: 2954 }
 }
 
 test "with a daisy on each side of the orchid, the tap is refused" {
   var game = Game(2, 1)
   for side in [vec2(6, 0), vec2(0, 6), vec2(-6, 0), vec2(0, -6)] {
-    game.plant(:daisy, orchid + side)
+    game.plant(:daisy, orchid_at + side)
   }
 
-  expect game.plant(:tussock, tap) fails Refusal.blocked(:neighbor)
+  expect game.plant(:tussock, near_orchid) fails Refusal.blocked(:neighbor)
   expect game.supplies.seedlings == 4
 }
 
 test "a tap on the ring itself plants the tussock right there, and one just inside doesn't" {
   var on = Game(2, 1), inside = Game(2, 1)
-  on.plant(:tussock, orchid + vec2(5.5, 0))
-  inside.plant(:tussock, orchid + vec2(5.49, 0))
+  on.plant(:tussock, orchid_at + vec2(5.5, 0))
+  inside.plant(:tussock, orchid_at + vec2(5.49, 0))
   expect newest(on).at == Spot { x: 5250, y: 2400 }
     and newest(inside).at == Spot { x: 5300, y: 2400 }
 }
 
 test "a tap on the orchid's very foot plants a tussock, even while the vine holds it" {
   var game = if each(false, true) { at_the_first_grip() } else { Game(2, 1) }
-  game.plant(:tussock, orchid)
-  expect ((newest(game).at.inches() - orchid).length() - 6).abs() < 0.01
+  game.plant(:tussock, orchid_at)
+  expect ((newest(game).at.inches() - orchid_at).length() - 6).abs() < 0.01
 }
 
 // The ticket's rule, worked out by angles: the places that have room, and then the nearest of them.
@@ -84,9 +80,9 @@ test "in any meadow, a first tap inside any orchid's ring hides it, and later on
 ) {
   set_time_limit(5m)
   fresh = Game(7, seed)
-  for id in orchids(fresh) {
+  for id in orchid_ids(fresh) {
     var game = copy fresh
-    center = game.meadow.vine.hosts[id].at.inches()
+    center = place_of(game, id)
     aim = center + direction(F32(bearing)) * (F32(reach) / 256 * 5.5)
     while least_distance(game, center, aim) is some(least) {
       game.plant(:tussock, aim)

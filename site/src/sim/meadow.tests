@@ -1,15 +1,46 @@
 import shading { vec2 }
 import ../rules/verdict
+import ../tests/helpers/plots { home, plot }
 import ./air { Waft }
 
-const home = vec2(40, 38)
+// Three thymes are dead. On the next tick a tip grips a hawthorn, and an orchid gives a sip that's
+// either its last or leaves it 1 sap. Other files share this, but it needs Meadow's private parts.
+pub fn plot_at_the_last_sip(is_last: Bool) -> Meadow {
+  var meadow = plot(:thyme, [(:thyme, vec2(1, 0)), (:thyme, vec2(0, 1)), (:orchid, vec2(-1, 0))])
+  for stem in 0..3 {
+    meadow.bud(0)
+    _ = meadow.grip(stem)
+  }
 
-// A vine on one plant, in a steady breeze, with other plants at these offsets from it.
-pub fn plot(first: Species, others: [(Species, Vec2)]) -> Meadow {
-  var vine = Vine(first, Spot.nearest(home))
-  for (species, offset) in others { vine.plant(species, Spot.nearest(home + offset)) }
-  brook = Brook { middle: 120, half_width: 3, phase: 0 }
-  Meadow(vine, brook, Weather { veer: 0, phase: 0 }, random.new(1))
+  meadow.bud(3)
+  for coil in 0..3 {
+    meadow.bud(coil)
+    drain(edit meadow, coil, 4 + coil, 0)
+  }
+
+  // A coil that's nearly full takes a sip of four.
+  for _ in 0..12 { meadow.vine.drink(3) }
+  if not is_last {
+    _ = meadow.vine.grow(3, meadow.vine.stems[3].end())
+    meadow.vine.drink(3)
+  }
+
+  drain(edit meadow, 3, 3, 6)
+  meadow.tips.retain(tip => tip.stem == 3)
+  meadow.plant(:hawthorn, home - vec2(1, 0))
+  meadow
+}
+
+// Takes sap from a coil's host until only so much is left, and spends it on a stem that goes
+// nowhere.
+fn drain(edit meadow: Meadow, coil: Size, stem: Size, left: Int) {
+  while meadow.vine.hosts[meadow.vine.coils[coil].host].sap > left {
+    while meadow.vine.coils[coil].stored >= 4 {
+      _ = meadow.vine.grow(stem, meadow.vine.stems[stem].end())
+    }
+
+    meadow.vine.drink(coil)
+  }
 }
 
 fn run(edit meadow: Meadow, seconds: Int) {
@@ -341,46 +372,6 @@ test "a tip grows on through a tussock, and takes nothing from it" {
   expect meadow.vine.stems == open.vine.stems and meadow.vine.stems[0].path.size > 18
   expect meadow.tips == open.tips and held(meadow) == [0]
   expect meadow.vine.hosts[1].given() == 0 and verdict.killed(meadow.vine) == 0
-}
-
-// Takes sap from a coil's host until only so much is left, and spends it on a stem that goes
-// nowhere.
-fn drain(edit meadow: Meadow, coil: Size, stem: Size, left: Int) {
-  while meadow.vine.hosts[meadow.vine.coils[coil].host].sap > left {
-    while meadow.vine.coils[coil].stored >= 4 {
-      _ = meadow.vine.grow(stem, meadow.vine.stems[stem].end())
-    }
-
-    meadow.vine.drink(coil)
-  }
-}
-
-// Three thymes are dead. On the next tick a tip grips a hawthorn, and an orchid gives a sip that's
-// either its last or leaves it 1 sap.
-pub fn at_the_last_sip(is_last: Bool) -> Meadow {
-  var meadow = plot(:thyme, [(:thyme, vec2(1, 0)), (:thyme, vec2(0, 1)), (:orchid, vec2(-1, 0))])
-  for stem in 0..3 {
-    meadow.bud(0)
-    _ = meadow.grip(stem)
-  }
-
-  meadow.bud(3)
-  for coil in 0..3 {
-    meadow.bud(coil)
-    drain(edit meadow, coil, 4 + coil, 0)
-  }
-
-  // A coil that's nearly full takes a sip of four.
-  for _ in 0..12 { meadow.vine.drink(3) }
-  if not is_last {
-    _ = meadow.vine.grow(3, meadow.vine.stems[3].end())
-    meadow.vine.drink(3)
-  }
-
-  drain(edit meadow, 3, 3, 6)
-  meadow.tips.retain(tip => tip.stem == 3)
-  meadow.plant(:hawthorn, home - vec2(1, 0))
-  meadow
 }
 
 test "a vine whose only sap is in a freed orchid and its coil has starved" {

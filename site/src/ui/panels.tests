@@ -1,15 +1,16 @@
-import shading { vec2 }
-import ../sim/game { Ending, Game }
-import ../world { World }
+import ../sim/game { Ending }
+import ../tests/helpers/games { first_game, orchid_ids, place_of, with_two_orchids_held }
+import ../tests/helpers/meadow_two { at_the_first_grip, orchid_at }
+import ../world { World, after_the_last_sip, playing }
 
 test "an orchid that dies as the hedge is reached is counted, and has the headline" {
-  now = Report.of(world.after_the_last_sip(true))
+  now = Report.of(after_the_last_sip(true))
   expect now.verdict.map(headline) == "An orchid has died" and now.killed == 4
   expect not now.is_next_earned
 }
 
 test "a crossing that leaves an orchid 1 sap gets two stars, and not three" {
-  now = Report.of(world.after_the_last_sip(false))
+  now = Report.of(after_the_last_sip(false))
   expect now.verdict == :crossed and now.killed == 3 and now.fatal == 12 and now.stars() == 2
 }
 
@@ -23,9 +24,9 @@ test "the warning about an orchid comes before all other advice, even in a pause
 }
 
 test "in a neglected meadow, the advice turns to the tangle at 18 tips, and to the deaths at 14" {
-  var neglected = Game(1, world.first_seed)
+  var neglected = first_game()
   while neglected.ending is none {
-    (now, tick) = (Report.of(world.playing(neglected)), neglected.meadow.tick)
+    (now, tick) = (Report.of(playing(neglected)), neglected.meadow.tick)
     if tick < 478 {
       expect advice(now).starts_with("Lead the dodder to the hedge")
     } else if tick < 906 {
@@ -44,11 +45,11 @@ test "in a neglected meadow, the advice turns to the tangle at 18 tips, and to t
 }
 
 test "freeing an orchid ends the warning, but doesn't win back the third star" {
-  var freed = game.at_the_first_grip()
-  held = Report.of(world.playing(freed))
+  var freed = at_the_first_grip()
+  held = Report.of(playing(freed))
   expect advice(held).starts_with("The vine has hold of an orchid!")
-  freed.snip(vec2(47, 24))
-  now = Report.of(world.playing(freed))
+  freed.snip(orchid_at)
+  now = Report.of(playing(freed))
   expect advice(now).starts_with("Lead the dodder to the hedge")
   expect advice(Report { ..now, verdict: :crossed }) == "The vine has come to rest."
   expect now.killed * 4 <= now.fatal and now.stars() == 2
@@ -56,11 +57,11 @@ test "freeing an orchid ends the warning, but doesn't win back the third star" {
 }
 
 test "the warning lasts until every orchid is free" {
-  var crossing = game.with_two_orchids_held()
-  for orchid in game.orchids(crossing) {
-    expect advice(Report.of(world.playing(crossing))).starts_with("The vine has hold of an orchid!")
-    crossing.snip(crossing.meadow.vine.hosts[orchid].at.inches())
+  var crossing = with_two_orchids_held()
+  for id in orchid_ids(crossing) {
+    expect advice(Report.of(playing(crossing))).starts_with("The vine has hold of an orchid!")
+    crossing.snip(place_of(crossing, id))
   }
 
-  expect not Report.of(world.playing(crossing)).is_orchid_held and crossing.supplies.snips == 8
+  expect not Report.of(playing(crossing)).is_orchid_held and crossing.supplies.snips == 8
 }

@@ -1,0 +1,26 @@
+// The Meadow 2 that a reload opens, which most tests of orchids use.
+import shading { vec2 }
+import ../../pointing { open }
+import ../../sim/game { Game }
+import ../../world { World, first_seed }
+
+// Its one orchid.
+pub const orchid_id = 12
+pub const orchid_at = vec2(47, 24)
+
+// The vine was woken at once, and left alone until it gripped the orchid, on tick 316.
+pub fn at_the_first_grip() -> Game {
+  var game = Game(2, first_seed)
+  game.wake()
+  while not game.meadow.vine.holds(orchid_id) { game.step() }
+  game
+}
+
+// That same game, as a World that's paused on any tick.
+pub fn paused_at(tick: Int) -> World {
+  var world = open(2)
+  world.handle(:wake)
+  while world.game.meadow.tick < tick { world.pass_time(0.05) }
+  world.handle(:toggle(:paused))
+  world
+}
