@@ -1,13 +1,12 @@
 // Tests of a tap that's on an orchid.
 import shading { Vec2, direction, vec2 }
-import ./draw/daylight { Daylight }
 import ./draw/sparks
-import ./draw/stage { Stage }
-import ./pointing { click, open, pixel_of, point_at }
 import ./sim/game { Game, Refusal }
 import ./sim/hiding { least_distance }
 import ./tests/helpers/games { newest, orchid_ids, place_of }
 import ./tests/helpers/meadow_two { orchid_at, orchid_id, paused_at }
+import ./tests/helpers/pixels { pixel_of_place, pixel_of_point }
+import ./tests/helpers/worlds { click, open_world, point_at, stage_of }
 import ./ui/words
 import ./world { World, playing }
 
@@ -56,31 +55,31 @@ test "a snip on a free orchid cuts only where it's tapped" {
 }
 
 test "a tussock that's tapped on an orchid's flower lands beside it" {
-  var world = open(2)
+  var world = open_world(2)
   world.handle(:choose(:seedling(:tussock)))
   click(edit world, flower)
   expect newest(world.game).at.inches() == vec2(47, 18) and world.game.supplies.seedlings == 7
 }
 
 test "a clover that's tapped on an orchid's flower lands where it's tapped" {
-  var world = open(2)
+  var world = open_world(2)
   world.handle(:choose(:seedling(:clover)))
   click(edit world, flower)
   expect (newest(world.game).at.inches() - orchid_at).length().to_fixed(1) == "8.5"
 }
 
 test "a tussock that's tapped just inside the ring, as it's drawn, lands beside the orchid" {
-  var world = open(6)
+  var world = open_world(6)
   world.handle(:choose(:seedling(:tussock)))
   click(edit world, vec2(527.6, 261))
   expect (newest(world.game).at.inches() - vec2(67, 18)).length().to_fixed(1) == "6.0"
 }
 
 test "a tussock on the flower of an orchid with no room round it is refused" {
-  var world = open(2)
+  var world = open_world(2)
   world.handle(:choose(:seedling(:thyme)))
   for side in [vec2(4, 4), vec2(-4, 4), vec2(-4, -4), vec2(4, -4)] {
-    click(edit world, pixel_of(orchid_at + side))
+    click(edit world, pixel_of_place(orchid_at + side, stage_of(world)))
   }
 
   // There's room for a seedling at the very top of the flower.
@@ -96,13 +95,13 @@ test "a tussock on the flower of an orchid with no room round it is refused" {
 fn to_hundredths(at: Vec2) -> Text { "{at.x.to_fixed(2)}, {at.y.to_fixed(2)}" }
 
 test "a tussock that's too near to an orchid lands beside it, even from just outside its ring" {
-  var world = open(3)
+  var world = open_world(3)
   (pixel, center) = (vec2(452, 510), vec2(57, 54))
   expect orchid_ids(world.game).map(id => place_of(world.game, id)) == [center]
   point_at(edit world, pixel)
   expect world.hand.at is some(at) and 5.3 < (at - center).length() < 5.4
   expect world.plant_under_hand() is not none
-  expect seen_under_hand(world, Stage(vec2(1280, 720), 0, Daylight.after(0.0))).is_empty()
+  expect seen_under_hand(world).is_empty()
 
   world.handle(:choose(:seedling(:clover)))
   expect click(edit world, pixel) fails Refusal.blocked(:neighbor)
@@ -113,7 +112,7 @@ test "a tussock that's too near to an orchid lands beside it, even from just out
 }
 
 test "tussocks fill the room round an orchid by the brook, and then the tap's own place says why not" {
-  var world = open(4)
+  var world = open_world(4)
   expect orchid_ids(world.game).any(id => place_of(world.game, id) == vec2(65, 30))
   world.handle(:choose(:seedling(:tussock)))
   for landing in ["67.30, 24.46", "65.00, 36.00", "60.76, 25.76", "59.46, 32.30"] {
@@ -128,7 +127,8 @@ test "tussocks fill the room round an orchid by the brook, and then the tap's ow
 }
 
 // The orchids that the player sees under the hand, going by the rings that are drawn and the note.
-fn seen_under_hand(world: World, stage: Stage) -> List<Size> {
+fn seen_under_hand(world: World) -> List<Size> {
+  stage = stage_of(world)
   point = stage.point_of(world.hand.at else panic("it's pointing"))
   drawn = sparks.of_orchids(world.game.meadow, stage)
   orchid_ids(world.game).filter(id => {
@@ -184,14 +184,14 @@ test "wherever an orchid is seen a tap is on it, and anywhere else it's just whe
 
   expect game.ending is none
   (width, height) = each((1280, 720), (320, 568))
-  stage = Stage(vec2(F32(width), F32(height)), 0, Daylight.after(0.0))
   var world = playing(game)
   world.resize(width, height)
+  stage = stage_of(world)
   for id in orchid_ids(game) {
     for offset in offsets {
       point = stage.point_of(place_of(game, id)) + offset
-      world.handle(:point((point - stage.camera.top_left) / stage.camera.size))
-      seen = seen_under_hand(world, stage)
+      point_at(edit world, pixel_of_point(point, stage))
+      seen = seen_under_hand(world)
       expect_snip(world, seen)
       expect_tussock(world, seen)
     }

@@ -2,14 +2,14 @@
 import shading { vec2 }
 import test_tabs { css, wait }
 import ./looking { open_meadow }
-import ./pointing { click, open, point_at }
-import ./world { Pace }
+import ./tests/helpers/worlds { click, open_world, point_at }
+import ./world { Pace, window_of }
 
 const grass = vec2(640, 600)
 const from_hedge = vec2(-1.4, 0)
 
 test "a click between two ticks sends one gust from the hedge, and makes the crossing the player's" {
-  var world = open(1)
+  var world = open_world(1)
   click(edit world, grass)
   world.pass_time(0.5)
   expect world.game.meadow.breeze.gusts.map(gust => gust.velocity) == [from_hedge]
@@ -17,7 +17,7 @@ test "a click between two ticks sends one gust from the hedge, and makes the cro
 }
 
 test "a press that's held still through two ticks sends two gusts" {
-  var world = open(1)
+  var world = open_world(1)
   point_at(edit world, grass)
   world.handle(:press)
   world.pass_time(0.25)
@@ -26,7 +26,7 @@ test "a press that's held still through two ticks sends two gusts" {
 }
 
 test "while it's paused no click sends a gust, and none blows afterward" {
-  var world = open(1)
+  var world = open_world(1)
   world.handle(:toggle(:paused))
   point_at(edit world, grass)
   world.handle(:press)
@@ -49,14 +49,15 @@ test "any tap with the fan blows once for each tick that it lasts, or else once 
   slip: (i8, i8),
 ) {
   set_time_limit(2m)
-  var world = open(if is_asleep { 2 } else { 1 })
+  var world = open_world(if is_asleep { 2 } else { 1 })
   if is_tall { world.resize(320, 568) }
   world.pass_time(F32(before) / 60)
   world.handle(:toggle(pace))
   pressed_at = world.game.meadow.tick
-  point_at(edit world, grass)
+  pixel = window_of(world) * vec2(0.5, 0.8)
+  point_at(edit world, pixel)
   world.handle(:press)
-  point_at(edit world, grass + vec2(F32(slip.0), F32(slip.1)) / 16)
+  point_at(edit world, pixel + vec2(F32(slip.0), F32(slip.1)) / 16)
   for _ in 0..held { world.pass_time(1.0 / 60) }
   world.handle(:lift(true))
 

@@ -2,13 +2,13 @@
 import shading { vec2 }
 import test_tabs { css, wait }
 import ./looking { open_second_meadow }
-import ./pointing { click, open }
 import ./report { Report }
 import ./sim/game { Refusal }
+import ./tests/helpers/worlds { click, open_world }
 import ./ui/words
 
 test "a click with Move that doesn't drag does nothing to a flower, and is refused on the hedge" {
-  var world = open(1)
+  var world = open_world(1)
   before = world.game.meadow.vine
   world.handle(:choose(:trowel))
   expect click(edit world, vec2(467, 285)) succeeds

@@ -2,14 +2,15 @@
 import shading { vec2 }
 import test_tabs { css, wait }
 import ./looking { open_meadow }
-import ./pointing { drag, open, pixel_of, point_at }
 import ./report { Report }
 import ./sim/game { Refusal }
 import ./tests/helpers/games { place_of }
+import ./tests/helpers/pixels { pixel_of_place }
+import ./tests/helpers/worlds { drag, open_world, point_at, stage_of }
 
 test "a refused drag of the first nettle leaves the crossing as if it were only watched" {
   set_time_limit(2m)
-  var world = open(1)
+  var world = open_world(1)
   world.handle(:move_on)
   world.handle(:choose(:trowel))
   world.pass_time(0.5)
@@ -22,7 +23,7 @@ test "a refused drag of the first nettle leaves the crossing as if it were only 
 }
 
 test "dragging an orchid sends no gust, and the next drag, from bare grass, fans" {
-  var world = open(2)
+  var world = open_world(2)
   world.handle(:choose(:trowel))
   expect drag(edit world, vec2(437, 310), vec2(0, 30)) == :needs_fungus
   expect world.game.meadow.breeze.gusts.is_empty() and not world.game.is_tended
@@ -31,7 +32,7 @@ test "dragging an orchid sends no gust, and the next drag, from bare grass, fans
 }
 
 test "a refused drag doesn't steer a fan that was started with X" {
-  var world = open(2)
+  var world = open_world(2)
   point_at(edit world, vec2(640, 640))
   world.handle(:use_tool)
   world.handle(:choose(:trowel))
@@ -40,9 +41,9 @@ test "a refused drag doesn't steer a fan that was started with X" {
 }
 
 test "when X can't set down a plant that's being dragged, the rest of the drag doesn't fan" {
-  var world = open(2)
+  var world = open_world(2)
   world.handle(:choose(:trowel))
-  point_at(edit world, pixel_of(place_of(world.game, 20)))
+  point_at(edit world, pixel_of_place(place_of(world.game, 20), stage_of(world)))
   world.handle(:press)
   point_at(edit world, vec2(5, 360))
   expect world.handle(:use_tool) fails Refusal.blocked(:edge)
@@ -53,7 +54,7 @@ test "when X can't set down a plant that's being dragged, the rest of the drag d
 }
 
 test "a flower that X can't set down goes back, and the note then names what's pointed at" {
-  var world = open(2)
+  var world = open_world(2)
   before = world.game.meadow.vine
   world.handle(:choose(:trowel))
   point_at(edit world, vec2(767, 351))
@@ -66,7 +67,7 @@ test "a flower that X can't set down goes back, and the note then names what's p
 }
 
 test "X works straight after it's refused, and after a drag that was" {
-  var world = open(2)
+  var world = open_world(2)
   world.handle(:choose(:trowel))
   expect drag(edit world, vec2(437, 310), vec2(0, 1)) == :needs_fungus
   expect world.handle(:use_tool) fails Refusal.needs_fungus

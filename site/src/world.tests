@@ -1,11 +1,24 @@
 import shading { direction }
 import ./sim/game { Refusal }
-import ./tests/helpers/games { at_the_last_sip }
+import ./tests/helpers/games { place_of }
 import ./tests/helpers/meadow_two { orchid_at, orchid_id }
-
-fn pass(edit world: World, seconds: Int) {
-  for _ in 0..seconds * 4 { world.pass_time(0.25) }
+import ./tests/helpers/pixels { pixel_of_place }
+import ./tests/helpers/worlds {
+  after_the_last_sip, click, drag, easy_world, fan_to_the_end, pass, point_at, stage_of,
+  watch_to_the_end, win,
 }
+
+// A world in which the player is in the middle of a game.
+pub fn playing(game: Game) -> World {
+  World { game, earned: game.level, is_attended: true, is_waiting: true }
+}
+
+// A world that has just opened by itself, on any of a level's meadows.
+pub fn seeded(level: Size, seed: Int) -> World {
+  World { game: Game(level, seed), earned: level, seed }
+}
+
+pub fn window_of(world: World) -> Vec2 { world.pixels }
 
 test "time stops while it's paused, and runs three times as fast when it's hurried" {
   var world = World()
@@ -28,32 +41,19 @@ test "an arrow key blows the way that it points on the screen" (is_tall: Bool) {
     == [if is_tall { vec2(-9, 0) } else { vec2(0, 9) }]
 }
 
-const window_middle = vec2(0.5, 0.5)
-
-// Drags from the middle of the window by a share of its size, at sixty frames a second, and lifts.
-fn sweep(edit world: World, across: Vec2, frames: Int) {
-  world.handle(:point(window_middle))
-  world.handle(:press)
-  for frame in 1..=frames {
-    world.pass_time(1.0 / 60)
-    world.handle(:drag)
-    world.handle(:point(window_middle + across * (F32(frame) / F32(frames))))
-  }
-
-  world.handle(:lift(false))
-}
-
 test "a slow drag to the right blows to the right, even in a hurry" {
   var world = World()
   world.handle(:toggle(:hurried))
-  sweep(edit world, vec2(0.12, 0), 120)
+  window = window_of(world)
+  expect drag(edit world, window / 2, window * vec2(0.12, 0), frames: 120) is none
   gusts = world.game.meadow.breeze.gusts
   expect gusts.size > 20 and gusts.all(gust => gust.velocity.x > 0)
 }
 
 test "a flick that's over within one tick still blows" {
   var world = World()
-  sweep(edit world, vec2(0.2, 0), 4)
+  window = window_of(world)
+  expect drag(edit world, window / 2, window * vec2(0.2, 0), frames: 4) is none
   expect world.game.meadow.breeze.gusts.map(gust => gust.velocity) == [vec2(9, 0)]
 }
 
@@ -74,14 +74,14 @@ test "any drag ends up blowing the way that it went, and none blows while it's p
   world.pass_time(F32(into_tick) / 100)
   world.handle(:toggle(pace))
   if has_shears { world.handle(:choose(:shears)) }
-  across = direction(F32(bearing)) * (0.02 + F32(length) * 0.02)
-  sweep(edit world, across, Int(frames) / 2 + 1)
+  across = direction(F32(bearing)) * (0.02 + F32(length) * 0.02) * window_of(world)
+  expect drag(edit world, window_of(world) / 2, across, frames: Int(frames) / 2 + 1) is none
 
   gusts = world.game.meadow.breeze.gusts
   expect gusts.is_empty() == (pace == :paused) and world.game.is_tended == (pace != :paused)
   expect gusts.all(gust => gust.velocity.length() > 1)
-  blown = world.stage().turn((gusts.last() else return).velocity).normalize_or_zero()
-  expect blown.dot((across * world.pixels).normalize_or_zero()) > 0.98
+  blown = stage_of(world).turn((gusts.last() else return).velocity).normalize_or_zero()
+  expect blown.dot(across.normalize_or_zero()) > 0.98
 }
 
 test "the keys fan wherever the hand is, the way that it's moved on the screen" (is_tall: Bool) {
@@ -105,11 +105,6 @@ test "the keys can't lose the hand off the edge of the meadow" {
   expect world.hand.at == vec2(156, 0)
 }
 
-fn watch_to_the_end(edit world: World) {
-  if world.is_waiting and world.game.is_asleep { world.handle(:wake) }
-  while world.game.ending is none { world.pass_time(0.25) }
-}
-
 test "with nobody playing, one meadow follows another" {
   var world = World()
   world.handle(:point(vec2(0.5, 0.5)))
@@ -129,20 +124,6 @@ test "a player's meadow waits for them, and can be tried again" {
   expect world.game.ending is not none and world.hand.tool == :fan
   world.handle(:retry)
   expect world.game.meadow.vine == World().game.meadow.vine and world.hand.tool == :fan
-}
-
-// Presses the left arrow four times a second, which wins the first meadow.
-fn fan_to_the_end(edit world: World) {
-  world.handle(:wake)
-  while world.game.ending is none {
-    world.handle(:blow(vec2(-1, 0)))
-    world.pass_time(0.25)
-  }
-}
-
-fn win(edit world: World) {
-  fan_to_the_end(edit world)
-  expect world.game.ending?.verdict == :crossed
 }
 
 test "the arrow keys alone can win the first meadow, which leads to the second" {
@@ -185,9 +166,6 @@ test "starting over opens the very first meadow, and the next has to be earned a
   world.handle(:move_on)
   expect world.game.level == 1
 }
-
-// The vine gets across this meadow with no help.
-fn easy_world() -> World { World { game: Game(1, 2), seed: 2 } }
 
 test "a crossing that was only watched doesn't lead to a harder meadow" {
   var world = easy_world()
@@ -281,7 +259,7 @@ type Step =
 
 fn take_step(edit world: World, step: Step) {
   input: Input = match step {
-    :point(x, y) => :point(window_middle + vec2(F32(x), F32(y)) / 200)
+    :point(x, y) => :point(vec2(0.5, 0.5) + vec2(F32(x), F32(y)) / 200)
     :press => :press
     :drag => :drag
     :lift(is_tap) => :lift(is_tap)
@@ -326,8 +304,9 @@ type Reason = Refusal where it is not :blocked(_) | :nothing_there
 fn about_to_be_refused(reason: Reason) -> World {
   var world = if reason == :game_over { after_the_last_sip(true) } else { World(earned: 2) }
   if reason == :used_up {
-    for k in 0..6 { world.game.transplant(20, vec2(2, F32(k))) }
-    world = playing(world.game)
+    var game = copy world.game
+    for k in 0..6 { game.transplant(20, vec2(2, F32(k))) }
+    world = playing(game)
   }
 
   host = match reason {
@@ -338,7 +317,7 @@ fn about_to_be_refused(reason: Reason) -> World {
   }
 
   world.handle(:choose(:trowel))
-  world.hand.at = world.game.meadow.vine.hosts[host].at.inches()
+  point_at(edit world, pixel_of_place(place_of(world.game, host), stage_of(world)))
   world
 }
 
@@ -383,8 +362,9 @@ test "the first meadow sets off at once, and the left arrow wins it just as it a
 
 test "other meadows of the first level grow the vines that they always did" {
   vines = [2, 3, 4].map(seed => {
-    var world = World { game: Game(1, seed), seed }
-    world.game.plant(:thyme, vec2(14, 46))
+    var game = Game(1, seed)
+    game.plant(:thyme, vec2(14, 46))
+    var world = playing(game)
     watch_to_the_end(edit world)
     fingerprint(world.game)
   })
@@ -400,17 +380,6 @@ test "trying again puts the orchids in the same places" {
   pass(edit world, 5)
   world.handle(:retry)
   expect world.game.meadow.vine.hosts == sown and sown.any(host => host.species == :orchid)
-}
-
-// A world in which the player is in the middle of a game.
-pub fn playing(game: Game) -> World {
-  World { game, earned: game.level, is_attended: true, is_waiting: true }
-}
-
-pub fn after_the_last_sip(is_last: Bool) -> World {
-  var world = playing(at_the_last_sip(is_last))
-  world.pass_time(0.15)
-  world
 }
 
 test "a crossing earns no level if an orchid dies as it ends, but does if that has 1 sap left" {
@@ -452,10 +421,11 @@ test "a meadow that opened by itself wakes after ten seconds, even if it's point
     // A key that does nothing was pressed in the meadow before, which was otherwise left alone.
     pass(edit world, 11)
     world.handle(:stay)
-    while world.seed == first_seed { world.pass_time(0.25) }
+    brook = world.game.meadow.brook
+    while world.game.meadow.brook == brook { world.pass_time(0.25) }
   }
 
-  world.handle(:point(window_middle))
+  world.handle(:point(vec2(0.5, 0.5)))
   world.handle(:let_go)
   pass(edit world, 9)
   expect sap_taken(world) == 0
@@ -473,7 +443,7 @@ test "any press keeps a meadow that opened by itself waiting" {
 
 // The vine gets across this meadow with no help.
 test "waking doesn't make a crossing the player's own, but work that's done beforehand does" {
-  var world = World { game: Game(2, 18), earned: 2, seed: 18 }
+  var world = seeded(2, 18)
   work = each("none", "plant", "fan")
   world.handle(:choose(:seedling(:tussock)))
   if work == "plant" {
@@ -499,13 +469,15 @@ test "the arrow keys blow over a sleeping vine" {
 test "in the first meadow, snips at the feet of held plants leave the vines that they always did" {
   set_time_limit(2m)
   vines = [1, 2, 3].map(seed => {
-    var world = World { game: Game(1, seed), seed, is_attended: true, is_waiting: true }
-    world.game.plant(:tussock, vec2(2, 46))
+    var game = Game(1, seed)
+    game.plant(:tussock, vec2(2, 46))
+    var world = playing(game)
+    world.handle(:choose(:shears))
     for _ in 0..6 {
       pass(edit world, 9)
       vine = world.game.meadow.vine
       foot = vine.hosts[vine.coils[vine.coils.size - 1].host].at.inches()
-      _ = world.game.snip(foot) catch _ { continue }
+      _ = click(edit world, pixel_of_place(foot, stage_of(world))) catch _ { continue }
     }
 
     watch_to_the_end(edit world)
@@ -519,7 +491,7 @@ test "X inside an orchid's ring plants the tussock beside it, even while it's pa
   var world = World(earned: 2)
   world.handle(:toggle(:paused))
   world.handle(:choose(:seedling(:tussock)))
-  world.hand.at = orchid_at - vec2(0, 2)
+  point_at(edit world, pixel_of_place(orchid_at - vec2(0, 2), stage_of(world)))
   world.handle(:use_tool)
   expect world.game.meadow.vine.hosts.last()?.at.inches() == vec2(47, 18) and world.game.is_tended
 }

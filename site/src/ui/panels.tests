@@ -1,7 +1,8 @@
 import ../sim/game { Ending }
 import ../tests/helpers/games { first_game, orchid_ids, place_of, with_two_orchids_held }
 import ../tests/helpers/meadow_two { at_the_first_grip, orchid_at }
-import ../world { World, after_the_last_sip, playing }
+import ../tests/helpers/worlds { after_the_last_sip }
+import ../world { World, playing }
 
 test "an orchid that dies as the hedge is reached is counted, and has the headline" {
   now = Report.of(after_the_last_sip(true))

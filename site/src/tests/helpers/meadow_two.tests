@@ -1,8 +1,8 @@
 // The Meadow 2 that a reload opens, which most tests of orchids use.
 import shading { vec2 }
-import ../../pointing { open }
 import ../../sim/game { Game }
 import ../../world { World, first_seed }
+import ./worlds { open_world }
 
 // Its one orchid.
 pub const orchid_id = 12
@@ -18,7 +18,7 @@ pub fn at_the_first_grip() -> Game {
 
 // That same game, as a World that's paused on any tick.
 pub fn paused_at(tick: Int) -> World {
-  var world = open(2)
+  var world = open_world(2)
   world.handle(:wake)
   while world.game.meadow.tick < tick { world.pass_time(0.05) }
   world.handle(:toggle(:paused))
