@@ -2,14 +2,18 @@ import shading { vec2 }
 import test_tabs { BrowserTab, css, open_tab, wait }
 import ./draw/butterflies
 import ./draw/stage { Stage, to_ground }
-import ./looking {
-  color_at, colors_near, crown_colors, develop, host_point, is_blue, is_brown, is_green, is_lemon,
-  is_orange, is_pale, is_pink, is_violet, is_white, layout, level_after_reload, level_key,
-  open_meadow, open_second_meadow, pixel_of, point_at, tap,
-}
 import ./rules/host { Species }
 import ./sim/land
-import ./tests/helpers/games { first_game }
+import ./tests/helpers/games { first_game, place_of }
+import ./tests/helpers/pictures {
+  color_at_pixel, color_at_point, colors_near, crown_colors, develop, is_blue, is_brown, is_green,
+  is_lemon, is_orange, is_pale, is_pink, is_violet, is_white,
+}
+import ./tests/helpers/pixels { pixel_of_place, stage_in }
+import ./tests/helpers/tabs {
+  click_place, host_point, layout, level_after_reload, level_key, mouse_to_point, open_meadow,
+  press_keys, win_on_page,
+}
 import ./ui/words
 
 with test_tabs
@@ -33,7 +37,7 @@ test "there's sky above, blades of grass below, and water where the brook is" {
   brook = first_game().meadow.brook
   across = List.filled_by(150, x => vec2(F32(x), 76))
   middle = across.min_by(at => brook.distance(at).to_int_clamped()) else panic("it isn't empty")
-  expect is_blue(color_at(tab, layout.point_of(middle) + to_ground))
+  expect is_blue(color_at_point(tab, layout.point_of(middle) + to_ground))
 }
 
 test "each kind of flower blooms in its own color, the hedge is in blossom, and butterflies visit" {
@@ -98,7 +102,7 @@ test "scent trails downwind of a thyme, and a tip shines and points the way to i
   expect colors_near(tab, point, spacing: 2).any(color => color.r > 240 and color.g > 200)
   plant = host_point(game, tip.quarry else panic("the first patch is just upwind"))
   expect List
-      .filled_by(25, k => color_at(tab, point.mix(plant, 0.2 + F32(k) * 0.012)))
+      .filled_by(25, k => color_at_point(tab, point.mix(plant, 0.2 + F32(k) * 0.012)))
       .count(color => color.r > 180)
     > 2
 }
@@ -108,14 +112,14 @@ test "dragging sends pale streaks of wind across the grass" {
   tab = open_meadow()
   across = List.filled_by(90, k => vec2(-86 + F32(k) * 0.25, -28))
   develop(tab)
-  expect not across.any(point => is_pale(color_at(tab, point)))
+  expect not across.any(point => is_pale(color_at_point(tab, point)))
 
-  point_at(tab, vec2(-75, -40))
+  mouse_to_point(tab, vec2(-75, -40))
   tab.pointer_down()
-  point_at(tab, vec2(-75, -34))
+  mouse_to_point(tab, vec2(-75, -34))
   wait(2s)
   develop(tab)
-  expect across.count(point => is_pale(color_at(tab, point))) > 2
+  expect across.count(point => is_pale(color_at_point(tab, point))) > 2
 }
 
 test "while it's paused, flowers can be planted and moved, and each is counted" {
@@ -124,14 +128,14 @@ test "while it's paused, flowers can be planted and moved, and each is counted" 
   wait(1s)
   tab.click("Pause")
   tab.click("Cornflower")
-  tap(tab, vec2(6, 10))
+  click_place(tab, vec2(6, 10))
   expect tab.texts(css(".left")) == ["6", "10", "7"]
-  tap(tab, vec2(8, 10))
+  click_place(tab, vec2(8, 10))
   expect tab.is_visible("That's too close to another plant.")
 
   tab.press("2")
   tab.pointer_down()
-  point_at(tab, layout.point_of(vec2(6, 58)))
+  mouse_to_point(tab, layout.point_of(vec2(6, 58)))
   tab.pointer_up()
   develop(tab)
   expect tab.texts(css(".left")) == ["5", "10", "7"]
@@ -197,11 +201,11 @@ test "pointing at a plant shows a note on it, and the meadow waits while the gui
   game = first_game()
   clover =
     game.meadow.vine.hosts.find_where(host => host.species == :clover) else panic("it has all")
-  point_at(tab, host_point(game, clover))
+  mouse_to_point(tab, host_point(game, clover))
   wait(400ms)
   expect tab.texts(css(".note h3")) == ["Clover Trifolium pratense"]
   expect tab.is_visible("Free, with 620 sap and a scent of 60.")
-  point_at(tab, host_point(game, 0))
+  mouse_to_point(tab, host_point(game, 0))
   wait(400ms)
   expect tab.has_text(css(".note"), "In the vine's grip")
 
@@ -221,23 +225,10 @@ test "pointing at a plant shows a note on it, and the meadow waits while the gui
   expect tab.texts(css(".ledger")) != ledger
 }
 
-// The left arrow alone wins the first meadow.
-fn win(tab: BrowserTab) {
-  wait(1s)
-  tab.press("h")
-  for _ in 0..250 {
-    if tab.count(css(".outcome")) > 0 { break }
-    tab.press("left")
-    wait(200ms)
-  }
-
-  expect tab.has_text(css(".outcome"), "The vine has reached the hedge")
-}
-
 test "a vine that's fanned across the meadow earns stars, blooms, and opens the next meadow" {
   set_time_limit(20m)
   tab = open_meadow()
-  win(tab)
+  win_on_page(tab)
   wait(3s)
   develop(tab)
   expect tab.is_visible("The vine has reached the hedge") and tab.count(css(".earned")) > 0
@@ -262,7 +253,7 @@ test "a vine that's fanned across the meadow earns stars, blooms, and opens the 
 test "a replay that's lost still offers the next meadow" {
   set_time_limit(20m)
   tab = open_meadow()
-  win(tab)
+  win_on_page(tab)
   tab.click("Try again")
   tab.press("h")
   wait(40s)
@@ -275,7 +266,7 @@ test "a replay that's lost still offers the next meadow" {
 test "a reload straight after a win opens a fresh meadow of the next level" {
   set_time_limit(20m)
   tab = open_meadow()
-  win(tab)
+  win_on_page(tab)
   expect level_after_reload(tab) == "Meadow 2"
   expect tab.texts(css(".left")) == ["6", "10", "8"] and tab.is_visible("0%")
 }
@@ -296,7 +287,7 @@ test "a win in one tab doesn't lower what another has earned meanwhile" {
   tab = open_meadow()
   wait(400ms)
   tab.store(:local, level_key, "5")
-  win(tab)
+  win_on_page(tab)
   expect level_after_reload(tab) == "Meadow 5"
 }
 
@@ -304,7 +295,7 @@ test "play goes on in a browser that won't keep anything" {
   set_time_limit(20m)
   tab = open_meadow()
   tab.set_storage_full(true)
-  win(tab)
+  win_on_page(tab)
   tab.click("Next meadow")
   wait(400ms)
   expect tab.is_visible("Meadow 2") and tab.stored(:local, level_key) is none
@@ -312,7 +303,7 @@ test "play goes on in a browser that won't keep anything" {
 
 test "starting over asks first, and then forgets the level" {
   set_time_limit(20m)
-  tab = open_second_meadow()
+  tab = open_meadow(level: 2)
   tab.press("g")
   wait(5s)
   press_keys(tab, "p")
@@ -335,7 +326,7 @@ test "starting over asks first, and then forgets the level" {
 
 test "starting over works with the storage full and the GPU away" {
   set_time_limit(20m)
-  tab = open_second_meadow()
+  tab = open_meadow(level: 2)
   tab.click("Guide")
   tab.set_storage_full(true)
   tab.lose_gpu()
@@ -349,7 +340,7 @@ test "starting over works with the storage full and the GPU away" {
 test "a tab that's left open on a win doesn't undo starting over in another" {
   set_time_limit(20m)
   first = open_meadow()
-  win(first)
+  win_on_page(first)
   second = open_meadow()
   wait(1s)
   expect second.is_visible("Meadow 2")
@@ -393,7 +384,7 @@ test "the shears show their reach, and leave a gap in the stem" {
   develop(tab)
   expect colors_near(tab, layout.point_of(joint)).any(is_orange)
 
-  tap(tab, joint)
+  click_place(tab, joint)
   develop(tab)
   expect tab.texts(css(".left")) == ["6", "9", "8"]
   expect not colors_near(tab, layout.point_of(joint), spacing: 0.5).any(is_orange)
@@ -419,9 +410,9 @@ test "a flower that's let go while the GPU is away doesn't stick to the pointer"
   tab = open_meadow()
   wait(1s)
   tab.press("2")
-  point_at(tab, host_point(first_game(), 40))
+  mouse_to_point(tab, host_point(first_game(), 40))
   tab.pointer_down()
-  point_at(tab, layout.point_of(vec2(6, 10)))
+  mouse_to_point(tab, layout.point_of(vec2(6, 10)))
   wait(400ms)
   expect tab.count(css(".note")) == 1
 
@@ -429,7 +420,7 @@ test "a flower that's let go while the GPU is away doesn't stick to the pointer"
   wait(1s)
   tab.pointer_up()
   wait(8s)
-  point_at(tab, layout.point_of(vec2(6, 70)))
+  mouse_to_point(tab, layout.point_of(vec2(6, 70)))
   wait(400ms)
   expect tab.count(css(".note")) == 0 and tab.texts(css(".left")) == ["6", "10", "8"]
 }
@@ -457,14 +448,14 @@ test "the hand is empty after a drag, whatever interrupted it" {
   tab = open_meadow()
   wait(1s)
   tab.press("2")
-  (x, y) = pixel_of(host_point(first_game(), 40))
-  tab.finger_down(css("canvas"), x, y)
+  flower = pixel_of_place(place_of(first_game(), 40), layout)
+  tab.finger_down(css("canvas"), F64(flower.x), F64(flower.y))
   tab.finger_move(css("canvas"), 100.0, 150.0)
   wait(400ms)
   expect tab.count(css(".note")) == 1
 
   interrupt(tab, each(Interruption.all))
-  point_at(tab, layout.point_of(vec2(6, 70)))
+  mouse_to_point(tab, layout.point_of(vec2(6, 70)))
   wait(400ms)
   expect tab.count(css(".note")) == 0
 }
@@ -509,10 +500,8 @@ test "on a phone, the vine starts at the bottom, clear of the tools" {
   tab.resize(390, 800)
   wait(1s)
   develop(tab)
-  tall = Stage(vec2(390, 800), 0, layout.day)
-  start = (tall.point_of(land.start) - tall.camera.top_left) / tall.pixel
-  coil =
-    List.filled_by(9, k => tab.color_at(css("canvas"), F64(start.x), F64(start.y) + F64(k - 4)))
+  start = pixel_of_place(land.start, stage_in(vec2(390, 800)))
+  coil = List.filled_by(9, k => color_at_pixel(tab, start + vec2(0, F32(k - 4))))
   expect coil.any(is_orange) and start.y > 600
   tools = tab.bounding_box(css("main > footer"))
   expect tools.y > F64(start.y) + 10.0 and tools.y + tools.height <= 800.0
@@ -543,11 +532,6 @@ test "the tools are clear of the meadow in windows of every shape" {
   for width in [320, 390, 568, 700, 950] {
     for height in [320, 480, 660] { expect_meadow_above_tools(tab, width, height) }
   }
-}
-
-fn press_keys(tab: BrowserTab, letters: Str) {
-  for key in letters.split(' ') { tab.press(key) }
-  wait(400ms)
 }
 
 test "a seedling can be planted with the keyboard alone" {

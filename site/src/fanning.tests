@@ -1,7 +1,7 @@
 // Tests of a click or a tap with the fan.
 import shading { vec2 }
 import test_tabs { css, wait }
-import ./looking { open_meadow }
+import ./tests/helpers/tabs { open_meadow }
 import ./tests/helpers/worlds { click, open_world, point_at }
 import ./world { Pace, window_of }
 

@@ -1,46 +1,21 @@
 // Tests that the panels and the meadow keep out of each other's way.
 import shading { Vec2, vec2 }
-import test_tabs { BoundingBox, BrowserTab, becomes_true, css, wait }
-import ./draw/stage { Margins, Stage }
-import ./looking { layout, open_meadow, open_second_meadow }
+import test_tabs { BrowserTab, becomes_true, css, wait }
+import ./draw/stage { Stage }
 import ./rules/host { Species }
 import ./sim/land
+import ./tests/helpers/boxes { covers, fit, is_inside, windows }
 import ./tests/helpers/games { first_game }
 import ./tests/helpers/meadow_two { orchid_at }
+import ./tests/helpers/pixels { pixel_of_point }
+import ./tests/helpers/tabs { mouse_to_pixel, open_meadow }
 import ./ui/words
 
 with test_tabs
 
-// Resizes the window, and gives the stage that fits between its panels while there's no note.
-pub fn fit(tab: BrowserTab, width: Int, height: Int) -> Stage {
-  tab.resize(width, height)
-  tab.press("q")
-  wait(400ms)
-  (header, tools) = (tab.bounding_box(css("main > header")), tab.bounding_box(css("#toolbar")))
-  margins = Margins {
-    top: F32(header.y + header.height + 3.0) / F32(height),
-    bottom: 1 - F32(tools.y - 3.0) / F32(height),
-  }
-
-  Stage(vec2(F32(width), F32(height)), 0, layout.day, margins: margins)
-}
-
-pub fn pixel_at(stage: Stage, point: Vec2) -> BoundingBox {
-  pixel = (point - stage.camera.top_left) / stage.pixel
-  BoundingBox { x: F64(pixel.x), y: F64(pixel.y), width: 1.0, height: 1.0 }
-}
-
-pub fn is_inside(inner: BoundingBox, outer: BoundingBox) -> Bool {
-  outer.x <= inner.x <= outer.x + outer.width - inner.width
-    and outer.y <= inner.y <= outer.y + outer.height - inner.height
-}
-
 fn expect_uncovered(tab: BrowserTab, stage: Stage, places: [Vec2]) {
   panels = tab.bounding_boxes(css(".panel"))
-  covered = places.count(at => {
-    panels.any(panel => panel.overlaps(pixel_at(stage, stage.point_of(at))))
-  })
-
+  covered = places.count(at => panels.any(panel => covers(panel, at, stage)))
   expect panels.size >= 5 and covered == 0
 }
 
@@ -67,8 +42,7 @@ fn expect_whole_note(tab: BrowserTab) {
 
 // The name on the note, if pointing there brings one up.
 fn name_at(tab: BrowserTab, stage: Stage, point: Vec2) -> List<Text> {
-  pixel = pixel_at(stage, point)
-  tab.point_at(css("canvas"), pixel.x, pixel.y)
+  mouse_to_pixel(tab, pixel_of_point(point, stage))
   wait(200ms)
   tab.texts(css(".note h3 span"))
 }
@@ -103,14 +77,6 @@ test "on a phone, the first nettle's note hides no plant, and none of the ledger
   expect tab.bounding_box(css("main > header")) == header
   expect_meadow_on(tab, stage)
 }
-
-// The smallest windows, those on each side of a change in the layout, and some common ones.
-pub const windows: List<(Int, Int)> = [
-  (320, 568), (568, 568), (569, 568), (568, 320),
-  (375, 600), (375, 900), (539, 600), (600, 600), (601, 600), (667, 300), (667, 375), (667, 561),
-  (700, 900), (701, 900), (741, 561), (768, 1024), (901, 561), (1199, 561), (1200, 300),
-  (1200, 561), (1920, 1080),
-]
 
 const places_all_over = List.filled_by(21 * 21, k => {
   vec2(F32(k % 21) * land.length, F32(k / 21) * land.breadth) / 20
@@ -147,7 +113,7 @@ test "in any window, any note is whole, covers no part of the meadow and doesn't
 
 test "in any window, an orchid's note and a tussock's are whole" {
   set_time_limit(20m)
-  tab = open_second_meadow()
+  tab = open_meadow(level: 2)
   for key in "9 a s s s s s s s s s s x 1".split(' ') { tab.press(key) }
 
   // An orchid has a longer note once it's held.
@@ -170,7 +136,7 @@ test "in any window, an orchid's note and a tussock's are whole" {
 
 test "in any window, the button that wakes the vine hides no figure, and takes no room" {
   set_time_limit(20m)
-  tab = open_second_meadow()
+  tab = open_meadow(level: 2)
   for (width, height) in windows {
     tab.press("r")
     _ = fit(tab, width, height)
@@ -197,7 +163,7 @@ test "the guide opens at its top, though it's taller than the window" {
 
 test "in any window, the advice on hiding an orchid and on freeing one is whole" {
   set_time_limit(20m)
-  tab = open_second_meadow()
+  tab = open_meadow(level: 2)
   tab.press("r")
   (is_gripped, is_paused) = each((false, false), (true, false), (true, true))
   if is_gripped {

@@ -1,25 +1,14 @@
 // Tests of the message that says why something was refused.
-import shading { Vec2, vec2 }
+import shading { vec2 }
 import test_tabs { BoundingBox, BrowserTab, becomes_true, css, wait }
 import ./draw/stage { Stage }
-import ./fitting { fit, is_inside, pixel_at, windows }
-import ./looking { open_second_meadow }
+import ./tests/helpers/boxes { covers, fit, is_inside, windows }
 import ./tests/helpers/meadow_two { orchid_at }
+import ./tests/helpers/tabs { open_meadow, touch_pixel, touch_place }
 
 with test_tabs
 
 const bare_grass = vec2(130, 72)
-
-// This fails if anything that would take the tap is in the way.
-fn touch(tab: BrowserTab, pixel: BoundingBox) {
-  tab.finger_down(css("canvas"), pixel.x + pixel.width / 2.0, pixel.y + pixel.height / 2.0)
-  tab.finger_up()
-  wait(200ms)
-}
-
-fn touch_place(tab: BrowserTab, stage: Stage, at: Vec2) {
-  touch(tab, pixel_at(stage, stage.point_of(at)))
-}
 
 fn expect_no_button_covered(tab: BrowserTab) {
   buttons = tab.bounding_boxes(css("button, summary"))
@@ -36,7 +25,7 @@ fn expect_one_whole_message(tab: BrowserTab, text: Str) {
 
 test "on the smallest phone, a message covers no button, and goes after three seconds" {
   set_time_limit(20m)
-  tab = open_second_meadow()
+  tab = open_meadow(level: 2)
   stage = fit(tab, 320, 568)
   tab.tap("Clover")
   touch_place(tab, stage, orchid_at)
@@ -50,7 +39,7 @@ test "on the smallest phone, a message covers no button, and goes after three se
 
 test "missed snips show one message, and taps reach the orchid and the meadow under it" {
   set_time_limit(20m)
-  tab = open_second_meadow()
+  tab = open_meadow(level: 2)
   for key in ["r", "g", "3"] { tab.press(key) }
   wait(33s)
   tab.press("p")
@@ -68,10 +57,10 @@ test "missed snips show one message, and taps reach the orchid and the meadow un
   expect tab.count(css(".toast")) == 0 and plant_clover(tab, message) == through_message
 }
 
-// Says that it was planted, or else why not.
-fn plant_clover(tab: BrowserTab, pixel: BoundingBox) -> Text {
+// Taps the middle of a box, and says that a clover was planted, or else why not.
+fn plant_clover(tab: BrowserTab, box: BoundingBox) -> Text {
   tab.press("4")
-  touch(tab, pixel)
+  touch_pixel(tab, vec2(F32(box.x + box.width / 2.0), F32(box.y + box.height / 2.0)))
   if tab.texts(css(".left"))[2] == "7" { "Planted" } else { tab.texts(css(".toast"))[0] }
 }
 
@@ -87,7 +76,7 @@ const orchid_places = List.filled_by(18 * 11, k => vec2(F32(45 + k % 18 * 5), F3
 
 test "in any window, just the latest message shows, over no button or orchid, and takes no tap" {
   set_time_limit(20m)
-  tab = open_second_meadow()
+  tab = open_meadow(level: 2)
   for (width, height) in windows {
     stage = fit(tab, width, height)
     tab.press("3")
@@ -97,7 +86,7 @@ test "in any window, just the latest message shows, over no button or orchid, an
     expect tab.texts(css("[aria-live=polite]")) == [needs_fungus]
 
     message = tab.bounding_box(css(".toast", text: needs_fungus))
-    expect not orchid_places.any(at => message.overlaps(pixel_at(stage, stage.point_of(at))))
+    expect not orchid_places.any(at => covers(message, at, stage))
     for share in [0.05, 0.5, 0.95] {
       tab.point_at(
         css("canvas"),
@@ -114,7 +103,7 @@ test "in any window, just the latest message shows, over no button or orchid, an
 
 test "a message is hidden while the guide is open, so it covers no button there" {
   set_time_limit(20m)
-  tab = open_second_meadow()
+  tab = open_meadow(level: 2)
   try_moving_orchid(tab, fit(tab, 320, 568))
   for button in ["Guide", "Start over", "Keep them"] {
     tab.click(button)
@@ -127,7 +116,7 @@ test "a message is hidden while the guide is open, so it covers no button there"
 
 test "a message covers no button of the result, if the game ends while it shows" {
   set_time_limit(20m)
-  tab = open_second_meadow()
+  tab = open_meadow(level: 2)
   (width, height) = each((320, 568), (568, 320), (1280, 720))
   stage = fit(tab, width, height)
   for key in ["r", "g"] { tab.press(key) }

@@ -4,8 +4,9 @@ import test_tabs { BrowserTab, TestColor, css, wait }
 import ./draw/daylight { Daylight }
 import ./draw/stage { to_ground }
 import ./sim/land
+import ./tests/helpers/pictures { colors_near, crown_colors, develop, is_blue }
+import ./tests/helpers/tabs { layout, open_meadow }
 import ./world { World }
-import ./looking { colors_near, crown_colors, develop, is_blue, layout, open_meadow }
 
 with test_tabs
 

@@ -3,27 +3,29 @@ import shading { Vec2, direction, vec2 }
 import test_tabs { BrowserTab, TestColor, becomes_true, css, wait }
 import ./draw/daylight { Daylight }
 import ./draw/stage { Stage }
-import ./fitting { fit, pixel_at }
-import ./looking {
-  color_at, colors_near, develop, is_orange, is_pale, layout, open_second_meadow, point_at, tap,
-}
 import ./sim/game { Game }
-import ./tests/helpers/meadow_two { orchid_at }
+import ./tests/helpers/boxes { fit }
+import ./tests/helpers/meadow_two { orchid_at, pause_at_the_grip, warning }
+import ./tests/helpers/pictures {
+  color_at_pixel, colors_near, develop, is_orange, is_pale, pink_around, red_around,
+}
+import ./tests/helpers/pixels { pixel_of_place }
+import ./tests/helpers/tabs { click_place, layout, mouse_to_point, open_meadow }
 import ./world { first_seed }
 
 with test_tabs
 
 test "an orchid has a note, it can't be moved, and the guide has it and the tussock" {
   set_time_limit(20m)
-  tab = open_second_meadow()
+  tab = open_meadow(level: 2)
   tab.press("2")
-  point_at(tab, layout.point_of(orchid_at) - vec2(0, 8))
+  mouse_to_point(tab, layout.point_of(orchid_at) - vec2(0, 8))
   wait(400ms)
   expect tab.texts(css(".note h3")) == ["Fragrant orchid Gymnadenia conopsea"]
   expect tab.is_visible("Free, with 300 sap and a scent of 120.")
 
   tab.pointer_down()
-  point_at(tab, layout.point_of(vec2(6, 10)))
+  mouse_to_point(tab, layout.point_of(vec2(6, 10)))
   tab.pointer_up()
   wait(400ms)
   expect tab.is_visible("An orchid can't be moved. It needs the fungus in its soil.")
@@ -42,18 +44,15 @@ fn is_orchid_pink(color: TestColor) -> Bool {
 
 // How many pixels are an orchid's bright pink, in the column above the place where a plant stands.
 fn pink_above(tab: BrowserTab, stage: Stage, at: Vec2) -> Int {
-  foot = pixel_at(stage, stage.point_of(at))
+  foot = pixel_of_place(at, stage)
   List
-    .filled_by(
-      60,
-      k => tab.color_at(css("canvas"), foot.x + F64(k % 3 - 1), foot.y - F64(k / 3 + 6)),
-    )
+    .filled_by(60, k => color_at_pixel(tab, foot + vec2(F32(k % 3 - 1), -F32(k / 3 + 6))))
     .count(is_orchid_pink)
 }
 
 test "on a phone, by day and at full night, an orchid can be told from the clover and the thyme" {
   set_time_limit(20m)
-  tab = open_second_meadow()
+  tab = open_meadow(level: 2)
   stage = fit(tab, 375, 600)
   game = Game(2, first_seed)
   others = game.meadow.vine.hosts.filter(host => host.species is :clover | :thyme)
@@ -70,24 +69,9 @@ test "on a phone, by day and at full night, an orchid can be told from the clove
   }
 }
 
-// The colors of twenty points on the ring round a place.
-fn ring_colors(tab: BrowserTab, at: Vec2) -> List<TestColor> {
-  develop(tab)
-  List.filled_by(20, k => color_at(tab, layout.point_of(at) + direction(F32(k)) * 5.5))
-}
-
-fn pink_around(tab: BrowserTab, at: Vec2) -> Int {
-  ring_colors(tab, at).count(color => color.r > color.g + 10 and color.b > color.g)
-}
-
-fn red_around(tab: BrowserTab, at: Vec2) -> Int {
-  ring_colors(tab, at)
-    .count(color => color.r > 200 and color.r > color.g + 60 and color.r > color.b + 60)
-}
-
 test "an orchid that's gripped is marked and warned of, and its death ends the game" {
   set_time_limit(20m)
-  tab = open_second_meadow()
+  tab = open_meadow(level: 2)
   expect red_around(tab, orchid_at) == 0 and tab.count(css(".alarm")) == 0
   tab.press("g")
   expect becomes_true(60s, () => tab.has_text(css(".advice"), "The vine has hold of an orchid!"))
@@ -98,23 +82,11 @@ test "an orchid that's gripped is marked and warned of, and its death ends the g
   expect red_around(tab, orchid_at) > 10
 }
 
-const warning =
-  "The vine has hold of an orchid! Snip the coil in the middle of its ring to free it."
-
-// Wakes the vine at once, and pauses with the shears chosen once it has gripped the orchid. It has
-// slept for a second since the reload, so the meadow is restarted first.
-fn pause_at_the_grip(tab: BrowserTab) {
-  for key in ["r", "g", "3"] { tab.press(key) }
-  wait(31s)
-  expect not tab.is_visible(warning) and becomes_true(1s, () => tab.is_visible(warning))
-  tab.press("p")
-}
-
 test "a snip frees an orchid and ends the warning, until another tip grips it" {
   set_time_limit(20m)
-  tab = open_second_meadow()
+  tab = open_meadow(level: 2)
   pause_at_the_grip(tab)
-  tap(tab, orchid_at)
+  click_place(tab, orchid_at)
   expect tab.texts(css(".left")) == ["6", "9", "8"] and tab.count(css(".alarm")) == 0
   expect tab.is_visible("Free, with 300 sap and a scent of 120.")
   tab.press("q")
@@ -132,11 +104,11 @@ test "a snip frees an orchid and ends the warning, until another tip grips it" {
 
 test "pausing leaves the warning, until the orchid is freed" {
   set_time_limit(20m)
-  tab = open_second_meadow()
+  tab = open_meadow(level: 2)
   pause_at_the_grip(tab)
   wait(400ms)
   expect tab.texts(css(".advice")) == ["Paused. {warning}"]
-  tap(tab, orchid_at)
+  click_place(tab, orchid_at)
   tab.press("q")
   wait(400ms)
   expect tab.texts(css(".advice")) == ["Paused. You can still plant, move and snip."]
@@ -152,13 +124,13 @@ fn shears_marks(tab: BrowserTab, center: Vec2) -> Int {
 
 test "on a held orchid's flower or foot, the shears' ring is round its coil, and a click frees it" {
   set_time_limit(20m)
-  tab = open_second_meadow()
+  tab = open_meadow(level: 2)
   center = layout.point_of(orchid_at)
   pause_at_the_grip(tab)
-  point_at(tab, center - vec2(9, 2))
+  mouse_to_point(tab, center - vec2(9, 2))
   expect shears_marks(tab, center) < 2
   for offset in [vec2(0, 3.4), vec2(-3.7, -0.3), vec2(0, -8.4)] {
-    point_at(tab, center + offset)
+    mouse_to_point(tab, center + offset)
     expect shears_marks(tab, center) == 4
   }
 
@@ -176,7 +148,7 @@ fn coil_pixels(tab: BrowserTab, at: Vec2) -> Int {
 
 test "no coil is drawn on an orchid that has been freed" {
   set_time_limit(20m)
-  tab = open_second_meadow()
+  tab = open_meadow(level: 2)
   pause_at_the_grip(tab)
 
   // A coil takes two seconds to wind up the stalk.
@@ -184,7 +156,7 @@ test "no coil is drawn on an orchid that has been freed" {
   wait(2s)
   tab.press("p")
   expect coil_pixels(tab, orchid_at) > 5
-  tap(tab, orchid_at)
+  click_place(tab, orchid_at)
   tab.press("q")
   expect coil_pixels(tab, orchid_at) == 0
 }

@@ -1,6 +1,6 @@
 // Tests of pausing and hurrying.
 import test_tabs { css, wait }
-import ./looking { open_meadow }
+import ./tests/helpers/tabs { open_meadow }
 
 test "R and N choose the fan, and keep a pause but not a hurry" with test_tabs {
   set_time_limit(20m)

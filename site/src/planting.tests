@@ -1,9 +1,9 @@
 // Tests of planting seedlings and moving flowers.
 import shading { vec2 }
 import test_tabs { css, wait }
-import ./looking { open_second_meadow }
 import ./report { Report }
 import ./sim/game { Refusal }
+import ./tests/helpers/tabs { open_meadow }
 import ./tests/helpers/worlds { click, open_world }
 import ./ui/words
 
@@ -23,7 +23,7 @@ test "a click with Move that doesn't drag does nothing to a flower, and is refus
 
 test "the right button plants nothing, and gets no message" with test_tabs {
   set_time_limit(20m)
-  tab = open_second_meadow()
+  tab = open_meadow(level: 2)
   tab.resize(1280, 720)
   tab.click("Clover")
   tab.point_at(css("canvas"), 640.0, 360.0)

@@ -1,11 +1,11 @@
 // Tests of what follows a press that's refused.
 import shading { vec2 }
 import test_tabs { css, wait }
-import ./looking { open_meadow }
 import ./report { Report }
 import ./sim/game { Refusal }
 import ./tests/helpers/games { place_of }
 import ./tests/helpers/pixels { pixel_of_place }
+import ./tests/helpers/tabs { open_meadow }
 import ./tests/helpers/worlds { drag, open_world, point_at, stage_of }
 
 test "a refused drag of the first nettle leaves the crossing as if it were only watched" {

@@ -1,6 +1,6 @@
 // Tests of when the page's vine wakes.
 import test_tabs { BrowserTab, css, wait }
-import ./looking { open_second_meadow }
+import ./tests/helpers/tabs { open_meadow }
 
 with test_tabs
 
@@ -8,7 +8,7 @@ fn has_fed(tab: BrowserTab) -> Bool { tab.texts(css(".ledger b"))[0] != "0" }
 
 test "after a reload, a vine that's left alone sleeps for ten seconds" {
   set_time_limit(20m)
-  tab = open_second_meadow()
+  tab = open_meadow(level: 2)
   wait(8s)
   expect not has_fed(tab) and tab.is_visible("Wake the vine")
   wait(3s)
@@ -17,7 +17,7 @@ test "after a reload, a vine that's left alone sleeps for ten seconds" {
 
 test "any key, or a look at the guide, keeps the vine asleep until its button is pressed" {
   set_time_limit(20m)
-  tab = open_second_meadow()
+  tab = open_meadow(level: 2)
   wait(1s)
   key = each(some("1"), some("q"), none)
   if key is some(name) {

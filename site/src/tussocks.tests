@@ -1,22 +1,12 @@
 // Tests of what the page shows of a tussock.
-import shading { Vec2, vec2 }
-import test_tabs { BrowserTab, css, wait }
-import ./fitting { fit, pixel_at }
-import ./looking {
-  colors_near, crown_colors, develop, is_pale, layout, open_meadow, open_second_meadow, point_at,
-  tap,
-}
+import shading { vec2 }
+import test_tabs { css, wait }
+import ./tests/helpers/boxes { fit }
 import ./tests/helpers/meadow_two { orchid_at }
+import ./tests/helpers/pictures { colors_near, crown_colors, is_pale, reach_marks }
+import ./tests/helpers/tabs { click_place, layout, mouse_to_point, open_meadow, touch_place }
 
 with test_tabs
-
-// How many of three points that are eight inches from a place have a dot on them.
-fn reach_marks(tab: BrowserTab, at: Vec2) -> Int {
-  develop(tab)
-  [vec2(8, 0), vec2(0, 8), vec2(-8, 0)].count(offset => {
-    colors_near(tab, layout.point_of(at + offset), spacing: 0.5).any(is_pale)
-  })
-}
 
 test "a tussock's reach shows while it's placed, pointed at or carried, and at no other time" {
   set_time_limit(20m)
@@ -25,19 +15,19 @@ test "a tussock's reach shows while it's placed, pointed at or carried, and at n
   tab.click("Pause")
   (first, second) = (vec2(6, 10), vec2(6, 60))
   tab.click("Daisy")
-  point_at(tab, layout.point_of(first))
+  mouse_to_point(tab, layout.point_of(first))
   expect reach_marks(tab, first) == 0
   tab.press("9")
   expect reach_marks(tab, first) == 3 and tab.attribute("Tussock", "aria-pressed") == "true"
 
-  tap(tab, first)
+  click_place(tab, first)
   tab.press("2")
   expect reach_marks(tab, first) == 3
   expect tab.texts(css(".note h3")) == ["Tussock Deschampsia cespitosa"]
   expect tab.is_visible("No sap. It catches any scent within eight inches.")
 
   tab.pointer_down()
-  point_at(tab, layout.point_of(second))
+  mouse_to_point(tab, layout.point_of(second))
   expect reach_marks(tab, second) == 3
   tab.pointer_up()
   tab.press("q")
@@ -51,46 +41,43 @@ test "a tussock's reach shows while it's placed, pointed at or carried, and at n
 
 test "inside an orchid's ring, a tussock's reach shows where a tap then plants it" {
   set_time_limit(20m)
-  tab = open_second_meadow()
+  tab = open_meadow(level: 2)
   (aim, landing) = (vec2(49, 24.5), vec2(52.54, 26.3))
   tab.click("Pause")
   tab.click("Clover")
-  tap(tab, aim)
+  click_place(tab, aim)
   expect tab.is_visible("That's too close to another plant.")
   expect reach_marks(tab, landing) == 0
 
   tab.click("Tussock")
-  point_at(tab, layout.point_of(aim))
+  mouse_to_point(tab, layout.point_of(aim))
   expect reach_marks(tab, landing) == 3
 
   // There's no reach round the pointer. On its other sides, the two plants' rings are pale too.
   expect not colors_near(tab, layout.point_of(aim + vec2(0, 8)), spacing: 0.5).any(is_pale)
-  tap(tab, aim)
+  click_place(tab, aim)
   expect tab.texts(css(".left")) == ["6", "10", "7"]
 
   // Its reach shows round the place where it stands, when it's pointed at.
   tab.click("Fan")
-  point_at(tab, layout.point_of(landing))
+  mouse_to_point(tab, layout.point_of(landing))
   expect reach_marks(tab, landing) == 3
   expect tab.texts(css(".note h3")) == ["Tussock Deschampsia cespitosa"]
 }
 
 test "on an orchid's flower, a tussock's reach shows beside the orchid" {
   set_time_limit(20m)
-  tab = open_second_meadow()
+  tab = open_meadow(level: 2)
   tab.press("9")
-  point_at(tab, layout.point_of(orchid_at) - vec2(0, 8.4))
+  mouse_to_point(tab, layout.point_of(orchid_at) - vec2(0, 8.4))
   expect reach_marks(tab, vec2(47, 18)) == 3
 }
 
 test "on the smallest phone, a finger on the orchid plants a tussock" {
   set_time_limit(20m)
-  tab = open_second_meadow()
+  tab = open_meadow(level: 2)
   stage = fit(tab, 320, 568)
   tab.tap("Tussock")
-  orchid = pixel_at(stage, stage.point_of(orchid_at))
-  tab.finger_down(css("canvas"), orchid.x, orchid.y)
-  tab.finger_up()
-  wait(400ms)
+  touch_place(tab, stage, orchid_at)
   expect tab.texts(css(".left")) == ["6", "10", "7"]
 }
