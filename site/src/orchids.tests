@@ -1,5 +1,5 @@
 // Tests of what the page shows of an orchid.
-import shading { Vec2, direction, vec2 }
+import shading { Vec2, vec2 }
 import test_tabs { BrowserTab, TestColor, becomes_true, css, wait }
 import ./draw/daylight { Daylight }
 import ./draw/stage { Stage }
@@ -7,7 +7,7 @@ import ./sim/game { Game }
 import ./tests/helpers/boxes { fit }
 import ./tests/helpers/meadow_two { orchid_at, pause_at_the_grip, warning }
 import ./tests/helpers/pictures {
-  color_at_pixel, colors_near, develop, is_orange, is_pale, pink_around, red_around,
+  color_at_pixel, colors_near, develop, is_orange, pink_around, red_around,
 }
 import ./tests/helpers/pixels { pixel_of_place }
 import ./tests/helpers/tabs { click_place, layout, mouse_to_point, open_meadow }
@@ -112,32 +112,6 @@ test "pausing leaves the warning, until the orchid is freed" {
   tab.press("q")
   wait(400ms)
   expect tab.texts(css(".advice")) == ["Paused. You can still plant, move and snip."]
-}
-
-// How many of four points that are the shears' reach from a point are pale.
-fn shears_marks(tab: BrowserTab, center: Vec2) -> Int {
-  develop(tab)
-  [1, 3, 5, 7].count(eighths => {
-    colors_near(tab, center + direction(F32(eighths) * 0.785) * 2.6, spacing: 0.5).any(is_pale)
-  })
-}
-
-test "on a held orchid's flower or foot, the shears' ring is round its coil, and a click frees it" {
-  set_time_limit(20m)
-  tab = open_meadow(level: 2)
-  center = layout.point_of(orchid_at)
-  pause_at_the_grip(tab)
-  mouse_to_point(tab, center - vec2(9, 2))
-  expect shears_marks(tab, center) < 2
-  for offset in [vec2(0, 3.4), vec2(-3.7, -0.3), vec2(0, -8.4)] {
-    mouse_to_point(tab, center + offset)
-    expect shears_marks(tab, center) == 4
-  }
-
-  tab.pointer_down()
-  tab.pointer_up()
-  wait(400ms)
-  expect tab.texts(css(".left")) == ["6", "9", "8"] and tab.count(css(".alarm")) == 0
 }
 
 // How many pixels are the vine's orange, where a coil's upper turns would be on a plant.

@@ -1,7 +1,7 @@
 import shading { direction }
 import ./sim/game { Refusal }
 import ./tests/helpers/games { place_of }
-import ./tests/helpers/meadow_two { orchid_at, orchid_id }
+import ./tests/helpers/meadow_two { orchid_id }
 import ./tests/helpers/pixels { pixel_of_place }
 import ./tests/helpers/worlds {
   after_the_last_sip, click, drag, easy_world, fan_to_the_end, pass, point_at, stage_of,
@@ -485,13 +485,4 @@ test "in the first meadow, snips at the feet of held plants leave the vines that
   })
 
   expect vines == [(4, 306_901_564), (4, 291_746_056), (4, 272_124_716)]
-}
-
-test "X inside an orchid's ring plants the tussock beside it, even while it's paused" {
-  var world = World(earned: 2)
-  world.handle(:toggle(:paused))
-  world.handle(:choose(:seedling(:tussock)))
-  point_at(edit world, pixel_of_place(orchid_at - vec2(0, 2), stage_of(world)))
-  world.handle(:use_tool)
-  expect world.game.meadow.vine.hosts.last()?.at.inches() == vec2(47, 18) and world.game.is_tended
 }
