@@ -1,10 +1,10 @@
 import shading { vec2 }
-import test_tabs { BrowserTab, css, open_tab, wait }
+import test_tabs { BrowserTab, css, wait }
 import ./draw/butterflies
 import ./draw/stage { Stage, to_ground }
 import ./rules/host { Species }
 import ./sim/land
-import ./tests/helpers/games { first_game, place_of }
+import ./tests/helpers/games { first_game }
 import ./tests/helpers/pictures {
   color_at_pixel, color_at_point, colors_near, crown_colors, develop, is_blue, is_brown, is_green,
   is_lemon, is_orange, is_pale, is_pink, is_violet, is_white,
@@ -14,15 +14,8 @@ import ./tests/helpers/tabs {
   click_place, host_point, layout, level_after_reload, level_key, mouse_to_point, open_meadow,
   press_keys, win_on_page,
 }
-import ./ui/words
 
 with test_tabs
-
-test "a browser without a GPU is told so" {
-  tab = open_tab("/")
-  wait(1s)
-  expect tab.is_visible("This page needs WebGPU.")
-}
 
 test "there's sky above, blades of grass below, and water where the brook is" {
   set_time_limit(20m)
@@ -105,21 +98,6 @@ test "scent trails downwind of a thyme, and a tip shines and points the way to i
       .filled_by(25, k => color_at_point(tab, point.mix(plant, 0.2 + F32(k) * 0.012)))
       .count(color => color.r > 180)
     > 2
-}
-
-test "dragging sends pale streaks of wind across the grass" {
-  set_time_limit(20m)
-  tab = open_meadow()
-  across = List.filled_by(90, k => vec2(-86 + F32(k) * 0.25, -28))
-  develop(tab)
-  expect not across.any(point => is_pale(color_at_point(tab, point)))
-
-  mouse_to_point(tab, vec2(-75, -40))
-  tab.pointer_down()
-  mouse_to_point(tab, vec2(-75, -34))
-  wait(2s)
-  develop(tab)
-  expect across.count(point => is_pale(color_at_point(tab, point))) > 2
 }
 
 test "while it's paused, flowers can be planted and moved, and each is counted" {
@@ -391,109 +369,6 @@ test "the shears show their reach, and leave a gap in the stem" {
   expect colors_near(tab, layout.point_of(joint) + vec2(0, 2.6), spacing: 0.6).any(is_pale)
 }
 
-test "a game waits while the GPU is away, and then carries on" {
-  set_time_limit(20m)
-  tab = open_meadow()
-  wait(15s)
-  expect not tab.is_visible("0%")
-  tab.lose_gpu()
-  wait(3s)
-  expect tab.is_visible("This page needs WebGPU.")
-  wait(5s)
-  develop(tab)
-  expect tab.count(css(".figure")) == 2 and not tab.is_visible("0%")
-  expect colors_near(tab, host_point(first_game(), 0)).any(is_orange)
-}
-
-test "a flower that's let go while the GPU is away doesn't stick to the pointer" {
-  set_time_limit(20m)
-  tab = open_meadow()
-  wait(1s)
-  tab.press("2")
-  mouse_to_point(tab, host_point(first_game(), 40))
-  tab.pointer_down()
-  mouse_to_point(tab, layout.point_of(vec2(6, 10)))
-  wait(400ms)
-  expect tab.count(css(".note")) == 1
-
-  tab.lose_gpu()
-  wait(1s)
-  tab.pointer_up()
-  wait(8s)
-  mouse_to_point(tab, layout.point_of(vec2(6, 70)))
-  wait(400ms)
-  expect tab.count(css(".note")) == 0 and tab.texts(css(".left")) == ["6", "10", "8"]
-}
-
-type Interruption = lost_gpu | guide | second_finger | canceled_touch
-
-// Whatever gets in the way, the finger is up by the end of this.
-fn interrupt(tab: BrowserTab, interruption: Interruption) {
-  match interruption {
-    :lost_gpu => tab.lose_gpu(missing_for: 1s)
-    :guide => tab.press_in("Guide", "enter")
-    :second_finger => tab.finger_down(css("canvas"), 300.0, 200.0, finger: 2)
-    :canceled_touch => return tab.cancel_touch()
-  }
-
-  wait(400ms)
-  tab.finger_up()
-  if interruption == :guide { tab.click("Back to the meadow") }
-  if interruption == :second_finger { tab.finger_up(finger: 2) }
-  wait(3s)
-}
-
-test "the hand is empty after a drag, whatever interrupted it" {
-  set_time_limit(20m)
-  tab = open_meadow()
-  wait(1s)
-  tab.press("2")
-  flower = pixel_of_place(place_of(first_game(), 40), layout)
-  tab.finger_down(css("canvas"), F64(flower.x), F64(flower.y))
-  tab.finger_move(css("canvas"), 100.0, 150.0)
-  wait(400ms)
-  expect tab.count(css(".note")) == 1
-
-  interrupt(tab, each(Interruption.all))
-  mouse_to_point(tab, layout.point_of(vec2(6, 70)))
-  wait(400ms)
-  expect tab.count(css(".note")) == 0
-}
-
-test "holding the P key down pauses the game, and leaves it paused" {
-  set_time_limit(20m)
-  tab = open_meadow()
-  wait(1s)
-  tab.key_down("p")
-  tab.key_repeat("p")
-  tab.key_up("p")
-  wait(400ms)
-  expect tab.attribute("Pause", "aria-pressed") == "true"
-}
-
-// The tool and the pace, and the limit, which tells one meadow from another.
-fn choices(tab: BrowserTab) -> List<Text> {
-  tab.texts(css("[aria-pressed=true] span")) + tab.texts(css(".figure"))[1..]
-}
-
-test "no shortcut chooses anything more for being held down" {
-  set_time_limit(20m)
-  tab = open_meadow()
-  wait(1s)
-  for command in keys.commands {
-    tab.key_down(command.keys)
-    wait(400ms)
-    chosen = choices(tab)
-    for _ in 0..2 {
-      tab.key_repeat(command.keys)
-      wait(200ms)
-      expect choices(tab) == chosen
-    }
-
-    tab.key_up(command.keys)
-  }
-}
-
 test "on a phone, the vine starts at the bottom, clear of the tools" {
   set_time_limit(20m)
   tab = open_meadow()
@@ -532,35 +407,4 @@ test "the tools are clear of the meadow in windows of every shape" {
   for width in [320, 390, 568, 700, 950] {
     for height in [320, 480, 660] { expect_meadow_above_tools(tab, width, height) }
   }
-}
-
-test "a seedling can be planted with the keyboard alone" {
-  set_time_limit(20m)
-  tab = open_meadow()
-  wait(1s)
-  press_keys(tab, "5 a a w w w w x")
-  expect tab.texts(css(".left")) == ["6", "10", "7"]
-}
-
-test "every tool that's counted can be used with the keys, and a note can be read" {
-  set_time_limit(20m)
-  tab = open_meadow()
-  wait(6s)
-
-  // The hand starts on the vine's first host, and each step is two inches.
-  press_keys(tab, "p a")
-  expect tab.texts(css(".note h3")) == ["Nettle Urtica dioica"]
-  press_keys(tab, "3 x")
-  expect tab.texts(css(".left")) == ["6", "9", "8"]
-
-  press_keys(tab, "a w")
-  for k, species in land.wildflowers {
-    press_keys(tab, "w w w {k + 4} x")
-    expect tab.texts(css(".note h3 span")) == [words.name(species)]
-  }
-
-  press_keys(tab, "2 x w w q")
-  expect tab.texts(css(".left")) == ["6", "9", "3"]
-  press_keys(tab, "a a w w w w x a a x")
-  expect tab.texts(css(".left")) == ["5", "9", "3"]
 }

@@ -1,11 +1,6 @@
-import shading { direction }
-import ./sim/game { Refusal }
-import ./tests/helpers/games { place_of }
-import ./tests/helpers/meadow_two { orchid_id }
 import ./tests/helpers/pixels { pixel_of_place }
 import ./tests/helpers/worlds {
-  after_the_last_sip, click, drag, easy_world, fan_to_the_end, pass, point_at, stage_of,
-  watch_to_the_end, win,
+  after_the_last_sip, click, easy_world, fan_to_the_end, pass, stage_of, watch_to_the_end, win,
 }
 
 // A world in which the player is in the middle of a game.
@@ -19,91 +14,6 @@ pub fn seeded(level: Size, seed: Int) -> World {
 }
 
 pub fn window_of(world: World) -> Vec2 { world.pixels }
-
-test "time stops while it's paused, and runs three times as fast when it's hurried" {
-  var world = World()
-  world.handle(:toggle(:paused))
-  pass(edit world, 2)
-  expect world.game.meadow.tick == 0
-  world.handle(:toggle(:hurried))
-  pass(edit world, 2)
-  expect 59 <= world.game.meadow.tick <= 60
-  world.handle(:toggle(:hurried))
-  expect world.pace == :steady
-}
-
-test "an arrow key blows the way that it points on the screen" (is_tall: Bool) {
-  var world = World()
-  if is_tall { world.resize(400, 800) }
-  pass(edit world, 3)
-  world.handle(:blow(vec2(0, 1)))
-  expect world.game.meadow.breeze.gusts.map(gust => gust.velocity)
-    == [if is_tall { vec2(-9, 0) } else { vec2(0, 9) }]
-}
-
-test "a slow drag to the right blows to the right, even in a hurry" {
-  var world = World()
-  world.handle(:toggle(:hurried))
-  window = window_of(world)
-  expect drag(edit world, window / 2, window * vec2(0.12, 0), frames: 120) is none
-  gusts = world.game.meadow.breeze.gusts
-  expect gusts.size > 20 and gusts.all(gust => gust.velocity.x > 0)
-}
-
-test "a flick that's over within one tick still blows" {
-  var world = World()
-  window = window_of(world)
-  expect drag(edit world, window / 2, window * vec2(0.2, 0), frames: 4) is none
-  expect world.game.meadow.breeze.gusts.map(gust => gust.velocity) == [vec2(9, 0)]
-}
-
-type Tenths = Int where 0 <= it <= 9
-
-test "any drag ends up blowing the way that it went, and none blows while it's paused" (
-  pace: Pace,
-  has_shears: Bool,
-  is_tall: Bool,
-  bearing: u8,
-  length: Tenths,
-  frames: u8,
-  into_tick: Tenths,
-) {
-  set_time_limit(2m)
-  var world = World()
-  if is_tall { world.resize(400, 800) }
-  world.pass_time(F32(into_tick) / 100)
-  world.handle(:toggle(pace))
-  if has_shears { world.handle(:choose(:shears)) }
-  across = direction(F32(bearing)) * (0.02 + F32(length) * 0.02) * window_of(world)
-  expect drag(edit world, window_of(world) / 2, across, frames: Int(frames) / 2 + 1) is none
-
-  gusts = world.game.meadow.breeze.gusts
-  expect gusts.is_empty() == (pace == :paused) and world.game.is_tended == (pace != :paused)
-  expect gusts.all(gust => gust.velocity.length() > 1)
-  blown = stage_of(world).turn((gusts.last() else return).velocity).normalize_or_zero()
-  expect blown.dot(across.normalize_or_zero()) > 0.98
-}
-
-test "the keys fan wherever the hand is, the way that it's moved on the screen" (is_tall: Bool) {
-  var world = World()
-  if is_tall { world.resize(400, 800) }
-  for _ in 0..6 { world.handle(:nudge(vec2(0, -1))) }
-  world.handle(:use_tool)
-  world.handle(:nudge(vec2(1, 0)))
-  pass(edit world, 1)
-  world.handle(:use_tool)
-  gusts = world.game.meadow.breeze.gusts
-  expect gusts.last()?.from == if is_tall { vec2(17, 42) } else { vec2(9, 30) }
-  expect gusts.last()?.velocity == if is_tall { vec2(0, 1.4) } else { vec2(1.4, 0) }
-  pass(edit world, 4)
-  expect world.game.meadow.breeze.gusts.is_empty()
-}
-
-test "the keys can't lose the hand off the edge of the meadow" {
-  var world = World()
-  for _ in 0..100 { world.handle(:nudge(vec2(1, -1))) }
-  expect world.hand.at == vec2(156, 0)
-}
 
 test "with nobody playing, one meadow follows another" {
   var world = World()
@@ -187,20 +97,6 @@ test "hurrying a crossing, or fanning once it's over, is still only watching" {
   expect world.game.level == 1
 }
 
-test "arrows that are pressed while it's paused leave a crossing just as if it were watched" {
-  var world = easy_world(), watched = easy_world()
-  pass(edit world, 3)
-  world.handle(:toggle(:paused))
-  for _ in 0..60 { world.handle(:blow(vec2(-1, 0))) }
-  world.handle(:toggle(:paused))
-  expect world.game.meadow.breeze.gusts.size == 0
-
-  watch_to_the_end(edit world)
-  watch_to_the_end(edit watched)
-  expect world.game.meadow.vine == watched.game.meadow.vine
-  expect world.game.ending?.verdict == :crossed and not world.game.is_tended
-}
-
 test "a meadow that's lost, or left unfinished, leads to another of the same level" (
   is_lost: Bool,
 ) {
@@ -235,114 +131,6 @@ test "a new meadow is always of the highest level earned, however the games befo
     if play == :left_running { pass(edit world, 17) }
     world.handle(if is_retried { :retry } else { :move_on })
     expect world.game.level == if is_retried { level } else { earned }
-  }
-}
-
-type Step =
-  | point(i8, i8)
-  | press
-  | drag
-  | lift(Bool)
-  | let_go
-  | nudge(u8)
-  | use_tool
-  | choose(Tool)
-  | toggle(Pace)
-  | blow(u8)
-  | wake
-  | stay
-  | retry
-  | move_on
-  | start_over
-  | resize(u8, u8)
-  | wait(Tenths)
-
-fn take_step(edit world: World, step: Step) {
-  input: Input = match step {
-    :point(x, y) => :point(vec2(0.5, 0.5) + vec2(F32(x), F32(y)) / 200)
-    :press => :press
-    :drag => :drag
-    :lift(is_tap) => :lift(is_tap)
-    :let_go => :let_go
-    :nudge(bearing) => :nudge(direction(F32(bearing)))
-    :use_tool => :use_tool
-    :choose(tool) => :choose(tool)
-    :toggle(pace) => :toggle(pace)
-    :blow(bearing) => :blow(direction(F32(bearing)))
-    :wake => :wake
-    :stay => :stay
-    :retry => :retry
-    :move_on => :move_on
-    :start_over => :start_over
-    :resize(width, height) => return world.resize(Int(width) * 10, Int(height) * 10)
-    :wait(tenths) => return world.pass_time(F32(tenths) / 10)
-  }
-
-  world.handle(input)
-}
-
-test "input in any order never panics, and a refusal leaves the game as it was" (
-  steps: List<Step>,
-  has_orchids: Bool,
-) {
-  set_time_limit(2m)
-  var world = World(earned: if has_orchids { 6 } else { 1 })
-  for step in steps {
-    before = world.game
-    _ = take_step(edit world, step) catch _ {
-      expect world.game.meadow.vine == before.meadow.vine and world.game.supplies == before.supplies
-    }
-
-    if world.plant_under_hand() is some(host) { expect host < world.game.meadow.vine.hosts.size }
-  }
-}
-
-// Every reason that there is to refuse a press.
-type Reason = Refusal where it is not :blocked(_) | :nothing_there
-
-// The trowel is on a plant that it can't pick up.
-fn about_to_be_refused(reason: Reason) -> World {
-  var world = if reason == :game_over { after_the_last_sip(true) } else { World(earned: 2) }
-  if reason == :used_up {
-    var game = copy world.game
-    for k in 0..6 { game.transplant(20, vec2(2, F32(k))) }
-    world = playing(game)
-  }
-
-  host = match reason {
-    :deep_rooted => 1
-    :needs_fungus => orchid_id
-    :used_up => 20
-    else => 0
-  }
-
-  world.handle(:choose(:trowel))
-  point_at(edit world, pixel_of_place(place_of(world.game, host), stage_of(world)))
-  world
-}
-
-// The keys, the clock and a second finger can all get in before the pointer is next pressed.
-test "after a press that's refused, a game goes just as if the pointer had only hovered" (
-  reason: Reason,
-  steps: List<Step>,
-  is_tap: Bool,
-) {
-  set_time_limit(5m)
-  var pressed = about_to_be_refused(reason), hovered = copy pressed
-  expect pressed.handle(:press) fails reason
-  hovered.handle(:stay)
-  last_steps: List<Step> = [:point(0, 0), :drag, :point(9, 9), :wait(2), :lift(is_tap)]
-  for step in steps + last_steps {
-    if step is :press { continue }
-    _ = take_step(edit pressed, step) catch _ { expect step is :use_tool }
-    if step is not :drag | :lift(_) {
-      _ = take_step(edit hovered, step) catch _ {}
-    }
-
-    (game, model) = (pressed.game, hovered.game)
-    expect game.meadow.breeze.gusts == model.meadow.breeze.gusts
-    expect game.meadow.vine == model.meadow.vine
-    expect game.supplies == model.supplies and game.is_tended == model.is_tended
   }
 }
 
@@ -455,14 +243,6 @@ test "waking doesn't make a crossing the player's own, but work that's done befo
   watch_to_the_end(edit world)
   expect world.game.ending?.verdict == :crossed
     and world.earned == if work == "none" { 2 } else { 3 }
-}
-
-test "the arrow keys blow over a sleeping vine" {
-  var world = World(earned: 2)
-  world.handle(:blow(vec2(-1, 0)))
-  expect world.game.meadow.breeze.gusts.map(gust => (gust.from, gust.velocity))
-    == [(vec2(19, 40), vec2(-9, 0))]
-  expect world.game.is_tended and world.game.is_asleep
 }
 
 // These figures are from before a snip could free an orchid.

@@ -6,6 +6,8 @@ import ../../world { World, playing, seeded, window_of }
 import ./games { at_the_last_sip }
 import ./pixels { stage_in }
 
+pub type Tenths = Int where 0 <= it <= 9
+
 // The meadow that a reload opens, in a window of 1280 by 720.
 pub fn open_world(level: Size) -> World {
   var world = World(earned: level)

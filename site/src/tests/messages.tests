@@ -1,10 +1,10 @@
 // Tests of the message that says why something was refused.
 import shading { vec2 }
 import test_tabs { BoundingBox, BrowserTab, becomes_true, css, wait }
-import ./draw/stage { Stage }
-import ./tests/helpers/boxes { covers, fit, is_inside, windows }
-import ./tests/helpers/meadow_two { orchid_at }
-import ./tests/helpers/tabs { open_meadow, touch_pixel, touch_place }
+import ../draw/stage { Stage }
+import ./helpers/boxes { covers, fit, is_inside, windows }
+import ./helpers/meadow_two { orchid_at }
+import ./helpers/tabs { open_meadow, touch_pixel, touch_place }
 
 with test_tabs
 
