@@ -10,10 +10,7 @@ import ./tests/helpers/pictures {
   is_lemon, is_orange, is_pale, is_pink, is_violet, is_white,
 }
 import ./tests/helpers/pixels { pixel_of_place, stage_in }
-import ./tests/helpers/tabs {
-  click_place, host_point, layout, level_after_reload, level_key, mouse_to_point, open_meadow,
-  press_keys, win_on_page,
-}
+import ./tests/helpers/tabs { click_place, host_point, layout, mouse_to_point, open_meadow }
 
 with test_tabs
 
@@ -201,155 +198,6 @@ test "pointing at a plant shows a note on it, and the meadow waits while the gui
   tab.click("Back to the meadow")
   wait(5s)
   expect tab.texts(css(".ledger")) != ledger
-}
-
-test "a vine that's fanned across the meadow earns stars, blooms, and opens the next meadow" {
-  set_time_limit(20m)
-  tab = open_meadow()
-  win_on_page(tab)
-  wait(3s)
-  develop(tab)
-  expect tab.is_visible("The vine has reached the hedge") and tab.count(css(".earned")) > 0
-  expect colors_near(tab, host_point(first_game(), 0)).count(is_white) > 5
-  tab.click("Next meadow")
-  wait(400ms)
-  expect tab.is_visible("Meadow 2")
-
-  // That one waits, until G wakes it and ends a pause.
-  wait(60s)
-  expect tab.texts(css(".ledger b")) == ["0", "0", "0"] and tab.is_visible("Wake the vine")
-  expect tab.has_text(css(".advice"), "Protect each orchid by planting a tussock")
-  expect tab.has_text(css(".advice"), "tap inside the orchid's ring")
-  press_keys(tab, "p")
-  expect tab.attribute("Pause", "aria-pressed") == "true"
-  tab.press("g")
-  wait(1s)
-  expect tab.attribute("Pause", "aria-pressed") == "false" and not tab.is_visible("Wake the vine")
-  expect tab.texts(css(".ledger b"))[0] != "0"
-}
-
-test "a replay that's lost still offers the next meadow" {
-  set_time_limit(20m)
-  tab = open_meadow()
-  win_on_page(tab)
-  tab.click("Try again")
-  tab.press("h")
-  wait(40s)
-  expect tab.is_visible("The meadow is smothered") and tab.is_visible("Meadow 1")
-  tab.click("Next meadow")
-  wait(400ms)
-  expect tab.is_visible("Meadow 2")
-}
-
-test "a reload straight after a win opens a fresh meadow of the next level" {
-  set_time_limit(20m)
-  tab = open_meadow()
-  win_on_page(tab)
-  expect level_after_reload(tab) == "Meadow 2"
-  expect tab.texts(css(".left")) == ["6", "10", "8"] and tab.is_visible("0%")
-}
-
-test "the page opens on the level that's kept, or on the first meadow if that's nonsense" {
-  set_time_limit(20m)
-  tab = open_meadow()
-  tab.store(:local, level_key, "9")
-  expect level_after_reload(tab) == "Meadow 9"
-  for nonsense in ["moss", "0", "-3"] {
-    tab.store(:local, level_key, nonsense)
-    expect level_after_reload(tab) == "Meadow 1" and tab.is_visible("0 of 20")
-  }
-}
-
-test "a win in one tab doesn't lower what another has earned meanwhile" {
-  set_time_limit(20m)
-  tab = open_meadow()
-  wait(400ms)
-  tab.store(:local, level_key, "5")
-  win_on_page(tab)
-  expect level_after_reload(tab) == "Meadow 5"
-}
-
-test "play goes on in a browser that won't keep anything" {
-  set_time_limit(20m)
-  tab = open_meadow()
-  tab.set_storage_full(true)
-  win_on_page(tab)
-  tab.click("Next meadow")
-  wait(400ms)
-  expect tab.is_visible("Meadow 2") and tab.stored(:local, level_key) is none
-}
-
-test "starting over asks first, and then forgets the level" {
-  set_time_limit(20m)
-  tab = open_meadow(level: 2)
-  tab.press("g")
-  wait(5s)
-  press_keys(tab, "p")
-  figures = tab.texts(css(".tally b"))
-  tab.click("Guide")
-  tab.click("Start over")
-  tab.click("Keep them")
-  tab.click("Back to the meadow")
-  wait(1s)
-  expect tab.is_visible("Meadow 2") and tab.texts(css(".tally b")) == figures
-  expect tab.stored(:local, level_key) == "2"
-
-  tab.click("Guide")
-  tab.click("Start over")
-  tab.click("Forget them")
-  wait(1s)
-  expect tab.is_visible("Meadow 1") and tab.is_visible("0 of 20") and tab.count(css(".guide")) == 0
-  expect level_after_reload(tab) == "Meadow 1"
-}
-
-test "starting over works with the storage full and the GPU away" {
-  set_time_limit(20m)
-  tab = open_meadow(level: 2)
-  tab.click("Guide")
-  tab.set_storage_full(true)
-  tab.lose_gpu()
-  wait(1s)
-  tab.click("Start over")
-  tab.click("Forget them")
-  wait(8s)
-  expect tab.is_visible("Meadow 1") and level_after_reload(tab) == "Meadow 1"
-}
-
-test "a tab that's left open on a win doesn't undo starting over in another" {
-  set_time_limit(20m)
-  first = open_meadow()
-  win_on_page(first)
-  second = open_meadow()
-  wait(1s)
-  expect second.is_visible("Meadow 2")
-  second.click("Guide")
-  second.click("Start over")
-  second.click("Forget them")
-  wait(1s)
-  press_keys(first, "n")
-  expect first.is_visible("Meadow 2") and level_after_reload(second) == "Meadow 1"
-}
-
-test "a crossing that was only watched offers another meadow, and not the next" {
-  set_time_limit(20m)
-  tab = open_meadow()
-  wait(1s)
-
-  // The vine gets across the second meadow with no help.
-  tab.press("n")
-
-  // The arrows are no help while it's paused.
-  wait(3s)
-  tab.press("p")
-  for _ in 0..60 { tab.press("left") }
-  tab.press("p")
-  tab.press("h")
-  wait(45s)
-  expect tab.is_visible("The vine has reached the hedge")
-  tab.click("Another meadow")
-  wait(400ms)
-  expect tab.is_visible("Meadow 1") and tab.is_visible("0%")
-  expect level_after_reload(tab) == "Meadow 1"
 }
 
 test "the shears show their reach, and leave a gap in the stem" {

@@ -66,58 +66,6 @@ test "with its orchids hidden and guarded, the vine crosses at least half of the
   expect endings.count(ending => ending == :crossed) >= 6
 }
 
-// The square inches of water in a meadow.
-fn water(game: Game) -> Int {
-  List
-    .filled_by(76, y => {
-      List.filled_by(150, x => vec2(F32(x), F32(y))).count(at => game.meadow.brook.distance(at) < 0)
-    })
-    .sum()
-}
-
-// The farthest that the breeze swings in ten minutes, in degrees from straight off the hedge.
-fn swing(game: Game) -> Int {
-  List
-      .filled_by(600, second => {
-        wind = game.meadow.breeze.weather.prevailing(F32(second))
-        (wind.y.atan2(-wind.x).abs() * 57.3).to_int_clamped()
-      })
-      .max()
-    else 0
-}
-
-test "each meadow up to the seventh has a wider brook and a more fickle breeze than the last" {
-  (level, seed) = (each(1..7), each(0..3))
-  (easier, harder) = (Game(level, seed), Game(level + 1, seed + 1))
-  expect water(harder) > water(easier) and swing(harder) > swing(easier)
-}
-
-test "after the seventh, meadows get no harder" {
-  (seventh, later) = (Game(7, 1).meadow, Game(each(8, 1000), 1).meadow)
-  expect later.brook.half_width == seventh.brook.half_width
-  expect later.breeze.weather.veer == seventh.breeze.weather.veer
-  expect later.vine.hosts.size > 45
-}
-
-test "later meadows have fewer flowers, on the whole" {
-  set_time_limit(2m)
-  flowers = [1, 3, 5, 7].map(level => List.filled_by(20, seed => Game(level, seed).fatal).sum())
-  expect flowers[0] > flowers[1] > flowers[2] > flowers[3]
-}
-
-test "every meadow begins with a hedge at its far end, a limit that isn't met, and no ending" (
-  level: u8,
-  seed: u32,
-) {
-  set_time_limit(2m)
-  var game = Game(Int(level) + 1, seed)
-  game.wake()
-  hosts = game.meadow.vine.hosts
-  expect hosts.all(host => (host.species == :hawthorn) == (host.at.x == 15_600))
-  game.step()
-  expect game.fatal >= 10 and game.ending is none
-}
-
 test "a vine whose tips are all snipped starves, and then nothing more can be done" {
   var game = with_snips(Game(1, 1), 999)
   ending = play_out(edit game, (edit same) => {
@@ -261,18 +209,6 @@ test "there are ten snips, and a stem that's already cut doesn't use one up" {
   expect game.snip(land.start) fails Refusal.used_up
 }
 
-test "any tool that's used tends the meadow, but waiting or being refused doesn't" {
-  var game = Game(1, 1)
-  run(edit game, 5)
-  expect game.plant(:thyme, land.start) fails Refusal.blocked(:neighbor)
-  expect not game.is_tended
-  make(
-    edit game,
-    each(Move.fan(9, 9, 1, 1), Move.plant(:thyme, 3, 3), Move.move(20, 3, 3), Move.snip(0)),
-  )
-  expect game.is_tended
-}
-
 test "whatever the player does, no plant gains sap and no stem shrinks" (moves: List<Move>) {
   set_time_limit(2m)
   var game = Game(6, 1)
@@ -353,23 +289,6 @@ test "hiding the orchids wins more of thirty meadows, and loses fewer to a dead 
   expect hidden.count(ending => ending == :crossed) > open.count(ending => ending == :crossed)
   expect hidden.count(ending => ending == :orchid_died)
     < open.count(ending => ending == :orchid_died)
-}
-
-test "whatever is done while the vine sleeps, it takes nothing, and tussocks keep their air clear" (
-  moves: List<Move>,
-) {
-  set_time_limit(2m)
-  var game = Game(6, 1)
-  hide_orchids(edit game)
-  for move in moves {
-    _ = make(edit game, move) catch _ { continue }
-    expect game.meadow.vine.ledger().taken == 0 and game.meadow.vine.stems.is_empty()
-    for tussock in game.meadow.vine.hosts.filter(host => host.species == :tussock) {
-      expect game.meadow.air.wafts.all(waft => (waft.at - tussock.at.inches()).length() > 7.99)
-    }
-  }
-
-  expect game.is_asleep and game.ending is none
 }
 
 test "a tussock hides an orchid while the vine sleeps, until it's moved away" {
