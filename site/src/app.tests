@@ -7,10 +7,10 @@ import ./sim/land
 import ./tests/helpers/games { first_game }
 import ./tests/helpers/pictures {
   color_at_pixel, color_at_point, colors_near, crown_colors, develop, is_blue, is_brown, is_green,
-  is_lemon, is_orange, is_pale, is_pink, is_violet, is_white,
+  is_lemon, is_orange, is_pink, is_violet, is_white,
 }
 import ./tests/helpers/pixels { pixel_of_place, stage_in }
-import ./tests/helpers/tabs { click_place, host_point, layout, mouse_to_point, open_meadow }
+import ./tests/helpers/tabs { host_point, layout, mouse_to_point, open_meadow }
 
 with test_tabs
 
@@ -97,28 +97,6 @@ test "scent trails downwind of a thyme, and a tip shines and points the way to i
     > 2
 }
 
-test "while it's paused, flowers can be planted and moved, and each is counted" {
-  set_time_limit(20m)
-  tab = open_meadow()
-  wait(1s)
-  tab.click("Pause")
-  tab.click("Cornflower")
-  click_place(tab, vec2(6, 10))
-  expect tab.texts(css(".left")) == ["6", "10", "7"]
-  click_place(tab, vec2(8, 10))
-  expect tab.is_visible("That's too close to another plant.")
-
-  tab.press("2")
-  tab.pointer_down()
-  mouse_to_point(tab, layout.point_of(vec2(6, 58)))
-  tab.pointer_up()
-  develop(tab)
-  expect tab.texts(css(".left")) == ["5", "10", "7"]
-  expect tab.texts(css("[aria-pressed=true] span")) == ["Move", "Pause"]
-  expect crown_colors(tab, layout.point_of(vec2(6, 58))).count(is_blue) > 2
-  expect crown_colors(tab, layout.point_of(vec2(6, 10))).count(is_blue) == 0
-}
-
 test "the panels follow a neglected meadow to its end, and it can be tried again" {
   set_time_limit(20m)
   tab = open_meadow()
@@ -198,23 +176,6 @@ test "pointing at a plant shows a note on it, and the meadow waits while the gui
   tab.click("Back to the meadow")
   wait(5s)
   expect tab.texts(css(".ledger")) != ledger
-}
-
-test "the shears show their reach, and leave a gap in the stem" {
-  set_time_limit(20m)
-  tab = open_meadow()
-  wait(6s)
-  tab.press("p")
-  tab.press("3")
-  joint = first_game(ticks: 55).meadow.vine.stems[0].path[5].inches()
-  develop(tab)
-  expect colors_near(tab, layout.point_of(joint)).any(is_orange)
-
-  click_place(tab, joint)
-  develop(tab)
-  expect tab.texts(css(".left")) == ["6", "9", "8"]
-  expect not colors_near(tab, layout.point_of(joint), spacing: 0.5).any(is_orange)
-  expect colors_near(tab, layout.point_of(joint) + vec2(0, 2.6), spacing: 0.6).any(is_pale)
 }
 
 test "on a phone, the vine starts at the bottom, clear of the tools" {

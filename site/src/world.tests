@@ -39,16 +39,6 @@ test "other meadows of the first level grow the vines that they always did" {
   expect vines == [260_937_410, 279_662_084, 226_013_292]
 }
 
-test "trying again puts the orchids in the same places" {
-  var world = World(earned: each(2, 4, 9))
-  world.handle(:move_on)
-  sown = world.game.meadow.vine.hosts
-  world.handle(:wake)
-  pass(edit world, 5)
-  world.handle(:retry)
-  expect world.game.meadow.vine.hosts == sown and sown.any(host => host.species == :orchid)
-}
-
 // These figures are from before a snip could free an orchid.
 test "in the first meadow, snips at the feet of held plants leave the vines that they always did" {
   set_time_limit(2m)

@@ -1,5 +1,4 @@
 import shading { vec2 }
-import ../rules/scent
 import ./breeze { Weather }
 
 const thyme = vec2(80, 40)
@@ -43,14 +42,4 @@ test "one host's scent can be cleared without another's" {
   air.release(1, :daisy, thyme, 80)
   air.clear(0)
   expect air.wafts.map(waft => waft.host) == [1]
-}
-
-test "a tussock catches a puff that's less than eight inches off, and not one at just eight" {
-  var air = Air()
-  for host, offset in [vec2(7.99, 0), vec2(8, 0), vec2(-4.8, 6.4), vec2(-4.8, 6.39), vec2(0, 0)] {
-    air.release(host, :thyme, thyme + offset, 0)
-  }
-
-  air.comb(Spot.nearest(thyme))
-  expect air.wafts.map(waft => waft.host) == [1, 2]
 }

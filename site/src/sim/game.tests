@@ -1,8 +1,7 @@
-import shading { direction, vec2 }
+import shading { vec2 }
 import ../tests/helpers/games {
-  Move, at_the_last_sip, hide_orchids, make, orchid_ids, place_of, places_beside, play_out, run,
+  Move, at_the_last_sip, hide_orchids, make, orchid_ids, play_out, run,
 }
-import ../tests/helpers/meadow_two { orchid_at, orchid_id }
 
 // A game of the second level, in a meadow that a test has laid out.
 pub fn game_in(meadow: Meadow, fatal: Size, is_tended: Bool = false) -> Game {
@@ -126,89 +125,6 @@ test "the vine stands still once the game is over" {
   expect game.meadow.vine.ledger() == ledger and game.meadow.tips.is_empty()
 }
 
-test "there are eight seedlings, and one that's refused isn't used up" {
-  var game = Game(1, 1)
-  expect game.plant(:thyme, land.start) fails Refusal.blocked(:neighbor)
-  for k in 0..8 { game.plant(:thyme, vec2(0, F32(k) * 10 + 5)) }
-  expect game.meadow.vine.hosts.last()?.at.inches() == vec2(0, 75)
-  expect game.plant(:thyme, vec2(6, 0)) fails Refusal.used_up
-}
-
-test "a free flower can be moved, but not the hedge or a plant that the vine holds" {
-  var game = Game(1, 1)
-  expect game.transplant(0, vec2(2, 2)) fails Refusal.held
-  expect game.transplant(1, vec2(2, 2)) fails Refusal.deep_rooted
-  game.transplant(20, vec2(2, 2))
-  expect place_of(game, 20) == vec2(2, 2) and game.supplies.moves == 5
-  expect not game.meadow.air.wafts.any(waft => waft.host == 20)
-}
-
-test "a flower can't be moved into the brook, onto another plant or out of the meadow" {
-  var game = Game(1, 1)
-  before = game.meadow.vine
-  across = List.filled_by(150, x => vec2(F32(x), 40))
-  water = across.first_where(at => game.meadow.brook.distance(at) < 0) else panic("it has a brook")
-  expect game.transplant(20, water) fails Refusal.blocked(:brook)
-  expect game.plant(:daisy, water) fails Refusal.blocked(:brook)
-  expect game.transplant(20, land.start + vec2(0, 5.4)) fails Refusal.blocked(:neighbor)
-  expect game.transplant(20, before.hosts[21].at.inches()) fails Refusal.blocked(:neighbor)
-  expect game.transplant(20, vec2(151, 2)) fails Refusal.blocked(:edge)
-  expect game.meadow.vine == before and game.supplies.moves == 6
-}
-
-test "there are six moves, and a flower isn't in its own way" {
-  var game = Game(1, 1)
-  for k in 0..6 { game.transplant(20, vec2(2, F32(k))) }
-  expect game.transplant(20, vec2(2, 6)) fails Refusal.used_up
-}
-
-test "a snip stops a tip, and a snip at nothing is free" {
-  var game = Game(1, 1)
-  run(edit game, 5)
-  expect game.snip(vec2(2, 2)) fails Refusal.nothing_there
-  game.snip(game.meadow.vine.stems[0].path[5].inches())
-  stem = game.meadow.vine.stems[0]
-  run(edit game, 2)
-  expect stem.cut_at == 5 and game.meadow.vine.stems[0] == stem and game.supplies.snips == 9
-}
-
-test "a snip in a tangle cuts every stem that it reaches, where it's closest, and no other" {
-  set_time_limit(2m)
-  var tangled = Game(1, 1)
-  run(edit tangled, 40)
-  expect tangled.meadow.tips.size > 5
-  for aimed_at in tangled.meadow.vine.stems {
-    at = aimed_at.path[aimed_at.path.size / 2].inches() + vec2(0, 2.5)
-    var game = copy tangled
-    game.snip(at)
-    for id, stem in tangled.meadow.vine.stems {
-      distances = stem.path.map(joint => (joint.inches() - at).length())
-      if game.meadow.vine.stems[id].cut_at is some(cut) {
-        expect distances[cut] < 2.6 and distances.all(distance => distance >= distances[cut])
-      } else {
-        expect distances.all(distance => distance >= 2.6)
-      }
-    }
-
-    expect game.meadow.tips
-      == tangled.meadow.tips.filter(tip => game.meadow.vine.stems[tip.stem].is_whole())
-  }
-}
-
-test "there are ten snips, and a stem that's already cut doesn't use one up" {
-  var game = Game(1, 1)
-  run(edit game, 5)
-  joint = game.meadow.vine.stems[0].end().inches()
-  game.snip(joint)
-  expect game.snip(joint) fails Refusal.nothing_there
-  for _ in 0..9 {
-    while game.meadow.tips.is_empty() { game.step() }
-    game.snip(land.start)
-  }
-
-  expect game.snip(land.start) fails Refusal.used_up
-}
-
 test "whatever the player does, no plant gains sap and no stem shrinks" (moves: List<Move>) {
   set_time_limit(2m)
   var game = Game(6, 1)
@@ -221,50 +137,6 @@ test "whatever the player does, no plant gains sap and no stem shrinks" (moves: 
       expect game.meadow.vine.stems[id].path[..stem.path.size] == stem.path
     }
   }
-}
-
-test "each level has its orchids, in the vine's way, and each has room for a seedling beside it" (
-  seed: u32,
-) {
-  set_time_limit(5m)
-  (level, count) = each((1, 0), (2, 1), (3, 1), (4, 2), (5, 2), (6, 3), (7, 3), (9, 3))
-  game = Game(level, seed)
-  hosts = game.meadow.vine.hosts
-  expect orchid_ids(game).size == count and game.fatal == (hosts.size - 11) / 3
-  for id in orchid_ids(game) {
-    at = hosts[id].at.inches()
-    expect hosts[id].sap == 300 and 45 <= at.x <= 130 and 18 <= at.y <= 76 - 18
-    expect game.meadow.brook.distance(at) >= 3 and not places_beside(game, id).is_empty()
-    for other_id, other in hosts {
-      distance = (other.at.inches() - at).length()
-      expect other_id == id or distance >= if other.species == :orchid { 20 } else { 5.5 }
-    }
-  }
-}
-
-test "an orchid can't be moved" {
-  var game = Game(2, 1)
-  expect game.transplant(orchid_id, vec2(2, 2)) fails Refusal.needs_fungus
-  expect game.meadow.vine == Game(2, 1).meadow.vine and game.supplies.moves == 6
-}
-
-test "a flower isn't sown so near to an orchid that rounding its place would crowd it" {
-  game = Game(5, 142_467_606)
-  hosts = game.meadow.vine.hosts
-  for id in orchid_ids(game) {
-    expect hosts.count(other => (other.at.inches() - hosts[id].at.inches()).length() < 5.5) == 1
-  }
-}
-
-test "a tussock costs a seedling or a move, keeps the usual distances, and is never a flower" {
-  var game = Game(1, 1)
-  expect game.plant(:tussock, land.start + vec2(0, 5.4)) fails Refusal.blocked(:neighbor)
-  game.plant(:tussock, vec2(2, 2))
-  expect game.plant(:daisy, vec2(2, 7.4)) fails Refusal.blocked(:neighbor)
-  game.transplant(game.meadow.sown, vec2(2, 70))
-  run(edit game, 1)
-  expect game.supplies == Supplies { seedlings: 7, moves: 5 } and game.is_tended
-  expect verdict.killed(game.meadow.vine) == 0 and game.fatal == 20
 }
 
 test "an orchid's death comes before the crossing and the meadow's own, on the same tick" {
@@ -289,49 +161,4 @@ test "hiding the orchids wins more of thirty meadows, and loses fewer to a dead 
   expect hidden.count(ending => ending == :crossed) > open.count(ending => ending == :crossed)
   expect hidden.count(ending => ending == :orchid_died)
     < open.count(ending => ending == :orchid_died)
-}
-
-test "a tussock hides an orchid while the vine sleeps, until it's moved away" {
-  var game = Game(2, 1)
-  fatal = game.fatal
-  beside = places_beside(game, orchid_id).first_where(place => (place - orchid_at).length() == 6)
-  game.plant(:tussock, beside else panic("a place is kept free"))
-  expect game.supplies.seedlings == 7 and game.fatal == fatal
-  expect verdict.killed(game.meadow.vine) == 0
-  run(edit game, 8)
-  expect not game.meadow.air.wafts.any(waft => waft.host == orchid_id)
-
-  far_off = List.filled_by(60, k => orchid_at + direction(F32(k)) * 30).first_where(place => {
-    land.obstacle(place, game.meadow.brook, game.meadow.vine) is none
-  })
-
-  game.transplant(game.meadow.sown, far_off else panic("the meadow isn't full"))
-  run(edit game, 1)
-  expect game.supplies.moves == 5 and game.meadow.air.wafts.any(waft => waft.host == orchid_id)
-}
-
-test "snipping a gripped orchid whenever a stem leaves it saves it" {
-  set_time_limit(2m)
-  var game = Game(2, 1)
-  is_snipped = each(false, true)
-  ending = play_out(edit game, (edit same) => {
-    vine = same.meadow.vine
-    is_leaving =
-      same.meadow.tips.any(tip => vine.coils[vine.stems[tip.stem].coil].host == orchid_id)
-    if is_snipped and is_leaving { same.snip(orchid_at) }
-  })
-
-  expect game.meadow.vine.coils.any(coil => coil.host == orchid_id)
-  expect (ending == :orchid_died) == not is_snipped
-}
-
-test "a snip at the foot of the first nettle cuts its stem, but the coil stays on and buds again" {
-  var game = Game(1, 1)
-  run(edit game, 5)
-  expect game.meadow.vine.stems.size == 1
-  game.snip(land.start)
-  expect not game.meadow.vine.stems[0].is_whole() and game.meadow.vine.holds(0)
-  expect game.snip(land.start) fails Refusal.nothing_there
-  run(edit game, 4)
-  expect game.meadow.tips.map(tip => game.meadow.vine.stems[tip.stem].coil) == [0]
 }

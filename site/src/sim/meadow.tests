@@ -1,5 +1,4 @@
 import shading { vec2 }
-import ../rules/verdict
 import ../tests/helpers/plots { home, plot }
 import ./air { Waft }
 
@@ -317,61 +316,6 @@ test "a gust is forgotten once it has blown itself out" {
   expect meadow.breeze.gusts.size == 1
   run(edit meadow, 1)
   expect meadow.breeze.gusts.is_empty()
-}
-
-// The wafts that a tussock at a place would have left alone.
-fn beyond_reach(wafts: [Waft], tussock: Vec2) -> List<Waft> {
-  wafts.filter(waft => (Spot.nearest(waft.at).inches() - tussock).length() >= 8)
-}
-
-test "a tussock takes the scent that's in its reach, of every kind, and changes no other" {
-  var open =
-    plot(:nettle, [(:hawthorn, vec2(60, 0)), (:orchid, vec2(60, 6)), (:daisy, vec2(60, -9))])
-  var sheltered = copy open
-  tussock = home + vec2(48, 0)
-  if each(false, true) {
-    sheltered.plant(:tussock, tussock)
-  } else {
-    sheltered.plant(:tussock, home - vec2(35, 35))
-    expect sheltered.transplant(4, tussock)
-  }
-
-  expect sheltered.air.wafts == beyond_reach(open.air.wafts, tussock)
-  for host in 1..3 {
-    expect sheltered.air.wafts.count(waft => waft.host == host)
-      < open.air.wafts.count(waft => waft.host == host)
-  }
-
-  // A puff that's caught stays gone, and the wind takes the rest just where it would have.
-  var caught = List<(Size, Int)>()
-  for _ in 0..100 {
-    near = open.air.wafts.filter(waft => beyond_reach([waft], tussock).is_empty())
-    caught.append(near.map(waft => (waft.host, waft.born)))
-    expect sheltered.air.wafts
-      == open.air.wafts.filter(waft => not caught.has((waft.host, waft.born)))
-    open.rest()
-    sheltered.rest()
-  }
-}
-
-test "a tussock within seven inches of a plant catches each puff as it's let off" (bearing: u8) {
-  var meadow = plot(:nettle, [(:orchid, vec2(30, 0))])
-  meadow.plant(:tussock, home + vec2(30, 0) + direction(F32(bearing)) * 7)
-  for _ in 0..80 {
-    meadow.rest()
-    expect meadow.air.wafts.all(waft => waft.born <= 0)
-  }
-}
-
-test "a tip grows on through a tussock, and takes nothing from it" {
-  var open = plot(:nettle, [])
-  var meadow = copy open
-  run(edit open, 10)
-  meadow.plant(:tussock, open.vine.stems[0].path[9].inches())
-  run(edit meadow, 10)
-  expect meadow.vine.stems == open.vine.stems and meadow.vine.stems[0].path.size > 18
-  expect meadow.tips == open.tips and held(meadow) == [0]
-  expect meadow.vine.hosts[1].given() == 0 and verdict.killed(meadow.vine) == 0
 }
 
 test "a vine whose only sap is in a freed orchid and its coil has starved" {

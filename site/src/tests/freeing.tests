@@ -1,9 +1,12 @@
-// Tests of snipping the coil off an orchid.
-import shading { direction, vec2 }
+// Tests of snipping the coil off an orchid. aiming.tests has which taps are on one.
+import shading { Vec2, direction, vec2 }
+import test_tabs { BrowserTab, css, wait }
 import ../rules/spot { Spot }
-import ../tests/helpers/games { orchid_ids, place_of }
-import ../tests/helpers/meadow_two { at_the_first_grip, orchid_at, orchid_id }
-import ./game { Game, Refusal, with_snips }
+import ../sim/game { Game, Refusal, with_snips }
+import ./helpers/games { orchid_ids, place_of, play_out }
+import ./helpers/meadow_two { at_the_first_grip, orchid_at, orchid_id, pause_at_the_grip, warning }
+import ./helpers/pictures { colors_near, develop, is_orange, pink_around, red_around }
+import ./helpers/tabs { click_place, layout, open_meadow }
 
 fn sap_left(game: Game) -> Int { game.meadow.vine.hosts[orchid_id].sap }
 
@@ -119,4 +122,72 @@ test "in a meadow of three orchids, a player who frees each at once loses none w
   }
 
   expect snips_used > 12
+}
+
+test "snipping a gripped orchid whenever a stem leaves it saves it" {
+  set_time_limit(2m)
+  var game = Game(2, 1)
+  is_snipped = each(false, true)
+  ending = play_out(edit game, (edit same) => {
+    vine = same.meadow.vine
+    is_leaving =
+      same.meadow.tips.any(tip => vine.coils[vine.stems[tip.stem].coil].host == orchid_id)
+    if is_snipped and is_leaving { same.snip(orchid_at) }
+  })
+
+  expect game.meadow.vine.coils.any(coil => coil.host == orchid_id)
+  expect (ending == :orchid_died) == not is_snipped
+}
+
+test "a snip frees an orchid and ends the warning, until another tip grips it" with test_tabs {
+  set_time_limit(20m)
+  tab = open_meadow(level: 2)
+  pause_at_the_grip(tab)
+  click_place(tab, orchid_at)
+  expect tab.texts(css(".left")) == ["6", "9", "8"] and tab.count(css(".alarm")) == 0
+  expect tab.is_visible("Free, with 300 sap and a scent of 120.")
+  tab.press("q")
+  expect red_around(tab, orchid_at) == 0 and pink_around(tab, orchid_at) > 10
+
+  tab.press("p")
+  wait(1s)
+  expect tab.has_text(css(".advice"), "Lead the dodder to the hedge")
+  wait(8s)
+  expect tab.is_visible(warning)
+  expect red_around(tab, orchid_at) > 10 and tab.count(css(".alarm")) == 1
+  wait(40s)
+  expect tab.is_visible("An orchid has died")
+}
+
+test "pausing leaves the warning, until the orchid is freed" with test_tabs {
+  set_time_limit(20m)
+  tab = open_meadow(level: 2)
+  pause_at_the_grip(tab)
+  wait(400ms)
+  expect tab.texts(css(".advice")) == ["Paused. {warning}"]
+  click_place(tab, orchid_at)
+  tab.press("q")
+  wait(400ms)
+  expect tab.texts(css(".advice")) == ["Paused. You can still plant, move and snip."]
+}
+
+// How many pixels are the vine's orange, where a coil's upper turns would be on a plant.
+fn coil_pixels(tab: BrowserTab, at: Vec2) -> Int {
+  develop(tab)
+  colors_near(tab, layout.point_of(at) - vec2(0, 1.5)).count(is_orange)
+}
+
+test "no coil is drawn on an orchid that has been freed" with test_tabs {
+  set_time_limit(20m)
+  tab = open_meadow(level: 2)
+  pause_at_the_grip(tab)
+
+  // A coil takes two seconds to wind up the stalk.
+  tab.press("p")
+  wait(2s)
+  tab.press("p")
+  expect coil_pixels(tab, orchid_at) > 5
+  click_place(tab, orchid_at)
+  tab.press("q")
+  expect coil_pixels(tab, orchid_at) == 0
 }
