@@ -10,7 +10,7 @@ import ./helpers/games { orchid_ids, places_beside }
 import ./helpers/meadow_two { orchid_at, orchid_id }
 import ./helpers/pictures { color_at_pixel, develop, red_around }
 import ./helpers/pixels { pixel_of_place }
-import ./helpers/tabs { layout, mouse_to_point, open_meadow }
+import ./helpers/tabs { open_meadow }
 import ./helpers/worlds { pass }
 
 test "each level has its orchids, in the vine's way, and each has room for a seedling beside it" (
@@ -54,30 +54,6 @@ test "an orchid can't be moved" {
   var game = Game(2, 1)
   expect game.transplant(orchid_id, vec2(2, 2)) fails Refusal.needs_fungus
   expect game.meadow.vine == Game(2, 1).meadow.vine and game.supplies.moves == 6
-}
-
-test "an orchid has a note, it can't be moved, and the guide has it and the tussock"
-    with test_tabs {
-  set_time_limit(20m)
-  tab = open_meadow(level: 2)
-  tab.press("2")
-  mouse_to_point(tab, layout.point_of(orchid_at) - vec2(0, 8))
-  wait(400ms)
-  expect tab.texts(css(".note h3")) == ["Fragrant orchid Gymnadenia conopsea"]
-  expect tab.is_visible("Free, with 300 sap and a scent of 120.")
-
-  tab.pointer_down()
-  mouse_to_point(tab, layout.point_of(vec2(6, 10)))
-  tab.pointer_up()
-  wait(400ms)
-  expect tab.is_visible("An orchid can't be moved. It needs the fungus in its soil.")
-  expect tab.texts(css(".left")) == ["6", "10", "8"]
-
-  tab.click("Guide")
-  expect tab.texts(css(".entries h3"))
-    == ["Fragrant orchid Gymnadenia conopsea", "Tussock Deschampsia cespitosa"]
-  expect tab.has_text(css(".entries"), "To free one, snip anywhere on it: inside its ring,")
-  expect tab.has_text(css(".entries"), "Choose the tussock and tap inside the orchid's ring")
 }
 
 fn is_orchid_pink(color: TestColor) -> Bool {

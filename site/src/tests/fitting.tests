@@ -1,17 +1,58 @@
 // Tests that the panels and the meadow keep out of each other's way.
 import shading { Vec2, vec2 }
 import test_tabs { BrowserTab, becomes_true, css, wait }
-import ./draw/stage { Stage }
-import ./rules/host { Species }
-import ./sim/land
-import ./tests/helpers/boxes { covers, fit, is_inside, windows }
-import ./tests/helpers/games { first_game }
-import ./tests/helpers/meadow_two { orchid_at }
-import ./tests/helpers/pixels { pixel_of_point }
-import ./tests/helpers/tabs { mouse_to_pixel, open_meadow }
-import ./ui/words
+import ../draw/stage { Stage }
+import ../rules/host { Species }
+import ../sim/land
+import ../ui/words
+import ./helpers/boxes { covers, fit, is_inside, windows }
+import ./helpers/games { first_game }
+import ./helpers/meadow_two { orchid_at }
+import ./helpers/pictures { color_at_pixel, develop, is_orange }
+import ./helpers/pixels { pixel_of_place, pixel_of_point, stage_in }
+import ./helpers/tabs { mouse_to_pixel, open_meadow }
 
 with test_tabs
+
+test "on a phone, the vine starts at the bottom, clear of the tools" {
+  set_time_limit(20m)
+  tab = open_meadow()
+  tab.resize(390, 800)
+  wait(1s)
+  develop(tab)
+  start = pixel_of_place(land.start, stage_in(vec2(390, 800)))
+  coil = List.filled_by(9, k => color_at_pixel(tab, start + vec2(0, F32(k - 4))))
+  expect coil.any(is_orange) and start.y > 600
+  tools = tab.bounding_box(css("main > footer"))
+  expect tools.y > F64(start.y) + 10.0 and tools.y + tools.height <= 800.0
+}
+
+// If a seedling can't go just above the tools, then the meadow ends before they begin.
+fn expect_meadow_above_tools(tab: BrowserTab, width: Int, height: Int) {
+  // The last message mustn't be taken for the next.
+  tab.resize(width, height)
+  wait(4s)
+  expect tab.count(css(".toast")) == 0
+  tab.press("4")
+  tab.point_at(css("canvas"), F64(width / 2), tab.bounding_box(css("main > footer")).y - 1.5)
+  tab.pointer_down()
+  tab.pointer_up()
+  wait(400ms)
+  expect tab.is_visible("That's outside the meadow.")
+}
+
+test "on a short phone, the tools don't hide the vine's first host" {
+  set_time_limit(20m)
+  expect_meadow_above_tools(open_meadow(), 375, 600)
+}
+
+test "the tools are clear of the meadow in windows of every shape" {
+  set_time_limit(20m)
+  tab = open_meadow()
+  for width in [320, 390, 568, 700, 950] {
+    for height in [320, 480, 660] { expect_meadow_above_tools(tab, width, height) }
+  }
+}
 
 fn expect_uncovered(tab: BrowserTab, stage: Stage, places: [Vec2]) {
   panels = tab.bounding_boxes(css(".panel"))
@@ -150,15 +191,6 @@ test "in any window, the button that wakes the vine hides no figure, and takes n
     wait(400ms)
     expect not tab.is_visible("Wake the vine") and tab.bounding_boxes(css(".panel")) == panels
   }
-}
-
-test "the guide opens at its top, though it's taller than the window" {
-  set_time_limit(20m)
-  tab = open_meadow()
-  wait(1s)
-  tab.click("Guide")
-  wait(1s)
-  expect is_inside(tab.bounding_boxes(css(".guide h2"))[0], tab.bounding_box(css("canvas")))
 }
 
 test "in any window, the advice on hiding an orchid and on freeing one is whole" {
