@@ -1,6 +1,5 @@
 import ../report { Report }
-import ../rules/host { Seedling }
-import ../sim/land
+import ../rules/host { Seedling, seedlings }
 import ../tests/helpers/pixels { pixel_of_place, pixel_of_point }
 import ../tests/helpers/worlds { point_at, stage_of }
 import ../world { World }
@@ -32,7 +31,7 @@ fn parts_of(plant: Plant, stage: Stage) -> List<Part> {
 
 test "the trowel picks a plant up by any part of it that's drawn" {
   set_time_limit(2m)
-  var (world, stage) = with_seedling(each(land.seedlings), each(wide, vec2(400, 800)))
+  var (world, stage) = with_seedling(each(seedlings), each(wide, vec2(400, 800)))
   seedling =
     plants_of(world.game.meadow, stage).max_by(plant => plant.seed) else panic("it's there")
   world.handle(:choose(:trowel))

@@ -4,7 +4,7 @@ import gpu
 import graphics { Fragment, RenderPass }
 import shading { Quad, Rgb, Rgba, Vec2, abs, noise, random, rgb, saturate, sin, smoothstep, vec2 }
 import ../sim/breeze { Breeze }
-import ../sim/land { Brook }
+import ../sim/brook { Brook }
 import ./ground
 import ./stage { Stage, to_ground }
 

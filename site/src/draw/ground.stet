@@ -1,6 +1,6 @@
 // Everything that lies flat or far away: the sky, the hills, the turf and the brook.
 import shading { Rgb, Vec2, abs, floor, noise, random, rgb, saturate, sin, smoothstep, vec2 }
-import ../sim/land { Brook }
+import ../sim/brook { Brook }
 import ./stage { Stage, to_ground }
 
 pub fn color_at(point: Vec2, stage: Stage, brook: Brook) -> Rgb {

@@ -21,6 +21,9 @@ pub type Seedling = Species where it != :hawthorn and it != :orchid
 // These grow in patches, in every meadow.
 pub type Wildflower = Species where it != :hawthorn and it != :orchid and it != :tussock
 
+pub const wildflowers: List<Wildflower> = [:clover, :thyme, :nettle, :daisy, :cornflower]
+pub const seedlings: List<Seedling> = [:clover, :thyme, :nettle, :daisy, :cornflower, :tussock]
+
 pub type Host { pub readonly species: Species, pub at: Spot, pub readonly sap: Size }
   claim @sap <= @species.sap
 

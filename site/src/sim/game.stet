@@ -8,8 +8,11 @@ import ../rules/stem { Stem }
 import ../rules/verdict { Verdict }
 import ../rules/vine { Coil, Vine }
 import ./breeze { Weather }
-import ./land { Brook }
+import ./brook { Brook }
+import ./land
+import ./luck
 import ./meadow { Meadow }
+import ./sowing
 
 // The shears cut whatever is within this many inches.
 pub const shears_reach: F32 = 2.6
@@ -119,13 +122,13 @@ pub fn Game.new(level: Size, seed: Int) -> Game {
   var rng = random.stream(seed, level)
   hardship = F32(min(level, 7)) - 1
   brook = Brook {
-    middle: 68 + land.share(edit rng) * 36,
+    middle: 68 + luck.share(edit rng) * 36,
     half_width: 2.6 + hardship * 0.6,
-    phase: land.share(edit rng) * F32(tau),
+    phase: luck.share(edit rng) * F32(tau),
   }
 
-  weather = Weather { veer: 0.7 + hardship * 0.25, phase: land.share(edit rng) * F32(tau) }
-  vine = land.sow(brook, 13 - min(level, 7) / 2, edit rng, orchid_count: min(level / 2, 3))
+  weather = Weather { veer: 0.7 + hardship * 0.25, phase: luck.share(edit rng) * F32(tau) }
+  vine = sowing.sow(brook, 13 - min(level, 7) / 2, edit rng, orchid_count: min(level / 2, 3))
   fatal = vine.hosts.count(host => host.species != :hawthorn) / 3
   Game { level, meadow: Meadow(vine, brook, weather, rng), fatal, is_asleep: level >= 2 }
 }

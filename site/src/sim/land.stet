@@ -1,38 +1,20 @@
-// The lie of the land: the meadow's size, its brook, and where its plants first grow.
+// The lie of the land: the meadow's size, and where there's room for a plant.
 import math { tau }
-import random { Rng }
-import shading { Vec2, direction, sin, vec2 }
-import ../rules/host { Seedling, Wildflower }
+import shading { Vec2, direction, vec2 }
+import ../rules/host { Seedling }
 import ../rules/spot { Spot }
 import ../rules/vine { Vine }
+import ./brook { Brook }
 
 // These are in inches. The hedge runs along the far end of the meadow's length.
 pub const length: F32 = 156
 pub const breadth: F32 = 76
 pub const start = vec2(7, 40)
 pub const elbow_room: F32 = 5.5
-const hawthorn_count = 11
-
-// No wild flower starts this near to the place that's kept beside an orchid, so a seedling needn't
-// be aimed exactly.
-const clearing_radius: F32 = 8
-const orchid_spacing: F32 = 20
 
 // The sixteen compass points, six inches out, from which a tussock hides the orchid in their
 // middle.
 const compass_points = List.filled_by(16, k => direction(F32(k) / 16 * F32(tau)) * 6)
-
-pub const wildflowers: List<Wildflower> = [:clover, :thyme, :nettle, :daisy, :cornflower]
-pub const seedlings: List<Seedling> = [:clover, :thyme, :nettle, :daisy, :cornflower, :tussock]
-
-// The brook winds across the meadow. `middle` is how far along it is, on average.
-pub data Brook { middle: F32, half_width: F32, phase: F32 }
-
-// How far a place is from the water's edge. It's negative in the water.
-pub fn Brook.distance(self, at: Vec2) -> F32 {
-  bend = sin(at.y * 0.062 + @phase) * 8 + sin(at.y * 0.15 + @phase * 2.3) * 2.2
-  (at.x - @middle - bend).abs() - @half_width * (1 + sin(at.y * 0.11 + @phase * 5) * 0.2)
-}
 
 pub fn is_in_meadow(at: Vec2) -> Bool { 0 <= at.x <= length - 6 and 0 <= at.y <= breadth }
 
@@ -129,91 +111,3 @@ fn orchid_near(at: Vec2, vine: Vine) -> Vec2? {
 
   none
 }
-
-// A vine on its first nettle, in a meadow of flowers that mostly grow in patches of one kind.
-pub fn sow(brook: Brook, patch_count: Size, edit rng: Rng, orchid_count: Size = 0) -> Vine {
-  claim result.stems.is_empty()
-  claim result.hosts.count(host => host.species == :orchid) == orchid_count
-
-  var vine = Vine(:nettle, Spot.nearest(start))
-  for k in 0..hawthorn_count {
-    vine.plant(:hawthorn, Spot.nearest(vec2(length, breadth * F32(k) / (hawthorn_count - 1))))
-  }
-
-  sites = orchid_sites(brook, orchid_count, edit rng)
-  for k, site in sites {
-    invariant vine.hosts.count(host => host.species == :orchid) == k
-
-    vine.plant(:orchid, Spot.nearest(site.orchid))
-  }
-
-  first_kind = rng.below(wildflowers.size)
-  for k, center in patch_centers(brook, patch_count, edit rng) {
-    invariant vine.hosts.count(host => host.species == :orchid) == orchid_count
-
-    kind = wildflowers[(first_kind + k) % wildflowers.size]
-    for _ in 0..14 {
-      at = center + direction(share(edit rng) * F32(tau)) * (share(edit rng).sqrt() * 9.5)
-      species = if rng.chance(0.2) { wildflowers[rng.below(wildflowers.size)] } else { kind }
-      if sites.any(site => site.is_crowded_by(Spot.nearest(at))) { continue }
-      if obstacle(at, brook, vine) is none { vine.plant(species, Spot.nearest(at)) }
-    }
-  }
-
-  vine
-}
-
-// Where an orchid stands, and a place six inches from it that's kept free for a seedling.
-data Site { orchid: Vec2, clearing: Vec2 }
-
-fn Site.is_crowded_by(self, flower: Spot) -> Bool {
-  (@clearing - flower.inches()).length() < clearing_radius
-    or (@orchid - flower.inches()).length() < elbow_room
-}
-
-// Orchids stand in the vine's way, 45 to 130 inches along and 18 from either side. They're a
-// multiple of two inches from its start, so the keys can bring the hand right to each clearing.
-fn orchid_sites(brook: Brook, count: Size, edit rng: Rng) -> List<Site> {
-  claim result.size == count
-
-  var sites = List<Site>()
-  for _ in 0..count {
-    aside = [vec2(6, 0), vec2(0, 6), vec2(-6, 0), vec2(0, -6)][rng.below(4)]
-    var choices = List<Site>()
-    for x in 45..=130 by 2 {
-      for y in 18..=58 by 2 {
-        orchid = vec2(F32(x), F32(y))
-        is_dry = brook.distance(orchid) >= 3 and brook.distance(orchid + aside) >= 4
-        if is_dry and sites.all(other => (other.orchid - orchid).length() >= orchid_spacing) {
-          choices.push(Site { orchid, clearing: orchid + aside })
-        }
-      }
-    }
-
-    sites.push(rng.choice(choices) else panic("the brook and two orchids can't fill the meadow"))
-  }
-
-  sites
-}
-
-// The first patch is just upwind of the vine, so that it always has somewhere to leap. Each later
-// one is the loneliest of several tries, which spreads them out.
-fn patch_centers(brook: Brook, count: Size, edit rng: Rng) -> List<Vec2> {
-  var centers: List<Vec2> = [start + vec2(21, 0)]
-  for _ in 1..count {
-    tries = List.filled_by(12, _ => vec2(20 + share(edit rng) * 120, 6 + share(edit rng) * 64))
-    loneliest = tries.max_by(at => room_around(at, centers, brook)) else panic("there are twelve")
-    centers.push(loneliest)
-  }
-
-  centers
-}
-
-fn room_around(at: Vec2, centers: [Vec2], brook: Brook) -> Int {
-  var room = brook.distance(at) * 3
-  for center in centers { room = min(room, (center - at).length()) }
-  room.to_int_clamped()
-}
-
-// A random number from 0 to 1.
-pub fn share(edit rng: Rng) -> F32 { F32(rng.float()) }

@@ -9,8 +9,9 @@ import ../rules/spot { Spot }
 import ../rules/vine { Coil, Vine, grip_reach }
 import ./air { Air, is_caught, puff_ticks }
 import ./breeze { Breeze, Weather }
+import ./brook { Brook }
 import ./clock
-import ./land { Brook }
+import ./luck
 import ./tip { Tip, beat_ticks }
 
 const ticks_between_puffs = 4
@@ -277,7 +278,7 @@ fn Meadow.move_air(edit self) {
   for id, host in @vine.hosts {
     if (@tick + id) % ticks_between_puffs != 0 or @vine.holds(id) { continue }
     if host.species == :tussock { continue }
-    scatter = direction(land.share(edit @rng) * F32(tau)) * 0.8
+    scatter = direction(luck.share(edit @rng) * F32(tau)) * 0.8
     @air.release(id, host.species, host.at.inches() + scatter, @tick)
   }
 
@@ -359,7 +360,7 @@ fn Meadow.bud(edit self, coil: Size) {
   @fed_at.push(@tick)
   @tips.push(Tip {
     stem: @vine.sprout(coil),
-    heading: (land.share(edit @rng) - 0.5) * 4.4,
+    heading: (luck.share(edit @rng) - 0.5) * 4.4,
     hand: if @rng.chance(0.5) { 1 } else { -1 },
     grew_at: @tick,
   })

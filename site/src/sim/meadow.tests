@@ -1,6 +1,7 @@
 import shading { vec2 }
 import ../tests/helpers/plots { home, plot }
 import ./air { Waft }
+import ./sowing
 
 // Three thymes are dead. On the next tick a tip grips a hawthorn, and an orchid gives a sip that's
 // either its last or leaves it 1 sap. Other files share this, but it needs Meadow's private parts.
@@ -113,7 +114,7 @@ fn smell(wafts: [Waft], host: Int, at: Spot) -> Int {
 fn thicket(seed: Int, patch_count: Size = 2) -> Meadow {
   var rng = random.new(seed)
   brook = Brook { middle: 120, half_width: 3, phase: 0 }
-  Meadow(land.sow(brook, patch_count, edit rng), brook, Weather { veer: 0.3, phase: 0 }, rng)
+  Meadow(sowing.sow(brook, patch_count, edit rng), brook, Weather { veer: 0.3, phase: 0 }, rng)
 }
 
 test "in a whole meadow, every tip bends toward the strongest scent at its end" {

@@ -3,7 +3,7 @@
 import shading { Vec2, direction, vec2 }
 import test_tabs { BrowserTab, css, wait }
 import ../draw/sparks
-import ../rules/host { Host }
+import ../rules/host { Host, wildflowers }
 import ../rules/spot { Spot }
 import ../sim/game { Game, Refusal }
 import ../sim/land
@@ -184,7 +184,7 @@ test "a tussock that's tapped near an orchid lands six inches from it, and hides
 
 test "any other seedling is refused there, and so is a tussock that's being moved" {
   var game = Game(2, 1)
-  for species in land.wildflowers {
+  for species in wildflowers {
     expect game.plant(species, near_orchid) fails Refusal.blocked(:neighbor)
   }
 

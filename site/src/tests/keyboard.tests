@@ -1,7 +1,7 @@
 // Tests of playing without a pointer, and of keys that are held down.
 import shading { vec2 }
 import test_tabs { BrowserTab, css, wait }
-import ../sim/land
+import ../rules/host { wildflowers }
 import ../ui/keys
 import ../ui/words
 import ../world { World }
@@ -27,7 +27,7 @@ test "every tool that's counted can be used with the keys, and a note can be rea
   expect tab.texts(css(".left")) == ["6", "9", "8"]
 
   press_keys(tab, "a w")
-  for k, species in land.wildflowers {
+  for k, species in wildflowers {
     press_keys(tab, "w w w {k + 4} x")
     expect tab.texts(css(".note h3 span")) == [words.name(species)]
   }

@@ -4,8 +4,7 @@ import test_tabs { BrowserTab, TestColor, css, wait }
 import ../draw/butterflies
 import ../draw/daylight { Daylight }
 import ../draw/stage { Stage, to_ground }
-import ../rules/host { Species }
-import ../sim/land
+import ../rules/host { Species, wildflowers }
 import ../world { World }
 import ./helpers/games { first_game }
 import ./helpers/pictures {
@@ -137,7 +136,7 @@ test "night is darker than day, but the vine, flowers, brook and hedge stand out
     expect unlike(grass, stem).count(color => color.r > color.g > color.b) > 8
   }
 
-  for species in land.wildflowers {
+  for species in wildflowers {
     free = meadow.vine.hosts.filter(host => host.species == species and host.given() == 0)
     flower = free.min_by(host => host.at.y) else panic("the vine has spared some of each")
     expect unlike(grass, crown_colors(tab, layout.point_of(flower.at.inches()))).size > 10

@@ -1,4 +1,4 @@
-import ../sim/land
+import ../rules/host { seedlings }
 
 // A hawthorn beside the vine would win the game at once.
 test "the toolbar and the keys offer six seedlings, and no way to plant the hedge or an orchid" {
@@ -6,7 +6,7 @@ test "the toolbar and the keys offer six seedlings, and no way to plant the hedg
     if command.id is :choose(:seedling(species)) { some(species) } else { none }
   })
 
-  expect offered == land.seedlings and offered.size == 6
+  expect offered == seedlings and offered.size == 6
   expect offered.all(species => species is not :hawthorn | :orchid)
 }
 

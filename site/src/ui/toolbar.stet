@@ -1,10 +1,9 @@
 // The tools and the game's controls, along the bottom of the window.
 import icons { Icon }
 import ../report { Report }
-import ../rules/host { Species }
+import ../rules/host { Species, seedlings }
 import ../session
 import ../sim/hand { Tool }
-import ../sim/land
 import ../world { Input }
 import ./words
 
@@ -43,7 +42,7 @@ pub view Toolbar(now: Report) {
     </div>
     <div class="panel tools tray" role="group" aria-label="Seedlings">
       <p class="seedlings"><b class="left">"{now.supplies.seedlings}"</b>"to plant"</p>
-      for k, species in land.seedlings key k {
+      for k, species in seedlings key k {
         <ToolButton
           tool={:seedling(species)}
           held={now.tool}

@@ -5,7 +5,7 @@ import ../../rules/host { Species }
 import ../../rules/spot { Spot }
 import ../../rules/vine { Vine }
 import ../../sim/breeze { Weather }
-import ../../sim/land { Brook }
+import ../../sim/brook { Brook }
 import ../../sim/meadow { Meadow }
 
 pub const home = vec2(40, 38)
