@@ -1,10 +1,11 @@
 // The game as the page sees it: it's given the player's input and the time, and it draws itself.
 import browser
 import shading { Vec2, vec2 }
-import ./draw/cursor
 import ./draw/daylight { Daylight }
+import ./draw/picking
 import ./draw/scene
 import ./draw/stage { Margins, Stage }
+import ./sim/aim { Aim }
 import ./sim/clock
 import ./sim/game { Game }
 import ./sim/hand { Hand, Tool }
@@ -102,7 +103,10 @@ pub fn World.handle(edit self, input: Input) {
   }
 
   // A snip on a held orchid frees it, if the game is on and there's one left.
-  claim if is_tap and old @hand.tool == :shears and old @orchid_under_hand() is some(orchid) {
+  claim if is_tap
+      and old @hand.tool == :shears
+      and old @aim() is some(aim)
+      and aim.orchid is some(orchid) {
     if before.meadow.vine.holds(orchid) and before.ending is none and before.supplies.snips > 0 {
       succeeds and not @game.meadow.vine.holds(orchid)
     }
@@ -190,7 +194,7 @@ fn World.lift(edit self, is_tap: Bool) {
   proved require @is_attended
 
   if @pace != :paused { @hand.wave_last(edit @game, is_tap) }
-  @hand.lift(edit @game, is_tap, @orchid_under_hand())
+  @hand.lift(edit @game, is_tap, @aim())
 }
 
 // One key does what a button would. It taps, unless that starts a drag, which it ends the next
@@ -255,9 +259,9 @@ pub fn World.pass_time(edit self, seconds: F32) {
   }
 }
 
-pub fn World.plant_under_hand(self) -> Size? { cursor.plant_under(@hand, @game, @stage()) }
+pub fn World.plant_under_hand(self) -> Size? { picking.plant_under(@hand, @game, @stage()) }
 
-fn World.orchid_under_hand(self) -> Size? { cursor.orchid_under(@hand, @game, @stage()) }
+fn World.aim(self) -> Aim? { picking.aim_of(@hand, @game, @stage()) }
 
 fn World.stage(self) -> Stage {
   Stage(

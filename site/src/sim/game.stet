@@ -7,6 +7,7 @@ import ../rules/spot { Spot }
 import ../rules/stem { Stem }
 import ../rules/verdict { Verdict }
 import ../rules/vine { Coil, Vine }
+import ./aim { Aim }
 import ./breeze { Weather }
 import ./brook { Brook }
 import ./land
@@ -193,49 +194,23 @@ pub fn Game.fan_lead_tip(edit self, way: Vec2) {
   @fan(lead.inches() - way * 12, way * 9)
 }
 
-// Where a tap would plant a seedling. `orchid` is the one that the tap is on.
-pub fn Game.landing(self, species: Seedling, tap: Vec2, orchid: Size?) -> Vec2? {
-  on = orchid.map(id => @meadow.vine.hosts[id].at.inches())
-  land.landing(species, tap, on, @meadow.brook, @meadow.vine)
-}
-
-// Where a tap would snip. `orchid` is the one that the tap is on.
-pub fn Game.snipping_place(self, tap: Vec2, orchid: Size?) -> Vec2 {
-  // The shears always reach an orchid that's held.
-  claim if orchid is some(id) and @meadow.vine.holds(id) {
-    (@meadow.vine.hosts[id].at.inches() - result).length() < 2.6
-  } else {
-    identical(result, tap)
-  }
-
-  if orchid is some(id) and @meadow.vine.holds(id) {
-    @meadow.vine.hosts[id].at.inches()
-  } else {
-    tap
-  }
-}
-
-pub fn Game.plant(edit self, species: Seedling, tap: Vec2, orchid: Size? = none) {
+pub fn Game.plant(edit self, species: Seedling, aim: Aim) {
   spec before = old self
-  spec landed = before.landing(species, tap, orchid)
+  spec landed = aim.landing(species, before.meadow.brook, before.meadow.vine)
 
   claim succeeds
-    == (before.ending is none
-      and before.supplies.seedlings > 0
-      and landed is some(place)
-      and land.has_room(place, before.meadow.brook, before.meadow.vine, none))
+    == (before.ending is none and before.supplies.seedlings > 0 and landed.obstacle is none)
   claim if fails { identical(self, before) } else { @is_tended }
-  claim if succeeds and landed is some(place) {
-    @meadow.vine.hosts == before.meadow.vine.hosts + [Host(species, Spot.nearest(place))]
+  claim if succeeds {
+    land.has_room(landed.at, before.meadow.brook, before.meadow.vine, none)
+      and @meadow.vine.hosts == before.meadow.vine.hosts + [Host(species, Spot.nearest(landed.at))]
       and @supplies == Supplies { ..before.supplies, seedlings: before.supplies.seedlings - 1 }
   }
 
   @check_supply(@supplies.seedlings)
-  at = @landing(species, tap, orchid)
-    else fail Refusal.blocked(land.obstacle(tap, @meadow.brook, @meadow.vine) else :neighbor)
-
-  @check_room(at, none)
-  @meadow.plant(species, at)
+  landing = aim.landing(species, @meadow.brook, @meadow.vine)
+  if landing.obstacle is some(obstacle) { fail Refusal.blocked(obstacle) }
+  @meadow.plant(species, landing.at)
   @supplies.seedlings -= 1
   @is_tended = true
 }
@@ -264,7 +239,10 @@ pub fn Game.transplant(edit self, host: Size, to: Vec2) {
   }
 
   @check_movable(host)
-  @check_room(to, host)
+  if land.obstacle(to, @meadow.brook, @meadow.vine, moved: host) is some(obstacle) {
+    fail Refusal.blocked(obstacle)
+  }
+
   if not @meadow.transplant(host, to) { panic("check_movable let a held plant through") }
   @supplies.moves -= 1
   @is_tended = true
@@ -283,10 +261,11 @@ spec fn holds_orchid_near(coil: Coil, vine: Vine, at: Vec2) -> Bool {
   coil.is_on and host.species == :orchid and (host.at.inches() - at).length() < 2.6
 }
 
-// Cuts every whole stem that passes near a place, where it comes closest, and takes the coil off an
-// orchid that stands there.
-pub fn Game.snip(edit self, at: Vec2) {
+// Cuts every whole stem that passes near the shears, where it comes closest, and takes the coil off
+// an orchid that stands there.
+pub fn Game.snip(edit self, aim: Aim) {
   spec before = old self
+  spec at = aim.snipping_place(before.meadow.vine)
 
   claim succeeds
     == (before.ending is none
@@ -335,7 +314,8 @@ pub fn Game.snip(edit self, at: Vec2) {
   }
 
   @check_supply(@supplies.snips)
-  (cuts, coils) = (@cuts_near(at), @orchid_coils_near(at))
+  place = aim.snipping_place(@meadow.vine)
+  (cuts, coils) = (@cuts_near(place), @orchid_coils_near(place))
   if cuts.is_empty() and coils.is_empty() { fail Refusal.nothing_there }
   for k, (stem, joint) in cuts {
     invariant every j in 0..k { not @meadow.vine.stems[cuts[j].0].is_whole() }
@@ -421,12 +401,6 @@ fn joint_to_cut(stem: Stem, at: Vec2) -> Size? {
 fn Game.check_supply(self, left: Size) {
   if @ending is not none { fail Refusal.game_over }
   if left == 0 { fail Refusal.used_up }
-}
-
-fn Game.check_room(self, at: Vec2, moved: Size?) {
-  if land.obstacle(at, @meadow.brook, @meadow.vine, moved) is some(obstacle) {
-    fail Refusal.blocked(obstacle)
-  }
 }
 
 // How far the vine has got toward the hedge, from 0 to 1. A coil that came off still counts.

@@ -2,6 +2,7 @@
 // held, and a drag fans the breeze unless the trowel has picked up a plant.
 import shading { Vec2, vec2 }
 import ../rules/host { Seedling }
+import ./aim { Aim }
 import ./clock
 import ./game { Game }
 import ./land
@@ -50,15 +51,14 @@ pub fn Hand.drag(edit self) {
   }
 }
 
-// `orchid` is the one that the pointer is on, which only the picture can say.
-pub fn Hand.lift(edit self, edit game: Game, is_tap: Bool, orchid: Size?) {
+pub fn Hand.lift(edit self, edit game: Game, is_tap: Bool, aimed: Aim?) {
   task = replace(edit @task, :idle)
-  at = @at else return
-  if task is :carrying(host) and not is_tap { game.transplant(host, at) }
+  aim = aimed else return
+  if task is :carrying(host) and not is_tap { game.transplant(host, aim.at) }
   if not is_tap { return }
   match @tool {
-    :seedling(species) => game.plant(species, at, orchid: orchid)
-    :shears => game.snip(game.snipping_place(at, orchid))
+    :seedling(species) => game.plant(species, aim)
+    :shears => game.snip(aim)
     :fan | :trowel => {}
   }
 }

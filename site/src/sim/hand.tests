@@ -11,7 +11,7 @@ fn drag_between(edit hand: Hand, edit game: Game, from: Vec2, to: Vec2, plant: S
   hand.drag()
   hand.at = to
   hand.wave(edit game)
-  hand.lift(edit game, false, none)
+  hand.lift(edit game, false, hand.at.map(at => Aim(at)))
 }
 
 test "a drag fans the way that it goes, whichever tool is held" {
@@ -27,7 +27,7 @@ test "a fan that's held still goes on blowing until it's lifted" {
   hand.press(game, none)
   hand.at = open_ground + vec2(0, -5)
   for _ in 0..3 { hand.wave(edit game) }
-  hand.lift(edit game, false, none)
+  hand.lift(edit game, false, hand.at.map(at => Aim(at)))
   hand.wave(edit game)
   expect game.meadow.breeze.gusts.size == 3
   expect game.meadow.breeze.gusts[2].velocity == vec2(0, -1.4)
@@ -36,7 +36,7 @@ test "a fan that's held still goes on blowing until it's lifted" {
 test "a tap plants the seedling that's held" {
   var game = Game(1, 1), hand = Hand { tool: :seedling(:daisy), at: open_ground }
   hand.press(game, none)
-  hand.lift(edit game, true, none)
+  hand.lift(edit game, true, hand.at.map(at => Aim(at)))
   expect game.meadow.vine.hosts.last() == Host(:daisy, Spot.nearest(open_ground))
 }
 
@@ -65,6 +65,6 @@ test "a tap with the shears cuts a stem, and a tap with the fan doesn't" (has_sh
   for _ in 0..50 { game.step() }
   hand.at = game.meadow.vine.stems[0].end().inches()
   hand.press(game, none)
-  hand.lift(edit game, true, none)
+  hand.lift(edit game, true, hand.at.map(at => Aim(at)))
   expect game.meadow.vine.stems[0].is_whole() == not has_shears
 }

@@ -1,3 +1,5 @@
+import ../rules/spot { Spot }
+
 test "nothing can be planted in the brook, in the hedge or on another plant" {
   brook = Brook { middle: 80, half_width: 4, phase: 0 }
   vine = Vine(:nettle, Spot.nearest(start))

@@ -5,6 +5,7 @@ import test_tabs { BrowserTab, css, wait }
 import ../draw/sparks
 import ../rules/host { Host, wildflowers }
 import ../rules/spot { Spot }
+import ../sim/aim { Aim }
 import ../sim/game { Game, Refusal }
 import ../sim/land
 import ../ui/words
@@ -176,7 +177,7 @@ test "X inside an orchid's ring plants the tussock beside it, even while it's pa
 
 test "a tussock that's tapped near an orchid lands six inches from it, and hides it" {
   var game = Game(2, 1)
-  game.plant(:tussock, near_orchid)
+  game.plant(:tussock, Aim(near_orchid))
   expect newest(game) == Host(:tussock, Spot { x: 5254, y: 2630 }) and game.supplies.seedlings == 7
   for _ in 0..80 { game.step() }
   expect game.is_asleep and not game.meadow.air.wafts.any(waft => waft.species == :orchid)
@@ -185,42 +186,42 @@ test "a tussock that's tapped near an orchid lands six inches from it, and hides
 test "any other seedling is refused there, and so is a tussock that's being moved" {
   var game = Game(2, 1)
   for species in wildflowers {
-    expect game.plant(species, near_orchid) fails Refusal.blocked(:neighbor)
+    expect game.plant(species, Aim(near_orchid)) fails Refusal.blocked(:neighbor)
   }
 
-  game.plant(:tussock, vec2(2, 2))
+  game.plant(:tussock, Aim(vec2(2, 2)))
   expect game.transplant(game.meadow.sown, near_orchid) fails Refusal.blocked(:neighbor)
   expect game.supplies.seedlings == 7 and game.supplies.moves == 6
 }
 
 test "a tussock passes over the compass points that a daisy crowds" {
   var game = Game(2, 1)
-  game.plant(:daisy, vec2(53, 24))
-  game.plant(:tussock, near_orchid)
+  game.plant(:daisy, Aim(vec2(53, 24)))
+  game.plant(:tussock, Aim(near_orchid))
   expect newest(game).at == Spot { x: 4930, y: 2954 }
 }
 
 test "with a daisy on each side of the orchid, the tap is refused" {
   var game = Game(2, 1)
   for side in [vec2(6, 0), vec2(0, 6), vec2(-6, 0), vec2(0, -6)] {
-    game.plant(:daisy, orchid_at + side)
+    game.plant(:daisy, Aim(orchid_at + side))
   }
 
-  expect game.plant(:tussock, near_orchid) fails Refusal.blocked(:neighbor)
+  expect game.plant(:tussock, Aim(near_orchid)) fails Refusal.blocked(:neighbor)
   expect game.supplies.seedlings == 4
 }
 
 test "a tussock that's tapped 5.5 inches from an orchid goes right there, but not from any nearer" {
   var clear = Game(2, 1), near = Game(2, 1)
-  clear.plant(:tussock, orchid_at + vec2(5.5, 0))
-  near.plant(:tussock, orchid_at + vec2(5.49, 0))
+  clear.plant(:tussock, Aim(orchid_at + vec2(5.5, 0)))
+  near.plant(:tussock, Aim(orchid_at + vec2(5.49, 0)))
   expect newest(clear).at == Spot { x: 5250, y: 2400 }
     and newest(near).at == Spot { x: 5300, y: 2400 }
 }
 
 test "a tap on the orchid's very foot plants a tussock, even while the vine holds it" {
   var game = if each(false, true) { at_the_first_grip() } else { Game(2, 1) }
-  game.plant(:tussock, orchid_at)
+  game.plant(:tussock, Aim(orchid_at))
   expect ((newest(game).at.inches() - orchid_at).length() - 6).abs() < 0.01
 }
 
@@ -251,7 +252,7 @@ test "in any meadow, a first tap within 5.5 inches hides an orchid, and later on
     center = place_of(game, id)
     tap = center + direction(F32(bearing)) * (F32(reach) / 256 * 5.5)
     while least_distance(game, center, tap) is some(least) {
-      game.plant(:tussock, tap)
+      game.plant(:tussock, Aim(tap))
       at = newest(game).at.inches()
       expect ((at - center).length() - 6).abs() < 0.01
         and ((at - tap).length() - least).abs() < 0.01
@@ -259,7 +260,7 @@ test "in any meadow, a first tap within 5.5 inches hides an orchid, and later on
 
     expect game.supplies.seedlings < 8
     excuse: land.Obstacle = if game.meadow.brook.distance(tap) < 3 { :brook } else { :neighbor }
-    expect game.plant(:tussock, tap) fails Refusal.blocked(excuse)
+    expect game.plant(:tussock, Aim(tap)) fails Refusal.blocked(excuse)
     for _ in 0..4 { game.step() }
     expect not game.meadow.air.wafts.any(waft => waft.host == id and waft.born > 0)
   }
@@ -325,7 +326,7 @@ fn expect_snip(take world: World, seen: [Size]) {
   var model = copy world.game
   held = seen.first_where(id => model.meadow.vine.holds(id))
   at = held.map(id => place_of(model, id)) else world.hand.at else return
-  _ = model.snip(at) catch :nothing_there {}
+  _ = model.snip(Aim(at)) catch :nothing_there {}
   world.handle(:choose(:shears))
   _ = world.handle(:use_tool) catch :nothing_there {}
   expect world.game.meadow.vine == model.meadow.vine and world.game.supplies == model.supplies
@@ -338,7 +339,7 @@ fn expect_tussock(take world: World, seen: [Size]) {
   world.handle(:choose(:seedling(:tussock)))
   _ = world.handle(:use_tool) catch :blocked(_) {}
   if seen.is_empty() {
-    _ = model.plant(:tussock, tap) catch :blocked(_) {}
+    _ = model.plant(:tussock, Aim(tap)) catch :blocked(_) {}
     expect world.game.meadow.vine == model.meadow.vine
     return
   }

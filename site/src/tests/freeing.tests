@@ -2,6 +2,7 @@
 import shading { Vec2, direction, vec2 }
 import test_tabs { BrowserTab, css, wait }
 import ../rules/spot { Spot }
+import ../sim/aim { Aim }
 import ../sim/game { Game, Refusal, with_snips }
 import ./helpers/games { orchid_ids, place_of, play_out }
 import ./helpers/meadow_two { at_the_first_grip, orchid_at, orchid_id, pause_at_the_grip, warning }
@@ -17,7 +18,7 @@ test "a snip at a held orchid's foot frees it, and its scent is back within a se
   expect orchid_ids(game) == [orchid_id]
     and game.meadow.vine.hosts[orchid_id].at == Spot.nearest(orchid_at)
   expect game.meadow.tick == 316 and not is_scented(game)
-  game.snip(orchid_at)
+  game.snip(Aim(orchid_at))
   expect not game.meadow.vine.holds(orchid_id) and sap_left(game) == 300
   expect game.supplies.snips == 9 and game.is_tended
   for _ in 0..10 { game.step() }
@@ -26,7 +27,7 @@ test "a snip at a held orchid's foot frees it, and its scent is back within a se
 
 test "a freed orchid keeps its sap until another tip grips it, and then it can die" {
   var game = at_the_first_grip()
-  game.snip(orchid_at)
+  game.snip(Aim(orchid_at))
   while not game.meadow.vine.holds(orchid_id) {
     game.step()
     expect sap_left(game) == 300 and game.ending is none
@@ -39,9 +40,9 @@ test "a freed orchid keeps its sap until another tip grips it, and then it can d
 
 test "an orchid that's gripped again can be freed again" {
   var game = at_the_first_grip()
-  game.snip(orchid_at)
+  game.snip(Aim(orchid_at))
   while sap_left(game) > 250 { game.step() }
-  game.snip(orchid_at)
+  game.snip(Aim(orchid_at))
   expect not game.meadow.vine.holds(orchid_id) and game.supplies.snips == 8
   expect game.meadow.vine.coils.count(coil => coil.host == orchid_id) == 2
 }
@@ -51,20 +52,20 @@ test "a snip frees an orchid with no whole stem in reach, and one more there is 
   stem = game.meadow.vine.coils.last()?.stem else panic("a stem led to the orchid")
   joint =
     game.meadow.vine.stems[stem].path.last_where(at => (at.inches() - orchid_at).length() >= 4)
-  game.snip((joint else panic("it came from farther off")).inches())
+  game.snip(Aim((joint else panic("it came from farther off")).inches()))
   expect game.meadow.vine.holds(orchid_id) and not game.meadow.vine.stems[stem].is_whole()
 
   stems = game.meadow.vine.stems
-  game.snip(orchid_at)
+  game.snip(Aim(orchid_at))
   expect not game.meadow.vine.holds(orchid_id) and game.meadow.vine.stems == stems
   expect game.supplies.snips == 8
-  expect game.snip(orchid_at) fails Refusal.nothing_there
+  expect game.snip(Aim(orchid_at)) fails Refusal.nothing_there
   expect game.supplies.snips == 8
 }
 
 test "with no snips left, an orchid stays held" {
   var game = with_snips(at_the_first_grip(), 0)
-  expect game.snip(orchid_at) fails Refusal.used_up
+  expect game.snip(Aim(orchid_at)) fails Refusal.used_up
   expect game.meadow.vine.holds(orchid_id)
 }
 
@@ -72,8 +73,8 @@ test "an orchid is freed from 2.59 inches away on any side, and not from 2.61" {
   gripped = at_the_first_grip()
   for bearing in 0..12 {
     var near = copy gripped, far = copy gripped
-    near.snip(orchid_at + direction(F32(bearing)) * 2.59)
-    _ = far.snip(orchid_at + direction(F32(bearing)) * 2.61) catch :nothing_there {}
+    near.snip(Aim(orchid_at + direction(F32(bearing)) * 2.59))
+    _ = far.snip(Aim(orchid_at + direction(F32(bearing)) * 2.61)) catch :nothing_there {}
     expect not near.meadow.vine.holds(orchid_id) and far.meadow.vine.holds(orchid_id)
   }
 }
@@ -83,7 +84,7 @@ test "a coil that came off with the sap for a bud never drinks, buds or feeds a 
   coil = game.meadow.vine.coils.size - 1
   while game.meadow.vine.stems.all(stem => stem.coil != coil) { game.step() }
   while game.meadow.vine.coils[coil].stored < 40 { game.step() }
-  game.snip(orchid_at + vec2(2.5, 0))
+  game.snip(Aim(orchid_at + vec2(2.5, 0)))
   freed = game.meadow.vine
   while game.ending is none {
     game.step()
@@ -97,7 +98,7 @@ test "a coil that came off with the sap for a bud never drinks, buds or feeds a 
 test "a dead orchid can't be freed, since the game is over" {
   var game = at_the_first_grip()
   while game.ending is none { game.step() }
-  expect game.snip(orchid_at) fails Refusal.game_over
+  expect game.snip(Aim(orchid_at)) fails Refusal.game_over
   expect game.meadow.vine.holds(orchid_id) and sap_left(game) == 0
 }
 
@@ -111,7 +112,7 @@ test "in a meadow of three orchids, a player who frees each at once loses none w
       for id in orchid_ids(game) {
         if game.supplies.snips == 0 or not game.meadow.vine.holds(id) { continue }
         expect game.meadow.vine.hosts[id].sap == 300
-        game.snip(place_of(game, id))
+        game.snip(Aim(place_of(game, id)))
       }
 
       game.step()
@@ -132,7 +133,7 @@ test "snipping a gripped orchid whenever a stem leaves it saves it" {
     vine = same.meadow.vine
     is_leaving =
       same.meadow.tips.any(tip => vine.coils[vine.stems[tip.stem].coil].host == orchid_id)
-    if is_snipped and is_leaving { same.snip(orchid_at) }
+    if is_snipped and is_leaving { same.snip(Aim(orchid_at)) }
   })
 
   expect game.meadow.vine.coils.any(coil => coil.host == orchid_id)

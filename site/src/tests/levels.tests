@@ -1,6 +1,7 @@
 // Tests of how a level is earned, and of which meadow comes next.
 import shading { vec2 }
 import test_tabs { css, wait }
+import ../sim/aim { Aim }
 import ../sim/game { Game, Refusal }
 import ../sim/land
 import ../world { World, seeded }
@@ -14,7 +15,7 @@ import ./helpers/worlds {
 test "any tool that's used tends the meadow, but waiting or being refused doesn't" {
   var game = Game(1, 1)
   run(edit game, 5)
-  expect game.plant(:thyme, land.start) fails Refusal.blocked(:neighbor)
+  expect game.plant(:thyme, Aim(land.start)) fails Refusal.blocked(:neighbor)
   expect not game.is_tended
   make(
     edit game,

@@ -2,6 +2,7 @@
 import shading { Vec2, vec2 }
 import ../../rules/host { Host, Seedling }
 import ../../rules/verdict { Verdict }
+import ../../sim/aim { Aim }
 import ../../sim/game { Game, game_in }
 import ../../sim/land
 import ../../sim/meadow { plot_at_the_last_sip }
@@ -51,7 +52,7 @@ pub fn places_beside(game: Game, host: Size) -> List<Vec2> {
 }
 
 pub fn hide_orchids(edit game: Game) {
-  for id in orchid_ids(game) { game.plant(:tussock, places_beside(game, id)[0]) }
+  for id in orchid_ids(game) { game.plant(:tussock, Aim(places_beside(game, id)[0])) }
 }
 
 // A game that the player has tended, and that ends on its next tick. An orchid then gives a sip
@@ -78,10 +79,10 @@ pub fn make(edit game: Game, move: Move) {
   match move {
     :wait(ticks) => for _ in 0..ticks / 4 { game.step() }
     :fan(x, y, dx, dy) => game.fan(vec2(F32(x), F32(y)) * place, vec2(F32(dx), F32(dy)))
-    :plant(species, x, y) => game.plant(species, vec2(F32(x), F32(y)) * place)
+    :plant(species, x, y) => game.plant(species, Aim(vec2(F32(x), F32(y)) * place))
     :move(host, x, y) => {
       game.transplant(Int(host) % game.meadow.vine.hosts.size, vec2(F32(x), F32(y)) * place)
     }
-    :snip(stem) => game.snip((game.meadow.vine.stems.get(stem % 4) else return).end().inches())
+    :snip(stem) => game.snip(Aim((game.meadow.vine.stems.get(stem % 4) else return).end().inches()))
   }
 }
