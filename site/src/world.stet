@@ -8,7 +8,7 @@ import ./draw/stage { Margins, Stage }
 import ./sim/aim { Aim }
 import ./sim/clock
 import ./sim/game { Game }
-import ./sim/hand { Hand, Tool }
+import ./sim/hand { Hand, Motion, Tool }
 
 // Everyone starts in the same meadow.
 pub const first_seed = 1
@@ -45,10 +45,11 @@ pub type Input =
   | start_over
 
 // `earned` is the highest level that the player has earned. `unspent` is the part of a tick that
-// has passed since the last one, and `age` is all the time that has passed. Both are in seconds. It
-// `is_attended` if anyone has pressed anything in this meadow. It `is_waiting` for the player to
-// wake the vine if they asked for this meadow, or have pressed anything at all in it. The
-// pointer `is_refused` from any refusal until its next press, whatever the keys do meanwhile.
+// has passed since the last one, and `age` is all the time that has passed. Both are in seconds.
+//
+// A page that's left alone plays by itself, in two ways. A sleeping vine `wakes_by_itself`, unless
+// the player asked for this meadow or has pressed anything at all in it. The meadow
+// `is_replaced_when_over`, unless they've pressed something in it that's more than a `stay`.
 pub type World {
   pub readonly game: Game,
   pub readonly earned: Size = 1,
@@ -56,9 +57,8 @@ pub type World {
   pub readonly pace: Pace = :steady,
   pub margins: Margins = Margins {},
   seed: Int = first_seed,
-  is_attended: Bool = false,
-  is_waiting: Bool = false,
-  is_refused: Bool = false,
+  wakes_by_itself: Bool = true,
+  is_replaced_when_over: Bool = true,
   pixels: Vec2 = vec2(1280, 800),
   unspent: F32 = 0,
   age: F64 = 0.0,
@@ -73,14 +73,14 @@ pub type World {
     @earned == old @earned
       or (@earned == old @earned + 1 and @game.is_tended and @game.ending?.verdict == :crossed)
   }
-  // A meadow can't be tended by someone who isn't there.
-  claim @is_attended or (not @game.is_tended and @hand.task is :idle)
-  claim @is_waiting or not @is_attended
+  // A meadow that's left to play by itself is one that nobody has tended, or is working in.
+  claim if @is_replaced_when_over { not @game.is_tended and @hand.task is :idle }
+  claim if @wakes_by_itself { @is_replaced_when_over }
   // Time doesn't end a refusal.
-  claim every pub method except [handle] { @is_refused == old @is_refused }
+  claim every pub method except [handle] { @hand.is_refused == old @hand.is_refused }
 
 pub fn World.new(earned: Size = 1) -> World {
-  claim result.earned == earned and result.game.level == earned and not result.is_waiting
+  claim result.earned == earned and result.game.level == earned and result.wakes_by_itself
 
   World { game: Game(earned, first_seed), earned }
 }
@@ -92,13 +92,13 @@ pub fn World.resize(edit self, width: Int, height: Int) {
 // Fails with a Refusal if the player has asked for something that can't be done.
 pub fn World.handle(edit self, input: Input) {
   spec before = old @game
-  spec is_tap = (input is :lift(true) and not old @is_refused)
+  spec is_tap = (input is :lift(true) and not old @hand.is_refused)
     or (input is :use_tool and old @hand.task is :idle)
 
   // A refusal changes nothing, and nor does the rest of its drag.
   claim if fails { identical(@game, before) and @hand.task is :idle }
-  claim @is_refused == (fails or (old @is_refused and input is not :press))
-  claim if old @is_refused and input is :drag | :lift(_) {
+  claim @hand.is_refused == (fails or (old @hand.is_refused and input is not :press))
+  claim if old @hand.is_refused and input is :drag | :lift(_) {
     succeeds and identical(@game, before) and identical(@hand, old @hand)
   }
 
@@ -149,7 +149,7 @@ pub fn World.handle(edit self, input: Input) {
 
   // Any press keeps a sleeping vine waiting, and so does asking for its meadow.
   claim if @game.is_asleep {
-    @is_waiting == (old @is_waiting or input is not :point(_) | :let_go)
+    @wakes_by_itself == (old @wakes_by_itself and input is :point(_) | :let_go)
   }
 
   // While it's paused, nothing stirs the air, and only planting, moving or snipping tends a meadow.
@@ -158,53 +158,32 @@ pub fn World.handle(edit self, input: Input) {
       and (@game.supplies != before.supplies or input is :wake or identical(@game, before))
   }
 
-  if input is not :point(_) | :let_go { @is_waiting = true }
-  if input is not :point(_) | :let_go | :stay { @is_attended = true }
-  if input is :press { @is_refused = false }
-  @carry_out(input) catch refusal {
-    @is_refused = true
-    fail refusal
-  }
-}
-
-fn World.carry_out(edit self, input: Input) {
-  proved require @is_attended or input is :point(_) | :let_go | :stay
-
+  if input is not :point(_) | :let_go { @wakes_by_itself = false }
+  if input is not :point(_) | :let_go | :stay { @is_replaced_when_over = false }
   match input {
     :point(uv) => @hand.at = @stage().place_at(@stage().from_window(uv))
-    :press => @hand.press(@game, @plant_under_hand())
-    :drag | :lift(_) if @is_refused => {}
-    :drag => @hand.drag()
-    :lift(is_tap) => @lift(is_tap)
+    :press => @move_hand(:press(@aim()))
+    :drag => @move_hand(:drag)
+    :lift(true) => @move_hand(:tap(@aim()))
+    :lift(false) => @move_hand(:release)
+    :use_tool => @move_hand(:key(@aim()))
     :let_go => @hand.let_go()
     :nudge(way) => @hand.nudge(@stage().turn_back(way))
-    :use_tool => @use_tool()
     :choose(tool) => @hand.tool = tool
     :toggle(pace) => @pace = if @pace == pace { :steady } else { pace }
     :blow(way) => if @pace != :paused { @game.fan_lead_tip(@stage().turn_back(way)) }
     :wake => @wake()
     :stay => {}
-    :retry => @begin(@game.level, @seed)
-    :move_on => @begin(@earned, @seed + 1)
+    :retry => @begin(@game.level, @seed, @earned)
+    :move_on => @begin(@earned, @seed + 1, @earned)
     :start_over => @start_over()
   }
 }
 
-fn World.lift(edit self, is_tap: Bool) {
-  proved require @is_attended
+fn World.move_hand(edit self, motion: Motion) {
+  proved require not @is_replaced_when_over
 
-  if @pace != :paused { @hand.wave_last(edit @game, is_tap) }
-  @hand.lift(edit @game, is_tap, @aim())
-}
-
-// One key does what a button would. It taps, unless that starts a drag, which it ends the next
-// time.
-fn World.use_tool(edit self) {
-  proved require @is_attended
-
-  if @hand.task is not :idle { return @lift(false) }
-  @hand.press(@game, @plant_under_hand())
-  if @hand.task is :idle { @lift(true) }
+  @hand.make(motion, edit @game, is_paused: @pace == :paused)
 }
 
 fn World.wake(edit self) {
@@ -212,16 +191,19 @@ fn World.wake(edit self) {
   @game.wake()
 }
 
-fn World.begin(edit self, level: Size, seed: Int) {
-  proved require level <= @earned <= level + 1
+// Opens a fresh meadow.
+fn World.begin(edit self, level: Size, seed: Int, earned: Size) {
+  proved require level <= earned <= level + 1
 
-  (@game, @seed, @hand, @is_attended) = (Game(level, seed), seed, Hand(), false)
+  (@game, @seed, @earned, @is_replaced_when_over) = (Game(level, seed), seed, earned, true)
+  @hand.start_afresh()
   if @pace == :hurried { @pace = :steady }
 }
 
-// Only the window, the time of day and the pointer's refusal stay as they were.
+// The very first meadow plays just as it does on a first visit, so no part of a tick is left over.
 fn World.start_over(edit self) {
-  self = World { ..World(), margins: @margins, pixels: @pixels, age: @age, is_refused: @is_refused }
+  @begin(1, first_seed, 1)
+  (@pace, @unspent) = (:steady, 0)
 }
 
 pub fn World.pass_time(edit self, seconds: F32) {
@@ -232,7 +214,9 @@ pub fn World.pass_time(edit self, seconds: F32) {
   claim if old @hand.task is not :fanning(_) { old @game.is_tended or not @game.is_tended }
 
   // A vine that's waiting for the player sleeps on, however much time passes.
-  claim if old (@is_waiting and @game.is_asleep) { @is_waiting and @game.is_asleep }
+  claim if old (@game.is_asleep and not @wakes_by_itself) {
+    @game.is_asleep and not @wakes_by_itself
+  }
 
   // No vine wakes by itself in its first ten seconds.
   claim if old @game.is_asleep and @seed == old @seed and @game.meadow.tick <= 100 {
@@ -244,7 +228,7 @@ pub fn World.pass_time(edit self, seconds: F32) {
   while @unspent >= clock.tick_seconds {
     @unspent -= clock.tick_seconds
     @hand.wave(edit @game)
-    if not @is_waiting and @game.meadow.tick >= ticks_to_doze { @game.wake() }
+    if @wakes_by_itself and @game.meadow.tick >= ticks_to_doze { @game.wake() }
     @game.step()
   }
 
@@ -253,9 +237,9 @@ pub fn World.pass_time(edit self, seconds: F32) {
   // Once it's over, only the fan is of any use.
   ending = @game.ending else return
   @hand.tool = :fan
-  if not @is_attended and @game.meadow.tick - ending.tick > ticks_to_linger {
-    @begin(@game.level, @seed + 1)
-    @is_waiting = false
+  if @is_replaced_when_over and @game.meadow.tick - ending.tick > ticks_to_linger {
+    @begin(@game.level, @seed + 1, @earned)
+    @wakes_by_itself = true
   }
 }
 

@@ -3,7 +3,7 @@
 
 // A world in which the player is in the middle of a game.
 pub fn playing(game: Game) -> World {
-  World { game, earned: game.level, is_attended: true, is_waiting: true }
+  World { game, earned: game.level, wakes_by_itself: false, is_replaced_when_over: false }
 }
 
 // A world that has just opened by itself, on any of a level's meadows.

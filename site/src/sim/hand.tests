@@ -7,11 +7,16 @@ const open_ground = vec2(5, 10)
 
 fn drag_between(edit hand: Hand, edit game: Game, from: Vec2, to: Vec2, plant: Size? = none) {
   hand.at = from
-  hand.press(game, plant)
-  hand.drag()
+  hand.make(:press(Aim { at: from, plant }), edit game)
+  hand.make(:drag, edit game)
   hand.at = to
-  hand.wave(edit game)
-  hand.lift(edit game, false, hand.at.map(at => Aim(at)))
+  hand.make(:release, edit game)
+}
+
+fn tap_at(edit hand: Hand, edit game: Game, at: Vec2) {
+  hand.at = at
+  hand.make(:press(Aim(at)), edit game)
+  hand.make(:tap(Aim(at)), edit game)
 }
 
 test "a drag fans the way that it goes, whichever tool is held" {
@@ -24,19 +29,21 @@ test "a drag fans the way that it goes, whichever tool is held" {
 
 test "a fan that's held still goes on blowing until it's lifted" {
   var game = Game(1, 1), hand = Hand { at: open_ground }
-  hand.press(game, none)
+  hand.make(:press(Aim(open_ground)), edit game)
   hand.at = open_ground + vec2(0, -5)
   for _ in 0..3 { hand.wave(edit game) }
-  hand.lift(edit game, false, hand.at.map(at => Aim(at)))
-  hand.wave(edit game)
   expect game.meadow.breeze.gusts.size == 3
   expect game.meadow.breeze.gusts[2].velocity == vec2(0, -1.4)
+
+  // The last stretch blows too, and then no more.
+  hand.make(:release, edit game)
+  hand.wave(edit game)
+  expect game.meadow.breeze.gusts.size == 4
 }
 
 test "a tap plants the seedling that's held" {
-  var game = Game(1, 1), hand = Hand { tool: :seedling(:daisy), at: open_ground }
-  hand.press(game, none)
-  hand.lift(edit game, true, hand.at.map(at => Aim(at)))
+  var game = Game(1, 1), hand = Hand { tool: :seedling(:daisy) }
+  tap_at(edit hand, edit game, open_ground)
   expect game.meadow.vine.hosts.last() == Host(:daisy, Spot.nearest(open_ground))
 }
 
@@ -63,8 +70,7 @@ test "a plant that's dropped in a bad place stays where it was" {
 test "a tap with the shears cuts a stem, and a tap with the fan doesn't" (has_shears: Bool) {
   var game = Game(1, 1), hand = Hand { tool: if has_shears { :shears } else { :fan } }
   for _ in 0..50 { game.step() }
-  hand.at = game.meadow.vine.stems[0].end().inches()
-  hand.press(game, none)
-  hand.lift(edit game, true, hand.at.map(at => Aim(at)))
+  end = game.meadow.vine.stems[0].end().inches()
+  tap_at(edit hand, edit game, end)
   expect game.meadow.vine.stems[0].is_whole() == not has_shears
 }
