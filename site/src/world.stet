@@ -200,7 +200,7 @@ fn World.begin(edit self, level: Size, seed: Int, earned: Size) {
   if @pace == :hurried { @pace = :steady }
 }
 
-// The very first meadow plays just as it does on a first visit, so no part of a tick is left over.
+// Unlike the other ways to a fresh meadow, this ends a pause, and leaves no part of a tick over.
 fn World.start_over(edit self) {
   @begin(1, first_seed, 1)
   (@pace, @unspent) = (:steady, 0)

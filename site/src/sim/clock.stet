@@ -1,6 +1,5 @@
 // The meadow moves in ticks, ten to a second. The picture glides between one and the next.
 
-pub const ticks_a_second = 10
 pub const tick_seconds: F32 = 0.1
 
 pub fn seconds(ticks: Int) -> F32 { F32(ticks) * tick_seconds }

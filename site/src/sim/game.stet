@@ -10,6 +10,7 @@ import ../rules/vine { Coil, Vine }
 import ./aim { Aim }
 import ./breeze { Weather }
 import ./brook { Brook }
+import ./difficulty { Difficulty }
 import ./land
 import ./luck
 import ./meadow { Meadow }
@@ -17,6 +18,10 @@ import ./sowing
 
 // The shears cut whatever is within this many inches.
 pub const shears_reach: F32 = 2.6
+
+// At any level, the brook's middle is at least this many inches along, and up to so many more.
+const nearest_brook: F32 = 68
+const brook_leeway: F32 = 36
 
 pub data Supplies { seedlings: Size = 8, moves: Size = 6, snips: Size = 10 }
 
@@ -106,8 +111,7 @@ pub type Game {
     }
   }
 
-// Levels count from 1. Later ones have a wider brook, fewer flowers, more orchids and a more fickle
-// breeze.
+// The same level and seed always give the same meadow.
 pub fn Game.new(level: Size, seed: Int) -> Game {
   spec flowers = result.meadow.vine.hosts.count(host => host.species != :hawthorn)
 
@@ -121,15 +125,15 @@ pub fn Game.new(level: Size, seed: Int) -> Game {
     == if level <= 1 { 0 } else if level <= 3 { 1 } else if level <= 5 { 2 } else { 3 }
 
   var rng = random.stream(seed, level)
-  hardship = F32(min(level, 7)) - 1
+  difficulty = Difficulty.of(level)
   brook = Brook {
-    middle: 68 + luck.share(edit rng) * 36,
-    half_width: 2.6 + hardship * 0.6,
+    middle: nearest_brook + luck.share(edit rng) * brook_leeway,
+    half_width: difficulty.brook_half_width,
     phase: luck.share(edit rng) * F32(tau),
   }
 
-  weather = Weather { veer: 0.7 + hardship * 0.25, phase: luck.share(edit rng) * F32(tau) }
-  vine = sowing.sow(brook, 13 - min(level, 7) / 2, edit rng, orchid_count: min(level / 2, 3))
+  weather = Weather { veer: difficulty.veer, phase: luck.share(edit rng) * F32(tau) }
+  vine = sowing.sow(brook, difficulty.patch_count, edit rng, orchid_count: difficulty.orchid_count)
   fatal = vine.hosts.count(host => host.species != :hawthorn) / 3
   Game { level, meadow: Meadow(vine, brook, weather, rng), fatal, is_asleep: level >= 2 }
 }

@@ -110,7 +110,7 @@ fn Hand.tap(edit self, edit game: Game, aim: Aim?, is_paused: Bool) {
   }
 }
 
-// A flick can be over before the next tick too, so the last stretch of a drag always blows.
+// A flick can be over before the next tick too, so the last stretch of a drag blows now.
 fn Hand.release(edit self, edit game: Game, is_paused: Bool) {
   if not is_paused { @wave(edit game) }
   task = replace(edit @task, :idle)

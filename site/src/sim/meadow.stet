@@ -46,7 +46,7 @@ pub type Meadow {
       and waft.species == @vine.hosts[waft.host].species
       and not @vine.holds(waft.host)
   }
-  // No puff's middle is ever less than eight inches from one.
+  // No puff's middle is ever less than eight inches from a tussock.
   claim every host in @vine.hosts {
     host.species != :tussock or every waft in @air.wafts { not is_caught(waft, host.at) }
   }
@@ -141,7 +141,7 @@ pub fn Meadow.step(edit self) {
   claim if old @is_starved() { @is_starved() and @vine.stems == old @vine.stems }
 
   @move_air()
-  @feed_coils()
+  @drink_and_bud()
   @grow_tips()
 }
 
@@ -287,8 +287,9 @@ fn Meadow.move_air(edit self) {
   catch_scent(edit @air, @vine.hosts)
 }
 
-// A coil has only a few buds, unless the whole vine is left without a tip.
-fn Meadow.feed_coils(edit self) {
+// Each coil sips from its host, and opens a bud if one is due. A coil has only a few buds, unless
+// the whole vine is left without a tip.
+fn Meadow.drink_and_bud(edit self) {
   // A coil that has a bud left, and the sap for it, uses it as soon as it's due.
   claim every id, budding in old @buddings {
     if budding.count < 4 and @tick >= budding.next_at and can_bud(@vine.coils[id]) {
@@ -316,6 +317,8 @@ fn Meadow.feed_coils(edit self) {
   claim every k, tip in old @tips { identical(@tips[k], tip) }
   claim every id, stem in old @vine.stems { @vine.stems[id] == stem }
 
+  // The newest coil goes first. A vine with no tip gets just one extra bud, since that's then a
+  // tip, and a newer coil is likelier to be near the hedge.
   for coil in reverse 0..@vine.coils.size {
     invariant every id, before in old @vine.coils {
       @vine.coils[id].host == before.host

@@ -44,7 +44,7 @@ fn drain(edit meadow: Meadow, coil: Size, stem: Size, left: Int) {
 }
 
 fn run(edit meadow: Meadow, seconds: Int) {
-  for _ in 0..seconds * clock.ticks_a_second { meadow.step() }
+  for _ in 0..seconds * 10 { meadow.step() }
 }
 
 fn held(meadow: Meadow) -> List<Size> { meadow.vine.coils.map(coil => coil.host) }
@@ -300,7 +300,7 @@ test "every coil that has room takes one sip in each beat" {
   before = meadow.vine
   for _ in 0..4 {
     meadow.move_air()
-    meadow.feed_coils()
+    meadow.drink_and_bud()
   }
 
   for id, coil in before.coils {
