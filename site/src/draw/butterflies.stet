@@ -7,12 +7,19 @@ import shading {
 }
 import ../rules/host { Host }
 import ../sim/meadow { Meadow }
+import ../sim/sowing
 import ./flora
 import ./stage { Stage }
 
 const butterfly_count = 9
 const seconds_between_visits: F32 = 11
 const wing_colors: [Rgb; 3] = [rgb(1.1, 1.1, 0.95), rgb(0.3, 0.55, 1.3), rgb(1.05, 1.1, 0.25)]
+
+// Each butterfly has a run of nine flowers, which starts among the first 44 so that it fits in most
+// meadows. The stride has no factor in common with 44, so the runs are scattered and all differ.
+const run_length = 9
+const run_starts = 44
+const run_stride = 19
 
 // `presence` fades to 0 as the flowers that it's flying between die.
 pub data Flight { point: Vec2, presence: F32, is_perched: Bool }
@@ -47,10 +54,12 @@ pub fn flight(k: Int, meadow: Meadow, stage: Stage) -> Flight {
   }
 }
 
-// Plants that were sown together are neighbors in the list, so a butterfly keeps to its own corner.
-// It leaves out seedlings, or it would jump whenever one was planted.
+// A butterfly visits a run of flowers that were sown one after another, so it keeps to its own
+// corner. In a sparse meadow, a run wraps round to the first plants. It leaves out seedlings, or
+// the butterfly would jump whenever one was planted.
 fn flower(k: Int, visit: Int, meadow: Meadow) -> Host {
-  choice = 12 + (k * 19) % 44 + (random(k * 1000 + visit) * 9).to_int_clamped(0, 9)
+  run_start = sowing.first_free_flower + (k * run_stride) % run_starts
+  choice = run_start + (random(k * 1000 + visit) * run_length).to_int_clamped(0, run_length)
   meadow.vine.hosts[choice % meadow.sown]
 }
 

@@ -46,7 +46,7 @@ fn habit_of(species: Species) -> Habit {
       flower_radius: 0.95,
       petals: rgb(0.5, 0.16, 0.95),
     }
-    :nettle | :hawthorn => Habit {
+    :nettle => Habit {
       shoots: 3,
       height: 11,
       spread: 0.5,
@@ -103,6 +103,7 @@ fn habit_of(species: Species) -> Habit {
       flower_radius: 1.7,
       petals: rgb(0.95, 0.85, 0.6),
     }
+    :hawthorn => panic("a hawthorn is only drawn as part of the hedge, by hedge.stet")
   }
 }
 

@@ -3,7 +3,7 @@
 import gpu
 import graphics { Fragment, RenderPass }
 import shading { Quad, Rgb, Rgba, Vec2, abs, noise, random, rgb, saturate, sin, smoothstep, vec2 }
-import ../sim/breeze { Breeze }
+import ../sim/breeze { Breeze, wind }
 import ../sim/brook { Brook }
 import ./ground
 import ./stage { Stage, to_ground }
@@ -14,13 +14,13 @@ const half_width: F32 = 0.2
 // A blade rises by `height` and curves sideways by `lean`.
 data Blade { root: Vec2, height: F32, lean: F32, color: Rgb }
 
-pub fn draw(edit pass: RenderPass, stage: Stage, brook: Brook, air: Breeze) {
-  (weather, gusts) = (air.weather, air.gusts)
+pub fn draw(edit pass: RenderPass, stage: Stage, brook: Brook, breeze: Breeze) {
+  (weather, gusts) = (breeze.weather, breeze.gusts)
   blades = gpu.Buffer.filled_by(blade_count, k => {
     root = root_of(k, stage)
     at = stage.place_at(root - to_ground)
-    wind = stage.turn(breeze.wind(weather, gusts, at, stage.time))
-    Blade.grown(k, root, ground.shore_distance(root, stage, brook), wind, stage)
+    blowing = stage.turn(wind(weather, gusts, at, stage.time))
+    Blade.grown(k, root, ground.shore_distance(root, stage, brook), blowing, stage)
   })
 
   pass.draw_quads(

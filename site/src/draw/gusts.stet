@@ -11,8 +11,8 @@ const streak_seconds: F32 = 1.3
 // `curl` is how far the streak bends to one side, from -1 to 1.
 data Streak { quad: Quad, curl: F32, age: F32 }
 
-pub fn draw(edit pass: RenderPass, air: Breeze, stage: Stage) {
-  fresh = air.gusts.filter(gust => stage.time - gust.born < streak_seconds)
+pub fn draw(edit pass: RenderPass, breeze: Breeze, stage: Stage) {
+  fresh = breeze.gusts.filter(gust => stage.time - gust.born < streak_seconds)
   streaks =
     fresh.flat_map(gust => List.filled_by(streaks_in_a_gust, k => Streak.of(gust, k, stage)))
   pass.draw_quads(

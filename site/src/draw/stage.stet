@@ -27,21 +27,24 @@ pub fn Stage.new(pixels: Vec2, time: F32, day: Daylight, margins: Margins = Marg
   // In a short window the panels need more than that, so the meadow shifts and shrinks to fit
   // between them. However small the window is, they don't get all of it.
   (above, below) = (min(margins.top, 0.4), min(margins.bottom, 0.5))
-  edge = if is_tall { middle.x } else { middle.y }
+  edge = half_depth(is_tall)
   pixel = max(needed.x / pixels.x, max(needed.y, edge * 2 / (1 - above - below)) / pixels.y)
   size = pixels * pixel
   top = min(max(center - size.y / 2, edge - size.y * (1 - below)), -edge - size.y * above)
   Stage { camera: Camera2d { top_left: vec2(-size.x / 2, top), size }, is_tall, pixel, time, day }
 }
 
-fn Stage.half_depth(self) -> F32 {
-  if @is_tall { middle.x } else { middle.y }
+// How far the meadow reaches above and below the picture's origin.
+fn half_depth(is_tall: Bool) -> F32 {
+  if is_tall { middle.x } else { middle.y }
 }
 
-pub fn Stage.horizon(self) -> F32 { -@half_depth() - 8 }
+pub fn Stage.horizon(self) -> F32 { -half_depth(@is_tall) - 8 }
 
 // Things are a little larger toward the bottom of the picture, where they're nearer.
-pub fn Stage.scale(self, point: Vec2) -> F32 { 1 + clamp(point.y / @half_depth(), -1.5, 3) * 0.1 }
+pub fn Stage.scale(self, point: Vec2) -> F32 {
+  1 + clamp(point.y / half_depth(@is_tall), -1.5, 3) * 0.1
+}
 
 // A direction in the meadow, as a direction in the picture.
 pub fn Stage.turn(self, way: Vec2) -> Vec2 {

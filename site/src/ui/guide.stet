@@ -98,7 +98,7 @@ pub view Guide() {
     <div class="hosts">
       for species in Species.all {
         if species is :orchid | :tussock { continue }
-        <div><Name species={species}/><p>{words.virtue(species)}</p></div>
+        <Entry species={species}/>
       }
     </div>
     <h2>"What to protect, and how"</h2>
