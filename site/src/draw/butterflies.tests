@@ -1,5 +1,5 @@
-import ../sim/aim { Aim }
 import ../sim/game { Game }
+import ../tests/helpers/games { aim_at }
 import ../tests/helpers/plots { plot }
 import ./daylight { Daylight }
 
@@ -22,7 +22,7 @@ test "planting in a sparse meadow doesn't send a butterfly across it" {
   sizes = List.filled_by(40, seed => (Game(7, seed).meadow.vine.hosts.size, seed))
   var game = Game(7, sizes.sorted()[0].1)
   before = flights(game, 5)
-  game.plant(:thyme, Aim(vec2(1, 1)))
+  game.plant(:thyme, aim_at(vec2(1, 1)))
   expect flights(game, 5) == before
 }
 
@@ -31,7 +31,7 @@ test "no seedling ever moves a butterfly" (seed: u8, seconds: u8) {
   var game = Game(each(1, 7), seed)
   before = flights(game, F32(seconds))
   for k in 0..8 {
-    game.plant(:daisy, Aim(vec2(0, F32(k) * 10 + 5)))
+    game.plant(:daisy, aim_at(vec2(0, F32(k) * 10 + 5)))
     expect flights(game, F32(seconds)) == before
   }
 }

@@ -16,9 +16,6 @@ const compass_points = List.filled_by(16, k => direction(F32(k) / 16 * F32(tau))
 // draw/picking.stet finds them.
 pub data Aim { at: Vec2, plant: Size? = none, orchid: Size? = none }
 
-// An aim at a place, and at no plant.
-pub fn Aim.new(at: Vec2) -> Aim { Aim { at } }
-
 // Where the shears would close.
 pub fn Aim.snipping_place(self, vine: Vine) -> Vec2 {
   // The shears always reach an orchid that's held.

@@ -1,6 +1,6 @@
 import ../rules/host { Host }
 import ../rules/spot { Spot }
-import ../tests/helpers/games { place_of }
+import ../tests/helpers/games { aim_at, place_of }
 import ./game { Refusal }
 
 const open_ground = vec2(5, 10)
@@ -15,8 +15,8 @@ fn drag_between(edit hand: Hand, edit game: Game, from: Vec2, to: Vec2, plant: S
 
 fn tap_at(edit hand: Hand, edit game: Game, at: Vec2) {
   hand.at = at
-  hand.make(:press(Aim(at)), edit game)
-  hand.make(:tap(Aim(at)), edit game)
+  hand.make(:press(aim_at(at)), edit game)
+  hand.make(:tap(aim_at(at)), edit game)
 }
 
 test "a drag fans the way that it goes, whichever tool is held" {
@@ -29,7 +29,7 @@ test "a drag fans the way that it goes, whichever tool is held" {
 
 test "a fan that's held still goes on blowing until it's lifted" {
   var game = Game(1, 1), hand = Hand { at: open_ground }
-  hand.make(:press(Aim(open_ground)), edit game)
+  hand.make(:press(aim_at(open_ground)), edit game)
   hand.at = open_ground + vec2(0, -5)
   for _ in 0..3 { hand.wave(edit game) }
   expect game.meadow.breeze.gusts.size == 3

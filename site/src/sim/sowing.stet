@@ -12,7 +12,8 @@ import ./luck
 const hawthorn_count = 11
 
 // Plants are numbered as they're sown: the vine's first host, the hedge, any orchids, and then each
-// patch in turn. So the flowers that start free begin here, and neighbors have numbers close together.
+// patch in turn. So the flowers that start free begin here, and neighbors have numbers close
+// together.
 pub const first_free_flower = 1 + hawthorn_count
 
 // No wild flower starts this near to the place that's kept beside an orchid, so a seedling needn't

@@ -5,13 +5,12 @@ import test_tabs { BrowserTab, css, wait }
 import ../draw/sparks
 import ../rules/host { Host, wildflowers }
 import ../rules/spot { Spot }
-import ../sim/aim { Aim }
 import ../sim/game { Game, Refusal }
 import ../sim/land
 import ../ui/words
 import ../world { World, playing }
 import ./helpers/boxes { fit }
-import ./helpers/games { newest, orchid_ids, place_of }
+import ./helpers/games { aim_at, newest, orchid_ids, place_of }
 import ./helpers/meadow_two {
   at_the_first_grip, orchid_at, orchid_id, pause_at_the_grip, paused_at,
 }
@@ -177,7 +176,7 @@ test "X inside an orchid's ring plants the tussock beside it, even while it's pa
 
 test "a tussock that's tapped near an orchid lands six inches from it, and hides it" {
   var game = Game(2, 1)
-  game.plant(:tussock, Aim(near_orchid))
+  game.plant(:tussock, aim_at(near_orchid))
   expect newest(game) == Host(:tussock, Spot { x: 5254, y: 2630 }) and game.supplies.seedlings == 7
   for _ in 0..80 { game.step() }
   expect game.is_asleep and not game.meadow.air.wafts.any(waft => waft.species == :orchid)
@@ -186,42 +185,42 @@ test "a tussock that's tapped near an orchid lands six inches from it, and hides
 test "any other seedling is refused there, and so is a tussock that's being moved" {
   var game = Game(2, 1)
   for species in wildflowers {
-    expect game.plant(species, Aim(near_orchid)) fails Refusal.blocked(:neighbor)
+    expect game.plant(species, aim_at(near_orchid)) fails Refusal.blocked(:neighbor)
   }
 
-  game.plant(:tussock, Aim(vec2(2, 2)))
+  game.plant(:tussock, aim_at(vec2(2, 2)))
   expect game.transplant(game.meadow.sown, near_orchid) fails Refusal.blocked(:neighbor)
   expect game.supplies.seedlings == 7 and game.supplies.moves == 6
 }
 
 test "a tussock passes over the compass points that a daisy crowds" {
   var game = Game(2, 1)
-  game.plant(:daisy, Aim(vec2(53, 24)))
-  game.plant(:tussock, Aim(near_orchid))
+  game.plant(:daisy, aim_at(vec2(53, 24)))
+  game.plant(:tussock, aim_at(near_orchid))
   expect newest(game).at == Spot { x: 4930, y: 2954 }
 }
 
 test "with a daisy on each side of the orchid, the tap is refused" {
   var game = Game(2, 1)
   for side in [vec2(6, 0), vec2(0, 6), vec2(-6, 0), vec2(0, -6)] {
-    game.plant(:daisy, Aim(orchid_at + side))
+    game.plant(:daisy, aim_at(orchid_at + side))
   }
 
-  expect game.plant(:tussock, Aim(near_orchid)) fails Refusal.blocked(:neighbor)
+  expect game.plant(:tussock, aim_at(near_orchid)) fails Refusal.blocked(:neighbor)
   expect game.supplies.seedlings == 4
 }
 
 test "a tussock that's tapped 5.5 inches from an orchid goes right there, but not from any nearer" {
   var clear = Game(2, 1), near = Game(2, 1)
-  clear.plant(:tussock, Aim(orchid_at + vec2(5.5, 0)))
-  near.plant(:tussock, Aim(orchid_at + vec2(5.49, 0)))
+  clear.plant(:tussock, aim_at(orchid_at + vec2(5.5, 0)))
+  near.plant(:tussock, aim_at(orchid_at + vec2(5.49, 0)))
   expect newest(clear).at == Spot { x: 5250, y: 2400 }
     and newest(near).at == Spot { x: 5300, y: 2400 }
 }
 
 test "a tap on the orchid's very foot plants a tussock, even while the vine holds it" {
   var game = if each(false, true) { at_the_first_grip() } else { Game(2, 1) }
-  game.plant(:tussock, Aim(orchid_at))
+  game.plant(:tussock, aim_at(orchid_at))
   expect ((newest(game).at.inches() - orchid_at).length() - 6).abs() < 0.01
 }
 
@@ -252,7 +251,7 @@ test "in any meadow, a first tap within 5.5 inches hides an orchid, and later on
     center = place_of(game, id)
     tap = center + direction(F32(bearing)) * (F32(reach) / 256 * 5.5)
     while least_distance(game, center, tap) is some(least) {
-      game.plant(:tussock, Aim(tap))
+      game.plant(:tussock, aim_at(tap))
       at = newest(game).at.inches()
       expect ((at - center).length() - 6).abs() < 0.01
         and ((at - tap).length() - least).abs() < 0.01
@@ -260,7 +259,7 @@ test "in any meadow, a first tap within 5.5 inches hides an orchid, and later on
 
     expect game.supplies.seedlings < 8
     excuse: land.Obstacle = if game.meadow.brook.distance(tap) < 3 { :brook } else { :neighbor }
-    expect game.plant(:tussock, Aim(tap)) fails Refusal.blocked(excuse)
+    expect game.plant(:tussock, aim_at(tap)) fails Refusal.blocked(excuse)
     for _ in 0..4 { game.step() }
     expect not game.meadow.air.wafts.any(waft => waft.host == id and waft.born > 0)
   }
@@ -326,7 +325,7 @@ fn expect_snip(take world: World, seen: [Size]) {
   var model = copy world.game
   held = seen.first_where(id => model.meadow.vine.holds(id))
   at = held.map(id => place_of(model, id)) else world.hand.at else return
-  _ = model.snip(Aim(at)) catch :nothing_there {}
+  _ = model.snip(aim_at(at)) catch :nothing_there {}
   world.handle(:choose(:shears))
   _ = world.handle(:use_tool) catch :nothing_there {}
   expect world.game.meadow.vine == model.meadow.vine and world.game.supplies == model.supplies
@@ -339,7 +338,7 @@ fn expect_tussock(take world: World, seen: [Size]) {
   world.handle(:choose(:seedling(:tussock)))
   _ = world.handle(:use_tool) catch :blocked(_) {}
   if seen.is_empty() {
-    _ = model.plant(:tussock, Aim(tap)) catch :blocked(_) {}
+    _ = model.plant(:tussock, aim_at(tap)) catch :blocked(_) {}
     expect world.game.meadow.vine == model.meadow.vine
     return
   }

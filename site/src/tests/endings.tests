@@ -2,15 +2,14 @@
 import shading { vec2 }
 import test_tabs { css, wait }
 import ../rules/verdict
-import ../sim/aim { Aim }
 import ../sim/game { Ending, Game, Refusal, with_ending, with_snips }
-import ./helpers/games { at_the_last_sip, first_game, play_out, run }
+import ./helpers/games { aim_at, at_the_last_sip, first_game, play_out, run }
 import ./helpers/tabs { open_meadow }
 
 test "the first meadow has 61 flowers and can lose 20, however many seedlings are planted" {
   var game = Game(1, 1)
   expect game.meadow.vine.hosts.size == 61 + 11 and game.fatal == 20
-  for k in 0..8 { game.plant(:thyme, Aim(vec2(0, F32(k) * 10 + 5))) }
+  for k in 0..8 { game.plant(:thyme, aim_at(vec2(0, F32(k) * 10 + 5))) }
   run(edit game, 1)
   expect game.fatal == 20
 }
@@ -22,7 +21,7 @@ test "drained seedlings and the vine's first host count toward the limit" {
   // These go in the first gaps that there are, just upwind of the vine.
   for x in 13..40 {
     for y in 28..52 {
-      _ = game.plant(:thyme, Aim(vec2(F32(x), F32(y)))) catch _ { continue }
+      _ = game.plant(:thyme, aim_at(vec2(F32(x), F32(y)))) catch _ { continue }
     }
   }
 
@@ -47,11 +46,11 @@ test "a vine whose tips are all snipped starves, and then nothing more can be do
   ending = play_out(edit game, (edit same) => {
     tip = same.meadow.tips.first() else return
     stem = same.meadow.vine.stems[tip.stem]
-    if stem.path.size > 6 { same.snip(Aim(stem.end().inches())) }
+    if stem.path.size > 6 { same.snip(aim_at(stem.end().inches())) }
   })
 
   expect ending == :starved and verdict.killed(game.meadow.vine) == 1
-  expect game.plant(:thyme, Aim(vec2(2, 2))) fails Refusal.game_over
+  expect game.plant(:thyme, aim_at(vec2(2, 2))) fails Refusal.game_over
 }
 
 test "the vine stands still once the game is over" {

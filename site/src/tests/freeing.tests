@@ -2,9 +2,8 @@
 import shading { Vec2, direction, vec2 }
 import test_tabs { BrowserTab, css, wait }
 import ../rules/spot { Spot }
-import ../sim/aim { Aim }
 import ../sim/game { Game, Refusal, with_snips }
-import ./helpers/games { orchid_ids, place_of, play_out }
+import ./helpers/games { aim_at, orchid_ids, place_of, play_out }
 import ./helpers/meadow_two { at_the_first_grip, orchid_at, orchid_id, pause_at_the_grip, warning }
 import ./helpers/pictures { colors_near, develop, is_orange, pink_around, red_around }
 import ./helpers/tabs { click_place, layout, open_meadow }
@@ -18,7 +17,7 @@ test "a snip at a held orchid's foot frees it, and its scent is back within a se
   expect orchid_ids(game) == [orchid_id]
     and game.meadow.vine.hosts[orchid_id].at == Spot.nearest(orchid_at)
   expect game.meadow.tick == 316 and not is_scented(game)
-  game.snip(Aim(orchid_at))
+  game.snip(aim_at(orchid_at))
   expect not game.meadow.vine.holds(orchid_id) and sap_left(game) == 300
   expect game.supplies.snips == 9 and game.is_tended
   for _ in 0..10 { game.step() }
@@ -27,7 +26,7 @@ test "a snip at a held orchid's foot frees it, and its scent is back within a se
 
 test "a freed orchid keeps its sap until another tip grips it, and then it can die" {
   var game = at_the_first_grip()
-  game.snip(Aim(orchid_at))
+  game.snip(aim_at(orchid_at))
   while not game.meadow.vine.holds(orchid_id) {
     game.step()
     expect sap_left(game) == 300 and game.ending is none
@@ -40,9 +39,9 @@ test "a freed orchid keeps its sap until another tip grips it, and then it can d
 
 test "an orchid that's gripped again can be freed again" {
   var game = at_the_first_grip()
-  game.snip(Aim(orchid_at))
+  game.snip(aim_at(orchid_at))
   while sap_left(game) > 250 { game.step() }
-  game.snip(Aim(orchid_at))
+  game.snip(aim_at(orchid_at))
   expect not game.meadow.vine.holds(orchid_id) and game.supplies.snips == 8
   expect game.meadow.vine.coils.count(coil => coil.host == orchid_id) == 2
 }
@@ -52,20 +51,20 @@ test "a snip frees an orchid with no whole stem in reach, and one more there is 
   stem = game.meadow.vine.coils.last()?.stem else panic("a stem led to the orchid")
   joint =
     game.meadow.vine.stems[stem].path.last_where(at => (at.inches() - orchid_at).length() >= 4)
-  game.snip(Aim((joint else panic("it came from farther off")).inches()))
+  game.snip(aim_at((joint else panic("it came from farther off")).inches()))
   expect game.meadow.vine.holds(orchid_id) and not game.meadow.vine.stems[stem].is_whole()
 
   stems = game.meadow.vine.stems
-  game.snip(Aim(orchid_at))
+  game.snip(aim_at(orchid_at))
   expect not game.meadow.vine.holds(orchid_id) and game.meadow.vine.stems == stems
   expect game.supplies.snips == 8
-  expect game.snip(Aim(orchid_at)) fails Refusal.nothing_there
+  expect game.snip(aim_at(orchid_at)) fails Refusal.nothing_there
   expect game.supplies.snips == 8
 }
 
 test "with no snips left, an orchid stays held" {
   var game = with_snips(at_the_first_grip(), 0)
-  expect game.snip(Aim(orchid_at)) fails Refusal.used_up
+  expect game.snip(aim_at(orchid_at)) fails Refusal.used_up
   expect game.meadow.vine.holds(orchid_id)
 }
 
@@ -73,8 +72,8 @@ test "an orchid is freed from 2.59 inches away on any side, and not from 2.61" {
   gripped = at_the_first_grip()
   for bearing in 0..12 {
     var near = copy gripped, far = copy gripped
-    near.snip(Aim(orchid_at + direction(F32(bearing)) * 2.59))
-    _ = far.snip(Aim(orchid_at + direction(F32(bearing)) * 2.61)) catch :nothing_there {}
+    near.snip(aim_at(orchid_at + direction(F32(bearing)) * 2.59))
+    _ = far.snip(aim_at(orchid_at + direction(F32(bearing)) * 2.61)) catch :nothing_there {}
     expect not near.meadow.vine.holds(orchid_id) and far.meadow.vine.holds(orchid_id)
   }
 }
@@ -84,7 +83,7 @@ test "a coil that came off with the sap for a bud never drinks, buds or feeds a 
   coil = game.meadow.vine.coils.size - 1
   while game.meadow.vine.stems.all(stem => stem.coil != coil) { game.step() }
   while game.meadow.vine.coils[coil].stored < 40 { game.step() }
-  game.snip(Aim(orchid_at + vec2(2.5, 0)))
+  game.snip(aim_at(orchid_at + vec2(2.5, 0)))
   freed = game.meadow.vine
   while game.ending is none {
     game.step()
@@ -98,7 +97,7 @@ test "a coil that came off with the sap for a bud never drinks, buds or feeds a 
 test "a dead orchid can't be freed, since the game is over" {
   var game = at_the_first_grip()
   while game.ending is none { game.step() }
-  expect game.snip(Aim(orchid_at)) fails Refusal.game_over
+  expect game.snip(aim_at(orchid_at)) fails Refusal.game_over
   expect game.meadow.vine.holds(orchid_id) and sap_left(game) == 0
 }
 
@@ -112,7 +111,7 @@ test "in a meadow of three orchids, a player who frees each at once loses none w
       for id in orchid_ids(game) {
         if game.supplies.snips == 0 or not game.meadow.vine.holds(id) { continue }
         expect game.meadow.vine.hosts[id].sap == 300
-        game.snip(Aim(place_of(game, id)))
+        game.snip(aim_at(place_of(game, id)))
       }
 
       game.step()
@@ -133,7 +132,7 @@ test "snipping a gripped orchid whenever a stem leaves it saves it" {
     vine = same.meadow.vine
     is_leaving =
       same.meadow.tips.any(tip => vine.coils[vine.stems[tip.stem].coil].host == orchid_id)
-    if is_snipped and is_leaving { same.snip(Aim(orchid_at)) }
+    if is_snipped and is_leaving { same.snip(aim_at(orchid_at)) }
   })
 
   expect game.meadow.vine.coils.any(coil => coil.host == orchid_id)

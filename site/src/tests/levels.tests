@@ -1,11 +1,10 @@
 // Tests of how a level is earned, and of which meadow comes next.
 import shading { vec2 }
 import test_tabs { css, wait }
-import ../sim/aim { Aim }
 import ../sim/game { Game, Refusal }
 import ../sim/land
 import ../world { World, seeded }
-import ./helpers/games { Move, first_game, make, run }
+import ./helpers/games { Move, aim_at, first_game, make, run }
 import ./helpers/pictures { colors_near, develop, is_white }
 import ./helpers/tabs { host_point, level_after_reload, open_meadow, press_keys, win_on_page }
 import ./helpers/worlds {
@@ -15,7 +14,7 @@ import ./helpers/worlds {
 test "any tool that's used tends the meadow, but waiting or being refused doesn't" {
   var game = Game(1, 1)
   run(edit game, 5)
-  expect game.plant(:thyme, Aim(land.start)) fails Refusal.blocked(:neighbor)
+  expect game.plant(:thyme, aim_at(land.start)) fails Refusal.blocked(:neighbor)
   expect not game.is_tended
   make(
     edit game,

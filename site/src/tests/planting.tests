@@ -2,21 +2,20 @@
 import shading { vec2 }
 import test_tabs { css, wait }
 import ../report { Report }
-import ../sim/aim { Aim }
 import ../sim/game { Game, Refusal }
 import ../sim/land
 import ../ui/words
-import ./helpers/games { place_of }
+import ./helpers/games { aim_at, place_of }
 import ./helpers/pictures { crown_colors, develop, is_blue }
 import ./helpers/tabs { click_place, layout, mouse_to_point, open_meadow }
 import ./helpers/worlds { click, open_world }
 
 test "there are eight seedlings, and one that's refused isn't used up" {
   var game = Game(1, 1)
-  expect game.plant(:thyme, Aim(land.start)) fails Refusal.blocked(:neighbor)
-  for k in 0..8 { game.plant(:thyme, Aim(vec2(0, F32(k) * 10 + 5))) }
+  expect game.plant(:thyme, aim_at(land.start)) fails Refusal.blocked(:neighbor)
+  for k in 0..8 { game.plant(:thyme, aim_at(vec2(0, F32(k) * 10 + 5))) }
   expect game.meadow.vine.hosts.last()?.at.inches() == vec2(0, 75)
-  expect game.plant(:thyme, Aim(vec2(6, 0))) fails Refusal.used_up
+  expect game.plant(:thyme, aim_at(vec2(6, 0))) fails Refusal.used_up
 }
 
 test "a free flower can be moved, but not the hedge or a plant that the vine holds" {
@@ -34,7 +33,7 @@ test "a flower can't be moved into the brook, onto another plant or out of the m
   across = List.filled_by(150, x => vec2(F32(x), 40))
   water = across.first_where(at => game.meadow.brook.distance(at) < 0) else panic("it has a brook")
   expect game.transplant(20, water) fails Refusal.blocked(:brook)
-  expect game.plant(:daisy, Aim(water)) fails Refusal.blocked(:brook)
+  expect game.plant(:daisy, aim_at(water)) fails Refusal.blocked(:brook)
   expect game.transplant(20, land.start + vec2(0, 5.4)) fails Refusal.blocked(:neighbor)
   expect game.transplant(20, before.hosts[21].at.inches()) fails Refusal.blocked(:neighbor)
   expect game.transplant(20, vec2(151, 2)) fails Refusal.blocked(:edge)

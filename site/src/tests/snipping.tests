@@ -1,18 +1,17 @@
 // Tests of cutting stems. freeing.tests has what a snip does to an orchid.
 import shading { vec2 }
 import test_tabs { css, wait }
-import ../sim/aim { Aim }
 import ../sim/game { Game, Refusal }
 import ../sim/land
-import ./helpers/games { first_game, run }
+import ./helpers/games { aim_at, first_game, run }
 import ./helpers/pictures { colors_near, develop, is_orange, is_pale }
 import ./helpers/tabs { click_place, layout, open_meadow }
 
 test "a snip stops a tip, and a snip at nothing is free" {
   var game = Game(1, 1)
   run(edit game, 5)
-  expect game.snip(Aim(vec2(2, 2))) fails Refusal.nothing_there
-  game.snip(Aim(game.meadow.vine.stems[0].path[5].inches()))
+  expect game.snip(aim_at(vec2(2, 2))) fails Refusal.nothing_there
+  game.snip(aim_at(game.meadow.vine.stems[0].path[5].inches()))
   stem = game.meadow.vine.stems[0]
   run(edit game, 2)
   expect stem.cut_at == 5 and game.meadow.vine.stems[0] == stem and game.supplies.snips == 9
@@ -26,7 +25,7 @@ test "a snip in a tangle cuts every stem that it reaches, where it's closest, an
   for aimed_at in tangled.meadow.vine.stems {
     at = aimed_at.path[aimed_at.path.size / 2].inches() + vec2(0, 2.5)
     var game = copy tangled
-    game.snip(Aim(at))
+    game.snip(aim_at(at))
     for id, stem in tangled.meadow.vine.stems {
       distances = stem.path.map(joint => (joint.inches() - at).length())
       if game.meadow.vine.stems[id].cut_at is some(cut) {
@@ -45,23 +44,23 @@ test "there are ten snips, and a stem that's already cut doesn't use one up" {
   var game = Game(1, 1)
   run(edit game, 5)
   joint = game.meadow.vine.stems[0].end().inches()
-  game.snip(Aim(joint))
-  expect game.snip(Aim(joint)) fails Refusal.nothing_there
+  game.snip(aim_at(joint))
+  expect game.snip(aim_at(joint)) fails Refusal.nothing_there
   for _ in 0..9 {
     while game.meadow.tips.is_empty() { game.step() }
-    game.snip(Aim(land.start))
+    game.snip(aim_at(land.start))
   }
 
-  expect game.snip(Aim(land.start)) fails Refusal.used_up
+  expect game.snip(aim_at(land.start)) fails Refusal.used_up
 }
 
 test "a snip at the foot of the first nettle cuts its stem, but the coil stays on and buds again" {
   var game = Game(1, 1)
   run(edit game, 5)
   expect game.meadow.vine.stems.size == 1
-  game.snip(Aim(land.start))
+  game.snip(aim_at(land.start))
   expect not game.meadow.vine.stems[0].is_whole() and game.meadow.vine.holds(0)
-  expect game.snip(Aim(land.start)) fails Refusal.nothing_there
+  expect game.snip(aim_at(land.start)) fails Refusal.nothing_there
   run(edit game, 4)
   expect game.meadow.tips.map(tip => game.meadow.vine.stems[tip.stem].coil) == [0]
 }

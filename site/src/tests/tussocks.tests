@@ -5,11 +5,10 @@ import test_tabs { css, wait }
 import ../rules/host { seedlings }
 import ../rules/spot { Spot }
 import ../rules/verdict
-import ../sim/aim { Aim }
 import ../sim/air { Air, Waft }
 import ../sim/game { Game, Refusal, Supplies }
 import ../sim/land
-import ./helpers/games { places_beside, run }
+import ./helpers/games { aim_at, places_beside, run }
 import ./helpers/meadow_two { orchid_at, orchid_id }
 import ./helpers/pictures { crown_colors, is_pale, reach_marks }
 import ./helpers/plots { home, plot }
@@ -17,9 +16,9 @@ import ./helpers/tabs { click_place, layout, mouse_to_point, open_meadow }
 
 test "a tussock costs a seedling or a move, keeps the usual distances, and is never a flower" {
   var game = Game(1, 1)
-  expect game.plant(:tussock, Aim(land.start + vec2(0, 5.4))) fails Refusal.blocked(:neighbor)
-  game.plant(:tussock, Aim(vec2(2, 2)))
-  expect game.plant(:daisy, Aim(vec2(2, 7.4))) fails Refusal.blocked(:neighbor)
+  expect game.plant(:tussock, aim_at(land.start + vec2(0, 5.4))) fails Refusal.blocked(:neighbor)
+  game.plant(:tussock, aim_at(vec2(2, 2)))
+  expect game.plant(:daisy, aim_at(vec2(2, 7.4))) fails Refusal.blocked(:neighbor)
   game.transplant(game.meadow.sown, vec2(2, 70))
   run(edit game, 1)
   expect game.supplies == Supplies { seedlings: 7, moves: 5 } and game.is_tended
@@ -95,7 +94,7 @@ test "a tussock hides an orchid while the vine sleeps, until it's moved away" {
   var game = Game(2, 1)
   fatal = game.fatal
   beside = places_beside(game, orchid_id).first_where(place => (place - orchid_at).length() == 6)
-  game.plant(:tussock, Aim(beside else panic("a place is kept free")))
+  game.plant(:tussock, aim_at(beside else panic("a place is kept free")))
   expect game.supplies.seedlings == 7 and game.fatal == fatal
   expect verdict.killed(game.meadow.vine) == 0
   run(edit game, 8)

@@ -2,10 +2,9 @@
 // won, and that the same play still grows the same vine.
 import shading { vec2 }
 import ../rules/verdict { Verdict }
-import ../sim/aim { Aim }
 import ../sim/game { Game }
 import ../world { World, playing }
-import ./helpers/games { Move, hide_orchids, make, orchid_ids, play_out }
+import ./helpers/games { Move, aim_at, hide_orchids, make, orchid_ids, play_out }
 import ./helpers/pixels { pixel_of_place }
 import ./helpers/worlds { click, pass, stage_of, watch_to_the_end, win }
 
@@ -17,7 +16,7 @@ fn tend(edit game: Game) {
   if game.meadow.tick % 60 == 0
       and ends.min_by(end => end.x) is some(last)
       and last.x < leader.x - 2500 {
-    _ = game.snip(Aim(last.inches())) catch _ { return }
+    _ = game.snip(aim_at(last.inches())) catch _ { return }
   }
 }
 
@@ -27,7 +26,7 @@ fn guard(edit game: Game) {
   ends = game.meadow.tips.map(tip => game.meadow.vine.stems[tip.stem].end())
   places = orchid_ids(game).map(id => game.meadow.vine.hosts[id].at)
   intruder = ends.first_where(end => places.any(at => end.is_within(300, at))) else return
-  _ = game.snip(Aim(intruder.inches())) catch _ { return }
+  _ = game.snip(aim_at(intruder.inches())) catch _ { return }
 }
 
 test "left alone, the vine smothers more meadows than it crosses, or kills an orchid first" {
@@ -109,7 +108,7 @@ test "the first meadow sets off at once, and the left arrow wins it just as it a
 test "other meadows of the first level grow the vines that they always did" {
   vines = [2, 3, 4].map(seed => {
     var game = Game(1, seed)
-    game.plant(:thyme, Aim(vec2(14, 46)))
+    game.plant(:thyme, aim_at(vec2(14, 46)))
     var world = playing(game)
     watch_to_the_end(edit world)
     fingerprint(world.game)
@@ -123,7 +122,7 @@ test "in the first meadow, snips at the feet of held plants leave the vines that
   set_time_limit(2m)
   vines = [1, 2, 3].map(seed => {
     var game = Game(1, seed)
-    game.plant(:tussock, Aim(vec2(2, 46)))
+    game.plant(:tussock, aim_at(vec2(2, 46)))
     var world = playing(game)
     world.handle(:choose(:shears))
     for _ in 0..6 {

@@ -1,6 +1,5 @@
-import ../sim/aim { Aim }
 import ../sim/game { Ending }
-import ../tests/helpers/games { first_game, orchid_ids, place_of, with_two_orchids_held }
+import ../tests/helpers/games { aim_at, first_game, orchid_ids, place_of, with_two_orchids_held }
 import ../tests/helpers/meadow_two { at_the_first_grip, orchid_at }
 import ../tests/helpers/worlds { after_the_last_sip }
 import ../world { World, playing }
@@ -50,7 +49,7 @@ test "freeing an orchid ends the warning, but doesn't win back the third star" {
   var freed = at_the_first_grip()
   held = Report.of(playing(freed))
   expect advice(held).starts_with("The vine has hold of an orchid!")
-  freed.snip(Aim(orchid_at))
+  freed.snip(aim_at(orchid_at))
   now = Report.of(playing(freed))
   expect advice(now).starts_with("Lead the dodder to the hedge")
   expect advice(Report { ..now, verdict: :crossed }) == "The vine has come to rest."
@@ -62,7 +61,7 @@ test "the warning lasts until every orchid is free" {
   var crossing = with_two_orchids_held()
   for id in orchid_ids(crossing) {
     expect advice(Report.of(playing(crossing))).starts_with("The vine has hold of an orchid!")
-    crossing.snip(Aim(place_of(crossing, id)))
+    crossing.snip(aim_at(place_of(crossing, id)))
   }
 
   expect not Report.of(playing(crossing)).is_orchid_held and crossing.supplies.snips == 8

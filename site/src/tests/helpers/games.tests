@@ -30,6 +30,9 @@ pub fn play_out(edit game: Game, gardener: fn(edit Game)) -> Verdict? {
   game.ending?.verdict
 }
 
+// A tap at a place, which the picture says is on no plant.
+pub fn aim_at(at: Vec2) -> Aim { Aim { at } }
+
 pub fn place_of(game: Game, id: Size) -> Vec2 { game.meadow.vine.hosts[id].at.inches() }
 
 pub fn newest(game: Game) -> Host {
@@ -52,7 +55,7 @@ pub fn places_beside(game: Game, host: Size) -> List<Vec2> {
 }
 
 pub fn hide_orchids(edit game: Game) {
-  for id in orchid_ids(game) { game.plant(:tussock, Aim(places_beside(game, id)[0])) }
+  for id in orchid_ids(game) { game.plant(:tussock, aim_at(places_beside(game, id)[0])) }
 }
 
 // A game that the player has tended, and that ends on its next tick. An orchid then gives a sip
@@ -79,10 +82,11 @@ pub fn make(edit game: Game, move: Move) {
   match move {
     :wait(ticks) => for _ in 0..ticks / 4 { game.step() }
     :fan(x, y, dx, dy) => game.fan(vec2(F32(x), F32(y)) * place, vec2(F32(dx), F32(dy)))
-    :plant(species, x, y) => game.plant(species, Aim(vec2(F32(x), F32(y)) * place))
+    :plant(species, x, y) => game.plant(species, aim_at(vec2(F32(x), F32(y)) * place))
     :move(host, x, y) => {
       game.transplant(Int(host) % game.meadow.vine.hosts.size, vec2(F32(x), F32(y)) * place)
     }
-    :snip(stem) => game.snip(Aim((game.meadow.vine.stems.get(stem % 4) else return).end().inches()))
+    :snip(stem) =>
+      game.snip(aim_at((game.meadow.vine.stems.get(stem % 4) else return).end().inches()))
   }
 }
