@@ -92,3 +92,16 @@ test "a tab that's left open on a win doesn't undo starting over in another" {
   press_keys(first, "n")
   expect first.is_visible("Meadow 2") and level_after_reload(second) == "Meadow 1"
 }
+
+test "a win in an old tab is kept, even after starting over in another" {
+  set_time_limit(20m)
+  old_tab = open_meadow()
+  wait(400ms)
+  other = open_meadow(level: 5)
+  for button in ["Guide", "Start over", "Forget them"] { other.click(button) }
+  wait(1s)
+  expect other.stored(:local, level_key) is none
+  other.close()
+  win_on_page(old_tab)
+  expect level_after_reload(old_tab) == "Meadow 2"
+}

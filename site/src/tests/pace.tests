@@ -33,3 +33,10 @@ test "R and N choose the fan, and keep a pause but not a hurry" with test_tabs {
     }
   }
 }
+
+test "starting over ends a pause" {
+  var world = World(earned: 3)
+  world.handle(:toggle(:paused))
+  world.handle(:start_over)
+  expect world.pace == :steady
+}

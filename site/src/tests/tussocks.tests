@@ -109,6 +109,19 @@ test "a tussock hides an orchid while the vine sleeps, until it's moved away" {
   expect game.supplies.moves == 5 and game.meadow.air.wafts.any(waft => waft.host == orchid_id)
 }
 
+test "a tip can still run into a hidden orchid, and grip it" {
+  var game = Game(2, 1)
+  game.plant(:tussock, aim_at(orchid_at))
+  run(edit game, 10)
+  game.wake()
+  while game.ending is none and not game.meadow.vine.holds(orchid_id) {
+    expect not game.meadow.air.wafts.any(waft => waft.host == orchid_id)
+    game.step()
+  }
+
+  expect game.meadow.vine.holds(orchid_id)
+}
+
 test "a tussock's reach shows while it's placed, pointed at or carried, and at no other time"
     with test_tabs {
   set_time_limit(20m)

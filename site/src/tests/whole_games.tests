@@ -1,11 +1,13 @@
 // Tests that play whole games: that a neglected meadow is usually lost, that a tended one can be
 // won, and that the same play still grows the same vine.
 import shading { vec2 }
+import test_tabs { css, wait }
 import ../rules/verdict { Verdict }
 import ../sim/game { Game }
 import ../world { World, playing }
 import ./helpers/games { Move, aim_at, hide_orchids, make, orchid_ids, play_out }
 import ./helpers/pixels { pixel_of_place }
+import ./helpers/tabs { open_meadow, press_keys }
 import ./helpers/worlds { click, pass, stage_of, watch_to_the_end, win }
 
 // A simple player, who keeps a breeze on the leading tip and snips the hindmost.
@@ -137,4 +139,20 @@ test "in the first meadow, snips at the feet of held plants leave the vines that
   })
 
   expect vines == [(4, 306_901_564), (4, 291_746_056), (4, 272_124_716)]
+}
+
+test "README.md's first crossing goes just as it says" with test_tabs {
+  set_time_limit(20m)
+  tab = open_meadow()
+  wait(3s)
+  press_keys(tab, "p r")
+  press_keys(tab, "4 d d d d x")
+  expect tab.texts(css(".note h3 span")) == ["Clover"]
+  press_keys(tab, "h")
+  wait(34s)
+  expect tab.is_visible("The vine has reached the hedge") and tab.is_visible("19 of 20")
+  expect tab.count(css(".earned")) == 1
+  tab.click("Next meadow")
+  wait(400ms)
+  expect tab.is_visible("Meadow 2")
 }
